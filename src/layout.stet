@@ -1,0 +1,108 @@
+// One capture of the interface, as a flat list in which each element comes after its parent.
+import printf
+import ./geometry { Rect }
+import ./layout_file { Entry, Kind, LayoutFile }
+
+// The screen is the first element, and is its own parent.
+pub const screen_index = 0
+
+pub type Role =
+  | group       // It has no rectangle of its own, and shares its parent's.
+  | icon        // It has to keep its shape.
+  | panel       // The file says that it may stretch.
+  | plain       // It may stretch if that does no harm.
+  | click_area  // It's where its parent responds to the mouse.
+
+pub data Element {
+  parent: Size,
+  role: Role,
+  rect: Rect,
+  is_shown: Bool = true,  // Neither it nor an ancestor is hidden.
+  name: Text = "",
+  art: Text = "",
+  position: Size = 0,         // Its index in its parent's list in the file.
+  children: List<Size> = [],  // These don't include the click area.
+  click_area: Size? = none,
+}
+
+pub data Layout { elements: List<Element> }
+
+pub fn Layout.new(file: LayoutFile) -> Layout {
+  rect = Rect(0, 0, file.width, file.height)
+  var layout = Layout { elements: [Element { parent: screen_index, role: :group, rect }] }
+  for entry in file.elements { layout.add(entry, screen_index) }
+  layout
+}
+
+pub fn Layout.screen(self) -> Rect { @elements[screen_index].rect }
+
+// Artwork that's more than half as wide or as tall as the screen is taken for a backdrop.
+fn role_of(entry: Entry, rect: Rect, screen: Rect) -> Role {
+  if entry.rect is none { return :group }
+
+  has_art = entry.art is some(art) and not art.is_empty()
+  is_small = 2 * rect.x.size <= screen.x.size and 2 * rect.y.size <= screen.y.size
+  match entry.kind {
+    some(:icon) => :icon
+    some(:panel) => :panel
+    none => if has_art and is_small { :icon } else { :plain }
+  }
+}
+
+fn Layout.add(edit self, entry: Entry, parent: Size) {
+  index = @elements.size
+  rect = if entry.rect is some(bounds) {
+    layout_file.rounded(bounds)
+  } else {
+    @elements[parent].rect
+  }
+
+  is_shown = @elements[parent].is_shown and entry.visible != false
+  @elements.push(Element {
+    parent,
+    role: role_of(entry, rect, @screen()),
+    rect,
+    is_shown,
+    name: entry.name else "",
+    art: entry.art else "",
+    position: @elements[parent].children.size,
+  })
+
+  @elements[parent].children.push(index)
+
+  if entry.click is some(bounds) {
+    @elements[index].click_area = @elements.size
+    @elements.push(Element {
+      parent: index,
+      role: :click_area,
+      rect: layout_file.rounded(bounds),
+      is_shown,
+    })
+  }
+
+  if entry.children is some(children) {
+    for child in children { @add(child, index) }
+  }
+}
+
+// The element's ancestors below the screen, outermost first, and then the element itself.
+pub fn Layout.lineage(self, index: Size) -> List<Size> {
+  var lineage = List<Size>(), at = index
+  while at != screen_index {
+    lineage.push(at)
+    at = @elements[at].parent
+  }
+
+  lineage.reversed()
+}
+
+fn Element.label(self) -> Text {
+  if @role is :click_area { return "(click area)" }
+  if not @name.is_empty() { return @name }
+  if @art.is_empty() { "#{@position}" } else { "#{@position}({@art})" }
+}
+
+// Names an element for the player, as in "hotbar/#3(slot.png)". It's safe to show in a terminal.
+pub fn Layout.label(self, index: Size) -> Text {
+  printf.replace_control_chars(@lineage(index).map(at => @elements[at].label()).join("/"))
+}

@@ -1,0 +1,27 @@
+// Helpers that build layouts for the tests.
+import ./layout { Layout }
+import ./layout_file { Entry, LayoutFile }
+
+pub fn bounds(left: Int, top: Int, width: Int, height: Int) -> layout_file.Bounds {
+  [F64(left), F64(top), F64(width), F64(height)]
+}
+
+// An element with no artwork. It's unnamed if `name` is empty.
+pub fn frame(name: Str, rect: [Int; 4], take children: List<Entry> = []) -> Entry {
+  Entry { name, rect: bounds(rect[0], rect[1], rect[2], rect[3]), children }
+}
+
+// An unnamed element with artwork.
+pub fn picture(art: Str, rect: [Int; 4], take children: List<Entry> = []) -> Entry {
+  Entry { ..frame("", rect, children), art }
+}
+
+pub fn button(name: Str, rect: [Int; 4], click: [Int; 4]) -> Entry {
+  Entry { ..frame(name, rect), click: bounds(click[0], click[1], click[2], click[3]) }
+}
+
+pub fn hidden(take entry: Entry) -> Entry { Entry { ..entry, visible: false } }
+
+pub fn screen(width: Int, height: Int, take elements: List<Entry>) -> Layout {
+  Layout(LayoutFile { width, height, elements })
+}
