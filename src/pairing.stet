@@ -1,0 +1,226 @@
+// Works out which element of the ordinary capture each element of the ultrawide one is.
+//
+// Only the children of a pair are compared with each other. They're sorted into ever looser
+// buckets by name, artwork and contents, each bucket is split by size, and look-alikes that remain
+// are matched by their order.
+import ./geometry { Axis, Rect }
+import ./layout { Layout, screen_index }
+import ./scale { Scale }
+
+// What two elements have to share in one round of pairing. The strictest comes first.
+type Round = everything | name_and_art | name | art
+
+// What an element is recognized by. Equal things have equal numbers, in both captures.
+data Look { name: Size? = none, art: Size? = none, contents: Size? = none }
+
+// An element that's waiting for a partner. Its rectangles are at the ultrawide capture's scale.
+data Candidate { index: Size, look: Look, rect: Rect, parent: Rect, is_ordinary: Bool }
+
+type Numbering {
+  texts: Map<Text, Size> = Map(),
+  contents: Map<List<Size>, Size> = Map(),
+  looks: Map<Look, Size> = Map(),
+}
+
+fn number<K: Key + Copy + Owned>(edit numbers: Map<K, Size>, key: K) -> Size {
+  next = numbers.size
+  numbers.get_or_insert(key, next)
+}
+
+fn Numbering.looks_of(edit self, layout: Layout) -> List<Look> {
+  var looks = List.filled(layout.elements.size, Look {})
+  for index, element in reverse layout.elements {
+    if not element.name.is_empty() { looks[index].name = number(edit @texts, element.name) }
+    if not element.art.is_empty() { looks[index].art = number(edit @texts, element.art) }
+    if not element.children.is_empty() {
+      contents = element.children.map(child => number(edit @looks, looks[child])).sorted()
+      looks[index].contents = number(edit @contents, contents)
+    }
+  }
+
+  looks
+}
+
+// Returns none if the element sits this round out.
+fn Look.bucket(self, round: Round) -> Look? {
+  match round {
+    :everything => self
+    :name_and_art => Look { name: @name, art: @art }
+    :name => Look { name: try @name }
+    :art => Look { art: try @art }
+  }
+}
+
+// Different names are never paired. With nothing else to go by, the heights have to be alike.
+fn may_pair(a: Candidate, b: Candidate) -> Bool {
+  if a.look.name is not none and b.look.name is not none { return a.look.name == b.look.name }
+
+  has_same_contents = a.look.contents is not none and a.look.contents == b.look.contents
+  has_like_height = max(a.rect.y.size, b.rect.y.size) <= 2 * min(a.rect.y.size, b.rect.y.size)
+  a.look.art is not none or has_same_contents or has_like_height
+}
+
+// Sorts by a measure, and starts a new class wherever it jumps by more than the tolerance.
+fn classes(
+  candidates: [Candidate],
+  tolerance: Int,
+  measure: fn(Candidate) -> Int,
+) -> List<List<Candidate>> {
+  var classes = List<List<Candidate>>(), previous: Int? = none
+  for candidate in candidates.sorted_by(each => measure(each)) {
+    value = measure(candidate)
+    if not (previous is some(last) and value - last <= tolerance) { classes.push([]) }
+    classes[classes.size - 1].push(candidate)
+    previous = value
+  }
+
+  classes
+}
+
+// How many pixels the two are from agreeing under the anchor that suits them best.
+fn misfit(a: Candidate, b: Candidate) -> Int {
+  Axis.all.sum(axis => {
+    (from, to) = (a.rect.along(axis), b.rect.along(axis))
+    (from_parent, to_parent) = (a.parent.along(axis), b.parent.along(axis))
+    center = from.within(from_parent).start + from.size / 2
+    travel = to.within(to_parent).start + to.size / 2 - center
+    growth = to_parent.size - from_parent.size
+    proportional = if from_parent.size == 0 { 0 } else { center * growth / from_parent.size }
+    min(
+      min(travel.abs(), (travel - growth).abs()),
+      min((travel - growth / 2).abs(), (travel - proportional).abs()),
+    )
+  })
+}
+
+// Matches the candidates from the two captures without changing their order. Where one capture
+// has more, it skips those that fit worst.
+fn align(candidates: [Candidate], tolerance: Int) -> List<(Candidate, Candidate)> {
+  ordinary = candidates.filter(candidate => candidate.is_ordinary)
+  wide = candidates.filter(candidate => not candidate.is_ordinary)
+  (few, many) = if ordinary.size <= wide.size { (ordinary, wide) } else { (wide, ordinary) }
+
+  var pairs = List<(Candidate, Candidate)>(), next = 0
+  for done, candidate in few {
+    var best = next, least = misfit(candidate, many[next])
+    for other in next + 1..=done + many.size - few.size {
+      if least <= tolerance { break }
+      distance = misfit(candidate, many[other])
+      if distance < least { (best, least) = (other, distance) }
+    }
+
+    pairs.push(
+      if candidate.is_ordinary { (candidate, many[best]) } else { (many[best], candidate) }
+    )
+    next = best + 1
+  }
+
+  pairs
+}
+
+// Look-alikes are matched in reading order or in the files' order, whichever explains more of them.
+// Matching each with the nearest would be wrong for a row that has shifted by more than one place.
+fn match_look_alikes(candidates: [Candidate], tolerance: Int) -> List<(Candidate, Candidate)> {
+  var reading_order = List<Candidate>()
+  for is_ordinary in [true, false] {
+    side = candidates.filter(candidate => candidate.is_ordinary == is_ordinary)
+    for row in classes(side, tolerance, candidate => candidate.rect.y.start) {
+      reading_order.append(row.sorted_by(candidate => candidate.rect.x.start))
+    }
+  }
+
+  by_place = align(reading_order, tolerance)
+  by_file = align(candidates.sorted_by(candidate => candidate.index), tolerance)
+  misfits_by_place = by_place.count(((a, b)) => misfit(a, b) > tolerance)
+  misfits_by_file = by_file.count(((a, b)) => misfit(a, b) > tolerance)
+  if misfits_by_file < misfits_by_place { by_file } else { by_place }
+}
+
+// Height is a better guide than width, since one element can stretch to the width that another
+// had. So widths only split a class if each of them is equally common in both captures.
+fn split_by_size(bucket: [Candidate], tolerance: Int) -> List<List<Candidate>> {
+  classes(bucket, tolerance, candidate => candidate.rect.y.size).flat_map(same_height => {
+    by_width = classes(same_height, tolerance, candidate => candidate.rect.x.size)
+    is_balanced = by_width.all(class => 2 * class.count(each => each.is_ordinary) == class.size)
+    if is_balanced { by_width } else { [same_height] }
+  })
+}
+
+// The pairs that have been found so far.
+type Pairs { partners: List<Size?>, is_taken: List<Bool> }
+
+fn Pairs.is_waiting(self, candidate: Candidate) -> Bool {
+  if candidate.is_ordinary {
+    not @is_taken[candidate.index]
+  } else {
+    @partners[candidate.index] is none
+  }
+}
+
+fn Pairs.add_look_alikes(edit self, candidates: [Candidate], tolerance: Int) {
+  for (ordinary, wide) in match_look_alikes(candidates, tolerance) {
+    if not may_pair(ordinary, wide) { continue }
+    @partners[wide.index] = ordinary.index
+    @is_taken[ordinary.index] = true
+  }
+}
+
+fn Pairs.add_siblings(edit self, siblings: [Candidate], tolerance: Int) {
+  for round in Round.all {
+    var buckets = Map<Look, List<Candidate>>()
+    for candidate in siblings {
+      if @is_waiting(candidate) and candidate.look.bucket(round) is some(key) {
+        buckets.get_or_insert(key, []).push(candidate)
+      }
+    }
+
+    for _, bucket in buckets {
+      for class in split_by_size(bucket, tolerance) { @add_look_alikes(class, tolerance) }
+      @add_look_alikes(bucket.filter(candidate => @is_waiting(candidate)), tolerance)
+    }
+  }
+}
+
+fn children_of(
+  layout: Layout,
+  parent: Size,
+  looks: [Look],
+  scale: Scale,
+  is_ordinary: Bool,
+) -> List<Candidate> {
+  layout.elements[parent].children.map(index => Candidate {
+    index,
+    look: looks[index],
+    rect: scale.rect(layout.elements[index].rect),
+    parent: scale.rect(layout.elements[parent].rect),
+    is_ordinary,
+  })
+}
+
+// Returns the index in `ordinary` of each element of `wide`, or none if it has no partner.
+pub fn pair(ordinary: Layout, wide: Layout, ordinary_scale: Scale) -> List<Size?> {
+  var numbering = Numbering {}
+  ordinary_looks = numbering.looks_of(ordinary)
+  wide_looks = numbering.looks_of(wide)
+
+  var pairs = Pairs {
+    partners: List<Size?>.filled(wide.elements.size, none),
+    is_taken: List.filled(ordinary.elements.size, false),
+  }
+
+  pairs.partners[screen_index] = screen_index
+  for index, element in wide.elements {
+    partner = pairs.partners[index] else continue
+    if element.click_area is some(area) {
+      pairs.partners[area] = ordinary.elements[partner].click_area
+    }
+
+    if element.children.is_empty() { continue }
+
+    siblings = children_of(ordinary, partner, ordinary_looks, ordinary_scale, is_ordinary: true)
+      + children_of(wide, index, wide_looks, scale.same_size, is_ordinary: false)
+    pairs.add_siblings(siblings, ordinary_scale.tolerance())
+  }
+
+  pairs.partners
+}

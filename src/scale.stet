@@ -1,0 +1,26 @@
+// How much larger the game draws its interface on the ultrawide screen.
+import ./geometry { Rect, Span }
+import ./layout_file { ScreenSide }
+
+// A length of `from` pixels in the ordinary capture should be `to` pixels in the ultrawide one.
+pub data Scale { from: ScreenSide, to: ScreenSide }
+
+pub const same_size = Scale { from: 1, to: 1 }
+
+fn Scale.position(self, position: Int) -> Int { (2 * position * @to + @from).floor_div(2 * @from) }
+
+fn Scale.span(self, span: Span) -> Span {
+  start = @position(span.start)
+  Span { start, size: @position(span.end()) - start }
+}
+
+pub fn Scale.rect(self, rect: Rect) -> Rect { Rect { x: @span(rect.x), y: @span(rect.y) } }
+
+// How far two lengths may differ and still count as equal. Each capture has rounded both ends of a
+// length, and scaling magnifies the ordinary capture's error.
+pub fn Scale.tolerance(self) -> Int { 1 + Int(@to).ceil_div(@from) }
+
+pub fn is_near(a: Int, b: Int, tolerance: Int) -> Bool { (a - b).abs() <= tolerance }
+
+expect Scale { from: 1080, to: 1440 }.rect(Rect(-2, 20, 1922, 64)) == Rect(-3, 27, 2563, 85)
+expect same_size.tolerance() == 2 and Scale { from: 1080, to: 1440 }.tolerance() == 3
