@@ -2,8 +2,10 @@
 import cli
 import io
 import system
+import ./comparison { Comparison }
 import ./layout { Layout }
 import ./layout_file { LayoutFile }
+import ./report
 
 // Finds what an ultrawide screen broke in a game's interface, and works out pixel corrections.
 data Options { ordinary: cli.File, ultrawide: cli.File }
@@ -32,9 +34,8 @@ fn run(options: Options) {
     fail Failure.bad_input("the second screen is the narrower one; give the ordinary capture first")
   }
 
-  ordinary = Layout(ordinary_file)
-  wide = Layout(wide_file)
-  text = "{ordinary.screen().size_text()} -> {wide.screen().size_text()}\n"
+  comparison = Comparison(Layout(ordinary_file), Layout(wide_file))
+  text = report.write(comparison)
   io.with_stdout(add => add(text)) catch e {
     fail Failure.write_failed("the report is incomplete: {e.text()}")
   }

@@ -21,7 +21,30 @@ fn refusal(message: Str) -> CommandResult {
 
 test "two captures give a report" with scenarios {
   with_tool(() => {
-    expect run_command("a.json b.json") == CommandResult { stdout: "1920x1080 -> 2560x1080\n" }
+    expected = """
+      1920x1080 -> 2560x1080, interface at 100%, 2 elements paired
+
+      Anchors
+        map                left      (top)
+        map/#0(arrow.png)  (center)  (middle)
+
+      """
+    expect run_command("a.json b.json") == CommandResult { stdout: expected }
+  })
+}
+
+test "elements with no partner are listed" with scenarios {
+  with_tool(() => {
+    write_file("c.json", wide_capture.replace("map", "radar"))
+    expected = """
+      1920x1080 -> 2560x1080, interface at 100%, 0 elements paired
+
+      Not paired, and so not checked
+        map    only in the ordinary capture
+        radar  only in the ultrawide capture
+
+      """
+    expect run_command("a.json c.json") == CommandResult { stdout: expected }
   })
 }
 

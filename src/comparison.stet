@@ -1,0 +1,101 @@
+// The two captures side by side. Indexes here are those of the ultrawide capture.
+import ./anchors { Sighting }
+import ./geometry { Axis, Rect }
+import ./layout { Layout, Role, screen_index }
+import ./pairing
+import ./scale { Scale, is_near }
+
+// What the ordinary capture says about an element.
+pub data Original {
+  index: Size,  // Its index in the ordinary capture.
+  role: Role,
+  rect: Rect,
+  home: Rect,  // `rect` at the ultrawide capture's scale.
+}
+
+pub data Comparison {
+  ordinary: Layout,
+  wide: Layout,
+  scale: Scale,
+  originals: List<Original?>,  // An element with no partner has none.
+}
+
+fn find_originals(ordinary: Layout, wide: Layout, scale: Scale) -> List<Original?> {
+  partners = pairing.pair(ordinary, wide, scale)
+  List.filled_by(partners.size, at => {
+    index = try partners[at]
+    element = ordinary.elements[index]
+
+    // A group has no rectangle to correct. Other roles come from the capture that isn't distorted.
+    role = if wide.elements[at].role is :group { Role.group } else { element.role }
+    some(Original { index, role, rect: element.rect, home: scale.rect(element.rect) })
+  })
+}
+
+// Counts the elements that have the height which the scale predicts, apart from any that fill the
+// screen, as those do so at every scale.
+fn count_explained(originals: [Original?], wide: Layout, scale: Scale) -> Int {
+  var count = 0
+  for index, element in wide.elements {
+    original = originals[index] else continue
+    is_explained = is_near(original.home.y.size, element.rect.y.size, scale.tolerance())
+    if is_explained and element.rect.y.size < wide.screen().y.size { count += 1 }
+  }
+
+  count
+}
+
+// A game either scales its interface with the screen's height, or draws it at one size. This takes
+// whichever explains more.
+pub fn Comparison.new(take ordinary: Layout, take wide: Layout) -> Comparison {
+  by_height = Scale { from: ordinary.screen().y.size, to: wide.screen().y.size }
+  originals = find_originals(ordinary, wide, by_height)
+  if by_height.from != by_height.to {
+    unscaled = find_originals(ordinary, wide, scale.same_size)
+    if count_explained(unscaled, wide, scale.same_size)
+        > count_explained(originals, wide, by_height) {
+      return Comparison { ordinary, wide, scale: scale.same_size, originals: unscaled }
+    }
+  }
+
+  Comparison { ordinary, wide, scale: by_height, originals }
+}
+
+// Requires that the element has a partner. Its ancestors then have partners too.
+pub fn Comparison.original(self, index: Size) -> Original {
+  @originals[index] else panic("the element has a partner")
+}
+
+// Compares the ordinary capture with the element at `rect`, in a parent at `parent_rect`.
+pub fn Comparison.sighting_at(
+  self,
+  index: Size,
+  axis: Axis,
+  rect: Rect,
+  parent_rect: Rect,
+) -> Sighting {
+  parent_home = @original(@wide.elements[index].parent).home.along(axis)
+  Sighting {
+    home: @original(index).home.along(axis).within(parent_home),
+    home_room: parent_home.size,
+    span: rect.along(axis).within(parent_rect.along(axis)),
+    room: parent_rect.along(axis).size,
+    tolerance: @scale.tolerance(),
+  }
+}
+
+// Compares the element's two captures.
+pub fn Comparison.sighting(self, index: Size, axis: Axis) -> Sighting {
+  element = @wide.elements[index]
+  @sighting_at(index, axis, element.rect, @wide.elements[element.parent].rect)
+}
+
+// The elements that are in both captures, apart from the screen.
+pub fn Comparison.paired(self) -> List<Size> {
+  var paired = List<Size>()
+  for index, original in @originals {
+    if index != screen_index and original is not none { paired.push(index) }
+  }
+
+  paired
+}

@@ -1,0 +1,20 @@
+import ./samples { frame, picture, screen }
+
+test "an interface that grows with the screen's height is compared at that scale" {
+  comparison = Comparison(
+    screen(1920, 1080, [picture("map", [1620, 30, 270, 270])]),
+    screen(3440, 1440, [picture("map", [3040, 40, 360, 360])]),
+  )
+  expect comparison.scale == Scale { from: 1080, to: 1440 }
+  expect comparison.sighting(1, :horizontal).anchor() == :end
+  expect not comparison.sighting(1, :vertical).has_new_room()
+}
+
+test "an interface that's drawn at one size is compared at that size" {
+  comparison = Comparison(
+    screen(1920, 1080, [frame("", [0, 0, 1920, 1080], [picture("map", [1620, 780, 270, 270])])]),
+    screen(3440, 1440, [frame("", [0, 0, 3440, 1440], [picture("map", [3140, 1140, 270, 270])])]),
+  )
+  expect comparison.scale == scale.same_size
+  expect comparison.sighting(2, each(Axis.all)).anchor() == :end
+}

@@ -1,0 +1,65 @@
+// The text that the player reads.
+import unicode
+import ./comparison { Comparison }
+import ./geometry { Axis }
+import ./layout { Layout, screen_index }
+
+// An empty section is left out.
+fn section(title: Str, rows: [List<Text>]) -> Text {
+  if rows.is_empty() { return "" }
+
+  var text = "\n{title}\n"
+  for line in unicode.format_table(rows, []).lines() { text.add("  {line}\n") }
+  text
+}
+
+fn heading(comparison: Comparison) -> Text {
+  screens = "{comparison.ordinary.screen().size_text()} -> {comparison.wide.screen().size_text()}"
+  percent = (100.0 * F64(comparison.scale.to) / F64(comparison.scale.from)).to_fixed(0)
+  paired = comparison.paired().count(index => comparison.original(index).role is not :click_area)
+  "{screens}, interface at {percent}%, {paired.with_noun("element", "elements")} paired\n"
+}
+
+// A guess is in parentheses.
+fn anchor_word(comparison: Comparison, index: Size, axis: Axis) -> Text {
+  sighting = comparison.sighting(index, axis)
+  anchor = sighting.anchor()
+  is_guess = anchor.is_fixed and not sighting.has_new_room()
+  if is_guess { "({anchor.word(axis)})" } else { anchor.word(axis) }
+}
+
+fn anchor_rows(comparison: Comparison) -> List<List<Text>> {
+  comparison.paired()
+    .filter(index => comparison.original(index).role is not :click_area)
+    .map(
+      index => [comparison.wide.label(index)]
+        + Axis.all.map(axis => anchor_word(comparison, index, axis))
+    )
+}
+
+// Only the outermost elements are listed, since nothing in them can have a partner either.
+fn unpaired_rows_of(layout: Layout, is_paired: [Bool], note: Str) -> List<List<Text>> {
+  var rows = List<List<Text>>()
+  for index, element in layout.elements {
+    if not is_paired[index] and is_paired[element.parent] { rows.push([layout.label(index), note]) }
+  }
+
+  rows
+}
+
+fn unpaired_rows(comparison: Comparison) -> List<List<Text>> {
+  var is_found = List.filled(comparison.ordinary.elements.size, false)
+  for original in comparison.originals {
+    if original is some(found) { is_found[found.index] = true }
+  }
+
+  has_original = comparison.originals.map(original => original is not none)
+  unpaired_rows_of(comparison.ordinary, is_found, "only in the ordinary capture")
+    + unpaired_rows_of(comparison.wide, has_original, "only in the ultrawide capture")
+}
+
+pub fn write(comparison: Comparison) -> Text {
+  heading(comparison)
+    + section("Anchors", anchor_rows(comparison))
+    + section("Not paired, and so not checked", unpaired_rows(comparison))
+}
