@@ -53,6 +53,9 @@ pub fn Sighting.is_proportional(self) -> Bool {
     and is_near(@span.end(), @scaled(@home.end()), @tolerance)
 }
 
+// Returns true if the span takes up nine tenths of the room, or more.
+pub fn fills(span: Span, room: Int) -> Bool { 10 * span.size >= 9 * room }
+
 // Each edge has moved by some share of the parent's growth, and the far edge by the larger share.
 fn Sighting.shares_growth(self) -> Bool {
   growth = @room - @home_room

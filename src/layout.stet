@@ -36,6 +36,8 @@ pub fn Layout.new(file: LayoutFile) -> Layout {
 
 pub fn Layout.screen(self) -> Rect { @elements[screen_index].rect }
 
+pub fn Layout.rects(self) -> List<Rect> { @elements.map(element => element.rect) }
+
 // Artwork that's more than half as wide or as tall as the screen is taken for a backdrop.
 fn role_of(entry: Entry, rect: Rect, screen: Rect) -> Role {
   if entry.rect is none { return :group }
@@ -94,6 +96,16 @@ pub fn Layout.lineage(self, index: Size) -> List<Size> {
   }
 
   lineage.reversed()
+}
+
+// The innermost element that is, or contains, both of these.
+pub fn Layout.common_ancestor(self, first: Size, second: Size) -> Size {
+  var a = first, b = second
+  while a != b {
+    if a > b { a = @elements[a].parent } else { b = @elements[b].parent }
+  }
+
+  a
 }
 
 fn Element.label(self) -> Text {

@@ -1,7 +1,8 @@
 // The text that the player reads.
 import unicode
 import ./comparison { Comparison }
-import ./geometry { Axis }
+import ./faults { Faults }
+import ./geometry { Axis, Rect }
 import ./layout { Layout, screen_index }
 
 // An empty section is left out.
@@ -37,6 +38,29 @@ fn anchor_rows(comparison: Comparison) -> List<List<Text>> {
     )
 }
 
+fn rect_text(rect: Rect) -> Text { "{rect.size_text()} at {rect.x.start},{rect.y.start}" }
+
+fn fault_rows(comparison: Comparison, found: Faults, rects: [Rect]) -> List<List<Text>> {
+  wide = comparison.wide
+  var rows = List<List<Text>>()
+  for icon in found.distorted_icons {
+    sizes = "is {rects[icon].size_text()}, should be {comparison.original(icon).home.size_text()}"
+    rows.push(["distorted icon", wide.label(icon), sizes])
+  }
+
+  for (first, second) in found.new_overlaps {
+    rows.push(["new overlap", wide.label(first), "overlaps {wide.label(second)}"])
+  }
+
+  for area in found.separated_clicks {
+    button = wide.elements[area].parent
+    places = "is {rect_text(rects[button])}, but takes clicks in {rect_text(rects[area])}"
+    rows.push(["separated click area", wide.label(button), places])
+  }
+
+  rows
+}
+
 // Only the outermost elements are listed, since nothing in them can have a partner either.
 fn unpaired_rows_of(layout: Layout, is_paired: [Bool], note: Str) -> List<List<Text>> {
   var rows = List<List<Text>>()
@@ -59,7 +83,9 @@ fn unpaired_rows(comparison: Comparison) -> List<List<Text>> {
 }
 
 pub fn write(comparison: Comparison) -> Text {
+  captured = comparison.wide.rects()
   heading(comparison)
     + section("Anchors", anchor_rows(comparison))
     + section("Not paired, and so not checked", unpaired_rows(comparison))
+    + section("Faults", fault_rows(comparison, faults.find(comparison, captured), captured))
 }

@@ -1,4 +1,5 @@
 // Helpers that build layouts for the tests.
+import ./comparison { Comparison }
 import ./layout { Layout }
 import ./layout_file { Entry, LayoutFile }
 
@@ -24,4 +25,9 @@ pub fn hidden(take entry: Entry) -> Entry { Entry { ..entry, visible: false } }
 
 pub fn screen(width: Int, height: Int, take elements: List<Entry>) -> Layout {
   Layout(LayoutFile { width, height, elements })
+}
+
+// Compares a capture at 1920x1080 with one at 2560x1080.
+pub fn compare(take ordinary: List<Entry>, take wide: List<Entry>) -> Comparison {
+  Comparison(screen(1920, 1080, ordinary), screen(2560, 1080, wide))
 }

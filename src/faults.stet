@@ -1,0 +1,103 @@
+// Finds what's wrong on the ultrawide screen. Each function takes a rectangle for every element of
+// the ultrawide capture, so it can judge the corrected layout as well as the captured one.
+import ./anchors { Sighting }
+import ./comparison { Comparison }
+import ./geometry { Axis, Rect }
+import ./layout { screen_index }
+import ./scale { is_near }
+
+pub data Faults {
+  distorted_icons: List<Size>,
+  new_overlaps: List<(Size, Size)>,
+  separated_clicks: List<Size>,
+}
+
+// An icon that has only become larger or smaller still has its shape.
+fn is_distorted(home: Rect, rect: Rect, tolerance: Int) -> Bool {
+  has_its_size =
+    Axis.all.all(axis => is_near(rect.along(axis).size, home.along(axis).size, tolerance))
+  skew = (rect.x.size * home.y.size - rect.y.size * home.x.size).abs()
+  not has_its_size and skew > tolerance * max(home.x.size, home.y.size)
+}
+
+fn distorted_icons(comparison: Comparison, rects: [Rect]) -> List<Size> {
+  comparison.paired().filter(index => {
+    original = comparison.original(index)
+    original.role is :icon
+      and is_distorted(original.home, rects[index], comparison.scale.tolerance())
+  })
+}
+
+// A click area that filled its button has to go on filling it. A smaller one has to be anchored.
+pub fn is_separated(area: Sighting) -> Bool {
+  if area.has_new_room() and anchors.fills(area.home, area.home_room) {
+    not area.is_at(area.place(:stretch)) and not area.is_proportional()
+  } else {
+    area.anchor() is :adrift
+  }
+}
+
+fn separated_clicks(comparison: Comparison, rects: [Rect]) -> List<Size> {
+  comparison.paired().filter(index => {
+    button = rects[comparison.wide.elements[index].parent]
+    comparison.original(index).role is :click_area
+      and Axis.all.any(
+        axis => is_separated(comparison.sighting_at(index, axis, rects[index], button))
+      )
+  })
+}
+
+// A frame that has children and no artwork only arranges them, so it can't hide anything.
+fn is_drawn(comparison: Comparison, index: Size) -> Bool {
+  element = comparison.wide.elements[index]
+  element.is_shown
+    and element.role is not :group | :click_area
+    and (element.children.is_empty() or not element.art.is_empty())
+}
+
+fn was_overlapping(comparison: Comparison, first: Size, second: Size) -> Bool {
+  comparison.original(first).rect.overlaps(comparison.original(second).rect)
+}
+
+// The nearest ancestor that's drawn, or else the screen.
+fn backing(comparison: Comparison, index: Size) -> Size {
+  var at = comparison.wide.elements[index].parent
+  while at != screen_index and not is_drawn(comparison, at) {
+    at = comparison.wide.elements[at].parent
+  }
+
+  at
+}
+
+// When two panels collide, what's on them collides too. This keeps just the panels.
+fn outermost(comparison: Comparison, overlaps: [(Size, Size)]) -> List<(Size, Size)> {
+  known = Set.of(overlaps)
+  overlaps.filter(((first, second)) => {
+    behind_second = backing(comparison, second)
+    not known.has((backing(comparison, first), second))
+      and not known.has((min(first, behind_second), max(first, behind_second)))
+  })
+}
+
+pub fn new_overlaps(comparison: Comparison, rects: [Rect]) -> List<(Size, Size)> {
+  screen = comparison.wide.screen()
+  on_screen = rects.map(rect => rect.clipped(screen))
+  drawn = comparison.paired().filter(index => is_drawn(comparison, index))
+  var overlaps = List<(Size, Size)>()
+  geometry.each_overlap(on_screen, drawn, comparison.scale.tolerance(), (first, second) => {
+    if not was_overlapping(comparison, first, second)
+        and comparison.wide.common_ancestor(first, second) != first {
+      overlaps.push((first, second))
+    }
+  })
+
+  outermost(comparison, overlaps.sorted())
+}
+
+pub fn find(comparison: Comparison, rects: [Rect]) -> Faults {
+  Faults {
+    distorted_icons: distorted_icons(comparison, rects),
+    new_overlaps: new_overlaps(comparison, rects),
+    separated_clicks: separated_clicks(comparison, rects),
+  }
+}
