@@ -5,6 +5,7 @@ import system
 import ./comparison { Comparison }
 import ./layout { Layout }
 import ./layout_file { LayoutFile }
+import ./plan { Plan }
 import ./report
 
 // Finds what an ultrawide screen broke in a game's interface, and works out pixel corrections.
@@ -35,7 +36,7 @@ fn run(options: Options) {
   }
 
   comparison = Comparison(Layout(ordinary_file), Layout(wide_file))
-  text = report.write(comparison)
+  text = report.write(comparison, Plan(comparison))
   io.with_stdout(add => add(text)) catch e {
     fail Failure.write_failed("the report is incomplete: {e.text()}")
   }

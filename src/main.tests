@@ -28,6 +28,11 @@ test "two captures give a report" with scenarios {
         map                left      (top)
         map/#0(arrow.png)  (center)  (middle)
 
+      Corrections
+        map  x +640  to 200x200 at 2340,20
+
+      0 faults, 1 correction, 0 left to fix by hand
+
       """
     expect run_command("a.json b.json") == CommandResult { stdout: expected }
   })
@@ -42,6 +47,8 @@ test "elements with no partner are listed" with scenarios {
       Not paired, and so not checked
         map    only in the ordinary capture
         radar  only in the ultrawide capture
+
+      0 faults, 0 corrections, 0 left to fix by hand
 
       """
     expect run_command("a.json c.json") == CommandResult { stdout: expected }

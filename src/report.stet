@@ -4,6 +4,7 @@ import ./comparison { Comparison }
 import ./faults { Faults }
 import ./geometry { Axis, Rect }
 import ./layout { Layout, screen_index }
+import ./plan { Plan }
 
 // An empty section is left out.
 fn section(title: Str, rows: [List<Text>]) -> Text {
@@ -82,10 +83,50 @@ fn unpaired_rows(comparison: Comparison) -> List<List<Text>> {
     + unpaired_rows_of(comparison.wide, has_original, "only in the ultrawide capture")
 }
 
-pub fn write(comparison: Comparison) -> Text {
+fn correction_text(plan: Plan, index: Size) -> Text {
+  (x, y) = (plan.x[index].correction, plan.y[index].correction)
+  [("x", x.shift), ("y", y.shift), ("width", x.growth), ("height", y.growth)]
+    .filter(((_, amount)) => amount != 0)
+    .map(((what, amount)) => if amount > 0 { "{what} +{amount}" } else { "{what} {amount}" })
+    .join(", ")
+}
+
+fn correction_rows(comparison: Comparison, plan: Plan) -> List<List<Text>> {
+  comparison.paired().filter(index => plan.is_corrected(index)).map(index => [
+    comparison.wide.label(index),
+    correction_text(plan, index),
+    "to {rect_text(plan.rect(index))}",
+  ])
+}
+
+fn remaining_rows(comparison: Comparison, plan: Plan) -> List<List<Text>> {
+  corrected = plan.rects()
+  held_back: List<List<Text>> = comparison.paired()
+    .filter(index => plan.is_held_back(index))
+    .map(index => [
+      "held back",
+      comparison.wide.label(index),
+      "a full correction would push something off the screen",
+    ])
+  held_back + fault_rows(comparison, faults.find(comparison, corrected), corrected)
+}
+
+fn summary(fault_count: Int, correction_count: Int, remaining_count: Int) -> Text {
+  found = fault_count.with_noun("fault", "faults")
+  corrections = correction_count.with_noun("correction", "corrections")
+  "\n{found}, {corrections}, {remaining_count} left to fix by hand\n"
+}
+
+pub fn write(comparison: Comparison, plan: Plan) -> Text {
   captured = comparison.wide.rects()
+  found = fault_rows(comparison, faults.find(comparison, captured), captured)
+  corrections = correction_rows(comparison, plan)
+  remaining = remaining_rows(comparison, plan)
   heading(comparison)
     + section("Anchors", anchor_rows(comparison))
     + section("Not paired, and so not checked", unpaired_rows(comparison))
-    + section("Faults", fault_rows(comparison, faults.find(comparison, captured), captured))
+    + section("Faults", found)
+    + section("Corrections", corrections)
+    + section("Left after the corrections", remaining)
+    + summary(found.size, corrections.size, remaining.size)
 }

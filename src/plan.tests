@@ -1,0 +1,113 @@
+import ./layout_file { Entry }
+import ./samples { button, compare, frame, hidden, picture, screen }
+
+// Each correction from 1920x1080 to 2560x1080, as the element and what's added to its rectangle.
+fn corrections(ordinary: List<Entry>, wide: List<Entry>) -> List<(Text, [Int; 4])> {
+  comparison = compare(ordinary, wide)
+  plan = Plan(comparison)
+  comparison.paired().filter(index => plan.is_corrected(index)).map(index => {
+    (x, y) = (plan.x[index].correction, plan.y[index].correction)
+    (comparison.wide.label(index), [x.shift, y.shift, x.growth, y.growth])
+  })
+}
+
+fn icon(name: Str, left: Int, width: Int = 60, top: Int = 0) -> Entry {
+  Entry { ..picture("icon", [left, top, width, 60]), name }
+}
+
+test "what was at the right edge or in the center, and stayed behind, is put back" {
+  stale = [icon("health", 20), icon("crosshair", 930), icon("map", 1840)]
+  expect corrections(stale, stale) == [("crosshair", [320, 0, 0, 0]), ("map", [640, 0, 0, 0])]
+}
+
+test "an interface that keeps to the middle of the screen is left alone" {
+  expect corrections([icon("a", 20), icon("b", 1840)], [icon("a", 340), icon("b", 2160)]) == []
+}
+
+test "a stretched icon gets its shape and its margin back" {
+  expect corrections([icon("map", 1800, 90)], [icon("map", 2400, 120)])
+    == [("map", [40, 0, -30, 0])]
+}
+
+test "an element that slides or drifts goes to its natural anchor" {
+  expect corrections([icon("a", 300)], [icon("a", 400, top: 50)]) == [("a", [-100, -50, 0, 0])]
+}
+
+test "a child that merely follows its misplaced parent gets no correction" {
+  stale = [
+    frame("map", [1700, 0, 200, 200], [frame("ring", [1710, 0, 99, 99], [icon("me", 1730)])]),
+  ]
+  expect corrections(stale, stale) == [("map", [640, 0, 0, 0])]
+}
+
+test "a child that strays within its misplaced parent is corrected by the difference" {
+  expect corrections(
+    [frame("map", [1700, 0, 200, 200], [icon("me", 1730)])],
+    [frame("map", [1700, 0, 200, 200], [icon("me", 1750)])],
+  ) == [("map", [640, 0, 0, 0]), ("map/me", [-20, 0, 0, 0])]
+}
+
+test "a frame that stretched its icons is corrected, and they follow it" {
+  ordinary = [frame("bag", [0, 0, 300, 60], [icon("a", 0), icon("b", 240)])]
+  wide = [frame("bag", [0, 0, 400, 60], [icon("a", 0, 80), icon("b", 320, 80)])]
+  expect corrections(ordinary, wide) == [("bag", [0, 0, -100, 0])]
+  expect Plan(compare(ordinary, wide)).rect(3) == Rect(240, 0, 60, 60)
+}
+
+test "a bar across the screen goes on stretching, and its icons are corrected" {
+  expect corrections(
+    [frame("bar", [0, 0, 1920, 60], [icon("a", 0), icon("b", 1860)])],
+    [frame("bar", [0, 0, 2560, 60], [icon("a", 0, 80), icon("b", 2480, 80)])],
+  ) == [("bar/a", [0, 0, -20, 0]), ("bar/b", [20, 0, -20, 0])]
+}
+
+test "a stretch that does no harm is left alone" {
+  expect corrections(
+    [frame("chat", [0, 0, 600, 200], [icon("send", 540)])],
+    [frame("chat", [0, 0, 800, 200], [icon("send", 740)])],
+  ) == []
+}
+
+test "a blank sheet is widened to cover the screen, and anything else that did is centered" {
+  whole = [0, 0, 1920, 1080]
+  stale = [frame("dim", whole), picture("sky", whole), frame("hud", whole, [icon("map", 1840)])]
+  expect corrections(stale, stale)
+    == [("dim", [0, 0, 640, 0]), ("#1(sky)", [320, 0, 0, 0]), ("hud", [320, 0, 0, 0])]
+}
+
+test "a group's children are anchored to the group's parent" {
+  stale = [Entry { name: "layer", children: [icon("map", 1840)] }]
+  expect corrections(stale, stale) == [("layer/map", [640, 0, 0, 0])]
+}
+
+test "a click area is brought back to its button, and made to fill it" {
+  was = [900, 0, 120, 40]
+  expect corrections([button("ok", was, was)], [button("ok", [1220, 0, 120, 40], was)])
+    == [("ok/(click area)", [320, 0, 0, 0])]
+  expect corrections([button("ok", was, was)], [button("ok", [900, 0, 760, 40], was)])
+    == [("ok/(click area)", [0, 0, 640, 0])]
+  expect corrections([button("ok", was, was)], [button("ok", was, was)]) == [("ok", [320, 0, 0, 0])]
+}
+
+test "a drawer that came into view stops at the edge, unless it's hidden" {
+  drawer = frame("drawer", [1920, 0, 300, 900])
+  expect corrections([drawer], [drawer]) == [("drawer", [340, 0, 0, 0])]
+  expect corrections([hidden(drawer)], [hidden(drawer)]) == [("drawer", [640, 0, 0, 0])]
+}
+
+test "a child with no partner still holds its parent back" {
+  expect corrections(
+    [frame("map", [1720, 0, 200, 200])],
+    [frame("map", [1720, 0, 200, 200], [icon("badge", 1900)])],
+  ) == [("map", [600, 0, 0, 0])]
+}
+
+test "corrections are at the ultrawide screen's scale" {
+  plan = Plan(
+    Comparison(
+      screen(1920, 1080, [picture("map", [1700, 20, 200, 200])]),
+      screen(3440, 1440, [picture("map", [3046, 27, 358, 266])]),
+    )
+  )
+  expect plan.rect(1) == Rect(3147, 27, 266, 266)
+}
