@@ -83,7 +83,7 @@ pub fn natural_anchor(span: Span, room: Int) -> Anchor {
   }
 }
 
-const fixed_anchors = [Anchor.start, Anchor.center, Anchor.end]
+pub const fixed_anchors = [Anchor.start, Anchor.center, Anchor.end]
 
 pub fn Sighting.anchor(self) -> Anchor {
   if @has_new_size() {

@@ -13,6 +13,12 @@ pub fn Span.moved(self, distance: Int) -> Span { Span { start: @start + distance
 // The same span, measured from the start of `parent`.
 pub fn Span.within(self, parent: Span) -> Span { @moved(-parent.start) }
 
+// The smallest span that covers both.
+pub fn Span.joined(self, other: Span) -> Span {
+  start = min(@start, other.start)
+  Span { start, size: max(@end(), other.end()) - start }
+}
+
 pub data Rect { x: Span, y: Span }
 
 pub fn Rect.new(left: Int, top: Int, width: Int, height: Int) -> Rect {

@@ -1,6 +1,7 @@
 // Decides which elements are anchored the wrong way along an axis, and how they should be. This
 // only arises in a parent that has changed size, since every anchor gives the same place otherwise.
 import ./anchors { Anchor, Sighting, fills, natural_anchor }
+import ./clusters
 import ./comparison { Comparison }
 import ./faults
 import ./geometry { Axis, Span }
@@ -51,6 +52,10 @@ fn Member.new(comparison: Comparison, index: Size, axis: Axis, has_stretched_ico
   }
 }
 
+fn Member.change_to(self, anchor: Anchor) -> Anchor? {
+  if anchor == @anchor { none } else { anchor }
+}
+
 // The span is off center by no more than a hundredth of the room.
 fn is_centered(span: Span, room: Int) -> Bool {
   50 * (span.start + span.end() - room).abs() <= room
@@ -74,15 +79,48 @@ fn judge_backdrop(member: Member) -> Anchor {
   if member.is_blank_sheet { :stretch } else { :center }
 }
 
-fn judge_alone(member: Member) -> Anchor {
-  (home, room) = (member.sighting.home, member.sighting.home_room)
-  is_right = match member.anchor {
-    :start | :center | :end => not is_implausible(member.anchor, home, room)
-    :stretch => not member.distorts_icon
-    :slide | :adrift => false
+// The span that the members covered in the ordinary layout. There's at least one of them.
+fn home_of(members: [Member]) -> Span {
+  var home = members[0].sighting.home
+  for member in members { home = home.joined(member.sighting.home) }
+  home
+}
+
+// The anchor for a cluster as a whole is the commonest one in it, if that's plausible.
+fn shared_anchor(cluster: [Member]) -> Anchor {
+  (home, room) = (home_of(cluster), cluster[0].sighting.home_room)
+  var best = natural_anchor(home, room)
+  for anchor in anchors.fixed_anchors {
+    is_commoner = cluster.count(member => member.anchor == anchor)
+      > cluster.count(member => member.anchor == best)
+    if is_commoner and not is_implausible(anchor, home, room) { best = anchor }
   }
 
-  if is_right { member.anchor } else { natural_anchor(home, room) }
+  best
+}
+
+// The members that have this anchor are where it's the natural one. So they may be a separate
+// thing that happens to be close, like a chat box beside a hotbar.
+fn stands_alone(cluster: [Member], anchor: Anchor) -> Bool {
+  alike = cluster.filter(member => member.anchor == anchor)
+  not alike.is_empty() and natural_anchor(home_of(alike), alike[0].sighting.home_room) == anchor
+}
+
+// Returns the anchor that each member should have.
+fn judge_cluster(cluster: [Member]) -> List<Anchor> {
+  // A cluster that stretches harmlessly is meant to spread out, so its members needn't agree.
+  is_elastic = cluster.any(member => member.anchor is :stretch)
+    and not cluster.any(member => member.distorts_icon)
+  if is_elastic {
+    return cluster.map(member => match member.anchor {
+      :start | :center | :end | :stretch => member.anchor
+      :slide | :adrift => natural_anchor(member.sighting.home, member.sighting.home_room)
+    })
+  }
+
+  shared = shared_anchor(cluster)
+  trusted = anchors.fixed_anchors.filter(anchor => stands_alone(cluster, anchor))
+  cluster.map(member => if trusted.has(member.anchor) { member.anchor } else { shared })
 }
 
 fn judge_click_area(area: Sighting) -> Anchor? {
@@ -94,11 +132,38 @@ fn judge_click_area(area: Sighting) -> Anchor? {
   }
 }
 
+// Only siblings that are shown together can be seen as one thing. Anything that fills its parent
+// would touch all the others, and a panel that stretches has been told that it may.
+fn clusters_of(comparison: Comparison, siblings: [Member]) -> List<List<Member>> {
+  var found = List<List<Member>>(), shown = List<Size>(), hidden = List<Size>()
+  for at, member in siblings {
+    is_stretching_panel =
+      member.anchor is :stretch and comparison.original(member.index).role is :panel
+    if is_stretching_panel or fills(member.sighting.home, member.sighting.home_room) {
+      found.push([member])
+    } else if comparison.wide.elements[member.index].is_shown {
+      shown.push(at)
+    } else {
+      hidden.push(at)
+    }
+  }
+
+  homes = siblings.map(member => comparison.original(member.index).home)
+  screen_height = comparison.original(screen_index).home.y.size
+  for cluster in clusters.find(homes, shown, screen_height)
+      + clusters.find(homes, hidden, screen_height) {
+    found.push(cluster.map(at => siblings[at]))
+  }
+
+  found
+}
+
 // Returns the anchor that each element should have, or none if it's right as it is. Only an element
 // with nothing in it is ever told to stretch, which placement.stet relies on.
 pub fn better_anchors(comparison: Comparison, axis: Axis) -> List<Anchor?> {
   has_stretched_icon = find_stretched_icons(comparison, axis)
   var better = List<Anchor?>.filled(comparison.wide.elements.size, none)
+  var families = Map<Size, List<Member>>()
   for index in comparison.paired() {
     member = Member(comparison, index, axis, has_stretched_icon[index])
     if not member.sighting.has_new_room() { continue }
@@ -106,9 +171,17 @@ pub fn better_anchors(comparison: Comparison, axis: Axis) -> List<Anchor?> {
     match comparison.original(index).role {
       :group => {}
       :click_area => better[index] = judge_click_area(member.sighting)
-      :icon | :panel | :plain => {
-        anchor = if member.fills_screen { judge_backdrop(member) } else { judge_alone(member) }
-        if anchor != member.anchor { better[index] = anchor }
+      :icon | :panel | :plain if member.fills_screen =>
+        better[index] = member.change_to(judge_backdrop(member))
+      :icon | :panel | :plain =>
+        families.get_or_insert(comparison.wide.elements[index].parent, []).push(member)
+    }
+  }
+
+  for _, siblings in families {
+    for cluster in clusters_of(comparison, siblings) {
+      for at, anchor in judge_cluster(cluster) {
+        better[cluster[at].index] = cluster[at].change_to(anchor)
       }
     }
   }

@@ -111,3 +111,48 @@ test "corrections are at the ultrawide screen's scale" {
   )
   expect plan.rect(1) == Rect(3147, 27, 266, 266)
 }
+
+// Where each element starts after the corrections.
+fn corrected_lefts(ordinary: List<Entry>, wide: List<Entry>) -> List<Int> {
+  Plan(compare(ordinary, wide)).x[1..].map(placed => placed.span.start)
+}
+
+fn row(lefts: [Int], width: Int) -> List<Entry> { lefts.map(left => icon("", left, width)) }
+
+test "a row with no frame is moved as one, though it reaches into each third of the screen" {
+  hotbar = row([330, 660, 990, 1320], 300)
+  centered = [650, 980, 1310, 1640]
+  expect corrected_lefts(hotbar, row([440, 880, 1320, 1760], 400)) == centered
+  expect corrected_lefts(hotbar, row([650, 980, 990, 1640], 300)) == centered
+}
+
+test "a centered row that stayed behind is centered again" {
+  hotbar = row([315, 645, 975, 1305], 300)
+  expect corrected_lefts(hotbar, hotbar) == [635, 965, 1295, 1625]
+}
+
+test "a row that runs from the left edge past the middle is left alone" {
+  tabs = row([0, 270, 540, 810, 1080, 1350], 260)
+  expect corrections(tabs, tabs) == []
+}
+
+test "neighbors that each have their natural anchor are left alone" {
+  expect corrections(
+    [icon("chat", 0, 600), icon("hotbar", 620, 680)],
+    [icon("chat", 0, 600), icon("hotbar", 940, 680)],
+  ) == []
+}
+
+test "what's around a stretching field may spread out with it" {
+  expect corrections(
+    [icon("lens", 700), frame("field", [770, 0, 380, 60]), icon("go", 1160)],
+    [icon("lens", 700), frame("field", [770, 0, 1020, 60]), icon("go", 1800)],
+  ) == []
+}
+
+test "a label that was stretched with its icon stays beside it" {
+  expect corrected_lefts(
+    [frame("ammo", [1500, 0, 300, 40]), icon("bullet", 1800)],
+    [frame("ammo", [2000, 0, 400, 40]), icon("bullet", 2400, 80)],
+  ) == [2140, 2440]
+}

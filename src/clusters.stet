@@ -1,0 +1,35 @@
+// Finds siblings that a player sees as one thing, such as a hotbar's slots or a window and the
+// buttons on it, even though no frame holds them together.
+import graph { UnionFind }
+import ./geometry { Rect }
+
+// Neighbors are at most this fraction of the screen's height apart, which is 36 pixels at 1080.
+const reach_divisor = 30
+
+// Of two rectangles that are close, either one is on the other or they're of a kind.
+fn belong_together(a: Rect, b: Rect) -> Bool {
+  common = a.clipped(b)
+  common == a or common == b or max(a.y.size, b.y.size) <= 2 * min(a.y.size, b.y.size)
+}
+
+// Splits `members`, which are indexes of `rects`, into clusters.
+pub fn find(rects: [Rect], members: [Size], screen_height: Int) -> List<List<Size>> {
+  var sets = UnionFind()
+  geometry.each_overlap(rects, members, -1 - screen_height / reach_divisor, (first, second) => {
+    if belong_together(rects[first], rects[second]) { _ = sets.union(first, second) }
+  })
+
+  var clusters = Map<Size, List<Size>>()
+  for member in members { clusters.get_or_insert(sets.find(member), []).push(member) }
+  clusters.values()
+}
+
+test "neighbors form a chain, which a wider gap breaks" {
+  rects = [0, 96, 289, 192].map(left => Rect(left, 0, 60, 60))
+  expect find(rects, [0, 1, 2, 3], 1080) == [[0, 1, 3], [2]]
+}
+
+test "a window takes in what's on it, but not a small thing beside it" {
+  rects = [Rect(0, 0, 500, 500), Rect(400, 400, 60, 60), Rect(490, 0, 60, 60)]
+  expect find(rects, [0, 1, 2], 1080) == [[0, 1], [2]]
+}
