@@ -14,6 +14,7 @@ data Member {
   anchor: Anchor,
   distorts_icon: Bool,  // It stretches, and so does an icon that it is or holds.
   fills_screen: Bool,
+  stands_apart: Bool,    // It fills its parent or is a stretching panel, so it joins no cluster.
   is_blank_sheet: Bool,  // There's nothing on it or in it that stretching could distort.
 }
 
@@ -39,15 +40,18 @@ fn Member.new(comparison: Comparison, index: Size, axis: Axis, has_stretched_ico
   element = comparison.wide.elements[index]
   role = comparison.original(index).role
   sighting = comparison.sighting(index, axis)
+  anchor = sighting.anchor()
   is_full = fills_screen(comparison, index, axis)
   is_empty = element.children.is_empty() and element.click_area is none
   Member {
     index,
     sighting,
-    anchor: sighting.anchor(),
+    anchor,
     // A frame across the whole screen is right to stretch, so the blame passes to what's in it.
     distorts_icon: has_stretched_icon and (role is :icon or not is_full),
     fills_screen: is_full,
+    stands_apart: fills(sighting.home, sighting.home_room)
+      or (role is :panel and anchor is :stretch),
     is_blank_sheet: is_empty and (role is :panel or (role is :plain and element.art.is_empty())),
   }
 }
@@ -101,13 +105,19 @@ fn shared_anchor(cluster: [Member]) -> Anchor {
 
 // The members that have this anchor are where it's the natural one. So they may be a separate
 // thing that happens to be close, like a chat box beside a hotbar.
-fn stands_alone(cluster: [Member], anchor: Anchor) -> Bool {
+fn is_separate_thing(cluster: [Member], anchor: Anchor) -> Bool {
   alike = cluster.filter(member => member.anchor == anchor)
   not alike.is_empty() and natural_anchor(home_of(alike), alike[0].sighting.home_room) == anchor
 }
 
 // Returns the anchor that each member should have.
-fn judge_cluster(cluster: [Member]) -> List<Anchor> {
+fn judge_cluster(cluster: [Member], suspects: Set<Size>) -> List<Anchor> {
+  // Natural anchors keep things in their order from one edge to the other, so they don't collide.
+  if cluster.any(member => suspects.has(member.index) and not member.stands_apart) {
+    natural = natural_anchor(home_of(cluster), cluster[0].sighting.home_room)
+    return cluster.map(_ => natural)
+  }
+
   // A cluster that stretches harmlessly is meant to spread out, so its members needn't agree.
   is_elastic = cluster.any(member => member.anchor is :stretch)
     and not cluster.any(member => member.distorts_icon)
@@ -119,7 +129,7 @@ fn judge_cluster(cluster: [Member]) -> List<Anchor> {
   }
 
   shared = shared_anchor(cluster)
-  trusted = anchors.fixed_anchors.filter(anchor => stands_alone(cluster, anchor))
+  trusted = anchors.fixed_anchors.filter(anchor => is_separate_thing(cluster, anchor))
   cluster.map(member => if trusted.has(member.anchor) { member.anchor } else { shared })
 }
 
@@ -132,14 +142,11 @@ fn judge_click_area(area: Sighting) -> Anchor? {
   }
 }
 
-// Only siblings that are shown together can be seen as one thing. Anything that fills its parent
-// would touch all the others, and a panel that stretches has been told that it may.
+// Only siblings that are shown together can be seen as one thing.
 fn clusters_of(comparison: Comparison, siblings: [Member]) -> List<List<Member>> {
   var found = List<List<Member>>(), shown = List<Size>(), hidden = List<Size>()
   for at, member in siblings {
-    is_stretching_panel =
-      member.anchor is :stretch and comparison.original(member.index).role is :panel
-    if is_stretching_panel or fills(member.sighting.home, member.sighting.home_room) {
+    if member.stands_apart {
       found.push([member])
     } else if comparison.wide.elements[member.index].is_shown {
       shown.push(at)
@@ -159,8 +166,9 @@ fn clusters_of(comparison: Comparison, siblings: [Member]) -> List<List<Member>>
 }
 
 // Returns the anchor that each element should have, or none if it's right as it is. Only an element
-// with nothing in it is ever told to stretch, which placement.stet relies on.
-pub fn better_anchors(comparison: Comparison, axis: Axis) -> List<Anchor?> {
+// with nothing in it is ever told to stretch, which placement.stet relies on. `suspects` are the
+// elements whose anchors have proved to cause an overlap.
+pub fn better_anchors(comparison: Comparison, axis: Axis, suspects: Set<Size>) -> List<Anchor?> {
   has_stretched_icon = find_stretched_icons(comparison, axis)
   var better = List<Anchor?>.filled(comparison.wide.elements.size, none)
   var families = Map<Size, List<Member>>()
@@ -180,7 +188,7 @@ pub fn better_anchors(comparison: Comparison, axis: Axis) -> List<Anchor?> {
 
   for _, siblings in families {
     for cluster in clusters_of(comparison, siblings) {
-      for at, anchor in judge_cluster(cluster) {
+      for at, anchor in judge_cluster(cluster, suspects) {
         better[cluster[at].index] = cluster[at].change_to(anchor)
       }
     }

@@ -28,10 +28,13 @@ test "two captures give a report" with scenarios {
         map                left      (top)
         map/#0(arrow.png)  (center)  (middle)
 
+      Faults
+        stray  map  has the anchor left, should have right
+
       Corrections
         map  x +640  to 200x200 at 2340,20
 
-      0 faults, 1 correction, 0 left to fix by hand
+      1 fault, 1 correction, 0 left to fix by hand
 
       """
     expect run_command("a.json b.json") == CommandResult { stdout: expected }

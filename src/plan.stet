@@ -1,6 +1,7 @@
 // Works out the corrections, and the layout that they give.
 import ./anchors { Anchor, Sighting }
 import ./comparison { Comparison }
+import ./faults
 import ./geometry { Axis, Rect, Span }
 import ./intent
 import ./layout { Layout, screen_index }
@@ -8,7 +9,19 @@ import ./placement { Correction, Part, Placed }
 import ./scale
 
 // What becomes of each element of the ultrawide capture, along each axis.
-pub data Plan { x: List<Placed>, y: List<Placed> }
+pub data Plan {
+  x: List<Placed>,
+  y: List<Placed>,
+  better_x_anchors: List<Anchor?>,
+  better_y_anchors: List<Anchor?>,
+}
+
+pub fn Plan.better_anchor(self, index: Size, axis: Axis) -> Anchor? {
+  match axis {
+    :horizontal => @better_x_anchors[index]
+    :vertical => @better_y_anchors[index]
+  }
+}
 
 pub fn Plan.rect(self, index: Size) -> Rect { Rect { x: @x[index].span, y: @y[index].span } }
 
@@ -68,10 +81,35 @@ fn parts_along(comparison: Comparison, axis: Axis, better_anchors: [Anchor?]) ->
   parts
 }
 
-fn place_along(comparison: Comparison, axis: Axis) -> List<Placed> {
-  placement.place(parts_along(comparison, axis, intent.better_anchors(comparison, axis)))
+fn plan_with(comparison: Comparison, suspects: Set<Size>) -> Plan {
+  better_x_anchors = intent.better_anchors(comparison, :horizontal, suspects)
+  better_y_anchors = intent.better_anchors(comparison, :vertical, suspects)
+  Plan {
+    x: placement.place(parts_along(comparison, :horizontal, better_x_anchors)),
+    y: placement.place(parts_along(comparison, :vertical, better_y_anchors)),
+    better_x_anchors,
+    better_y_anchors,
+  }
 }
 
-pub fn Plan.new(comparison: Comparison) -> Plan {
-  Plan { x: place_along(comparison, :horizontal), y: place_along(comparison, :vertical) }
+// An anchor can look right and still run an element into another. So this tries a plan, suspects
+// whatever overlaps in it, and tries again. It returns the suspects that left the fewest overlaps.
+fn find_suspects(comparison: Comparison) -> Set<Size> {
+  var suspects = Set<Size>(), best = Set<Size>(), fewest = Int.max_value()
+  loop {
+    overlaps = faults.new_overlaps(comparison, plan_with(comparison, suspects).rects())
+    if overlaps.size < fewest { (best, fewest) = (suspects, overlaps.size) }
+
+    known = suspects.size
+    for (first, second) in overlaps {
+      // Moving an ancestor that they share would move them both.
+      shared = comparison.wide.common_ancestor(first, second)
+      lineages = comparison.wide.lineage(first) + comparison.wide.lineage(second)
+      suspects.extend(lineages.filter(index => index > shared))
+    }
+
+    if suspects.size == known { return best }
+  }
 }
+
+pub fn Plan.new(comparison: Comparison) -> Plan { plan_with(comparison, find_suspects(comparison)) }

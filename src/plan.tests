@@ -156,3 +156,28 @@ test "a label that was stretched with its icon stays beside it" {
     [frame("ammo", [2000, 0, 400, 40]), icon("bullet", 2400, 80)],
   ) == [2140, 2440]
 }
+
+test "an anchor that looks right is changed if it causes an overlap" {
+  ordinary = [icon("compass", 930), icon("clock", 1230)]
+  expect corrections(ordinary, [icon("compass", 1250), icon("clock", 1230)])
+    == [("clock", [320, 0, 0, 0])]
+}
+
+test "a correction doesn't run an element into one that stayed behind" {
+  stale = [icon("compass", 930), frame("", [1220, 0, 80, 80], [icon("clock", 1230)])]
+  expect corrected_lefts(stale, stale) == [1250, 1540, 1550]
+}
+
+test "a frame that stretches over its neighbor gets its size back" {
+  expect corrections(
+    [frame("chat", [0, 0, 480, 300]), icon("mail", 540)],
+    [frame("chat", [0, 0, 640, 300]), icon("mail", 540)],
+  ) == [("chat", [0, 0, -160, 0])]
+}
+
+test "an overlap that's in the ordinary layout too moves nothing" {
+  expect corrections(
+    [frame("chat", [0, 0, 560, 300]), icon("mail", 540)],
+    [frame("chat", [0, 0, 746, 300]), icon("mail", 540)],
+  ) == []
+}

@@ -83,6 +83,30 @@ fn unpaired_rows(comparison: Comparison) -> List<List<Text>> {
     + unpaired_rows_of(comparison.wide, has_original, "only in the ultrawide capture")
 }
 
+fn misplacement_text(comparison: Comparison, plan: Plan, index: Size) -> Text {
+  for axis in Axis.all {
+    better = plan.better_anchor(index, axis) else continue
+    anchor = comparison.sighting(index, axis).anchor()
+    return "has the anchor {anchor.word(axis)}, should have {better.word(axis)}"
+  }
+
+  "isn't where it was in its parent"
+}
+
+// Everything else that needs a correction. A distorted icon or a separated click area has its row.
+fn misplaced_rows(comparison: Comparison, plan: Plan, found: Faults) -> List<List<Text>> {
+  listed = Set.of(found.distorted_icons + found.separated_clicks)
+  comparison.paired()
+    .filter(
+      index => (plan.is_corrected(index) or plan.is_held_back(index)) and not listed.has(index)
+    )
+    .map(index => {
+      is_resized = Axis.all.any(axis => comparison.sighting(index, axis).has_new_size())
+      fault: Text = if is_resized { "wrong size" } else { "stray" }
+      [fault, comparison.wide.label(index), misplacement_text(comparison, plan, index)]
+    })
+}
+
 fn correction_text(plan: Plan, index: Size) -> Text {
   (x, y) = (plan.x[index].correction, plan.y[index].correction)
   [("x", x.shift), ("y", y.shift), ("width", x.growth), ("height", y.growth)]
@@ -119,7 +143,9 @@ fn summary(fault_count: Int, correction_count: Int, remaining_count: Int) -> Tex
 
 pub fn write(comparison: Comparison, plan: Plan) -> Text {
   captured = comparison.wide.rects()
-  found = fault_rows(comparison, faults.find(comparison, captured), captured)
+  captured_faults = faults.find(comparison, captured)
+  found = fault_rows(comparison, captured_faults, captured)
+    + misplaced_rows(comparison, plan, captured_faults)
   corrections = correction_rows(comparison, plan)
   remaining = remaining_rows(comparison, plan)
   heading(comparison)
