@@ -22,10 +22,16 @@ pub data Entry {
   visible: Bool? = none,
   rect: Bounds? = none,
   click: Bounds? = none,
+  rest: json.Unknown = json.Unknown.empty(),  // The game's own fields, kept for the fixed layout.
   children: List<Entry>? = none,
 } where rect is not none or children is not none, "needs a rect or children"
 
-pub data LayoutFile { width: ScreenSide, height: ScreenSide, elements: List<Entry> }
+pub data LayoutFile {
+  width: ScreenSide,
+  height: ScreenSide,
+  rest: json.Unknown = json.Unknown.empty(),
+  elements: List<Entry>,
+}
 
 pub LayoutFile is Json
 

@@ -1,17 +1,25 @@
-// The command itself: it reads the two captures and prints the report.
+// The command itself: it reads the two captures, prints the report and saves the corrections.
 import cli
 import io
 import system
 import ./comparison { Comparison }
 import ./layout { Layout }
 import ./layout_file { LayoutFile }
+import ./output
 import ./plan { Plan }
 import ./report
 
 // Finds what an ultrawide screen broke in a game's interface, and works out pixel corrections.
-data Options { ordinary: cli.File, ultrawide: cli.File }
+data Options {
+  ordinary: cli.File,   // the layout captured on an ordinary screen
+  ultrawide: cli.File,  // the same scene captured on the ultrawide screen
+  out: cli.File?,       // save the corrections here, as JSON
+  fixed: cli.File?,     // save the corrected ultrawide layout here
+}
 
-Options is cli.Cli { ordinary as "ORDINARY", ultrawide as "ULTRAWIDE" }
+Options is cli.Cli {
+  ordinary as "ORDINARY", ultrawide as "ULTRAWIDE", out as "-o --out"
+}
 
 // The ways that a run can fail. Each one holds the message for the user.
 type Failure = bad_input(Text) | write_failed(Text)
@@ -28,7 +36,22 @@ fn is_narrower(first: LayoutFile, second: LayoutFile) -> Bool {
   first.width * second.height < second.width * first.height
 }
 
+fn refuse_if_same(target: Path, other: Path, what: Str) {
+  is_same = io.is_same_file(target, other) catch e { fail Failure.write_failed("{e}") }
+  if is_same { fail Failure.bad_input("{target} would overwrite {what}") }
+}
+
+fn save(target: Path, contents: Str) {
+  io.save(target, contents) catch e { fail Failure.write_failed("{e}") }
+}
+
 fn run(options: Options) {
+  for option in [options.out, options.fixed] {
+    target = option else continue
+    refuse_if_same(target.path(), options.ordinary.path(), "a capture")
+    refuse_if_same(target.path(), options.ultrawide.path(), "a capture")
+  }
+
   ordinary_file = read_capture(options.ordinary)
   wide_file = read_capture(options.ultrawide)
   if is_narrower(wide_file, ordinary_file) {
@@ -36,7 +59,20 @@ fn run(options: Options) {
   }
 
   comparison = Comparison(Layout(ordinary_file), Layout(wide_file))
-  text = report.write(comparison, Plan(comparison))
+  plan = Plan(comparison)
+
+  // The files come before the report, so that they're saved even if its reader stops early.
+  if options.out is some(out) { save(out.path(), output.corrections(comparison, plan)) }
+  if options.fixed is some(fixed) {
+    if options.out is some(out) { refuse_if_same(fixed.path(), out.path(), "the corrections") }
+    layout = output.fixed_layout(wide_file, comparison.wide, plan) catch e {
+      fail Failure.write_failed("{e.element} would be beyond 1,000,000 pixels in the fixed layout")
+    }
+
+    save(fixed.path(), layout)
+  }
+
+  text = report.write(comparison, plan)
   io.with_stdout(add => add(text)) catch e {
     fail Failure.write_failed("the report is incomplete: {e.text()}")
   }
