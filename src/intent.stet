@@ -12,8 +12,8 @@ data Member {
   index: Size,
   sighting: Sighting,
   anchor: Anchor,
-  distorts_icon: Bool,  // It stretches, and so does an icon that it is or holds.
-  fills_screen: Bool,
+  distorts_icon: Bool,   // It stretches, and so does an icon that it is or holds.
+  is_backdrop: Bool,     // It covered the ordinary screen, evenly.
   stands_apart: Bool,    // It fills its parent or is a stretching panel, so it joins no cluster.
   is_blank_sheet: Bool,  // There's nothing on it or in it that stretching could distort.
 }
@@ -49,7 +49,7 @@ fn Member.new(comparison: Comparison, index: Size, axis: Axis, has_stretched_ico
     anchor,
     // A frame across the whole screen is right to stretch, so the blame passes to what's in it.
     distorts_icon: has_stretched_icon and (role is :icon or not is_full),
-    fills_screen: is_full,
+    is_backdrop: is_full and is_centered(sighting.home, sighting.home_room),
     stands_apart: fills(sighting.home, sighting.home_room)
       or (role is :panel and anchor is :stretch),
     is_blank_sheet: is_empty and (role is :panel or (role is :plain and element.art.is_empty())),
@@ -179,7 +179,7 @@ pub fn better_anchors(comparison: Comparison, axis: Axis, suspects: Set<Size>) -
     match comparison.original(index).role {
       :group => {}
       :click_area => better[index] = judge_click_area(member.sighting)
-      :icon | :panel | :plain if member.fills_screen =>
+      :icon | :panel | :plain if member.is_backdrop =>
         better[index] = member.change_to(judge_backdrop(member))
       :icon | :panel | :plain =>
         families.get_or_insert(comparison.wide.elements[index].parent, []).push(member)

@@ -181,3 +181,8 @@ test "an overlap that's in the ordinary layout too moves nothing" {
     [frame("chat", [0, 0, 746, 300]), icon("mail", 540)],
   ) == []
 }
+
+test "something wide that's off center isn't taken for a backdrop" {
+  expect corrections([frame("banner", [384, 0, 1824, 9])], [frame("banner", [1024, 0, 1824, 9])])
+    == []
+}
