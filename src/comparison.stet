@@ -18,7 +18,7 @@ pub data Comparison {
   wide: Layout,
   scale: Scale,
   originals: List<Original?>,  // An element with no partner has none.
-}
+} where originals.size == wide.elements.size
 
 fn find_originals(ordinary: Layout, wide: Layout, scale: Scale) -> List<Original?> {
   partners = pairing.pair(ordinary, wide, scale)

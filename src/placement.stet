@@ -35,6 +35,36 @@ pub data Placed {
   is_held_back: Bool = false,  // It fell short of its goal, to keep something on the screen.
 }
 
+// If any of it was on the screen then some still is, and it hangs no further over either edge.
+pub spec fn stays_on_screen(before: Span, after: Span, screen_size: Int) -> Bool {
+  if before.size > 0 and before.start < screen_size and before.start + before.size > 0 {
+    after.size > 0
+      and after.start < screen_size
+      and after.start + after.size > 0
+      and after.start >= min(before.start, 0)
+      and after.start + after.size <= max(before.start + before.size, screen_size)
+  } else {
+    true
+  }
+}
+
+// What `carried` and then the correction come to, in exact arithmetic.
+pub spec fn adds_up(
+  part: Part,
+  parent_before: Span,
+  parent_after: Span,
+  correction: Correction,
+  span: Span,
+) -> Bool {
+  if parent_after.size != parent_before.size and part.home is some(home) {
+    span.start == parent_after.start + home.start + correction.shift
+      and span.size == home.size + correction.growth
+  } else {
+    span.start == part.span.start + parent_after.start - parent_before.start + correction.shift
+      and span.size == part.span.size + correction.growth
+  }
+}
+
 // How far a block may be from its ideal place. There's no such place if `low` is above `high`.
 data Leeway { low: Int, high: Int }
 
@@ -54,9 +84,36 @@ fn leeway_of(captured: Span, ideal: Span, screen_size: Int) -> Leeway {
 // Where a part would be if the screen had no edges, and which part leads its block.
 data Ideal { span: Span, leader: Size }
 
+spec fn is_ideal(parts: [Part], ideals: [Ideal], index: Int) -> Bool {
+  part = parts[index]
+  part.parent < index
+    and ideals[index].leader <= index
+    and if part.goal is none {
+      ideals[index].leader == ideals[part.parent].leader
+        and adds_up(
+          part,
+          parts[part.parent].span,
+          ideals[part.parent].span,
+          Correction {},
+          ideals[index].span,
+        )
+    } else {
+      ideals[index].leader == index
+        and part.goal is some(goal)
+        and ideals[index].span.size == goal.size
+    }
+}
+
 fn ideal_places(parts: [Part]) -> List<Ideal> {
+  claim result.size == parts.size and parts.size > 0
+  claim result[0] == Ideal { span: parts[0].span, leader: 0 }
+  claim every index in 1..parts.size { is_ideal(parts, result, index) }
+
   var ideals: List<Ideal> = [Ideal { span: parts[screen_index].span, leader: screen_index }]
   for index in 1..parts.size {
+    invariant ideals.size == index and ideals[0] == Ideal { span: parts[0].span, leader: 0 }
+    invariant every done in 1..index { is_ideal(parts, ideals, done) }
+
     part = parts[index]
     parent = ideals[part.parent]
     ideals.push(
@@ -71,11 +128,35 @@ fn ideal_places(parts: [Part]) -> List<Ideal> {
   ideals
 }
 
+// No shift within the leeway takes the part off the screen.
+spec fn is_safe(part: Part, ideal: Span, leeway: Leeway, screen_size: Int) -> Bool {
+  not part.is_visible
+    or leeway.low > leeway.high
+    or (ideal.size > 0
+      and ideal.start + leeway.high < screen_size
+      and ideal.start + ideal.size + leeway.low > 0
+      and ideal.start + leeway.low >= min(part.span.start, 0)
+      and ideal.start + ideal.size + leeway.high
+        <= max(part.span.start + part.span.size, screen_size))
+}
+
 // Each block's leeway, at its leader's index.
 fn block_leeways(parts: [Part], ideals: [Ideal]) -> List<Leeway> {
+  require ideals.size == parts.size
+  proved require every ideal in ideals { ideal.leader < parts.size }
+  claim result.size == parts.size
+  claim every index, part in parts {
+    is_safe(part, ideals[index].span, result[ideals[index].leader], parts[0].span.size)
+  }
+
   screen_size = parts[screen_index].span.size
   var leeways = List.filled(parts.size, any_leeway)
   for index, part in parts {
+    invariant leeways.size == parts.size
+    invariant every done in 0..index {
+      is_safe(parts[done], ideals[done].span, leeways[ideals[done].leader], screen_size)
+    }
+
     if not part.is_visible { continue }
     own = leeway_of(part.span, ideals[index].span, screen_size)
     block = leeways[ideals[index].leader]
@@ -88,11 +169,57 @@ fn block_leeways(parts: [Part], ideals: [Ideal]) -> List<Leeway> {
   leeways
 }
 
+// The part is where its block is, which is either as captured or within the block's leeway.
+spec fn is_with_block(
+  parts: [Part],
+  ideals: [Ideal],
+  leeways: [Leeway],
+  span: Span,
+  index: Int,
+) -> Bool {
+  ideal = ideals[index]
+  leeway = leeways[ideal.leader]
+  if ideal.leader == 0 or leeway.low > leeway.high {
+    span == parts[index].span
+  } else {
+    span.size == ideal.span.size and leeway.low <= span.start - ideal.span.start <= leeway.high
+  }
+}
+
+pub spec fn is_accounted_for(parts: [Part], placed: [Placed], index: Int) -> Bool {
+  part = parts[index]
+  part.parent < index
+    and adds_up(
+      part,
+      parts[part.parent].span,
+      placed[part.parent].span,
+      placed[index].correction,
+      placed[index].span,
+    )
+    and (part.goal is not none or placed[index].correction == Correction {})
+}
+
 pub fn place(parts: [Part]) -> List<Placed> {
+  claim result.size == parts.size
+  claim every index, part in parts {
+    if part.is_visible {
+      stays_on_screen(part.span, result[index].span, parts[0].span.size)
+    }
+  }
+
+  claim every index in 1..parts.size { is_accounted_for(parts, result, index) }
+
   ideals = ideal_places(parts)
   leeways = block_leeways(parts, ideals)
   var placed: List<Placed> = [Placed { span: parts[screen_index].span }]
   for index in 1..parts.size {
+    invariant placed.size == index
+    invariant every done in 0..index {
+      is_with_block(parts, ideals, leeways, placed[done].span, done)
+    }
+
+    invariant every done in 1..index { is_accounted_for(parts, placed, done) }
+
     part = parts[index]
     parent = placed[part.parent].span
     carried = part.carried(parts[part.parent].span, parent)

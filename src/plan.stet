@@ -40,6 +40,50 @@ fn is_visible(wide: Layout, index: Size) -> Bool {
   element.is_shown and element.role is not :click_area and element.rect.overlaps(wide.screen())
 }
 
+// The player can see some of it.
+spec fn can_be_seen(wide: Layout, index: Int) -> Bool {
+  (element, screen) = (wide.elements[index], wide.elements[0].rect)
+  element.is_shown
+    and element.role is not :click_area
+    and max(element.rect.x.start, screen.x.start)
+      < min(element.rect.x.start + element.rect.x.size, screen.x.start + screen.x.size)
+    and max(element.rect.y.start, screen.y.start)
+      < min(element.rect.y.start + element.rect.y.size, screen.y.start + screen.y.size)
+}
+
+// Along this axis, its parent has the ordinary size, and it has its ordinary place in that parent,
+// give or take rounding. The parent can be anywhere.
+spec fn merely_follows(comparison: Comparison, index: Int, axis: Axis) -> Bool {
+  element = comparison.wide.elements[index]
+  original = comparison.originals[index] else return false
+  parent_original = comparison.originals[element.parent] else return false
+  (span, parent) =
+    (element.rect.along(axis), comparison.wide.elements[element.parent].rect.along(axis))
+  (home, parent_home) = (original.home.along(axis), parent_original.home.along(axis))
+  -2 <= parent.size - parent_home.size <= 2
+    and -2 <= span.size - home.size <= 2
+    and -2 <= (span.start - parent.start) - (home.start - parent_home.start) <= 2
+}
+
+// What the corrections promise for one element, along one axis.
+spec fn keeps_the_rules(comparison: Comparison, axis: Axis, placed: [Placed], index: Int) -> Bool {
+  element = comparison.wide.elements[index]
+  (span, parent) =
+    (element.rect.along(axis), comparison.wide.elements[element.parent].rect.along(axis))
+  (after, parent_after, correction) =
+    (placed[index].span, placed[element.parent].span, placed[index].correction)
+  screen_size = comparison.wide.elements[0].rect.along(axis).size
+  is_on_screen =
+    not can_be_seen(comparison.wide, index) or placement.stays_on_screen(span, after, screen_size)
+  is_spared = not merely_follows(comparison, index, axis) or correction == Correction {}
+
+  // In a parent that has only moved, it ends up where that move and its own correction take it.
+  adds_up = parent_after.size != parent.size
+    or (after.start == span.start + (parent_after.start - parent.start) + correction.shift
+      and after.size == span.size + correction.growth)
+  is_on_screen and is_spared and adds_up
+}
+
 // Where in its parent an element ought to be, or none if following the parent will do.
 fn goal_of(sighting: Sighting, better_anchor: Anchor?, is_parent_resized: Bool) -> Span? {
   // In a parent of the ordinary size, any anchor leads to the ordinary place.
@@ -54,10 +98,24 @@ fn goal_of(sighting: Sighting, better_anchor: Anchor?, is_parent_resized: Bool) 
   if is_right_size { Span { start: place.start, size: sighting.span.size } } else { place }
 }
 
+spec fn describes(comparison: Comparison, axis: Axis, part: Part, index: Int) -> Bool {
+  element = comparison.wide.elements[index]
+  part.parent == element.parent
+    and part.span == element.rect.along(axis)
+    and part.is_visible == can_be_seen(comparison.wide, index)
+    and (index == 0 or part.goal is none or not merely_follows(comparison, index, axis))
+}
+
 fn parts_along(comparison: Comparison, axis: Axis, better_anchors: [Anchor?]) -> List<Part> {
+  claim result.size == comparison.wide.elements.size
+  claim every index, part in result { describes(comparison, axis, part, index) }
+
   wide = comparison.wide
   var parts = List<Part>(), is_resized = List<Bool>()
   for index, element in wide.elements {
+    invariant parts.size == index
+    invariant every done in 0..index { describes(comparison, axis, parts[done], done) }
+
     span = element.rect.along(axis)
     var part = Part { parent: element.parent, span, is_visible: is_visible(wide, index) }
     var size = span.size
@@ -82,6 +140,12 @@ fn parts_along(comparison: Comparison, axis: Axis, better_anchors: [Anchor?]) ->
 }
 
 fn plan_with(comparison: Comparison, suspects: Set<Size>) -> Plan {
+  claim result.x.size == result.y.size == comparison.wide.elements.size
+  claim every index in 1..comparison.wide.elements.size {
+    keeps_the_rules(comparison, :horizontal, result.x, index)
+      and keeps_the_rules(comparison, :vertical, result.y, index)
+  }
+
   better_x_anchors = intent.better_anchors(comparison, :horizontal, suspects)
   better_y_anchors = intent.better_anchors(comparison, :vertical, suspects)
   Plan {
@@ -112,4 +176,12 @@ fn find_suspects(comparison: Comparison) -> Set<Size> {
   }
 }
 
-pub fn Plan.new(comparison: Comparison) -> Plan { plan_with(comparison, find_suspects(comparison)) }
+pub fn Plan.new(comparison: Comparison) -> Plan {
+  claim result.x.size == result.y.size == comparison.wide.elements.size
+  claim every index in 1..comparison.wide.elements.size {
+    keeps_the_rules(comparison, :horizontal, result.x, index)
+      and keeps_the_rules(comparison, :vertical, result.y, index)
+  }
+
+  plan_with(comparison, find_suspects(comparison))
+}
