@@ -9,8 +9,7 @@ import ./scale { Scale, is_near }
 pub data Original {
   index: Size,  // Its index in the ordinary capture.
   role: Role,
-  rect: Rect,
-  home: Rect,  // `rect` at the ultrawide capture's scale.
+  home: Rect,  // Its ordinary rectangle, at the ultrawide capture's scale.
 }
 
 pub data Comparison {
@@ -28,7 +27,7 @@ fn find_originals(ordinary: Layout, wide: Layout, scale: Scale) -> List<Original
 
     // A group has no rectangle to correct. Other roles come from the capture that isn't distorted.
     role = if wide.elements[at].role is :group { Role.group } else { element.role }
-    some(Original { index, role, rect: element.rect, home: scale.rect(element.rect) })
+    some(Original { index, role, home: scale.rect(element.rect) })
   })
 }
 

@@ -2,7 +2,7 @@
 // the ultrawide capture, so it can judge the corrected layout as well as the captured one.
 import ./anchors { Sighting }
 import ./comparison { Comparison }
-import ./geometry { Axis, Rect }
+import ./geometry { Axis, Rect, Span }
 import ./layout { screen_index }
 import ./scale { is_near }
 
@@ -56,7 +56,23 @@ fn is_drawn(comparison: Comparison, index: Size) -> Bool {
 }
 
 fn was_overlapping(comparison: Comparison, first: Size, second: Size) -> Bool {
-  comparison.original(first).rect.overlaps(comparison.original(second).rect)
+  elements = comparison.ordinary.elements
+  elements[comparison.original(first).index].rect.overlaps(
+    elements[comparison.original(second).index].rect
+  )
+}
+
+// Both are in the ordinary capture, and they have no pixel in common there.
+spec fn were_apart(comparison: Comparison, pair: (Size, Size)) -> Bool {
+  some(some(first)) = comparison.originals.get(pair.0) else return false
+  some(some(second)) = comparison.originals.get(pair.1) else return false
+  a = comparison.ordinary.elements.get(first.index) else return false
+  b = comparison.ordinary.elements.get(second.index) else return false
+  are_disjoint(a.rect.x, b.rect.x) or are_disjoint(a.rect.y, b.rect.y)
+}
+
+spec fn are_disjoint(a: Span, b: Span) -> Bool {
+  a.size <= 0 or b.size <= 0 or a.start + a.size <= b.start or b.start + b.size <= a.start
 }
 
 // The nearest ancestor that's drawn, or else the screen.
@@ -80,11 +96,15 @@ fn outermost(comparison: Comparison, overlaps: [(Size, Size)]) -> List<(Size, Si
 }
 
 pub fn new_overlaps(comparison: Comparison, rects: [Rect]) -> List<(Size, Size)> {
+  claim every pair in result { were_apart(comparison, pair) }
+
   screen = comparison.wide.screen()
   on_screen = rects.map(rect => rect.clipped(screen))
   drawn = comparison.paired().filter(index => is_drawn(comparison, index))
   var overlaps = List<(Size, Size)>()
   geometry.each_overlap(on_screen, drawn, comparison.scale.tolerance(), (first, second) => {
+    invariant every pair in overlaps { were_apart(comparison, pair) }
+
     if not was_overlapping(comparison, first, second)
         and comparison.wide.common_ancestor(first, second) != first {
       overlaps.push((first, second))
@@ -95,6 +115,8 @@ pub fn new_overlaps(comparison: Comparison, rects: [Rect]) -> List<(Size, Size)>
 }
 
 pub fn find(comparison: Comparison, rects: [Rect]) -> Faults {
+  claim every pair in result.new_overlaps { were_apart(comparison, pair) }
+
   Faults {
     distorted_icons: distorted_icons(comparison, rects),
     new_overlaps: new_overlaps(comparison, rects),
