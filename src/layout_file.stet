@@ -2,7 +2,7 @@
 import json { Json }
 import ./geometry { Rect, Span }
 
-// Both limits are far beyond any monitor. They keep products of lengths inside an Int.
+// Both limits are far beyond any monitor. They keep a scaled length well inside an Int.
 const max_screen_side = 100_000
 const max_coordinate = 1_000_000.0
 

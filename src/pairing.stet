@@ -85,11 +85,11 @@ fn misfit(a: Candidate, b: Candidate) -> Int {
     center = from.within(from_parent).start + from.size / 2
     travel = to.within(to_parent).start + to.size / 2 - center
     growth = to_parent.size - from_parent.size
-    proportional = if from_parent.size == 0 { 0 } else { center * growth / from_parent.size }
-    min(
-      min(travel.abs(), (travel - growth).abs()),
-      min((travel - growth / 2).abs(), (travel - proportional).abs()),
-    )
+    by_fixed_anchor = min(travel.abs(), min((travel - growth / 2).abs(), (travel - growth).abs()))
+    if from_parent.size == 0 { return by_fixed_anchor }
+
+    by_proportion = (travel - i128(center) * growth / from_parent.size).abs()
+    Int(min(i128(by_fixed_anchor), by_proportion))
   })
 }
 

@@ -138,7 +138,7 @@ fn remaining_rows(comparison: Comparison, plan: Plan) -> List<List<Text>> {
 fn summary(fault_count: Int, correction_count: Int, remaining_count: Int) -> Text {
   found = fault_count.with_noun("fault", "faults")
   corrections = correction_count.with_noun("correction", "corrections")
-  "\n{found}, {corrections}, {remaining_count} left to fix by hand\n"
+  "\n{found}, {corrections}, {remaining_count.with_commas()} left to fix by hand\n"
 }
 
 pub fn write(comparison: Comparison, plan: Plan) -> Text {

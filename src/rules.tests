@@ -6,7 +6,7 @@ import ./geometry { Rect }
 import ./layout_file { Entry }
 import ./plan { Plan }
 import ./report
-import ./samples { bounds, screen }
+import ./samples { bounds, frame, hidden, picture, screen }
 
 type Cell = Int where -2 <= it <= 20  // Twentieths of the parent's size.
 type Depth = Int where 0 <= it <= 3
@@ -234,4 +234,13 @@ test "a child that was stretched with its parent shrinks with it, uncorrected" (
       expect not plan.is_corrected(index)
     }
   }
+}
+
+test "the largest numbers at the largest scale don't overflow" {
+  far = picture("far", [1_000_000, -1_000_000, 1_000_000, 1_000_000])
+  near = picture("far", [0, 0, 9, 1])
+  ordinary = screen(1, 1, [frame("", [0, 0, 1_000_000, 1_000_000], [Entry { ..far, kind: :icon }])])
+  wide = screen(100_000, 100_000, [frame("", [0, 0, 9, 9], [hidden(near)])])
+  comparison = Comparison(ordinary, wide)
+  expect report.write(comparison, Plan(comparison)).contains("2 elements paired")
 }
