@@ -18,10 +18,21 @@ expect_text() {
   grep -qF -- "$2" "$1" || { echo "expected '$2' in $1, but got: $(cat "$1")"; exit 1; }
 }
 
-echo '{"width": 1920, "height": 1080, "elements": [{"name": "map", "rect": [1700, 20, 200, 200]}]}' > a
-sed s/1920/2560/ a > b
-expect_exit 0 "$PROGRAM" a b
-expect_text out '1920x1080 -> 2560x1080'
+demo=$(dirname "$0")/../demo
+cp "$demo/ordinary.json" a
+cp "$demo/ultrawide.json" b
+expect_exit 0 "$PROGRAM" a b -o corrections --fixed fixed
+diff "$demo/report.txt" out
+expect_text corrections '"target":"click","dx":880'
+
+expect_exit 0 "$PROGRAM" a fixed
+expect_text out '0 faults, 0 corrections'
+
+# A link is another name for a capture.
+ln -s b link
+expect_exit 2 "$PROGRAM" a b --fixed link
+expect_text err 'would overwrite a capture'
+cmp "$demo/ultrawide.json" b
 
 expect_exit 2 "$PROGRAM" a missing
 expect_text err 'no such file or folder'
