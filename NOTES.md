@@ -17,3 +17,33 @@
    along by its parent.
 5. An interface that already suits my monitor is left alone.
 6. My captures are never overwritten.
+
+## Other rules
+
+- The interface is taken to scale with the screen's height, unless more elements keep their height
+  in pixels. Corrections are in the ultrawide capture's pixels.
+- The second capture may not have a narrower shape than the first.
+- Lengths count as equal within 2 pixels, or a little more if the interface is scaled up. An overlap
+  has to be deeper than that to be reported.
+- Elements are only paired if their parents are, and never if they have different names. Look-alikes
+  are paired by their order. An element with no partner is listed, and moves with its parent's left
+  and top edges, but is neither judged nor corrected.
+- An element's natural anchor is left, center or right, by the third of its parent that its center
+  was in. The same goes for top, middle and bottom.
+- An element strays if it slides or is adrift, if it sticks to one edge though it was in the far
+  third, or if it sticks to an edge though it was centered. It's given its natural anchor. Keeping
+  to the center is accepted from anywhere, unless that causes an overlap or parts it from its neighbors.
+- Stretching is corrected if it distorts an icon, that of a child or a neighbor included, or causes
+  an overlap, or if the parent's growth doesn't explain it. A frame across the whole screen may go on
+  stretching, and then its icons are corrected one by one.
+- Something that covered the ordinary screen and sits at one side of the ultrawide one is centered.
+  If it's empty, and is a panel or has no artwork, it's widened instead.
+- Siblings that are within a thirtieth of the screen's height of each other, and are of like height or
+  lie one on the other, are judged and moved together.
+- Overlaps are between shown elements that have artwork or no children, on the screen, and not with
+  an ancestor. If two such elements overlap, what's on them isn't listed too.
+- A click area that filled its button has to go on filling it. A smaller one has to be anchored in it.
+- Hidden elements are corrected too. They, click areas and anything that's wholly off the screen
+  already may be moved off it.
+- A correction that would push something off the screen stops at the edge, or is dropped if there's
+  no room at all. The report lists it as held back, along with any fault that remains.
