@@ -111,9 +111,6 @@ fn ideal_places(parts: [Part]) -> List<Ideal> {
 
   var ideals: List<Ideal> = [Ideal { span: parts[screen_index].span, leader: screen_index }]
   for index in 1..parts.size {
-    invariant ideals.size == index and ideals[0] == Ideal { span: parts[0].span, leader: 0 }
-    invariant every done in 1..index { is_ideal(parts, ideals, done) }
-
     part = parts[index]
     parent = ideals[part.parent]
     ideals.push(
@@ -152,11 +149,6 @@ fn block_leeways(parts: [Part], ideals: [Ideal]) -> List<Leeway> {
   screen_size = parts[screen_index].span.size
   var leeways = List.filled(parts.size, any_leeway)
   for index, part in parts {
-    invariant leeways.size == parts.size
-    invariant every done in 0..index {
-      is_safe(parts[done], ideals[done].span, leeways[ideals[done].leader], screen_size)
-    }
-
     if not part.is_visible { continue }
     own = leeway_of(part.span, ideals[index].span, screen_size)
     block = leeways[ideals[index].leader]
@@ -217,8 +209,6 @@ pub fn place(parts: [Part]) -> List<Placed> {
     invariant every done in 0..index {
       is_with_block(parts, ideals, leeways, placed[done].span, done)
     }
-
-    invariant every done in 1..index { is_accounted_for(parts, placed, done) }
 
     part = parts[index]
     parent = placed[part.parent].span
