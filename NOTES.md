@@ -25,6 +25,8 @@
 - The second capture may not have a narrower shape than the first.
 - Lengths count as equal within 2 pixels, or a little more if the interface is scaled up. An overlap
   has to be deeper than that to be reported.
+- An overlap in the ordinary capture counts however slight it is, before any rounding. Only a
+  billionth of a pixel or less is taken for edges that meet, since floats can't tell those apart.
 - Elements are only paired if their parents are, and never if they have different names. Look-alikes
   are paired by their order. An element with no partner is listed, and moves with its parent's left
   and top edges, but is neither judged nor corrected.

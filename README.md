@@ -67,8 +67,8 @@ These are proved of the corrections and overlaps that the program works out, for
 - A child that has its ordinary place and size, in a parent of the ordinary size, gets no correction,
   wherever the parent has gone. This holds along each axis, and allows 2 pixels for rounding.
 - In a parent that only moves, an element ends up just where that move and its own correction take it.
-- Two elements are never reported as overlapping if their partners share a pixel in the ordinary
-  capture, or if either has no partner.
+- Two elements are never reported as overlapping if their partners overlap in the ordinary capture,
+  even by a fraction of a pixel, or if either has no partner.
 
 Corrections are whole pixels by their type.
 

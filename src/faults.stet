@@ -4,6 +4,7 @@ import ./anchors { Sighting }
 import ./comparison { Comparison }
 import ./geometry { Axis, Rect, Span }
 import ./layout { screen_index }
+import ./layout_file
 import ./scale { is_near }
 
 pub data Faults {
@@ -56,19 +57,22 @@ fn is_drawn(comparison: Comparison, index: Size) -> Bool {
 }
 
 fn was_overlapping(comparison: Comparison, first: Size, second: Size) -> Bool {
+  claim result == not were_apart(comparison, (first, second))
+
   elements = comparison.ordinary.elements
-  elements[comparison.original(first).index].rect.overlaps(
-    elements[comparison.original(second).index].rect
-  )
+  (a, b) = (elements[comparison.original(first).index], elements[comparison.original(second).index])
+  a.rect.overlaps(b.rect) or layout_file.overlap(a.bounds, b.bounds)
 }
 
-// Both are in the ordinary capture, and they have no pixel in common there.
+// Both are in the ordinary capture, and they're apart there, both before and after rounding.
 spec fn were_apart(comparison: Comparison, pair: (Size, Size)) -> Bool {
+  opaque
   some(some(first)) = comparison.originals.get(pair.0) else return false
   some(some(second)) = comparison.originals.get(pair.1) else return false
   a = comparison.ordinary.elements.get(first.index) else return false
   b = comparison.ordinary.elements.get(second.index) else return false
-  are_disjoint(a.rect.x, b.rect.x) or are_disjoint(a.rect.y, b.rect.y)
+  (are_disjoint(a.rect.x, b.rect.x) or are_disjoint(a.rect.y, b.rect.y))
+    and layout_file.are_apart(a.bounds, b.bounds)
 }
 
 spec fn are_disjoint(a: Span, b: Span) -> Bool {

@@ -43,6 +43,29 @@ test "an overlap of even one pixel in the ordinary layout is never reported" {
   expect found.new_overlaps == []
 }
 
+fn strip(name: Str, left: F64, width: F64) -> Entry {
+  Entry { name, rect: [left, 30.0, width, 90.0] }
+}
+
+test "nor is an overlap of a fraction of a pixel, which rounding would hide" {
+  left = each(1300.1, 1300.399_999)
+  found = faults_of(
+    [strip("a", 1200.0, 100.4), strip("b", left, 90.0)],
+    [strip("a", 1560.0, 100.4), strip("b", 1620.1, 90.0)],
+  )
+  expect found.new_overlaps == []
+}
+
+test "elements that only met at a fraction of a pixel didn't overlap, however the sum rounds" {
+  tenths = each(0..10)
+  (width, left) = (F64(1000 + tenths) / 10.0, F64(13_002 + tenths) / 10.0)
+  found = faults_of(
+    [strip("a", 1200.2, width), strip("b", left, 90.0)],
+    [strip("a", 1560.2, width), strip("b", 1620.1, 90.0)],
+  )
+  expect found.new_overlaps == [(1, 2)]
+}
+
 test "an old overlap of two panels doesn't hide a new one of what's on them" {
   found = faults_of([card("a", 0), card("b", 95)], [card("a", 0), card("b", 50)])
   expect found.new_overlaps == [(2, 3)]

@@ -1,7 +1,7 @@
 // One capture of the interface, as a flat list in which each element comes after its parent.
 import printf
 import ./geometry { Rect }
-import ./layout_file { Entry, Kind, LayoutFile }
+import ./layout_file { Bounds, Entry, Kind, LayoutFile }
 
 // The screen is the first element, and is its own parent.
 pub const screen_index = 0
@@ -16,7 +16,8 @@ pub type Role =
 pub data Element {
   parent: Size,
   role: Role,
-  rect: Rect,
+  bounds: Bounds,         // Its rectangle as the file gives it, with any fractions.
+  rect: Rect,             // The same, in whole pixels.
   is_shown: Bool = true,  // Neither it nor an ancestor is hidden.
   name: Text = "",
   art: Text = "",
@@ -29,7 +30,8 @@ pub data Layout { elements: List<Element> }
 
 pub fn Layout.new(file: LayoutFile) -> Layout {
   rect = Rect(0, 0, file.width, file.height)
-  var layout = Layout { elements: [Element { parent: screen_index, role: :group, rect }] }
+  bounds: Bounds = [0.0, 0.0, F64(file.width), F64(file.height)]
+  var layout = Layout { elements: [Element { parent: screen_index, role: :group, bounds, rect }] }
   for entry in file.elements { layout.add(entry, screen_index) }
   layout
 }
@@ -53,16 +55,13 @@ fn role_of(entry: Entry, rect: Rect, screen: Rect) -> Role {
 
 fn Layout.add(edit self, entry: Entry, parent: Size) {
   index = @elements.size
-  rect = if entry.rect is some(bounds) {
-    layout_file.rounded(bounds)
-  } else {
-    @elements[parent].rect
-  }
-
+  bounds = entry.rect else @elements[parent].bounds
+  rect = layout_file.rounded(bounds)
   is_shown = @elements[parent].is_shown and entry.visible != false
   @elements.push(Element {
     parent,
     role: role_of(entry, rect, @screen()),
+    bounds,
     rect,
     is_shown,
     name: entry.name else "",
@@ -72,12 +71,13 @@ fn Layout.add(edit self, entry: Entry, parent: Size) {
 
   @elements[parent].children.push(index)
 
-  if entry.click is some(bounds) {
+  if entry.click is some(click) {
     @elements[index].click_area = @elements.size
     @elements.push(Element {
       parent: index,
       role: :click_area,
-      rect: layout_file.rounded(bounds),
+      bounds: click,
+      rect: layout_file.rounded(click),
       is_shown,
     })
   }

@@ -49,3 +49,25 @@ fn rounded_span(start: F64, size: F64) -> Span {
 pub fn rounded(bounds: Bounds) -> Rect {
   Rect { x: rounded_span(bounds[0], bounds[2]), y: rounded_span(bounds[1], bounds[3]) }
 }
+
+// As floats, 0.1 + 0.2 is just past 0.3. An error of that kind is less than this for any Bounds.
+const float_noise = 1e-9
+
+// Along some axis, `a` ends no more than a billionth of a pixel after `b` starts.
+spec fn ends_before(a: Bounds, b: Bounds) -> Bool {
+  a[0] + a[2] - 1e-9 <= b[0] or a[1] + a[3] - 1e-9 <= b[1]
+}
+
+// One is beyond the other, or one is empty.
+pub spec fn are_apart(a: Bounds, b: Bounds) -> Bool {
+  ends_before(a, b) or ends_before(b, a) or ends_before(a, a) or ends_before(b, b)
+}
+
+// Returns true if the two have any area in common, even if rounding would part them.
+pub fn overlap(a: Bounds, b: Bounds) -> Bool {
+  claim result == not are_apart(a, b)
+
+  right = min(a[0] + a[2] - float_noise, b[0] + b[2] - float_noise)
+  bottom = min(a[1] + a[3] - float_noise, b[1] + b[3] - float_noise)
+  max(a[0], b[0]) < right and max(a[1], b[1]) < bottom
+}
