@@ -21,10 +21,12 @@
 ## Other rules
 
 - The interface is taken to scale with the screen's height, unless more elements keep their height
-  in pixels. Corrections are in the ultrawide capture's pixels.
+  in pixels. If that's a tie, it has the scale at which more of them are anchored. Corrections are in
+  the ultrawide capture's pixels.
 - The second capture may not have a narrower shape than the first.
 - Lengths count as equal within 2 pixels, or a little more if the interface is scaled up. An overlap
-  has to be deeper than that to be reported.
+  has to be deeper than that to be reported. What's scaled with its parent may be further off, by as
+  much as that scaling magnifies rounding.
 - An overlap in the ordinary capture counts however slight it is, before any rounding. Only a
   billionth of a pixel or less is taken for edges that meet, since floats can't tell those apart.
 - Elements are only paired if their parents are, and never if they have different names. Look-alikes

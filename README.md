@@ -53,8 +53,8 @@ may be up to 100,000 pixels, other numbers up to 1,000,000 either way, and nesti
 
 `path` is the element's position in each list of the ultrawide file, and `target` is the field to
 change. Moving a parent moves its children and its click area, and giving it back its ordinary size
-takes those that are anchored back to their ordinary places in it. The four amounts are added after
-that. `result` is where the rectangle ends up on the screen.
+takes those that are anchored in it, or scaled with it, back to their ordinary places in it. The four
+amounts are added after that. `result` is where the rectangle ends up on the screen.
 
 `--fixed` saves the ultrawide file with all of that applied, including the children's new places.
 

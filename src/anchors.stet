@@ -48,9 +48,21 @@ fn Sighting.scaled(self, position: Int) -> Int {
   if @home_room == 0 { position } else { (position * @room).floor_div(@home_room) }
 }
 
+// How far rounding can take an edge from its scaled position. Scaling magnifies the error in the
+// ordinary position, and the error in the parent's size counts for more the further out the edge
+// is.
+fn Sighting.scaled_tolerance(self, position: Int) -> i128 {
+  home_room = max(@home_room, 1)
+  magnified = max(@tolerance, (@tolerance * @room).ceil_div(home_room)) + 1
+  i128(magnified) * max(max(position, home_room - position).ceil_div(home_room), 1)
+}
+
+fn Sighting.is_scaled(self, ordinary: Int, position: Int) -> Bool {
+  (position - @scaled(ordinary)).abs() <= @scaled_tolerance(ordinary)
+}
+
 pub fn Sighting.is_proportional(self) -> Bool {
-  is_near(@span.start, @scaled(@home.start), @tolerance)
-    and is_near(@span.end(), @scaled(@home.end()), @tolerance)
+  @is_scaled(@home.start, @span.start) and @is_scaled(@home.end(), @span.end())
 }
 
 // Returns true if the span takes up nine tenths of the room, or more.
@@ -68,7 +80,9 @@ fn Sighting.shares_growth(self) -> Bool {
 fn Sighting.is_sliding(self) -> Bool {
   by_start = @scaled(@home.start)
   by_end = @scaled(@home.end()) - @home.size
-  min(by_start, by_end) - @tolerance <= @span.start <= max(by_start, by_end) + @tolerance
+  min(by_start, by_end) <= @span.start <= max(by_start, by_end)
+    or @is_scaled(@home.start, @span.start)
+    or @is_scaled(@home.end(), @span.start + @home.size)
 }
 
 // The anchor that a designer would choose, going by which third of the room the center is in.

@@ -22,8 +22,12 @@ test "an element slides by its start, its center or its end" {
   expect anchor_at(each(420, 440, 460), 100) == :slide
 }
 
+test "scaling by 1.4 turns 2 pixels of rounding into 4" {
+  expect anchor_at(each(416, 464), 100) == :slide
+}
+
 test "anything else is adrift" {
-  expect anchor_at(each(303, 417, 463, 900), 100) == :adrift
+  expect anchor_at(each(303, 415, 465, 900), 100) == :adrift
   expect anchor_at(300, each(50, 503)) == :adrift
 }
 

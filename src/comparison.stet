@@ -44,20 +44,39 @@ fn count_explained(originals: [Original?], wide: Layout, scale: Scale) -> Int {
   count
 }
 
+// Counts each element once for each axis along which it has kept its size and stuck to an anchor.
+// Again, filling the screen shows nothing.
+fn Comparison.count_anchored(self) -> Int {
+  @paired().sum(index => Axis.all.count(axis => {
+    sighting = @sighting(index, axis)
+    sighting.anchor().is_fixed and sighting.span.size != @wide.screen().along(axis).size
+  }))
+}
+
 // A game either scales its interface with the screen's height, or draws it at one size. This takes
 // whichever explains more.
 pub fn Comparison.new(take ordinary: Layout, take wide: Layout) -> Comparison {
   by_height = Scale { from: ordinary.screen().y.size, to: wide.screen().y.size }
   originals = find_originals(ordinary, wide, by_height)
-  if by_height.from != by_height.to {
-    unscaled = find_originals(ordinary, wide, scale.same_size)
-    if count_explained(unscaled, wide, scale.same_size)
-        > count_explained(originals, wide, by_height) {
-      return Comparison { ordinary, wide, scale: scale.same_size, originals: unscaled }
-    }
+  if by_height.from == by_height.to {
+    return Comparison { ordinary, wide, scale: by_height, originals }
   }
 
-  Comparison { ordinary, wide, scale: by_height, originals }
+  unscaled = find_originals(ordinary, wide, scale.same_size)
+  lead =
+    count_explained(originals, wide, by_height) - count_explained(unscaled, wide, scale.same_size)
+  if lead > 0 {
+    return Comparison { ordinary, wide, scale: by_height, originals }
+  }
+
+  if lead < 0 {
+    return Comparison { ordinary, wide, scale: scale.same_size, originals: unscaled }
+  }
+
+  // The heights of thin bars, or of things taller than the screen, don't tell the two apart.
+  first = Comparison { ordinary, wide, scale: by_height, originals }
+  second = Comparison { ordinary, wide, scale: scale.same_size, originals: unscaled }
+  if second.count_anchored() > first.count_anchored() { second } else { first }
 }
 
 // Requires that the element has a partner. Its ancestors then have partners too.

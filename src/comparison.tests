@@ -18,3 +18,10 @@ test "an interface that's drawn at one size is compared at that size" {
   expect comparison.scale == scale.same_size
   expect comparison.sighting(2, each(Axis.all)).anchor() == :end
 }
+
+test "where heights don't show the scale, widths and places do" {
+  ordinary = screen(1920, 1080, [picture("experience", [60, 30, 600, 6])])
+  unscaled = Comparison(ordinary, screen(3440, 1440, [picture("experience", [60, 30, 600, 6])]))
+  scaled = Comparison(ordinary, screen(3440, 1440, [picture("experience", [80, 40, 800, 8])]))
+  expect unscaled.scale == scale.same_size and scaled.scale == Scale { from: 1080, to: 1440 }
+}

@@ -5,7 +5,7 @@
 // are matched by their order.
 import ./geometry { Axis, Rect }
 import ./layout { Layout, screen_index }
-import ./scale { Scale }
+import ./scale { Scale, is_near }
 
 // What two elements have to share in one round of pairing. The strictest comes first.
 type Round = everything | name_and_art | name | art
@@ -52,11 +52,12 @@ fn Look.bucket(self, round: Round) -> Look? {
 }
 
 // Different names are never paired. With nothing else to go by, the heights have to be alike.
-fn may_pair(a: Candidate, b: Candidate) -> Bool {
+fn may_pair(a: Candidate, b: Candidate, tolerance: Int) -> Bool {
   if a.look.name is not none and b.look.name is not none { return a.look.name == b.look.name }
 
   has_same_contents = a.look.contents is not none and a.look.contents == b.look.contents
-  has_like_height = max(a.rect.y.size, b.rect.y.size) <= 2 * min(a.rect.y.size, b.rect.y.size)
+  (shorter, taller) = (min(a.rect.y.size, b.rect.y.size), max(a.rect.y.size, b.rect.y.size))
+  has_like_height = taller - shorter <= max(shorter, tolerance)
   a.look.art is not none or has_same_contents or has_like_height
 }
 
@@ -118,6 +119,15 @@ fn align(candidates: [Candidate], tolerance: Int) -> List<(Candidate, Candidate)
   pairs
 }
 
+// How many of the pairs are out of place, and then how many differ in size.
+fn count_misfits(pairs: [(Candidate, Candidate)], tolerance: Int) -> (Int, Int) {
+  resized = pairs.count(((a, b)) => {
+    Axis.all.any(axis => not is_near(a.rect.along(axis).size, b.rect.along(axis).size, tolerance))
+  })
+
+  (pairs.count(((a, b)) => misfit(a, b) > tolerance), resized)
+}
+
 // Look-alikes are matched in reading order or in the files' order, whichever explains more of them.
 // Matching each with the nearest would be wrong for a row that has shifted by more than one place.
 fn match_look_alikes(candidates: [Candidate], tolerance: Int) -> List<(Candidate, Candidate)> {
@@ -131,9 +141,8 @@ fn match_look_alikes(candidates: [Candidate], tolerance: Int) -> List<(Candidate
 
   by_place = align(reading_order, tolerance)
   by_file = align(candidates.sorted_by(candidate => candidate.index), tolerance)
-  misfits_by_place = by_place.count(((a, b)) => misfit(a, b) > tolerance)
-  misfits_by_file = by_file.count(((a, b)) => misfit(a, b) > tolerance)
-  if misfits_by_file < misfits_by_place { by_file } else { by_place }
+  is_file_better = count_misfits(by_file, tolerance) < count_misfits(by_place, tolerance)
+  if is_file_better { by_file } else { by_place }
 }
 
 // Height is a better guide than width, since one element can stretch to the width that another
@@ -159,7 +168,7 @@ fn Pairs.is_waiting(self, candidate: Candidate) -> Bool {
 
 fn Pairs.add_look_alikes(edit self, candidates: [Candidate], tolerance: Int) {
   for (ordinary, wide) in match_look_alikes(candidates, tolerance) {
-    if not may_pair(ordinary, wide) { continue }
+    if not may_pair(ordinary, wide, tolerance) { continue }
     @partners[wide.index] = ordinary.index
     @is_taken[ordinary.index] = true
   }

@@ -45,6 +45,10 @@ test "blank frames of quite different heights aren't paired" {
   expect partners([frame("", [0, 0, 50, 50])], [frame("", [0, 0, 50, 101])]) == [none]
 }
 
+test "a hairline is paired, however it was rounded" {
+  expect partners([frame("", [0, 0, 50, 1])], [frame("", [0, 0, 50, each(0, 3)])]) == [1]
+}
+
 test "the same artwork under another parent isn't paired" {
   gem = picture("gem", [0, 0, 9, 9])
   expect partners(
@@ -59,6 +63,13 @@ test "a row that shifts by whole places keeps its order, however it's listed" {
 
 test "a look-alike that strays past the others doesn't displace them" {
   expect partners(slots([100, 200, 300]), slots([777, 200, 300])) == [1, 2, 3]
+}
+
+test "look-alikes that rounding has put in another order keep their own sizes" {
+  expect partners(
+    [picture("dot", [0, 1, 9, 5]), picture("dot", [0, 0, 9, 3])],
+    [picture("dot", [0, 0, 9, 6]), picture("dot", [0, 1, 9, 2])],
+  ) == [1, 2]
 }
 
 test "a missing or an extra look-alike doesn't displace the others" {

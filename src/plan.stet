@@ -84,11 +84,17 @@ spec fn keeps_the_rules(comparison: Comparison, axis: Axis, placed: [Placed], in
   is_on_screen and is_spared and adds_up
 }
 
+// A parent that's only a few pixels wide can stretch by too little for its children to be seen as
+// anchored to it. They show it by their proportions.
+fn goes_with_parent(sighting: Sighting, is_parent_resized: Bool) -> Bool {
+  sighting.anchor() is not :adrift or (is_parent_resized and sighting.is_proportional())
+}
+
 // Where in its parent an element ought to be, or none if following the parent will do.
 fn goal_of(sighting: Sighting, better_anchor: Anchor?, is_parent_resized: Bool) -> Span? {
   // In a parent of the ordinary size, any anchor leads to the ordinary place.
   has_ordinary_room = is_parent_resized or not sighting.has_new_room()
-  if has_ordinary_room and sighting.anchor() is not :adrift { return none }
+  if has_ordinary_room and goes_with_parent(sighting, is_parent_resized) { return none }
 
   place = if has_ordinary_room { sighting.home } else { sighting.place(try better_anchor) }
   if not has_ordinary_room and sighting.is_at(place) { return none }
@@ -121,7 +127,7 @@ fn parts_along(comparison: Comparison, axis: Axis, better_anchors: [Anchor?]) ->
     var size = span.size
     if index != screen_index and comparison.originals[index] is some(original) {
       sighting = comparison.sighting(index, axis)
-      if sighting.anchor() is not :adrift {
+      if goes_with_parent(sighting, is_resized[element.parent]) {
         part.home = sighting.home
         if is_resized[element.parent] { size = sighting.home.size }
       }

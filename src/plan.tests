@@ -54,6 +54,33 @@ test "a frame that stretched its icons is corrected, and they follow it" {
   expect Plan(compare(ordinary, wide)).rect(3) == Rect(240, 0, 60, 60)
 }
 
+test "a child that sticks out of a stretched frame follows it, though rounding is magnified" {
+  ordinary = Entry {
+    rect: [0.7, 0.0, 96.8, 60.0],
+    children: [icon("gem", 1, 5), Entry { name: "tag", rect: [63.62, 0.0, 48.4, 60.0] }],
+  }
+
+  wide = Entry {
+    rect: [1.867, 0.0, 258.133, 80.0],
+    children: [
+      Entry { ..icon("gem", 0), rect: [2.667, 0.0, 13.333, 80.0] },
+      Entry { name: "tag", rect: [169.653, 0.0, 129.067, 80.0] },
+    ],
+  }
+
+  plan = Plan(Comparison(screen(1920, 1080, [ordinary]), screen(5120, 1440, [wide])))
+  expect [1, 2, 3].map(index => plan.is_corrected(index)) == [true, false, false]
+}
+
+test "a child follows a stretched parent that's too small to have grown by more than rounding" {
+  ordinary = [icon("map", 0, 96), frame("pip", [5, 0, 10, 9], [frame("glow", [4, 0, 9, 9])])]
+  wide = [icon("map", 0, 128), frame("pip", [7, 0, 12, 9], [frame("glow", [5, 0, 12, 9])])]
+  expect corrections(
+    [frame("hud", [0, 0, 96, 60], ordinary)],
+    [frame("hud", [0, 0, 128, 60], wide)],
+  ) == [("hud", [0, 0, -32, 0])]
+}
+
 test "a bar across the screen goes on stretching, and its icons are corrected" {
   expect corrections(
     [frame("bar", [0, 0, 1920, 60], [icon("a", 0), icon("b", 1860)])],
