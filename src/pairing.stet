@@ -78,30 +78,65 @@ fn classes(
   classes
 }
 
-// How many pixels the two are from agreeing under the anchor that suits them best.
-fn misfit(a: Candidate, b: Candidate) -> Int {
-  Axis.all.sum(axis => {
-    (from, to) = (a.rect.along(axis), b.rect.along(axis))
-    (from_parent, to_parent) = (a.parent.along(axis), b.parent.along(axis))
-    center = from.within(from_parent).start + from.size / 2
-    travel = to.within(to_parent).start + to.size / 2 - center
-    growth = to_parent.size - from_parent.size
-    by_fixed_anchor = min(travel.abs(), min((travel - growth / 2).abs(), (travel - growth).abs()))
-    if from_parent.size == 0 { return by_fixed_anchor }
+// The ways in which an element's center can move when its parent grows.
+type Motion = with_start | with_center | with_end | in_proportion
 
-    by_proportion = (travel - i128(center) * growth / from_parent.size).abs()
-    Int(min(i128(by_fixed_anchor), by_proportion))
-  })
+// How many pixels the two are from agreeing along an axis, if the element moved in that way.
+fn misfit_by(motion: Motion, a: Candidate, b: Candidate, axis: Axis) -> i128 {
+  (from, to) = (a.rect.along(axis), b.rect.along(axis))
+  (from_parent, to_parent) = (a.parent.along(axis), b.parent.along(axis))
+  center = from.within(from_parent).start + from.size / 2
+  travel = to.within(to_parent).start + to.size / 2 - center
+  growth = to_parent.size - from_parent.size
+  expected: i128 = match motion {
+    :with_start => 0
+    :with_center => growth / 2
+    :with_end => growth
+    :in_proportion => if from_parent.size == 0 {
+      0
+    } else {
+      i128(center) * growth / from_parent.size
+    }
+  }
+
+  (travel - expected).abs()
 }
 
-// Matches the candidates from the two captures without changing their order. Where one capture
-// has more, it skips those that fit worst.
-fn align(candidates: [Candidate], tolerance: Int) -> List<(Candidate, Candidate)> {
-  ordinary = candidates.filter(candidate => candidate.is_ordinary)
-  wide = candidates.filter(candidate => not candidate.is_ordinary)
-  (few, many) = if ordinary.size <= wide.size { (ordinary, wide) } else { (wide, ordinary) }
+fn least_misfit(a: Candidate, b: Candidate, axis: Axis) -> i128 {
+  var least = i128.max_value()
+  for motion in Motion.all { least = min(least, misfit_by(motion, a, b, axis)) }
+  least
+}
 
-  var pairs = List<(Candidate, Candidate)>(), next = 0
+// How many pixels the two are from agreeing under the anchors that suit them best.
+fn misfit(a: Candidate, b: Candidate) -> i128 {
+  least_misfit(a, b, :horizontal) + least_misfit(a, b, :vertical)
+}
+
+// Finds each of `few` among `many`, in order, if they've all moved across in this one way.
+fn line_up(few: [Candidate], many: [Candidate], motion: Motion, tolerance: Int) -> List<Size>? {
+  var found = List<Size>()
+  for at, other in many {
+    candidate = few.get(found.size) else break
+    if misfit_by(motion, candidate, other, :horizontal) <= tolerance
+        and least_misfit(candidate, other, :vertical) <= tolerance {
+      found.push(at)
+    }
+  }
+
+  if found.size == few.size { found } else { none }
+}
+
+// Finds each of `few` among `many`, in order, and skips those that fit worst.
+fn choose_partners(few: [Candidate], many: [Candidate], tolerance: Int) -> List<Size> {
+  if few.size == many.size { return List<Size>.filled_by(few.size, at => at) }
+
+  // One slot of a row may happen to land where another would under some other anchor.
+  for motion in Motion.all {
+    if line_up(few, many, motion, tolerance) is some(found) { return found }
+  }
+
+  var found = List<Size>(), next = 0
   for done, candidate in few {
     var best = next, least = misfit(candidate, many[next])
     for other in next + 1..=done + many.size - few.size {
@@ -110,13 +145,22 @@ fn align(candidates: [Candidate], tolerance: Int) -> List<(Candidate, Candidate)
       if distance < least { (best, least) = (other, distance) }
     }
 
-    pairs.push(
-      if candidate.is_ordinary { (candidate, many[best]) } else { (many[best], candidate) }
-    )
+    found.push(best)
     next = best + 1
   }
 
-  pairs
+  found
+}
+
+// Matches the candidates from the two captures without changing their order.
+fn align(ordinary: [Candidate], wide: [Candidate], tolerance: Int) -> List<(Candidate, Candidate)> {
+  if ordinary.size <= wide.size {
+    found = choose_partners(ordinary, wide, tolerance)
+    List.filled_by(found.size, at => (ordinary[at], wide[found[at]]))
+  } else {
+    found = choose_partners(wide, ordinary, tolerance)
+    List.filled_by(found.size, at => (ordinary[found[at]], wide[at]))
+  }
 }
 
 // How many of the pairs are out of place, and then how many differ in size.
@@ -128,21 +172,38 @@ fn count_misfits(pairs: [(Candidate, Candidate)], tolerance: Int) -> (Int, Int) 
   (pairs.count(((a, b)) => misfit(a, b) > tolerance), resized)
 }
 
-// Look-alikes are matched in reading order or in the files' order, whichever explains more of them.
-// Matching each with the nearest would be wrong for a row that has shifted by more than one place.
+// The orders in which look-alikes may be matched, with the most trusted first. Rounding can part a
+// row in one capture and not in the other, and then the columns may still agree.
+type Order = rows | file | columns
+
+// Sorts by `major`, give or take the tolerance, and then by `minor`.
+fn in_lines(side: [Candidate], tolerance: Int, major: Axis, minor: Axis) -> List<Candidate> {
+  classes(side, tolerance, candidate => candidate.rect.along(major).start)
+    .flat_map(line => line.sorted_by(candidate => candidate.rect.along(minor).start))
+}
+
+fn arranged(side: [Candidate], order: Order, tolerance: Int) -> List<Candidate> {
+  match order {
+    :rows => in_lines(side, tolerance, :vertical, :horizontal)
+    :file => side.sorted_by(candidate => candidate.index)
+    :columns => in_lines(side, tolerance, :horizontal, :vertical)
+  }
+}
+
+// Look-alikes are matched in whichever order explains more of them. Matching each with the nearest
+// would be wrong for a row that has shifted by more than one place.
 fn match_look_alikes(candidates: [Candidate], tolerance: Int) -> List<(Candidate, Candidate)> {
-  var reading_order = List<Candidate>()
-  for is_ordinary in [true, false] {
-    side = candidates.filter(candidate => candidate.is_ordinary == is_ordinary)
-    for row in classes(side, tolerance, candidate => candidate.rect.y.start) {
-      reading_order.append(row.sorted_by(candidate => candidate.rect.x.start))
-    }
+  ordinary = candidates.filter(candidate => candidate.is_ordinary)
+  wide = candidates.filter(candidate => not candidate.is_ordinary)
+  var best = List<(Candidate, Candidate)>(), fewest = (Int.max_value(), 0)
+  for order in Order.all {
+    pairs = align(arranged(ordinary, order, tolerance), arranged(wide, order, tolerance), tolerance)
+    misfits = count_misfits(pairs, tolerance)
+    if misfits == (0, 0) { return pairs }
+    if misfits < fewest { (best, fewest) = (pairs, misfits) }
   }
 
-  by_place = align(reading_order, tolerance)
-  by_file = align(candidates.sorted_by(candidate => candidate.index), tolerance)
-  is_file_better = count_misfits(by_file, tolerance) < count_misfits(by_place, tolerance)
-  if is_file_better { by_file } else { by_place }
+  best
 }
 
 // Height is a better guide than width, since one element can stretch to the width that another

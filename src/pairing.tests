@@ -1,3 +1,5 @@
+import ./engine { Behavior, Design, Digit, Game, Marking, Monitors, Played, Widget }
+import ./layout { Element }
 import ./layout_file { Entry }
 import ./samples { button, frame, picture, screen }
 
@@ -72,13 +74,115 @@ test "look-alikes that rounding has put in another order keep their own sizes" {
   ) == [1, 2]
 }
 
+test "look-alikes that are in one row in just one capture keep their places" {
+  expect partners(
+    [picture("dot", [90, 0, 9, 9]), picture("dot", [0, 3, 9, 9])],
+    [picture("dot", [0, 2, 9, 9]), picture("dot", [90, 0, 9, 9])],
+  ) == [2, 1]
+}
+
 test "a missing or an extra look-alike doesn't displace the others" {
   expect partners(slots([800, 870, 940, 1010]), slots([1120, 1330])) == [1, 4]
   expect partners(slots([800, 870]), slots([1050, 1120, 1190])) == [none, 1, 2]
+}
+
+test "nor does one that lands just where another would have, under another anchor" {
+  // The row is centered, which takes the one that's missing to where the last one was.
+  expect partners(slots([600, 1020]), slots([920, 1020, 1340])) == [1, none, 2]
 }
 
 test "a click area is paired through its button" {
   clickable = button("ok", [0, 0, 9, 9], [0, 0, 9, 9])
   expect partners([clickable], [clickable]) == [1, 2]
   expect partners([frame("ok", [0, 0, 9, 9])], [clickable]) == [1, none]
+}
+
+// The partners that the program finds, at the scale that it finds.
+fn Played.found(self) -> List<Size?> {
+  @compare().originals.map(original => original.map(found => found.index))
+}
+
+test "a name or artwork of its own finds an element, whatever was done to it" (game: Game) {
+  played = game.play(each(Marking.names, Marking.own_artwork))
+  expect played.found() == played.partners
+}
+
+// Returns true if any two siblings in the ordinary capture are alike in this way.
+fn Played.has_siblings(self, are_alike: fn(Element, Element) -> Bool) -> Bool {
+  elements = Layout(@ordinary).elements
+  elements.any(parent => parent.children.any(a => {
+    parent.children.any(b => a < b and are_alike(elements[a], elements[b]))
+  }))
+}
+
+test "unmarked siblings are told apart by their heights, wherever they've gone" (game: Game) {
+  played = game
+    .with_each(widget => Widget {
+      ..if widget.depth > 0 or not widget.is_in_ordinary() { widget.in_both() } else { widget },
+      down: Design { ..widget.down, behavior: :natural },
+    })
+    .play(:nothing)
+  if played.has_siblings((a, b) => a.art == b.art and (a.rect.y.size - b.rect.y.size).abs() < 12) {
+    return
+  }
+
+  if not game.is_at_scale(played.compare()) { return }
+
+  expect played.found() == played.partners
+}
+
+test "well-anchored look-alikes are told apart by their places, in any order" (game: Game) {
+  played =
+    game.with_each(widget => widget.in_both().behaving(:natural, click: :margins)).play(:nothing)
+  has_twins = played.has_siblings((a, b) => {
+    a.art == b.art and [0, 1, 2, 3].all(at => (a.bounds[at] - b.bounds[at]).abs() < 12.0)
+  })
+
+  if not has_twins { expect played.found() == played.partners }
+}
+
+// A place in a row of look-alikes.
+data Slot { rank: Digit, is_missing: Bool }
+
+type Row = List<Slot> where it.size <= 18
+
+fn row_game(row: Row, monitors: Monitors, behavior: Behavior, lacks_in_wide: Bool) -> Game {
+  widgets = List.filled_by(row.size, at => Widget {
+    depth: 0,
+    across: Design { start: at + 1, size: 1, nudge: 0, extra: 0, behavior },
+    down: Design { start: 18, size: 1, nudge: 0, extra: 0, behavior: :natural },
+    has_art: true,
+    is_hidden: false,
+    click: none,
+    rank: row[at].rank,
+    oddity: if not row[at].is_missing { 0 } else if lacks_in_wide { 7 } else { 6 },
+  })
+
+  Game { monitors, has_fractions: false, widgets }
+}
+
+// The middle of each slot that's in the ultrawide capture.
+fn Game.middles(self) -> List<F64> {
+  @play().pieces[1..].map(piece => piece.now()[0] + piece.now()[2] / 2.0)
+}
+
+test "a row of look-alikes keeps its partners when one capture lacks some" (
+  row: Row,
+  monitors: Monitors,
+  lacks_in_wide: Bool,
+) {
+  behaviors = [Behavior.left, :center, :right, :scaled]
+  behavior = each(behaviors)
+  game = row_game(row, monitors, behavior, lacks_in_wide)
+
+  // If the whole row lines up under another anchor too, nothing says which is right.
+  for rival in behaviors.filter(other => other != behavior) {
+    (actual, supposed) =
+      (game.middles(), row_game(row, monitors, rival, not lacks_in_wide).middles())
+    (few, many) = if lacks_in_wide { (actual, supposed) } else { (supposed, actual) }
+    if few.all(middle => many.any(other => (other - middle).abs() < 8.0)) { return }
+  }
+
+  played = game.play(:nothing)
+  expect played.found() == played.partners
 }
