@@ -30,7 +30,9 @@
 - An overlap in the ordinary capture counts however slight it is, before any rounding. Only a
   billionth of a pixel or less is taken for edges that meet, since floats can't tell those apart.
 - Elements are only paired if their parents are, and never if they have different names. Look-alikes
-  are paired by their order, and if one capture has fewer, by an anchor that they all fit. An element with no partner is listed, and moves with its parent's left
+  are paired by their order, and if one capture has fewer, by an anchor that they all fit.
+  Those that lie in the same place are told apart by where their contents are.
+- An element with no partner is listed, and moves with its parent's left
   and top edges, but is neither judged nor corrected.
 - An element's natural anchor is left, center or right, by the third of its parent that its center
   was in. The same goes for top, middle and bottom.

@@ -3,7 +3,7 @@
 import arrays
 import ./comparison { Comparison }
 import ./geometry { Axis, Rect }
-import ./layout { Layout }
+import ./layout { Element, Layout }
 import ./layout_file { Bounds, Entry, LayoutFile }
 
 // `zoom` is how much larger the game draws its interface on the second screen.
@@ -256,6 +256,21 @@ pub fn Game.play(self, marking: Marking = :names) -> Played {
 }
 
 pub fn Played.compare(self) -> Comparison { Comparison(Layout(@ordinary), Layout(@wide)) }
+
+// Returns true if any two siblings in the ordinary capture are alike in this way.
+pub fn Played.has_siblings(self, are_alike: fn(Element, Element) -> Bool) -> Bool {
+  elements = Layout(@ordinary).elements
+  elements.any(parent => parent.children.any(a => {
+    parent.children.any(b => a < b and are_alike(elements[a], elements[b]))
+  }))
+}
+
+// Twins have the same artwork, and much the same place and size.
+pub fn Played.has_twins(self) -> Bool {
+  @has_siblings(
+    (a, b) => a.art == b.art and [0, 1, 2, 3].all(at => (a.bounds[at] - b.bounds[at]).abs() < 12.0)
+  )
+}
 
 // A broken interface may fit the wrong scale better than the right one, and then no program could
 // know what the engine did.

@@ -32,6 +32,10 @@ pub fn Rect.along(self, axis: Axis) -> Span {
   }
 }
 
+pub fn Rect.joined(self, other: Rect) -> Rect {
+  Rect { x: @x.joined(other.x), y: @y.joined(other.y) }
+}
+
 pub fn Rect.size_text(self) -> Text { "{@x.size}x{@y.size}" }
 
 // How many pixels the two spans share. It's negative if there's a gap between them.

@@ -11,10 +11,17 @@ import ./scale { Scale, is_near }
 type Round = everything | name_and_art | name | art
 
 // What an element is recognized by. Equal things have equal numbers, in both captures.
-data Look { name: Size? = none, art: Size? = none, contents: Size? = none }
+data Look { name: Size? = none, art: Size? = none, contents: Size? = none, is_group: Bool = false }
 
 // An element that's waiting for a partner. Its rectangles are at the ultrawide capture's scale.
-data Candidate { index: Size, look: Look, rect: Rect, parent: Rect, is_ordinary: Bool }
+data Candidate {
+  index: Size,
+  look: Look,
+  rect: Rect,
+  parent: Rect,
+  filling: Rect,  // What its contents cover, or itself if it has none.
+  is_ordinary: Bool,
+}
 
 type Numbering {
   texts: Map<Text, Size> = Map(),
@@ -30,6 +37,7 @@ fn number<K: Key + Copy + Owned>(edit numbers: Map<K, Size>, key: K) -> Size {
 fn Numbering.looks_of(edit self, layout: Layout) -> List<Look> {
   var looks = List.filled(layout.elements.size, Look {})
   for index, element in reverse layout.elements {
+    looks[index].is_group = element.role is :group
     if not element.name.is_empty() { looks[index].name = number(edit @texts, element.name) }
     if not element.art.is_empty() { looks[index].art = number(edit @texts, element.art) }
     if not element.children.is_empty() {
@@ -39,6 +47,21 @@ fn Numbering.looks_of(edit self, layout: Layout) -> List<Look> {
   }
 
   looks
+}
+
+fn fillings_of(layout: Layout) -> List<Rect> {
+  var fillings = layout.rects()
+  for index, element in reverse layout.elements {
+    for at, child in element.children {
+      fillings[index] = if at == 0 {
+        fillings[child]
+      } else {
+        fillings[index].joined(fillings[child])
+      }
+    }
+  }
+
+  fillings
 }
 
 // Returns none if the element sits this round out.
@@ -163,30 +186,53 @@ fn align(ordinary: [Candidate], wide: [Candidate], tolerance: Int) -> List<(Cand
   }
 }
 
-// How many of the pairs are out of place, and then how many differ in size.
+// A corner of what the element holds, as if that were a child of it.
+fn Candidate.corner(self, is_far: Bool) -> Candidate {
+  (x, y) = (@filling.x, @filling.y)
+  rect = if is_far { Rect(x.end(), y.end(), 0, 0) } else { Rect(x.start, y.start, 0, 0) }
+  Candidate { ..self, rect, parent: @rect }
+}
+
+// How many of the pairs are out of place, and then how many differ in size or in how they're
+// filled.
 fn count_misfits(pairs: [(Candidate, Candidate)], tolerance: Int) -> (Int, Int) {
-  resized = pairs.count(((a, b)) => {
+  unlike = pairs.count(((a, b)) => {
     Axis.all.any(axis => not is_near(a.rect.along(axis).size, b.rect.along(axis).size, tolerance))
   })
 
-  (pairs.count(((a, b)) => misfit(a, b) > tolerance), resized)
+  refilled = pairs.count(((a, b)) => {
+    [false, true].any(is_far => misfit(a.corner(is_far), b.corner(is_far)) > tolerance)
+  })
+
+  (pairs.count(((a, b)) => misfit(a, b) > tolerance), unlike + refilled)
 }
 
 // The orders in which look-alikes may be matched, with the most trusted first. Rounding can part a
 // row in one capture and not in the other, and then the columns may still agree.
-type Order = rows | file | columns
+// Wrappers that all share their parent's rectangle only differ in where their contents are.
+type Order = rows | file | columns | fillings
 
 // Sorts by `major`, give or take the tolerance, and then by `minor`.
-fn in_lines(side: [Candidate], tolerance: Int, major: Axis, minor: Axis) -> List<Candidate> {
-  classes(side, tolerance, candidate => candidate.rect.along(major).start)
-    .flat_map(line => line.sorted_by(candidate => candidate.rect.along(minor).start))
+fn in_lines<K: Ordered>(
+  side: [Candidate],
+  tolerance: Int,
+  major: fn(Candidate) -> Int,
+  minor: fn(Candidate) -> K,
+) -> List<Candidate> {
+  classes(side, tolerance, major).flat_map(line => line.sorted_by(candidate => minor(candidate)))
 }
 
 fn arranged(side: [Candidate], order: Order, tolerance: Int) -> List<Candidate> {
   match order {
-    :rows => in_lines(side, tolerance, :vertical, :horizontal)
-    :file => side.sorted_by(candidate => candidate.index)
-    :columns => in_lines(side, tolerance, :horizontal, :vertical)
+    :rows => in_lines(side, tolerance, each => each.rect.y.start, each => each.rect.x.start)
+    :file => side.sorted_by(each => each.index)
+    :columns => in_lines(side, tolerance, each => each.rect.x.start, each => each.rect.y.start)
+    :fillings => in_lines(
+      side,
+      tolerance,
+      each => each.filling.y.start,
+      each => (each.filling.x.start, each.filling.y.size, each.filling.x.size),
+    )
   }
 }
 
@@ -255,6 +301,7 @@ fn children_of(
   layout: Layout,
   parent: Size,
   looks: [Look],
+  fillings: [Rect],
   scale: Scale,
   is_ordinary: Bool,
 ) -> List<Candidate> {
@@ -263,6 +310,7 @@ fn children_of(
     look: looks[index],
     rect: scale.rect(layout.elements[index].rect),
     parent: scale.rect(layout.elements[parent].rect),
+    filling: scale.rect(fillings[index]),
     is_ordinary,
   })
 }
@@ -272,6 +320,7 @@ pub fn pair(ordinary: Layout, wide: Layout, ordinary_scale: Scale) -> List<Size?
   var numbering = Numbering {}
   ordinary_looks = numbering.looks_of(ordinary)
   wide_looks = numbering.looks_of(wide)
+  (ordinary_fillings, wide_fillings) = (fillings_of(ordinary), fillings_of(wide))
 
   var pairs = Pairs {
     partners: List<Size?>.filled(wide.elements.size, none),
@@ -287,8 +336,14 @@ pub fn pair(ordinary: Layout, wide: Layout, ordinary_scale: Scale) -> List<Size?
 
     if element.children.is_empty() { continue }
 
-    siblings = children_of(ordinary, partner, ordinary_looks, ordinary_scale, is_ordinary: true)
-      + children_of(wide, index, wide_looks, scale.same_size, is_ordinary: false)
+    siblings = children_of(
+      ordinary,
+      partner,
+      ordinary_looks,
+      ordinary_fillings,
+      ordinary_scale,
+      is_ordinary: true,
+    ) + children_of(wide, index, wide_looks, wide_fillings, scale.same_size, is_ordinary: false)
     pairs.add_siblings(siblings, ordinary_scale.tolerance())
   }
 

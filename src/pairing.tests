@@ -1,5 +1,4 @@
 import ./engine { Behavior, Design, Digit, Game, Marking, Monitors, Played, Widget }
-import ./layout { Element }
 import ./layout_file { Entry }
 import ./samples { button, frame, picture, screen }
 
@@ -47,6 +46,11 @@ test "blank frames of quite different heights aren't paired" {
   expect partners([frame("", [0, 0, 50, 50])], [frame("", [0, 0, 50, 101])]) == [none]
 }
 
+test "a frame isn't taken for a wrapper that has no rectangle" {
+  (wrapper, sheet) = (Entry { children: [] }, frame("", [0, 0, 1920, 1080]))
+  expect partners([wrapper, sheet], [sheet, wrapper]) == [2, 1]
+}
+
 test "a hairline is paired, however it was rounded" {
   expect partners([frame("", [0, 0, 50, 1])], [frame("", [0, 0, 50, each(0, 3)])]) == [1]
 }
@@ -81,6 +85,11 @@ test "look-alikes that are in one row in just one capture keep their places" {
   ) == [2, 1]
 }
 
+test "wrappers that are listed in another order keep their own slots" {
+  wrapped = [100, 200, 420, 520].map(left => Entry { children: slots([left]) })
+  expect partners([wrapped[0], wrapped[1]], [wrapped[3], wrapped[2]]) == [3, 4, 1, 2]
+}
+
 test "a missing or an extra look-alike doesn't displace the others" {
   expect partners(slots([800, 870, 940, 1010]), slots([1120, 1330])) == [1, 4]
   expect partners(slots([800, 870]), slots([1050, 1120, 1190])) == [none, 1, 2]
@@ -107,14 +116,6 @@ test "a name or artwork of its own finds an element, whatever was done to it" (g
   expect played.found() == played.partners
 }
 
-// Returns true if any two siblings in the ordinary capture are alike in this way.
-fn Played.has_siblings(self, are_alike: fn(Element, Element) -> Bool) -> Bool {
-  elements = Layout(@ordinary).elements
-  elements.any(parent => parent.children.any(a => {
-    parent.children.any(b => a < b and are_alike(elements[a], elements[b]))
-  }))
-}
-
 test "unmarked siblings are told apart by their heights, wherever they've gone" (game: Game) {
   played = game
     .with_each(widget => Widget {
@@ -134,11 +135,7 @@ test "unmarked siblings are told apart by their heights, wherever they've gone" 
 test "well-anchored look-alikes are told apart by their places, in any order" (game: Game) {
   played =
     game.with_each(widget => widget.in_both().behaving(:natural, click: :margins)).play(:nothing)
-  has_twins = played.has_siblings((a, b) => {
-    a.art == b.art and [0, 1, 2, 3].all(at => (a.bounds[at] - b.bounds[at]).abs() < 12.0)
-  })
-
-  if not has_twins { expect played.found() == played.partners }
+  if not played.has_twins() { expect played.found() == played.partners }
 }
 
 // A place in a row of look-alikes.
@@ -184,5 +181,22 @@ test "a row of look-alikes keeps its partners when one capture lacks some" (
   }
 
   played = game.play(:nothing)
+  expect played.found() == played.partners
+}
+
+test "wrappers with no rectangle are told apart by where their contents are" (
+  row: Row,
+  monitors: Monitors,
+) {
+  game = row_game(row, monitors, each(Behavior.natural, :left, :center, :right, :scaled), true)
+  widgets = game.widgets.first_items(12).flat_map(slot => {
+    wrapped: List<Widget> = [
+      Widget { ..slot, has_art: false, oddity: 5 },
+      Widget { ..slot.in_both(), depth: 1 },
+    ]
+    wrapped
+  })
+
+  played = Game { ..game, widgets }.play(:nothing)
   expect played.found() == played.partners
 }

@@ -89,11 +89,17 @@ test "no overlap that was there already is reported, before or after the correct
 }
 
 test "an interface with natural anchors is left alone" (game: Game, marking: Marking) {
-  // If one look-alike went and another came, no program could tell that from one that moved.
-  played = game
-    .with_each(widget => if marking is :nothing { widget.in_both().in_order() } else { widget })
-    .with_each(widget => widget.behaving(:natural, click: :margins))
-    .play(marking)
+  // No program could tell a look-alike that replaced another from one that moved, or say which of
+  // two twins is listed first.
+  var healthy = game.with_each(widget => widget.behaving(:natural, click: :margins))
+  if marking is :nothing {
+    healthy = healthy.with_each(widget => widget.in_both())
+    if healthy.play(marking).has_twins() {
+      healthy = healthy.with_each(widget => widget.in_order())
+    }
+  }
+
+  played = healthy.play(marking)
 
   // Children that stick out of their parents can collide even so, which is a real fault.
   if has_new_contact(played) { return }
