@@ -49,6 +49,8 @@
 - Overlaps are between shown elements that have artwork or no children, on the screen, and not with
   an ancestor. If two such elements overlap, what's on them isn't listed too.
 - A click area that filled its button has to go on filling it. A smaller one has to be anchored in it.
+- When a parent gets its ordinary size back, a hairline in it that rounds to nothing in the ordinary
+  capture keeps the thickness that it has.
 - Hidden elements are corrected too. They, click areas and anything that's wholly off the screen
   already may be moved off it.
 - A correction that would push something off the screen stops at the edge, or is dropped if there's

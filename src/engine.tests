@@ -1,6 +1,7 @@
 // A toy engine for the generated tests. It lays an interface out on two screens, and remembers
 // which element is which and what was done to it. It uses none of the program's geometry.
 import arrays
+import sim
 import ./comparison { Comparison }
 import ./geometry { Axis, Rect }
 import ./layout { Element, Layout }
@@ -75,6 +76,51 @@ pub data Game { monitors: Monitors, has_fractions: Bool, widgets: Widgets }
 
 pub fn Game.with_each(self, change: fn(Widget) -> Widget) -> Game {
   Game { ..self, widgets: @widgets.map(widget => change(widget)) }
+}
+
+fn any_behavior() -> Behavior {
+  amount = Sim.below(23) - 2
+  sim.one_of([
+    Behavior.natural,
+    :left,
+    :center,
+    :right,
+    :margins,
+    :scaled,
+    :slides,
+    :jumps(amount),
+    :swells(amount),
+  ])
+}
+
+fn any_design(behavior: Behavior) -> Design {
+  Design {
+    start: Sim.below(19),
+    size: 1 + Sim.below(10),
+    nudge: Sim.below(10),
+    extra: Sim.below(10),
+    behavior,
+  }
+}
+
+fn any_widget() -> Widget {
+  Widget {
+    depth: Sim.below(3),
+    across: any_design(any_behavior()),
+    down: any_design(if Sim.below(4) == 3 { any_behavior() } else { :natural }),
+    has_art: Sim.below(2) == 1,
+    is_hidden: Sim.below(8) == 7,
+    click: if Sim.below(3) == 2 { any_behavior() } else { none },
+    rank: Sim.below(10),
+    oddity: Sim.below(10),
+  }
+}
+
+// Generated values lean to small numbers, which make specks that seldom meet. So this adds some
+// widgets of everyday sizes, all over the screen.
+pub fn Game.crowded(self) -> Game {
+  count = min(Sim.below(16), 24 - @widgets.size)
+  Game { ..self, widgets: List.filled_by(count, _ => any_widget()) + @widgets }
 }
 
 // A stretch of one axis of a screen.

@@ -111,12 +111,14 @@ fn Played.found(self) -> List<Size?> {
   @compare().originals.map(original => original.map(found => found.index))
 }
 
-test "a name or artwork of its own finds an element, whatever was done to it" (game: Game) {
+test "a name or artwork of its own finds an element, whatever was done to it" (sparse: Game) {
+  game = sparse.crowded()
   played = game.play(each(Marking.names, Marking.own_artwork))
   expect played.found() == played.partners
 }
 
-test "unmarked siblings are told apart by their heights, wherever they've gone" (game: Game) {
+test "unmarked siblings are told apart by their heights, wherever they've gone" (sparse: Game) {
+  game = sparse.crowded()
   played = game
     .with_each(widget => Widget {
       ..if widget.depth > 0 or not widget.is_in_ordinary() { widget.in_both() } else { widget },
@@ -132,7 +134,8 @@ test "unmarked siblings are told apart by their heights, wherever they've gone" 
   expect played.found() == played.partners
 }
 
-test "well-anchored look-alikes are told apart by their places, in any order" (game: Game) {
+test "well-anchored look-alikes are told apart by their places, in any order" (sparse: Game) {
+  game = sparse.crowded()
   played =
     game.with_each(widget => widget.in_both().behaving(:natural, click: :margins)).play(:nothing)
   if not played.has_twins() { expect played.found() == played.partners }

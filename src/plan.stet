@@ -90,6 +90,13 @@ fn goes_with_parent(sighting: Sighting, is_parent_resized: Bool) -> Bool {
   sighting.anchor() is not :adrift or (is_parent_resized and sighting.is_proportional())
 }
 
+// Where an element goes when its parent gets its ordinary size back. A hairline that was rounded
+// away in the ordinary capture keeps its thickness, since to vanish would hold its parent back.
+fn home_of(sighting: Sighting) -> Span {
+  is_hairline = sighting.home.size == 0 and not sighting.has_new_size()
+  if is_hairline { Span { ..sighting.home, size: sighting.span.size } } else { sighting.home }
+}
+
 // Where in its parent an element ought to be, or none if following the parent will do.
 fn goal_of(sighting: Sighting, better_anchor: Anchor?, is_parent_resized: Bool) -> Span? {
   // In a parent of the ordinary size, any anchor leads to the ordinary place.
@@ -128,8 +135,9 @@ fn parts_along(comparison: Comparison, axis: Axis, better_anchors: [Anchor?]) ->
     if index != screen_index and comparison.originals[index] is some(original) {
       sighting = comparison.sighting(index, axis)
       if goes_with_parent(sighting, is_resized[element.parent]) {
-        part.home = sighting.home
-        if is_resized[element.parent] { size = sighting.home.size }
+        home = home_of(sighting)
+        part.home = home
+        if is_resized[element.parent] { size = home.size }
       }
 
       if original.role is not :group {

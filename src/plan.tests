@@ -81,6 +81,16 @@ test "a child follows a stretched parent that's too small to have grown by more 
   ) == [("hud", [0, 0, -32, 0])]
 }
 
+test "a hairline that rounds to nothing in the ordinary capture doesn't hold its frame back" {
+  line = Entry { rect: [150.0, 0.0, 0.4, 60.0] }
+  ordinary = [frame("bag", [0, 0, 300, 60], [icon("a", 0), line])]
+  wide = [
+    frame("bag", [0, 0, 400, 60], [icon("a", 0, 80), Entry { rect: [200.0, 0.0, 0.533, 60.0] }]),
+  ]
+  expect corrections(ordinary, wide) == [("bag", [0, 0, -100, 0])]
+  expect Plan(compare(ordinary, wide)).rect(3) == Rect(150, 0, 1, 60)
+}
+
 test "a bar across the screen goes on stretching, and its icons are corrected" {
   expect corrections(
     [frame("bar", [0, 0, 1920, 60], [icon("a", 0), icon("b", 1860)])],

@@ -1,6 +1,6 @@
 // Tries the rules in NOTES.md on generated interfaces.
 import ./comparison { Comparison }
-import ./engine { Design, Game, Marking, Widget, depth_of_overlap, share_a_pixel }
+import ./engine { Behavior, Design, Game, Marking, Widget, depth_of_overlap, share_a_pixel }
 import ./faults
 import ./geometry { Axis, Rect }
 import ./layout_file { Entry }
@@ -32,7 +32,8 @@ fn has_new_contact(played: engine.Played) -> Bool {
   false
 }
 
-test "the scale is found if heights are kept, and one is large enough to show it" (game: Game) {
+test "the scale is found if heights are kept, and one is large enough to show it" (sparse: Game) {
+  game = sparse.crowded()
   played = game
     .with_each(widget => Widget {
       ..widget,
@@ -48,7 +49,8 @@ test "the scale is found if heights are kept, and one is large enough to show it
   }
 }
 
-test "nothing visible is pushed off the screen" (game: Game, marking: Marking) {
+test "nothing visible is pushed off the screen" (sparse: Game, marking: Marking) {
+  game = sparse.crowded()
   comparison = game.play(marking).compare()
   plan = Plan(comparison)
   monitor = Rect(0, 0, game.monitors.wide[0], game.monitors.wide[1])
@@ -63,8 +65,9 @@ test "nothing visible is pushed off the screen" (game: Game, marking: Marking) {
 }
 
 test "a child that has its ordinary place in an ordinary-sized parent isn't corrected" (
-  game: Game,
+  sparse: Game,
 ) {
+  game = sparse.crowded()
   played = game.play()
   comparison = played.compare()
   if not game.is_at_scale(comparison) { return }
@@ -77,7 +80,10 @@ test "a child that has its ordinary place in an ordinary-sized parent isn't corr
   }
 }
 
-test "no overlap that was there already is reported, before or after the corrections" (game: Game) {
+test "no overlap that was there already is reported, before or after the corrections" (
+  sparse: Game,
+) {
+  game = sparse.crowded()
   played = game.play()
   comparison = played.compare()
   for rects in [comparison.wide.rects(), Plan(comparison).rects()] {
@@ -88,7 +94,9 @@ test "no overlap that was there already is reported, before or after the correct
   }
 }
 
-test "an interface with natural anchors is left alone" (game: Game, marking: Marking) {
+test "an interface with natural anchors is left alone" (sparse: Game, marking: Marking) {
+  game = sparse.crowded()
+
   // No program could tell a look-alike that replaced another from one that moved, or say which of
   // two twins is listed first.
   var healthy = game.with_each(widget => widget.behaving(:natural, click: :margins))
@@ -109,7 +117,8 @@ test "an interface with natural anchors is left alone" (game: Game, marking: Mar
     .ends_with("\n0 faults, 0 corrections, 0 left to fix by hand\n")
 }
 
-test "icons and click areas are all mended, unless the screen's edge is in the way" (game: Game) {
+test "icons and click areas are all mended, unless the screen's edge is in the way" (sparse: Game) {
+  game = sparse.crowded()
   comparison = game.play().compare()
   plan = Plan(comparison)
   if comparison.paired().any(index => plan.is_held_back(index)) { return }
@@ -118,7 +127,31 @@ test "icons and click areas are all mended, unless the screen's edge is in the w
   expect left.distorted_icons == [] and left.separated_clicks == []
 }
 
-test "a child that was stretched with its parent shrinks with it, uncorrected" (game: Game) {
+// The same design, but well inside its parent.
+fn inset(design: Design) -> Design {
+  start = design.start.clamp(1, 18)
+  Design { ..design, start, size: design.size.clamp(1, 19 - start) }
+}
+
+test "nothing is held back in a stretched or a stale interface that keeps clear of the edges" (
+  sparse: Game,
+) {
+  // A child with no partner doesn't shrink with its parent, so it could reach an edge after all.
+  behavior = each(Behavior.scaled, Behavior.left)
+  game = sparse.crowded()
+    .with_each(widget => Widget {
+      ..widget,
+      across: inset(widget.across),
+      down: inset(widget.down),
+    })
+    .with_each(widget => widget.in_both().behaving(behavior, click: behavior))
+  comparison = game.play().compare()
+  plan = Plan(comparison)
+  expect not comparison.paired().any(index => plan.is_held_back(index))
+}
+
+test "a child that was stretched with its parent shrinks with it, uncorrected" (sparse: Game) {
+  game = sparse.crowded()
   comparison = game.with_each(widget => widget.behaving(:scaled, click: :scaled)).play().compare()
   plan = Plan(comparison)
   for index, element in comparison.wide.elements {
