@@ -64,8 +64,13 @@ These are proved of the corrections and overlaps that the program works out, for
 
 - A visible element that had a pixel on the screen still has one after the corrections, and hangs no
   further over any edge than it did. That includes children that are only carried along.
-- A child that has its ordinary place and size, in a parent of the ordinary size, gets no correction,
-  wherever the parent has gone. This holds along each axis, and allows 2 pixels for rounding.
+- A child that merely follows its parent gets no correction, wherever the parent has gone. In a parent
+  of the ordinary size, that's a child with its ordinary place and size. In a parent that's resized,
+  it's one that kept to an edge or the center, kept both margins, or was scaled with the parent, and
+  it ends up in its ordinary place. This holds along each axis. It allows 2 pixels for rounding, 3
+  if the interface is scaled up, 4 beyond 200%, and so on.
+- A child that has come loose in a parent of the ordinary size is put back, unless something is held
+  back. Loose means that its size is off by more than that allowance, or its place by more than twice.
 - In a parent that only moves, an element ends up just where that move and its own correction take it.
 - Two elements are never reported as overlapping if their partners overlap in the ordinary capture,
   even by a fraction of a pixel, or if either has no partner.
@@ -73,7 +78,7 @@ These are proved of the corrections and overlaps that the program works out, for
 Corrections are whole pixels by their type.
 
 The rest is only tested, on examples and on generated interfaces: reading, rounding and scaling the
-captures, pairing, inferring anchors, that faults are found and mended at all, that a child which
-stretched with its parent gets no correction either, that a healthy interface is left alone, writing
+captures, pairing, inferring anchors, that faults are found and mended at all,
+that a healthy interface is left alone, writing
 the report and the files, and that a capture is never overwritten. Overflow and indexes are checked
 at run time. 100,000 elements take a few seconds.

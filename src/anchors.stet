@@ -52,12 +52,21 @@ fn Sighting.scaled(self, position: Int) -> Int {
 // ordinary position, and the error in the parent's size counts for more the further out the edge
 // is.
 fn Sighting.scaled_tolerance(self, position: Int) -> i128 {
+  claim if @home_room > 0 and @tolerance >= 0 {
+    (result - 1) * @home_room >= @tolerance * max(@home_room, @room)
+  }
+
   home_room = max(@home_room, 1)
   magnified = max(@tolerance, (@tolerance * @room).ceil_div(home_room)) + 1
   i128(magnified) * max(max(position, home_room - position).ceil_div(home_room), 1)
 }
 
 fn Sighting.is_scaled(self, ordinary: Int, position: Int) -> Bool {
+  claim if @home_room > 0
+      and (position * @home_room - ordinary * @room).abs() <= @tolerance * max(@home_room, @room) {
+    result
+  }
+
   (position - @scaled(ordinary)).abs() <= @scaled_tolerance(ordinary)
 }
 

@@ -14,6 +14,22 @@ pub data Part {
   is_visible: Bool,
   home: Span? = none,  // If it's anchored, its place in a parent that has its ordinary size.
   goal: Span? = none,  // If it's to be corrected, the place in its parent where it ought to be.
+  is_resized: Bool = false,  // Its goal, or else its parent's new size, is to change its size.
+}
+
+pub spec fn is_sized(part: Part, parent: Part) -> Bool {
+  part.is_resized
+    == if part.goal is some(goal) {
+      goal.size != part.span.size
+    } else {
+      parent.is_resized and part.home is some(home) and home.size != part.span.size
+    }
+}
+
+spec fn are_sized(parts: [Part]) -> Bool {
+  parts.size > 0 and not parts[0].is_resized and every index in 1..parts.size {
+    parts[index].parent < index and is_sized(parts[index], parts[parts[index].parent])
+  }
 }
 
 // Where the game puts the part when its parent is corrected. The only size that a parent is ever
@@ -101,11 +117,17 @@ spec fn is_ideal(parts: [Part], ideals: [Ideal], index: Int) -> Bool {
       ideals[index].leader == index
         and part.goal is some(goal)
         and ideals[index].span.size == goal.size
+        and ideals[index].span.start == ideals[part.parent].span.start + goal.start
     }
 }
 
 fn ideal_places(parts: [Part]) -> List<Ideal> {
+  proved require are_sized(parts)
   claim result.size == parts.size and parts.size > 0
+  claim every index, part in parts {
+    part.is_resized == (result[index].span.size != part.span.size)
+  }
+
   claim result[0] == Ideal { span: parts[0].span, leader: 0 }
   claim every index in 1..parts.size { is_ideal(parts, result, index) }
 
@@ -191,7 +213,21 @@ pub spec fn is_accounted_for(parts: [Part], placed: [Placed], index: Int) -> Boo
     and (part.goal is not none or placed[index].correction == Correction {})
 }
 
+// It has the size that was planned for it, and has reached any goal.
+pub spec fn is_as_planned(parts: [Part], placed: [Placed], index: Int) -> Bool {
+  (part, span) = (parts[index], placed[index].span)
+  part.is_resized == (span.size != part.span.size)
+    and if index > 0 and part.goal is some(goal) {
+      part.parent < index
+        and span.size == goal.size
+        and span.start == placed[part.parent].span.start + goal.start
+    } else {
+      true
+    }
+}
+
 pub fn place(parts: [Part]) -> List<Placed> {
+  proved require are_sized(parts)
   claim result.size == parts.size
   claim every index, part in parts {
     if part.is_visible {
@@ -200,12 +236,20 @@ pub fn place(parts: [Part]) -> List<Placed> {
   }
 
   claim every index in 1..parts.size { is_accounted_for(parts, result, index) }
+  claim every index, part in parts { part.is_resized or result[index].span.size == part.span.size }
+  claim if every each in result { not each.is_held_back } {
+    every index in 0..parts.size { is_as_planned(parts, result, index) }
+  }
 
   ideals = ideal_places(parts)
   leeways = block_leeways(parts, ideals)
   var placed: List<Placed> = [Placed { span: parts[screen_index].span }]
   for index in 1..parts.size {
     invariant placed.size == index
+    invariant if every each in placed { not each.is_held_back } {
+      every done in 0..index { placed[done].span == ideals[done].span }
+    }
+
     invariant every done in 0..index {
       is_with_block(parts, ideals, leeways, placed[done].span, done)
     }

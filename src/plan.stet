@@ -6,6 +6,7 @@ import ./geometry { Axis, Rect, Span }
 import ./intent
 import ./layout { Layout, screen_index }
 import ./placement { Correction, Part, Placed }
+import ./rules { Child, Fit }
 import ./scale
 
 // What becomes of each element of the ultrawide capture, along each axis.
@@ -40,53 +41,15 @@ fn is_visible(wide: Layout, index: Size) -> Bool {
   element.is_shown and element.role is not :click_area and element.rect.overlaps(wide.screen())
 }
 
-// The player can see some of it.
-spec fn can_be_seen(wide: Layout, index: Int) -> Bool {
-  (element, screen) = (wide.elements[index], wide.elements[0].rect)
-  element.is_shown
-    and element.role is not :click_area
-    and max(element.rect.x.start, screen.x.start)
-      < min(element.rect.x.start + element.rect.x.size, screen.x.start + screen.x.size)
-    and max(element.rect.y.start, screen.y.start)
-      < min(element.rect.y.start + element.rect.y.size, screen.y.start + screen.y.size)
-}
-
-// Along this axis, its parent has the ordinary size, and it has its ordinary place in that parent,
-// give or take rounding. The parent can be anywhere.
-spec fn merely_follows(comparison: Comparison, index: Int, axis: Axis) -> Bool {
-  element = comparison.wide.elements[index]
-  original = comparison.originals[index] else return false
-  parent_original = comparison.originals[element.parent] else return false
-  (span, parent) =
-    (element.rect.along(axis), comparison.wide.elements[element.parent].rect.along(axis))
-  (home, parent_home) = (original.home.along(axis), parent_original.home.along(axis))
-  -2 <= parent.size - parent_home.size <= 2
-    and -2 <= span.size - home.size <= 2
-    and -2 <= (span.start - parent.start) - (home.start - parent_home.start) <= 2
-}
-
-// What the corrections promise for one element, along one axis.
-spec fn keeps_the_rules(comparison: Comparison, axis: Axis, placed: [Placed], index: Int) -> Bool {
-  element = comparison.wide.elements[index]
-  (span, parent) =
-    (element.rect.along(axis), comparison.wide.elements[element.parent].rect.along(axis))
-  (after, parent_after, correction) =
-    (placed[index].span, placed[element.parent].span, placed[index].correction)
-  screen_size = comparison.wide.elements[0].rect.along(axis).size
-  is_on_screen =
-    not can_be_seen(comparison.wide, index) or placement.stays_on_screen(span, after, screen_size)
-  is_spared = not merely_follows(comparison, index, axis) or correction == Correction {}
-
-  // In a parent that has only moved, it ends up where that move and its own correction take it.
-  adds_up = parent_after.size != parent.size
-    or (after.start == span.start + (parent_after.start - parent.start) + correction.shift
-      and after.size == span.size + correction.growth)
-  is_on_screen and is_spared and adds_up
-}
-
 // A parent that's only a few pixels wide can stretch by too little for its children to be seen as
 // anchored to it. They show it by their proportions.
 fn goes_with_parent(sighting: Sighting, is_parent_resized: Bool) -> Bool {
+  claim if child_of(sighting).merely_follows(false) { result }
+  claim if is_parent_resized and child_of(sighting).merely_follows(true) { result }
+  claim if not is_parent_resized and child_of(sighting).has_come_loose() { not result }
+
+  prove if child_of(sighting).keeps_its_margins() { sighting.anchor() is not :adrift }
+  prove if child_of(sighting).is_anchored() { sighting.anchor() is not :adrift }
   sighting.anchor() is not :adrift or (is_parent_resized and sighting.is_proportional())
 }
 
@@ -111,60 +74,113 @@ fn goal_of(sighting: Sighting, better_anchor: Anchor?, is_parent_resized: Bool) 
   if is_right_size { Span { start: place.start, size: sighting.span.size } } else { place }
 }
 
-spec fn describes(comparison: Comparison, axis: Axis, part: Part, index: Int) -> Bool {
+spec fn child_of(sighting: Sighting) -> Child {
+  Child {
+    was: Fit { start: sighting.home.start, size: sighting.home.size, room: sighting.home_room },
+    now: Fit { start: sighting.span.start, size: sighting.span.size, room: sighting.room },
+    slack: sighting.tolerance,
+  }
+}
+
+// What a part has to say for the child to be treated fairly.
+spec fn is_fair(child: Child, part: Part, is_parent_resized: Bool, is_group: Bool) -> Bool {
+  opaque
+  is_carried_home =
+    part.goal is none and part.home is some(home) and child.is_home(home.start, home.size)
+  is_sent_home = part.goal is some(goal) and child.is_home(goal.start, goal.size)
+  (not child.merely_follows(false) or is_carried_home)
+    and (not is_parent_resized or not child.merely_follows(true) or is_carried_home)
+    and (not child.has_come_loose()
+      or is_group
+      or is_sent_home
+      or (is_parent_resized and is_carried_home))
+}
+
+spec fn describes(
+  comparison: Comparison,
+  axis: Axis,
+  part: Part,
+  parent: Part,
+  index: Int,
+) -> Bool {
   element = comparison.wide.elements[index]
+  is_group = comparison.originals[index] is some(original) and original.role is :group
   part.parent == element.parent
     and part.span == element.rect.along(axis)
-    and part.is_visible == can_be_seen(comparison.wide, index)
-    and (index == 0 or part.goal is none or not merely_follows(comparison, index, axis))
+    and part.is_visible == rules.can_be_seen(comparison.wide, index)
+    and placement.is_sized(part, parent)
+    and if rules.child_at(comparison, index, axis) is some(child) {
+      is_fair(child, part, parent.is_resized, is_group)
+    } else {
+      true
+    }
+}
+
+fn part_of(
+  comparison: Comparison,
+  axis: Axis,
+  index: Size,
+  parent: Part,
+  better_anchor: Anchor?,
+) -> Part {
+  claim describes(comparison, axis, result, parent, index)
+
+  element = comparison.wide.elements[index]
+  span = element.rect.along(axis)
+  var part = Part { parent: element.parent, span, is_visible: is_visible(comparison.wide, index) }
+  original = comparison.originals[index] else return part
+  sighting = comparison.sighting(index, axis)
+  var size = span.size
+  if goes_with_parent(sighting, parent.is_resized) {
+    home = home_of(sighting)
+    part.home = home
+    if parent.is_resized { size = home.size }
+  }
+
+  if original.role is not :group {
+    part.goal = goal_of(sighting, better_anchor, parent.is_resized)
+    if part.goal is some(goal) { size = goal.size }
+  }
+
+  part.is_resized = size != span.size
+  part
 }
 
 fn parts_along(comparison: Comparison, axis: Axis, better_anchors: [Anchor?]) -> List<Part> {
-  claim result.size == comparison.wide.elements.size
-  claim every index, part in result { describes(comparison, axis, part, index) }
+  claim result.size == comparison.wide.elements.size and result.size > 0
+  claim result[0].span == comparison.wide.elements[0].rect.along(axis) and not result[0].is_resized
+  claim every index in 1..result.size {
+    result[index].parent < index
+      and describes(comparison, axis, result[index], result[result[index].parent], index)
+  }
 
   wide = comparison.wide
-  var parts = List<Part>(), is_resized = List<Bool>()
-  for index, element in wide.elements {
-    invariant parts.size == index
-    invariant every done in 0..index { describes(comparison, axis, parts[done], done) }
-
-    span = element.rect.along(axis)
-    var part = Part { parent: element.parent, span, is_visible: is_visible(wide, index) }
-    var size = span.size
-    if index != screen_index and comparison.originals[index] is some(original) {
-      sighting = comparison.sighting(index, axis)
-      if goes_with_parent(sighting, is_resized[element.parent]) {
-        home = home_of(sighting)
-        part.home = home
-        if is_resized[element.parent] { size = home.size }
-      }
-
-      if original.role is not :group {
-        part.goal = goal_of(sighting, better_anchors[index], is_resized[element.parent])
-        if part.goal is some(goal) { size = goal.size }
-      }
-    }
-
-    parts.push(part)
-    is_resized.push(size != span.size)
+  var parts: List<Part> = [
+    Part { parent: screen_index, span: wide.screen().along(axis), is_visible: true },
+  ]
+  for index in 1..wide.elements.size {
+    parent = parts[wide.elements[index].parent]
+    parts.push(part_of(comparison, axis, index, parent, better_anchors[index]))
   }
 
   parts
 }
 
+fn place_along(comparison: Comparison, axis: Axis, better_anchors: [Anchor?]) -> List<Placed> {
+  claim rules.are_kept(comparison, axis, result)
+
+  placement.place(parts_along(comparison, axis, better_anchors))
+}
+
 fn plan_with(comparison: Comparison, suspects: Set<Size>) -> Plan {
-  claim result.x.size == result.y.size == comparison.wide.elements.size
-  claim every index in 1..comparison.wide.elements.size {
-    keeps_the_rules(comparison, :horizontal, result.x, index)
-      and keeps_the_rules(comparison, :vertical, result.y, index)
-  }
+  claim rules.are_kept(comparison, :horizontal, result.x)
+  claim rules.are_kept(comparison, :vertical, result.y)
 
   better_x_anchors = intent.better_anchors(comparison, :horizontal, suspects)
   better_y_anchors = intent.better_anchors(comparison, :vertical, suspects)
   Plan {
-    x: placement.place(parts_along(comparison, :horizontal, better_x_anchors)),
-    y: placement.place(parts_along(comparison, :vertical, better_y_anchors)),
+    x: place_along(comparison, :horizontal, better_x_anchors),
+    y: place_along(comparison, :vertical, better_y_anchors),
     better_x_anchors,
     better_y_anchors,
   }
@@ -191,11 +207,8 @@ fn find_suspects(comparison: Comparison) -> Set<Size> {
 }
 
 pub fn Plan.new(comparison: Comparison) -> Plan {
-  claim result.x.size == result.y.size == comparison.wide.elements.size
-  claim every index in 1..comparison.wide.elements.size {
-    keeps_the_rules(comparison, :horizontal, result.x, index)
-      and keeps_the_rules(comparison, :vertical, result.y, index)
-  }
+  claim rules.are_kept(comparison, :horizontal, result.x)
+  claim rules.are_kept(comparison, :vertical, result.y)
 
   plan_with(comparison, find_suspects(comparison))
 }

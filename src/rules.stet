@@ -1,0 +1,134 @@
+// What the corrections promise, in the terms that the claims use. None of this is ever run, and it
+// calls nothing that decides on a correction.
+import ./comparison { Comparison }
+import ./geometry { Axis }
+import ./layout { Layout }
+import ./placement { Correction, Placed }
+
+// The player can see some of it.
+pub spec fn can_be_seen(wide: Layout, index: Int) -> Bool {
+  (element, screen) = (wide.elements[index], wide.elements[0].rect)
+  element.is_shown
+    and element.role is not :click_area
+    and max(element.rect.x.start, screen.x.start)
+      < min(element.rect.x.start + element.rect.x.size, screen.x.start + screen.x.size)
+    and max(element.rect.y.start, screen.y.start)
+      < min(element.rect.y.start + element.rect.y.size, screen.y.start + screen.y.size)
+}
+
+// An element's start and size in its parent, and the parent's size, along one axis of one capture.
+pub spec data Fit { start: Int, size: Int, room: Int }
+
+// A child in both captures, at the ultrawide's scale. Lengths may differ by `slack` from rounding.
+pub spec data Child { was: Fit, now: Fit, slack: Int }
+
+// Returns none unless the element and its parent have partners.
+pub spec fn child_at(comparison: Comparison, index: Int, axis: Axis) -> Child? {
+  element = comparison.wide.elements[index]
+  original = comparison.originals[index] else return none
+  parent_original = comparison.originals[element.parent] else return none
+  (span, parent) =
+    (element.rect.along(axis), comparison.wide.elements[element.parent].rect.along(axis))
+  (home, parent_home) = (original.home.along(axis), parent_original.home.along(axis))
+  Child {
+    was: Fit { start: home.start - parent_home.start, size: home.size, room: parent_home.size },
+    now: Fit { start: span.start - parent.start, size: span.size, room: parent.size },
+    // That's 2 pixels up to 100%, 3 up to 200%, and so on.
+    slack: 1 + (comparison.scale.to + comparison.scale.from - 1) / comparison.scale.from,
+  }
+}
+
+pub spec fn Child.is_near(self, a: Int, b: Int) -> Bool { -@slack <= a - b <= @slack }
+
+pub spec fn Child.has_ordinary_parent(self) -> Bool { @is_near(@now.room, @was.room) }
+
+// It has its size, and has kept to an edge or to the center of its parent.
+pub spec fn Child.is_anchored(self) -> Bool {
+  (travel, growth) = (@now.start - @was.start, @now.room - @was.room)
+  @is_near(@now.size, @was.size)
+    and (@is_near(travel, 0) or @is_near(travel, growth.floor_div(2)) or @is_near(travel, growth))
+}
+
+// Its parent has grown or shrunk, and it has kept its distance from both edges.
+pub spec fn Child.keeps_its_margins(self) -> Bool {
+  not @has_ordinary_parent()
+    and @is_near(@now.start, @was.start)
+    and @is_near(@now.room - @now.start - @now.size, @was.room - @was.start - @was.size)
+}
+
+// An edge is the same share of the way along the parent, give or take rounding in either capture.
+pub spec fn Child.is_scaled(self, was: Int, now: Int) -> Bool {
+  error = now * @was.room - was * @now.room
+  @was.room > 0 and error.abs() <= @slack * max(@was.room, @now.room)
+}
+
+pub spec fn Child.is_in_proportion(self) -> Bool {
+  @is_scaled(@was.start, @now.start) and @is_scaled(@was.start + @was.size, @now.start + @now.size)
+}
+
+// It has only done what its parent made it do.
+pub spec fn Child.merely_follows(self, is_parent_resized: Bool) -> Bool {
+  opaque
+  if is_parent_resized {
+    @is_anchored() or @keeps_its_margins() or @is_in_proportion()
+  } else {
+    @has_ordinary_parent() and @is_anchored()
+  }
+}
+
+// Its parent has the ordinary size, so nothing explains its new place or size.
+pub spec fn Child.has_come_loose(self) -> Bool {
+  @has_ordinary_parent()
+    and (not @is_near(@now.size, @was.size) or (@now.start - @was.start).abs() > 2 * @slack)
+}
+
+// This is its ordinary place in its parent.
+pub spec fn Child.is_home(self, start: Int, size: Int) -> Bool {
+  start == @was.start and @is_near(size, @was.size)
+}
+
+// Along this axis, it stays on the screen if it could be seen.
+pub spec fn is_kept_in_sight(wide: Layout, axis: Axis, placed: [Placed], index: Int) -> Bool {
+  (span, screen) = (wide.elements[index].rect.along(axis), wide.elements[0].rect.along(axis))
+  not can_be_seen(wide, index) or placement.stays_on_screen(span, placed[index].span, screen.size)
+}
+
+// In a parent that has only moved, it ends up where that move and its own correction take it.
+pub spec fn moves_with_parent(wide: Layout, axis: Axis, placed: [Placed], index: Int) -> Bool {
+  element = wide.elements[index]
+  (span, parent) = (element.rect.along(axis), wide.elements[element.parent].rect.along(axis))
+  (after, parent_after, correction) =
+    (placed[index].span, placed[element.parent].span, placed[index].correction)
+  parent_after.size != parent.size
+    or (after.start == span.start + (parent_after.start - parent.start) + correction.shift
+      and after.size == span.size + correction.growth)
+}
+
+// A follower gets no correction, and yet it goes home if its parent is resized.
+pub spec fn is_spared(comparison: Comparison, axis: Axis, placed: [Placed], index: Int) -> Bool {
+  child = child_at(comparison, index, axis) else return true
+  (after, parent) = (placed[index], placed[comparison.wide.elements[index].parent].span)
+  is_parent_resized = parent.size != child.now.room
+  is_home = child.is_home(after.span.start - parent.start, after.span.size)
+  not child.merely_follows(is_parent_resized)
+    or (after.correction == Correction {} and (is_home or not is_parent_resized))
+}
+
+// If it has come loose, it's taken home. A group has no rectangle to correct.
+pub spec fn is_mended(comparison: Comparison, axis: Axis, placed: [Placed], index: Int) -> Bool {
+  child = child_at(comparison, index, axis) else return true
+  (after, parent) = (placed[index].span, placed[comparison.wide.elements[index].parent].span)
+  is_group = comparison.originals[index] is some(original) and original.role is :group
+  is_group or not child.has_come_loose() or child.is_home(after.start - parent.start, after.size)
+}
+
+pub spec fn are_kept(comparison: Comparison, axis: Axis, placed: [Placed]) -> Bool {
+  is_any_held_back = any each in placed { each.is_held_back }
+  placed.size == comparison.wide.elements.size and every index in 1..placed.size {
+    comparison.wide.elements[index].parent < index
+      and is_kept_in_sight(comparison.wide, axis, placed, index)
+      and moves_with_parent(comparison.wide, axis, placed, index)
+      and is_spared(comparison, axis, placed, index)
+      and (is_any_held_back or is_mended(comparison, axis, placed, index))
+  }
+}
