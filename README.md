@@ -74,6 +74,9 @@ These are proved of the corrections and overlaps that the program works out, for
 - In a parent that only moves, an element ends up just where that move and its own correction take it.
 - Two elements are never reported as overlapping if their partners overlap in the ordinary capture,
   even by a fraction of a pixel, or if either has no partner.
+- Any other two that overlap on the screen by more than the allowance are reported, or else two
+  that they lie in are. That's for shown elements with artwork or no children, of which neither holds
+  the other.
 
 Corrections are whole pixels by their type.
 

@@ -15,9 +15,12 @@ fn belong_together(a: Rect, b: Rect) -> Bool {
 // Splits `members`, which are indexes of `rects`, into clusters.
 pub fn find(rects: [Rect], members: [Size], screen_height: Int) -> List<List<Size>> {
   var sets = UnionFind()
-  geometry.each_overlap(rects, members, -1 - screen_height / reach_divisor, (first, second) => {
-    if belong_together(rects[first], rects[second]) { _ = sets.union(first, second) }
-  })
+  order = geometry.from_left(rects, members)
+  for at, first in order {
+    for second in geometry.later_overlaps(rects, order, at, -1 - screen_height / reach_divisor) {
+      if belong_together(rects[first], rects[second]) { _ = sets.union(first, second) }
+    }
+  }
 
   var clusters = Map<Size, List<Size>>()
   for member in members { clusters.get_or_insert(sets.find(member), []).push(member) }

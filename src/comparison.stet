@@ -110,6 +110,12 @@ pub fn Comparison.sighting(self, index: Size, axis: Axis) -> Sighting {
 
 // The elements that are in both captures, apart from the screen.
 pub fn Comparison.paired(self) -> List<Size> {
+  claim every index in result {
+    0 < index < @originals.size and @originals[index] is not none
+  }
+
+  claim every index in 1..@originals.size { @originals[index] is none or result.has(index) }
+
   var paired = List<Size>()
   for index, original in @originals {
     if index != screen_index and original is not none { paired.push(index) }

@@ -1,10 +1,13 @@
 // Finds what's wrong on the ultrawide screen. Each function takes a rectangle for every element of
 // the ultrawide capture, so it can judge the corrected layout as well as the captured one.
+part proofs/faults
+
 import ./anchors { Sighting }
 import ./comparison { Comparison }
 import ./geometry { Axis, Rect, Span }
-import ./layout { screen_index }
+import ./layout { Layout, screen_index }
 import ./layout_file
+import ./rules { is_listed, newly_overlap, stands_for, were_apart }
 import ./scale { is_near }
 
 pub data Faults {
@@ -64,25 +67,16 @@ fn was_overlapping(comparison: Comparison, first: Size, second: Size) -> Bool {
   a.rect.overlaps(b.rect) or layout_file.overlap(a.bounds, b.bounds)
 }
 
-// Both are in the ordinary capture, and they're apart there, both before and after rounding.
-spec fn were_apart(comparison: Comparison, pair: (Size, Size)) -> Bool {
-  opaque
-  some(some(first)) = comparison.originals.get(pair.0) else return false
-  some(some(second)) = comparison.originals.get(pair.1) else return false
-  a = comparison.ordinary.elements.get(first.index) else return false
-  b = comparison.ordinary.elements.get(second.index) else return false
-  (are_disjoint(a.rect.x, b.rect.x) or are_disjoint(a.rect.y, b.rect.y))
-    and layout_file.are_apart(a.bounds, b.bounds)
-}
-
-spec fn are_disjoint(a: Span, b: Span) -> Bool {
-  a.size <= 0 or b.size <= 0 or a.start + a.size <= b.start or b.start + b.size <= a.start
-}
-
 // The nearest ancestor that's drawn, or else the screen.
 fn backing(comparison: Comparison, index: Size) -> Size {
+  claim comparison.wide.is_within(index, result) and (result < index or index == screen_index)
+
   var at = comparison.wide.elements[index].parent
   while at != screen_index and not is_drawn(comparison, at) {
+    invariant comparison.wide.is_within(index, at) and (at < index or at == 0)
+
+    proof layout.within_twice(comparison.wide, index, at, comparison.wide.elements[at].parent)
+
     at = comparison.wide.elements[at].parent
   }
 
@@ -91,35 +85,114 @@ fn backing(comparison: Comparison, index: Size) -> Size {
 
 // When two panels collide, what's on them collides too. This keeps just the panels.
 fn outermost(comparison: Comparison, overlaps: [(Size, Size)]) -> List<(Size, Size)> {
+  proved require every pair in overlaps { pair.0 > 0 and pair.1 > 0 }
+  claim every pair in result { overlaps.has(pair) }
+  claim every pair in overlaps { is_listed(comparison.wide, result, pair) }
+
   known = Set.of(overlaps)
-  overlaps.filter(((first, second)) => {
+  var kept = List<(Size, Size)>()
+  for at, (first, second) in overlaps {
+    invariant every pair in kept { overlaps.has(pair) }
+    invariant every pair in overlaps[..at] {
+      kept.has(pair) or has_stand_in(comparison.wide, overlaps, pair)
+    }
+
     behind_second = backing(comparison, second)
-    not known.has((backing(comparison, first), second))
-      and not known.has((min(first, behind_second), max(first, behind_second)))
-  })
+    by_first = (backing(comparison, first), second)
+    by_second = (min(first, behind_second), max(first, behind_second))
+    prove stands_for(comparison.wide, by_first, (first, second))
+    prove stands_for(comparison.wide, by_second, (first, second))
+    if not known.has(by_first) and not known.has(by_second) { kept.push((first, second)) }
+  }
+
+  prove every pair in overlaps { is_listed(comparison.wide, kept, pair) } by {
+    reaches_kept(comparison.wide, overlaps, kept, pair)
+  }
+
+  kept
 }
 
-pub fn new_overlaps(comparison: Comparison, rects: [Rect]) -> List<(Size, Size)> {
-  claim every pair in result { were_apart(comparison, pair) }
+// Adds each new overlap of `member` with one of the `others`, which all overlap it.
+fn add_new(
+  edit overlaps: List<(Size, Size)>,
+  comparison: Comparison,
+  member: Size,
+  others: [Size],
+) {
+  proved require member > 0, every other in others { other > 0 }
+  claim every pair in old overlaps { overlaps.has(pair) }
+  claim every pair in overlaps {
+    (old overlaps).has(pair) or (pair.0 > 0 and pair.1 > 0 and were_apart(comparison, pair))
+  }
 
-  screen = comparison.wide.screen()
-  on_screen = rects.map(rect => rect.clipped(screen))
-  drawn = comparison.paired().filter(index => is_drawn(comparison, index))
-  var overlaps = List<(Size, Size)>()
-  geometry.each_overlap(on_screen, drawn, comparison.scale.tolerance(), (first, second) => {
-    invariant every pair in overlaps { were_apart(comparison, pair) }
+  claim every other in others {
+    if are_strangers(comparison, ordered(member, other)) { overlaps.has(ordered(member, other)) }
+  }
 
+  for other in others {
+    (first, second) = (min(member, other), max(member, other))
     if not was_overlapping(comparison, first, second)
         and comparison.wide.common_ancestor(first, second) != first {
       overlaps.push((first, second))
     }
-  })
+  }
+}
+
+fn sweep(comparison: Comparison, rects: [Rect], members: [Size]) -> List<(Size, Size)> {
+  proved require every member in members { 0 < member < rects.size }
+  claim every pair in result { pair.0 > 0 and pair.1 > 0 and were_apart(comparison, pair) }
+  claim every a in members {
+    every b in members { a == b or is_swept(comparison, rects, result, a, b) }
+  }
+
+  order = geometry.from_left(rects, members)
+  depth = comparison.scale.tolerance()
+  var overlaps = List<(Size, Size)>()
+  for at, member in order {
+    invariant every pair in overlaps { pair.0 > 0 and pair.1 > 0 and were_apart(comparison, pair) }
+    invariant every done in 0..at {
+      every later in done + 1..order.size {
+        is_swept(comparison, rects, overlaps, order[done], order[later])
+      }
+    }
+
+    add_new(edit overlaps, comparison, member, geometry.later_overlaps(rects, order, at, depth))
+  }
+
+  overlaps
+}
+
+pub fn new_overlaps(comparison: Comparison, rects: [Rect]) -> List<(Size, Size)> {
+  require rects.size == comparison.wide.elements.size
+  claim every pair in result { were_apart(comparison, pair) }
+  claim every pair: (Size, Size) {
+    if newly_overlap(comparison, rects, pair) { is_listed(comparison.wide, result, pair) }
+  }
+
+  screen = comparison.wide.screen()
+  on_screen = rects.map(rect => rect.clipped(screen))
+  drawn = comparison.paired().filter(index => is_drawn(comparison, index))
+  overlaps = sweep(comparison, on_screen, drawn)
+
+  // These steps make the proof much quicker.
+  prove every pair: (Size, Size) {
+    if newly_overlap(comparison, rects, pair) { overlaps.has(pair) }
+  } by {
+    prove drawn.has(pair.0) and drawn.has(pair.1)
+    prove geometry.share_more_than(on_screen[pair.0], on_screen[pair.1], rules.slack(comparison))
+    prove is_swept(comparison, on_screen, overlaps, pair.0, pair.1)
+  }
 
   outermost(comparison, overlaps.sorted())
 }
 
 pub fn find(comparison: Comparison, rects: [Rect]) -> Faults {
   claim every pair in result.new_overlaps { were_apart(comparison, pair) }
+  claim every pair: (Size, Size) {
+    if newly_overlap(comparison, rects, pair) {
+      is_listed(comparison.wide, result.new_overlaps, pair)
+    }
+  }
 
   Faults {
     distorted_icons: distorted_icons(comparison, rects),

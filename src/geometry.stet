@@ -55,16 +55,42 @@ pub fn Rect.overlaps(self, other: Rect, depth: Int = 0) -> Bool {
   @x.shared(other.x) > depth and @y.shared(other.y) > depth
 }
 
-// Visits each two of `members` whose rectangles overlap by more than `depth`, with the lower index
-// first. A negative depth reaches across a gap.
-pub fn each_overlap(rects: [Rect], members: [Size], depth: Int, visit: fn(Size, Size)) {
-  from_left = members.sorted_by(member => rects[member].x.start)
-  for at, first in from_left {
-    for second in from_left[at + 1..] {
-      if rects[first].x.end() - rects[second].x.start <= depth { break }
-      if rects[first].overlaps(rects[second], depth) {
-        visit(min(first, second), max(first, second))
-      }
+pub spec fn is_from_left(rects: [Rect], order: [Size]) -> Bool {
+  (every member in order { member < rects.size }) and every later in 0..order.size {
+    every earlier in 0..later { rects[order[earlier]].x.start <= rects[order[later]].x.start }
+  }
+}
+
+pub spec fn share_more_than(a: Rect, b: Rect, depth: Int) -> Bool {
+  min(a.x.start + a.x.size, b.x.start + b.x.size) - max(a.x.start, b.x.start) > depth
+    and min(a.y.start + a.y.size, b.y.start + b.y.size) - max(a.y.start, b.y.start) > depth
+}
+
+// Sorts `members`, which are indexes of `rects`, for a sweep across the screen.
+pub fn from_left(rects: [Rect], members: [Size]) -> List<Size> {
+  claim is_permutation(result, members)
+  claim if every member in members { member < rects.size } { is_from_left(rects, result) }
+
+  members.sorted_by(member => rects[member].x.start)
+}
+
+// The members after the one at `at` that overlap it by more than `depth`. A negative depth reaches
+// across a gap. `order` comes from `from_left`.
+pub fn later_overlaps(rects: [Rect], order: [Size], at: Size, depth: Int) -> List<Size> {
+  claim every member in result { order[at + 1..].has(member) }
+  claim if is_from_left(rects, order) {
+    every later in at + 1..order.size {
+      if share_more_than(rects[order[at]], rects[order[later]], depth) { result.has(order[later]) }
     }
   }
+
+  rect = rects[order[at]]
+  var found = List<Size>()
+  for later in at + 1..order.size {
+    other = order[later]
+    if rect.x.end() - rects[other].x.start <= depth { break }
+    if rect.overlaps(rects[other], depth) { found.push(other) }
+  }
+
+  found
 }

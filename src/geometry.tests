@@ -11,7 +11,11 @@ test "the sweep finds what comparing every two finds" (boxes: List<[Small; 4]>, 
   }
 
   members = List<Size>.filled_by(rects.size, index => index)
-  each_overlap(rects, members, depth, (a, b) => found.push((a, b)))
+  order = from_left(rects, members)
+  for at, a in order {
+    for b in later_overlaps(rects, order, at, depth) { found.push((min(a, b), max(a, b))) }
+  }
+
   expect found.sorted() == expected
 }
 

@@ -26,7 +26,27 @@ pub data Element {
   click_area: Size? = none,
 }
 
-pub data Layout { elements: List<Element> }
+pub type Layout { pub readonly elements: List<Element> }
+  claim @elements.size > 0 and @elements[screen_index].parent == screen_index
+  claim every index in 1..@elements.size { @elements[index].parent < index }
+
+// The element at `inner` is the one at `outer`, or is somewhere inside it.
+pub spec fn Layout.is_within(self, inner: Int, outer: Int) -> Bool {
+  decreases inner
+
+  inner == outer or (0 < inner < @elements.size and @is_within(@elements[inner].parent, outer))
+}
+
+pub proof fn within_twice(layout: Layout, inner: Int, middle: Int, outer: Int) {
+  decreases inner
+  claim if layout.is_within(inner, middle) and layout.is_within(middle, outer) {
+    layout.is_within(inner, outer)
+  }
+
+  if 0 < inner < layout.elements.size {
+    within_twice(layout, layout.elements[inner].parent, middle, outer)
+  }
+}
 
 pub fn Layout.new(file: LayoutFile) -> Layout {
   rect = Rect(0, 0, file.width, file.height)
@@ -100,8 +120,15 @@ pub fn Layout.lineage(self, index: Size) -> List<Size> {
 
 // The innermost element that is, or contains, both of these.
 pub fn Layout.common_ancestor(self, first: Size, second: Size) -> Size {
+  claim @is_within(first, result) and @is_within(second, result)
+
   var a = first, b = second
   while a != b {
+    invariant @is_within(first, a) and @is_within(second, b)
+
+    proof within_twice(self, first, a, @elements.get(a)?.parent else 0)
+    proof within_twice(self, second, b, @elements.get(b)?.parent else 0)
+
     if a > b { a = @elements[a].parent } else { b = @elements[b].parent }
   }
 

@@ -1,8 +1,9 @@
-// What the corrections promise, in the terms that the claims use. None of this is ever run, and it
-// calls nothing that decides on a correction.
+// What the corrections and the report promise, in the terms that the claims use. None of this is
+// ever run, and it calls nothing that decides on a correction or a fault.
 import ./comparison { Comparison }
-import ./geometry { Axis }
+import ./geometry { Axis, Rect, Span }
 import ./layout { Layout }
+import ./layout_file
 import ./placement { Correction, Placed }
 
 // The player can see some of it.
@@ -14,6 +15,11 @@ pub spec fn can_be_seen(wide: Layout, index: Int) -> Bool {
       < min(element.rect.x.start + element.rect.x.size, screen.x.start + screen.x.size)
     and max(element.rect.y.start, screen.y.start)
       < min(element.rect.y.start + element.rect.y.size, screen.y.start + screen.y.size)
+}
+
+// What's allowed for rounding: 2 pixels up to a scale of 100%, 3 up to 200%, and so on.
+pub spec fn slack(comparison: Comparison) -> Int {
+  1 + (comparison.scale.to + comparison.scale.from - 1) / comparison.scale.from
 }
 
 // An element's start and size in its parent, and the parent's size, along one axis of one capture.
@@ -33,8 +39,7 @@ pub spec fn child_at(comparison: Comparison, index: Int, axis: Axis) -> Child? {
   Child {
     was: Fit { start: home.start - parent_home.start, size: home.size, room: parent_home.size },
     now: Fit { start: span.start - parent.start, size: span.size, room: parent.size },
-    // That's 2 pixels up to 100%, 3 up to 200%, and so on.
-    slack: 1 + (comparison.scale.to + comparison.scale.from - 1) / comparison.scale.from,
+    slack: slack(comparison),
   }
 }
 
@@ -131,4 +136,58 @@ pub spec fn are_kept(comparison: Comparison, axis: Axis, placed: [Placed]) -> Bo
       and is_spared(comparison, axis, placed, index)
       and (is_any_held_back or is_mended(comparison, axis, placed, index))
   }
+}
+
+// Both are in the ordinary capture, and they're apart there, both before and after rounding.
+pub spec fn were_apart(comparison: Comparison, pair: (Size, Size)) -> Bool {
+  opaque
+  some(some(first)) = comparison.originals.get(pair.0) else return false
+  some(some(second)) = comparison.originals.get(pair.1) else return false
+  a = comparison.ordinary.elements.get(first.index) else return false
+  b = comparison.ordinary.elements.get(second.index) else return false
+  (are_disjoint(a.rect.x, b.rect.x) or are_disjoint(a.rect.y, b.rect.y))
+    and layout_file.are_apart(a.bounds, b.bounds)
+}
+
+spec fn are_disjoint(a: Span, b: Span) -> Bool {
+  a.size <= 0 or b.size <= 0 or a.start + a.size <= b.start or b.start + b.size <= a.start
+}
+
+// It has a partner, it's shown, and it has artwork or nothing in it.
+spec fn is_solid(comparison: Comparison, index: Int) -> Bool {
+  element = comparison.wide.elements[index]
+  index > 0
+    and comparison.originals[index] is not none
+    and element.is_shown
+    and element.role is not :group | :click_area
+    and (element.children.size == 0 or element.art.size > 0)
+}
+
+// The two spans have more than `depth` pixels of the screen in common.
+spec fn meet_on_screen(a: Span, b: Span, screen: Span, depth: Int) -> Bool {
+  min(min(a.start + a.size, b.start + b.size), screen.start + screen.size)
+      - max(max(a.start, b.start), screen.start)
+    > depth
+}
+
+// They were apart, neither holds the other, and now they overlap by more than rounding.
+pub spec fn newly_overlap(comparison: Comparison, rects: [Rect], pair: (Size, Size)) -> Bool {
+  (screen, depth) = (comparison.wide.elements[0].rect, slack(comparison))
+  pair.0 < pair.1 < min(rects.size, comparison.wide.elements.size)
+    and is_solid(comparison, pair.0)
+    and is_solid(comparison, pair.1)
+    and were_apart(comparison, pair)
+    and not comparison.wide.is_within(pair.1, pair.0)
+    and meet_on_screen(rects[pair.0].x, rects[pair.1].x, screen.x, depth)
+    and meet_on_screen(rects[pair.0].y, rects[pair.1].y, screen.y, depth)
+}
+
+// Each of the two in `inner` is, or lies in, one of the two in `outer`.
+pub spec fn stands_for(wide: Layout, outer: (Size, Size), inner: (Size, Size)) -> Bool {
+  (wide.is_within(inner.0, outer.0) and wide.is_within(inner.1, outer.1))
+    or (wide.is_within(inner.0, outer.1) and wide.is_within(inner.1, outer.0))
+}
+
+pub spec fn is_listed(wide: Layout, listed: [(Size, Size)], pair: (Size, Size)) -> Bool {
+  any outer in listed { stands_for(wide, outer, pair) }
 }
