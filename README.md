@@ -77,6 +77,9 @@ These are proved of the corrections and overlaps that the program works out, for
 - Any other two that overlap on the screen by more than the allowance are reported, or else two
   that they lie in are. That's for shown elements with artwork or no children, of which neither holds
   the other.
+- An icon is reported exactly when its size and its shape are both off by more than the allowance.
+- A click area is reported if it has come loose, or if it covered its button exactly and the button
+  has grown away from it.
 
 Corrections are whole pixels by their type.
 

@@ -25,6 +25,11 @@ fn is_distorted(home: Rect, rect: Rect, tolerance: Int) -> Bool {
 }
 
 fn distorted_icons(comparison: Comparison, rects: [Rect]) -> List<Size> {
+  require rects.size == comparison.wide.elements.size
+  claim every index in 1..rects.size {
+    result.has(index) == rules.is_distorted_icon(comparison, rects, index)
+  }
+
   comparison.paired().filter(index => {
     original = comparison.original(index)
     original.role is :icon
@@ -34,6 +39,9 @@ fn distorted_icons(comparison: Comparison, rects: [Rect]) -> List<Size> {
 
 // A click area that filled its button has to go on filling it. A smaller one has to be anchored.
 pub fn is_separated(area: Sighting) -> Bool {
+  claim if area.tolerance >= 0 and rules.child_of(area).has_come_loose() { result }
+  claim if area.tolerance >= 0 and rules.child_of(area).is_outgrown() { result }
+
   if area.has_new_room() and anchors.fills(area.home, area.home_room) {
     not area.is_at(area.place(:stretch)) and not area.is_proportional()
   } else {
@@ -42,6 +50,11 @@ pub fn is_separated(area: Sighting) -> Bool {
 }
 
 fn separated_clicks(comparison: Comparison, rects: [Rect]) -> List<Size> {
+  require rects.size == comparison.wide.elements.size
+  claim every index in 1..rects.size {
+    if rules.has_left_its_button(comparison, rects, index) { result.has(index) }
+  }
+
   comparison.paired().filter(index => {
     button = rects[comparison.wide.elements[index].parent]
     comparison.original(index).role is :click_area
@@ -187,6 +200,15 @@ pub fn new_overlaps(comparison: Comparison, rects: [Rect]) -> List<(Size, Size)>
 }
 
 pub fn find(comparison: Comparison, rects: [Rect]) -> Faults {
+  require rects.size == comparison.wide.elements.size
+  claim every index in 1..rects.size {
+    result.distorted_icons.has(index) == rules.is_distorted_icon(comparison, rects, index)
+  }
+
+  claim every index in 1..rects.size {
+    if rules.has_left_its_button(comparison, rects, index) { result.separated_clicks.has(index) }
+  }
+
   claim every pair in result.new_overlaps { were_apart(comparison, pair) }
   claim every pair: (Size, Size) {
     if newly_overlap(comparison, rects, pair) {

@@ -6,7 +6,7 @@ import ./geometry { Axis, Rect, Span }
 import ./intent
 import ./layout { Layout, screen_index }
 import ./placement { Correction, Part, Placed }
-import ./rules { Child, Fit }
+import ./rules { Child, child_of }
 import ./scale
 
 // What becomes of each element of the ultrawide capture, along each axis.
@@ -72,14 +72,6 @@ fn goal_of(sighting: Sighting, better_anchor: Anchor?, is_parent_resized: Bool) 
   // A size that's only off by rounding is left alone.
   is_right_size = scale.is_near(sighting.span.size, place.size, sighting.tolerance)
   if is_right_size { Span { start: place.start, size: sighting.span.size } } else { place }
-}
-
-spec fn child_of(sighting: Sighting) -> Child {
-  Child {
-    was: Fit { start: sighting.home.start, size: sighting.home.size, room: sighting.home_room },
-    now: Fit { start: sighting.span.start, size: sighting.span.size, room: sighting.room },
-    slack: sighting.tolerance,
-  }
 }
 
 // What a part has to say for the child to be treated fairly.

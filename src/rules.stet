@@ -1,5 +1,6 @@
 // What the corrections and the report promise, in the terms that the claims use. None of this is
 // ever run, and it calls nothing that decides on a correction or a fault.
+import ./anchors { Sighting }
 import ./comparison { Comparison }
 import ./geometry { Axis, Rect, Span }
 import ./layout { Layout }
@@ -28,18 +29,38 @@ pub spec data Fit { start: Int, size: Int, room: Int }
 // A child in both captures, at the ultrawide's scale. Lengths may differ by `slack` from rounding.
 pub spec data Child { was: Fit, now: Fit, slack: Int }
 
-// Returns none unless the element and its parent have partners.
-pub spec fn child_at(comparison: Comparison, index: Int, axis: Axis) -> Child? {
-  element = comparison.wide.elements[index]
+// The element, if it's at `span` and its parent at `parent`. Returns none unless both have
+// partners.
+spec fn child_in(
+  comparison: Comparison,
+  index: Int,
+  axis: Axis,
+  span: Span,
+  parent: Span,
+) -> Child? {
   original = comparison.originals[index] else return none
-  parent_original = comparison.originals[element.parent] else return none
-  (span, parent) =
-    (element.rect.along(axis), comparison.wide.elements[element.parent].rect.along(axis))
+  parent_original = comparison.originals[comparison.wide.elements[index].parent] else return none
   (home, parent_home) = (original.home.along(axis), parent_original.home.along(axis))
   Child {
     was: Fit { start: home.start - parent_home.start, size: home.size, room: parent_home.size },
     now: Fit { start: span.start - parent.start, size: span.size, room: parent.size },
     slack: slack(comparison),
+  }
+}
+
+// The element as it was captured.
+pub spec fn child_at(comparison: Comparison, index: Int, axis: Axis) -> Child? {
+  element = comparison.wide.elements[index]
+  parent = comparison.wide.elements[element.parent]
+  child_in(comparison, index, axis, element.rect.along(axis), parent.rect.along(axis))
+}
+
+// The same facts as the code holds them. Only the claims of helpers use this.
+pub spec fn child_of(sighting: Sighting) -> Child {
+  Child {
+    was: Fit { start: sighting.home.start, size: sighting.home.size, room: sighting.home_room },
+    now: Fit { start: sighting.span.start, size: sighting.span.size, room: sighting.room },
+    slack: sighting.tolerance,
   }
 }
 
@@ -190,4 +211,38 @@ pub spec fn stands_for(wide: Layout, outer: (Size, Size), inner: (Size, Size)) -
 
 pub spec fn is_listed(wide: Layout, listed: [(Size, Size)], pair: (Size, Size)) -> Bool {
   any outer in listed { stands_for(wide, outer, pair) }
+}
+
+// Its size is off by more than rounding, and so is its shorter side for the length of its longer.
+pub spec fn is_distorted_icon(comparison: Comparison, rects: [Rect], index: Int) -> Bool {
+  original = comparison.originals[index] else return false
+  (width, height) = (original.home.x.size, original.home.y.size)
+  (new_width, new_height) = (rects[index].x.size, rects[index].y.size)
+  original.role is :icon
+    and max((new_width - width).abs(), (new_height - height).abs()) > slack(comparison)
+    and (new_width * height - new_height * width).abs() > slack(comparison) * max(width, height)
+}
+
+// It covered its button exactly. The button has grown, and now their edges differ by more than any
+// rounding that the growth could magnify.
+pub spec fn Child.is_outgrown(self) -> Bool {
+  gap = max(@now.start.abs(), (@now.room - @now.start - @now.size).abs())
+  @was.start == 0
+    and @was.size == @was.room > 0
+    and @now.room > @was.room + @slack
+    and gap > 2 * @slack
+    and (gap - 2) * @was.room >= @slack * @now.room
+}
+
+spec fn has_left_along(comparison: Comparison, rects: [Rect], index: Int, axis: Axis) -> Bool {
+  button = rects[comparison.wide.elements[index].parent]
+  child_in(comparison, index, axis, rects[index].along(axis), button.along(axis)) is some(area)
+    and (area.has_come_loose() or area.is_outgrown())
+}
+
+pub spec fn has_left_its_button(comparison: Comparison, rects: [Rect], index: Int) -> Bool {
+  comparison.originals[index] is some(original)
+    and original.role is :click_area
+    and (has_left_along(comparison, rects, index, :horizontal)
+      or has_left_along(comparison, rects, index, :vertical))
 }
