@@ -42,8 +42,9 @@ Capture the same moment of the game on both screens, since any other change look
 | `kind` | `"icon"` must keep its shape, and `"panel"` may stretch. By default, artwork up to half the screen's width and height is an icon. This is read from the ordinary capture. |
 | `children` | The elements in it. |
 
-Other fields are allowed. Fractions are rounded to the nearest pixel as they're read. A screen's side
-may be up to 100,000 pixels, other numbers up to 1,000,000 either way, and nesting 256 deep.
+Other fields are allowed. Edges are rounded to the nearest pixel as they're read, though a hairline
+keeps one pixel. A screen's side may be up to 100,000 pixels, other numbers up to 1,000,000 either
+way, and nesting 256 deep.
 
 ## The outputs
 
@@ -54,9 +55,10 @@ may be up to 100,000 pixels, other numbers up to 1,000,000 either way, and nesti
 `path` is the element's position in each list of the ultrawide file, and `target` is the field to
 change. Moving a parent moves its children and its click area, and giving it back its ordinary size
 takes those that are anchored in it, or scaled with it, back to their ordinary places in it. The four
-amounts are added after that. `result` is where the rectangle ends up on the screen.
+amounts are added after that, to the rounded rectangle. `result` is where it ends up on the screen.
 
 `--fixed` saves the ultrawide file with all of that applied, including the children's new places.
+A rectangle that changes is saved in whole pixels, and the others keep their fractions.
 
 ## What's proved, and what's tested
 

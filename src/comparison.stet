@@ -23,11 +23,18 @@ fn find_originals(ordinary: Layout, wide: Layout, scale: Scale) -> List<Original
   partners = pairing.pair(ordinary, wide, scale)
   List.filled_by(partners.size, at => {
     index = try partners[at]
-    element = ordinary.elements[index]
 
     // A group has no rectangle to correct. Other roles come from the capture that isn't distorted.
-    role = if wide.elements[at].role is :group { Role.group } else { element.role }
-    some(Original { index, role, home: scale.rect(element.rect) })
+    role = if wide.elements[at].role is :group { Role.group } else { ordinary.elements[index].role }
+
+    // A group goes wherever its parent does, even if its partner has a rectangle of its own.
+    var holder = at
+    while holder != screen_index and wide.elements[holder].role is :group {
+      holder = wide.elements[holder].parent
+    }
+
+    source = partners[holder] else panic("an element is only paired if its parent is")
+    some(Original { index, role, home: scale.rect(ordinary.elements[source].rect) })
   })
 }
 

@@ -77,7 +77,7 @@ fn was_overlapping(comparison: Comparison, first: Size, second: Size) -> Bool {
 
   elements = comparison.ordinary.elements
   (a, b) = (elements[comparison.original(first).index], elements[comparison.original(second).index])
-  a.rect.overlaps(b.rect) or layout_file.overlap(a.bounds, b.bounds)
+  layout_file.overlap(a.bounds, b.bounds)
 }
 
 // The nearest ancestor that's drawn, or else the screen.

@@ -66,6 +66,14 @@ test "elements that only met at a fraction of a pixel didn't overlap, however th
   expect found.new_overlaps == [(1, 2)]
 }
 
+test "a hairline beside its neighbor didn't overlap it, though they're in one pixel" {
+  found = faults_of(
+    [strip("a", 1200.0, 0.1), strip("b", 1200.1, 90.0)],
+    [strip("a", 1200.0, 30.0), strip("b", 1200.1, 90.0)],
+  )
+  expect found.new_overlaps == [(1, 2)]
+}
+
 test "an old overlap of two panels doesn't hide a new one of what's on them" {
   found = faults_of([card("a", 0), card("b", 95)], [card("a", 0), card("b", 50)])
   expect found.new_overlaps == [(2, 3)]

@@ -41,9 +41,11 @@ fn nearest_pixel(position: F64) -> Int {
   (position + 0.5).floor().to_int() else panic("the numbers in Bounds are limited")
 }
 
-// Rounds the edges and not the size, so that elements which meet still meet.
+// Rounds the edges and not the size, so that elements which meet still meet. A hairline keeps a
+// pixel, or it would count as invisible, and be saved with no thickness.
 fn rounded_span(start: F64, size: F64) -> Span {
-  Span { start: nearest_pixel(start), size: nearest_pixel(start + size) - nearest_pixel(start) }
+  pixels = nearest_pixel(start + size) - nearest_pixel(start)
+  Span { start: nearest_pixel(start), size: if size > 0.0 { max(pixels, 1) } else { 0 } }
 }
 
 pub fn rounded(bounds: Bounds) -> Rect {

@@ -25,3 +25,7 @@ test "fields that the game added are allowed" {
 test "each edge is rounded to the nearest pixel" {
   expect rounded([0.4, -2.5, 10.4, 5.0]) == Rect(0, -2, 11, 5)
 }
+
+test "a hairline isn't rounded away, and what's empty stays so" {
+  expect rounded([5.0, 5.4, 0.4, 0.0]) == Rect(5, 5, 1, 0)
+}

@@ -82,7 +82,7 @@ test "a child follows a stretched parent that's too small to have grown by more 
 }
 
 test "a hairline that rounds to nothing in the ordinary capture doesn't hold its frame back" {
-  line = Entry { rect: [150.0, 0.0, 0.4, 60.0] }
+  line = Entry { rect: [150.0, 0.0, each(0.0, 0.4), 60.0] }
   ordinary = [frame("bag", [0, 0, 300, 60], [icon("a", 0), line])]
   wide = [
     frame("bag", [0, 0, 400, 60], [icon("a", 0, 80), Entry { rect: [200.0, 0.0, 0.533, 60.0] }]),
@@ -115,6 +115,13 @@ test "a blank sheet is widened to cover the screen, and anything else that did i
 test "a group's children are anchored to the group's parent" {
   stale = [Entry { name: "layer", children: [icon("map", 1840)] }]
   expect corrections(stale, stale) == [("layer/map", [640, 0, 0, 0])]
+}
+
+test "a group goes with its parent, even if it has a rectangle in the ordinary capture" {
+  ordinary = [frame("bag", [0, 0, 300, 60], [frame("layer", [30, 0, 90, 60], [icon("a", 30)])])]
+  wide = [frame("bag", [0, 0, 400, 60], [Entry { name: "layer", children: [icon("a", 40, 80)] }])]
+  plan = Plan(compare(ordinary, wide))
+  expect plan.rect(2) == plan.rect(1) and plan.rect(3) == Rect(30, 0, 60, 60)
 }
 
 test "a click area is brought back to its button, and made to fill it" {

@@ -159,19 +159,14 @@ pub spec fn are_kept(comparison: Comparison, axis: Axis, placed: [Placed]) -> Bo
   }
 }
 
-// Both are in the ordinary capture, and they're apart there, both before and after rounding.
+// Both are in the ordinary capture, and they're apart there, going by the numbers in the file.
 pub spec fn were_apart(comparison: Comparison, pair: (Size, Size)) -> Bool {
   opaque
   some(some(first)) = comparison.originals.get(pair.0) else return false
   some(some(second)) = comparison.originals.get(pair.1) else return false
   a = comparison.ordinary.elements.get(first.index) else return false
   b = comparison.ordinary.elements.get(second.index) else return false
-  (are_disjoint(a.rect.x, b.rect.x) or are_disjoint(a.rect.y, b.rect.y))
-    and layout_file.are_apart(a.bounds, b.bounds)
-}
-
-spec fn are_disjoint(a: Span, b: Span) -> Bool {
-  a.size <= 0 or b.size <= 0 or a.start + a.size <= b.start or b.start + b.size <= a.start
+  layout_file.are_apart(a.bounds, b.bounds)
 }
 
 // It has a partner, it's shown, and it has artwork or nothing in it.

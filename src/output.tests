@@ -1,0 +1,103 @@
+// These tests read the saved text back, and do with it what README.md tells the player to.
+import ./engine { Game, Marking, Played }
+import ./geometry { Axis, Rect, Span }
+
+// A capture in whole pixels, before and after the corrections.
+data Replay { comparison: Comparison, changes: List<Change>, used: Int = 0, after: List<Rect> }
+
+// Where the game puts an element when its parent is corrected.
+fn Replay.carried(self, index: Size, axis: Axis) -> Span {
+  element = @comparison.wide.elements[index]
+  span = element.rect.along(axis)
+  before = @comparison.wide.elements[element.parent].rect.along(axis)
+  after = @after[element.parent].along(axis)
+  if element.role is :group { return after }
+
+  if after.size != before.size and @comparison.originals[index] is not none {
+    seen = @comparison.sighting(index, axis)
+    expect (after.size - seen.home_room).abs() <= seen.tolerance
+    if seen.anchor() is not :adrift or seen.is_proportional() {
+      is_hairline = seen.home.size == 0 and span.size <= seen.tolerance
+      size = if is_hairline { span.size } else { seen.home.size }
+      return Span { start: after.start + seen.home.start, size }
+    }
+  }
+
+  Span { start: span.start + after.start - before.start, size: span.size }
+}
+
+// Places the next element. The corrections have to come in the order of the file.
+fn Replay.place(edit self, path: [Int], target: Target) {
+  (x, y) = (@carried(@after.size, :horizontal), @carried(@after.size, :vertical))
+  var numbers = [x.start, y.start, x.size, y.size]
+  if @changes.get(@used) is some(change) and change.path == path and change.target == target {
+    amounts = [change.dx, change.dy, change.dwidth, change.dheight]
+    for at, amount in amounts { numbers[at] += amount }
+    expect amounts != [0, 0, 0, 0] and change.result == numbers
+    @used += 1
+  }
+
+  @after.push(Rect(numbers[0], numbers[1], numbers[2], numbers[3]))
+}
+
+fn Replay.place_all(edit self, entries: [Entry], above: List<Int>) {
+  for position, entry in entries {
+    path = above + [position]
+    @place(path, :rect)
+    if entry.click is not none { @place(path, :click) }
+    @place_all(entry.children else [], path)
+  }
+}
+
+fn saved_layout(played: Played, comparison: Comparison) -> Layout {
+  Layout(layout_file.parse(fixed_layout(played.wide, comparison.wide, Plan(comparison))))
+}
+
+test "the saved corrections, applied to the capture, give the fixed layout" (
+  sparse: Game,
+  marking: Marking,
+) {
+  played = sparse.crowded().play(marking)
+  comparison = played.compare()
+  changes = json.decode<List<Change>>(corrections(comparison, Plan(comparison)))
+  var replay = Replay { comparison, changes, after: [comparison.wide.screen()] }
+  replay.place_all(played.wide.elements, [])
+  expect replay.used == changes.size
+  expect saved_layout(played, comparison).rects() == replay.after
+}
+
+// How far a box hangs over each edge of the screen, which is negative if it's clear of it.
+fn overhangs(box: Bounds, screen: Bounds) -> [F64; 4] {
+  [-box[0], -box[1], box[0] + box[2] - screen[2], box[1] + box[3] - screen[3]]
+}
+
+// There's more than half a pixel from each edge of the screen to the far side of the box.
+fn is_in_sight(box: Bounds, screen: Bounds) -> Bool {
+  [0, 1].all(
+    at => box[at + 2] > 0.0 and box[at] + box[at + 2] > 0.51 and box[at] < screen[at + 2] - 0.51
+  )
+}
+
+test "what could be seen still can in the fixed layout, and nothing else has changed" (
+  sparse: Game,
+  marking: Marking,
+) {
+  played = sparse.crowded().play(marking)
+  comparison = played.compare()
+  saved = saved_layout(played, comparison)
+  screen = played.pieces[0].now()
+  expect saved.elements.size == played.pieces.size and saved.elements[0].bounds == screen
+  for index, element in comparison.wide.elements {
+    (before, after) = (played.pieces[index].now(), saved.elements[index])
+    expect (after.name, after.art, after.is_shown) == (element.name, element.art, element.is_shown)
+    if element.is_shown and not played.pieces[index].is_click_area and is_in_sight(before, screen) {
+      expect is_in_sight(after.bounds, screen)
+
+      // What's moved is saved in whole pixels, so part of a pixel over an edge may become all of
+      // it.
+      for side, overhang in overhangs(after.bounds, screen) {
+        expect overhang <= max(overhangs(before, screen)[side].ceil(), 0.0)
+      }
+    }
+  }
+}
