@@ -66,6 +66,8 @@ These are proved of the corrections and overlaps that the program works out, for
 
 - A visible element that had a pixel on the screen still has one after the corrections, and hangs no
   further over any edge than it did. That includes children that are only carried along.
+- Each rectangle in the fixed layout reads back as the one that was worked out, so that layout keeps
+  the screen rule too.
 - A child that merely follows its parent gets no correction, wherever the parent has gone. In a parent
   of the ordinary size, that's a child with its ordinary place and size. In a parent that's resized,
   it's one that kept to an edge or the center, kept both margins, or was scaled with the parent, and

@@ -63,6 +63,8 @@ fn Comparison.count_anchored(self) -> Int {
 // A game either scales its interface with the screen's height, or draws it at one size. This takes
 // whichever explains more.
 pub fn Comparison.new(take ordinary: Layout, take wide: Layout) -> Comparison {
+  claim identical(result.ordinary, old ordinary) and identical(result.wide, old wide)
+
   by_height = Scale { from: ordinary.screen().y.size, to: wide.screen().y.size }
   originals = find_originals(ordinary, wide, by_height)
   if by_height.from == by_height.to {

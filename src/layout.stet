@@ -29,6 +29,20 @@ pub data Element {
 pub type Layout { pub readonly elements: List<Element> }
   claim @elements.size > 0 and @elements[screen_index].parent == screen_index
   claim every index in 1..@elements.size { @elements[index].parent < index }
+  claim every element in @elements { element.rect == layout_file.rounded(element.bounds) }
+
+spec fn Element.as_written(self) -> Bounds? {
+  if @role is :group { none } else { @bounds }
+}
+
+// It has the file's screen, and then each of the file's rectangles, in order.
+pub spec fn Layout.is_read_from(self, file: LayoutFile) -> Bool {
+  @elements[0].rect == Rect(0, 0, file.width, file.height)
+    and identical(
+      @elements.map(element => element.as_written()),
+      [none] + layout_file.all_bounds(file.elements),
+    )
+}
 
 // The element at `inner` is the one at `outer`, or is somewhere inside it.
 pub spec fn Layout.is_within(self, inner: Int, outer: Int) -> Bool {
@@ -49,10 +63,12 @@ pub proof fn within_twice(layout: Layout, inner: Int, middle: Int, outer: Int) {
 }
 
 pub fn Layout.new(file: LayoutFile) -> Layout {
-  rect = Rect(0, 0, file.width, file.height)
+  claim result.is_read_from(file)
+
   bounds: Bounds = [0.0, 0.0, F64(file.width), F64(file.height)]
+  rect = layout_file.rounded(bounds)
   var layout = Layout { elements: [Element { parent: screen_index, role: :group, bounds, rect }] }
-  for entry in file.elements { layout.add(entry, screen_index) }
+  layout.add_all(file.elements, screen_index)
   layout
 }
 
@@ -73,7 +89,27 @@ fn role_of(entry: Entry, rect: Rect, screen: Rect) -> Role {
   }
 }
 
+spec fn Layout.has_grown(self, before: Layout, added: [Bounds?]) -> Bool {
+  @elements[0].rect == before.elements[0].rect
+    and identical(
+      @elements.map(element => element.as_written()),
+      before.elements.map(element => element.as_written()) + added,
+    )
+}
+
+fn Layout.add_all(edit self, entries: [Entry], parent: Size) {
+  claim @has_grown(old self, layout_file.all_bounds(entries))
+
+  for at, entry in entries {
+    invariant @has_grown(old self, layout_file.all_bounds(entries[..at]))
+
+    @add(entry, parent)
+  }
+}
+
 fn Layout.add(edit self, entry: Entry, parent: Size) {
+  claim @has_grown(old self, layout_file.bounds_of(entry))
+
   index = @elements.size
   bounds = entry.rect else @elements[parent].bounds
   rect = layout_file.rounded(bounds)
@@ -102,9 +138,7 @@ fn Layout.add(edit self, entry: Entry, parent: Size) {
     })
   }
 
-  if entry.children is some(children) {
-    for child in children { @add(child, index) }
-  }
+  if entry.children is some(children) { @add_all(children, index) }
 }
 
 // The element's ancestors below the screen, outermost first, and then the element itself.

@@ -37,6 +37,20 @@ pub LayoutFile is Json
 
 pub fn parse(source: [u8]) -> LayoutFile { json.decode<LayoutFile>(source) }
 
+// An entry's rect, any click area, and then those of its children. A group's rect is none.
+pub spec fn bounds_of(entry: Entry) -> [Bounds?] {
+  own = if entry.click is none { [entry.rect] } else { [entry.rect, entry.click] }
+  if entry.children is some(children) {
+    own + children.flat_map(child => bounds_of(child))
+  } else {
+    own
+  }
+}
+
+pub spec fn all_bounds(entries: [Entry]) -> [Bounds?] {
+  entries.flat_map(entry => bounds_of(entry))
+}
+
 fn nearest_pixel(position: F64) -> Int {
   (position + 0.5).floor().to_int() else panic("the numbers in Bounds are limited")
 }
@@ -49,6 +63,8 @@ fn rounded_span(start: F64, size: F64) -> Span {
 }
 
 pub fn rounded(bounds: Bounds) -> Rect {
+  claim never panics
+
   Rect { x: rounded_span(bounds[0], bounds[2]), y: rounded_span(bounds[1], bounds[3]) }
 }
 
@@ -72,4 +88,30 @@ pub fn overlap(a: Bounds, b: Bounds) -> Bool {
   right = min(a[0] + a[2] - float_noise, b[0] + b[2] - float_noise)
   bottom = min(a[1] + a[3] - float_noise, b[1] + b[3] - float_noise)
   max(a[0], b[0]) < right and max(a[1], b[1]) < bottom
+}
+
+// The start and the size, unless they're beyond the numbers that a layout may have.
+fn written_span(span: Span) -> (F64, F64)? {
+  claim if result is some((start, size)) {
+    start.abs() <= max_coordinate
+      and 0.0 <= size <= max_coordinate
+      and rounded_span(start, size) == span
+  }
+
+  (start, size) = (F64(span.start), F64(span.size))
+  if not (start.abs() <= max_coordinate and 0.0 <= size <= max_coordinate) { return none }
+
+  prove -1_000_000 <= span.start <= 1_000_000 and 0 <= span.size <= 1_000_000
+  prove nearest_pixel(start) == span.start
+  prove nearest_pixel(start + size) == span.start + span.size
+  (start, size)
+}
+
+// Returns none if the rectangle can't be put in a file.
+pub fn written(rect: Rect) -> Bounds? {
+  claim if result is some(bounds) { rounded(bounds) == rect }
+
+  (left, width) = try written_span(rect.x)
+  (top, height) = try written_span(rect.y)
+  Bounds.of([left, top, width, height])
 }

@@ -65,7 +65,7 @@ fn run(options: Options) {
   if options.out is some(out) { save(out.path(), output.corrections(comparison, plan)) }
   if options.fixed is some(fixed) {
     if options.out is some(out) { refuse_if_same(fixed.path(), out.path(), "the corrections") }
-    layout = output.fixed_layout(wide_file, comparison.wide, plan) catch e {
+    layout = output.fixed_layout(wide_file, comparison, plan) catch e {
       fail Failure.write_failed("{e.element} would be beyond 1,000,000 pixels in the fixed layout")
     }
 

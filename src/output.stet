@@ -1,9 +1,12 @@
 // The files that the command saves. README.md describes them.
 import json { Json }
 import ./comparison { Comparison }
+import ./geometry { Rect }
 import ./layout { Layout, screen_index }
-import ./layout_file { Bounds, Entry, LayoutFile }
+import ./layout_file { Bounds, Entry, LayoutFile, all_bounds, bounds_of }
+import ./placement
 import ./plan { Plan }
+import ./rules
 
 data Change {
   element: Text,
@@ -48,27 +51,100 @@ pub fn corrections(comparison: Comparison, plan: Plan) -> Text {
 // A correction took something that's out of sight beyond the numbers that a layout may have.
 pub data OutOfRange { element: Text }
 
-// Bounds that haven't changed keep any fractions that they had.
-fn update(edit bounds: Bounds?, wide: Layout, plan: Plan, index: Size) {
-  rect = plan.rect(index)
-  if bounds is none or rect == wide.elements[index].rect { return }
-
-  numbers = [F64(rect.x.start), F64(rect.y.start), F64(rect.x.size), F64(rect.y.size)]
-  bounds = Bounds.of(numbers) else fail OutOfRange { element: wide.label(index) }
+// It's read back as the plan's rectangle.
+spec fn is_as_planned(before: Bounds?, after: Bounds?, plan: Plan, index: Int) -> Bool {
+  if before is none { return after is none }
+  after is some(bounds)
+    and 0 <= index < min(plan.x.size, plan.y.size)
+    and layout_file.rounded(bounds) == Rect { x: plan.x[index].span, y: plan.y[index].span }
 }
 
-fn update_entries(edit entries: List<Entry>, wide: Layout, plan: Plan, parent: Size) {
-  for position, index in wide.elements[parent].children {
-    edit entry = entries[position]
-    update(edit entry.rect, wide, plan, index)
-    if wide.elements[index].click_area is some(area) { update(edit entry.click, wide, plan, area) }
-    if edit entry.children is some(children) { update_entries(edit children, wide, plan, index) }
+spec fn are_as_planned(before: [Bounds?], after: [Bounds?], plan: Plan, first: Int) -> Bool {
+  after.size == before.size
+    and every at in 0..before.size { is_as_planned(before[at], after[at], plan, first + at) }
+}
+
+// Bounds that haven't changed keep any fractions that they had.
+fn updated(bounds: Bounds?, wide: Layout, plan: Plan, index: Size) -> Bounds? {
+  claim if succeeds { is_as_planned(bounds, result, plan, index) }
+
+  rect = plan.rect(index)
+  if layout_file.rounded(try bounds) == rect { return bounds }
+
+  written = layout_file.written(rect) else fail OutOfRange { element: wide.label(index) }
+  written
+}
+
+// `next` is the entry's index in `wide`, and is moved past all that's in it.
+fn update_entry(edit entry: Entry, edit next: Size, wide: Layout, plan: Plan) {
+  claim if succeeds {
+    next == old next + bounds_of(old entry).size
+      and are_as_planned(bounds_of(old entry), bounds_of(entry), plan, old next)
+  }
+
+  if entry.rect is not none { entry.rect = updated(entry.rect, wide, plan, next) }
+  next += 1
+  if entry.click is not none {
+    entry.click = updated(entry.click, wide, plan, next)
+    next += 1
+  }
+
+  if edit entry.children is some(children) { update_entries(edit children, edit next, wide, plan) }
+}
+
+fn update_entries(edit entries: List<Entry>, edit next: Size, wide: Layout, plan: Plan) {
+  claim if succeeds {
+    next == old next + all_bounds(old entries).size
+      and are_as_planned(all_bounds(old entries), all_bounds(entries), plan, old next)
+  }
+
+  for at in 0..entries.size {
+    invariant entries.size == (old entries).size and identical(entries[at..], (old entries)[at..])
+    invariant next == old next + all_bounds((old entries)[..at]).size
+    invariant are_as_planned(
+      all_bounds((old entries)[..at]),
+      all_bounds(entries[..at]),
+      plan,
+      old next,
+    )
+
+    update_entry(edit entries[at], edit next, wide, plan)
   }
 }
 
-// The ultrawide file with the corrections applied. `wide` is the layout that was read from it.
-pub fn fixed_layout(take file: LayoutFile, wide: Layout, plan: Plan) -> Text {
-  update_entries(edit file.elements, wide, plan, screen_index)
-  written = json.encode_deep(file) catch _ { panic("it's no deeper than when it was read") }
+// If the element could be seen, what's saved for it stays on the screen that the file gives.
+spec fn is_saved_in_sight(wide: Layout, fixed: LayoutFile, index: Int) -> Bool {
+  element = wide.elements[index]
+  if element.role is :group or not rules.can_be_seen(wide, index) { return true }
+
+  some(some(bounds)) = all_bounds(fixed.elements).get(index - 1) else return false
+  saved = layout_file.rounded(bounds)
+  placement.stays_on_screen(element.rect.x, saved.x, fixed.width)
+    and placement.stays_on_screen(element.rect.y, saved.y, fixed.height)
+}
+
+// The ultrawide file with the corrections applied.
+fn fixed_file(take file: LayoutFile, comparison: Comparison, plan: Plan) -> LayoutFile {
+  proved require comparison.wide.is_read_from(file), plan.keeps_the_rules(comparison)
+  claim if succeeds {
+    are_as_planned(all_bounds((old file).elements), all_bounds(result.elements), plan, 1)
+  }
+
+  claim if succeeds {
+    every index in 1..comparison.wide.elements.size {
+      is_saved_in_sight(comparison.wide, result, index)
+    }
+  }
+
+  var next: Size = screen_index + 1
+  update_entries(edit file.elements, edit next, comparison.wide, plan)
+  file
+}
+
+pub fn fixed_layout(take file: LayoutFile, comparison: Comparison, plan: Plan) -> Text {
+  proved require comparison.wide.is_read_from(file), plan.keeps_the_rules(comparison)
+
+  fixed = fixed_file(file, comparison, plan)
+  written = json.encode_deep(fixed) catch _ { panic("it's no deeper than when it was read") }
   "{json.pretty(written)}\n"
 }

@@ -1,6 +1,6 @@
 // These tests read the saved text back, and do with it what README.md tells the player to.
 import ./engine { Game, Marking, Played }
-import ./geometry { Axis, Rect, Span }
+import ./geometry { Axis, Span }
 
 // A capture in whole pixels, before and after the corrections.
 data Replay { comparison: Comparison, changes: List<Change>, used: Int = 0, after: List<Rect> }
@@ -50,7 +50,7 @@ fn Replay.place_all(edit self, entries: [Entry], above: List<Int>) {
 }
 
 fn saved_layout(played: Played, comparison: Comparison) -> Layout {
-  Layout(layout_file.parse(fixed_layout(played.wide, comparison.wide, Plan(comparison))))
+  Layout(layout_file.parse(fixed_layout(played.wide, comparison, Plan(comparison))))
 }
 
 test "the saved corrections, applied to the capture, give the fixed layout" (

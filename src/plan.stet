@@ -17,6 +17,10 @@ pub data Plan {
   better_y_anchors: List<Anchor?>,
 }
 
+pub spec fn Plan.keeps_the_rules(self, comparison: Comparison) -> Bool {
+  rules.are_kept(comparison, :horizontal, @x) and rules.are_kept(comparison, :vertical, @y)
+}
+
 pub fn Plan.better_anchor(self, index: Size, axis: Axis) -> Anchor? {
   match axis {
     :horizontal => @better_x_anchors[index]
@@ -165,8 +169,7 @@ fn place_along(comparison: Comparison, axis: Axis, better_anchors: [Anchor?]) ->
 }
 
 fn plan_with(comparison: Comparison, suspects: Set<Size>) -> Plan {
-  claim rules.are_kept(comparison, :horizontal, result.x)
-  claim rules.are_kept(comparison, :vertical, result.y)
+  claim result.keeps_the_rules(comparison)
 
   better_x_anchors = intent.better_anchors(comparison, :horizontal, suspects)
   better_y_anchors = intent.better_anchors(comparison, :vertical, suspects)
@@ -199,8 +202,7 @@ fn find_suspects(comparison: Comparison) -> Set<Size> {
 }
 
 pub fn Plan.new(comparison: Comparison) -> Plan {
-  claim rules.are_kept(comparison, :horizontal, result.x)
-  claim rules.are_kept(comparison, :vertical, result.y)
+  claim result.keeps_the_rules(comparison)
 
   plan_with(comparison, find_suspects(comparison))
 }
