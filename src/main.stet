@@ -9,6 +9,10 @@ import ./output
 import ./plan { Plan }
 import ./report
 
+// The program only changes files by the saves in `run`, which has the claim about them.
+claim never uses files except [files.read, io.save]
+claim never uses io.save except [run]
+
 // Finds what an ultrawide screen broke in a game's interface, and works out pixel corrections.
 data Options {
   ordinary: cli.File,   // the layout captured on an ordinary screen
@@ -37,6 +41,8 @@ fn is_narrower(first: LayoutFile, second: LayoutFile) -> Bool {
 }
 
 fn refuse_if_same(target: Path, other: Path, what: Str) {
+  claim if succeeds { io.is_same_file(target, other) returned false }
+
   is_same = io.is_same_file(target, other) catch e { fail Failure.write_failed("{e}") }
   if is_same { fail Failure.bad_input("{target} would overwrite {what}") }
 }
@@ -46,6 +52,12 @@ fn save(target: Path, contents: Str) {
 }
 
 fn run(options: Options) {
+  // Nothing is saved until the system has said that its name is neither capture.
+  claim before io.save(target, _, _) {
+    refuse_if_same(target, options.ordinary.path(), _) returned _
+      and refuse_if_same(target, options.ultrawide.path(), _) returned _
+  }
+
   for option in [options.out, options.fixed] {
     target = option else continue
     refuse_if_same(target.path(), options.ordinary.path(), "a capture")
