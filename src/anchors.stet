@@ -67,6 +67,9 @@ fn Sighting.is_scaled(self, ordinary: Int, position: Int) -> Bool {
     result
   }
 
+  // A parent that has grown from next to nothing could have been scaled by any factor.
+  if @home_room <= @tolerance and @has_new_room() { return true }
+
   (position - @scaled(ordinary)).abs() <= @scaled_tolerance(ordinary)
 }
 

@@ -26,6 +26,11 @@ test "scaling by 1.4 turns 2 pixels of rounding into 4" {
   expect anchor_at(each(416, 464), 100) == :slide
 }
 
+test "in a parent that has grown from a hairline, any stretch may be in proportion" {
+  (home, span) = (Span { start: 0, size: 1 }, Span { start: 360, size: 738 })
+  expect Sighting { home, home_room: 1, span, room: 360, tolerance: 2 }.anchor() == :stretch
+}
+
 test "anything else is adrift" {
   expect anchor_at(each(303, 415, 465, 900), 100) == :adrift
   expect anchor_at(300, each(50, 503)) == :adrift

@@ -223,7 +223,7 @@ pub spec fn is_distorted_icon(comparison: Comparison, rects: [Rect], index: Int)
 pub spec fn Child.is_outgrown(self) -> Bool {
   gap = max(@now.start.abs(), (@now.room - @now.start - @now.size).abs())
   @was.start == 0
-    and @was.size == @was.room > 0
+    and @was.size == @was.room > @slack
     and @now.room > @was.room + @slack
     and gap > 2 * @slack
     and (gap - 2) * @was.room >= @slack * @now.room

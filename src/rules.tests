@@ -161,6 +161,28 @@ test "a child that was stretched with its parent shrinks with it, uncorrected" (
   }
 }
 
+test "a child that did any regular thing in a parent that's resized isn't corrected" (
+  sparse: Game,
+) {
+  game = sparse.crowded()
+  played = game.play()
+  comparison = played.compare()
+  if not game.is_at_scale(comparison) { return }
+
+  plan = Plan(comparison)
+  for index, element in comparison.wide.elements {
+    captured_parent = comparison.wide.elements[element.parent].rect
+    for axis in Axis.all {
+      placed = if axis is :horizontal { plan.x[index] } else { plan.y[index] }
+      is_regular = played.pieces[index].behavior(axis) is not :jumps(_) | :swells(_)
+      if is_regular
+          and plan.rect(element.parent).along(axis).size != captured_parent.along(axis).size {
+        expect placed.correction == placement.Correction {}
+      }
+    }
+  }
+}
+
 test "the largest numbers at the largest scale don't overflow" {
   far = picture("far", [1_000_000, -1_000_000, 1_000_000, 1_000_000])
   near = picture("far", [0, 0, 9, 1])
