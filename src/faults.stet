@@ -86,8 +86,6 @@ fn backing(comparison: Comparison, index: Size) -> Size {
 
   var at = comparison.wide.elements[index].parent
   while at != screen_index and not is_drawn(comparison, at) {
-    invariant comparison.wide.is_within(index, at) and (at < index or at == 0)
-
     proof layout.within_twice(comparison.wide, index, at, comparison.wide.elements[at].parent)
 
     at = comparison.wide.elements[at].parent
@@ -105,7 +103,6 @@ fn outermost(comparison: Comparison, overlaps: [(Size, Size)]) -> List<(Size, Si
   known = Set.of(overlaps)
   var kept = List<(Size, Size)>()
   for at, (first, second) in overlaps {
-    invariant every pair in kept { overlaps.has(pair) }
     invariant every pair in overlaps[..at] {
       kept.has(pair) or has_stand_in(comparison.wide, overlaps, pair)
     }
@@ -113,6 +110,8 @@ fn outermost(comparison: Comparison, overlaps: [(Size, Size)]) -> List<(Size, Si
     behind_second = backing(comparison, second)
     by_first = (backing(comparison, first), second)
     by_second = (min(first, behind_second), max(first, behind_second))
+
+    // Either would do in this pair's place.
     prove stands_for(comparison.wide, by_first, (first, second))
     prove stands_for(comparison.wide, by_second, (first, second))
     if not known.has(by_first) and not known.has(by_second) { kept.push((first, second)) }
@@ -191,6 +190,7 @@ pub fn new_overlaps(comparison: Comparison, rects: [Rect]) -> List<(Size, Size)>
   prove every pair: (Size, Size) {
     if newly_overlap(comparison, rects, pair) { overlaps.has(pair) }
   } by {
+    // Both were swept, and clipping them to the screen left their overlap.
     prove drawn.has(pair.0) and drawn.has(pair.1)
     prove geometry.share_more_than(on_screen[pair.0], on_screen[pair.1], rules.slack(comparison))
     prove is_swept(comparison, on_screen, overlaps, pair.0, pair.1)

@@ -53,7 +53,6 @@ fn goes_with_parent(sighting: Sighting, is_parent_resized: Bool) -> Bool {
   claim if not is_parent_resized and child_of(sighting).has_come_loose() { not result }
 
   prove if child_of(sighting).keeps_its_margins() { sighting.anchor() is not :adrift }
-  prove if child_of(sighting).is_anchored() { sighting.anchor() is not :adrift }
   sighting.anchor() is not :adrift or (is_parent_resized and sighting.is_proportional())
 }
 

@@ -20,7 +20,7 @@ proof fn reaches_kept(
   claim is_listed(wide, kept, pair)
 
   if kept.has(pair) {
-    prove stands_for(wide, pair, pair)
+    prove stands_for(wide, pair, pair)  // The chain ends here.
   } else if overlaps.first_where(
     outer => outer.0 + outer.1 < pair.0 + pair.1 and stands_for(wide, outer, pair)
   ) is some(middle) {
@@ -40,6 +40,7 @@ proof fn stands_for_twice(
   require stands_for(wide, outer, middle), stands_for(wide, middle, inner)
   claim stands_for(wide, outer, inner)
 
+  // Either of each pair may lie in either of the next.
   layout.within_twice(wide, inner.0, middle.0, outer.0)
   layout.within_twice(wide, inner.0, middle.0, outer.1)
   layout.within_twice(wide, inner.0, middle.1, outer.0)
