@@ -30,10 +30,11 @@
 - An overlap in the ordinary capture counts however slight it is, before any rounding. Only a
   billionth of a pixel or less is taken for edges that meet, since floats can't tell those apart.
 - Elements are only paired if their parents are, and never if they have different names. Look-alikes
-  are paired by their order, and if one capture has fewer, by an anchor that they all fit.
-  Those that lie in the same place are told apart by where their contents are.
-- An element with no partner is listed, and moves with its parent's left
-  and top edges, but is neither judged nor corrected.
+  are paired by their order, and if one capture has fewer, by an anchor that they all fit. Those
+  that lie in the same place are told apart by where their contents are.
+- An element with no partner is listed, and moves with its parent's left and top edges, but is
+  neither judged nor corrected.
+- A wrapper with no rectangle in the ultrawide capture is taken to fill its parent in both.
 - An element's natural anchor is left, center or right, by the third of its parent that its center
   was in. The same goes for top, middle and bottom.
 - An element strays if it slides or is adrift, if it sticks to one edge though it was in the far
@@ -49,9 +50,9 @@
 - Overlaps are between shown elements that have artwork or no children, on the screen, and not with
   an ancestor. If two such elements overlap, what's on them isn't listed too.
 - A click area that filled its button has to go on filling it. A smaller one has to be anchored in it.
-- When a parent gets its ordinary size back, a hairline in it that rounds to nothing in the ordinary
+- When a parent gets its ordinary size back, a hairline in it that has no thickness in the ordinary
   capture keeps the thickness that it has.
-- Hidden elements are corrected too. They, click areas and anything that's wholly off the screen
-  already may be moved off it.
+- Hidden elements are corrected too. They, click areas and anything that's off the screen already,
+  or reaches onto it by half a pixel at most, may be moved off it.
 - A correction that would push something off the screen stops at the edge, or is dropped if there's
   no room at all. The report lists it as held back, along with any fault that remains.

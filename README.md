@@ -62,33 +62,52 @@ A rectangle that changes is saved in whole pixels, and the others keep their fra
 
 ## What's proved, and what's tested
 
-These are proved of the corrections and overlaps that the program works out, for any pairing:
+These are proved for any pairing and any scale. The *allowance* for rounding is 2 pixels, 3 if the
+interface is scaled up, 4 beyond 200%, and so on.
 
-- A visible element that had a pixel on the screen still has one after the corrections, and hangs no
-  further over any edge than it did. That includes children that are only carried along.
+Of the corrections, along each axis:
+
+- A visible element that had a pixel on the screen still has one, and hangs no further over any edge
+  than it did. That includes children that are only carried along. It's counted in whole pixels.
 - Each rectangle in the fixed layout reads back as the one that was worked out, so that layout keeps
   the screen rule too.
-- A child that merely follows its parent gets no correction, wherever the parent has gone. In a parent
-  of the ordinary size, that's a child with its ordinary place and size. In a parent that's resized,
-  it's one that kept to an edge or the center, kept both margins, or was scaled with the parent, and
-  it ends up in its ordinary place. This holds along each axis. It allows 2 pixels for rounding, 3
-  if the interface is scaled up, 4 beyond 200%, and so on.
+- A child that merely follows its parent gets no correction, wherever the parent has gone. If the
+  parent has its ordinary size, that's a child with its ordinary place and size. If the corrections
+  resize the parent, it's one that kept to an edge or the center, kept both margins, or was scaled
+  with it, and it ends up in its ordinary place. All of that is give or take the allowance. Nothing
+  is claimed of a child whose parent goes on stretching, which is judged by itself.
 - A child that has come loose in a parent of the ordinary size is put back, unless something is held
-  back. Loose means that its size is off by more than that allowance, or its place by more than twice.
+  back. Loose means that its size is off by more than the allowance, or its place by more than twice that.
 - In a parent that only moves, an element ends up just where that move and its own correction take it.
-- Two elements are never reported as overlapping if their partners overlap in the ordinary capture,
-  even by a fraction of a pixel, or if either has no partner.
-- Any other two that overlap on the screen by more than the allowance are reported, or else two
-  that they lie in are. That's for shown elements with artwork or no children, of which neither holds
+
+Of the faults, both before and after the corrections:
+
+- Two elements are never reported as overlapping if either has no partner, or if their partners
+  overlap by more than a billionth of a pixel, going by the ordinary file's own numbers.
+- Any other two that overlap on the screen by more than the allowance are reported, or else a pair
+  that they lie in is. That's for shown elements with artwork or no children, of which neither holds
   the other.
 - An icon is reported exactly when its size and its shape are both off by more than the allowance.
-- A click area is reported if it has come loose, or if it covered its button exactly and the button
-  has grown away from it.
+- A click area is reported if it has come loose. So is one that covered its button exactly, if the
+  button has grown away from it by more than rounding, magnified by that growth, could explain.
 
-Corrections are whole pixels by their type.
+Corrections are whole pixels by their type. Before anything is saved, its name is checked against
+both captures on every run, and it's proved that no save gets round that check.
 
-The rest is only tested, on examples and on generated interfaces: reading, rounding and scaling the
-captures, pairing, inferring anchors, that faults are found and mended at all,
-that a healthy interface is left alone, writing
-the report and the files, and that a capture is never overwritten. Overflow and indexes are checked
-at run time. 100,000 elements take a few seconds.
+The proofs stop at the lists of faults and corrections, and at the numbers in the fixed layout.
+The rest is only tested:
+
+- Reading the JSON, rounding, choosing and applying the scale, and which elements are hidden or icons.
+- Pairing, and inferring anchors.
+- Which elements stray or stretch in a parent that has grown, and that they're then mended.
+- That nothing is held back without cause, that a reported overlap or click area is really at fault,
+  and that a healthy interface is left alone.
+- That a child which slides is spared too, and that a parent is only resized to its ordinary size.
+- The text of the report and of both files, and that the amounts in `--out` give the layout in `--fixed`.
+
+Besides examples, the tests use a toy engine, src/engine.tests, which knows what it did to each
+element. It draws on seven pairs of monitors, scaled and not, with fractions, siblings in another
+order and elements in one capture only. Look-alikes that nothing tells apart aren't expected to get
+their true partners. No real game's captures have been tried.
+
+Overflow and indexes are checked at run time. 100,000 elements take a few seconds.
