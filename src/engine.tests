@@ -1,6 +1,5 @@
 // A toy engine for the generated tests. It lays an interface out on two screens, and remembers
 // which element is which and what was done to it. It uses none of the program's geometry.
-import arrays
 import sim
 import ./comparison { Comparison }
 import ./geometry { Axis, Rect }
@@ -185,13 +184,13 @@ pub fn Piece.keeps_its_size(self) -> Bool {
 }
 
 fn Game.screen(self) -> Piece {
-  [x, y] = arrays.map([0, 1], side => Track {
+  tracks = [0, 1].map(side => Track {
     was: Extent { start: 0.0, size: F64(@monitors.ordinary[side]) },
     now: Extent { start: 0.0, size: F64(@monitors.wide[side]) },
     behavior: :scaled,
   })
 
-  Piece { x, y }
+  Piece { x: tracks[0], y: tracks[1] }
 }
 
 fn Game.piece(self, widget: Widget, parent: Piece) -> Piece {
