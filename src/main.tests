@@ -120,6 +120,15 @@ test "an output never replaces a capture, or the other output" with scenarios {
   })
 }
 
+test "a refusal to save both outputs under one name leaves that file as it was" with scenarios {
+  with_tool(() => {
+    write_file("c", "last week's corrections")
+    expect run_command("a.json b.json --out c --fixed ./c")
+      == refusal("./c would overwrite the corrections")
+    expect read_file("c") == "last week's corrections"
+  })
+}
+
 test "an output that can't be saved ends the tool with 3" with scenarios {
   with_tool(() => {
     expect run_command("a.json b.json --out nowhere/c").exit_code == 3
