@@ -129,6 +129,22 @@ test "a refusal to save both outputs under one name leaves that file as it was" 
   })
 }
 
+test "whatever is refused, no file that was there is changed" with scenarios {
+  with_tool(() => {
+    write_file("c", "earlier corrections")
+    write_file("d", "an earlier layout")
+    existing = ["a.json", "b.json", "c", "d"]
+    before = existing.map(name => read_file(name))
+    captures = each("a.json b.json", "b.json a.json", "a.json c", "a.json missing")
+    (out, fixed) = (each("a.json", "c", "new"), each("b.json", "./c", "d", "new"))
+    is_usable = captures == "a.json b.json"
+      and ((out == "c" and fixed is "d" | "new") or (out == "new" and fixed is "./c" | "d"))
+    exit_code = run_command("{captures} --out {out} --fixed {fixed}").exit_code
+    expect exit_code == if is_usable { 0 } else { 2 }
+    if not is_usable { expect existing.map(name => read_file(name)) == before }
+  })
+}
+
 test "an output that can't be saved ends the tool with 3" with scenarios {
   with_tool(() => {
     expect run_command("a.json b.json --out nowhere/c").exit_code == 3
