@@ -47,6 +47,12 @@ fn refuse_if_same(target: Path, other: Path, what: Str) {
   if is_same { fail Failure.bad_input("{target} would overwrite {what}") }
 }
 
+fn refuse_if_outputs_clash(options: Options) {
+  if options.out is some(out) and options.fixed is some(fixed) {
+    refuse_if_same(fixed.path(), out.path(), "the corrections")
+  }
+}
+
 fn save(target: Path, contents: Str) {
   io.save(target, contents) catch e { fail Failure.write_failed("{e}") }
 }
@@ -64,6 +70,8 @@ fn run(options: Options) {
     refuse_if_same(target.path(), options.ultrawide.path(), "a capture")
   }
 
+  refuse_if_outputs_clash(options)
+
   ordinary_file = read_capture(options.ordinary)
   wide_file = read_capture(options.ultrawide)
   if is_narrower(wide_file, ordinary_file) {
@@ -76,7 +84,7 @@ fn run(options: Options) {
   // The files come before the report, so that they're saved even if its reader stops early.
   if options.out is some(out) { save(out.path(), output.corrections(comparison, plan)) }
   if options.fixed is some(fixed) {
-    if options.out is some(out) { refuse_if_same(fixed.path(), out.path(), "the corrections") }
+    refuse_if_outputs_clash(options)  // Two names for a new file only match once it exists.
     layout = output.fixed_layout(wide_file, comparison, plan) catch e {
       fail Failure.write_failed("{e.element} would be beyond 1,000,000 pixels in the fixed layout")
     }
