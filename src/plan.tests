@@ -124,6 +124,13 @@ test "a group goes with its parent, even if it has a rectangle in the ordinary c
   expect plan.rect(2) == plan.rect(1) and plan.rect(3) == Rect(30, 0, 60, 60)
 }
 
+test "a wrapper that only has a rectangle in the ultrawide capture is corrected like any frame" {
+  expect corrections(
+    [Entry { name: "hud", children: [icon("crosshair", 930)] }],
+    [frame("hud", [0, 0, 1920, 1080], [icon("crosshair", 930)])],
+  ) == [("hud", [320, 0, 0, 0])]
+}
+
 test "a click area is brought back to its button, and made to fill it" {
   was = [900, 0, 120, 40]
   expect corrections([button("ok", was, was)], [button("ok", [1220, 0, 120, 40], was)])
