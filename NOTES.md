@@ -34,7 +34,8 @@
   that lie in the same place are told apart by where their contents are.
 - An element with no partner is listed, and moves with its parent's left and top edges, but is
   neither judged nor corrected.
-- A wrapper with no rectangle in the ultrawide capture is taken to fill its parent in both.
+- A wrapper with no rectangle in the ultrawide capture is taken to fill its parent in both. If only
+  the ordinary capture leaves the rectangle out, it filled its parent there, and is judged as a frame.
 - An element's natural anchor is left, center or right, by the third of its parent that its center
   was in. The same goes for top, middle and bottom.
 - An element strays if it slides or is adrift, if it sticks to one edge though it was in the far

@@ -1,7 +1,7 @@
 // The two captures side by side. Indexes here are those of the ultrawide capture.
 import ./anchors { Sighting }
 import ./geometry { Axis, Rect }
-import ./layout { Layout, Role, screen_index }
+import ./layout { Element, Layout, Role, screen_index }
 import ./pairing
 import ./scale { Scale, is_near }
 
@@ -19,13 +19,18 @@ pub data Comparison {
   originals: List<Original?>,  // An element with no partner has none.
 } where originals.size == wide.elements.size
 
+// A group is what has no rectangle to correct. Other roles come from the capture that isn't
+// distorted.
+fn role_of(was: Element, now: Element) -> Role {
+  if now.role is :group { return :group }
+  if was.role is :group { :plain } else { was.role }
+}
+
 fn find_originals(ordinary: Layout, wide: Layout, scale: Scale) -> List<Original?> {
   partners = pairing.pair(ordinary, wide, scale)
   List.filled_by(partners.size, at => {
     index = try partners[at]
-
-    // A group has no rectangle to correct. Other roles come from the capture that isn't distorted.
-    role = if wide.elements[at].role is :group { Role.group } else { ordinary.elements[index].role }
+    role = role_of(ordinary.elements[index], wide.elements[at])
 
     // A group goes wherever its parent does, even if its partner has a rectangle of its own.
     var holder = at

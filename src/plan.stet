@@ -99,13 +99,12 @@ spec fn describes(
   index: Int,
 ) -> Bool {
   element = comparison.wide.elements[index]
-  is_group = comparison.originals[index] is some(original) and original.role is :group
   part.parent == element.parent
     and part.span == element.rect.along(axis)
     and part.is_visible == rules.can_be_seen(comparison.wide, index)
     and placement.is_sized(part, parent)
     and if rules.child_at(comparison, index, axis) is some(child) {
-      is_fair(child, part, parent.is_resized, is_group)
+      is_fair(child, part, parent.is_resized, element.role is :group)
     } else {
       true
     }
@@ -123,7 +122,8 @@ fn part_of(
   element = comparison.wide.elements[index]
   span = element.rect.along(axis)
   var part = Part { parent: element.parent, span, is_visible: is_visible(comparison.wide, index) }
-  original = comparison.originals[index] else return part
+  if comparison.originals[index] is none { return part }
+
   sighting = comparison.sighting(index, axis)
   var size = span.size
   if goes_with_parent(sighting, parent.is_resized) {
@@ -132,7 +132,7 @@ fn part_of(
     if parent.is_resized { size = home.size }
   }
 
-  if original.role is not :group {
+  if element.role is not :group {
     part.goal = goal_of(sighting, better_anchor, parent.is_resized)
     if part.goal is some(goal) { size = goal.size }
   }
