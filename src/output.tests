@@ -101,3 +101,18 @@ test "what could be seen still can in the fixed layout, and nothing else has cha
     }
   }
 }
+
+// The first child of the first element, once a layout that stayed behind at 2560x1080 is fixed.
+fn saved_child(parent: Bounds, child: Bounds) -> Bounds {
+  elements: List<Entry> = [Entry { rect: parent, children: [Entry { rect: child }] }]
+  wide = LayoutFile { width: 2560, height: 1080, elements }
+  comparison = Comparison(Layout(LayoutFile { ..wide, width: 1920 }), Layout(wide))
+  Layout(fixed_file(wide, comparison, Plan(comparison))).elements[2].bounds
+}
+
+test "a hairline along an edge of the screen stays on it, and doesn't hold its panel back" {
+  panel: Bounds = [1720.0, 1000.0, 200.0, 80.0]
+  expect saved_child(panel, [1720.0, 1079.5, 200.0, 0.5]) == [2360.0, 1079.0, 200.0, 1.0]
+  expect saved_child(panel, [1919.5, 1000.0, 0.5, 80.0]) == [2559.0, 1000.0, 1.0, 80.0]
+  expect saved_child(panel, [1720.0, 1000.0, 200.0, 0.5]) == [2360.0, 1000.0, 200.0, 1.0]
+}
