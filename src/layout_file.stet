@@ -62,8 +62,17 @@ fn rounded_span(start: F64, size: F64) -> Span {
   Span { start: nearest_pixel(start), size: if size > 0.0 { max(pixels, 1) } else { 0 } }
 }
 
+// If it lies wholly on a screen of this size, then so do its pixels, and it has some.
+spec fn is_kept_on(side: ScreenSide, start: F64, size: F64, span: Span) -> Bool {
+  not (0.0 <= start < start + size <= F64(side)) or 0 <= span.start < span.start + span.size <= side
+}
+
 pub fn rounded(bounds: Bounds) -> Rect {
   claim never panics
+  claim every side: ScreenSide {
+    is_kept_on(side, bounds[0], bounds[2], result.x)
+      and is_kept_on(side, bounds[1], bounds[3], result.y)
+  }
 
   Rect { x: rounded_span(bounds[0], bounds[2]), y: rounded_span(bounds[1], bounds[3]) }
 }
