@@ -54,6 +54,6 @@
 - When a parent gets its ordinary size back, a hairline in it that has no thickness in the ordinary
   capture keeps the thickness that it has.
 - Hidden elements are corrected too. They, click areas and anything that's off the screen already,
-  or reaches onto it by half a pixel at most, may be moved off it.
+  or hangs over an edge with half a pixel at most on the screen, may be moved off it.
 - A correction that would push something off the screen stops at the edge, or is dropped if there's
   no room at all. The report lists it as held back, along with any fault that remains.

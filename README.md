@@ -43,8 +43,8 @@ Capture the same moment of the game on both screens, since any other change look
 | `children` | The elements in it. |
 
 Other fields are allowed. Edges are rounded to the nearest pixel as they're read, though a hairline
-keeps one pixel. A screen's side may be up to 100,000 pixels, other numbers up to 1,000,000 either
-way, and nesting 256 deep.
+keeps the pixel that holds most of it. A screen's side may be up to 100,000 pixels, other numbers up
+to 1,000,000 either way, and nesting 256 deep.
 
 ## The outputs
 
@@ -68,7 +68,8 @@ interface is scaled up, 4 beyond 200%, and so on.
 Of the corrections, along each axis:
 
 - A visible element that had a pixel on the screen still has one, and hangs no further over any edge
-  than it did. That includes children that are only carried along. It's counted in whole pixels.
+  than it did. That includes children that are only carried along. It's counted in whole pixels,
+  and rounding leaves a pixel on the screen for whatever the file has wholly on it, however thin.
 - Each rectangle in the fixed layout reads back as the one that was worked out, so that layout keeps
   the screen rule too.
 - A child that merely follows its parent gets no correction, wherever the parent has gone. If the
@@ -97,7 +98,8 @@ both captures on every run, and it's proved that no save gets round that check.
 The proofs stop at the lists of faults and corrections, and at the numbers in the fixed layout.
 The rest is only tested:
 
-- Reading the JSON, rounding, choosing and applying the scale, and which elements are hidden or icons.
+- Reading the JSON, the rest of rounding, choosing and applying the scale, and which elements are
+  hidden or icons.
 - Pairing, and inferring anchors.
 - Which elements stray or stretch in a parent that has grown, and that they're then mended.
 - That nothing is held back without cause, that a reported overlap or click area is really at fault,

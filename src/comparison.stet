@@ -39,7 +39,7 @@ fn find_originals(ordinary: Layout, wide: Layout, scale: Scale) -> List<Original
     }
 
     source = partners[holder] else panic("an element is only paired if its parent is")
-    some(Original { index, role, home: scale.rect(ordinary.elements[source].rect) })
+    some(Original { index, role, home: scale.rounded(ordinary.elements[source].bounds) })
   })
 }
 

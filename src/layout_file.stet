@@ -52,14 +52,27 @@ pub spec fn all_bounds(entries: [Entry]) -> [Bounds?] {
 }
 
 fn nearest_pixel(position: F64) -> Int {
+  claim if position >= 0.0 { result >= 0 }
+  claim every side: ScreenSide {
+    if position <= F64(side) { result <= side }
+  }
+
   (position + 0.5).floor().to_int() else panic("the numbers in Bounds are limited")
 }
 
-// Rounds the edges and not the size, so that elements which meet still meet. A hairline keeps a
-// pixel, or it would count as invisible, and be saved with no thickness.
-fn rounded_span(start: F64, size: F64) -> Span {
-  pixels = nearest_pixel(start + size) - nearest_pixel(start)
-  Span { start: nearest_pixel(start), size: if size > 0.0 { max(pixels, 1) } else { 0 } }
+// Rounds the edges and not the size, so that elements which meet still meet. A hairline keeps the
+// pixel that holds most of it, or it would count as invisible, and be saved with no thickness.
+pub fn rounded_span(start: F64, size: F64) -> Span {
+  claim every side: ScreenSide { is_kept_on(side, start, size, result) }
+
+  (near, far) = (nearest_pixel(start), nearest_pixel(start + size))
+  if size <= 0.0 { return Span { start: near, size: 0 } }
+  if near < far { return Span { start: near, size: far - near } }
+
+  is_mostly_before = F64(near) - start > start + size - F64(near)
+  prove if start < F64(near) and start + size <= F64(near) { is_mostly_before }
+  prove if 0.0 <= start < start + size and near == 0 { not is_mostly_before }
+  Span { start: if is_mostly_before { near - 1 } else { near }, size: 1 }
 }
 
 // If it lies wholly on a screen of this size, then so do its pixels, and it has some.

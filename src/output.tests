@@ -71,11 +71,12 @@ fn overhangs(box: Bounds, screen: Bounds) -> [F64; 4] {
   [-box[0], -box[1], box[0] + box[2] - screen[2], box[1] + box[3] - screen[3]]
 }
 
-// There's more than half a pixel from each edge of the screen to the far side of the box.
+// Along each axis, it's wholly on the screen, or reaches onto it by more than half a pixel.
 fn is_in_sight(box: Bounds, screen: Bounds) -> Bool {
-  [0, 1].all(
-    at => box[at + 2] > 0.0 and box[at] + box[at + 2] > 0.51 and box[at] < screen[at + 2] - 0.51
-  )
+  [0, 1].all(at => {
+    (start, end, side) = (box[at], box[at] + box[at + 2], screen[at + 2])
+    start < end and ((0.0 <= start and end <= side) or (end > 0.51 and start < side - 0.51))
+  })
 }
 
 test "what could be seen still can in the fixed layout, and nothing else has changed" (

@@ -1,6 +1,6 @@
 // How much larger the game draws its interface on the ultrawide screen.
 import ./geometry { Rect, Span }
-import ./layout_file { ScreenSide }
+import ./layout_file { Bounds, ScreenSide, rounded_span }
 
 // A length of `from` pixels in the ordinary capture should be `to` pixels in the ultrawide one.
 pub data Scale { from: ScreenSide, to: ScreenSide }
@@ -15,6 +15,16 @@ fn Scale.span(self, span: Span) -> Span {
 }
 
 pub fn Scale.rect(self, rect: Rect) -> Rect { Rect { x: @span(rect.x), y: @span(rect.y) } }
+
+fn Scale.length(self, length: F64) -> F64 { length * F64(@to) / F64(@from) }
+
+// Scales first and rounds afterward, so that the rounding isn't magnified.
+pub fn Scale.rounded(self, bounds: Bounds) -> Rect {
+  Rect {
+    x: rounded_span(@length(bounds[0]), @length(bounds[2])),
+    y: rounded_span(@length(bounds[1]), @length(bounds[3])),
+  }
+}
 
 // How far two lengths may differ and still count as equal. Each capture has rounded both ends of a
 // length, and scaling magnifies the ordinary capture's error.
