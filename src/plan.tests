@@ -91,6 +91,13 @@ test "a hairline that rounds to nothing in the ordinary capture doesn't hold its
   expect Plan(compare(ordinary, wide)).rect(3) == Rect(150, 0, 1, 60)
 }
 
+test "nor does a spacer that had no width until its frame stretched" {
+  ordinary = [frame("bag", [0, 0, 300, 60], [icon("a", 0), frame("gap", [150, 0, 0, 60])])]
+  wide = [frame("bag", [0, 0, 400, 60], [icon("a", 0, 80), frame("gap", [150, 0, 100, 60])])]
+  expect corrections(ordinary, wide) == [("bag", [0, 0, -100, 0])]
+  expect Plan(compare(ordinary, wide)).rect(3) == Rect(150, 0, 1, 60)
+}
+
 test "a bar across the screen goes on stretching, and its icons are corrected" {
   expect corrections(
     [frame("bar", [0, 0, 1920, 60], [icon("a", 0), icon("b", 1860)])],
