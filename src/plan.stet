@@ -119,6 +119,13 @@ fn part_of(
 ) -> Part {
   claim describes(comparison, axis, result, parent, index)
 
+  // Nothing is planned to vanish, which would hold it and its parent back far from any edge.
+  claim if result.span.size > 0 {
+    every planned in [result.home, result.goal] {
+      planned is none or (planned is some(span) and span.size != 0)
+    }
+  }
+
   element = comparison.wide.elements[index]
   span = element.rect.along(axis)
   var part = Part { parent: element.parent, span, is_visible: is_visible(comparison.wide, index) }
