@@ -51,8 +51,7 @@
 - Overlaps are between shown elements that have artwork or no children, on the screen, and not with
   an ancestor. If two such elements overlap, what's on them isn't listed too.
 - A click area that filled its button has to go on filling it. A smaller one has to be anchored in it.
-- When a parent gets its ordinary size back, a hairline in it that has no thickness in the ordinary
-  capture keeps the thickness that it has.
+- Nothing is shrunk to nothing. What has no thickness in the ordinary capture keeps one pixel.
 - Hidden elements are corrected too. They, click areas and anything that's off the screen already,
   or hangs over an edge with half a pixel at most on the screen, may be moved off it.
 - A correction that would push something off the screen stops at the edge, or is dropped if there's

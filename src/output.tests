@@ -17,8 +17,7 @@ fn Replay.carried(self, index: Size, axis: Axis) -> Span {
     seen = @comparison.sighting(index, axis)
     expect (after.size - seen.home_room).abs() <= seen.tolerance
     if seen.anchor() is not :adrift or seen.is_proportional() {
-      is_hairline = seen.home.size == 0 and span.size <= seen.tolerance
-      size = if is_hairline { span.size } else { seen.home.size }
+      size = max(seen.home.size, min(span.size, 1))
       return Span { start: after.start + seen.home.start, size }
     }
   }

@@ -56,11 +56,10 @@ fn goes_with_parent(sighting: Sighting, is_parent_resized: Bool) -> Bool {
   sighting.anchor() is not :adrift or (is_parent_resized and sighting.is_proportional())
 }
 
-// Where an element goes when its parent gets its ordinary size back. A hairline that was rounded
-// away in the ordinary capture keeps its thickness, since to vanish would hold its parent back.
-fn home_of(sighting: Sighting) -> Span {
-  is_hairline = sighting.home.size == 0 and not sighting.has_new_size()
-  if is_hairline { Span { ..sighting.home, size: sighting.span.size } } else { sighting.home }
+// What has no thickness in the ordinary capture keeps a pixel, since to vanish would count as
+// leaving the screen.
+fn with_thickness(place: Span, captured: Span) -> Span {
+  if place.size == 0 and captured.size > 0 { Span { ..place, size: 1 } } else { place }
 }
 
 // Where in its parent an element ought to be, or none if following the parent will do.
@@ -74,7 +73,11 @@ fn goal_of(sighting: Sighting, better_anchor: Anchor?, is_parent_resized: Bool) 
 
   // A size that's only off by rounding is left alone.
   is_right_size = scale.is_near(sighting.span.size, place.size, sighting.tolerance)
-  if is_right_size { Span { start: place.start, size: sighting.span.size } } else { place }
+  if is_right_size {
+    Span { ..place, size: sighting.span.size }
+  } else {
+    with_thickness(place, sighting.span)
+  }
 }
 
 // What a part has to say for the child to be treated fairly.
@@ -134,7 +137,7 @@ fn part_of(
   sighting = comparison.sighting(index, axis)
   var size = span.size
   if goes_with_parent(sighting, parent.is_resized) {
-    home = home_of(sighting)
+    home = with_thickness(sighting.home, span)
     part.home = home
     if parent.is_resized { size = home.size }
   }
