@@ -189,6 +189,11 @@ test "a centered row that stayed behind is centered again" {
   expect corrected_lefts(hotbar, hotbar) == [635, 965, 1295, 1625]
 }
 
+test "a button stays on its window when the screen's edge holds the window back" {
+  stale = [picture("window", [1600, 0, 400, 300]), icon("close", 1610)]
+  expect corrected_lefts(stale, stale) == [2160, 2170]
+}
+
 test "a row that runs from the left edge past the middle is left alone" {
   tabs = row([0, 270, 540, 810, 1080, 1350], 260)
   expect corrections(tabs, tabs) == []
