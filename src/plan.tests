@@ -194,6 +194,28 @@ test "a button stays on its window when the screen's edge holds the window back"
   expect corrected_lefts(stale, stale) == [2160, 2170]
 }
 
+type Left = Int where -300 <= it <= 2200
+type Width = Int where 1 <= it <= 200
+type Gap = Int where 0 <= it <= 36
+type Neighbors = List<(Width, Gap)> where it.size <= 6
+
+test "neighbors that strayed together keep their distances, wherever they stop" (
+  first: Left,
+  neighbors: Neighbors,
+) {
+  travel = each(0, 320, 640)
+  var ordinary = List<Entry>(), wide = List<Entry>(), left: Int = each(Int(first), 1900 - first)
+  for at, (width, gap) in neighbors {
+    ordinary.push(icon("{at}", left, width))
+    wide.push(icon("{at}", left + travel, width))
+    left += width + gap
+  }
+
+  plan = Plan(compare(ordinary, wide))
+  expect plan.x[1..].all(placed => placed.correction == plan.x[1].correction)
+  expect plan.x[1..].all(placed => placed.is_held_back == plan.x[1].is_held_back)
+}
+
 test "a row that runs from the left edge past the middle is left alone" {
   tabs = row([0, 270, 540, 810, 1080, 1350], 260)
   expect corrections(tabs, tabs) == []
