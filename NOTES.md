@@ -55,4 +55,5 @@
 - Hidden elements are corrected too. They, click areas and anything that's off the screen already,
   or hangs over an edge with half a pixel at most on the screen, may be moved off it.
 - A correction that would push something off the screen stops at the edge, or is dropped if there's
-  no room at all. The report lists it as held back, along with any fault that remains.
+  no room at all. Neighbors that are moved with it stop short by as much, if there's room for them all.
+  The report lists them as held back, along with any fault that remains.

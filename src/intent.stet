@@ -7,6 +7,10 @@ import ./faults
 import ./geometry { Axis, Span }
 import ./layout { screen_index }
 
+// The anchor that an element should have. Neighbors that are to move as one have the same
+// `company`, which is the index of one of them.
+pub data Advice { anchor: Anchor, company: Size }
+
 // An element that's being judged.
 data Member {
   index: Size,
@@ -56,8 +60,8 @@ fn Member.new(comparison: Comparison, index: Size, axis: Axis, has_stretched_ico
   }
 }
 
-fn Member.change_to(self, anchor: Anchor) -> Anchor? {
-  if anchor == @anchor { none } else { anchor }
+fn Member.change_to(self, anchor: Anchor, company: Size) -> Advice? {
+  if anchor == @anchor { none } else { Advice { anchor, company } }
 }
 
 // The span is off center by no more than a hundredth of the room.
@@ -168,9 +172,9 @@ fn clusters_of(comparison: Comparison, siblings: [Member]) -> List<List<Member>>
 // Returns the anchor that each element should have, or none if it's right as it is. Only an element
 // with nothing in it is ever told to stretch, which placement.stet relies on. `suspects` are the
 // elements whose anchors have proved to cause an overlap.
-pub fn better_anchors(comparison: Comparison, axis: Axis, suspects: Set<Size>) -> List<Anchor?> {
+pub fn better_anchors(comparison: Comparison, axis: Axis, suspects: Set<Size>) -> List<Advice?> {
   has_stretched_icon = find_stretched_icons(comparison, axis)
-  var better = List<Anchor?>.filled(comparison.wide.elements.size, none)
+  var better = List<Advice?>.filled(comparison.wide.elements.size, none)
   var families = Map<Size, List<Member>>()
   for index in comparison.paired() {
     member = Member(comparison, index, axis, has_stretched_icon[index])
@@ -178,9 +182,10 @@ pub fn better_anchors(comparison: Comparison, axis: Axis, suspects: Set<Size>) -
 
     match comparison.original(index).role {
       :group => {}
-      :click_area => better[index] = judge_click_area(member.sighting)
+      :click_area => better[index] =
+        judge_click_area(member.sighting).map(anchor => Advice { anchor, company: index })
       :icon | :panel | :plain if member.is_backdrop =>
-        better[index] = member.change_to(judge_backdrop(member))
+        better[index] = member.change_to(judge_backdrop(member), index)
       :icon | :panel | :plain =>
         families.get_or_insert(comparison.wide.elements[index].parent, []).push(member)
     }
@@ -188,8 +193,11 @@ pub fn better_anchors(comparison: Comparison, axis: Axis, suspects: Set<Size>) -
 
   for _, siblings in families {
     for cluster in clusters_of(comparison, siblings) {
+      var companies = Map<Anchor, Size>()
       for at, anchor in judge_cluster(cluster, suspects) {
-        better[cluster[at].index] = cluster[at].change_to(anchor)
+        member = cluster[at]
+        better[member.index] =
+          member.change_to(anchor, companies.get_or_insert(anchor, member.index))
       }
     }
   }

@@ -3,7 +3,7 @@
 //
 // An element that's to be corrected leads a block, which is itself and the descendants that just
 // follow it. The followers can't be corrected to save them from going off the screen, so the whole
-// block stops short instead.
+// block stops short instead, and so do any neighbors that it moves with.
 import ./geometry { Span }
 import ./layout { screen_index }
 
@@ -14,6 +14,7 @@ pub data Part {
   is_visible: Bool,
   home: Span? = none,  // If it's anchored, its place in a parent that has its ordinary size.
   goal: Span? = none,  // If it's to be corrected, the place in its parent where it ought to be.
+  company: Size? = none,  // Siblings that have the same one stop short together.
   is_resized: Bool = false,  // Its goal, or else its parent's new size, is to change its size.
 }
 
@@ -86,6 +87,12 @@ data Leeway { low: Int, high: Int }
 
 const no_leeway = Leeway { low: 1, high: 0 }
 const any_leeway = Leeway { low: Int.min_value(), high: Int.max_value() }
+
+fn Leeway.is_empty(self) -> Bool { @low > @high }
+
+fn Leeway.shared(self, other: Leeway) -> Leeway {
+  Leeway { low: max(@low, other.low), high: min(@high, other.high) }
+}
 
 // The shifts of `ideal` that leave some of it on the screen, and no more over an edge than was.
 fn leeway_of(captured: Span, ideal: Span, screen_size: Int) -> Leeway {
@@ -173,14 +180,33 @@ fn block_leeways(parts: [Part], ideals: [Ideal]) -> List<Leeway> {
   for index, part in parts {
     if not part.is_visible { continue }
     own = leeway_of(part.span, ideals[index].span, screen_size)
-    block = leeways[ideals[index].leader]
-    leeways[ideals[index].leader] = Leeway {
-      low: max(block.low, own.low),
-      high: min(block.high, own.high),
-    }
+    leader = ideals[index].leader
+    leeways[leader] = leeways[leader].shared(own)
   }
 
   leeways
+}
+
+// Narrows each block's leeway to what its whole company has, if that leaves any.
+fn company_leeways(parts: [Part], leeways: [Leeway]) -> List<Leeway> {
+  require leeways.size == parts.size
+  claim result.size == leeways.size
+  claim every index, own in leeways {
+    result[index] == own or own.low <= result[index].low <= result[index].high <= own.high
+  }
+
+  var companies = Map<Size, Leeway>()
+  for index, part in parts {
+    if part.company is some(company) and not leeways[index].is_empty() {
+      companies[company] = leeways[index].shared(companies.get(company) else any_leeway)
+    }
+  }
+
+  List.filled_by(parts.size, index => {
+    company = parts[index].company else return leeways[index]
+    together = leeways[index].shared(companies.get(company) else any_leeway)
+    if together.is_empty() { leeways[index] } else { together }
+  })
 }
 
 // The part is where its block is, which is either as captured or within the block's leeway.
@@ -242,7 +268,7 @@ pub fn place(parts: [Part]) -> List<Placed> {
   }
 
   ideals = ideal_places(parts)
-  leeways = block_leeways(parts, ideals)
+  leeways = company_leeways(parts, block_leeways(parts, ideals))
   var placed: List<Placed> = [Placed { span: parts[screen_index].span }]
   for index in 1..parts.size {
     invariant placed.size == index
@@ -266,7 +292,7 @@ pub fn place(parts: [Part]) -> List<Placed> {
     wanted = goal.moved(parent.start)
     ideal = ideals[index].span
     leeway = leeways[index]
-    span = if leeway.low > leeway.high {
+    span = if leeway.is_empty() {
       part.span
     } else {
       ideal.moved((wanted.start - ideal.start).clamp(leeway.low, leeway.high))

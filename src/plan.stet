@@ -3,7 +3,7 @@ import ./anchors { Anchor, Sighting }
 import ./comparison { Comparison }
 import ./faults
 import ./geometry { Axis, Rect, Span }
-import ./intent
+import ./intent { Advice }
 import ./layout { Layout, screen_index }
 import ./placement { Correction, Part, Placed }
 import ./rules { Child, child_of }
@@ -13,8 +13,8 @@ import ./scale
 pub data Plan {
   x: List<Placed>,
   y: List<Placed>,
-  better_x_anchors: List<Anchor?>,
-  better_y_anchors: List<Anchor?>,
+  better_x_anchors: List<Advice?>,
+  better_y_anchors: List<Advice?>,
 }
 
 pub spec fn Plan.keeps_the_rules(self, comparison: Comparison) -> Bool {
@@ -23,8 +23,8 @@ pub spec fn Plan.keeps_the_rules(self, comparison: Comparison) -> Bool {
 
 pub fn Plan.better_anchor(self, index: Size, axis: Axis) -> Anchor? {
   match axis {
-    :horizontal => @better_x_anchors[index]
-    :vertical => @better_y_anchors[index]
+    :horizontal => @better_x_anchors[index]?.anchor
+    :vertical => @better_y_anchors[index]?.anchor
   }
 }
 
@@ -113,13 +113,7 @@ spec fn describes(
     }
 }
 
-fn part_of(
-  comparison: Comparison,
-  axis: Axis,
-  index: Size,
-  parent: Part,
-  better_anchor: Anchor?,
-) -> Part {
+fn part_of(comparison: Comparison, axis: Axis, index: Size, parent: Part, advice: Advice?) -> Part {
   claim describes(comparison, axis, result, parent, index)
 
   // Nothing is planned to vanish, which would hold it and its parent back far from any edge.
@@ -143,7 +137,8 @@ fn part_of(
   }
 
   if element.role is not :group {
-    part.goal = goal_of(sighting, better_anchor, parent.is_resized)
+    part.goal = goal_of(sighting, advice?.anchor, parent.is_resized)
+    part.company = advice?.company
     if part.goal is some(goal) { size = goal.size }
   }
 
@@ -151,7 +146,7 @@ fn part_of(
   part
 }
 
-fn parts_along(comparison: Comparison, axis: Axis, better_anchors: [Anchor?]) -> List<Part> {
+fn parts_along(comparison: Comparison, axis: Axis, better_anchors: [Advice?]) -> List<Part> {
   claim result.size == comparison.wide.elements.size and result.size > 0
   claim result[0].span == comparison.wide.elements[0].rect.along(axis) and not result[0].is_resized
   claim every index in 1..result.size {
@@ -171,7 +166,7 @@ fn parts_along(comparison: Comparison, axis: Axis, better_anchors: [Anchor?]) ->
   parts
 }
 
-fn place_along(comparison: Comparison, axis: Axis, better_anchors: [Anchor?]) -> List<Placed> {
+fn place_along(comparison: Comparison, axis: Axis, better_anchors: [Advice?]) -> List<Placed> {
   claim rules.are_kept(comparison, axis, result)
 
   placement.place(parts_along(comparison, axis, better_anchors))
