@@ -74,6 +74,22 @@ test "a hairline beside its neighbor didn't overlap it, though they're in one pi
   expect found.new_overlaps == [(1, 2)]
 }
 
+test "an old overlap isn't reported when one look-alike is enlarged to the size of another" {
+  found = faults_of(
+    [
+      picture("ring", [30, 30, 60, 60]),
+      picture("ring", [1800, 30, 80, 80]),
+      frame("hp", [45, 45, 30, 30]),
+    ],
+    [
+      picture("ring", [40, 40, 80, 80]),
+      picture("ring", [2400, 40, 107, 107]),
+      frame("hp", [60, 60, 40, 40]),
+    ],
+  )
+  expect found.new_overlaps == []
+}
+
 test "an old overlap of two panels doesn't hide a new one of what's on them" {
   found = faults_of([card("a", 0), card("b", 95)], [card("a", 0), card("b", 50)])
   expect found.new_overlaps == [(2, 3)]
