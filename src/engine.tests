@@ -125,8 +125,8 @@ pub fn Game.crowded(self) -> Game {
 // A stretch of one axis of a screen.
 data Extent { start: F64, size: F64 }
 
-// An extent on each screen.
-data Track { was: Extent, now: Extent, behavior: Behavior }
+// An extent on each screen. `zoom` is how much larger the engine draws what's in it on the second.
+data Track { was: Extent, now: Extent, behavior: Behavior, zoom: F64 }
 
 // A game without fractions puts each edge on the nearest pixel.
 fn Game.extent(self, start: F64, size: F64) -> Extent {
@@ -143,7 +143,7 @@ fn Game.design(self, design: Design, parent: Extent) -> Extent {
 
 // Where the engine puts something on the second screen, given where it `was` on the first.
 fn Game.lay_out(self, was: Extent, behavior: Behavior, parent: Track) -> Track {
-  zoom = @monitors.zoom
+  zoom = parent.zoom
   (left, width, room) =
     (zoom * (was.start - parent.was.start), zoom * was.size, zoom * parent.was.size)
   growth = parent.now.size - room
@@ -164,7 +164,7 @@ fn Game.lay_out(self, was: Extent, behavior: Behavior, parent: Track) -> Track {
 
   // A capture may not have numbers beyond a million.
   now = @extent((parent.now.start + start).clamp(-400_000.0, 400_000.0), min(size, 100_000.0))
-  Track { was, now, behavior }
+  Track { was, now, behavior, zoom }
 }
 
 // What the engine knows of a widget, a click area or the screen.
@@ -183,11 +183,12 @@ pub fn Piece.keeps_its_size(self) -> Bool {
   [@x, @y].all(track => track.behavior is not :margins | :scaled | :swells(_))
 }
 
-fn Game.screen(self) -> Piece {
+fn Game.screen(self, zoom: F64) -> Piece {
   tracks = [0, 1].map(side => Track {
     was: Extent { start: 0.0, size: F64(@monitors.ordinary[side]) },
     now: Extent { start: 0.0, size: F64(@monitors.wide[side]) },
     behavior: :scaled,
+    zoom,
   })
 
   Piece { x: tracks[0], y: tracks[1] }
@@ -279,11 +280,12 @@ pub data Played {
   partners: List<Size?>,
 }
 
-pub fn Game.play(self, marking: Marking = :names) -> Played {
-  screen = @screen()
+// A game that `fits_width` zooms by the screen's width, which makes its interface too large.
+pub fn Game.play(self, marking: Marking = :names, fits_width: Bool = false) -> Played {
+  (ordinary, wide) = (@monitors.ordinary, @monitors.wide)
+  screen = @screen(if fits_width { F64(wide[0]) / F64(ordinary[0]) } else { @monitors.zoom })
   var first = Recorder { marking, is_wide: false, pieces: [screen] }
   var second = Recorder { marking, is_wide: true, pieces: [screen] }
-  (ordinary, wide) = (@monitors.ordinary, @monitors.wide)
   Played {
     ordinary: LayoutFile {
       width: ordinary[0],

@@ -134,6 +134,17 @@ test "unmarked siblings are told apart by their heights, wherever they've gone" 
   expect played.found() == played.partners
 }
 
+test "and so they are if the game has enlarged them all to fit the screen's width" (sparse: Game) {
+  played = sparse.crowded()
+    .with_each(widget => widget.in_both().behaving(:natural, click: :margins))
+    .play(:nothing, fits_width: true)
+  if played.has_siblings((a, b) => a.art == b.art and (a.rect.y.size - b.rect.y.size).abs() < 12) {
+    return
+  }
+
+  expect played.found() == played.partners
+}
+
 test "well-anchored look-alikes are told apart by their places, in any order" (sparse: Game) {
   game = sparse.crowded()
   played =
