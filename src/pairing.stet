@@ -64,6 +64,29 @@ fn fillings_of(layout: Layout) -> List<Rect> {
   fillings
 }
 
+// One of the two layouts, with what each of its elements is recognized by.
+data Capture { layout: read Layout, looks: List<Look>, fillings: List<Rect>, is_ordinary: Bool }
+
+fn Capture.new(layout: Layout, edit numbering: Numbering, is_ordinary: Bool) -> Capture {
+  Capture { layout, looks: numbering.looks_of(layout), fillings: fillings_of(layout), is_ordinary }
+}
+
+fn Capture.candidate(self, index: Size, scale: Scale) -> Candidate {
+  element = @layout.elements[index]
+  Candidate {
+    index,
+    look: @looks[index],
+    rect: scale.rect(element.rect),
+    parent: scale.rect(@layout.elements[element.parent].rect),
+    filling: scale.rect(@fillings[index]),
+    is_ordinary: @is_ordinary,
+  }
+}
+
+fn Capture.children_of(self, parent: Size, scale: Scale) -> List<Candidate> {
+  @layout.elements[parent].children.map(index => @candidate(index, scale))
+}
+
 // Returns none if the element sits this round out.
 fn Look.bucket(self, round: Round) -> Look? {
   match round {
@@ -262,8 +285,16 @@ fn split_by_size(bucket: [Candidate], tolerance: Int) -> List<List<Candidate>> {
   })
 }
 
-// The pairs that have been found so far.
-type Pairs { partners: List<Size?>, is_taken: List<Bool> }
+// How many pairs of one height the candidates could make.
+fn count_like_heights(bucket: [Candidate], tolerance: Int) -> Int {
+  classes(bucket, tolerance, candidate => candidate.rect.y.size).sum(class => {
+    min(class.count(each => each.is_ordinary), class.count(each => not each.is_ordinary))
+  })
+}
+
+// The pairs that have been found so far. `by_width` is the scale of a game that fits its interface
+// to the screen's width.
+type Pairs { partners: List<Size?>, is_taken: List<Bool>, scale: Scale, by_width: Scale }
 
 fn Pairs.is_waiting(self, candidate: Candidate) -> Bool {
   if candidate.is_ordinary {
@@ -281,7 +312,32 @@ fn Pairs.add_look_alikes(edit self, candidates: [Candidate], tolerance: Int) {
   }
 }
 
-fn Pairs.add_siblings(edit self, siblings: [Candidate], tolerance: Int) {
+fn Pairs.add_by_size(edit self, bucket: [Candidate], tolerance: Int) {
+  for class in split_by_size(bucket, tolerance) { @add_look_alikes(class, tolerance) }
+  @add_look_alikes(bucket.filter(candidate => @is_waiting(candidate)), tolerance)
+}
+
+// If the game has enlarged them with the screen's width, one may now have the height that another
+// had. So they're compared at whichever scale explains more of their heights.
+fn Pairs.add_bucket(edit self, bucket: [Candidate], ordinary: Capture) {
+  explained = count_like_heights(bucket, @scale.tolerance())
+  if 2 * explained < bucket.size {
+    enlarged = bucket.map(each => if each.is_ordinary {
+      ordinary.candidate(each.index, @by_width)
+    } else {
+      each
+    })
+
+    if count_like_heights(enlarged, @by_width.tolerance()) > explained {
+      @add_by_size(enlarged, @by_width.tolerance())
+      return
+    }
+  }
+
+  @add_by_size(bucket, @scale.tolerance())
+}
+
+fn Pairs.add_siblings(edit self, siblings: [Candidate], ordinary: Capture) {
   for round in Round.all {
     var buckets = Map<Look, List<Candidate>>()
     for candidate in siblings {
@@ -290,41 +346,21 @@ fn Pairs.add_siblings(edit self, siblings: [Candidate], tolerance: Int) {
       }
     }
 
-    for _, bucket in buckets {
-      for class in split_by_size(bucket, tolerance) { @add_look_alikes(class, tolerance) }
-      @add_look_alikes(bucket.filter(candidate => @is_waiting(candidate)), tolerance)
-    }
+    for _, bucket in buckets { @add_bucket(bucket, ordinary) }
   }
-}
-
-fn children_of(
-  layout: Layout,
-  parent: Size,
-  looks: [Look],
-  fillings: [Rect],
-  scale: Scale,
-  is_ordinary: Bool,
-) -> List<Candidate> {
-  layout.elements[parent].children.map(index => Candidate {
-    index,
-    look: looks[index],
-    rect: scale.rect(layout.elements[index].rect),
-    parent: scale.rect(layout.elements[parent].rect),
-    filling: scale.rect(fillings[index]),
-    is_ordinary,
-  })
 }
 
 // Returns the index in `ordinary` of each element of `wide`, or none if it has no partner.
 pub fn pair(ordinary: Layout, wide: Layout, ordinary_scale: Scale) -> List<Size?> {
   var numbering = Numbering {}
-  ordinary_looks = numbering.looks_of(ordinary)
-  wide_looks = numbering.looks_of(wide)
-  (ordinary_fillings, wide_fillings) = (fillings_of(ordinary), fillings_of(wide))
+  ordinary_capture = Capture(ordinary, edit numbering, is_ordinary: true)
+  wide_capture = Capture(wide, edit numbering, is_ordinary: false)
 
   var pairs = Pairs {
     partners: List<Size?>.filled(wide.elements.size, none),
     is_taken: List.filled(ordinary.elements.size, false),
+    scale: ordinary_scale,
+    by_width: Scale { from: ordinary.screen().x.size, to: wide.screen().x.size },
   }
 
   pairs.partners[screen_index] = screen_index
@@ -336,15 +372,9 @@ pub fn pair(ordinary: Layout, wide: Layout, ordinary_scale: Scale) -> List<Size?
 
     if element.children.is_empty() { continue }
 
-    siblings = children_of(
-      ordinary,
-      partner,
-      ordinary_looks,
-      ordinary_fillings,
-      ordinary_scale,
-      is_ordinary: true,
-    ) + children_of(wide, index, wide_looks, wide_fillings, scale.same_size, is_ordinary: false)
-    pairs.add_siblings(siblings, ordinary_scale.tolerance())
+    siblings = ordinary_capture.children_of(partner, ordinary_scale)
+      + wide_capture.children_of(index, scale.same_size)
+    pairs.add_siblings(siblings, ordinary_capture)
   }
 
   pairs.partners
