@@ -119,6 +119,18 @@ test "a blank sheet is widened to cover the screen, and anything else that did i
     == [("dim", [0, 0, 640, 0]), ("#1(sky)", [320, 0, 0, 0]), ("hud", [320, 0, 0, 0])]
 }
 
+test "large artwork that was enlarged in its own shape gets both its sides back" {
+  expect corrections(
+    [picture("atlas", [660, 150, 600, 600])],
+    [picture("atlas", [880, 50, 800, 800])],
+  ) == [("#0(atlas)", [100, 100, -200, -200])]
+}
+
+test "a backdrop that was enlarged in its own shape to cover the screen is left alone" {
+  expect corrections([picture("sky", [0, 0, 1920, 1080])], [picture("sky", [0, -180, 2560, 1440])])
+    == []
+}
+
 test "a group's children are anchored to the group's parent" {
   stale = [Entry { name: "layer", children: [icon("map", 1840)] }]
   expect corrections(stale, stale) == [("layer/map", [640, 0, 0, 0])]
