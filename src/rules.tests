@@ -127,6 +127,28 @@ test "icons and click areas are all mended, unless the screen's edge is in the w
   expect left.distorted_icons == [] and left.separated_clicks == []
 }
 
+test "artwork that the game only zoomed keeps its shape through the corrections" (
+  sparse: Game,
+  fits_width: Bool,
+) {
+  played = sparse.crowded()
+    .with_each(widget => Widget { ..widget, has_art: true })
+    .play(:names, fits_width)
+  comparison = played.compare()
+  plan = Plan(comparison)
+  if comparison.paired().any(index => plan.is_held_back(index)) { return }
+
+  for index in comparison.paired() {
+    piece = played.pieces[index]
+    if piece.is_click_area or not piece.keeps_its_size() { continue }
+
+    [_, _, width, height] = piece.now()
+    (new_width, new_height) = (F64(plan.rect(index).x.size), F64(plan.rect(index).y.size))
+    skew = (new_width * height - new_height * width).abs()
+    expect skew <= 8.0 * (width + height + new_width + new_height)
+  }
+}
+
 // The same design, but well inside its parent.
 fn inset(design: Design) -> Design {
   start = design.start.clamp(1, 18)
