@@ -47,6 +47,8 @@
   stretching, and then its icons are corrected one by one.
 - Something that covered the ordinary screen and sits at one side of the ultrawide one is centered.
   If it's empty, and is a panel or has no artwork, it's widened instead.
+- Larger artwork that the game has zoomed in its own shape is treated as an icon, unless it's a panel.
+  But a backdrop that's zoomed to go on covering the screen is left alone.
 - Siblings that are within a thirtieth of the screen's height of each other, and are of like height or
   lie one on the other, are judged and moved together.
 - Overlaps are between shown elements that have artwork or no children, on the screen, and not with

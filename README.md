@@ -79,6 +79,7 @@ Of the corrections, along each axis:
   is claimed of a child whose parent goes on stretching, which is judged by itself.
 - A child that has come loose in a parent of the ordinary size is put back, unless something is held
   back. Loose means that its size is off by more than the allowance, or its place by more than twice that.
+  A backdrop that the game zooms to cover the screen is let off.
 - In a parent that only moves, an element ends up just where that move and its own correction take it.
 
 Of the faults, both before and after the corrections:
@@ -99,7 +100,7 @@ The proofs stop at the lists of faults and corrections, and at the numbers in th
 The rest is only tested:
 
 - Reading the JSON, the rest of rounding, choosing and applying the scale, and which elements are
-  hidden or icons.
+  hidden, icons or zoomed backdrops.
 - Pairing, and inferring anchors.
 - Which elements stray or stretch in a parent that has grown, and that they're then mended.
 - That nothing is held back without cause, that a reported overlap or click area is really at fault,

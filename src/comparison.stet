@@ -1,7 +1,7 @@
 // The two captures side by side. Indexes here are those of the ultrawide capture.
 import ./anchors { Sighting }
 import ./geometry { Axis, Rect }
-import ./layout { Element, Layout, Role, screen_index }
+import ./layout { Layout, Role, screen_index }
 import ./pairing
 import ./scale { Scale, is_near }
 
@@ -19,18 +19,38 @@ pub data Comparison {
   originals: List<Original?>,  // An element with no partner has none.
 } where originals.size == wide.elements.size
 
+// Both its sides have changed, and by the same factor, give or take the rounding of all four.
+fn is_zoomed(home: Rect, rect: Rect, tolerance: Int) -> Bool {
+  longest_sides = max(home.x.size, home.y.size) + max(rect.x.size, rect.y.size)
+  Axis.all.all(axis => not is_near(rect.along(axis).size, home.along(axis).size, tolerance))
+    and rect.skew(home) <= tolerance * longest_sides
+}
+
+// It covers the screen, and so does its parent, but exactly.
+fn is_cover(layout: Layout, index: Size) -> Bool {
+  element = layout.elements[index]
+  layout.screen().clipped(element.rect) == layout.screen()
+    and layout.elements[element.parent].rect == layout.screen()
+}
+
 // A group is what has no rectangle to correct. Other roles come from the capture that isn't
-// distorted.
-fn role_of(was: Element, now: Element) -> Role {
+// distorted, but if the game has kept the shape of large artwork, then so must the corrections.
+fn role_of(ordinary: Layout, index: Size, wide: Layout, at: Size, scale: Scale) -> Role {
+  (was, now) = (ordinary.elements[index], wide.elements[at])
   if now.role is :group { return :group }
-  if was.role is :group { :plain } else { was.role }
+  if was.role is not :plain | :group { return was.role }
+  if now.art.is_empty() or not is_zoomed(scale.rounded(was.bounds), now.rect, scale.tolerance()) {
+    return :plain
+  }
+
+  if is_cover(ordinary, index) and is_cover(wide, at) { :cover } else { :icon }
 }
 
 fn find_originals(ordinary: Layout, wide: Layout, scale: Scale) -> List<Original?> {
   partners = pairing.pair(ordinary, wide, scale)
   List.filled_by(partners.size, at => {
     index = try partners[at]
-    role = role_of(ordinary.elements[index], wide.elements[at])
+    role = role_of(ordinary, index, wide, at, scale)
 
     // A group goes wherever its parent does, even if its partner has a rectangle of its own.
     var holder = at

@@ -20,8 +20,7 @@ pub data Faults {
 fn is_distorted(home: Rect, rect: Rect, tolerance: Int) -> Bool {
   has_its_size =
     Axis.all.all(axis => is_near(rect.along(axis).size, home.along(axis).size, tolerance))
-  skew = (i128(rect.x.size) * home.y.size - i128(rect.y.size) * home.x.size).abs()
-  not has_its_size and skew > tolerance * max(home.x.size, home.y.size)
+  not has_its_size and rect.skew(home) > tolerance * max(home.x.size, home.y.size)
 }
 
 fn distorted_icons(comparison: Comparison, rects: [Rect]) -> List<Size> {

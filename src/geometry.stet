@@ -38,6 +38,11 @@ pub fn Rect.joined(self, other: Rect) -> Rect {
 
 pub fn Rect.size_text(self) -> Text { "{@x.size}x{@y.size}" }
 
+// How far the two are from having one shape, as an area. It's 0 if they do.
+pub fn Rect.skew(self, other: Rect) -> i128 {
+  (i128(@x.size) * other.y.size - i128(@y.size) * other.x.size).abs()
+}
+
 // How many pixels the two spans share. It's negative if there's a gap between them.
 pub fn Span.shared(self, other: Span) -> Int { min(@end(), other.end()) - max(@start, other.start) }
 

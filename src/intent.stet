@@ -181,7 +181,7 @@ pub fn better_anchors(comparison: Comparison, axis: Axis, suspects: Set<Size>) -
     if not member.sighting.has_new_room() { continue }
 
     match comparison.original(index).role {
-      :group => {}
+      :group | :cover => {}
       :click_area => better[index] =
         judge_click_area(member.sighting).map(anchor => Advice { anchor, company: index })
       :icon | :panel | :plain if member.is_backdrop =>

@@ -11,6 +11,7 @@ pub type Role =
   | icon        // It has to keep its shape.
   | panel       // The file says that it may stretch.
   | plain       // It may stretch if that does no harm.
+  | cover       // The game zooms it to cover the screen, which only a comparison can show.
   | click_area  // It's where its parent responds to the mouse.
 
 pub data Element {

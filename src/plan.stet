@@ -81,7 +81,7 @@ fn goal_of(sighting: Sighting, better_anchor: Anchor?, is_parent_resized: Bool) 
 }
 
 // What a part has to say for the child to be treated fairly.
-spec fn is_fair(child: Child, part: Part, is_parent_resized: Bool, is_group: Bool) -> Bool {
+spec fn is_fair(child: Child, part: Part, is_parent_resized: Bool, is_left_alone: Bool) -> Bool {
   opaque
   is_carried_home =
     part.goal is none and part.home is some(home) and child.is_home(home.start, home.size)
@@ -89,7 +89,7 @@ spec fn is_fair(child: Child, part: Part, is_parent_resized: Bool, is_group: Boo
   (not child.merely_follows(false) or is_carried_home)
     and (not is_parent_resized or not child.merely_follows(true) or is_carried_home)
     and (not child.has_come_loose()
-      or is_group
+      or is_left_alone
       or is_sent_home
       or (is_parent_resized and is_carried_home))
 }
@@ -107,7 +107,7 @@ spec fn describes(
     and part.is_visible == rules.can_be_seen(comparison.wide, index)
     and placement.is_sized(part, parent)
     and if rules.child_at(comparison, index, axis) is some(child) {
-      is_fair(child, part, parent.is_resized, element.role is :group)
+      is_fair(child, part, parent.is_resized, rules.is_left_alone(comparison, index))
     } else {
       true
     }
@@ -126,8 +126,7 @@ fn part_of(comparison: Comparison, axis: Axis, index: Size, parent: Part, advice
   element = comparison.wide.elements[index]
   span = element.rect.along(axis)
   var part = Part { parent: element.parent, span, is_visible: is_visible(comparison.wide, index) }
-  if comparison.originals[index] is none { return part }
-
+  original = comparison.originals[index] else return part
   sighting = comparison.sighting(index, axis)
   var size = span.size
   if goes_with_parent(sighting, parent.is_resized) {
@@ -136,7 +135,7 @@ fn part_of(comparison: Comparison, axis: Axis, index: Size, parent: Part, advice
     if parent.is_resized { size = home.size }
   }
 
-  if element.role is not :group {
+  if element.role is not :group and original.role is not :cover {
     part.goal = goal_of(sighting, advice?.anchor, parent.is_resized)
     part.company = advice?.company
     if part.goal is some(goal) { size = goal.size }

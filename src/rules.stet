@@ -140,13 +140,19 @@ pub spec fn is_spared(comparison: Comparison, axis: Axis, placed: [Placed], inde
     or (after.correction == Correction {} and (is_home or not is_parent_resized))
 }
 
-// If it has come loose, it's taken home, unless the ultrawide file gives it no rectangle to
-// correct.
+// The ultrawide file gives it no rectangle to correct, or the game zooms it to cover the screen.
+pub spec fn is_left_alone(comparison: Comparison, index: Int) -> Bool {
+  comparison.wide.elements[index].role is :group
+    or (comparison.originals[index] is some(original) and original.role is :cover)
+}
+
+// If it has come loose, it's taken home.
 pub spec fn is_mended(comparison: Comparison, axis: Axis, placed: [Placed], index: Int) -> Bool {
   child = child_at(comparison, index, axis) else return true
   (after, parent) = (placed[index].span, placed[comparison.wide.elements[index].parent].span)
-  is_group = comparison.wide.elements[index].role is :group
-  is_group or not child.has_come_loose() or child.is_home(after.start - parent.start, after.size)
+  is_left_alone(comparison, index)
+    or not child.has_come_loose()
+    or child.is_home(after.start - parent.start, after.size)
 }
 
 pub spec fn are_kept(comparison: Comparison, axis: Axis, placed: [Placed]) -> Bool {
