@@ -1,6 +1,7 @@
 // These tests read the report's text, and hold it against what the toy engine did.
 import ./engine { Game, Piece, Played, depth_of_overlap }
 import ./layout_file { Bounds }
+import ./samples { compare, frame }
 
 // The words of each row under this title.
 fn rows_under(title: Str, report: Str) -> List<List<Text>> {
@@ -116,4 +117,10 @@ test "the report names no overlap that was there already" (sparse: Game) {
   ) {
     expect depth_of_overlap(played.pieces[pair[0]].was(), played.pieces[pair[1]].was()) < 1e-6
   }
+}
+
+test "a frame that may stretch, and has only strayed downward, isn't said to have the wrong size" {
+  comparison = compare([frame("chat", [0, 0, 600, 200])], [frame("chat", [0, 50, 800, 200])])
+  expect rows_under("Faults", write(comparison, Plan(comparison))).map(words => words.join(" "))
+    == ["stray chat isn't where it was in its parent"]
 }
