@@ -124,3 +124,21 @@ test "a frame that may stretch, and has only strayed downward, isn't said to hav
   expect rows_under("Faults", write(comparison, Plan(comparison))).map(words => words.join(" "))
     == ["stray chat isn't where it was in its parent"]
 }
+
+test "a fault is called a wrong size if its correction resizes it, and otherwise a stray" (
+  sparse: Game,
+) {
+  comparison = sparse.crowded().play().compare()
+  plan = Plan(comparison)
+  if comparison.paired().any(index => plan.is_held_back(index)) { return }
+
+  is_resized = each(true, false)
+  for row in listed(if is_resized { "wrong size" } else { "stray" }, "Faults", comparison) {
+    (before, after) = (comparison.wide.elements[row[0]].rect, plan.rect(row[0]))
+    expect is_resized == Axis.all.any(axis => {
+      placed = if axis is :horizontal { plan.x[row[0]] } else { plan.y[row[0]] }
+      is_corrected = placed.correction.shift != 0 or placed.correction.growth != 0
+      is_corrected and after.along(axis).size != before.along(axis).size
+    })
+  }
+}
