@@ -28,6 +28,13 @@ pub fn Plan.better_anchor(self, index: Size, axis: Axis) -> Anchor? {
   }
 }
 
+pub fn Plan.placed(self, index: Size, axis: Axis) -> Placed {
+  match axis {
+    :horizontal => @x[index]
+    :vertical => @y[index]
+  }
+}
+
 pub fn Plan.rect(self, index: Size) -> Rect { Rect { x: @x[index].span, y: @y[index].span } }
 
 pub fn Plan.rects(self) -> List<Rect> { List.filled_by(@x.size, index => @rect(index)) }

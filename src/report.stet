@@ -4,6 +4,7 @@ import ./comparison { Comparison }
 import ./faults { Faults }
 import ./geometry { Axis, Rect }
 import ./layout { Layout, screen_index }
+import ./placement { Correction }
 import ./plan { Plan }
 
 // An empty section is left out.
@@ -83,8 +84,23 @@ fn unpaired_rows(comparison: Comparison) -> List<List<Text>> {
     + unpaired_rows_of(comparison.wide, has_original, "only in the ultrawide capture")
 }
 
+// The axes along which the element is corrected, or would be if there were room.
+fn faulty_axes(plan: Plan, index: Size) -> List<Axis> {
+  Axis.all.filter(axis => {
+    placed = plan.placed(index, axis)
+    placed.correction != Correction {} or placed.is_held_back
+  })
+}
+
+fn has_wrong_size(comparison: Comparison, plan: Plan, index: Size) -> Bool {
+  faulty_axes(plan, index).any(axis => {
+    (placed, sighting) = (plan.placed(index, axis), comparison.sighting(index, axis))
+    placed.span.size != sighting.span.size or (placed.is_held_back and sighting.has_new_size())
+  })
+}
+
 fn misplacement_text(comparison: Comparison, plan: Plan, index: Size) -> Text {
-  for axis in Axis.all {
+  for axis in faulty_axes(plan, index) {
     better = plan.better_anchor(index, axis) else continue
     anchor = comparison.sighting(index, axis).anchor()
     return "has the anchor {anchor.word(axis)}, should have {better.word(axis)}"
@@ -101,8 +117,7 @@ fn misplaced_rows(comparison: Comparison, plan: Plan, found: Faults) -> List<Lis
       index => (plan.is_corrected(index) or plan.is_held_back(index)) and not listed.has(index)
     )
     .map(index => {
-      is_resized = Axis.all.any(axis => comparison.sighting(index, axis).has_new_size())
-      fault: Text = if is_resized { "wrong size" } else { "stray" }
+      fault: Text = if has_wrong_size(comparison, plan, index) { "wrong size" } else { "stray" }
       [fault, comparison.wide.label(index), misplacement_text(comparison, plan, index)]
     })
 }
