@@ -15,6 +15,27 @@ grid() {
   }'
 }
 
+# 100,000 hidden or shown elements in a line. The arguments are the screen's width, the steps across
+# and down from each to the next, and whether they're visible.
+line() {
+  awk -v width="$1" -v across="$2" -v down="$3" -v visible="$4" 'BEGIN {
+    printf "{\"width\": %d, \"height\": 1080, \"elements\": [", width
+    for (i = 0; i < 100000; i++) {
+      printf "%s{\"rect\": [%d, %d, 10, 10], \"visible\": %s}\n", (i ? "," : ""),
+        -i * across, i * down, visible
+    }
+    print "]}"
+  }'
+}
+
+# This takes a second or two, but minutes if every two elements are compared.
+expect_quick_line() {
+  line 1920 "$@" > a
+  line 2560 "$@" > b
+  timeout 40 "$PROGRAM" a b > out
+  test "$(tail -n 1 out)" = '0 faults, 0 corrections, 0 left to fix by hand'
+}
+
 # Frames at the right edge of an ordinary screen. The arguments are the screen's width and the depth.
 nest() {
   awk -v width="$1" -v depth="$2" 'BEGIN {
@@ -28,6 +49,8 @@ grid 3 > a
 grid 4 > b
 "$PROGRAM" a b --out corrections --fixed fixed > out
 test "$(tail -n 1 out)" = '100,000 faults, 100,000 corrections, 0 left to fix by hand'
+
+expect_quick_line 0 10 true  # A long scrolling list.
 
 nest 1920 250 > a
 nest 2560 250 > b
