@@ -50,7 +50,12 @@ grid 4 > b
 "$PROGRAM" a b --out corrections --fixed fixed > out
 test "$(tail -n 1 out)" = '100,000 faults, 100,000 corrections, 0 left to fix by hand'
 
-expect_quick_line 0 10 true  # A long scrolling list.
+# A long list and a long row, shown and hidden, and then a pool of hidden spares in one place.
+for visible in true false; do
+  expect_quick_line 0 10 $visible
+  expect_quick_line 10 0 $visible
+done
+expect_quick_line 0 0 false
 
 nest 1920 250 > a
 nest 2560 250 > b
