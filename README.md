@@ -113,4 +113,5 @@ element. It draws on seven pairs of monitors, scaled and not, with fractions, si
 order and elements in one capture only. Look-alikes that nothing tells apart aren't expected to get
 their true partners. No real game's captures have been tried.
 
-Overflow and indexes are checked at run time. 100,000 elements take a few seconds.
+Overflow and indexes are checked at run time. 100,000 elements in a grid, a row or a list take a few
+seconds. Elements that lie on one another are compared in pairs, so a pile of 10,000 takes as long.

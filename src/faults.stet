@@ -182,7 +182,10 @@ pub fn new_overlaps(comparison: Comparison, rects: [Rect]) -> List<(Size, Size)>
 
   screen = comparison.wide.screen()
   on_screen = rects.map(rect => rect.clipped(screen))
-  drawn = comparison.paired().filter(index => is_drawn(comparison, index))
+
+  // Leaving out the rows of a list that are below the screen saves comparing every two of them.
+  drawn =
+    comparison.paired().filter(index => is_drawn(comparison, index) and on_screen[index].y.size > 0)
   overlaps = sweep(comparison, on_screen, drawn)
 
   // These steps make the proof much quicker.
