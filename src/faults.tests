@@ -134,6 +134,12 @@ test "a click area has to move and grow with its button" {
   expect not is_reported_separated(padded, [900, 0, 160, 40], [895, -5, 170, 50])
 }
 
+test "one that covered its button exactly has to go on doing so, however much the button grows" {
+  exact = [900, 0, 120, 40]
+  expect is_reported_separated(exact, [900, 0, 760, 40], [912, 0, 736, 40])
+  expect not is_reported_separated(exact, [900, 0, 760, 40], [901, 0, 758, 40])
+}
+
 test "a click area on one end of a row needn't grow with it" {
   tick_box = [900, 0, 40, 40]
   expect not is_reported_separated(tick_box, [900, 0, 760, 40], tick_box)
