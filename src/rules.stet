@@ -225,15 +225,14 @@ pub spec fn is_distorted_icon(comparison: Comparison, rects: [Rect], index: Int)
     and (new_width * height - new_height * width).abs() > slack(comparison) * max(width, height)
 }
 
-// It covered its button exactly. The button has grown, and now their edges differ by more than any
-// rounding that the growth could magnify.
+// It covered its button exactly. The button has grown, and now their edges differ by more than
+// rounding.
 pub spec fn Child.is_outgrown(self) -> Bool {
   gap = max(@now.start.abs(), (@now.room - @now.start - @now.size).abs())
   @was.start == 0
-    and @was.size == @was.room > @slack
+    and @was.size == @was.room >= 0
     and @now.room > @was.room + @slack
     and gap > 2 * @slack
-    and (gap - 2) * @was.room >= @slack * @now.room
 }
 
 spec fn has_left_along(comparison: Comparison, rects: [Rect], index: Int, axis: Axis) -> Bool {
