@@ -26,7 +26,7 @@
 - The second capture may not have a narrower shape than the first.
 - Lengths count as equal within 2 pixels, or a little more if the interface is scaled up. An overlap
   has to be deeper than that to be reported. What's scaled with its parent may be further off, by as
-  much as that scaling magnifies rounding.
+  much as that scaling magnifies rounding, except for a click area that had its button's own edges.
 - An overlap in the ordinary capture counts however slight it is, before any rounding. Only a
   billionth of a pixel or less is taken for edges that meet, since floats can't tell those apart.
 - Elements are only paired if their parents are, and never if they have different names. Look-alikes

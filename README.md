@@ -91,7 +91,7 @@ Of the faults, both before and after the corrections:
   the other.
 - An icon is reported exactly when its size and its shape are both off by more than the allowance.
 - A click area is reported if it has come loose. So is one that covered its button exactly, if the
-  button has grown away from it by more than rounding, magnified by that growth, could explain.
+  button has grown away from it by more than twice the allowance.
 
 Corrections are whole pixels by their type. Before anything is saved, its name is checked against
 both captures on every run, and it's proved that no save gets round that check.

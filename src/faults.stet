@@ -42,7 +42,9 @@ pub fn is_separated(area: Sighting) -> Bool {
   claim if area.tolerance >= 0 and rules.child_of(area).is_outgrown() { result }
 
   if area.has_new_room() and anchors.fills(area.home, area.home_room) {
-    not area.is_at(area.place(:stretch)) and not area.is_proportional()
+    // One that had the button's own edges has no margin for stretching to magnify.
+    has_margin = area.home != Span { start: 0, size: area.home_room }
+    not area.is_at(area.place(:stretch)) and not (has_margin and area.is_proportional())
   } else {
     area.anchor() is :adrift
   }
