@@ -7,6 +7,21 @@
 - **What if the right place for an element is off the screen?** A drawer that's parked beyond the
   right edge at 16:9 can come into view on an ultrawide. The rule about the screen wins: the drawer
   is moved as far as the edge, and the report says that it was held back.
+- **Is a sliver visible?** Something that hangs over an edge with half a pixel or less on the screen
+  is taken to be off it, and may be moved further. Protecting it would let a parked drawer's rounding
+  hold its whole panel back.
+- **Should all stretching be corrected?** The spec says to correct what stretches or strays. Only
+  harmful stretching is, so a chat frame that has grown from 400 pixels to 533 is left alone, even if
+  it has also come away from its edge. The alternative is to restore all but panels and backdrops.
+- **Should the player give the scale?** It's guessed, as 100% or the ratio of the heights. So a game
+  that draws at 125% on a 1440p ultrawide has all its elements corrected to 133%. An option would fix that.
+- **What's centered?** Something in the middle third that isn't dead center may keep to an edge. So if
+  a dialog with no frame stays behind, its title is moved, but its two far-apart buttons aren't, and
+  nothing says so. The alternative is to center all of the middle third, which would move some
+  healthy elements.
+- **May a correction cause an overlap?** Now and then the best plan that's found does, as when a frame
+  is centered and the things over it keep to an edge. It's saved, and the report lists the overlap as
+  left to fix. The alternative is to drop such corrections.
 
 ## Rules that must always hold
 
