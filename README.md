@@ -109,9 +109,10 @@ The rest is only tested:
 - The text of the report and of both files, and that the amounts in `--out` give the layout in `--fixed`.
 
 Besides examples, the tests use a toy engine, src/engine.tests, which knows what it did to each
-element. It draws on seven pairs of monitors, scaled and not, with fractions, siblings in another
-order and elements in one capture only. Look-alikes that nothing tells apart aren't expected to get
-their true partners. No real game's captures have been tried.
+element. It draws on seven pairs of monitors, scaled by height, by width or not at all, with
+fractions, siblings in another order and elements in one capture only. Look-alikes that nothing tells
+apart aren't expected to get their true partners. The rule about old overlaps goes by the partners
+that were found, so a wrong pairing can break it. No real game's captures have been tried.
 
 Overflow and indexes are checked at run time. 100,000 elements in a grid, a row or a list take a few
 seconds. Elements that lie on one another are compared in pairs, so a pile of 10,000 takes as long.
