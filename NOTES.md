@@ -2,26 +2,12 @@
 
 ## Open questions
 
-- **Which file format?** The spec names none, and every engine has its own. The command reads a
-  small JSON format, which README.md describes.
-- **What if the right place for an element is off the screen?** A drawer that's parked beyond the
-  right edge at 16:9 can come into view on an ultrawide. The rule about the screen wins: the drawer
-  is moved as far as the edge, and the report says that it was held back.
-- **Is a sliver visible?** Something that hangs over an edge with half a pixel or less on the screen
-  is taken to be off it, and may be moved further. Protecting it would let a parked drawer's rounding
-  hold its whole panel back.
-- **Should all stretching be corrected?** The spec says to correct what stretches or strays. Only
-  harmful stretching is, so a chat frame that has grown from 400 pixels to 533 is left alone, even if
-  it has also come away from its edge. The alternative is to restore all but panels and backdrops.
 - **Should the player give the scale?** It's guessed, as 100% or the ratio of the heights. So a game
   that draws at 125% on a 1440p ultrawide has all its elements corrected to 133%. An option would fix that.
 - **What's centered?** Something in the middle third that isn't dead center may keep to an edge. So if
   a dialog with no frame stays behind, its title is moved, but its two far-apart buttons aren't, and
   nothing says so. The alternative is to center all of the middle third, which would move some
   healthy elements.
-- **May a correction cause an overlap?** Now and then the best plan that's found does, as when a frame
-  is centered and the things over it keep to an edge. It's saved, and the report lists the overlap as
-  left to fix. The alternative is to drop such corrections.
 
 ## Rules that must always hold
 
@@ -35,6 +21,7 @@
 
 ## Other rules
 
+- Captures are in the small JSON format that README.md describes, and in no engine's own.
 - The interface is taken to scale with the screen's height, unless more elements keep their height
   in pixels. If that's a tie, it has the scale at which more of them are anchored. Corrections are in
   the ultrawide capture's pixels.
@@ -59,7 +46,8 @@
   to the center is accepted from anywhere, unless that causes an overlap or parts it from its neighbors.
 - Stretching is corrected if it distorts an icon, that of a child or a neighbor included, or causes
   an overlap, or if the parent's growth doesn't explain it. A frame across the whole screen may go on
-  stretching, and then its icons are corrected one by one.
+  stretching, and then its icons are corrected one by one. Harmless stretching is left alone, such as
+  a chat frame that has grown from 400 pixels to 533, even if it has also come away from its edge.
 - Something that covered the ordinary screen and sits at one side of the ultrawide one is centered.
   If it's empty, and is a panel or has no artwork, it's widened instead.
 - Larger artwork that the game has zoomed in its own shape is treated as an icon, unless it's a panel.
@@ -70,8 +58,12 @@
   an ancestor. If two such elements overlap, what's on them isn't listed too.
 - A click area that filled its button has to go on filling it. A smaller one has to be anchored in it.
 - Nothing is shrunk to nothing. What has no thickness in the ordinary capture keeps one pixel.
-- Hidden elements are corrected too. They, click areas and anything that's off the screen already,
-  or hangs over an edge with half a pixel at most on the screen, may be moved off it.
+- What hangs over an edge with half a pixel at most on the screen isn't visible.
+- Hidden elements are corrected too. They, click areas and anything else that isn't visible may be
+  moved off the screen.
+- The rule about the screen wins over an element's right place. A drawer that's parked beyond the
+  right edge at 16:9, and comes into view on an ultrawide, is only moved as far as the edge.
 - A correction that would push something off the screen stops at the edge, or is dropped if there's
   no room at all. Neighbors that are moved with it stop short by as much, if there's room for them all.
   The report lists them as held back, along with any fault that remains.
+- A correction may cause an overlap, so long as the report lists it as left to fix.
