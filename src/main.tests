@@ -61,6 +61,116 @@ test "elements with no partner are listed" with scenarios {
   })
 }
 
+// A dialog with no frame, on a 1920x1080 screen.
+const dialog_capture = `
+  {"width": 1920, "height": 1080, "elements": [
+    {"name": "title", "art": "t.png", "rect": [760, 300, 400, 60]},
+    {"name": "yes", "art": "b.png", "rect": [700, 600, 160, 60]},
+    {"name": "no", "art": "b.png", "rect": [1060, 600, 160, 60]}]}
+  `
+
+// Runs the command on these two captures.
+fn run_on(ordinary: Str, wide: Str) -> CommandResult {
+  write_file("c.json", ordinary)
+  write_file("d.json", wide)
+  run_command("c.json d.json")
+}
+
+test "a dialog with no frame that stayed behind is centered whole" with scenarios {
+  with_tool(() => {
+    expected = """
+      1920x1080 -> 2560x1080, interface at 100%, 3 elements paired
+
+      Anchors
+        title  left  (top)
+        yes    left  (middle)
+        no     left  (middle)
+
+      Faults
+        stray  title  has the anchor left, should have center
+        stray  yes    has the anchor left, should have center
+        stray  no     has the anchor left, should have center
+
+      Corrections
+        title  x +320  to 400x60 at 1080,300
+        yes    x +320  to 160x60 at 1020,600
+        no     x +320  to 160x60 at 1380,600
+
+      3 faults, 3 corrections, 0 left to fix by hand
+
+      """
+    expect run_on(dialog_capture, dialog_capture.replace("1920", "2560"))
+      == CommandResult { stdout: expected }
+  })
+}
+
+test "a dialog leaves behind what's in an outer third, or kept to the other edge" with scenarios {
+  with_tool(() => {
+    ordinary = `
+      {"width": 1920, "height": 1080, "elements": [
+        {"name": "title", "art": "t.png", "rect": [760, 300, 400, 60]},
+        {"name": "yes", "art": "b.png", "rect": [700, 600, 160, 60]},
+        {"name": "no", "art": "b.png", "rect": [1060, 600, 160, 60]},
+        {"name": "map", "art": "m.png", "rect": [1650, 30, 240, 240]},
+        {"name": "tip", "art": "i.png", "rect": [660, 900, 120, 60]}]}
+      `
+    wide = `
+      {"width": 2560, "height": 1080, "elements": [
+        {"name": "title", "art": "t.png", "rect": [1400, 300, 400, 60]},
+        {"name": "yes", "art": "b.png", "rect": [1340, 600, 160, 60]},
+        {"name": "no", "art": "b.png", "rect": [1700, 600, 160, 60]},
+        {"name": "map", "art": "m.png", "rect": [2290, 30, 240, 240]},
+        {"name": "tip", "art": "i.png", "rect": [660, 900, 120, 60]}]}
+      `
+    expected = """
+      1920x1080 -> 2560x1080, interface at 100%, 5 elements paired
+
+      Anchors
+        title  right  (top)
+        yes    right  (middle)
+        no     right  (middle)
+        map    right  (top)
+        tip    left   (bottom)
+
+      Faults
+        stray  title  has the anchor right, should have center
+        stray  yes    has the anchor right, should have center
+        stray  no     has the anchor right, should have center
+
+      Corrections
+        title  x -320  to 400x60 at 1080,300
+        yes    x -320  to 160x60 at 1020,600
+        no     x -320  to 160x60 at 1380,600
+
+      3 faults, 3 corrections, 0 left to fix by hand
+
+      """
+    expect run_on(ordinary, wide) == CommandResult { stdout: expected }
+  })
+}
+
+test "the middle third may keep to an edge if nothing centered has stuck to it" with scenarios {
+  with_tool(() => {
+    ordinary = `
+      {"width": 1920, "height": 1080, "elements": [
+        {"name": "title", "art": "t.png", "rect": [760, 300, 400, 60]},
+        {"name": "tip", "art": "i.png", "rect": [660, 900, 120, 60]}]}
+      `
+    expected = """
+      1920x1080 -> 2560x1080, interface at 100%, 2 elements paired
+
+      Anchors
+        title  center  (top)
+        tip    left    (bottom)
+
+      0 faults, 0 corrections, 0 left to fix by hand
+
+      """
+    expect run_on(ordinary, ordinary.replace("1920", "2560").replace("760", "1080"))
+      == CommandResult { stdout: expected }
+  })
+}
+
 test "input that can't be used is refused, with the reason" with scenarios {
   with_tool(() => {
     expect run_command("a.json x") == refusal(`"x": no such file or folder`)
