@@ -1,0 +1,94 @@
+// These tests scatter siblings over the screen, and check which of them are centered together.
+import ./geometry { Rect }
+import ./layout_file { Entry }
+import ./plan { Plan }
+import ./samples { picture, screen }
+
+type Side = near | middle | far
+type Percent = Int where 0 <= it <= 100
+type Length = Int where 1 <= it <= 5
+
+// A line of neighbors, which is `along` of the way from one edge to the other, and keeps to `side`.
+data Line { along: Percent, length: Length, side: Side, is_hidden: Bool }
+
+type Lines = List<Line> where it.size <= 8
+
+// The interface is drawn at one size, at 1920x1080 and at 3440x1440, so both axes gain room.
+fn room(axis: Axis) -> Int {
+  if axis is :horizontal { 1920 } else { 1080 }
+}
+
+fn travel(axis: Axis, side: Side) -> Int {
+  growth = if axis is :horizontal { 1520 } else { 360 }
+  match side {
+    :near => 0
+    :middle => growth / 2
+    :far => growth
+  }
+}
+
+// Each neighbor is 40 pixels square, and 20 from the next.
+fn Line.size(self) -> Int { 60 * @length - 20 }
+
+fn Line.start(self, axis: Axis) -> Int { (room(axis) - @size()) * @along / 100 }
+
+fn Line.is_in_middle_third(self, axis: Axis) -> Bool {
+  room(axis) <= 3 * (@start(axis) + @size() / 2) <= 2 * room(axis)
+}
+
+// How far each neighbor in each line is from its ordinary place, after the corrections. The lines
+// are too far apart to be neighbors themselves, and keep to the middle along the other axis.
+fn corrected_travels(lines: [Line], axis: Axis) -> List<List<Int>> {
+  other: Axis = if axis is :horizontal { :vertical } else { :horizontal }
+  var ordinary = List<Entry>(), wide = List<Entry>()
+  for lane, line in lines {
+    for at in 0..line.length {
+      for is_wide in [false, true] {
+        start = line.start(axis) + 60 * at + if is_wide { travel(axis, line.side) } else { 0 }
+        across = 100 * lane + if is_wide { travel(other, :middle) } else { 0 }
+        rect = if axis is :horizontal { [start, across, 40, 40] } else { [across, start, 40, 40] }
+        entry = Entry { ..picture("{lane}-{at}", rect), visible: not line.is_hidden }
+        if is_wide { wide.push(entry) } else { ordinary.push(entry) }
+      }
+    }
+  }
+
+  comparison = Comparison(screen(1920, 1080, ordinary), screen(3440, 1440, wide))
+  plan = Plan(comparison)
+  var travels = lines.map(_ => List<Int>())
+  for index in comparison.paired() {
+    home: Rect = comparison.original(index).home
+    lane = home.along(other).start / 100
+    travels[lane].push(plan.placed(index, axis).span.start - home.along(axis).start)
+  }
+
+  travels
+}
+
+test "what stuck to an edge with a centered title is centered with it, and nothing else changes" (
+  lines: Lines,
+  title_length: Length,
+  is_title_hidden: Bool,
+) {
+  (axis, edge) = (each(Axis.all), each(Side.near, Side.far))
+  title = Line { along: 50, length: title_length, side: edge, is_hidden: is_title_hidden }
+  without_title = corrected_travels(lines, axis)
+  for lane, travels in corrected_travels(lines + [title], axis) {
+    line = lines.get(lane) else title
+    if line.side == edge and line.is_in_middle_third(axis) {
+      expect travels == List.filled(line.length, travel(axis, :middle))
+    } else {
+      expect travels == without_title[lane]
+    }
+  }
+}
+
+test "the middle third keeps its anchors while all that's centered stays so" (lines: Lines) {
+  axis = each(Axis.all)
+  middling = lines.filter(line => line.is_in_middle_third(axis)).map(line => {
+    if 49 <= line.along <= 51 { Line { ..line, side: :middle } } else { line }
+  })
+
+  expect corrected_travels(middling, axis)
+    == middling.map(line => List.filled(line.length, travel(axis, line.side)))
+}
