@@ -4,10 +4,6 @@
 
 - **Should the player give the scale?** It's guessed, as 100% or the ratio of the heights. So a game
   that draws at 125% on a 1440p ultrawide has all its elements corrected to 133%. An option would fix that.
-- **What's centered?** Something in the middle third that isn't dead center may keep to an edge. So if
-  a dialog with no frame stays behind, its title is moved, but its two far-apart buttons aren't, and
-  nothing says so. The alternative is to center all of the middle third, which would move some
-  healthy elements.
 
 ## Rules that must always hold
 
@@ -44,6 +40,12 @@
 - An element strays if it slides or is adrift, if it sticks to one edge though it was in the far
   third, or if it sticks to an edge though it was centered. It's given its natural anchor. Keeping
   to the center is accepted from anywhere, unless that causes an overlap or parts it from its neighbors.
+- When something was centered, stuck to an edge and is given the center, so is each sibling that
+  stuck to that edge and whose center was in the middle third of their parent. Either may be hidden.
+  Centered means within a hundredth of the parent's size, and a backdrop counts. Neighbors go by the
+  center of them all, for both parts of this rule. But a neighbor that has its own natural anchor, like
+  a chat box beside a hotbar, keeps it. Neighbors that are judged to keep to the other edge all stay
+  with that, and a blank sheet is still widened.
 - Stretching is corrected if it distorts an icon, that of a child or a neighbor included, or causes
   an overlap, or if the parent's growth doesn't explain it. A frame across the whole screen may go on
   stretching, and then its icons are corrected one by one. Harmless stretching is left alone, such as

@@ -60,6 +60,14 @@ amounts are added after that, to the rounded rectangle. `result` is where it end
 `--fixed` saves the ultrawide file with all of that applied, including the children's new places.
 A rectangle that changes is saved in whole pixels, and the others keep their fractions.
 
+## Where it has to guess
+
+**What belongs to a dialog.** If something centered has stuck to an edge, it's centered again along
+with each sibling in the middle third that stuck to the same edge. Neighbors count as one, by the
+center of them all. So a tip in the middle third that was meant to keep to that edge is moved too. A
+dialog's button in an outer third, or under another parent, isn't taken along, and a dialog with
+nothing centered in it isn't noticed. The report doesn't warn of these.
+
 ## What's proved, and what's tested
 
 These are proved for any pairing and any scale. The *allowance* for rounding is 2 pixels, 3 if the
@@ -102,7 +110,8 @@ The rest is only tested:
 - Reading the JSON, the rest of rounding, choosing and applying the scale, and which elements are
   hidden, icons or zoomed backdrops.
 - Pairing, and inferring anchors.
-- Which elements stray or stretch in a parent that has grown, and that they're then mended.
+- Which elements stray or stretch in a parent that has grown, and that they're then mended. That
+  includes keeping a dialog whole.
 - That nothing is held back without cause, that a reported overlap or click area is really at fault,
   and that a healthy interface is left alone.
 - That a child which slides is spared too, and that a parent is only resized to its ordinary size.

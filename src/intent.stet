@@ -16,9 +16,9 @@ data Member {
   index: Size,
   sighting: Sighting,
   anchor: Anchor,
-  distorts_icon: Bool,   // It stretches, and so does an icon that it is or holds.
-  is_backdrop: Bool,     // It covered the ordinary screen, evenly.
-  stands_apart: Bool,    // It fills its parent or is a stretching panel, so it joins no cluster.
+  distorts_icon: Bool,  // It stretches, and so does an icon that it is or holds.
+  is_backdrop: Bool,  // It covered the ordinary screen, evenly.
+  stands_apart: Bool,  // A backdrop, what fills its parent or a stretching panel joins no cluster.
   is_blank_sheet: Bool,  // There's nothing on it or in it that stretching could distort.
 }
 
@@ -46,6 +46,7 @@ fn Member.new(comparison: Comparison, index: Size, axis: Axis, has_stretched_ico
   sighting = comparison.sighting(index, axis)
   anchor = sighting.anchor()
   is_full = fills_screen(comparison, index, axis)
+  is_backdrop = is_full and is_centered(sighting.home, sighting.home_room)
   is_empty = element.children.is_empty() and element.click_area is none
   Member {
     index,
@@ -53,8 +54,9 @@ fn Member.new(comparison: Comparison, index: Size, axis: Axis, has_stretched_ico
     anchor,
     // A frame across the whole screen is right to stretch, so the blame passes to what's in it.
     distorts_icon: has_stretched_icon and (role is :icon or not is_full),
-    is_backdrop: is_full and is_centered(sighting.home, sighting.home_room),
-    stands_apart: fills(sighting.home, sighting.home_room)
+    is_backdrop,
+    stands_apart: is_backdrop
+      or fills(sighting.home, sighting.home_room)
       or (role is :panel and anchor is :stretch),
     is_blank_sheet: is_empty and (role is :panel or (role is :plain and element.art.is_empty())),
   }
@@ -116,6 +118,8 @@ fn is_separate_thing(cluster: [Member], anchor: Anchor) -> Bool {
 
 // Returns the anchor that each member should have.
 fn judge_cluster(cluster: [Member], suspects: Set<Size>) -> List<Anchor> {
+  if cluster is [member] and member.is_backdrop { return [judge_backdrop(member)] }
+
   // Natural anchors keep things in their order from one edge to the other, so they don't collide.
   if cluster.any(member => suspects.has(member.index) and not member.stands_apart) {
     natural = natural_anchor(home_of(cluster), cluster[0].sighting.home_room)
@@ -135,6 +139,38 @@ fn judge_cluster(cluster: [Member], suspects: Set<Size>) -> List<Anchor> {
   shared = shared_anchor(cluster)
   trusted = anchors.fixed_anchors.filter(anchor => is_separate_thing(cluster, anchor))
   cluster.map(member => if trusted.has(member.anchor) { member.anchor } else { shared })
+}
+
+// The cluster was centered, and what has stuck to this edge in it is given the center.
+fn is_recentered(cluster: [Member], verdicts: [Anchor], edge: Anchor) -> Bool {
+  is_centered(home_of(cluster), cluster[0].sighting.home_room)
+    and List.filled_by(cluster.size, at => (cluster[at].anchor, verdicts[at])).has((edge, :center))
+}
+
+// The cluster was in the middle third, and it has stuck to this edge, at least in part.
+fn has_left_the_middle(cluster: [Member], edge: Anchor) -> Bool {
+  natural_anchor(home_of(cluster), cluster[0].sighting.home_room) is :center
+    and cluster.any(member => member.anchor == edge)
+    and not is_separate_thing(cluster, edge)
+}
+
+// Returns the anchors for each cluster in one parent. Something in the middle third may keep to an
+// edge. But if a centered sibling has wrongly done the same, they're taken for parts of one dialog.
+fn judge_family(family: [List<Member>], suspects: Set<Size>) -> List<List<Anchor>> {
+  var verdicts = family.map(cluster => judge_cluster(cluster, suspects))
+  wrong_edges = [Anchor.start, Anchor.end].filter(edge => any at in 0..family.size {
+    is_recentered(family[at], verdicts[at], edge)
+  })
+
+  for edge in wrong_edges {
+    for at, cluster in family {
+      if has_left_the_middle(cluster, edge) {
+        verdicts[at] = verdicts[at].map(anchor => if anchor == edge { :center } else { anchor })
+      }
+    }
+  }
+
+  verdicts
 }
 
 fn judge_click_area(area: Sighting) -> Anchor? {
@@ -184,18 +220,17 @@ pub fn better_anchors(comparison: Comparison, axis: Axis, suspects: Set<Size>) -
       :group | :cover => {}
       :click_area => better[index] =
         judge_click_area(member.sighting).map(anchor => Advice { anchor, company: index })
-      :icon | :panel | :plain if member.is_backdrop =>
-        better[index] = member.change_to(judge_backdrop(member), index)
       :icon | :panel | :plain =>
         families.get_or_insert(comparison.wide.elements[index].parent, []).push(member)
     }
   }
 
   for _, siblings in families {
-    for cluster in clusters_of(comparison, siblings) {
+    family = clusters_of(comparison, siblings)
+    for cluster_at, verdicts in judge_family(family, suspects) {
       var companies = Map<Anchor, Size>()
-      for at, anchor in judge_cluster(cluster, suspects) {
-        member = cluster[at]
+      for at, anchor in verdicts {
+        member = family[cluster_at][at]
         better[member.index] =
           member.change_to(anchor, companies.get_or_insert(anchor, member.index))
       }

@@ -201,6 +201,38 @@ test "a centered row that stayed behind is centered again" {
   expect corrected_lefts(hotbar, hotbar) == [635, 965, 1295, 1625]
 }
 
+test "a backdrop that's centered again takes the middle third with it, but a blank sheet doesn't" {
+  (whole, yes) = ([0, 0, 1920, 1080], icon("yes", 700))
+  expect corrected_lefts([picture("sky", whole), yes], [picture("sky", whole), yes]) == [320, 1020]
+  expect corrected_lefts([frame("dim", whole), yes], [frame("dim", whole), yes]) == [0, 700]
+}
+
+test "a title only takes its own siblings with it" {
+  stale = [icon("title", 930), Entry { name: "layer", children: [icon("tip", 700, top: 900)] }]
+  expect corrections(stale, stale) == [("title", [320, 0, 0, 0])]
+}
+
+test "nor does something take them that's only centered to clear an overlap" {
+  expect corrections(
+    [icon("compass", 930), icon("clock", 1230), icon("tip", 700, top: 900)],
+    [icon("compass", 1250), icon("clock", 1230), icon("tip", 700, top: 900)],
+  ) == [("clock", [320, 0, 0, 0])]
+}
+
+test "a title doesn't take a neighbor of the hotbar that has its own natural anchor" {
+  (title, chat) = (icon("title", 930, top: 500), icon("chat", 0, 600))
+  expect corrections(
+    [title, chat, icon("hotbar", 620, 680)],
+    [title, chat, icon("hotbar", 940, 680)],
+  ) == [("title", [320, 0, 0, 0])]
+}
+
+test "a button that slid goes to the center with its neighbor and their title" {
+  (title, yes) = (icon("title", 930, top: 500), icon("yes", 700))
+  expect corrected_lefts([title, yes, icon("no", 780)], [title, yes, icon("no", 1040)])
+    == [1250, 1020, 1100]
+}
+
 test "a button stays on its window when the screen's edge holds the window back" {
   stale = [picture("window", [1600, 0, 400, 300]), icon("close", 1610)]
   expect corrected_lefts(stale, stale) == [2160, 2170]
