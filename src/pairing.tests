@@ -1,4 +1,7 @@
-import ./engine { Behavior, Design, Digit, Game, Marking, Monitors, Played, Widget }
+import ./engine {
+  Behavior, Design, Digit, Game, Marking, Monitors, Played, Widget, depth_of_overlap,
+}
+import ./faults
 import ./layout_file { Entry }
 import ./samples { button, frame, picture, screen }
 
@@ -213,4 +216,57 @@ test "wrappers with no rectangle are told apart by where their contents are" (
 
   played = Game { ..game, widgets }.play(:nothing)
   expect played.found() == played.partners
+}
+
+// One of several look-alikes. `column` and `row` are in tenths of their frame.
+data Ring { column: Digit, row: Digit, rank: Digit, is_missing: Bool }
+
+// In twentieths of the frame. Most are a third larger than another, or twice as large, as scaling
+// by the width makes them on most of the monitors.
+const ring_sizes = [3, 4, 6, 8, 9, 12, 16]
+
+// A square of artwork with natural anchors.
+fn square(depth: Int, column: Int, row: Int, size: Int) -> Widget {
+  Widget {
+    depth,
+    across: Design { start: 2 * column, size, nudge: 0, extra: 0, behavior: :natural },
+    down: Design { start: 2 * row, size, nudge: 0, extra: 0, behavior: :natural },
+    has_art: true,
+    is_hidden: false,
+    click: none,
+    rank: 0,
+    oddity: 0,
+  }
+}
+
+test "look-alikes keep their partners when some are missing, whether or not it scales by width" (
+  rings: [Ring?; 7],
+  monitors: Monitors,
+  has_fractions: Bool,
+  is_wrapped: Bool,
+) {
+  (fits_width, lacks_in_wide) = (each(true, false), each(true, false))
+  var widgets = List<Widget>()
+  if is_wrapped {
+    widgets.push(Widget { ..square(0, 0, 0, 20), has_art: false, oddity: 5 })
+  }
+
+  for at, drawn in rings {
+    ring = drawn else continue
+    widgets.push(Widget {
+      ..square(1, ring.column, ring.row, ring_sizes[at]),
+      rank: ring.rank,
+      oddity: if not ring.is_missing { 0 } else if lacks_in_wide { 7 } else { 6 },
+    })
+  }
+
+  // The rings alone may fit either scale. This frame, which is listed after them, shows which.
+  widgets.push(Widget { ..square(0, 1, 1, 7), has_art: false, rank: 9 })
+  played = Game { monitors, has_fractions, widgets }.play(:nothing, fits_width)
+  expect played.found() == played.partners
+
+  comparison = played.compare()
+  for (a, b) in faults.find(comparison, comparison.wide.rects()).new_overlaps {
+    expect depth_of_overlap(played.pieces[a].was(), played.pieces[b].was()) < 1e-6
+  }
 }
