@@ -30,7 +30,9 @@
 - Elements are only paired if their parents are, and never if they have different names. Look-alikes
   are paired by their order, and if one capture has fewer, by an anchor that they all fit. Those
   that lie in the same place are told apart by where their contents are. Their sizes are compared as
-  if the game scaled with the screen's width, if that explains more of their heights.
+  if the game scaled with the screen's width, if that explains more of their heights. If their own
+  heights fit both scales equally well, that's done if it explains more heights in the whole interface,
+  apart from those of wrappers with no rectangle and of what's just as high as the screen.
 - An element with no partner is listed, and moves with its parent's left and top edges, but is
   neither judged nor corrected.
 - A wrapper with no rectangle in the ultrawide capture is taken to fill its parent in both. If only

@@ -68,6 +68,20 @@ center of them all. So a tip in the middle third that was meant to keep to that 
 dialog's button in an outer third, or under another parent, isn't taken along, and a dialog with
 nothing centered in it isn't noticed. The report doesn't warn of these.
 
+**Which look-alike is which.** Siblings with the same name and artwork, or none, are told apart by
+their heights, and then by their places. The game may have enlarged them with the screen's width, so
+they're compared at that scale if it explains more of their heights. If it explains as many, the whole
+interface decides. Pairing can still go wrong:
+
+- if some are missing, and the whole interface fits both scales equally well, or these look-alikes
+  were scaled differently from the rest
+- if each capture has one that the other lacks, since those two are taken for one that moved
+- if some of one size are missing, and the rest line up under another anchor than their own
+- if they've changed their heights in some other way, or those of one size have changed places.
+
+A wrong pair can send an element across the screen, and have an old overlap reported as new. So check
+any large correction, and the list under "Not paired". Names that differ, in both captures, rule it out.
+
 ## What's proved, and what's tested
 
 These are proved for any pairing and any scale. The *allowance* for rounding is 2 pixels, 3 if the
@@ -119,7 +133,8 @@ The rest is only tested:
 
 Besides examples, the tests use a toy engine, src/engine.tests, which knows what it did to each
 element. It draws on seven pairs of monitors, scaled by height, by width or not at all, with
-fractions, siblings in another order and elements in one capture only. Look-alikes that nothing tells
+fractions, siblings in another order and elements in one capture only, including look-alikes in games
+that scale by width. Look-alikes that nothing tells
 apart aren't expected to get their true partners. The rule about old overlaps goes by the partners
 that were found, so a wrong pairing can break it. No real game's captures have been tried.
 

@@ -292,9 +292,47 @@ fn count_like_heights(bucket: [Candidate], tolerance: Int) -> Int {
   })
 }
 
-// The pairs that have been found so far. `by_width` is the scale of a game that fits its interface
-// to the screen's width.
-type Pairs { partners: List<Size?>, is_taken: List<Bool>, scale: Scale, by_width: Scale }
+// The heights that each name and artwork has, from the least. A group has no height of its own, and
+// what's as high as the screen is so at any scale.
+fn Capture.heights(self, scale: Scale) -> Map<Look, List<Int>> {
+  var heights = Map<Look, List<Int>>()
+  for index, element in @layout.elements {
+    if element.role is :group or element.rect.y.size == @layout.screen().y.size { continue }
+    look = Look { name: @looks[index].name, art: @looks[index].art }
+    heights.get_or_insert(look, []).push(scale.rect(element.rect).y.size)
+  }
+
+  for _, edit alike in heights { alike.sort() }
+  heights
+}
+
+// How many heights in the whole interface the scale explains, each by a look-alike of its own.
+// Counting by `classes` would let a run of close heights fit any scale.
+fn count_explained(ordinary: Capture, wide_heights: Map<Look, List<Int>>, scale: Scale) -> Int {
+  var count = 0
+  for look, expected in ordinary.heights(scale) {
+    actual = wide_heights.get(look) else continue
+    var next = 0
+    for height in expected {
+      while next < actual.size and actual[next] < height - scale.tolerance() { next += 1 }
+      if next < actual.size and is_near(actual[next], height, scale.tolerance()) {
+        count += 1
+        next += 1
+      }
+    }
+  }
+
+  count
+}
+
+// The pairs that have been found so far.
+type Pairs {
+  partners: List<Size?>,
+  is_taken: List<Bool>,
+  scale: Scale,
+  by_width: Scale,     // The scale of a game that fits its interface to the screen's width.
+  favors_width: Bool,  // That one explains more heights in the whole interface.
+}
 
 fn Pairs.is_waiting(self, candidate: Candidate) -> Bool {
   if candidate.is_ordinary {
@@ -318,17 +356,19 @@ fn Pairs.add_by_size(edit self, bucket: [Candidate], tolerance: Int) {
 }
 
 // If the game has enlarged them with the screen's width, one may now have the height that another
-// had. So they're compared at whichever scale explains more of their heights.
+// had. So they're compared at whichever scale explains more of their heights, and the whole
+// interface breaks a tie.
 fn Pairs.add_bucket(edit self, bucket: [Candidate], ordinary: Capture) {
   explained = count_like_heights(bucket, @scale.tolerance())
-  if 2 * explained < bucket.size {
+  if @favors_width or 2 * explained < bucket.size {
     enlarged = bucket.map(each => if each.is_ordinary {
       ordinary.candidate(each.index, @by_width)
     } else {
       each
     })
 
-    if count_like_heights(enlarged, @by_width.tolerance()) > explained {
+    lead = count_like_heights(enlarged, @by_width.tolerance()) - explained
+    if lead > 0 or (lead == 0 and @favors_width) {
       @add_by_size(enlarged, @by_width.tolerance())
       return
     }
@@ -356,11 +396,15 @@ pub fn pair(ordinary: Layout, wide: Layout, ordinary_scale: Scale) -> List<Size?
   ordinary_capture = Capture(ordinary, edit numbering, is_ordinary: true)
   wide_capture = Capture(wide, edit numbering, is_ordinary: false)
 
+  by_width = Scale { from: ordinary.screen().x.size, to: wide.screen().x.size }
+  wide_heights = wide_capture.heights(scale.same_size)
   var pairs = Pairs {
     partners: List<Size?>.filled(wide.elements.size, none),
     is_taken: List.filled(ordinary.elements.size, false),
     scale: ordinary_scale,
-    by_width: Scale { from: ordinary.screen().x.size, to: wide.screen().x.size },
+    by_width,
+    favors_width: count_explained(ordinary_capture, wide_heights, by_width)
+      > count_explained(ordinary_capture, wide_heights, ordinary_scale),
   }
 
   pairs.partners[screen_index] = screen_index

@@ -103,6 +103,30 @@ test "nor does one that lands just where another would have, under another ancho
   expect partners(slots([600, 1020]), slots([920, 1020, 1340])) == [1, none, 2]
 }
 
+// Rings of 60 and 80 pixels, and then one of 80 that could be either.
+fn two_rings() -> List<Entry> {
+  [picture("ring", [150, 60, 60, 60]), picture("ring", [1690, 970, 80, 80])]
+}
+
+fn one_ring() -> List<Entry> { [picture("ring", [200, 80, 80, 80])] }
+
+test "look-alikes that fit both scales go by the rest of the interface, however deep it lies" {
+  bag = frame("bag", [0, 0, 900, 1080], [picture("gem", [0, 0, 120, 120])])
+  enlarged = frame("bag", [0, 0, 1200, 1080], [picture("gem", [0, 0, 160, 160])])
+  expect partners(two_rings() + [bag], one_ring() + [enlarged])[0] == 1
+  expect partners(two_rings() + [bag], one_ring() + [bag])[0] == 2
+}
+
+test "if the whole interface fits both scales too, the width's isn't used" {
+  expect partners(two_rings(), one_ring()) == [2]
+}
+
+test "look-alikes whose own heights show the scale aren't outvoted" {
+  gems = [picture("gem", [0, 0, 120, 120]), picture("gem", [0, 500, 300, 300])]
+  enlarged = [picture("gem", [0, 0, 160, 160]), picture("gem", [0, 500, 400, 400])]
+  expect partners(two_rings() + gems, two_rings().reversed() + enlarged) == [2, 1, 3, 4]
+}
+
 test "a click area is paired through its button" {
   clickable = button("ok", [0, 0, 9, 9], [0, 0, 9, 9])
   expect partners([clickable], [clickable]) == [1, 2]
