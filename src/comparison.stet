@@ -85,10 +85,20 @@ fn Comparison.count_anchored(self) -> Int {
   }))
 }
 
-// A game either scales its interface with the screen's height, or draws it at one size. This takes
-// whichever explains more.
-pub fn Comparison.new(take ordinary: Layout, take wide: Layout) -> Comparison {
+// Most games either scale their interface with the screen's height, or draw it at one size. Unless
+// the scale is given, this takes whichever explains more.
+pub fn Comparison.new(
+  take ordinary: Layout,
+  take wide: Layout,
+  given: Scale? = none,
+) -> Comparison {
   claim identical(result.ordinary, old ordinary) and identical(result.wide, old wide)
+  claim given is none or given == result.scale
+
+  if given is some(known) {
+    originals = find_originals(ordinary, wide, known)
+    return Comparison { ordinary, wide, scale: known, originals }
+  }
 
   by_height = Scale { from: ordinary.screen().y.size, to: wide.screen().y.size }
   originals = find_originals(ordinary, wide, by_height)

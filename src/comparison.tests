@@ -25,3 +25,14 @@ test "where heights don't show the scale, widths and places do" {
   scaled = Comparison(ordinary, screen(3440, 1440, [picture("experience", [80, 40, 800, 8])]))
   expect unscaled.scale == scale.same_size and scaled.scale == Scale { from: 1080, to: 1440 }
 }
+
+test "a scale that's given is used for pairing and for the allowance, though another fits too" {
+  ordinary =
+    screen(1920, 1080, [picture("ring", [0, 0, 40, 40]), picture("ring", [0, 0, 100, 100])])
+  wide = screen(2560, 1080, [picture("ring", [0, 0, 100, 100])])
+  expect Comparison(ordinary, wide).original(1).index == 2
+
+  comparison = Comparison(ordinary, wide, Scale { from: 100, to: 250 })
+  expect comparison.original(1).index == 1 and comparison.original(1).home == Rect(0, 0, 100, 100)
+  expect comparison.sighting(1, :horizontal).tolerance == 4
+}

@@ -5,6 +5,7 @@ import ./comparison { Comparison }
 import ./geometry { Axis, Rect }
 import ./layout { Element, Layout }
 import ./layout_file { Bounds, Entry, LayoutFile }
+import ./scale { Scale }
 
 // `zoom` is how much larger the game draws its interface on the second screen.
 pub table Monitors | ordinary: [Int; 2] | wide: [Int; 2] | zoom: F64 {
@@ -283,7 +284,13 @@ pub data Played {
 // A game that `fits_width` zooms by the screen's width, which makes its interface too large.
 pub fn Game.play(self, marking: Marking = :names, fits_width: Bool = false) -> Played {
   (ordinary, wide) = (@monitors.ordinary, @monitors.wide)
-  screen = @screen(if fits_width { F64(wide[0]) / F64(ordinary[0]) } else { @monitors.zoom })
+  @play_at(if fits_width { F64(wide[0]) / F64(ordinary[0]) } else { @monitors.zoom }, marking)
+}
+
+// Plays it at a zoom of its own, whatever the monitors are.
+pub fn Game.play_at(self, zoom: F64, marking: Marking) -> Played {
+  (ordinary, wide) = (@monitors.ordinary, @monitors.wide)
+  screen = @screen(zoom)
   var first = Recorder { marking, is_wide: false, pieces: [screen] }
   var second = Recorder { marking, is_wide: true, pieces: [screen] }
   Played {
@@ -302,7 +309,9 @@ pub fn Game.play(self, marking: Marking = :names, fits_width: Bool = false) -> P
   }
 }
 
-pub fn Played.compare(self) -> Comparison { Comparison(Layout(@ordinary), Layout(@wide)) }
+pub fn Played.compare(self, given: Scale? = none) -> Comparison {
+  Comparison(Layout(@ordinary), Layout(@wide), given)
+}
 
 // Returns true if any two siblings in the ordinary capture are alike in this way.
 pub fn Played.has_siblings(self, are_alike: fn(Element, Element) -> Bool) -> Bool {

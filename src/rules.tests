@@ -1,6 +1,9 @@
 // Tries the rules in NOTES.md on generated interfaces.
+import sim
 import ./comparison { Comparison }
-import ./engine { Behavior, Design, Game, Marking, Widget, depth_of_overlap, share_a_pixel }
+import ./engine {
+  Behavior, Design, Game, Marking, Monitors, Widget, depth_of_overlap, share_a_pixel,
+}
 import ./faults
 import ./geometry { Axis, Rect }
 import ./layout_file { Entry }
@@ -8,6 +11,15 @@ import ./placement
 import ./plan { Plan }
 import ./report
 import ./samples { frame, hidden, picture, screen }
+import ./scale { Scale }
+
+// A scale that the player may give, in hundredths of a percent.
+type Hundredths = Int where 1000 <= it <= 100_000
+
+// Generated numbers lean to the ends of their range, so this also draws everyday ones.
+fn given_scale(drawn: Hundredths) -> Scale {
+  Scale { from: 10_000, to: sim.one_of([Int(drawn), 5000 + Sim.below(20_000)]) }
+}
 
 // How far a rectangle hangs over each edge of the screen.
 fn overhangs(rect: Rect, monitor: Rect) -> List<Int> {
@@ -49,11 +61,9 @@ test "the scale is found if heights are kept, and one is large enough to show it
   }
 }
 
-test "nothing visible is pushed off the screen" (sparse: Game, marking: Marking) {
-  game = sparse.crowded()
-  comparison = game.play(marking).compare()
+fn expect_all_in_sight(comparison: Comparison, monitors: Monitors) {
   plan = Plan(comparison)
-  monitor = Rect(0, 0, game.monitors.wide[0], game.monitors.wide[1])
+  monitor = Rect(0, 0, monitors.wide[0], monitors.wide[1])
   for index, element in comparison.wide.elements {
     if element.is_shown and element.role != :click_area and share_a_pixel(element.rect, monitor) {
       expect share_a_pixel(plan.rect(index), monitor)
@@ -62,6 +72,20 @@ test "nothing visible is pushed off the screen" (sparse: Game, marking: Marking)
       }
     }
   }
+}
+
+test "nothing visible is pushed off the screen" (sparse: Game, marking: Marking) {
+  game = sparse.crowded()
+  expect_all_in_sight(game.play(marking).compare(), game.monitors)
+}
+
+test "nor is it at a scale that's given, however wrong" (
+  sparse: Game,
+  marking: Marking,
+  drawn: Hundredths,
+) {
+  game = sparse.crowded()
+  expect_all_in_sight(game.play(marking).compare(given_scale(drawn)), game.monitors)
 }
 
 test "a child that has its ordinary place in an ordinary-sized parent isn't corrected" (
@@ -82,10 +106,11 @@ test "a child that has its ordinary place in an ordinary-sized parent isn't corr
 
 test "no overlap that was there already is reported, before or after the corrections" (
   sparse: Game,
+  drawn: Hundredths,
 ) {
   game = sparse.crowded()
   played = game.play()
-  comparison = played.compare()
+  comparison = played.compare(each(none, some(given_scale(drawn))))
   for rects in [comparison.wide.rects(), Plan(comparison).rects()] {
     for (a, b) in faults.find(comparison, rects).new_overlaps {
       expect share_a_pixel(rects[a], rects[b])
