@@ -2,8 +2,7 @@
 
 ## Open questions
 
-- **Should the player give the scale?** It's guessed, as 100% or the ratio of the heights. So a game
-  that draws at 125% on a 1440p ultrawide has all its elements corrected to 133%. An option would fix that.
+None.
 
 ## Rules that must always hold
 
@@ -12,15 +11,18 @@
 3. Corrections are in whole pixels.
 4. No correction pushes something that I can see off the screen, not even a child that's carried
    along by its parent.
-5. An interface that already suits my monitor is left alone.
+5. An interface that already suits my monitor is left alone, at any scale that I give.
 6. My captures are never overwritten.
 
 ## Other rules
 
 - Captures are in the small JSON format that README.md describes, and in no engine's own.
-- The interface is taken to scale with the screen's height, unless more elements keep their height
-  in pixels. If that's a tie, it has the scale at which more of them are anchored. Corrections are in
-  the ultrawide capture's pixels.
+- Without `--scale`, the interface is taken to scale with the screen's height, unless more elements
+  keep their height in pixels. If that's a tie, it has the scale at which more of them are anchored.
+  Corrections are in the ultrawide capture's pixels.
+- `--scale` takes the place of that guess in pairing, the allowance for rounding, the faults and the
+  corrections. It says how large things should be, so look-alikes may still be compared at the
+  width's scale. If it's given twice, only the last is read. The heading rounds half a percent up.
 - The second capture may not have a narrower shape than the first.
 - Lengths count as equal within 2 pixels, or a little more if the interface is scaled up. An overlap
   has to be deeper than that to be reported. What's scaled with its parent may be further off, by as

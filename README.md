@@ -24,6 +24,25 @@ center and `stretch`, an element may `slide` in proportion to its parent, or be 
 The exit code is 0 whether or not there are faults, 2 if the input or the command line can't be
 used, and 3 if an output couldn't be written.
 
+## The scale
+
+The report's heading says how large the interface should be in the ultrawide capture, compared with
+the ordinary one. That's guessed, as either 100% or the ratio of the screens' heights. If your game
+draws at another size, give it:
+
+    tmp/main ordinary.json ultrawide.json --scale 125
+
+The percent is from 10 to 1000, in digits, with at most two after a point, such as `133.33`. It takes
+the place of the guess everywhere, and the heading shows it rounded to a whole percent.
+
+The guess is wrong if the game looks right to you, and yet nearly everything is listed as `wrong size`,
+with corrections that change each width and height by about the same share.
+
+To work out the number, pick a large element that looks right on both screens, and doesn't stretch
+with the screen. Divide its height in the ultrawide capture by its height in the ordinary one, and
+multiply by 100. A map that's 240 pixels high and then 300 gives 125. Keep two decimals, and check it
+against a second element. If only the largest ones are then the `wrong size`, it's still a little off.
+
 ## A capture
 
 Capture the same moment of the game on both screens, since any other change looks like a fault.
@@ -121,8 +140,8 @@ both captures on every run, and it's proved that no save gets round that check.
 The proofs stop at the lists of faults and corrections, and at the numbers in the fixed layout.
 The rest is only tested:
 
-- Reading the JSON, the rest of rounding, choosing and applying the scale, and which elements are
-  hidden, icons or zoomed backdrops.
+- Reading the JSON and `--scale`, the rest of rounding, guessing and applying the scale, and which
+  elements are hidden, icons or zoomed backdrops.
 - Pairing, and inferring anchors.
 - Which elements stray or stretch in a parent that has grown, and that they're then mended. That
   includes keeping a dialog whole.

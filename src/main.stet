@@ -8,6 +8,7 @@ import ./layout_file { LayoutFile }
 import ./output
 import ./plan { Plan }
 import ./report
+import ./scale { Percent }
 
 // The program only changes files by the saves in `run`, which has the claim about them.
 claim never uses files except [files.read, io.save]
@@ -19,10 +20,11 @@ data Options {
   ultrawide: cli.File,  // the same scene captured on the ultrawide screen
   out: cli.File?,       // save the corrections here, as JSON
   fixed: cli.File?,     // save the corrected ultrawide layout here
+  scale: Percent?,      // how large the interface should be on the ultrawide, from 10 to 1000
 }
 
 Options is cli.Cli {
-  ordinary as "ORDINARY", ultrawide as "ULTRAWIDE", out as "-o --out"
+  ordinary as "ORDINARY", ultrawide as "ULTRAWIDE", out as "-o --out", scale as "--scale PERCENT"
 }
 
 // The ways that a run can fail. Each one holds the message for the user.
@@ -78,7 +80,8 @@ fn run(options: Options) {
     fail Failure.bad_input("the second screen is the narrower one; give the ordinary capture first")
   }
 
-  comparison = Comparison(Layout(ordinary_file), Layout(wide_file))
+  given_scale = options.scale.map(percent => percent.scale())
+  comparison = Comparison(Layout(ordinary_file), Layout(wide_file), given_scale)
   plan = Plan(comparison)
 
   // The files come before the report, so that they're saved even if its reader stops early.
@@ -104,7 +107,12 @@ fn report_error(exit_code: u8, message: Str) -> u8 {
 }
 
 fn main() -> u8 {
-  options = cli.read<Options>("ultrawide") catch e { return cli.report(e) }
+  options = cli.read<Options>("ultrawide") catch e {
+    // This gives the range even if the value is missing, or looks like an option.
+    if "{e.name}" == "--scale" { return report_error(2, "--scale {scale.percent_rule}") }
+    return cli.report(e)
+  }
+
   run(options) catch failure {
     return match failure {
       :bad_input(message) => report_error(2, message)

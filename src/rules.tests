@@ -11,10 +11,7 @@ import ./placement
 import ./plan { Plan }
 import ./report
 import ./samples { frame, hidden, picture, screen }
-import ./scale { Scale }
-
-// A scale that the player may give, in hundredths of a percent.
-type Hundredths = Int where 1000 <= it <= 100_000
+import ./scale { Hundredths, Scale }
 
 // Generated numbers lean to the ends of their range, so this also draws everyday ones.
 fn given_scale(drawn: Hundredths) -> Scale {
