@@ -272,6 +272,16 @@ test "neighbors that each have their natural anchor are left alone" {
   ) == []
 }
 
+test "so they are if scaling rounds one's center into the next third" {
+  // The chat's center is at 639.5 of 1920, which becomes 320 of 960.
+  comparison = Comparison(
+    screen(1920, 1080, [frame("chat", [579, 0, 121, 60]), frame("hotbar", [720, 0, 480, 60])]),
+    screen(2560, 1080, [frame("chat", [290, 0, 60, 30]), frame("hotbar", [1160, 0, 240, 30])]),
+    scale.Scale { from: 100, to: 50 },
+  )
+  expect Plan(comparison).rects() == comparison.wide.rects()
+}
+
 test "what's around a stretching field may spread out with it" {
   expect corrections(
     [icon("lens", 700), frame("field", [770, 0, 380, 60]), icon("go", 1160)],
