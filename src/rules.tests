@@ -116,27 +116,64 @@ test "no overlap that was there already is reported, before or after the correct
   }
 }
 
-test "an interface with natural anchors is left alone" (sparse: Game, marking: Marking) {
-  game = sparse.crowded()
+// The same game with natural anchors.
+fn healthy(game: Game, marking: Marking) -> Game {
+  anchored = game.with_each(widget => widget.behaving(:natural, click: :margins))
+  if marking is not :nothing { return anchored }
 
   // No program could tell a look-alike that replaced another from one that moved, or say which of
   // two twins is listed first.
-  var healthy = game.with_each(widget => widget.behaving(:natural, click: :margins))
-  if marking is :nothing {
-    healthy = healthy.with_each(widget => widget.in_both())
-    if healthy.play(marking).has_twins() {
-      healthy = healthy.with_each(widget => widget.in_order())
-    }
-  }
+  whole = anchored.with_each(widget => widget.in_both())
+  if whole.play(marking).has_twins() { whole.with_each(widget => widget.in_order()) } else { whole }
+}
 
-  played = healthy.play(marking)
-
+fn expect_left_alone(played: engine.Played, given: Scale?) {
   // Children that stick out of their parents can collide even so, which is a real fault.
   if has_new_contact(played) { return }
 
-  comparison = played.compare()
+  comparison = played.compare(given)
   expect report.write(comparison, Plan(comparison))
     .ends_with("\n0 faults, 0 corrections, 0 left to fix by hand\n")
+}
+
+test "an interface with natural anchors is left alone" (sparse: Game, marking: Marking) {
+  expect_left_alone(healthy(sparse.crowded(), marking).play(marking), none)
+}
+
+test "and so it is at any scale that's given" (sparse: Game, marking: Marking, drawn: Hundredths) {
+  given = given_scale(drawn)
+  zoom = F64(given.to) / F64(given.from)
+  expect_left_alone(healthy(sparse.crowded(), marking).play_at(zoom, marking), given)
+}
+
+// A square's center is about `offset` half pixels from a boundary between thirds.
+type Offset = Int where -8 <= it <= 8
+type Side = Int where 40 <= it <= 100
+
+test "neighbors on either side of a third's boundary are left alone, at any scale" (
+  drawn: Hundredths,
+  offset: Offset,
+  side: Side,
+) {
+  given = given_scale(drawn)
+  (boundary, is_before) = (each(640, 1280), each(true, false))
+  left = (2 * boundary + offset - side) / 2
+  lefts = [left, if is_before { left - side - 10 } else { left + side + 10 }]
+
+  // The second screen is wide enough that nothing collides.
+  zoomed = lefts.map(start => [start, start + side].map(edge => (edge * given.to + 5000) / 10_000))
+  growth = 20_000 - 1920 * given.to / 10_000
+  var ordinary = List<Entry>(), wide = List<Entry>()
+  for at, start in lefts {
+    twice_center = 2 * start + side
+    travel = if twice_center < 1280 { 0 } else if twice_center > 2560 { growth } else { growth / 2 }
+    size = zoomed[at][1] - zoomed[at][0]
+    ordinary.push(frame("{at}", [start, 0, side, side]))
+    wide.push(frame("{at}", [zoomed[at][0] + travel, 0, size, size]))
+  }
+
+  comparison = Comparison(screen(1920, 1080, ordinary), screen(20_000, 1080, wide), given)
+  expect Plan(comparison).rects() == comparison.wide.rects()
 }
 
 test "icons and click areas are all mended, unless the screen's edge is in the way" (sparse: Game) {
