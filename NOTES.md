@@ -40,7 +40,8 @@ None.
 - A wrapper with no rectangle in the ultrawide capture is taken to fill its parent in both. If only
   the ordinary capture leaves the rectangle out, it filled its parent there, and is judged as a frame.
 - An element's natural anchor is left, center or right, by the third of its parent that its center
-  was in. The same goes for top, middle and bottom.
+  was in. The same goes for top, middle and bottom. Neighbors that each have theirs keep them, even if
+  rounding takes a center into the next third.
 - An element strays if it slides or is adrift, if it sticks to one edge though it was in the far
   third, or if it sticks to an edge though it was centered. It's given its natural anchor. Keeping
   to the center is accepted from anywhere, unless that causes an overlap or parts it from its neighbors.

@@ -6,6 +6,7 @@ import ./comparison { Comparison }
 import ./faults
 import ./geometry { Axis, Span }
 import ./layout { screen_index }
+import ./scale { Scale }
 
 // The anchor that an element should have. Neighbors that are to move as one have the same
 // `company`, which is the index of one of them.
@@ -16,6 +17,7 @@ data Member {
   index: Size,
   sighting: Sighting,
   anchor: Anchor,
+  is_natural: Bool,  // That's its natural anchor, before any rounding.
   distorts_icon: Bool,  // It stretches, and so does an icon that it is or holds.
   is_backdrop: Bool,  // It covered the ordinary screen, evenly.
   stands_apart: Bool,  // A backdrop, what fills its parent or a stretching panel joins no cluster.
@@ -40,6 +42,14 @@ fn find_stretched_icons(comparison: Comparison, axis: Axis) -> List<Bool> {
   has_stretched_icon
 }
 
+// Rounding to whole pixels can take a center into the next third, so this uses thousandths.
+fn unrounded_natural_anchor(comparison: Comparison, index: Size, axis: Axis) -> Anchor {
+  fine = Scale { from: 1, to: 1000 }
+  span = fine.rounded(comparison.original(index).bounds).along(axis)
+  parent = fine.rounded(comparison.original(comparison.wide.elements[index].parent).bounds)
+  natural_anchor(span.within(parent.along(axis)), parent.along(axis).size)
+}
+
 fn Member.new(comparison: Comparison, index: Size, axis: Axis, has_stretched_icon: Bool) -> Member {
   element = comparison.wide.elements[index]
   role = comparison.original(index).role
@@ -52,6 +62,7 @@ fn Member.new(comparison: Comparison, index: Size, axis: Axis, has_stretched_ico
     index,
     sighting,
     anchor,
+    is_natural: anchor == unrounded_natural_anchor(comparison, index, axis),
     // A frame across the whole screen is right to stretch, so the blame passes to what's in it.
     distorts_icon: has_stretched_icon and (role is :icon or not is_full),
     is_backdrop,
@@ -113,7 +124,10 @@ fn shared_anchor(cluster: [Member]) -> Anchor {
 // thing that happens to be close, like a chat box beside a hotbar.
 fn is_separate_thing(cluster: [Member], anchor: Anchor) -> Bool {
   alike = cluster.filter(member => member.anchor == anchor)
-  not alike.is_empty() and natural_anchor(home_of(alike), alike[0].sighting.home_room) == anchor
+  if alike.is_empty() { return false }
+
+  alike.all(member => member.is_natural)
+    or natural_anchor(home_of(alike), alike[0].sighting.home_room) == anchor
 }
 
 // Returns the anchor that each member should have.
