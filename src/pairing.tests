@@ -88,6 +88,20 @@ test "look-alikes that are in one row in just one capture keep their places" {
   ) == [2, 1]
 }
 
+test "so do those that are in one row and in one column in just one capture" {
+  expect partners(
+    [picture("dot", [0, 2, 9, 9]), picture("dot", [2, 0, 9, 9])],
+    [picture("dot", [3, 0, 9, 9]), picture("dot", [0, 3, 9, 9])],
+  ) == [2, 1]
+}
+
+test "so do those that a large scale has taken past each other" {
+  // The first keeps to the top, and the second to the middle.
+  ordinary = screen(1920, 1080, [300, 400].map(top => picture("dot", [0, top, 20, 20])))
+  wide = screen(2560, 1080, [260, 600].map(top => picture("dot", [0, top, 40, 40])))
+  expect pair(ordinary, wide, Scale { from: 1, to: 2 }) == [0, 2, 1]
+}
+
 test "wrappers that are listed in another order keep their own slots" {
   wrapped = [100, 200, 420, 520].map(left => Entry { children: slots([left]) })
   expect partners([wrapped[0], wrapped[1]], [wrapped[3], wrapped[2]]) == [3, 4, 1, 2]
