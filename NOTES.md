@@ -30,7 +30,8 @@ None.
 - An overlap in the ordinary capture counts however slight it is, before any rounding. Only a
   billionth of a pixel or less is taken for edges that meet, since floats can't tell those apart.
 - Elements are only paired if their parents are, and never if they have different names. Look-alikes
-  are paired by their order, and if one capture has fewer, by an anchor that they all fit. Those
+  are paired by their order, and if one capture has fewer, by an anchor that they all fit. If no order
+  fits, but each is where its natural anchors put it, they're paired by that. Those
   that lie in the same place are told apart by where their contents are. Their sizes are compared as
   if the game scaled with the screen's width, if that explains more of their heights. If their own
   heights fit both scales equally well, that's done if it explains more heights in the whole interface,

@@ -32,6 +32,10 @@ pub fn Rect.along(self, axis: Axis) -> Span {
   }
 }
 
+pub fn Rect.moved(self, across: Int, down: Int) -> Rect {
+  Rect { x: @x.moved(across), y: @y.moved(down) }
+}
+
 pub fn Rect.joined(self, other: Rect) -> Rect {
   Rect { x: @x.joined(other.x), y: @y.joined(other.y) }
 }

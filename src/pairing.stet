@@ -3,6 +3,7 @@
 // Only the children of a pair are compared with each other. They're sorted into ever looser
 // buckets by name, artwork and contents, each bucket is split by size, and look-alikes that remain
 // are matched by their order.
+import ./anchors { natural_anchor }
 import ./geometry { Axis, Rect }
 import ./layout { Layout, screen_index }
 import ./scale { Scale, is_near }
@@ -259,6 +260,47 @@ fn arranged(side: [Candidate], order: Order, tolerance: Int) -> List<Candidate> 
   }
 }
 
+// The candidate as its natural anchors would place it in another parent.
+fn Candidate.anchored_in(self, parent: Rect) -> Candidate {
+  travels = Axis.all.map(axis => {
+    (from, to) = (@parent.along(axis), parent.along(axis))
+    natural = natural_anchor(@rect.along(axis).within(from), from.size)
+    growth = to.size - from.size
+    to.start
+      - from.start
+      + if natural is :start { 0 } else if natural is :end { growth } else { growth / 2 }
+  })
+
+  (across, down) = (travels[0], travels[1])
+  Candidate {
+    ..self,
+    rect: @rect.moved(across, down),
+    filling: @filling.moved(across, down),
+    parent,
+  }
+}
+
+// Returns the pairs if every look-alike is where its natural anchors put it. No order need suit
+// them even so. A large scale can take them past each other, and a gap of about the tolerance can
+// part both a row and a column in just one capture.
+fn match_if_healthy(
+  ordinary: [Candidate],
+  wide: [Candidate],
+  tolerance: Int,
+) -> List<(Candidate, Candidate)>? {
+  if ordinary.size != wide.size { return none }
+
+  expected = ordinary.map(candidate => candidate.anchored_in(wide[0].parent))
+  for gap in [tolerance, 0] {
+    for order in [Order.rows, Order.columns] {
+      pairs = align(arranged(expected, order, gap), arranged(wide, order, gap), tolerance)
+      if count_misfits(pairs, tolerance) == (0, 0) { return pairs }
+    }
+  }
+
+  none
+}
+
 // Look-alikes are matched in whichever order explains more of them. Matching each with the nearest
 // would be wrong for a row that has shifted by more than one place.
 fn match_look_alikes(candidates: [Candidate], tolerance: Int) -> List<(Candidate, Candidate)> {
@@ -272,7 +314,7 @@ fn match_look_alikes(candidates: [Candidate], tolerance: Int) -> List<(Candidate
     if misfits < fewest { (best, fewest) = (pairs, misfits) }
   }
 
-  best
+  if fewest.0 == 0 { best } else { match_if_healthy(ordinary, wide, tolerance) else best }
 }
 
 // Height is a better guide than width, since one element can stretch to the width that another
