@@ -321,10 +321,11 @@ pub fn Played.has_siblings(self, are_alike: fn(Element, Element) -> Bool) -> Boo
   }))
 }
 
-// Twins have the same artwork, and much the same place and size.
-pub fn Played.has_twins(self) -> Bool {
+// Twins have the same artwork, and much the same place and size in whichever capture is smaller.
+pub fn Played.has_twins(self, zoom: F64 = 1.0) -> Bool {
+  reach = 12.0 / min(zoom, 1.0)
   @has_siblings(
-    (a, b) => a.art == b.art and [0, 1, 2, 3].all(at => (a.bounds[at] - b.bounds[at]).abs() < 12.0)
+    (a, b) => a.art == b.art and [0, 1, 2, 3].all(at => (a.bounds[at] - b.bounds[at]).abs() < reach)
   )
 }
 

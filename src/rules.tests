@@ -117,14 +117,18 @@ test "no overlap that was there already is reported, before or after the correct
 }
 
 // The same game with natural anchors.
-fn healthy(game: Game, marking: Marking) -> Game {
+fn healthy(game: Game, marking: Marking, zoom: F64 = 1.0) -> Game {
   anchored = game.with_each(widget => widget.behaving(:natural, click: :margins))
   if marking is not :nothing { return anchored }
 
   // No program could tell a look-alike that replaced another from one that moved, or say which of
   // two twins is listed first.
   whole = anchored.with_each(widget => widget.in_both())
-  if whole.play(marking).has_twins() { whole.with_each(widget => widget.in_order()) } else { whole }
+  if whole.play(marking).has_twins(zoom) {
+    whole.with_each(widget => widget.in_order())
+  } else {
+    whole
+  }
 }
 
 fn expect_left_alone(played: engine.Played, given: Scale?) {
@@ -143,7 +147,7 @@ test "an interface with natural anchors is left alone" (sparse: Game, marking: M
 test "and so it is at any scale that's given" (sparse: Game, marking: Marking, drawn: Hundredths) {
   given = given_scale(drawn)
   zoom = F64(given.to) / F64(given.from)
-  expect_left_alone(healthy(sparse.crowded(), marking).play_at(zoom, marking), given)
+  expect_left_alone(healthy(sparse.crowded(), marking, zoom).play_at(zoom, marking), given)
 }
 
 // A square's center is about `offset` half pixels from a boundary between thirds.
