@@ -95,6 +95,16 @@ test "so do those that are in one row and in one column in just one capture" {
   ) == [2, 1]
 }
 
+test "so do specks that a small scale makes hairlines of" {
+  ordinary = [frame("", [1548, 67, 0, 3]), frame("", [1543, 82, 0, 0])]
+  wide = [frame("", [5083, 6, 0, 0]), frame("", [5083, 8, 0, 0])]
+  expect pair(
+    screen(1920, 1080, [frame("bag", [1536, 38, 14, 49], ordinary)]),
+    screen(5120, 1440, [frame("bag", [5082, 3, 1, 5], wide)]),
+    Scale { from: 10, to: 1 },
+  ) == [0, 1, 2, 3]
+}
+
 test "so do those that a large scale has taken past each other" {
   // The first keeps to the top, and the second to the middle.
   ordinary = screen(1920, 1080, [300, 400].map(top => picture("dot", [0, top, 20, 20])))
