@@ -74,12 +74,13 @@ fn Capture.new(layout: Layout, edit numbering: Numbering, is_ordinary: Bool) -> 
 
 fn Capture.candidate(self, index: Size, scale: Scale) -> Candidate {
   element = @layout.elements[index]
+  rect = scale.rounded(element.bounds)
   Candidate {
     index,
     look: @looks[index],
-    rect: scale.rect(element.rect),
-    parent: scale.rect(@layout.elements[element.parent].rect),
-    filling: scale.rect(@fillings[index]),
+    rect,
+    parent: scale.rounded(@layout.elements[element.parent].bounds),
+    filling: if element.children.is_empty() { rect } else { scale.rect(@fillings[index]) },
     is_ordinary: @is_ordinary,
   }
 }
@@ -341,7 +342,7 @@ fn Capture.heights(self, scale: Scale) -> Map<Look, List<Int>> {
   for index, element in @layout.elements {
     if element.role is :group or element.rect.y.size == @layout.screen().y.size { continue }
     look = Look { name: @looks[index].name, art: @looks[index].art }
-    heights.get_or_insert(look, []).push(scale.rect(element.rect).y.size)
+    heights.get_or_insert(look, []).push(scale.rounded(element.bounds).y.size)
   }
 
   for _, edit alike in heights { alike.sort() }
