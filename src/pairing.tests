@@ -105,6 +105,13 @@ test "so do specks that a small scale makes hairlines of" {
   ) == [0, 1, 2, 3]
 }
 
+test "so do those whose centers would fit either way, though their edges wouldn't" {
+  expect partners(
+    [picture("dot", [1, 0, 8, 4]), picture("dot", [0, 2, 10, 2])],
+    [picture("dot", [0, 1, 10, 4]), picture("dot", [0, 3, 10, 2])],
+  ) == [1, 2]
+}
+
 test "so do those that a large scale has taken past each other" {
   // The first keeps to the top, and the second to the middle.
   ordinary = screen(1920, 1080, [300, 400].map(top => picture("dot", [0, top, 20, 20])))
