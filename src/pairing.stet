@@ -218,11 +218,19 @@ fn Candidate.corner(self, is_far: Bool) -> Candidate {
   Candidate { ..self, rect, parent: @rect }
 }
 
-// How many of the pairs are out of place, and then how many differ in size or in how they're
-// filled.
+// Its top left corner, which is what a stray is judged by.
+fn Candidate.origin(self) -> Candidate {
+  Candidate { ..self, rect: Rect(@rect.x.start, @rect.y.start, 0, 0) }
+}
+
+// How many of the pairs are out of place, and then how many differ in size, at their edges or in
+// how they're filled.
 fn count_misfits(pairs: [(Candidate, Candidate)], tolerance: Int) -> (Int, Int) {
   unlike = pairs.count(((a, b)) => {
-    Axis.all.any(axis => not is_near(a.rect.along(axis).size, b.rect.along(axis).size, tolerance))
+    Axis.all.any(axis => {
+      not is_near(a.rect.along(axis).size, b.rect.along(axis).size, tolerance)
+        or least_misfit(a.origin(), b.origin(), axis) > tolerance
+    })
   })
 
   refilled = pairs.count(((a, b)) => {
