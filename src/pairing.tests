@@ -112,7 +112,16 @@ test "so do those whose centers would fit either way, though their edges wouldn'
   ) == [1, 2]
 }
 
-test "so do those that a large scale has taken past each other" {
+test "twins that only rounding parts are taken in the order of their files" {
+  first = [picture("sword", [0, 0, 9, 9]), picture("shield", [0, 50, 9, 9])]
+  second = [picture("sword", [0, 50, 9, 9]), picture("shield", [0, 0, 9, 9])]
+  expect partners(
+    [frame("", [0, 1, 90, 90], first), frame("", [0, 0, 90, 90], second)],
+    [frame("", [0, 0, 90, 90], first), frame("", [0, 0, 90, 90], second)],
+  ) == [1, 2, 3, 4, 5, 6]
+}
+
+test "look-alikes keep their partners if a large scale has taken them past each other" {
   // The first keeps to the top, and the second to the middle.
   ordinary = screen(1920, 1080, [300, 400].map(top => picture("dot", [0, top, 20, 20])))
   wide = screen(2560, 1080, [260, 600].map(top => picture("dot", [0, top, 40, 40])))
