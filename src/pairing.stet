@@ -257,7 +257,9 @@ fn in_lines<K: Ordered>(
 
 fn arranged(side: [Candidate], order: Order, tolerance: Int) -> List<Candidate> {
   match order {
-    :rows => in_lines(side, tolerance, each => each.rect.y.start, each => each.rect.x.start)
+    // Those that only rounding parts keep the file's order.
+    :rows => classes(side, tolerance, each => each.rect.y.start)
+      .flat_map(row => in_lines(row, tolerance, each => each.rect.x.start, each => each.index))
     :file => side.sorted_by(each => each.index)
     :columns => in_lines(side, tolerance, each => each.rect.x.start, each => each.rect.y.start)
     :fillings => in_lines(
