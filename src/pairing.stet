@@ -223,14 +223,17 @@ fn Candidate.origin(self) -> Candidate {
   Candidate { ..self, rect: Rect(@rect.x.start, @rect.y.start, 0, 0) }
 }
 
+fn only_fit_at_center(a: Candidate, b: Candidate, tolerance: Int) -> Bool {
+  misfit(a, b) <= tolerance
+    and Axis.all.any(axis => least_misfit(a.origin(), b.origin(), axis) > tolerance)
+}
+
 // How many of the pairs are out of place, and then how many differ in size, at their edges or in
 // how they're filled.
 fn count_misfits(pairs: [(Candidate, Candidate)], tolerance: Int) -> (Int, Int) {
   unlike = pairs.count(((a, b)) => {
-    Axis.all.any(axis => {
-      not is_near(a.rect.along(axis).size, b.rect.along(axis).size, tolerance)
-        or least_misfit(a.origin(), b.origin(), axis) > tolerance
-    })
+    Axis.all.any(axis => not is_near(a.rect.along(axis).size, b.rect.along(axis).size, tolerance))
+      or only_fit_at_center(a, b, tolerance)
   })
 
   refilled = pairs.count(((a, b)) => {

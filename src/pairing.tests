@@ -112,6 +112,21 @@ test "so do those whose centers would fit either way, though their edges wouldn'
   ) == [1, 2]
 }
 
+test "a stray's edges don't count against it a second time" {
+  expect partners(
+    [
+      picture("a", [630, 995, 60, 60]),
+      picture("a", [921, 327, 40, 60]),
+      picture("a", [997, 329, 40, 60]),
+    ],
+    [
+      picture("a", [1085, 329, 40, 60]),
+      picture("a", [1561, 327, 40, 60]),
+      picture("a", [840, 995, 80, 60]),
+    ],
+  )[2] == 1
+}
+
 test "twins that only rounding parts are taken in the order of their files" {
   first = [picture("sword", [0, 0, 9, 9]), picture("shield", [0, 50, 9, 9])]
   second = [picture("sword", [0, 50, 9, 9]), picture("shield", [0, 0, 9, 9])]
