@@ -305,6 +305,15 @@ fn match_if_healthy(
   if ordinary.size != wide.size { return none }
 
   expected = ordinary.map(candidate => candidate.anchored_in(wide[0].parent))
+
+  // This rules out most broken interfaces, and is much quicker than trying the orders.
+  for axis in Axis.all {
+    starts = wide.map(each => each.rect.along(axis).start).sorted()
+    for at, start in expected.map(each => each.rect.along(axis).start).sorted() {
+      if not is_near(start, starts[at], tolerance) { return none }
+    }
+  }
+
   for gap in [tolerance, 0] {
     for order in [Order.rows, Order.columns] {
       pairs = align(arranged(expected, order, gap), arranged(wide, order, gap), tolerance)
