@@ -357,33 +357,31 @@ fn count_like_heights(bucket: [Candidate], tolerance: Int) -> Int {
   })
 }
 
-// The heights that each name and artwork has, from the least. A group has no height of its own, and
-// what's as high as the screen is so at any scale.
-fn Capture.heights(self, scale: Scale) -> Map<Look, List<Int>> {
-  var heights = Map<Look, List<Int>>()
+// An element's name and artwork by their numbers, or -1, and then its height.
+type Height = (Int, Int, Int)
+
+// Every height, in order. A group has none of its own, and what's as high as the screen is so at
+// any scale.
+fn Capture.heights(self, scale: Scale) -> List<Height> {
+  var heights = List<Height>()
   for index, element in @layout.elements {
     if element.role is :group or element.rect.y.size == @layout.screen().y.size { continue }
-    look = Look { name: @looks[index].name, art: @looks[index].art }
-    heights.get_or_insert(look, []).push(scale.rounded(element.bounds).y.size)
+    look = @looks[index]
+    heights.push((look.name else -1, look.art else -1, scale.rounded(element.bounds).y.size))
   }
 
-  for _, edit alike in heights { alike.sort() }
-  heights
+  heights.sorted()
 }
 
 // How many heights in the whole interface the scale explains, each by a look-alike of its own.
 // Counting by `classes` would let a run of close heights fit any scale.
-fn count_explained(ordinary: Capture, wide_heights: Map<Look, List<Int>>, scale: Scale) -> Int {
-  var count = 0
-  for look, expected in ordinary.heights(scale) {
-    actual = wide_heights.get(look) else continue
-    var next = 0
-    for height in expected {
-      while next < actual.size and actual[next] < height - scale.tolerance() { next += 1 }
-      if next < actual.size and is_near(actual[next], height, scale.tolerance()) {
-        count += 1
-        next += 1
-      }
+fn count_explained(ordinary: Capture, wide: [Height], scale: Scale) -> Int {
+  var count = 0, next = 0
+  for (name, art, height) in ordinary.heights(scale) {
+    while next < wide.size and wide[next] < (name, art, height - scale.tolerance()) { next += 1 }
+    if next < wide.size and wide[next] <= (name, art, height + scale.tolerance()) {
+      count += 1
+      next += 1
     }
   }
 
