@@ -50,6 +50,18 @@ grid 4 > b
 "$PROGRAM" a b --out corrections --fixed fixed > out
 test "$(tail -n 1 out)" = '100,000 faults, 100,000 corrections, 0 left to fix by hand'
 
+# The same grid at 150%, in the corner of a screen that's twice as large.
+awk 'BEGIN {
+  printf "{\"width\": 48000, \"height\": 27000, \"elements\": ["
+  for (i = 0; i < 100000; i++) {
+    printf "%s{\"art\": \"slot\", \"rect\": [%d, %d, 72, 72]}\n", (i ? "," : ""),
+      (i % 400) * 90, int(i / 400) * 72
+  }
+  print "]}"
+}' > b
+"$PROGRAM" a b --scale 150 > out
+test "$(tail -n 1 out)" = '0 faults, 0 corrections, 0 left to fix by hand'
+
 # A long list and a long row, shown and hidden, and then a pool of hidden spares in one place.
 for visible in true false; do
   expect_quick_line 0 10 $visible
