@@ -96,10 +96,13 @@ interface decides. Pairing can still go wrong:
   were scaled differently from the rest
 - if each capture has one that the other lacks, since those two are taken for one that moved
 - if some of one size are missing, and the rest line up under another anchor than their own
-- if they've changed their heights in some other way, or those of one size have changed places.
+- if they've changed their heights in some other way, or those of one size have changed places
+- if two have the same size and place, give or take rounding, and the captures list them in
+  different orders.
 
 A wrong pair can send an element across the screen, and have an old overlap reported as new. So check
-any large correction, and the list under "Not paired". Names that differ, in both captures, rule it out.
+any large correction, and the list under "Not paired". It can't happen to siblings that each have
+a name of their own in both captures.
 
 ## What's proved, and what's tested
 
@@ -151,11 +154,13 @@ The rest is only tested:
 - The text of the report and of both files, and that the amounts in `--out` give the layout in `--fixed`.
 
 Besides examples, the tests use a toy engine, src/engine.tests, which knows what it did to each
-element. It draws on seven pairs of monitors, scaled by height, by width or not at all, with
-fractions, siblings in another order and elements in one capture only, including look-alikes in games
-that scale by width. Look-alikes that nothing tells
-apart aren't expected to get their true partners. The rule about old overlaps goes by the partners
-that were found, so a wrong pairing can break it. No real game's captures have been tried.
+element. It draws on seven pairs of monitors, scaled by height, by width, by a given percent or not
+at all, with fractions, siblings in another order and elements in one capture only, including
+look-alikes in games that scale by width. Look-alikes that nothing tells apart aren't expected to get
+their true partners. The rule about old overlaps goes by the partners that were found, so a wrong
+pairing can break it. No real game's captures have been tried.
 
 Overflow and indexes are checked at run time. 100,000 elements in a grid, a row or a list take a few
 seconds. Elements that lie on one another are compared in pairs, so a pile of 10,000 takes as long.
+A `--scale` that's far too large makes such piles, and each overlap in them is listed. At 1000%, a grid
+of 16,000 gave over a million, and one of 100,000 never gave a report.
