@@ -136,6 +136,11 @@ test "twins that only rounding parts are taken in the order of their files" {
   ) == [1, 2, 3, 4, 5, 6]
 }
 
+test "twins on either side of a third's boundary go by their natural anchors" {
+  expect partners(slots([1251, 1249]), slots([1891, 1569])) == [1, 2]
+  expect partners(slots([1251, 1249]), slots([1569, 1891])) == [2, 1]
+}
+
 test "look-alikes keep their partners if a large scale has taken them past each other" {
   // The first keeps to the top, and the second to the middle.
   ordinary = screen(1920, 1080, [300, 400].map(top => picture("dot", [0, top, 20, 20])))
