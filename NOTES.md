@@ -30,13 +30,12 @@ None.
 - An overlap in the ordinary capture counts however slight it is, before any rounding. Only a
   billionth of a pixel or less is taken for edges that meet, since floats can't tell those apart.
 - Elements are only paired if their parents are, and never if they have different names. Look-alikes
-  are paired by their order, and if one capture has fewer, by an anchor that they all fit. If no
-  order fits, but each is where its natural anchors put it, they're paired by that. Those that lie
-  in the same place are told apart by where their contents are, or else by their order in the file.
-  Their sizes are compared as if the game scaled with the screen's width, if that explains more of
-  their heights. If their own heights fit both scales equally well, that's done if it explains more
-  heights in the whole interface, apart from those of wrappers with no rectangle and of what's just
-  as high as the screen.
+  that are all where their natural anchors put them are paired by that. Otherwise they're paired by
+  their order, and if one capture has fewer, by an anchor that they all fit. Those that lie in the
+  same place are told apart by where their contents are. Their sizes are compared as if the game
+  scaled with the screen's width, if that explains more of their heights. If their own heights fit
+  both scales equally well, that's done if it explains more heights in the whole interface, apart
+  from those of wrappers with no rectangle and of what's just as high as the screen.
 - An element with no partner is listed, and moves with its parent's left and top edges, but is
   neither judged nor corrected.
 - A wrapper with no rectangle in the ultrawide capture is taken to fill its parent in both. If only

@@ -260,9 +260,7 @@ fn in_lines<K: Ordered>(
 
 fn arranged(side: [Candidate], order: Order, tolerance: Int) -> List<Candidate> {
   match order {
-    // Those that only rounding parts keep the file's order.
-    :rows => classes(side, tolerance, each => each.rect.y.start)
-      .flat_map(row => in_lines(row, tolerance, each => each.rect.x.start, each => each.index))
+    :rows => in_lines(side, tolerance, each => each.rect.y.start, each => each.rect.x.start)
     :file => side.sorted_by(each => each.index)
     :columns => in_lines(side, tolerance, each => each.rect.x.start, each => each.rect.y.start)
     :fillings => in_lines(
@@ -294,9 +292,8 @@ fn Candidate.anchored_in(self, parent: Rect) -> Candidate {
   }
 }
 
-// Returns the pairs if every look-alike is where its natural anchors put it. No order need suit
-// them even so. A large scale can take them past each other, and a gap of about the tolerance can
-// part both a row and a column in just one capture.
+// Returns the pairs if every look-alike is where its natural anchors put it. Their ordinary places
+// may not show that, since a large scale can take them past each other.
 fn match_if_healthy(
   ordinary: [Candidate],
   wide: [Candidate],
@@ -314,8 +311,10 @@ fn match_if_healthy(
     }
   }
 
+  // The file's order tells twins apart. A gap of about the tolerance can part both a row and a
+  // column in just one capture, so those are also tried with none.
   for gap in [tolerance, 0] {
-    for order in [Order.rows, Order.columns] {
+    for order in [Order.file, Order.rows, Order.columns] {
       pairs = align(arranged(expected, order, gap), arranged(wide, order, gap), tolerance)
       if count_misfits(pairs, tolerance) == (0, 0) { return pairs }
     }
@@ -329,6 +328,8 @@ fn match_if_healthy(
 fn match_look_alikes(candidates: [Candidate], tolerance: Int) -> List<(Candidate, Candidate)> {
   ordinary = candidates.filter(candidate => candidate.is_ordinary)
   wide = candidates.filter(candidate => not candidate.is_ordinary)
+  if match_if_healthy(ordinary, wide, tolerance) is some(pairs) { return pairs }
+
   var best = List<(Candidate, Candidate)>(), fewest = (Int.max_value(), 0)
   for order in Order.all {
     pairs = align(arranged(ordinary, order, tolerance), arranged(wide, order, tolerance), tolerance)
@@ -337,7 +338,7 @@ fn match_look_alikes(candidates: [Candidate], tolerance: Int) -> List<(Candidate
     if misfits < fewest { (best, fewest) = (pairs, misfits) }
   }
 
-  if fewest.0 == 0 { best } else { match_if_healthy(ordinary, wide, tolerance) else best }
+  best
 }
 
 // Height is a better guide than width, since one element can stretch to the width that another
