@@ -2,7 +2,6 @@
 import ./anchors { Sighting }
 import ./geometry { Axis, Rect }
 import ./layout { Layout, Role, screen_index }
-import ./layout_file { Bounds }
 import ./pairing
 import ./scale { Scale, is_near }
 
@@ -10,8 +9,8 @@ import ./scale { Scale, is_near }
 pub data Original {
   index: Size,  // Its index in the ordinary capture.
   role: Role,
-  bounds: Bounds,  // Its ordinary rectangle, as the file gives it.
-  home: Rect,      // The same, in whole pixels at the ultrawide capture's scale.
+  source: Size,  // Whose rectangle it has there, which is its own unless it's a group.
+  home: Rect,    // Its ordinary rectangle, at the ultrawide capture's scale.
 }
 
 pub data Comparison {
@@ -61,8 +60,7 @@ fn find_originals(ordinary: Layout, wide: Layout, scale: Scale) -> List<Original
     }
 
     source = partners[holder] else panic("an element is only paired if its parent is")
-    bounds = ordinary.elements[source].bounds
-    some(Original { index, role, bounds, home: scale.rounded(bounds) })
+    some(Original { index, role, source, home: scale.rounded(ordinary.elements[source].bounds) })
   })
 }
 

@@ -45,9 +45,11 @@ fn find_stretched_icons(comparison: Comparison, axis: Axis) -> List<Bool> {
 // Rounding to whole pixels can take a center into the next third, so this uses thousandths.
 fn unrounded_natural_anchor(comparison: Comparison, index: Size, axis: Axis) -> Anchor {
   fine = Scale { from: 1, to: 1000 }
-  span = fine.rounded(comparison.original(index).bounds).along(axis)
-  parent = fine.rounded(comparison.original(comparison.wide.elements[index].parent).bounds)
-  natural_anchor(span.within(parent.along(axis)), parent.along(axis).size)
+  spans = [index, comparison.wide.elements[index].parent].map(at => {
+    fine.rounded(comparison.ordinary.elements[comparison.original(at).source].bounds).along(axis)
+  })
+
+  natural_anchor(spans[0].within(spans[1]), spans[1].size)
 }
 
 fn Member.new(comparison: Comparison, index: Size, axis: Axis, has_stretched_icon: Bool) -> Member {
