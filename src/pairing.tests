@@ -148,6 +148,17 @@ test "look-alikes keep their partners if a large scale has taken them past each 
   expect pair(ordinary, wide, Scale { from: 1, to: 2 }) == [0, 2, 1]
 }
 
+test "so they do if that scale rounds one's center into the next third" {
+  // The first one's center is at 359.9 of 1080, which becomes 720 of 2160.
+  ordinary = [
+    Entry { art: "dot", rect: [0.0, 349.9, 20.0, 20.0] },
+    picture("dot", [0, 400, 20, 20]),
+  ]
+  wide = [260, 700].map(top => picture("dot", [0, top, 40, 40]))
+  expect pair(screen(1920, 1080, ordinary), screen(2560, 1080, wide), Scale { from: 1, to: 2 })
+    == [0, 2, 1]
+}
+
 test "wrappers that are listed in another order keep their own slots" {
   wrapped = [100, 200, 420, 520].map(left => Entry { children: slots([left]) })
   expect partners([wrapped[0], wrapped[1]], [wrapped[3], wrapped[2]]) == [3, 4, 1, 2]
