@@ -1,6 +1,7 @@
 // Infers how an element is anchored along one axis, from where it was seen in its parent.
 import ./geometry { Axis, Span }
-import ./scale { is_near }
+import ./layout_file { Bounds }
+import ./scale { Scale, is_near }
 
 pub table Anchor | across: Str | down: Str | is_fixed: Bool {
   start          | "left"      | "top"     | true  // It keeps its distance from that edge of its parent.
@@ -107,6 +108,14 @@ pub fn natural_anchor(span: Span, room: Int) -> Anchor {
   } else {
     :center
   }
+}
+
+// The same, from the file's own numbers. Rounding to whole pixels can take a center into the next
+// third, so this uses thousandths.
+pub fn unrounded_natural_anchor(bounds: Bounds, parent: Bounds, axis: Axis) -> Anchor {
+  fine = Scale { from: 1, to: 1000 }
+  room = fine.rounded(parent).along(axis)
+  natural_anchor(fine.rounded(bounds).along(axis).within(room), room.size)
 }
 
 pub const fixed_anchors = [Anchor.start, Anchor.center, Anchor.end]

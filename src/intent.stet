@@ -6,7 +6,7 @@ import ./comparison { Comparison }
 import ./faults
 import ./geometry { Axis, Span }
 import ./layout { screen_index }
-import ./scale { Scale }
+import ./layout_file { Bounds }
 
 // The anchor that an element should have. Neighbors that are to move as one have the same
 // `company`, which is the index of one of them.
@@ -42,14 +42,8 @@ fn find_stretched_icons(comparison: Comparison, axis: Axis) -> List<Bool> {
   has_stretched_icon
 }
 
-// Rounding to whole pixels can take a center into the next third, so this uses thousandths.
-fn unrounded_natural_anchor(comparison: Comparison, index: Size, axis: Axis) -> Anchor {
-  fine = Scale { from: 1, to: 1000 }
-  spans = [index, comparison.wide.elements[index].parent].map(at => {
-    fine.rounded(comparison.ordinary.elements[comparison.original(at).source].bounds).along(axis)
-  })
-
-  natural_anchor(spans[0].within(spans[1]), spans[1].size)
+fn ordinary_bounds(comparison: Comparison, index: Size) -> Bounds {
+  comparison.ordinary.elements[comparison.original(index).source].bounds
 }
 
 fn Member.new(comparison: Comparison, index: Size, axis: Axis, has_stretched_icon: Bool) -> Member {
@@ -57,6 +51,8 @@ fn Member.new(comparison: Comparison, index: Size, axis: Axis, has_stretched_ico
   role = comparison.original(index).role
   sighting = comparison.sighting(index, axis)
   anchor = sighting.anchor()
+  bounds = ordinary_bounds(comparison, index)
+  parent_bounds = ordinary_bounds(comparison, element.parent)
   is_full = fills_screen(comparison, index, axis)
   is_backdrop = is_full and is_centered(sighting.home, sighting.home_room)
   is_empty = element.children.is_empty() and element.click_area is none
@@ -64,7 +60,7 @@ fn Member.new(comparison: Comparison, index: Size, axis: Axis, has_stretched_ico
     index,
     sighting,
     anchor,
-    is_natural: anchor == unrounded_natural_anchor(comparison, index, axis),
+    is_natural: anchor == anchors.unrounded_natural_anchor(bounds, parent_bounds, axis),
     // A frame across the whole screen is right to stretch, so the blame passes to what's in it.
     distorts_icon: has_stretched_icon and (role is :icon or not is_full),
     is_backdrop,

@@ -2,8 +2,9 @@
 //
 // Only the children of a pair are compared with each other. They're sorted into ever looser
 // buckets by name, artwork and contents, each bucket is split by size, and look-alikes that remain
-// are matched by their order.
-import ./anchors { natural_anchor }
+// are matched by their natural places, or else by their order.
+import arrays
+import ./anchors { Anchor, unrounded_natural_anchor }
 import ./geometry { Axis, Rect }
 import ./layout { Layout, screen_index }
 import ./scale { Scale, is_near }
@@ -20,7 +21,8 @@ data Candidate {
   look: Look,
   rect: Rect,
   parent: Rect,
-  filling: Rect,  // What its contents cover, or itself if it has none.
+  filling: Rect,         // What its contents cover, or itself if it has none.
+  natural: [Anchor; 2],  // Its natural anchor along each axis.
   is_ordinary: Bool,
 }
 
@@ -74,13 +76,17 @@ fn Capture.new(layout: Layout, edit numbering: Numbering, is_ordinary: Bool) -> 
 
 fn Capture.candidate(self, index: Size, scale: Scale) -> Candidate {
   element = @layout.elements[index]
-  rect = scale.rounded(element.bounds)
+  (rect, parent) = (scale.rounded(element.bounds), @layout.elements[element.parent].bounds)
   Candidate {
     index,
     look: @looks[index],
     rect,
-    parent: scale.rounded(@layout.elements[element.parent].bounds),
+    parent: scale.rounded(parent),
     filling: if element.children.is_empty() { rect } else { scale.rect(@fillings[index]) },
+    natural: arrays.map(
+      [Axis.horizontal, Axis.vertical],
+      axis => unrounded_natural_anchor(element.bounds, parent, axis),
+    ),
     is_ordinary: @is_ordinary,
   }
 }
@@ -276,7 +282,7 @@ fn arranged(side: [Candidate], order: Order, tolerance: Int) -> List<Candidate> 
 fn Candidate.anchored_in(self, parent: Rect) -> Candidate {
   travels = Axis.all.map(axis => {
     (from, to) = (@parent.along(axis), parent.along(axis))
-    natural = natural_anchor(@rect.along(axis).within(from), from.size)
+    natural = @natural[Int(axis)]
     growth = to.size - from.size
     to.start
       - from.start
