@@ -3,7 +3,6 @@
 // Only the children of a pair are compared with each other. They're sorted into ever looser
 // buckets by name, artwork and contents, each bucket is split by size, and look-alikes that remain
 // are matched by their natural places, or else by their order.
-import arrays
 import ./anchors { Anchor, unrounded_natural_anchor }
 import ./geometry { Axis, Rect }
 import ./layout { Layout, screen_index }
@@ -83,10 +82,10 @@ fn Capture.candidate(self, index: Size, scale: Scale) -> Candidate {
     rect,
     parent: scale.rounded(parent),
     filling: if element.children.is_empty() { rect } else { scale.rect(@fillings[index]) },
-    natural: arrays.map(
-      [Axis.horizontal, Axis.vertical],
-      axis => unrounded_natural_anchor(element.bounds, parent, axis),
-    ),
+    natural: [
+      unrounded_natural_anchor(element.bounds, parent, :horizontal),
+      unrounded_natural_anchor(element.bounds, parent, :vertical),
+    ],
     is_ordinary: @is_ordinary,
   }
 }
