@@ -2,7 +2,11 @@
 
 ## Open questions
 
-None.
+1. If a choice runs an element into another, should that other one give way? The ticket says that
+   other elements are judged as now, and also that such an overlap is left to fix. It's left to fix,
+   even if the other's natural anchor would clear it.
+2. Does an ignored element still join its neighbors into one? It doesn't, since it would then be a
+   reason to correct them. So ignoring the middle of a hotbar has its ends judged separately.
 
 ## Rules that must always hold
 
@@ -11,8 +15,11 @@ None.
 3. Corrections are in whole pixels.
 4. No correction pushes something that I can see off the screen, not even a child that's carried
    along by its parent.
-5. An interface that already suits my monitor is left alone, at any scale that I give.
-6. My captures are never overwritten.
+5. An interface that already suits my monitor and my choices is left alone, at any scale that I give.
+6. My captures and my choices are never overwritten.
+7. What I ignore gets no correction and is in no fault.
+8. What takes my anchor ends up where that puts it, give or take rounding, unless something is listed
+   as held back.
 
 ## Other rules
 
@@ -75,3 +82,17 @@ None.
   no room at all. Neighbors that are moved with it stop short by as much, if there's room for them all.
   The report lists them as held back, along with any fault that remains.
 - A correction may cause an overlap, so long as the report lists it as left to fix.
+- A chosen anchor outranks every guess above. Other elements are judged by the anchors that were
+  captured, so a neighbor doesn't follow a choice. A centered title takes its dialog along if I give it
+  the center, and not if I give it an edge.
+- Neighbors that end up with the same anchor stop short together, whether it was chosen or guessed.
+- `natural` goes by the ordinary file's own numbers, and by all the neighbors that aren't ignored,
+  whatever is chosen for them. A panel that stretches is only a neighbor once it has a chosen anchor.
+- An overlap is caused by a choice if the two would be clear of each other with no anchors chosen.
+  It's left to fix, and is no reason to move either of them.
+- In a parent that has or is given its ordinary size, a chosen anchor changes neither the corrections
+  nor the wording of a fault.
+- Its siblings are judged as if an ignored element weren't there. Its parent may stop short to keep it
+  on the screen. What has no partner in it is still listed under "Not paired".
+- A choice that only matches what's passed over, or what's in an ignored element, has still matched.
+- In a choice, `null` is a wrong value. If `--choices` is given twice, only the last is read.
