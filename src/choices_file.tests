@@ -1,0 +1,72 @@
+fn is_match(element: Str, label: Str) -> Bool { Pattern(element).matches(label.split('/').list()) }
+
+fn refusal(source: Str) -> Text {
+  _ = parse(source) catch e { return "{e.path}: {e.reason}" }
+  "accepted"
+}
+
+test "a choice has an element, and any of the other fields" {
+  expect parse("[]") == []
+  expect parse(
+    `[{"element": "*", "across": "natural"}, {"element": "a", "down": "top", "ignore": false}]`
+  )
+    == [
+      Choice { element: "*", across: :natural },
+      Choice { element: "a", down: :top, ignore: false },
+    ]
+}
+
+test "anything else is refused, with the field that's at fault" {
+  (fields, message) = each(
+    (`"element": "a", "across": "top"`, "[0].across: must be left, center, right or natural"),
+    (`"element": "a", "down": "left"`, "[0].down: must be top, middle, bottom or natural"),
+    (`"element": "a", "ignore": 1`, "[0].ignore: must be true or false"),
+    (`"element": "a", "ignore": true, "down": null`, "[0].down: is null"),
+    (`"element": "a", "ignore": true, "ignore": false`, "[0].ignore: appears twice"),
+    (`"element": "a", "ignore": true, "note": ""`, "[0].note: "),
+    (`"element": 1, "ignore": true`, "[0].element: must be a string"),
+    (`"ignore": true`, "[0].element: is needed"),
+    (`"element": "a"`, "[0]: needs across, down or ignore"),
+  )
+
+  expect refusal("[\{{fields}}]").starts_with(message)
+}
+
+test "so is a file that isn't a list of objects" {
+  expect parse(each("", "[", "null", `{}`, "[null]", `[["a", "left"]]`)) fails json.Error { .. }
+}
+
+test "a pattern is held against the whole label, and a star stops at a slash" {
+  expect is_match("m*p", each("map", "mp", "m*p", "mapp", "mép"))
+  expect not is_match("m*p", each("maps", "amap", "Map", "m/p", "map/p"))
+  expect is_match("health/*(fill.png)", "health/#0(fill.png)")
+  expect not is_match("health/*", each("health", "health/bar/fill"))
+}
+
+test "nothing but a star is special" {
+  expect is_match(`a?[b]\`, `a?[b]\`) and is_match(`\*`, `\a`)
+  expect not is_match("a?", "ab") and not is_match("[a]", "a") and not is_match(`\a`, "a")
+}
+
+// Tries every run that each star could stand for.
+fn matches_slowly(pattern: [u8], label: [u8]) -> Bool {
+  first = pattern.first() else return label.is_empty()
+  if first != '*' {
+    return label.first() == first and matches_slowly(pattern[1..], label[1..])
+  }
+
+  matches_slowly(pattern[1..], label)
+    or (label.first() is some(next) and next != '/' and matches_slowly(pattern, label[1..]))
+}
+
+const letters = ["*", "a", "/", "é", "?", "\\"]
+
+type Letter = Int where 0 <= it <= 5
+type Word = List<Letter> where it.size <= 7
+
+test "a pattern matches just what a slow search finds" (first: Word, second: Word) {
+  pattern = first.map(at => letters[at]).join("")
+  other = second.map(at => letters[at]).join("")
+  label = each(other, pattern.replace("*", other), pattern.replace("*", "a"))
+  expect is_match(pattern, label) == matches_slowly(pattern, label)
+}
