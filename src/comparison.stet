@@ -18,6 +18,10 @@ pub data Comparison {
   wide: Layout,
   scale: Scale,
   originals: List<Original?>,  // An element with no partner has none.
+
+  // What the player's choices come to, which choices.stet fills in.
+  ignored: Set<Size> = Set(),  // This includes all that's in an ignored element.
+  unmatched: List<Text> = [],  // The `element` of each choice that matches nothing.
 } where originals.size == wide.elements.size
 
 // Both its sides have changed, and by the same factor, give or take the rounding of all four.
@@ -168,3 +172,6 @@ pub fn Comparison.paired(self) -> List<Size> {
 
   paired
 }
+
+// The paired elements that the player doesn't ignore.
+pub fn Comparison.judged(self) -> List<Size> { @paired().filter(index => not @ignored.has(index)) }

@@ -29,7 +29,7 @@ fn distorted_icons(comparison: Comparison, rects: [Rect]) -> List<Size> {
     result.has(index) == rules.is_distorted_icon(comparison, rects, index)
   }
 
-  comparison.paired().filter(index => {
+  comparison.judged().filter(index => {
     original = comparison.original(index)
     original.role is :icon
       and is_distorted(original.home, rects[index], comparison.scale.tolerance())
@@ -56,7 +56,7 @@ fn separated_clicks(comparison: Comparison, rects: [Rect]) -> List<Size> {
     if rules.has_left_its_button(comparison, rects, index) { result.has(index) }
   }
 
-  comparison.paired().filter(index => {
+  comparison.judged().filter(index => {
     button = rects[comparison.wide.elements[index].parent]
     comparison.original(index).role is :click_area
       and Axis.all.any(
@@ -187,7 +187,7 @@ pub fn new_overlaps(comparison: Comparison, rects: [Rect]) -> List<(Size, Size)>
 
   // Leaving out the rows of a list that are below the screen saves comparing every two of them.
   drawn =
-    comparison.paired().filter(index => is_drawn(comparison, index) and on_screen[index].y.size > 0)
+    comparison.judged().filter(index => is_drawn(comparison, index) and on_screen[index].y.size > 0)
   overlaps = sweep(comparison, on_screen, drawn)
 
   // These steps make the proof much quicker.

@@ -32,7 +32,7 @@ fn fills_screen(comparison: Comparison, index: Size, axis: Axis) -> Bool {
 // For each element, whether it stretches and takes an icon with it.
 fn find_stretched_icons(comparison: Comparison, axis: Axis) -> List<Bool> {
   var has_stretched_icon = List.filled(comparison.wide.elements.size, false)
-  for index in comparison.paired().reversed() {
+  for index in comparison.judged().reversed() {
     role = comparison.original(index).role
     holds_one = comparison.wide.elements[index].children.any(child => has_stretched_icon[child])
     has_stretched_icon[index] = comparison.sighting(index, axis).anchor() is :stretch
@@ -224,7 +224,7 @@ pub fn better_anchors(comparison: Comparison, axis: Axis, suspects: Set<Size>) -
   has_stretched_icon = find_stretched_icons(comparison, axis)
   var better = List<Advice?>.filled(comparison.wide.elements.size, none)
   var families = Map<Size, List<Member>>()
-  for index in comparison.paired() {
+  for index in comparison.judged() {
     member = Member(comparison, index, axis, has_stretched_icon[index])
     if not member.sighting.has_new_room() { continue }
 

@@ -1,7 +1,10 @@
 // The command itself: it reads the two captures, prints the report and saves the corrections.
 import cli
 import io
+import json
 import system
+import ./choices
+import ./choices_file { Choice }
 import ./comparison { Comparison }
 import ./layout { Layout }
 import ./layout_file { LayoutFile }
@@ -21,18 +24,23 @@ data Options {
   out: cli.File?,       // save the corrections here, as JSON
   fixed: cli.File?,     // save the corrected ultrawide layout here
   scale: Percent?,      // how large the interface should be on the ultrawide, from 10 to 1000
+  choices: cli.File?,   // a JSON list of anchors to give, and of elements to ignore
 }
 
 Options is cli.Cli {
-  ordinary as "ORDINARY", ultrawide as "ULTRAWIDE", out as "-o --out", scale as "--scale PERCENT"
+  ordinary as "ORDINARY",
+  ultrawide as "ULTRAWIDE",
+  out as "-o --out",
+  scale as "--scale PERCENT",
+  choices as "--choices PATH"
 }
 
 // The ways that a run can fail. Each one holds the message for the user.
 type Failure = bad_input(Text) | write_failed(Text)
 
-fn read_capture(file: cli.File) -> LayoutFile {
+fn read_input<T: Owned>(file: cli.File, parse: fn([u8]) -> T fails json.Error) -> T {
   source = io.read(file.path()) catch e { fail Failure.bad_input("{e}") }
-  layout_file.parse(source) catch e {
+  parse(source) catch e {
     place = if e.path.is_empty() { "" } else { "{e.path}: " }
     fail Failure.bad_input("{file.path()}: {place}{e.reason}")
   }
@@ -60,28 +68,35 @@ fn save(target: Path, contents: Str) {
 }
 
 fn run(options: Options) {
-  // Nothing is saved until the system has said that its name is neither capture.
+  // Nothing is saved until the system has said that its name is none of the inputs.
   claim before io.save(target, _, _) {
     refuse_if_same(target, options.ordinary.path(), _) returned _
       and refuse_if_same(target, options.ultrawide.path(), _) returned _
+      and if options.choices is some(file) { refuse_if_same(target, file.path(), _) returned _ }
   }
+
+  // This comes first, so that a path that can't be read isn't taken for a failure to write.
+  var listed = List<Choice>()
+  if options.choices is some(file) { listed = read_input(file, choices_file.parse) }
 
   for option in [options.out, options.fixed] {
     target = option else continue
     refuse_if_same(target.path(), options.ordinary.path(), "a capture")
     refuse_if_same(target.path(), options.ultrawide.path(), "a capture")
+    if options.choices is some(file) { refuse_if_same(target.path(), file.path(), "your choices") }
   }
 
   refuse_if_outputs_clash(options)
 
-  ordinary_file = read_capture(options.ordinary)
-  wide_file = read_capture(options.ultrawide)
+  ordinary_file = read_input(options.ordinary, layout_file.parse)
+  wide_file = read_input(options.ultrawide, layout_file.parse)
   if is_narrower(wide_file, ordinary_file) {
     fail Failure.bad_input("the second screen is the narrower one; give the ordinary capture first")
   }
 
   given_scale = options.scale.map(percent => percent.scale())
-  comparison = Comparison(Layout(ordinary_file), Layout(wide_file), given_scale)
+  var comparison = Comparison(Layout(ordinary_file), Layout(wide_file), given_scale)
+  if not listed.is_empty() { choices.apply(edit comparison, listed) }
   plan = Plan(comparison)
 
   // The files come before the report, so that they're saved even if its reader stops early.

@@ -415,3 +415,90 @@ test "a reader that goes away ends the tool with 141" with scenarios {
     expect process.wait_for_exit(1m) == 141
   })
 }
+
+// Runs the command on these two captures, with these choices.
+fn run_choosing(ordinary: Str, wide: Str, chosen: Str, options: Str = "") -> CommandResult {
+  write_file("choices.json", chosen)
+  run_on(ordinary, wide, "--choices choices.json {options}")
+}
+
+test "what's ignored is in no fault, and a choice that matches nothing is listed" with scenarios {
+  with_tool(() => {
+    ordinary = `
+      {"width": 1920, "height": 1080, "elements": [
+        {"name": "health", "art": "hp.png", "rect": [30, 30, 360, 36], "children": [
+          {"art": "fill.png", "rect": [33, 33, 300, 30]}]},
+        {"name": "map", "art": "ring.png", "rect": [1650, 30, 240, 240]},
+        {"name": "tip", "art": "tip.png", "rect": [700, 500, 200, 60], "children": [
+          {"art": "coin.png", "rect": [710, 510, 40, 40]}]}]}
+      `
+    wide = `
+      {"width": 2560, "height": 1080, "elements": [
+        {"name": "health", "art": "hp.png", "rect": [30, 30, 360, 36], "children": [
+          {"art": "fill.png", "rect": [33, 33, 200, 30]}]},
+        {"name": "map", "art": "ring.png", "rect": [2290, 30, 240, 240]},
+        {"name": "tip", "art": "tip.png", "rect": [2300, 100, 200, 60], "children": [
+          {"art": "coin.png", "rect": [2400, 110, 60, 40]}]}]}
+      `
+    chosen = `
+      [{"element": "health/*(fill.png)", "ignore": true},
+       {"element": "boss", "across": "center"},
+       {"element": "tip", "ignore": true},
+       {"element": "tip", "across": "left"}]
+      `
+    expected = """
+      1920x1080 -> 2560x1080, interface at 100%, 5 elements paired
+
+      Anchors
+        health               left    (top)
+        health/#0(fill.png)  adrift  (middle)
+        map                  right   (top)
+        tip                  adrift  adrift
+        tip/#0(coin.png)     adrift  (middle)
+
+      Your choices
+        health/#0(fill.png)  ignored
+        tip                  ignored
+        boss                 matches no paired element
+
+      0 faults, 0 corrections, 0 left to fix by hand
+
+      """
+    expect run_choosing(ordinary, wide, chosen) == CommandResult { stdout: expected }
+  })
+}
+
+test "an empty list of choices changes nothing" with scenarios {
+  with_tool(() => {
+    expect run_choosing(ordinary_capture, wide_capture, "[]") == run_command("a.json b.json")
+  })
+}
+
+test "choices that can't be used are refused, and nothing is printed or saved" with scenarios {
+  with_tool(() => {
+    (chosen, message) = each(
+      (
+        `[{"element": "title", "across": "top"}]`,
+        "[0].across: must be left, center, right or natural",
+      ),
+      (`[{"element": "title"}]`, "[0]: needs across, down or ignore"),
+      ("[", "must be JSON, but ends too soon"),
+    )
+
+    wide = dialog_capture.replace("1920", "2560")
+    expect run_choosing(dialog_capture, wide, chosen, "--out e --fixed f")
+      == refusal("choices.json: {message}")
+    expect run_command("a.json b.json --out e --choices x")
+      == refusal(`"x": no such file or folder`)
+    expect read_file("e") == none and read_file("f") == none
+  })
+}
+
+test "an output never replaces the choices" with scenarios {
+  with_tool(() => {
+    options = each("--out ./choices.json --fixed e", "--out e --fixed ./choices.json")
+    expect run_choosing(ordinary_capture, wide_capture, "[]", options)
+      == refusal("./choices.json would overwrite your choices")
+    expect read_file("choices.json") == "[]" and read_file("e") == none
+  })
+}

@@ -142,7 +142,9 @@ fn part_of(comparison: Comparison, axis: Axis, index: Size, parent: Part, advice
     if parent.is_resized { size = home.size }
   }
 
-  if element.role is not :group and original.role is not :cover {
+  if element.role is not :group
+      and original.role is not :cover
+      and not comparison.ignored.has(index) {
     part.goal = goal_of(sighting, advice?.anchor, parent.is_resized)
     part.company = advice?.company
     if part.goal is some(goal) { size = goal.size }

@@ -40,6 +40,19 @@ fn anchor_rows(comparison: Comparison) -> List<List<Text>> {
     )
 }
 
+fn choice_rows(comparison: Comparison) -> List<List<Text>> {
+  var rows = List<List<Text>>()
+  for index in comparison.paired() {
+    if comparison.ignored.has(index)
+        and not comparison.ignored.has(comparison.wide.elements[index].parent) {
+      rows.push([comparison.wide.label(index), "ignored"])
+    }
+  }
+
+  for element in comparison.unmatched { rows.push([element, "matches no paired element"]) }
+  rows
+}
+
 fn rect_text(rect: Rect) -> Text { "{rect.size_text()} at {rect.x.start},{rect.y.start}" }
 
 fn fault_rows(comparison: Comparison, found: Faults, rects: [Rect]) -> List<List<Text>> {
@@ -165,6 +178,7 @@ pub fn write(comparison: Comparison, plan: Plan) -> Text {
   remaining = remaining_rows(comparison, plan)
   heading(comparison)
     + section("Anchors", anchor_rows(comparison))
+    + section("Your choices", choice_rows(comparison))
     + section("Not paired, and so not checked", unpaired_rows(comparison))
     + section("Faults", found)
     + section("Corrections", corrections)

@@ -140,10 +140,12 @@ pub spec fn is_spared(comparison: Comparison, axis: Axis, placed: [Placed], inde
     or (after.correction == Correction {} and (is_home or not is_parent_resized))
 }
 
-// The ultrawide file gives it no rectangle to correct, or the game zooms it to cover the screen.
+// The ultrawide file gives it no rectangle to correct, the game zooms it to cover the screen, or
+// the player ignores it.
 pub spec fn is_left_alone(comparison: Comparison, index: Int) -> Bool {
   comparison.wide.elements[index].role is :group
     or (comparison.originals[index] is some(original) and original.role is :cover)
+    or comparison.ignored.has(index)
 }
 
 // If it has come loose, it's taken home.
@@ -176,11 +178,12 @@ pub spec fn were_apart(comparison: Comparison, pair: (Size, Size)) -> Bool {
   layout_file.are_apart(a.bounds, b.bounds)
 }
 
-// It has a partner, it's shown, and it has artwork or nothing in it.
+// It has a partner, it's shown and not ignored, and it has artwork or nothing in it.
 spec fn is_solid(comparison: Comparison, index: Int) -> Bool {
   element = comparison.wide.elements[index]
   index > 0
     and comparison.originals[index] is not none
+    and not comparison.ignored.has(index)
     and element.is_shown
     and element.role is not :group | :click_area
     and (element.children.size == 0 or element.art.size > 0)
@@ -221,6 +224,7 @@ pub spec fn is_distorted_icon(comparison: Comparison, rects: [Rect], index: Int)
   (width, height) = (original.home.x.size, original.home.y.size)
   (new_width, new_height) = (rects[index].x.size, rects[index].y.size)
   original.role is :icon
+    and not comparison.ignored.has(index)
     and max((new_width - width).abs(), (new_height - height).abs()) > slack(comparison)
     and (new_width * height - new_height * width).abs() > slack(comparison) * max(width, height)
 }
@@ -244,6 +248,7 @@ spec fn has_left_along(comparison: Comparison, rects: [Rect], index: Int, axis: 
 pub spec fn has_left_its_button(comparison: Comparison, rects: [Rect], index: Int) -> Bool {
   comparison.originals[index] is some(original)
     and original.role is :click_area
+    and not comparison.ignored.has(index)
     and (has_left_along(comparison, rects, index, :horizontal)
       or has_left_along(comparison, rects, index, :vertical))
 }

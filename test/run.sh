@@ -34,6 +34,15 @@ expect_exit 2 "$PROGRAM" a b --fixed link
 expect_text err 'would overwrite a capture'
 cmp "$demo/ultrawide.json" b
 
+echo '[]' > choices
+ln -s choices other_link
+expect_exit 2 "$PROGRAM" a b --choices choices --out other_link
+expect_text err 'would overwrite your choices'
+test "$(cat choices)" = '[]'
+
+expect_exit 2 "$PROGRAM" a b --choices choices/inside --out corrections
+expect_text err 'choices/inside'
+
 expect_exit 2 "$PROGRAM" a missing
 expect_text err 'no such file or folder'
 

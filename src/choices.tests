@@ -1,0 +1,97 @@
+// These tests give choices to small layouts, and read the report.
+import ./layout_file { Entry }
+import ./plan { Plan }
+import ./report
+import ./samples { button, compare, frame, picture }
+
+fn icon(name: Str, left: Int, width: Int = 60, top: Int = 0) -> Entry {
+  Entry { ..picture("icon", [left, top, width, 60]), name }
+}
+
+fn ignore(element: Str) -> Choice { Choice { element, ignore: true } }
+
+// The report from 1920x1080 to 2560x1080.
+fn outcome(ordinary: List<Entry>, wide: List<Entry>, choices: [Choice]) -> Text {
+  var comparison = compare(ordinary, wide)
+  apply(edit comparison, choices)
+  report.write(comparison, Plan(comparison))
+}
+
+// The rows under this title, with one space between words.
+fn rows(title: Str, written: Str) -> List<Text> {
+  rest = written.cut_text("\n{title}\n").1 else return []
+  rest.cut_text("\n\n").0.lines().map(line => line.words().list().join(" "))
+}
+
+fn is_clean(written: Str) -> Bool {
+  written.ends_with("\n0 faults, 0 corrections, 0 left to fix by hand\n")
+}
+
+test "ignoring covers the contents and the click area, whatever is said of them" {
+  ordinary = [Entry { ..button("ok", [0, 0, 90, 60], [0, 0, 90, 60]), children: [icon("tick", 0)] }]
+  wide = [
+    Entry { ..button("ok", [99, 0, 90, 60], [0, 0, 90, 60]), children: [icon("tick", 0, 80)] },
+  ]
+  written =
+    outcome(ordinary, wide, [ignore("ok"), Choice { element: "ok/*", ignore: each(true, false) }])
+  expect is_clean(written) and rows("Your choices", written) == ["ok ignored"]
+}
+
+test "false undoes an earlier true, and not a later one" {
+  stale = [icon("map", 1840), icon("menu", 1840, top: 900)]
+  heed = Choice { element: "map", ignore: false }
+  written = outcome(stale, stale, [ignore("*"), heed])
+  expect rows("Your choices", written) == ["menu ignored"]
+  expect rows("Corrections", written) == ["map x +640 to 60x60 at 2480,0"]
+  expect is_clean(outcome(stale, stale, [heed, ignore("*")]))
+}
+
+test "neither a click area nor an element with no partner is matched" {
+  ok = button("ok", [0, 0, 90, 60], [0, 0, 90, 60])
+  written = outcome(
+    [ok],
+    [ok, icon("new", 500)],
+    [ignore("ok/*"), ignore("new"), ignore("ok/(click area)")],
+  )
+  expect rows("Your choices", written) == [
+    "ok/* matches no paired element",
+    "new matches no paired element",
+    "ok/(click area) matches no paired element",
+  ]
+  expect rows("Not paired, and so not checked", written.cut_text("Your choices").1 else "")
+    == ["new only in the ultrawide capture"]
+}
+
+test "an ignored icon is no reason to correct the frame that stretched it" {
+  ordinary = [frame("bag", [0, 0, 300, 60], [icon("gem", 0)])]
+  wide = [frame("bag", [0, 0, 400, 60], [icon("gem", 0, 80)])]
+  expect not is_clean(outcome(ordinary, wide, []))
+  expect is_clean(outcome(ordinary, wide, [ignore("bag/gem")]))
+}
+
+test "nor is an ignored title a reason to center its dialog" {
+  stale = [icon("title", 930), icon("ok", 700, top: 500)]
+  expect rows("Corrections", outcome(stale, stale, [])).size == 2
+  expect is_clean(outcome(stale, stale, [ignore("title")]))
+}
+
+test "nor is an ignored neighbor a reason to move" {
+  stale = [icon("tip", 1200), icon("bar", 1280, 300)]
+  expect rows("Corrections", outcome(stale, stale, [])).size == 2
+  expect is_clean(outcome(stale, stale, [ignore("bar")]))
+}
+
+test "nor is an overlap with what's ignored" {
+  (ordinary, wide) = ([icon("a", 20), icon("b", 340)], [icon("a", 340), icon("b", 340)])
+  expect rows("Corrections", outcome(ordinary, wide, [])) == ["a x -320 to 60x60 at 20,0"]
+  expect is_clean(outcome(ordinary, wide, [ignore("b")]))
+}
+
+test "a parent carries what's ignored, but not off the screen" {
+  ordinary = [frame("map", [1700, 0, 200, 200], [icon("tag", 1710)])]
+  written =
+    outcome(ordinary, [frame("map", [1700, 0, 200, 200], [icon("tag", 2000)])], [ignore("map/tag")])
+  expect rows("Corrections", written) == ["map x +500 to 200x200 at 2200,0"]
+  expect rows("Left after the corrections", written)
+    == ["held back map a full correction would push something off the screen"]
+}
