@@ -110,12 +110,17 @@ pub fn natural_anchor(span: Span, room: Int) -> Anchor {
   }
 }
 
-// The same, from the file's own numbers. Rounding to whole pixels can take a center into the next
-// third, so this uses thousandths.
-pub fn unrounded_natural_anchor(bounds: Bounds, parent: Bounds, axis: Axis) -> Anchor {
+// A span in its parent, and the room there, from the file's own numbers. Rounding to whole pixels
+// can take a center into the next third, so this uses thousandths.
+pub fn unrounded_place(bounds: Bounds, parent: Bounds, axis: Axis) -> (Span, Int) {
   fine = Scale { from: 1, to: 1000 }
   room = fine.rounded(parent).along(axis)
-  natural_anchor(fine.rounded(bounds).along(axis).within(room), room.size)
+  (fine.rounded(bounds).along(axis).within(room), room.size)
+}
+
+pub fn unrounded_natural_anchor(bounds: Bounds, parent: Bounds, axis: Axis) -> Anchor {
+  (span, room) = unrounded_place(bounds, parent, axis)
+  natural_anchor(span, room)
 }
 
 pub const fixed_anchors = [Anchor.start, Anchor.center, Anchor.end]

@@ -1,11 +1,32 @@
 // Works out what the player's choices come to for each element.
-import ./choices_file { Choice, Pattern }
-import ./comparison { Comparison }
+import ./anchors { Anchor }
+import ./choices_file { Across, Choice, Down, Pattern }
+import ./comparison { Chosen, Comparison }
+import ./geometry { Axis }
+import ./intent
+
+type Pick = fixed(Anchor) | natural
+
+table pick_across(word: Across) -> Pick {
+  :left    => :fixed(:start)
+  :center  => :fixed(:center)
+  :right   => :fixed(:end)
+  :natural => :natural
+}
+
+table pick_down(word: Down) -> Pick {
+  :top     => :fixed(:start)
+  :middle  => :fixed(:center)
+  :bottom  => :fixed(:end)
+  :natural => :natural
+}
 
 // What the choices that match one element say, between them.
-data Wish { is_ignored: Bool = false }
+data Wish { across: Pick? = none, down: Pick? = none, is_ignored: Bool = false }
 
 fn Wish.override(edit self, choice: Choice) {
+  if choice.across is some(word) { @across = pick_across(word) }
+  if choice.down is some(word) { @down = pick_down(word) }
   if choice.ignore is some(is_ignored) { @is_ignored = is_ignored }
 }
 
@@ -44,9 +65,29 @@ fn find_ignored(comparison: Comparison, wishes: [Wish]) -> Set<Size> {
   ignored
 }
 
+fn find_anchors(comparison: Comparison, axis: Axis, picks: [Pick?]) -> Map<Size, Anchor> {
+  var chosen = Map<Size, Anchor>(), naturals = Set<Size>()
+  for index, pick in picks {
+    if not comparison.takes_anchors(index) { continue }
+
+    match pick {
+      some(:fixed(anchor)) => chosen[index] = anchor
+      some(:natural) => if not intent.filled_parent(comparison, index, axis) { naturals.add(index) }
+      none => {}
+    }
+  }
+
+  for index, anchor in intent.natural_anchors(comparison, axis, naturals) { chosen[index] = anchor }
+  chosen
+}
+
 // The pairing and the scale stay as they are.
 pub fn apply(edit comparison: Comparison, choices: [Choice]) {
   (wishes, unmatched) = match_all(comparison, choices)
   comparison.unmatched = unmatched
   comparison.ignored = find_ignored(comparison, wishes)
+  comparison.chosen = Chosen {
+    across: find_anchors(comparison, :horizontal, wishes.map(wish => wish.across)),
+    down: find_anchors(comparison, :vertical, wishes.map(wish => wish.down)),
+  }
 }

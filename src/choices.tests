@@ -95,3 +95,75 @@ test "a parent carries what's ignored, but not off the screen" {
   expect rows("Left after the corrections", written)
     == ["held back map a full correction would push something off the screen"]
 }
+
+fn across(element: Str, word: Across) -> Choice { Choice { element, across: word } }
+
+test "every anchor passes over a wrapper and a zoomed backdrop, and natural over what's full" {
+  wrapper = Entry { name: "wrapper", children: [icon("a", 20)] }
+  bar = frame("bar", [96, 900, 1728, 60])
+  ordinary = [Entry { ..picture("sky", [0, 0, 1920, 1080]), name: "sky" }, wrapper, bar]
+  wide = [Entry { ..picture("sky", [0, -180, 2560, 1440]), name: "sky" }, wrapper, bar]
+  expect outcome(ordinary, wide, [across("*", :left), across("*", :natural)])
+    == outcome(ordinary, wide, [])
+  expect rows("Your choices", outcome(ordinary, wide, [across("*", :right), across("*/*", :right)]))
+    == ["wrapper/a across right", "bar across right"]
+}
+
+test "natural goes by all the neighbors, whatever is chosen for them, unless they're ignored" {
+  stale = [icon("a", 1180), icon("b", 1260)]
+  expect rows("Your choices", outcome(stale, stale, [across("a", :left), across("b", :natural)]))
+    == ["a across left", "b across center"]
+  expect rows("Your choices", outcome(stale, stale, [ignore("a"), across("b", :natural)]))
+    == ["a ignored", "b across right"]
+}
+
+test "natural is worked out in a parent of the ordinary size too" {
+  stale = [frame("bag", [0, 0, 300, 60], [icon("a", 20), icon("b", 100), icon("c", 230)])]
+  expect rows("Your choices", outcome(stale, stale, [across("bag/*", :natural)]))
+    == ["bag/a across (left)", "bag/b across (left)", "bag/c across (right)"]
+}
+
+test "a neighbor doesn't follow a choice, nor does it hold the chosen one back" {
+  (ordinary, wide) = ([icon("a", 20), icon("b", 100)], [icon("a", 340), icon("b", 420)])
+  expect rows("Corrections", outcome(ordinary, wide, [across("a", :left)]))
+    == ["a x -320 to 60x60 at 20,0"]
+}
+
+test "a title that's given the center takes its dialog along, but for what's chosen otherwise" {
+  // The glow stretches harmlessly, so the title beside it would be left alone.
+  dialog: List<Entry> = [icon("title", 930), icon("ok", 700, top: 500), icon("no", 1100, top: 500)]
+  ordinary = dialog + [frame("glow", [900, 0, 120, 60])]
+  wide = dialog + [frame("glow", [900, 0, 760, 60])]
+  expect is_clean(outcome(ordinary, wide, []))
+  expect rows("Corrections", outcome(ordinary, wide, [
+    across("title", :center),
+    across("no", :left),
+  ])) == ["title x +320 to 60x60 at 1250,0", "ok x +320 to 60x60 at 1020,500"]
+}
+
+test "children and a click area follow what takes an anchor" {
+  ordinary = [
+    Entry {
+      ..button("ok", [0, 0, 300, 60], [0, 0, 300, 60]),
+      children: [frame("tick", [240, 0, 60, 60])],
+    },
+  ]
+  wide = [
+    Entry {
+      ..button("ok", [0, 0, 400, 60], [0, 0, 400, 60]),
+      children: [frame("tick", [340, 0, 60, 60])],
+    },
+  ]
+  var comparison = compare(ordinary, wide)
+  apply(edit comparison, [across("ok", :right)])
+  plan = Plan(comparison)
+  expect [1, 2, 3].map(
+    index => (plan.x[index].span.start, plan.x[index].span.size, plan.is_corrected(index))
+  ) == [(640, 300, true), (640, 300, false), (880, 60, false)]
+}
+
+test "neighbors with the same anchor stop short together" {
+  ordinary = [icon("a", -30), icon("b", 50)]
+  written = outcome(ordinary, [icon("a", 290), icon("b", 370)], [across("*", :left)])
+  expect rows("Corrections", written) == ["a x -290 to 60x60 at 0,0", "b x -290 to 60x60 at 80,0"]
+}

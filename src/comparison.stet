@@ -1,5 +1,5 @@
 // The two captures side by side. Indexes here are those of the ultrawide capture.
-import ./anchors { Sighting }
+import ./anchors { Anchor, Sighting }
 import ./geometry { Axis, Rect }
 import ./layout { Layout, Role, screen_index }
 import ./pairing
@@ -13,6 +13,16 @@ pub data Original {
   home: Rect,    // Its ordinary rectangle, at the ultrawide capture's scale.
 }
 
+// The anchors that the player has chosen, for the elements that take them.
+pub data Chosen { across: Map<Size, Anchor> = Map(), down: Map<Size, Anchor> = Map() }
+
+pub fn Chosen.anchor(self, index: Size, axis: Axis) -> Anchor? {
+  match axis {
+    :horizontal => @across.get(index)
+    :vertical => @down.get(index)
+  }
+}
+
 pub data Comparison {
   ordinary: Layout,
   wide: Layout,
@@ -21,6 +31,7 @@ pub data Comparison {
 
   // What the player's choices come to, which choices.stet fills in.
   ignored: Set<Size> = Set(),  // This includes all that's in an ignored element.
+  chosen: Chosen = Chosen {},
   unmatched: List<Text> = [],  // The `element` of each choice that matches nothing.
 } where originals.size == wide.elements.size
 
@@ -175,3 +186,10 @@ pub fn Comparison.paired(self) -> List<Size> {
 
 // The paired elements that the player doesn't ignore.
 pub fn Comparison.judged(self) -> List<Size> { @paired().filter(index => not @ignored.has(index)) }
+
+// A chosen anchor passes over a wrapper with no rectangle, a zoomed backdrop and what's ignored.
+pub fn Comparison.takes_anchors(self, index: Size) -> Bool {
+  @originals[index] is some(original)
+    and original.role is :icon | :panel | :plain
+    and not @ignored.has(index)
+}

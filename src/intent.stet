@@ -2,7 +2,7 @@
 // only arises in a parent that has changed size, since every anchor gives the same place otherwise.
 import ./anchors { Anchor, Sighting, fills, natural_anchor }
 import ./clusters
-import ./comparison { Comparison }
+import ./comparison { Chosen, Comparison }
 import ./faults
 import ./geometry { Axis, Span }
 import ./layout { screen_index }
@@ -166,10 +166,19 @@ fn has_left_the_middle(cluster: [Member], edge: Anchor) -> Bool {
     and not is_separate_thing(cluster, edge)
 }
 
+// A chosen anchor outranks any verdict.
+fn overruled(cluster: [Member], verdicts: [Anchor], chosen: fn(Size) -> Anchor?) -> List<Anchor> {
+  List.filled_by(cluster.size, at => chosen(cluster[at].index) else verdicts[at])
+}
+
 // Returns the anchors for each cluster in one parent. Something in the middle third may keep to an
 // edge. But if a centered sibling has wrongly done the same, they're taken for parts of one dialog.
-fn judge_family(family: [List<Member>], suspects: Set<Size>) -> List<List<Anchor>> {
-  var verdicts = family.map(cluster => judge_cluster(cluster, suspects))
+fn judge_family(
+  family: [List<Member>],
+  chosen: fn(Size) -> Anchor?,
+  suspects: Set<Size>,
+) -> List<List<Anchor>> {
+  var verdicts = family.map(cluster => overruled(cluster, judge_cluster(cluster, suspects), chosen))
   wrong_edges = [Anchor.start, Anchor.end].filter(edge => any at in 0..family.size {
     is_recentered(family[at], verdicts[at], edge)
   })
@@ -177,7 +186,8 @@ fn judge_family(family: [List<Member>], suspects: Set<Size>) -> List<List<Anchor
   for edge in wrong_edges {
     for at, cluster in family {
       if has_left_the_middle(cluster, edge) {
-        verdicts[at] = verdicts[at].map(anchor => if anchor == edge { :center } else { anchor })
+        centered = verdicts[at].map(anchor => if anchor == edge { Anchor.center } else { anchor })
+        verdicts[at] = overruled(cluster, centered, chosen)
       }
     }
   }
@@ -217,10 +227,48 @@ fn clusters_of(comparison: Comparison, siblings: [Member]) -> List<List<Member>>
   found
 }
 
+fn unrounded_home(comparison: Comparison, index: Size, axis: Axis) -> (Span, Int) {
+  parent_bounds = ordinary_bounds(comparison, comparison.wide.elements[index].parent)
+  anchors.unrounded_place(ordinary_bounds(comparison, index), parent_bounds, axis)
+}
+
+pub fn filled_parent(comparison: Comparison, index: Size, axis: Axis) -> Bool {
+  (home, room) = unrounded_home(comparison, index, axis)
+  fills(home, room)
+}
+
+// The natural anchor of each element that's `asked` about. Neighbors go by the center of them all.
+pub fn natural_anchors(comparison: Comparison, axis: Axis, asked: Set<Size>) -> Map<Size, Anchor> {
+  var naturals = Map<Size, Anchor>()
+  for parent in Set.of(asked.map(index => comparison.wide.elements[index].parent)) {
+    siblings = comparison.wide.elements[parent].children
+      .filter(index => comparison.takes_anchors(index))
+      .map(index => Member(comparison, index, axis, has_stretched_icon: false))
+    for cluster in clusters_of(comparison, siblings) {
+      (first, room) = unrounded_home(comparison, cluster[0].index, axis)
+      var home = first
+      for member in cluster {
+        home = home.joined(unrounded_home(comparison, member.index, axis).0)
+      }
+
+      for member in cluster {
+        if asked.has(member.index) { naturals[member.index] = natural_anchor(home, room) }
+      }
+    }
+  }
+
+  naturals
+}
+
 // Returns the anchor that each element should have, or none if it's right as it is. Only an element
 // with nothing in it is ever told to stretch, which placement.stet relies on. `suspects` are the
 // elements whose anchors have proved to cause an overlap.
-pub fn better_anchors(comparison: Comparison, axis: Axis, suspects: Set<Size>) -> List<Advice?> {
+pub fn better_anchors(
+  comparison: Comparison,
+  axis: Axis,
+  chosen: Chosen,
+  suspects: Set<Size>,
+) -> List<Advice?> {
   has_stretched_icon = find_stretched_icons(comparison, axis)
   var better = List<Advice?>.filled(comparison.wide.elements.size, none)
   var families = Map<Size, List<Member>>()
@@ -239,7 +287,11 @@ pub fn better_anchors(comparison: Comparison, axis: Axis, suspects: Set<Size>) -
 
   for _, siblings in families {
     family = clusters_of(comparison, siblings)
-    for cluster_at, verdicts in judge_family(family, suspects) {
+    for cluster_at, verdicts in judge_family(
+      family,
+      index => chosen.anchor(index, axis),
+      suspects,
+    ) {
       var companies = Map<Anchor, Size>()
       for at, anchor in verdicts {
         member = family[cluster_at][at]

@@ -183,8 +183,8 @@ fn place_along(comparison: Comparison, axis: Axis, better_anchors: [Advice?]) ->
 fn plan_with(comparison: Comparison, suspects: Set<Size>) -> Plan {
   claim result.keeps_the_rules(comparison)
 
-  better_x_anchors = intent.better_anchors(comparison, :horizontal, suspects)
-  better_y_anchors = intent.better_anchors(comparison, :vertical, suspects)
+  better_x_anchors = intent.better_anchors(comparison, :horizontal, comparison.chosen, suspects)
+  better_y_anchors = intent.better_anchors(comparison, :vertical, comparison.chosen, suspects)
   Plan {
     x: place_along(comparison, :horizontal, better_x_anchors),
     y: place_along(comparison, :vertical, better_y_anchors),

@@ -40,13 +40,23 @@ fn anchor_rows(comparison: Comparison) -> List<List<Text>> {
     )
 }
 
-fn choice_rows(comparison: Comparison) -> List<List<Text>> {
+// An anchor is in parentheses if the parent has or is given its ordinary size.
+fn chosen_text(comparison: Comparison, plan: Plan, index: Size, axis: Axis) -> Text? {
+  word = (try comparison.chosen.anchor(index, axis)).word(axis)
+  field = if axis is :horizontal { "across" } else { "down" }
+  parent = plan.rect(comparison.wide.elements[index].parent)
+  has_effect = comparison.sighting_at(index, axis, plan.rect(index), parent).has_new_room()
+  if has_effect { "{field} {word}" } else { "{field} ({word})" }
+}
+
+fn choice_rows(comparison: Comparison, plan: Plan) -> List<List<Text>> {
   var rows = List<List<Text>>()
   for index in comparison.paired() {
-    if comparison.ignored.has(index)
-        and not comparison.ignored.has(comparison.wide.elements[index].parent) {
-      rows.push([comparison.wide.label(index), "ignored"])
-    }
+    if comparison.ignored.has(comparison.wide.elements[index].parent) { continue }
+
+    chosen = Axis.all.filter_map(axis => chosen_text(comparison, plan, index, axis)).join(", ")
+    text = if comparison.ignored.has(index) { "ignored" } else { chosen }
+    if not text.is_empty() { rows.push([comparison.wide.label(index), text]) }
   }
 
   for element in comparison.unmatched { rows.push([element, "matches no paired element"]) }
@@ -178,7 +188,7 @@ pub fn write(comparison: Comparison, plan: Plan) -> Text {
   remaining = remaining_rows(comparison, plan)
   heading(comparison)
     + section("Anchors", anchor_rows(comparison))
-    + section("Your choices", choice_rows(comparison))
+    + section("Your choices", choice_rows(comparison, plan))
     + section("Not paired, and so not checked", unpaired_rows(comparison))
     + section("Faults", found)
     + section("Corrections", corrections)
