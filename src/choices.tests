@@ -167,3 +167,20 @@ test "neighbors with the same anchor stop short together" {
   written = outcome(ordinary, [icon("a", 290), icon("b", 370)], [across("*", :left)])
   expect rows("Corrections", written) == ["a x -290 to 60x60 at 0,0", "b x -290 to 60x60 at 80,0"]
 }
+
+test "an overlap that a choice causes is left to fix, though the other element could give way" {
+  ordinary = [icon("quest", 1100), icon("map", 1420)]
+  written = outcome(ordinary, [icon("quest", 1420), icon("map", 1740)], [across("quest", :right)])
+  expect rows("Corrections", written) == ["quest x +320 to 60x60 at 1740,0"]
+  expect rows("Left after the corrections", written) == ["new overlap quest overlaps map"]
+}
+
+test "an overlap that the game caused is still mended, but only by what has no chosen anchor" {
+  (ordinary, wide) = ([icon("a", 20), icon("b", 340)], [icon("a", 340), icon("b", 340)])
+  expect rows("Corrections", outcome(ordinary, wide, [across("b", :left)]))
+    == ["a x -320 to 60x60 at 20,0"]
+
+  written = outcome(ordinary, wide, [across("a", :center)])
+  expect rows("Corrections", written) == []
+  expect rows("Left after the corrections", written) == ["new overlap a overlaps b"]
+}

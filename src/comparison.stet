@@ -16,6 +16,8 @@ pub data Original {
 // The anchors that the player has chosen, for the elements that take them.
 pub data Chosen { across: Map<Size, Anchor> = Map(), down: Map<Size, Anchor> = Map() }
 
+pub fn Chosen.is_empty(self) -> Bool { @across.is_empty() and @down.is_empty() }
+
 pub fn Chosen.anchor(self, index: Size, axis: Axis) -> Anchor? {
   match axis {
     :horizontal => @across.get(index)

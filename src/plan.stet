@@ -1,6 +1,6 @@
 // Works out the corrections, and the layout that they give.
 import ./anchors { Anchor, Sighting }
-import ./comparison { Comparison }
+import ./comparison { Chosen, Comparison }
 import ./faults
 import ./geometry { Axis, Rect, Span }
 import ./intent { Advice }
@@ -180,11 +180,11 @@ fn place_along(comparison: Comparison, axis: Axis, better_anchors: [Advice?]) ->
   placement.place(parts_along(comparison, axis, better_anchors))
 }
 
-fn plan_with(comparison: Comparison, suspects: Set<Size>) -> Plan {
+fn plan_with(comparison: Comparison, chosen: Chosen, suspects: Set<Size>) -> Plan {
   claim result.keeps_the_rules(comparison)
 
-  better_x_anchors = intent.better_anchors(comparison, :horizontal, comparison.chosen, suspects)
-  better_y_anchors = intent.better_anchors(comparison, :vertical, comparison.chosen, suspects)
+  better_x_anchors = intent.better_anchors(comparison, :horizontal, chosen, suspects)
+  better_y_anchors = intent.better_anchors(comparison, :vertical, chosen, suspects)
   Plan {
     x: place_along(comparison, :horizontal, better_x_anchors),
     y: place_along(comparison, :vertical, better_y_anchors),
@@ -193,16 +193,32 @@ fn plan_with(comparison: Comparison, suspects: Set<Size>) -> Plan {
   }
 }
 
+// Leaves out the overlaps that only the chosen anchors cause, which are for the player to fix.
+fn not_from_choices(
+  comparison: Comparison,
+  suspects: Set<Size>,
+  take overlaps: List<(Size, Size)>,
+) -> List<(Size, Size)> {
+  if overlaps.is_empty() or comparison.chosen.is_empty() { return overlaps }
+
+  guessed = plan_with(comparison, Chosen {}, suspects)
+  overlaps.filter(((first, second)) => {
+    on_screen = guessed.rect(first).clipped(comparison.wide.screen())
+    on_screen.overlaps(guessed.rect(second), comparison.scale.tolerance())
+  })
+}
+
 // An anchor can look right and still run an element into another. So this tries a plan, suspects
 // whatever overlaps in it, and tries again. It returns the suspects that left the fewest overlaps.
 fn find_suspects(comparison: Comparison) -> Set<Size> {
   var suspects = Set<Size>(), best = Set<Size>(), fewest = Int.max_value()
   loop {
-    overlaps = faults.new_overlaps(comparison, plan_with(comparison, suspects).rects())
+    tried = plan_with(comparison, comparison.chosen, suspects)
+    overlaps = faults.new_overlaps(comparison, tried.rects())
     if overlaps.size < fewest { (best, fewest) = (suspects, overlaps.size) }
 
     known = suspects.size
-    for (first, second) in overlaps {
+    for (first, second) in not_from_choices(comparison, suspects, overlaps) {
       // Moving an ancestor that they share would move them both.
       shared = comparison.wide.common_ancestor(first, second)
       lineages = comparison.wide.lineage(first) + comparison.wide.lineage(second)
@@ -216,5 +232,5 @@ fn find_suspects(comparison: Comparison) -> Set<Size> {
 pub fn Plan.new(comparison: Comparison) -> Plan {
   claim result.keeps_the_rules(comparison)
 
-  plan_with(comparison, find_suspects(comparison))
+  plan_with(comparison, comparison.chosen, find_suspects(comparison))
 }
