@@ -184,3 +184,14 @@ test "an overlap that the game caused is still mended, but only by what has no c
   expect rows("Corrections", written) == []
   expect rows("Left after the corrections", written) == ["new overlap a overlaps b"]
 }
+
+test "in a parent that's given its ordinary size, a choice doesn't even reword a fault" {
+  ordinary = [frame("bag", [0, 0, 300, 60], [icon("gem", 20)])]
+  wide = [frame("bag", [0, 0, 400, 60], [icon("gem", 200)])]
+  written = outcome(ordinary, wide, [across("bag", :left), across("bag/gem", :right)])
+  expect rows("Your choices", written) == ["bag across left", "bag/gem across (right)"]
+  expect rows("Faults", written) == [
+    "wrong size bag has the anchor stretch, should have left",
+    "stray bag/gem has the anchor adrift, should have left",
+  ]
+}

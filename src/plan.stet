@@ -180,11 +180,31 @@ fn place_along(comparison: Comparison, axis: Axis, better_anchors: [Advice?]) ->
   placement.place(parts_along(comparison, axis, better_anchors))
 }
 
+// A choice changes nothing in a parent that's given its ordinary size, not even who stops short
+// together. So what's in such a parent gets the advice that it would without the choices.
+fn advise(
+  comparison: Comparison,
+  axis: Axis,
+  chosen: Chosen,
+  suspects: Set<Size>,
+) -> List<Advice?> {
+  advice = intent.better_anchors(comparison, axis, chosen, suspects)
+  if chosen.is_empty() { return advice }
+
+  parts = parts_along(comparison, axis, advice)
+  if not parts.any(part => parts[part.parent].is_resized) { return advice }
+
+  guesses = intent.better_anchors(comparison, axis, Chosen {}, suspects)
+  List.filled_by(parts.size, index => {
+    if parts[parts[index].parent].is_resized { guesses[index] } else { advice[index] }
+  })
+}
+
 fn plan_with(comparison: Comparison, chosen: Chosen, suspects: Set<Size>) -> Plan {
   claim result.keeps_the_rules(comparison)
 
-  better_x_anchors = intent.better_anchors(comparison, :horizontal, chosen, suspects)
-  better_y_anchors = intent.better_anchors(comparison, :vertical, chosen, suspects)
+  better_x_anchors = advise(comparison, :horizontal, chosen, suspects)
+  better_y_anchors = advise(comparison, :vertical, chosen, suspects)
   Plan {
     x: place_along(comparison, :horizontal, better_x_anchors),
     y: place_along(comparison, :vertical, better_y_anchors),
