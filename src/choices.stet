@@ -77,7 +77,8 @@ fn find_anchors(comparison: Comparison, axis: Axis, picks: [Pick?]) -> Map<Size,
     }
   }
 
-  for index, anchor in intent.natural_anchors(comparison, axis, naturals) { chosen[index] = anchor }
+  found = intent.natural_anchors(comparison, axis, naturals, chosen)
+  for index, anchor in found { chosen[index] = anchor }
   chosen
 }
 

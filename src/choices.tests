@@ -195,3 +195,22 @@ test "in a parent that's given its ordinary size, a choice doesn't even reword a
     "stray bag/gem has the anchor adrift, should have left",
   ]
 }
+
+fn panel(left: Int, width: Int) -> Entry {
+  Entry { ..frame("panel", [left, 0, width, 300]), kind: :panel }
+}
+
+test "a stretched panel that takes an anchor is a neighbor of what's on it" {
+  (ordinary, wide) =
+    ([panel(560, 800), icon("close", 1290)], [panel(560, 1440), icon("close", 1930)])
+  expect rows("Your choices", outcome(ordinary, wide, [across("*", :natural)]))
+    == ["panel across center", "close across center"]
+  expect rows("Your choices", outcome(ordinary, wide, [across("close", :natural)]))
+    == ["close across right"]
+}
+
+test "and it stops short with them" {
+  (ordinary, wide) = ([panel(-30, 600), icon("close", 500)], [panel(0, 1200), icon("close", 1140)])
+  expect rows("Corrections", outcome(ordinary, wide, [across("*", :left)]))
+    == ["panel width -600 to 600x300 at 0,0", "close x -610 to 60x60 at 530,0"]
+}

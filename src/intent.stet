@@ -21,6 +21,7 @@ data Member {
   distorts_icon: Bool,  // It stretches, and so does an icon that it is or holds.
   is_backdrop: Bool,  // It covered the ordinary screen, evenly.
   stands_apart: Bool,  // A backdrop, what fills its parent or a stretching panel joins no cluster.
+  is_stretching_panel: Bool,  // That's the only reason that it stands apart.
   is_blank_sheet: Bool,  // There's nothing on it or in it that stretching could distort.
 }
 
@@ -55,6 +56,8 @@ fn Member.new(comparison: Comparison, index: Size, axis: Axis, has_stretched_ico
   parent_bounds = ordinary_bounds(comparison, element.parent)
   is_full = fills_screen(comparison, index, axis)
   is_backdrop = is_full and is_centered(sighting.home, sighting.home_room)
+  is_large = is_backdrop or fills(sighting.home, sighting.home_room)
+  is_stretching_panel = role is :panel and anchor is :stretch and not is_large
   is_empty = element.children.is_empty() and element.click_area is none
   Member {
     index,
@@ -64,9 +67,8 @@ fn Member.new(comparison: Comparison, index: Size, axis: Axis, has_stretched_ico
     // A frame across the whole screen is right to stretch, so the blame passes to what's in it.
     distorts_icon: has_stretched_icon and (role is :icon or not is_full),
     is_backdrop,
-    stands_apart: is_backdrop
-      or fills(sighting.home, sighting.home_room)
-      or (role is :panel and anchor is :stretch),
+    stands_apart: is_large or is_stretching_panel,
+    is_stretching_panel,
     is_blank_sheet: is_empty and (role is :panel or (role is :plain and element.art.is_empty())),
   }
 }
@@ -227,6 +229,18 @@ fn clusters_of(comparison: Comparison, siblings: [Member]) -> List<List<Member>>
   found
 }
 
+// A panel that takes a chosen anchor stops stretching, and so moves with its neighbors.
+fn clusters_once_chosen(
+  comparison: Comparison,
+  siblings: [Member],
+  is_chosen: fn(Size) -> Bool,
+) -> List<List<Member>> {
+  clusters_of(comparison, siblings.map(member => {
+    joins = member.is_stretching_panel and is_chosen(member.index)
+    Member { ..member, stands_apart: member.stands_apart and not joins }
+  }))
+}
+
 fn unrounded_home(comparison: Comparison, index: Size, axis: Axis) -> (Span, Int) {
   parent_bounds = ordinary_bounds(comparison, comparison.wide.elements[index].parent)
   anchors.unrounded_place(ordinary_bounds(comparison, index), parent_bounds, axis)
@@ -238,13 +252,23 @@ pub fn filled_parent(comparison: Comparison, index: Size, axis: Axis) -> Bool {
 }
 
 // The natural anchor of each element that's `asked` about. Neighbors go by the center of them all.
-pub fn natural_anchors(comparison: Comparison, axis: Axis, asked: Set<Size>) -> Map<Size, Anchor> {
+// `fixed` has the other anchors that are chosen.
+pub fn natural_anchors(
+  comparison: Comparison,
+  axis: Axis,
+  asked: Set<Size>,
+  fixed: Map<Size, Anchor>,
+) -> Map<Size, Anchor> {
   var naturals = Map<Size, Anchor>()
   for parent in Set.of(asked.map(index => comparison.wide.elements[index].parent)) {
     siblings = comparison.wide.elements[parent].children
       .filter(index => comparison.takes_anchors(index))
       .map(index => Member(comparison, index, axis, has_stretched_icon: false))
-    for cluster in clusters_of(comparison, siblings) {
+    for cluster in clusters_once_chosen(
+      comparison,
+      siblings,
+      index => asked.has(index) or fixed.has(index),
+    ) {
       (first, room) = unrounded_home(comparison, cluster[0].index, axis)
       var home = first
       for member in cluster {
@@ -285,16 +309,22 @@ pub fn better_anchors(
     }
   }
 
+  var verdicts = List.filled(better.size, Anchor.adrift)
   for _, siblings in families {
-    family = clusters_of(comparison, siblings)
-    for cluster_at, verdicts in judge_family(
-      family,
-      index => chosen.anchor(index, axis),
-      suspects,
-    ) {
+    var family = clusters_of(comparison, siblings)
+    for cluster_at, judged in judge_family(family, index => chosen.anchor(index, axis), suspects) {
+      for at, anchor in judged { verdicts[family[cluster_at][at].index] = anchor }
+    }
+
+    if not chosen.is_empty() and siblings.any(member => member.is_stretching_panel) {
+      family =
+        clusters_once_chosen(comparison, siblings, index => chosen.anchor(index, axis) is not none)
+    }
+
+    for cluster in family {
       var companies = Map<Anchor, Size>()
-      for at, anchor in verdicts {
-        member = family[cluster_at][at]
+      for member in cluster {
+        anchor = verdicts[member.index]
         better[member.index] =
           member.change_to(anchor, companies.get_or_insert(anchor, member.index))
       }
