@@ -57,8 +57,25 @@ fn match_all(comparison: Comparison, choices: [Choice]) -> (List<Wish>, List<Tex
 }
 
 fn find_ignored(comparison: Comparison, wishes: [Wish]) -> Set<Size> {
+  require wishes.size == comparison.wide.elements.size
+
+  // Just what the player asks to ignore is ignored, along with all that's in it.
+  claim every index in 1..wishes.size {
+    result.has(index)
+      == (wishes[index].is_ignored or result.has(comparison.wide.elements[index].parent))
+  }
+
+  claim result.has(0) == wishes[0].is_ignored
+
   var ignored = Set<Size>()
   for index, element in comparison.wide.elements {
+    invariant every member in ignored { member < index }
+    invariant index == 0 or ignored.has(0) == wishes[0].is_ignored
+    invariant every done in 1..index {
+      ignored.has(done)
+        == (wishes[done].is_ignored or ignored.has(comparison.wide.elements[done].parent))
+    }
+
     if wishes[index].is_ignored or ignored.has(element.parent) { ignored.add(index) }
   }
 

@@ -138,6 +138,10 @@ fn add_new(
     (old overlaps).has(pair) or (pair.0 > 0 and pair.1 > 0 and were_apart(comparison, pair))
   }
 
+  claim every pair in overlaps {
+    (old overlaps).has(pair) or any other in others { pair == ordered(member, other) }
+  }
+
   claim every other in others {
     if are_strangers(comparison, ordered(member, other)) { overlaps.has(ordered(member, other)) }
   }
@@ -154,6 +158,7 @@ fn add_new(
 fn sweep(comparison: Comparison, rects: [Rect], members: [Size]) -> List<(Size, Size)> {
   proved require every member in members { 0 < member < rects.size }
   claim every pair in result { pair.0 > 0 and pair.1 > 0 and were_apart(comparison, pair) }
+  claim every pair in result { members.has(pair.0) and members.has(pair.1) }
   claim every a in members {
     every b in members { a == b or is_swept(comparison, rects, result, a, b) }
   }
@@ -163,6 +168,7 @@ fn sweep(comparison: Comparison, rects: [Rect], members: [Size]) -> List<(Size, 
   var overlaps = List<(Size, Size)>()
   for at, member in order {
     invariant every pair in overlaps { pair.0 > 0 and pair.1 > 0 and were_apart(comparison, pair) }
+    invariant every pair in overlaps { members.has(pair.0) and members.has(pair.1) }
     invariant every done in 0..at {
       every later in done + 1..order.size {
         is_swept(comparison, rects, overlaps, order[done], order[later])
@@ -178,6 +184,7 @@ fn sweep(comparison: Comparison, rects: [Rect], members: [Size]) -> List<(Size, 
 pub fn new_overlaps(comparison: Comparison, rects: [Rect]) -> List<(Size, Size)> {
   require rects.size == comparison.wide.elements.size
   claim every pair in result { were_apart(comparison, pair) }
+  claim every pair in result { rules.are_heeded(comparison, pair) }
   claim every pair: (Size, Size) {
     if newly_overlap(comparison, rects, pair) { is_listed(comparison.wide, result, pair) }
   }
@@ -219,6 +226,11 @@ pub fn find(comparison: Comparison, rects: [Rect]) -> Faults {
       is_listed(comparison.wide, result.new_overlaps, pair)
     }
   }
+
+  // What the player ignores is in no fault.
+  claim every index in result.distorted_icons { not comparison.ignored.has(index) }
+  claim every index in result.separated_clicks { not comparison.ignored.has(index) }
+  claim every pair in result.new_overlaps { rules.are_heeded(comparison, pair) }
 
   Faults {
     distorted_icons: distorted_icons(comparison, rects),

@@ -236,7 +236,8 @@ pub spec fn is_accounted_for(parts: [Part], placed: [Placed], index: Int) -> Boo
       placed[index].correction,
       placed[index].span,
     )
-    and (part.goal is not none or placed[index].correction == Correction {})
+    and (part.goal is not none
+      or (placed[index].correction == Correction {} and not placed[index].is_held_back))
 }
 
 // It has the size that was planned for it, and has reached any goal.

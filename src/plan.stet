@@ -21,6 +21,11 @@ pub spec fn Plan.keeps_the_rules(self, comparison: Comparison) -> Bool {
   rules.are_kept(comparison, :horizontal, @x) and rules.are_kept(comparison, :vertical, @y)
 }
 
+spec fn Plan.is_as_chosen(self, comparison: Comparison, chosen: Chosen) -> Bool {
+  rules.are_as_chosen(comparison, :horizontal, chosen, @x)
+    and rules.are_as_chosen(comparison, :vertical, chosen, @y)
+}
+
 pub fn Plan.better_anchor(self, index: Size, axis: Axis) -> Anchor? {
   match axis {
     :horizontal => @better_x_anchors[index]?.anchor
@@ -101,27 +106,54 @@ spec fn is_fair(child: Child, part: Part, is_parent_resized: Bool, is_left_alone
       or (is_parent_resized and is_carried_home))
 }
 
+// What a part has to say for the child to end up where a chosen anchor puts it.
+spec fn obeys(child: Child, part: Part, is_parent_resized: Bool, anchor: Anchor) -> Bool {
+  opaque
+  if is_parent_resized {
+    (part.goal else part.home) is some(place) and child.is_home(place.start, place.size)
+  } else if part.goal is some(goal) {
+    child.is_placed_by(anchor, goal.start, goal.size)
+  } else {
+    child.is_placed_by(anchor, child.now.start, child.now.size)
+  }
+}
+
 spec fn describes(
   comparison: Comparison,
   axis: Axis,
+  chosen: Chosen,
   part: Part,
   parent: Part,
-  index: Int,
+  index: Size,
 ) -> Bool {
   element = comparison.wide.elements[index]
   part.parent == element.parent
     and part.span == element.rect.along(axis)
     and part.is_visible == rules.can_be_seen(comparison.wide, index)
     and placement.is_sized(part, parent)
+    and (part.goal is none or not comparison.ignored.has(index))
     and if rules.child_at(comparison, index, axis) is some(child) {
       is_fair(child, part, parent.is_resized, rules.is_left_alone(comparison, index))
+        and if chosen.anchor(index, axis) is some(anchor)
+            and not rules.is_left_alone(comparison, index) {
+              obeys(child, part, parent.is_resized, anchor)
+            } else {
+              true
+            }
     } else {
       true
     }
 }
 
-fn part_of(comparison: Comparison, axis: Axis, index: Size, parent: Part, advice: Advice?) -> Part {
-  claim describes(comparison, axis, result, parent, index)
+fn part_of(
+  comparison: Comparison,
+  axis: Axis,
+  chosen: Chosen,
+  index: Size,
+  parent: Part,
+  advice: Advice?,
+) -> Part {
+  claim describes(comparison, axis, chosen, result, parent, index)
 
   // Nothing is planned to vanish, which would hold it and its parent back far from any edge.
   claim if result.span.size > 0 {
@@ -145,7 +177,8 @@ fn part_of(comparison: Comparison, axis: Axis, index: Size, parent: Part, advice
   if element.role is not :group
       and original.role is not :cover
       and not comparison.ignored.has(index) {
-    part.goal = goal_of(sighting, advice?.anchor, parent.is_resized)
+    anchor = chosen.anchor(index, axis) else advice?.anchor
+    part.goal = goal_of(sighting, anchor, parent.is_resized)
     part.company = advice?.company
     if part.goal is some(goal) { size = goal.size }
   }
@@ -154,12 +187,17 @@ fn part_of(comparison: Comparison, axis: Axis, index: Size, parent: Part, advice
   part
 }
 
-fn parts_along(comparison: Comparison, axis: Axis, better_anchors: [Advice?]) -> List<Part> {
+fn parts_along(
+  comparison: Comparison,
+  axis: Axis,
+  chosen: Chosen,
+  better_anchors: [Advice?],
+) -> List<Part> {
   claim result.size == comparison.wide.elements.size and result.size > 0
   claim result[0].span == comparison.wide.elements[0].rect.along(axis) and not result[0].is_resized
   claim every index in 1..result.size {
     result[index].parent < index
-      and describes(comparison, axis, result[index], result[result[index].parent], index)
+      and describes(comparison, axis, chosen, result[index], result[result[index].parent], index)
   }
 
   wide = comparison.wide
@@ -168,16 +206,22 @@ fn parts_along(comparison: Comparison, axis: Axis, better_anchors: [Advice?]) ->
   ]
   for index in 1..wide.elements.size {
     parent = parts[wide.elements[index].parent]
-    parts.push(part_of(comparison, axis, index, parent, better_anchors[index]))
+    parts.push(part_of(comparison, axis, chosen, index, parent, better_anchors[index]))
   }
 
   parts
 }
 
-fn place_along(comparison: Comparison, axis: Axis, better_anchors: [Advice?]) -> List<Placed> {
+fn place_along(
+  comparison: Comparison,
+  axis: Axis,
+  chosen: Chosen,
+  better_anchors: [Advice?],
+) -> List<Placed> {
   claim rules.are_kept(comparison, axis, result)
+  claim rules.are_as_chosen(comparison, axis, chosen, result)
 
-  placement.place(parts_along(comparison, axis, better_anchors))
+  placement.place(parts_along(comparison, axis, chosen, better_anchors))
 }
 
 // A choice changes nothing in a parent that's given its ordinary size, not even who stops short
@@ -191,7 +235,7 @@ fn advise(
   advice = intent.better_anchors(comparison, axis, chosen, suspects)
   if chosen.is_empty() { return advice }
 
-  parts = parts_along(comparison, axis, advice)
+  parts = parts_along(comparison, axis, chosen, advice)
   if not parts.any(part => parts[part.parent].is_resized) { return advice }
 
   guesses = intent.better_anchors(comparison, axis, Chosen {}, suspects)
@@ -202,12 +246,13 @@ fn advise(
 
 fn plan_with(comparison: Comparison, chosen: Chosen, suspects: Set<Size>) -> Plan {
   claim result.keeps_the_rules(comparison)
+  claim result.is_as_chosen(comparison, chosen)
 
   better_x_anchors = advise(comparison, :horizontal, chosen, suspects)
   better_y_anchors = advise(comparison, :vertical, chosen, suspects)
   Plan {
-    x: place_along(comparison, :horizontal, better_x_anchors),
-    y: place_along(comparison, :vertical, better_y_anchors),
+    x: place_along(comparison, :horizontal, chosen, better_x_anchors),
+    y: place_along(comparison, :vertical, chosen, better_y_anchors),
     better_x_anchors,
     better_y_anchors,
   }
@@ -251,6 +296,7 @@ fn find_suspects(comparison: Comparison) -> Set<Size> {
 
 pub fn Plan.new(comparison: Comparison) -> Plan {
   claim result.keeps_the_rules(comparison)
+  claim result.is_as_chosen(comparison, comparison.chosen)
 
   plan_with(comparison, comparison.chosen, find_suspects(comparison))
 }

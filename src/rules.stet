@@ -1,7 +1,7 @@
 // What the corrections and the report promise, in the terms that the claims use. None of this is
 // ever run, and it calls nothing that decides on a correction or a fault.
-import ./anchors { Sighting }
-import ./comparison { Comparison }
+import ./anchors { Anchor, Sighting }
+import ./comparison { Chosen, Comparison }
 import ./geometry { Axis, Rect, Span }
 import ./layout { Layout }
 import ./layout_file
@@ -157,6 +157,12 @@ pub spec fn is_mended(comparison: Comparison, axis: Axis, placed: [Placed], inde
     or child.is_home(after.start - parent.start, after.size)
 }
 
+// If the player ignores it, it gets no correction, and isn't held back from one either.
+pub spec fn is_untouched(comparison: Comparison, placed: [Placed], index: Int) -> Bool {
+  not comparison.ignored.has(index)
+    or (placed[index].correction == Correction {} and not placed[index].is_held_back)
+}
+
 pub spec fn are_kept(comparison: Comparison, axis: Axis, placed: [Placed]) -> Bool {
   is_any_held_back = any each in placed { each.is_held_back }
   placed.size == comparison.wide.elements.size and every index in 1..placed.size {
@@ -164,8 +170,57 @@ pub spec fn are_kept(comparison: Comparison, axis: Axis, placed: [Placed]) -> Bo
       and is_kept_in_sight(comparison.wide, axis, placed, index)
       and moves_with_parent(comparison.wide, axis, placed, index)
       and is_spared(comparison, axis, placed, index)
+      and is_untouched(comparison, placed, index)
       and (is_any_held_back or is_mended(comparison, axis, placed, index))
   }
+}
+
+// This is its ordinary size, and the place that the anchor gives in its parent as that was
+// captured. A parent of the ordinary size may itself be off by rounding, which doubles the
+// allowance.
+pub spec fn Child.is_placed_by(self, anchor: Anchor, start: Int, size: Int) -> Bool {
+  growth = @now.room - @was.room
+  travel = match anchor {
+    :start => 0
+    :center => growth.floor_div(2)
+    :end => growth
+    :stretch | :slide | :adrift => return true  // The player can't choose these.
+  }
+
+  allowance = if @has_ordinary_parent() { 2 * @slack } else { @slack }
+  @is_near(size, @was.size) and (start - @was.start - travel).abs() <= allowance
+}
+
+// It's where any chosen anchor puts it, which is its ordinary place if its parent is resized.
+pub spec fn is_as_chosen(
+  comparison: Comparison,
+  axis: Axis,
+  chosen: Chosen,
+  placed: [Placed],
+  index: Size,
+) -> Bool {
+  anchor = chosen.anchor(index, axis) else return true
+  child = child_at(comparison, index, axis) else return true
+  (after, parent) = (placed[index].span, placed[comparison.wide.elements[index].parent].span)
+  is_left_alone(comparison, index)
+    or if parent.size == child.now.room {
+      child.is_placed_by(anchor, after.start - parent.start, after.size)
+    } else {
+      child.is_home(after.start - parent.start, after.size)
+    }
+}
+
+pub spec fn are_as_chosen(
+  comparison: Comparison,
+  axis: Axis,
+  chosen: Chosen,
+  placed: [Placed],
+) -> Bool {
+  placed.size == comparison.wide.elements.size
+    and ((any each in placed { each.is_held_back }) or every index in 1..placed.size {
+      comparison.wide.elements[index].parent < index
+        and is_as_chosen(comparison, axis, chosen, placed, index)
+    })
 }
 
 // Both are in the ordinary capture, and they're apart there, going by the numbers in the file.
@@ -176,6 +231,10 @@ pub spec fn were_apart(comparison: Comparison, pair: (Size, Size)) -> Bool {
   a = comparison.ordinary.elements.get(first.index) else return false
   b = comparison.ordinary.elements.get(second.index) else return false
   layout_file.are_apart(a.bounds, b.bounds)
+}
+
+pub spec fn are_heeded(comparison: Comparison, pair: (Size, Size)) -> Bool {
+  not comparison.ignored.has(pair.0) and not comparison.ignored.has(pair.1)
 }
 
 // It has a partner, it's shown and not ignored, and it has artwork or nothing in it.
