@@ -2,7 +2,8 @@
 import ./layout_file { Entry }
 import ./plan { Plan }
 import ./report
-import ./samples { button, compare, frame, picture }
+import ./samples { button, compare, frame, picture, screen }
+import ./scale { Hundredths, Scale }
 
 fn icon(name: Str, left: Int, width: Int = 60, top: Int = 0) -> Entry {
   Entry { ..picture("icon", [left, top, width, 60]), name }
@@ -213,4 +214,25 @@ test "and it stops short with them" {
   (ordinary, wide) = ([panel(-30, 600), icon("close", 500)], [panel(0, 1200), icon("close", 1140)])
   expect rows("Corrections", outcome(ordinary, wide, [across("*", :left)]))
     == ["panel width -600 to 600x300 at 0,0", "close x -610 to 60x60 at 530,0"]
+}
+
+type Offset = Int where -4 <= it <= 4
+
+test "natural isn't swayed by rounding at a third's boundary, at any scale" (
+  to: Hundredths,
+  offset: Offset,
+) {
+  stale: List<Entry> = [
+    frame("a", [620, 0, 40 + offset, 40]),
+    frame("b", [1260, 0, 40 + offset, 40]),
+    frame("c", [0, 500, 1728 + offset, 40]),
+  ]
+  var comparison =
+    Comparison(screen(1920, 1080, stale), screen(30_000, 1080, stale), Scale { from: 10_000, to })
+  apply(edit comparison, [across("*", :natural)])
+  expect comparison.chosen.anchor(1, :horizontal)
+    == if offset < 0 { Anchor.start } else { Anchor.center }
+  expect comparison.chosen.anchor(2, :horizontal)
+    == if offset > 0 { Anchor.end } else { Anchor.center }
+  expect comparison.chosen.across.has(3) == (offset < 0)
 }

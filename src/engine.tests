@@ -1,6 +1,8 @@
 // A toy engine for the generated tests. It lays an interface out on two screens, and remembers
 // which element is which and what was done to it. It uses none of the program's geometry.
 import sim
+import ./choices
+import ./choices_file { Across, Choice, Down }
 import ./comparison { Comparison }
 import ./geometry { Axis, Rect }
 import ./layout { Element, Layout }
@@ -311,6 +313,31 @@ pub fn Game.play_at(self, zoom: F64, marking: Marking) -> Played {
 
 pub fn Played.compare(self, given: Scale? = none) -> Comparison {
   Comparison(Layout(@ordinary), Layout(@wide), given)
+}
+
+fn any_choice(labels: [Text]) -> Choice {
+  element = if Sim.below(3) == 0 {
+    sim.one_of(["*", "*/*", "*/*/*"])
+  } else {
+    labels[Sim.below(labels.size)]
+  }
+
+  if Sim.below(4) == 3 { return Choice { element, ignore: Sim.below(4) != 3 } }
+  if Sim.below(3) == 2 { return Choice { element, down: sim.one_of(Down.all) } }
+  Choice { element, across: sim.one_of(Across.all) }
+}
+
+// A few choices, each for one element or for all at one depth.
+pub fn Played.any_choices(self) -> List<Choice> {
+  wide = Layout(@wide)
+  labels = List.filled_by(wide.elements.size, index => wide.label(index))
+  List.filled_by(1 + Sim.below(6), _ => any_choice(labels))
+}
+
+pub fn Played.compare_choosing(self, listed: [Choice], given: Scale? = none) -> Comparison {
+  var comparison = @compare(given)
+  choices.apply(edit comparison, listed)
+  comparison
 }
 
 // Returns true if any two siblings in the ordinary capture are alike in this way.

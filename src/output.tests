@@ -57,7 +57,12 @@ test "the saved corrections, applied to the capture, give the fixed layout" (
   marking: Marking,
 ) {
   played = sparse.crowded().play(marking)
-  comparison = played.compare()
+  comparison = if each(false, true) {
+    played.compare_choosing(played.any_choices())
+  } else {
+    played.compare()
+  }
+
   changes = json.decode<List<Change>>(corrections(comparison, Plan(comparison)))
   var replay = Replay { comparison, changes, after: [comparison.wide.screen()] }
   replay.place_all(played.wide.elements, [])

@@ -1,5 +1,6 @@
 // Tries the rules in NOTES.md on generated interfaces.
 import sim
+import ./choices_file { Across, Choice, Down }
 import ./comparison { Comparison }
 import ./engine {
   Behavior, Design, Game, Marking, Monitors, Widget, depth_of_overlap, share_a_pixel,
@@ -275,4 +276,155 @@ test "the largest numbers at the largest scale don't overflow" {
   wide = screen(100_000, 100_000, [frame("", [0, 0, 9, 9], [hidden(near)])])
   comparison = Comparison(ordinary, wide)
   expect report.write(comparison, Plan(comparison)).contains("2 elements paired")
+}
+
+test "whatever is chosen, nothing visible is pushed off the screen" (
+  sparse: Game,
+  marking: Marking,
+) {
+  game = sparse.crowded()
+  played = game.play(marking)
+  expect_all_in_sight(played.compare_choosing(played.any_choices()), game.monitors)
+}
+
+// The last value that any choice gives this label. The engine's choices have stars in all steps or
+// none.
+fn last_choice<T: Owned>(listed: [Choice], label: Str, field: fn(Choice) -> T?) -> T? {
+  stars = label.split('/').map(_ => "*").join("/")
+  for choice in listed.reversed() {
+    if choice.element != label and choice.element != stars { continue }
+    if field(choice) is some(value) { return value }
+  }
+
+  none
+}
+
+fn is_ignored(comparison: Comparison, listed: [Choice], index: Size) -> Bool {
+  comparison.wide.lineage(index).any(at => {
+    comparison.originals[at] is not none
+      and comparison.wide.elements[at].role != :click_area
+      and last_choice(listed, comparison.wide.label(at), choice => choice.ignore) == true
+  })
+}
+
+test "what's ignored is named nowhere from the faults on, and the anchors stay as they were" (
+  sparse: Game,
+) {
+  played = sparse.crowded().play()
+  listed = played.any_choices()
+  (plain, comparison) = (played.compare(), played.compare_choosing(listed))
+  sections = report.write(comparison, Plan(comparison)).split_text("\n\n").map(part => copy part)
+  without = report.write(plain, Plan(plain)).split_text("\n\n").map(part => copy part)
+  expect sections[0] == without[0] and (plain.paired().is_empty() or sections[1] == without[1])
+
+  for section in sections {
+    if not ["Faults", "Corrections", "Left after"].any(title => section.starts_with(title)) {
+      continue
+    }
+
+    for index in comparison.paired() {
+      if is_ignored(comparison, listed, index) {
+        expect not section.words().has(comparison.wide.label(index).cut(' ').0)
+      }
+    }
+  }
+}
+
+test "the rest is corrected as if what's ignored on the screen had no partner" (sparse: Game) {
+  played = sparse.crowded().play()
+  listed =
+    played.any_choices().filter(choice => choice.ignore is not none and not choice.element.has('/'))
+  comparison = played.compare_choosing(listed)
+  var unpaired = played.compare()
+  for index in comparison.paired() {
+    if is_ignored(comparison, listed, index) { unpaired.originals[index] = none }
+  }
+
+  expect Plan(comparison).rects() == Plan(unpaired).rects()
+}
+
+// How much of its parent's growth an element is to move by, unless that's left to its neighbors.
+fn chosen_share(listed: [Choice], label: Str, axis: Axis) -> F64? {
+  position = if axis is :horizontal {
+    Int(try last_choice(listed, label, choice => choice.across))
+  } else {
+    Int(try last_choice(listed, label, choice => choice.down))
+  }
+
+  [0.0, 0.5, 1.0].get(position).map(share => copy share)
+}
+
+test "what takes an anchor ends up where that puts it, unless something is held back" (
+  sparse: Game,
+) {
+  game = sparse.crowded()
+  played = game.play()
+  listed = played.any_choices()
+  comparison = played.compare_choosing(listed)
+  plan = Plan(comparison)
+  if not game.is_at_scale(comparison) or report.write(comparison, plan).contains("held back") {
+    return
+  }
+
+  (zoom, slack) = (game.monitors.zoom, F64(comparison.scale.tolerance()))
+  for index in comparison.paired() {
+    if comparison.original(index).role is :group | :cover | :click_area { continue }
+    if is_ignored(comparison, listed, index) { continue }
+
+    parent = comparison.wide.elements[index].parent
+    for at, axis in Axis.all {
+      share = chosen_share(listed, comparison.wide.label(index), axis) else continue
+      (was, parent_was) = (played.pieces[index].was(), played.pieces[parent].was())
+      (span, room) = (plan.rect(index).along(axis), plan.rect(parent).along(axis))
+      growth = F64(room.size) - zoom * parent_was[at + 2]
+      start = zoom * (was[at] - parent_was[at]) + share * growth
+      expect (F64(span.start - room.start) - start).abs() <= 2.0 * slack + 2.0
+      expect (F64(span.size) - zoom * was[at + 2]).abs() <= slack + 1.0
+    }
+  }
+}
+
+test "the anchors in parentheses change nothing" (sparse: Game) {
+  played = sparse.crowded().play()
+  comparison = played.compare_choosing(played.any_choices())
+  plan = Plan(comparison)
+  if comparison.paired().any(index => plan.is_held_back(index)) { return }
+
+  var fewer = copy comparison
+  rows = report.write(comparison, plan).lines().map(line => line.words().list().join(" "))
+  for index in comparison.paired() {
+    label = comparison.wide.label(index)
+    if rows.any(row => row.starts_with("{label} across (")) {
+      _ = fewer.chosen.across.swap_remove(index)
+    }
+
+    if rows.any(row => row.starts_with("{label} ") and row.contains("down (")) {
+      _ = fewer.chosen.down.swap_remove(index)
+    }
+  }
+
+  expect Plan(fewer).rects() == plan.rects()
+}
+
+test "an interface that suits the choices too is left alone, at any scale" (
+  sparse: Game,
+  drawn: Hundredths,
+) {
+  given = given_scale(drawn)
+  zoom = F64(given.to) / F64(given.from)
+  (behavior, across, down) = each(
+    (Behavior.left, Across.left, Down.top),
+    (Behavior.center, Across.center, Down.middle),
+    (Behavior.right, Across.right, Down.bottom),
+  )
+
+  played = sparse.crowded()
+    .with_each(widget => widget.behaving(behavior, click: :margins))
+    .play_at(zoom, :names)
+  if has_new_contact(played) { return }
+
+  listed = ["*", "*/*", "*/*/*", "*/*/*/*"].map(element => Choice { element, across, down })
+  comparison = played.compare_choosing(listed, given)
+  expect report.write(comparison, Plan(comparison))
+    .ends_with("\n0 faults, 0 corrections, 0 left to fix by hand\n")
 }
