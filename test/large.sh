@@ -50,6 +50,15 @@ grid 4 > b
 "$PROGRAM" a b --out corrections --fixed fixed > out
 test "$(tail -n 1 out)" = '100,000 faults, 100,000 corrections, 0 left to fix by hand'
 
+# With 100 choices. They ignore the 11,111 labels that start with #9, and give the rest an anchor.
+awk 'BEGIN {
+  printf "[{\"element\": \"*\", \"across\": \"natural\", \"down\": \"natural\"}"
+  for (i = 0; i < 98; i++) printf ",{\"element\": \"#*%d*(s*t)\", \"across\": \"left\"}\n", i
+  print ",{\"element\": \"#9*\", \"ignore\": true}]"
+}' > choices
+timeout 60 "$PROGRAM" a b --choices choices --out corrections --fixed fixed > out
+test "$(tail -n 1 out)" = '88,889 faults, 88,889 corrections, 0 left to fix by hand'
+
 # The same grid at 150%, in the corner of a screen that's twice as large.
 awk 'BEGIN {
   printf "{\"width\": 48000, \"height\": 27000, \"elements\": ["
