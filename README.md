@@ -43,6 +43,51 @@ with the screen. Divide its height in the ultrawide capture by its height in the
 multiply by 100. A map that's 240 pixels high and then 300 gives 125. Keep two decimals, and check it
 against a second element. If only the largest ones are then the `wrong size`, it's still a little off.
 
+## Your choices
+
+To overrule the guesses, give a JSON list of choices. One file can serve all of a game's scenes.
+
+    tmp/main ordinary.json ultrawide.json --choices choices.json
+
+If the game keeps its interface in the middle 16:9, this takes it to **the screen's edges**:
+
+    [{"element": "*", "across": "natural"}]
+
+This brings it to **the middle** of a very wide monitor. That would also narrow a backdrop that has
+stretched, so the second choice leaves the sky out. The third ignores a health bar that ran down.
+
+    [{"element": "*", "across": "center"},
+     {"element": "sky", "across": "natural"},
+     {"element": "health/*", "ignore": true}]
+
+| Field | Meaning |
+|-|-|
+| `element` | An element's whole label, as the report prints it. `*` stands for any run of characters without a `/`, even none. Click areas and elements with no partner are never matched. |
+| `across` | `left`, `center`, `right` or `natural`. The element gets its ordinary width, and the place that this anchor gives in its parent. |
+| `down` | `top`, `middle`, `bottom` or `natural`, in the same way. |
+| `ignore` | `true` leaves it and all that's in it out of the faults and the corrections, whatever else is chosen for them. Its parent still carries it. `false` undoes an earlier `true` for the same element. |
+
+A choice needs `element` and at least one other field. A later one overrides an earlier one, field by
+field. Any other field or value is refused, and so is an output that would overwrite the file.
+
+`natural` goes by the third of its parent that the element's center was in, or the center of it and
+its neighbors. It passes over what filled nine tenths of its parent along that axis. Every anchor
+passes over a wrapper with no rectangle, and a zoomed backdrop. `*` only reaches the top level, so if
+the interface is in a wrapper or a frame that stretches across the screen, use `*/*` or `hud/*`.
+
+An anchor changes nothing in a parent that has or is given its ordinary size. So if the game keeps a
+whole 16:9 frame in the middle, no choice takes what's in it to the screen's edges. Nothing is pushed
+off the screen for a choice, and an overlap that one causes is left for you to fix.
+
+The report lists what your choices came to, after the anchors. An anchor that changes nothing because
+of its parent's size is in parentheses. What's passed over, or is in an ignored element, isn't listed.
+
+    Your choices
+      health/#0(fill.png)  ignored
+      chat                 across left, down bottom
+      chat/send            across (left)
+      boss                 matches no paired element
+
 ## A capture
 
 Capture the same moment of the game on both screens, since any other change looks like a fault.
@@ -106,8 +151,8 @@ a name of their own in both captures.
 
 ## What's proved, and what's tested
 
-These are proved for any pairing and any scale. The *allowance* for rounding is 2 pixels, 3 if the
-interface is scaled up, 4 beyond 200%, and so on.
+These are proved for any pairing, scale and choices. The *allowance* for rounding is 2 pixels, 3 if
+the interface is scaled up, 4 beyond 200%, and so on.
 
 Of the corrections, along each axis:
 
@@ -123,11 +168,17 @@ Of the corrections, along each axis:
   is claimed of a child whose parent goes on stretching, which is judged by itself.
 - A child that has come loose in a parent of the ordinary size is put back, unless something is held
   back. Loose means that its size is off by more than the allowance, or its place by more than twice that.
-  A backdrop that the game zooms to cover the screen is let off.
+  A backdrop that the game zooms to cover the screen is let off, and so is what you ignore.
+- What you ignore, and all that's in it, gets no correction and isn't held back.
+- What takes your anchor ends up with its ordinary size, where that anchor puts it, unless something
+  is held back. If the corrections resize its parent, that's its ordinary place there. It's give or
+  take the allowance, or twice that for its place in a parent that has the ordinary size.
 - In a parent that only moves, an element ends up just where that move and its own correction take it.
 
 Of the faults, both before and after the corrections:
 
+- What you ignore is in no overlap, and isn't reported as an icon or a click area. The rules below
+  that say what's reported leave it out.
 - Two elements are never reported as overlapping if either has no partner, or if their partners
   overlap by more than a billionth of a pixel, going by the ordinary file's own numbers.
 - Any other two that overlap on the screen by more than the allowance are reported, or else a pair
@@ -137,8 +188,8 @@ Of the faults, both before and after the corrections:
 - A click area is reported if it has come loose. So is one that covered its button exactly, if the
   button has grown away from it by more than twice the allowance.
 
-Corrections are whole pixels by their type. Before anything is saved, its name is checked against
-both captures on every run, and it's proved that no save gets round that check.
+Corrections are whole pixels by their type. Before anything is saved, its name is checked against both
+captures and any choices on every run, and it's proved that no save gets round that check.
 
 The proofs stop at the lists of faults and corrections, and at the numbers in the fixed layout.
 The rest is only tested:
@@ -146,6 +197,9 @@ The rest is only tested:
 - Reading the JSON and `--scale`, the rest of rounding, guessing and applying the scale, and which
   elements are hidden, icons or zoomed backdrops.
 - Pairing, and inferring anchors.
+- Reading the choices, which elements they match, which anchor each then takes, and what `natural`
+  comes to. So is what they do to other elements: that what's ignored is no reason to correct any,
+  that neighbors stop short together, and that an overlap from a choice is left.
 - Which elements stray or stretch in a parent that has grown, and that they're then mended. That
   includes keeping a dialog whole.
 - That nothing is held back without cause, that a reported overlap or click area is really at fault,
@@ -154,13 +208,14 @@ The rest is only tested:
 - The text of the report and of both files, and that the amounts in `--out` give the layout in `--fixed`.
 
 Besides examples, the tests use a toy engine, src/engine.tests, which knows what it did to each
-element. It draws on seven pairs of monitors, scaled by height, by width, by a given percent or not
-at all, with fractions, siblings in another order and elements in one capture only, including
-look-alikes in games that scale by width. Look-alikes that nothing tells apart aren't expected to get
-their true partners. The rule about old overlaps goes by the partners that were found, so a wrong
-pairing can break it. No real game's captures have been tried.
+element. It draws on seven pairs of monitors, scaled by height, by width, by a given percent or not at
+all, with fractions, siblings in another order and elements in one capture only, including look-alikes
+in games that scale by width, and is given random choices. Look-alikes that nothing tells apart aren't
+expected to get their true partners. The rule about old overlaps goes by the partners that were found,
+so a wrong pairing can break it. No real game's captures have been tried.
 
 Overflow and indexes are checked at run time. 100,000 elements in a grid, a row or a list take a few
-seconds. Elements that lie on one another are compared in pairs, so a pile of 10,000 takes as long.
-A `--scale` that's far too large makes such piles, and each overlap in them is listed. At 1000%, a grid
-of 16,000 gave over a million, and one of 100,000 never gave a report.
+seconds, and two to four times as long with 100 choices. Elements that lie on one another are compared
+in pairs, so a pile of 10,000 takes as long. A `--scale` that's far too large makes such piles, and
+each overlap in them is listed. At 1000%, a grid of 16,000 gave over a million, and one of 100,000
+never gave a report.
