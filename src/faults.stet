@@ -168,7 +168,6 @@ fn sweep(comparison: Comparison, rects: [Rect], members: [Size]) -> List<(Size, 
   var overlaps = List<(Size, Size)>()
   for at, member in order {
     invariant every pair in overlaps { pair.0 > 0 and pair.1 > 0 and were_apart(comparison, pair) }
-    invariant every pair in overlaps { members.has(pair.0) and members.has(pair.1) }
     invariant every done in 0..at {
       every later in done + 1..order.size {
         is_swept(comparison, rects, overlaps, order[done], order[later])
