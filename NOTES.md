@@ -2,11 +2,12 @@
 
 ## Open questions
 
-1. If a choice runs an element into another, should that other one give way? The ticket says that
-   other elements are judged as now, and also that such an overlap is left to fix. It's left to fix,
-   even if the other's natural anchor would clear it.
-2. Does an ignored element still join its neighbors into one? It doesn't, since it would then be a
-   reason to correct them. So ignoring the middle of a hotbar has its ends judged separately.
+1. What if a parent would carry something off the screen because that child's correction is skipped?
+   It's still skipped, and the parent stops short and is listed as held back, by rule 4. The other
+   way would be to make the small correction after all.
+2. If a parent's new size is skipped, does an anchor that I chose in it still change nothing? By rule 8
+   it applies in the size that the parent keeps. That can take a correction which has no row under
+   Faults, and the anchor is still in parentheses, since that part of the report is unchanged.
 
 ## Rules that must always hold
 
@@ -20,6 +21,8 @@
 7. What I ignore gets no correction and is in no fault.
 8. What takes my anchor ends up where that puts it, give or take rounding, unless something is listed
    as held back.
+9. The report and both saved files agree on where everything ends up.
+10. `--skip 0` gives just what I get without the option.
 
 ## Other rules
 
@@ -86,13 +89,25 @@
   captured, so a neighbor doesn't follow a choice. A centered title takes its dialog along if I give it
   the center, and not if I give it an edge.
 - Neighbors that end up with the same anchor stop short together, whether it was chosen or guessed.
-- `natural` goes by the ordinary file's own numbers, and by all the neighbors that aren't ignored,
-  whatever is chosen for them. A panel that stretches is only a neighbor once it has a chosen anchor.
+- `natural` goes by the ordinary file's own numbers, and by all the neighbors, whatever is chosen for
+  them. A panel that stretches is only a neighbor once it has a chosen anchor.
 - An overlap is caused by a choice if the two would be clear of each other with no anchors chosen.
-  It's left to fix, and is no reason to move either of them.
+  It's left to fix, and is no reason to move either of them. Nothing gives way to a choice.
 - In a parent that has or is given its ordinary size, a chosen anchor changes neither the corrections
   nor the wording of a fault.
-- Its siblings are judged as if an ignored element weren't there. Its parent may stop short to keep it
-  on the screen. What has no partner in it is still listed under "Not paired".
+- An ignored element joins its neighbors into one and counts toward their center, for `natural` too.
+  That goes by where it was in the ordinary capture, and whether it was shown there. Its own anchor
+  counts for nothing. Where neighbors have different anchors, one that's ignored at an end of them all
+  also counts toward the center of those at that end.
+- The parent of an ignored element may stop short to keep it on the screen. What has no partner in it
+  is still listed under "Not paired".
 - A choice that only matches what's passed over, or what's in an ignored element, has still matched.
-- In a choice, `null` is a wrong value. If `--choices` is given twice, only the last is read.
+- In a choice, `null` is a wrong value. If `--choices` or `--skip` is given twice, only the last is read.
+- `--skip` goes by a correction's amounts after any stopping short, and takes parents before their
+  children. One that's held back and skipped is still listed as held back, and its neighbors still stop
+  short by as much.
+- If a parent's new size is skipped, what merely followed it gets no correction, and isn't listed as
+  skipped. What has come loose in it is placed by its anchor in the size that the parent keeps.
+- An anchor of mine along either axis, even in parentheses, keeps the element's whole correction from
+  being skipped, but not its click area's or its children's.
+- An overlap that skipping leaves or causes is no reason to move anything.
