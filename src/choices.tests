@@ -2,7 +2,7 @@
 import ./layout_file { Entry }
 import ./plan { Plan }
 import ./report
-import ./samples { button, compare, frame, picture, screen }
+import ./samples { button, compare, frame, hidden, picture, screen }
 import ./scale { Hundredths, Scale }
 
 fn icon(name: Str, left: Int, width: Int = 60, top: Int = 0) -> Entry {
@@ -76,16 +76,51 @@ test "nor is an ignored title a reason to center its dialog" {
   expect is_clean(outcome(stale, stale, [ignore("title")]))
 }
 
-test "nor is an ignored neighbor a reason to move" {
-  stale = [icon("tip", 1200), icon("bar", 1280, 300)]
-  expect rows("Corrections", outcome(stale, stale, [])).size == 2
-  expect is_clean(outcome(stale, stale, [ignore("bar")]))
-}
-
 test "nor is an overlap with what's ignored" {
   (ordinary, wide) = ([icon("a", 20), icon("b", 340)], [icon("a", 340), icon("b", 340)])
   expect rows("Corrections", outcome(ordinary, wide, [])) == ["a x -320 to 60x60 at 20,0"]
   expect is_clean(outcome(ordinary, wide, [ignore("b")]))
+}
+
+test "an ignored neighbor counts toward the center, whatever has become of it" {
+  (tip, bar) = (icon("tip", 1200), Entry { ..icon("bar", 1280, 300), kind: :panel })
+  expect rows("Corrections", outcome([tip, bar], [tip, bar], [])).size == 2
+
+  now = each(bar, hidden(bar), icon("bar", 1600, 300), icon("bar", 1280, 940), icon("bar", 5, 9))
+  expect rows("Corrections", outcome([tip, bar], [tip, now], [ignore("bar")]))
+    == ["tip x +640 to 60x60 at 1840,0"]
+  expect is_clean(outcome([tip, hidden(bar)], [tip, now], [ignore("bar")]))
+}
+
+// A row of neighbors named s0, s1 and so on, one every 200 pixels.
+fn slots(left: Int, count: Size) -> List<Entry> {
+  List.filled_by(count, at => icon("s{at}", left + 200 * at, 190))
+}
+
+test "a healthy row is left alone, whichever of its slots are ignored, shown or not" {
+  choices =
+    ["s0", "s1", "s2", "s3", "s4"].map(element => Choice { element, ignore: each(true, false) })
+  (was_shown, is_shown) = each((true, true), (true, false), (false, true))
+  prefixed = choices.map(choice => Choice { ..choice, element: "hud/{choice.element}" })
+  hud = Entry { name: "hud", visible: was_shown, children: slots(65, 5) }
+  expect is_clean(outcome([hud], [Entry { ..hud, visible: is_shown }], prefixed))
+}
+
+test "so is one beside a chat box, when its far end is ignored" {
+  chat: List<Entry> = [icon("chat", 20, 870)]
+  expect is_clean(outcome(chat + slots(910, 5), chat + slots(1550, 5), [
+    ignore("s3"),
+    ignore("s4"),
+  ]))
+}
+
+test "a centered row that stuck to an edge is centered, though one end is ignored" {
+  stale = slots(165, 8)
+  expect rows("Corrections", outcome(stale, stale, [])).size == 8
+
+  written = outcome(stale, stale, ["s4", "s5", "s6", "s7"].map(element => ignore(element)))
+  expect rows("Corrections", written)
+    == List.filled_by(4, at => "s{at} x +320 to 190x60 at {485 + 200 * at},0")
 }
 
 test "a parent carries what's ignored, but not off the screen" {
@@ -110,12 +145,12 @@ test "every anchor passes over a wrapper and a zoomed backdrop, and natural over
     == ["wrapper/a across right", "bar across right"]
 }
 
-test "natural goes by all the neighbors, whatever is chosen for them, unless they're ignored" {
+test "natural goes by all the neighbors, whatever is chosen for them, even if they're ignored" {
   stale = [icon("a", 1180), icon("b", 1260)]
   expect rows("Your choices", outcome(stale, stale, [across("a", :left), across("b", :natural)]))
     == ["a across left", "b across center"]
   expect rows("Your choices", outcome(stale, stale, [ignore("a"), across("b", :natural)]))
-    == ["a ignored", "b across right"]
+    == ["a ignored", "b across center"]
 }
 
 test "natural is worked out in a parent of the ordinary size too" {

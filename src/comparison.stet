@@ -189,9 +189,12 @@ pub fn Comparison.paired(self) -> List<Size> {
 // The paired elements that the player doesn't ignore.
 pub fn Comparison.judged(self) -> List<Size> { @paired().filter(index => not @ignored.has(index)) }
 
-// A chosen anchor passes over a wrapper with no rectangle, a zoomed backdrop and what's ignored.
+// It has a partner, and isn't a wrapper with no rectangle, a zoomed backdrop or a click area.
+pub fn Comparison.has_own_anchor(self, index: Size) -> Bool {
+  @originals[index] is some(original) and original.role is :icon | :panel | :plain
+}
+
+// A chosen anchor passes over any other element.
 pub fn Comparison.takes_anchors(self, index: Size) -> Bool {
-  @originals[index] is some(original)
-    and original.role is :icon | :panel | :plain
-    and not @ignored.has(index)
+  @has_own_anchor(index) and not @ignored.has(index)
 }

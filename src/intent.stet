@@ -12,7 +12,7 @@ import ./layout_file { Bounds }
 // `company`, which is the index of one of them.
 pub data Advice { anchor: Anchor, company: Size }
 
-// An element that's being judged.
+// An element that's being judged, or an ignored sibling of one.
 data Member {
   index: Size,
   sighting: Sighting,
@@ -23,6 +23,14 @@ data Member {
   stands_apart: Bool,  // A backdrop, what fills its parent or a stretching panel joins no cluster.
   is_stretching_panel: Bool,  // That's the only reason that it stands apart.
   is_blank_sheet: Bool,  // There's nothing on it or in it that stretching could distort.
+}
+
+// Neighbors that are judged as one. There's at least one member.
+data Cluster {
+  members: List<Member>,
+  ignored: List<Size>,  // These only join the members, and count toward their center.
+  home: Span,  // What they all covered in the ordinary layout, in a parent of the size `room`.
+  room: Int,
 }
 
 fn fills_screen(comparison: Comparison, index: Size, axis: Axis) -> Bool {
@@ -57,7 +65,8 @@ fn Member.new(comparison: Comparison, index: Size, axis: Axis, has_stretched_ico
   is_full = fills_screen(comparison, index, axis)
   is_backdrop = is_full and is_centered(sighting.home, sighting.home_room)
   is_large = is_backdrop or fills(sighting.home, sighting.home_room)
-  is_stretching_panel = role is :panel and anchor is :stretch and not is_large
+  is_stretching_panel =
+    role is :panel and anchor is :stretch and not is_large and not comparison.ignored.has(index)
   is_empty = element.children.is_empty() and element.click_area is none
   Member {
     index,
@@ -108,13 +117,12 @@ fn home_of(members: [Member]) -> Span {
 }
 
 // The anchor for a cluster as a whole is the commonest one in it, if that's plausible.
-fn shared_anchor(cluster: [Member]) -> Anchor {
-  (home, room) = (home_of(cluster), cluster[0].sighting.home_room)
-  var best = natural_anchor(home, room)
+fn shared_anchor(cluster: Cluster) -> Anchor {
+  var best = natural_anchor(cluster.home, cluster.room)
   for anchor in anchors.fixed_anchors {
-    is_commoner = cluster.count(member => member.anchor == anchor)
-      > cluster.count(member => member.anchor == best)
-    if is_commoner and not is_implausible(anchor, home, room) { best = anchor }
+    is_commoner = cluster.members.count(member => member.anchor == anchor)
+      > cluster.members.count(member => member.anchor == best)
+    if is_commoner and not is_implausible(anchor, cluster.home, cluster.room) { best = anchor }
   }
 
   best
@@ -122,29 +130,34 @@ fn shared_anchor(cluster: [Member]) -> Anchor {
 
 // The members that have this anchor are where it's the natural one. So they may be a separate
 // thing that happens to be close, like a chat box beside a hotbar.
-fn is_separate_thing(cluster: [Member], anchor: Anchor) -> Bool {
-  alike = cluster.filter(member => member.anchor == anchor)
+fn is_separate_thing(cluster: Cluster, anchor: Anchor) -> Bool {
+  alike = cluster.members.filter(member => member.anchor == anchor)
   if alike.is_empty() { return false }
+  if alike.all(member => member.is_natural) { return true }
 
-  alike.all(member => member.is_natural)
-    or natural_anchor(home_of(alike), alike[0].sighting.home_room) == anchor
+  // What's ignored at an end of the cluster goes with the members at that end.
+  (own, whole) = (home_of(alike), home_of(cluster.members))
+  start = if own.start == whole.start { cluster.home.start } else { own.start }
+  end = if own.end() == whole.end() { cluster.home.end() } else { own.end() }
+  natural_anchor(Span { start, size: end - start }, cluster.room) == anchor
 }
 
 // Returns the anchor that each member should have.
-fn judge_cluster(cluster: [Member], suspects: Set<Size>) -> List<Anchor> {
-  if cluster is [member] and member.is_backdrop { return [judge_backdrop(member)] }
+fn judge_cluster(cluster: Cluster, suspects: Set<Size>) -> List<Anchor> {
+  members = cluster.members
+  if members is [member] and member.is_backdrop { return [judge_backdrop(member)] }
 
   // Natural anchors keep things in their order from one edge to the other, so they don't collide.
-  if cluster.any(member => suspects.has(member.index) and not member.stands_apart) {
-    natural = natural_anchor(home_of(cluster), cluster[0].sighting.home_room)
-    return cluster.map(_ => natural)
+  if members.any(member => suspects.has(member.index) and not member.stands_apart) {
+    natural = natural_anchor(cluster.home, cluster.room)
+    return members.map(_ => natural)
   }
 
   // A cluster that stretches harmlessly is meant to spread out, so its members needn't agree.
-  is_elastic = cluster.any(member => member.anchor is :stretch)
-    and not cluster.any(member => member.distorts_icon)
+  is_elastic = members.any(member => member.anchor is :stretch)
+    and not members.any(member => member.distorts_icon)
   if is_elastic {
-    return cluster.map(member => match member.anchor {
+    return members.map(member => match member.anchor {
       :start | :center | :end | :stretch => member.anchor
       :slide | :adrift => natural_anchor(member.sighting.home, member.sighting.home_room)
     })
@@ -152,31 +165,32 @@ fn judge_cluster(cluster: [Member], suspects: Set<Size>) -> List<Anchor> {
 
   shared = shared_anchor(cluster)
   trusted = anchors.fixed_anchors.filter(anchor => is_separate_thing(cluster, anchor))
-  cluster.map(member => if trusted.has(member.anchor) { member.anchor } else { shared })
+  members.map(member => if trusted.has(member.anchor) { member.anchor } else { shared })
 }
 
 // The cluster was centered, and what has stuck to this edge in it is given the center.
-fn is_recentered(cluster: [Member], verdicts: [Anchor], edge: Anchor) -> Bool {
-  is_centered(home_of(cluster), cluster[0].sighting.home_room)
-    and List.filled_by(cluster.size, at => (cluster[at].anchor, verdicts[at])).has((edge, :center))
+fn is_recentered(cluster: Cluster, verdicts: [Anchor], edge: Anchor) -> Bool {
+  is_centered(cluster.home, cluster.room) and any at in 0..verdicts.size {
+    cluster.members[at].anchor == edge and verdicts[at] is :center
+  }
 }
 
 // The cluster was in the middle third, and it has stuck to this edge, at least in part.
-fn has_left_the_middle(cluster: [Member], edge: Anchor) -> Bool {
-  natural_anchor(home_of(cluster), cluster[0].sighting.home_room) is :center
-    and cluster.any(member => member.anchor == edge)
+fn has_left_the_middle(cluster: Cluster, edge: Anchor) -> Bool {
+  natural_anchor(cluster.home, cluster.room) is :center
+    and cluster.members.any(member => member.anchor == edge)
     and not is_separate_thing(cluster, edge)
 }
 
 // A chosen anchor outranks any verdict.
-fn overruled(cluster: [Member], verdicts: [Anchor], chosen: fn(Size) -> Anchor?) -> List<Anchor> {
-  List.filled_by(cluster.size, at => chosen(cluster[at].index) else verdicts[at])
+fn overruled(cluster: Cluster, verdicts: [Anchor], chosen: fn(Size) -> Anchor?) -> List<Anchor> {
+  List.filled_by(verdicts.size, at => chosen(cluster.members[at].index) else verdicts[at])
 }
 
 // Returns the anchors for each cluster in one parent. Something in the middle third may keep to an
 // edge. But if a centered sibling has wrongly done the same, they're taken for parts of one dialog.
 fn judge_family(
-  family: [List<Member>],
+  family: [Cluster],
   chosen: fn(Size) -> Anchor?,
   suspects: Set<Size>,
 ) -> List<List<Anchor>> {
@@ -206,13 +220,35 @@ fn judge_click_area(area: Sighting) -> Anchor? {
   }
 }
 
+// What's ignored goes by the ordinary capture, unless its parent is hidden in either.
+fn counts_as_shown(comparison: Comparison, index: Size) -> Bool {
+  (ordinary, wide) = (comparison.ordinary.elements, comparison.wide.elements)
+  parent = wide[index].parent
+  goes_by_ordinary = comparison.ignored.has(index)
+    and wide[parent].is_shown
+    and ordinary[comparison.original(parent).index].is_shown
+  if goes_by_ordinary {
+    ordinary[comparison.original(index).index].is_shown
+  } else {
+    wide[index].is_shown
+  }
+}
+
+// Returns none if the neighbors are all ignored.
+fn cluster_from(comparison: Comparison, neighbors: [Member]) -> Cluster? {
+  members = neighbors.filter(member => not comparison.ignored.has(member.index))
+  room = (try members.first()).sighting.home_room
+  ignored = neighbors.map(member => member.index).filter(index => comparison.ignored.has(index))
+  Cluster { members, ignored, home: home_of(neighbors), room }
+}
+
 // Only siblings that are shown together can be seen as one thing.
-fn clusters_of(comparison: Comparison, siblings: [Member]) -> List<List<Member>> {
-  var found = List<List<Member>>(), shown = List<Size>(), hidden = List<Size>()
+fn clusters_of(comparison: Comparison, siblings: [Member]) -> List<Cluster> {
+  var apart = List<List<Size>>(), shown = List<Size>(), hidden = List<Size>()
   for at, member in siblings {
     if member.stands_apart {
-      found.push([member])
-    } else if comparison.wide.elements[member.index].is_shown {
+      apart.push([at])
+    } else if counts_as_shown(comparison, member.index) {
       shown.push(at)
     } else {
       hidden.push(at)
@@ -221,12 +257,9 @@ fn clusters_of(comparison: Comparison, siblings: [Member]) -> List<List<Member>>
 
   homes = siblings.map(member => comparison.original(member.index).home)
   screen_height = comparison.original(screen_index).home.y.size
-  for cluster in clusters.find(homes, shown, screen_height)
-      + clusters.find(homes, hidden, screen_height) {
-    found.push(cluster.map(at => siblings[at]))
-  }
-
-  found
+  found =
+    apart + clusters.find(homes, shown, screen_height) + clusters.find(homes, hidden, screen_height)
+  found.filter_map(positions => cluster_from(comparison, positions.map(at => siblings[at])))
 }
 
 // A panel that takes a chosen anchor stops stretching, and so moves with its neighbors.
@@ -234,7 +267,7 @@ fn clusters_once_chosen(
   comparison: Comparison,
   siblings: [Member],
   is_chosen: fn(Size) -> Bool,
-) -> List<List<Member>> {
+) -> List<Cluster> {
   clusters_of(comparison, siblings.map(member => {
     joins = member.is_stretching_panel and is_chosen(member.index)
     Member { ..member, stands_apart: member.stands_apart and not joins }
@@ -262,20 +295,20 @@ pub fn natural_anchors(
   var naturals = Map<Size, Anchor>()
   for parent in Set.of(asked.map(index => comparison.wide.elements[index].parent)) {
     siblings = comparison.wide.elements[parent].children
-      .filter(index => comparison.takes_anchors(index))
+      .filter(index => comparison.has_own_anchor(index))
       .map(index => Member(comparison, index, axis, has_stretched_icon: false))
     for cluster in clusters_once_chosen(
       comparison,
       siblings,
       index => asked.has(index) or fixed.has(index),
     ) {
-      (first, room) = unrounded_home(comparison, cluster[0].index, axis)
+      (first, room) = unrounded_home(comparison, cluster.members[0].index, axis)
       var home = first
-      for member in cluster {
-        home = home.joined(unrounded_home(comparison, member.index, axis).0)
+      for index in cluster.members.map(member => member.index) + cluster.ignored {
+        home = home.joined(unrounded_home(comparison, index, axis).0)
       }
 
-      for member in cluster {
+      for member in cluster.members {
         if asked.has(member.index) { naturals[member.index] = natural_anchor(home, room) }
       }
     }
@@ -296,7 +329,10 @@ pub fn better_anchors(
   has_stretched_icon = find_stretched_icons(comparison, axis)
   var better = List<Advice?>.filled(comparison.wide.elements.size, none)
   var families = Map<Size, List<Member>>()
-  for index in comparison.judged() {
+  for index in comparison.paired() {
+    parent = comparison.wide.elements[index].parent
+    if comparison.ignored.has(parent) { continue }
+
     member = Member(comparison, index, axis, has_stretched_icon[index])
     if not member.sighting.has_new_room() { continue }
 
@@ -304,8 +340,7 @@ pub fn better_anchors(
       :group | :cover => {}
       :click_area => better[index] =
         judge_click_area(member.sighting).map(anchor => Advice { anchor, company: index })
-      :icon | :panel | :plain =>
-        families.get_or_insert(comparison.wide.elements[index].parent, []).push(member)
+      :icon | :panel | :plain => families.get_or_insert(parent, []).push(member)
     }
   }
 
@@ -313,7 +348,7 @@ pub fn better_anchors(
   for _, siblings in families {
     var family = clusters_of(comparison, siblings)
     for cluster_at, judged in judge_family(family, index => chosen.anchor(index, axis), suspects) {
-      for at, anchor in judged { verdicts[family[cluster_at][at].index] = anchor }
+      for at, anchor in judged { verdicts[family[cluster_at].members[at].index] = anchor }
     }
 
     if not chosen.is_empty() and siblings.any(member => member.is_stretching_panel) {
@@ -323,7 +358,7 @@ pub fn better_anchors(
 
     for cluster in family {
       var companies = Map<Anchor, Size>()
-      for member in cluster {
+      for member in cluster.members {
         anchor = verdicts[member.index]
         better[member.index] =
           member.change_to(anchor, companies.get_or_insert(anchor, member.index))

@@ -778,3 +778,35 @@ test "both saved files include what the choices cause" with scenarios {
     expect json.equals(read_file("f") else "", expected)
   })
 }
+
+test "ignoring one slot of a healthy row doesn't tear the next one off" with scenarios {
+  with_tool(() => {
+    ordinary = `
+      {"width": 1920, "height": 1080, "elements": [
+        {"name": "s0", "art": "slot.png", "rect": [65, 990, 190, 80]},
+        {"name": "s1", "art": "slot.png", "rect": [265, 990, 190, 80]},
+        {"name": "s2", "art": "slot.png", "rect": [465, 990, 190, 80]},
+        {"name": "s3", "art": "slot.png", "rect": [665, 990, 190, 80]},
+        {"name": "s4", "art": "slot.png", "rect": [865, 990, 190, 80]}]}
+      `
+    wide = ordinary.replace("1920", "2560")
+    expected = """
+      1920x1080 -> 2560x1080, interface at 100%, 5 elements paired
+
+      Anchors
+        s0  left  (bottom)
+        s1  left  (bottom)
+        s2  left  (bottom)
+        s3  left  (bottom)
+        s4  left  (bottom)
+
+      Your choices
+        s3  ignored
+
+      0 faults, 0 corrections, 0 left to fix by hand
+
+      """
+    expect run_choosing(ordinary, wide, `[{"element": "s3", "ignore": true}]`)
+      == CommandResult { stdout: expected }
+  })
+}

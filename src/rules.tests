@@ -330,17 +330,31 @@ test "what's ignored is named nowhere from the faults on, and the anchors stay a
   }
 }
 
-test "the rest is corrected as if what's ignored on the screen had no partner" (sparse: Game) {
-  played = sparse.crowded().play()
-  listed =
-    played.any_choices().filter(choice => choice.ignore is not none and not choice.element.has('/'))
+test "the rest is corrected the same, wherever what's ignored on the screen has gone" (
+  sparse: Game,
+) {
+  var played = sparse.crowded().play()
+  listed = played.any_choices()
   comparison = played.compare_choosing(listed)
-  var unpaired = played.compare()
-  for index in comparison.paired() {
-    if is_ignored(comparison, listed, index) { unpaired.originals[index] = none }
+  for at, index in comparison.wide.elements[0].children {
+    edit entry = played.wide.elements[at]
+    if is_ignored(comparison, listed, index) and entry.rect is not none {
+      entry.rect = samples.bounds(Sim.below(3000), Sim.below(1000), Sim.below(3000), Sim.below(300))
+      entry.visible = Sim.below(2) == 0
+    }
   }
 
-  expect Plan(comparison).rects() == Plan(unpaired).rects()
+  (plan, other) = (Plan(comparison), Plan(played.compare_choosing(listed, comparison.scale)))
+  for index in comparison.judged() { expect plan.rect(index) == other.rect(index) }
+}
+
+test "an interface with natural anchors is left alone, whatever is ignored" (sparse: Game) {
+  played = healthy(sparse.crowded(), :names).play()
+  if has_new_contact(played) { return }
+
+  comparison =
+    played.compare_choosing(played.any_choices().filter(choice => choice.ignore is not none))
+  expect Plan(comparison).rects() == comparison.wide.rects()
 }
 
 // How much of its parent's growth an element is to move by, unless that's left to its neighbors.
