@@ -52,6 +52,9 @@ pub data Placed {
   is_held_back: Bool = false,  // It fell short of its goal, to keep something on the screen.
 }
 
+// It's corrected, or would be if there were room.
+pub fn Placed.is_at_fault(self) -> Bool { @correction != Correction {} or @is_held_back }
+
 // If any of it was on the screen then some still is, and it hangs no further over either edge.
 pub spec fn stays_on_screen(before: Span, after: Span, screen_size: Int) -> Bool {
   if before.size > 0 and before.start < screen_size and before.start + before.size > 0 {

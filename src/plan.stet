@@ -9,12 +9,20 @@ import ./placement { Correction, Part, Placed }
 import ./rules { Child, child_of }
 import ./scale
 
+// What would have become of an element, if its correction weren't skipped.
+pub data Skipped { x: Placed, y: Placed }
+
 // What becomes of each element of the ultrawide capture, along each axis.
 pub data Plan {
   x: List<Placed>,
   y: List<Placed>,
   better_x_anchors: List<Advice?>,
   better_y_anchors: List<Advice?>,
+
+  // These are `x` and `y` as they are with nothing skipped. The faults go by them.
+  full_x: List<Placed>,
+  full_y: List<Placed>,
+  skipped: Map<Size, Skipped> = Map(),  // skipping.stet fills this in.
 }
 
 pub spec fn Plan.keeps_the_rules(self, comparison: Comparison) -> Bool {
@@ -26,10 +34,17 @@ spec fn Plan.is_as_chosen(self, comparison: Comparison, chosen: Chosen) -> Bool 
     and rules.are_as_chosen(comparison, :vertical, chosen, @y)
 }
 
-pub fn Plan.better_anchor(self, index: Size, axis: Axis) -> Anchor? {
+pub fn Plan.better_anchors(self, axis: Axis) -> [Advice?] {
   match axis {
-    :horizontal => @better_x_anchors[index]?.anchor
-    :vertical => @better_y_anchors[index]?.anchor
+    :horizontal => @better_x_anchors
+    :vertical => @better_y_anchors
+  }
+}
+
+pub fn Plan.in_full(self, index: Size, axis: Axis) -> Placed {
+  match axis {
+    :horizontal => @full_x[index]
+    :vertical => @full_y[index]
   }
 }
 
@@ -152,6 +167,7 @@ fn part_of(
   index: Size,
   parent: Part,
   advice: Advice?,
+  is_carried: Bool,
 ) -> Part {
   claim describes(comparison, axis, chosen, result, parent, index)
 
@@ -176,7 +192,8 @@ fn part_of(
 
   if element.role is not :group
       and original.role is not :cover
-      and not comparison.ignored.has(index) {
+      and not comparison.ignored.has(index)
+      and not is_carried {
     anchor = chosen.anchor(index, axis) else advice?.anchor
     part.goal = goal_of(sighting, anchor, parent.is_resized)
     part.company = advice?.company
@@ -192,6 +209,7 @@ fn parts_along(
   axis: Axis,
   chosen: Chosen,
   better_anchors: [Advice?],
+  is_carried: [Bool],
 ) -> List<Part> {
   claim result.size == comparison.wide.elements.size and result.size > 0
   claim result[0].span == comparison.wide.elements[0].rect.along(axis) and not result[0].is_resized
@@ -206,22 +224,30 @@ fn parts_along(
   ]
   for index in 1..wide.elements.size {
     parent = parts[wide.elements[index].parent]
-    parts.push(part_of(comparison, axis, chosen, index, parent, better_anchors[index]))
+    parts.push(
+      part_of(comparison, axis, chosen, index, parent, better_anchors[index], is_carried[index])
+    )
   }
 
   parts
 }
 
-fn place_along(
+// An element that `is_carried` just goes with its parent, wherever it ought to be.
+pub fn place_along(
   comparison: Comparison,
   axis: Axis,
   chosen: Chosen,
   better_anchors: [Advice?],
+  is_carried: [Bool],
 ) -> List<Placed> {
   claim rules.are_kept(comparison, axis, result)
   claim rules.are_as_chosen(comparison, axis, chosen, result)
 
-  placement.place(parts_along(comparison, axis, chosen, better_anchors))
+  placement.place(parts_along(comparison, axis, chosen, better_anchors, is_carried))
+}
+
+fn none_carried(comparison: Comparison) -> List<Bool> {
+  List.filled(comparison.wide.elements.size, false)
 }
 
 // A choice changes nothing in a parent that's given its ordinary size, not even who stops short
@@ -235,7 +261,7 @@ fn advise(
   advice = intent.better_anchors(comparison, axis, chosen, suspects)
   if chosen.is_empty() { return advice }
 
-  parts = parts_along(comparison, axis, chosen, advice)
+  parts = parts_along(comparison, axis, chosen, advice, none_carried(comparison))
   if not parts.any(part => parts[part.parent].is_resized) { return advice }
 
   guesses = intent.better_anchors(comparison, axis, Chosen {}, suspects)
@@ -250,12 +276,9 @@ fn plan_with(comparison: Comparison, chosen: Chosen, suspects: Set<Size>) -> Pla
 
   better_x_anchors = advise(comparison, :horizontal, chosen, suspects)
   better_y_anchors = advise(comparison, :vertical, chosen, suspects)
-  Plan {
-    x: place_along(comparison, :horizontal, chosen, better_x_anchors),
-    y: place_along(comparison, :vertical, chosen, better_y_anchors),
-    better_x_anchors,
-    better_y_anchors,
-  }
+  x = place_along(comparison, :horizontal, chosen, better_x_anchors, none_carried(comparison))
+  y = place_along(comparison, :vertical, chosen, better_y_anchors, none_carried(comparison))
+  Plan { x, y, better_x_anchors, better_y_anchors, full_x: x, full_y: y }
 }
 
 // Leaves out the overlaps that only the chosen anchors cause, which are for the player to fix.

@@ -1,5 +1,6 @@
 // The text that the player reads.
 import unicode
+import ./anchors { Sighting }
 import ./comparison { Comparison }
 import ./faults { Faults }
 import ./geometry { Axis, Rect }
@@ -44,8 +45,8 @@ fn anchor_rows(comparison: Comparison) -> List<List<Text>> {
 fn chosen_text(comparison: Comparison, plan: Plan, index: Size, axis: Axis) -> Text? {
   word = (try comparison.chosen.anchor(index, axis)).word(axis)
   field = if axis is :horizontal { "across" } else { "down" }
-  parent = plan.rect(comparison.wide.elements[index].parent)
-  has_effect = comparison.sighting_at(index, axis, plan.rect(index), parent).has_new_room()
+  room = plan.in_full(comparison.wide.elements[index].parent, axis).span.size
+  has_effect = Sighting { ..comparison.sighting(index, axis), room }.has_new_room()
   if has_effect { "{field} {word}" } else { "{field} ({word})" }
 }
 
@@ -107,24 +108,20 @@ fn unpaired_rows(comparison: Comparison) -> List<List<Text>> {
     + unpaired_rows_of(comparison.wide, has_original, "only in the ultrawide capture")
 }
 
-// The axes along which the element is corrected, or would be if there were room.
 fn faulty_axes(plan: Plan, index: Size) -> List<Axis> {
-  Axis.all.filter(axis => {
-    placed = plan.placed(index, axis)
-    placed.correction != Correction {} or placed.is_held_back
-  })
+  Axis.all.filter(axis => plan.in_full(index, axis).is_at_fault())
 }
 
 fn has_wrong_size(comparison: Comparison, plan: Plan, index: Size) -> Bool {
   faulty_axes(plan, index).any(axis => {
-    (placed, sighting) = (plan.placed(index, axis), comparison.sighting(index, axis))
+    (placed, sighting) = (plan.in_full(index, axis), comparison.sighting(index, axis))
     placed.span.size != sighting.span.size or (placed.is_held_back and sighting.has_new_size())
   })
 }
 
 fn misplacement_text(comparison: Comparison, plan: Plan, index: Size) -> Text {
   for axis in faulty_axes(plan, index) {
-    better = plan.better_anchor(index, axis) else continue
+    better = plan.better_anchors(axis)[index]?.anchor else continue
     anchor = comparison.sighting(index, axis).anchor()
     return "has the anchor {anchor.word(axis)}, should have {better.word(axis)}"
   }
@@ -136,17 +133,14 @@ fn misplacement_text(comparison: Comparison, plan: Plan, index: Size) -> Text {
 fn misplaced_rows(comparison: Comparison, plan: Plan, found: Faults) -> List<List<Text>> {
   listed = Set.of(found.distorted_icons + found.separated_clicks)
   comparison.paired()
-    .filter(
-      index => (plan.is_corrected(index) or plan.is_held_back(index)) and not listed.has(index)
-    )
+    .filter(index => not faulty_axes(plan, index).is_empty() and not listed.has(index))
     .map(index => {
       fault: Text = if has_wrong_size(comparison, plan, index) { "wrong size" } else { "stray" }
       [fault, comparison.wide.label(index), misplacement_text(comparison, plan, index)]
     })
 }
 
-fn correction_text(plan: Plan, index: Size) -> Text {
-  (x, y) = (plan.x[index].correction, plan.y[index].correction)
+fn correction_text(x: Correction, y: Correction) -> Text {
   [("x", x.shift), ("y", y.shift), ("width", x.growth), ("height", y.growth)]
     .filter(((_, amount)) => amount != 0)
     .map(((what, amount)) => if amount > 0 { "{what} +{amount}" } else { "{what} {amount}" })
@@ -156,9 +150,20 @@ fn correction_text(plan: Plan, index: Size) -> Text {
 fn correction_rows(comparison: Comparison, plan: Plan) -> List<List<Text>> {
   comparison.paired().filter(index => plan.is_corrected(index)).map(index => [
     comparison.wide.label(index),
-    correction_text(plan, index),
+    correction_text(plan.x[index].correction, plan.y[index].correction),
     "to {rect_text(plan.rect(index))}",
   ])
+}
+
+fn skipped_rows(comparison: Comparison, plan: Plan) -> List<List<Text>> {
+  var rows = List<List<Text>>()
+  for index in comparison.paired() {
+    skipped = plan.skipped.get(index) else continue
+    amounts = correction_text(skipped.x.correction, skipped.y.correction)
+    rows.push([comparison.wide.label(index), amounts])
+  }
+
+  rows
 }
 
 fn remaining_rows(comparison: Comparison, plan: Plan) -> List<List<Text>> {
@@ -192,6 +197,7 @@ pub fn write(comparison: Comparison, plan: Plan) -> Text {
     + section("Not paired, and so not checked", unpaired_rows(comparison))
     + section("Faults", found)
     + section("Corrections", corrections)
+    + section("Skipped", skipped_rows(comparison, plan))
     + section("Left after the corrections", remaining)
     + summary(found.size, corrections.size, remaining.size)
 }

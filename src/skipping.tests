@@ -1,0 +1,127 @@
+// These tests skip corrections in small layouts, and read the report.
+import ./choices
+import ./choices_file { Choice }
+import ./layout_file { Entry }
+import ./report
+import ./samples { button, compare, frame, picture }
+
+test "a limit is a whole number from 0 to 1000, in digits" {
+  for number in 0..=1000 { expect Limit.read("{number}") == Limit { pixels: number } }
+  expect Limit.read("008") == Limit { pixels: 8 }
+  for text in [
+    "", "1001", "-1", "-0", "+8", "8.0", "8px", " 8", "8 ", "1e2", "1_000", "1,000", "0x8", "٨",
+    "18446744073709551624",
+  ] {
+    expect Limit.read(text) == none
+  }
+}
+
+fn icon(name: Str, rect: [Int; 4], take children: List<Entry> = []) -> Entry {
+  Entry { ..picture("icon", rect, children), name }
+}
+
+// The report's lines between the faults and the last line, with `--skip 8` and single spaces.
+fn outcome(ordinary: List<Entry>, wide: List<Entry>, listed: [Choice] = []) -> List<Text> {
+  var comparison = compare(ordinary, wide)
+  choices.apply(edit comparison, listed)
+  var plan = Plan(comparison)
+  apply(edit plan, comparison, 8)
+  written = report.write(comparison, plan)
+  sections =
+    (written.cut_text("\nFaults\n").1 else panic("there are faults")).split_text("\n\n").list()
+  sections[1..sections.size - 1].join("\n").lines().map(line => line.words().list().join(" "))
+}
+
+test "each of the four amounts counts, either way" {
+  (at, amount) = (each(0..4), each(-9, -8, 8, 9))
+  var rect = [100, 100, 50, 50]
+  ordinary = [frame("bag", [0, 0, 300, 300], [frame("gem", rect)])]
+  rect[at] += amount
+  lines = outcome(ordinary, [frame("bag", [0, 0, 300, 300], [frame("gem", rect)])])
+  expect lines.size == 2 and lines[0] == if amount.abs() == 8 { "Skipped" } else { "Corrections" }
+}
+
+test "small corrections don't add up, from a parent to its child" {
+  ordinary = [frame("bag", [30, 0, 300, 60], [frame("gem", [40, 0, 60, 60])])]
+  wide = [frame("bag", [36, 0, 300, 60], [frame("gem", [52, 0, 60, 60])])]
+  expect outcome(ordinary, wide) == ["Skipped", "bag x -6", "bag/gem x -6"]
+}
+
+// A bag that should be 300 wide, with a gem that should be at 240.
+fn bag(width: Int, gem_left: Int) -> List<Entry> {
+  [icon("bag", [0, 0, width, 20], [frame("gem", [gem_left, 0, 60, 20])])]
+}
+
+test "what follows a parent whose new size is skipped gets no correction" {
+  expect outcome(bag(300, 240), bag(308, each(240, 244, 248))) == ["Skipped", "bag width -8"]
+}
+
+test "not even if it was scaled with that parent, and by far more" {
+  ordinary = [icon("pin", [0, 0, 24, 2], [icon("flag", [0, 0, 300, 2])])]
+  wide = [icon("pin", [0, 0, 32, 2], [icon("flag", [0, 0, 400, 2])])]
+  expect outcome(ordinary, wide) == ["Skipped", "pin width -8"]
+}
+
+test "what has come loose in it is placed in the size that it keeps, and skipped by that" {
+  expect outcome(bag(300, 240), bag(308, 100))
+    == ["Corrections", "bag/gem x +148 to 60x20 at 248,0", "Skipped", "bag width -8"]
+  expect outcome(bag(300, 240), bag(308, 255)) == ["Skipped", "bag width -8", "bag/gem x -7"]
+}
+
+test "a click area is made to fill its button as that really is" {
+  ordinary = [Entry { ..button("ok", [0, 0, 300, 20], [0, 0, 300, 20]), art: "ok" }]
+  wide = [Entry { ..button("ok", [0, 0, 308, 20], [500, 0, 300, 20]), art: "ok" }]
+  expect outcome(ordinary, wide) == [
+    "Corrections",
+    "ok/(click area) x -500, width +8 to 308x20 at 0,0",
+    "Skipped",
+    "ok width -8",
+  ]
+}
+
+test "a chosen anchor is reached in a parent whose new size is skipped" {
+  expect outcome(bag(300, 240), bag(308, 240), [Choice { element: "bag/gem", across: :right }])
+    == ["Corrections", "bag/gem x +8 to 60x20 at 248,0", "Skipped", "bag width -8"]
+}
+
+test "even an anchor in parentheses keeps a correction, but not the click area's" {
+  ordinary = [button("ok", [30, 0, 90, 60], [30, 0, 90, 60])]
+  wide = [button("ok", [36, 0, 90, 60], [43, 0, 90, 60])]
+  expect outcome(ordinary, wide, [Choice { element: "ok", down: :top }]) == [
+    "Corrections",
+    "ok x -6 to 90x60 at 30,0",
+    "Skipped",
+    "ok/(click area) x -7",
+    "Left after the corrections",
+    "separated click area ok is 90x60 at 30,0, but takes clicks in 90x60 at 37,0",
+  ]
+}
+
+test "an overlap that skipping causes is left to fix" {
+  ordinary = [frame("a", [30, 0, 60, 60]), frame("b", [90, 0, 60, 60])]
+  expect outcome(ordinary, [frame("a", [37, 0, 60, 60]), frame("b", [300, 0, 60, 60])]) == [
+    "Corrections",
+    "b x -210 to 60x60 at 90,0",
+    "Skipped",
+    "a x -7",
+    "Left after the corrections",
+    "new overlap a overlaps b",
+  ]
+}
+
+fn held_back(label: Str) -> Text {
+  "held back {label} a full correction would push something off the screen"
+}
+
+test "a parent stops short rather than carry what's skipped off the screen" {
+  ordinary = [frame("map", [1720, 0, 200, 200], [frame("tag", [1860, 0, 60, 60])])]
+  wide = [frame("map", [1720, 0, 200, 200], [frame("tag", [1866, 0, 60, 60])])]
+  expect outcome(ordinary, wide) == [
+    "Corrections",
+    "map x +634 to 200x200 at 2354,0",
+    "Skipped",
+    "map/tag x -6",
+    "Left after the corrections",
+    held_back("map"),
+  ]
+}
