@@ -12,6 +12,7 @@ import ./output
 import ./plan { Plan }
 import ./report
 import ./scale { Percent }
+import ./skipping { Limit }
 
 // The program only changes files by the saves in `run`, which has the claim about them.
 claim never uses files except [files.read, io.save]
@@ -25,6 +26,7 @@ data Options {
   fixed: cli.File?,     // save the corrected ultrawide layout here
   scale: Percent?,      // how large the interface should be on the ultrawide, from 10 to 1000
   choices: cli.File?,   // a JSON list of anchors to give, and of elements to ignore
+  skip: Limit?,         // skip corrections of at most this many pixels, from 0 to 1000
 }
 
 Options is cli.Cli {
@@ -32,7 +34,8 @@ Options is cli.Cli {
   ultrawide as "ULTRAWIDE",
   out as "-o --out",
   scale as "--scale PERCENT",
-  choices as "--choices PATH"
+  choices as "--choices PATH",
+  skip as "--skip PIXELS"
 }
 
 // The ways that a run can fail. Each one holds the message for the user.
@@ -97,7 +100,8 @@ fn run(options: Options) {
   given_scale = options.scale.map(percent => percent.scale())
   var comparison = Comparison(Layout(ordinary_file), Layout(wide_file), given_scale)
   if not listed.is_empty() { choices.apply(edit comparison, listed) }
-  plan = Plan(comparison)
+  var plan = Plan(comparison)
+  if options.skip is some(limit) { skipping.apply(edit plan, comparison, limit.pixels) }
 
   // The files come before the report, so that they're saved even if its reader stops early.
   if options.out is some(out) { save(out.path(), output.corrections(comparison, plan)) }
@@ -125,6 +129,7 @@ fn main() -> u8 {
   options = cli.read<Options>("ultrawide") catch e {
     // This gives the range even if the value is missing, or looks like an option.
     if "{e.name}" == "--scale" { return report_error(2, "--scale {scale.percent_rule}") }
+    if "{e.name}" == "--skip" { return report_error(2, "--skip {skipping.limit_rule}") }
     return cli.report(e)
   }
 
