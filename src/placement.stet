@@ -49,7 +49,8 @@ pub data Correction { shift: Int = 0, growth: Int = 0 }
 pub data Placed {
   span: Span,  // Where it is on the screen after all the corrections.
   correction: Correction = Correction {},
-  is_held_back: Bool = false,  // It fell short of its goal, to keep something on the screen.
+  is_held_back: Bool = false,      // It fell short of its goal, to keep something on the screen.
+  company_leeway: Leeway? = none,  // If so, how far it and its company could go.
 }
 
 // It's corrected, or would be if there were room.
@@ -86,7 +87,7 @@ pub spec fn adds_up(
 }
 
 // How far a block may be from its ideal place. There's no such place if `low` is above `high`.
-data Leeway { low: Int, high: Int }
+pub data Leeway { low: Int, high: Int }
 
 const no_leeway = Leeway { low: 1, high: 0 }
 const any_leeway = Leeway { low: Int.min_value(), high: Int.max_value() }
@@ -191,14 +192,14 @@ fn block_leeways(parts: [Part], ideals: [Ideal]) -> List<Leeway> {
 }
 
 // Narrows each block's leeway to what its whole company has, if that leaves any.
-fn company_leeways(parts: [Part], leeways: [Leeway]) -> List<Leeway> {
+fn company_leeways(parts: [Part], leeways: [Leeway], known: Map<Size, Leeway>) -> List<Leeway> {
   require leeways.size == parts.size
   claim result.size == leeways.size
   claim every index, own in leeways {
     result[index] == own or own.low <= result[index].low <= result[index].high <= own.high
   }
 
-  var companies = Map<Size, Leeway>()
+  var companies = copy known
   for index, part in parts {
     if part.company is some(company) and not leeways[index].is_empty() {
       companies[company] = leeways[index].shared(companies.get(company) else any_leeway)
@@ -256,7 +257,8 @@ pub spec fn is_as_planned(parts: [Part], placed: [Placed], index: Int) -> Bool {
     }
 }
 
-pub fn place(parts: [Part]) -> List<Placed> {
+// A company in `held_to` goes no further than that, even if these parts would let it.
+pub fn place(parts: [Part], held_to: Map<Size, Leeway> = Map()) -> List<Placed> {
   proved require are_sized(parts)
   claim result.size == parts.size
   claim every index, part in parts {
@@ -272,7 +274,7 @@ pub fn place(parts: [Part]) -> List<Placed> {
   }
 
   ideals = ideal_places(parts)
-  leeways = company_leeways(parts, block_leeways(parts, ideals))
+  leeways = company_leeways(parts, block_leeways(parts, ideals), held_to)
   var placed: List<Placed> = [Placed { span: parts[screen_index].span }]
   for index in 1..parts.size {
     invariant placed.size == index
@@ -303,7 +305,10 @@ pub fn place(parts: [Part]) -> List<Placed> {
     }
 
     correction = Correction { shift: span.start - carried.start, growth: span.size - carried.size }
-    placed.push(Placed { span, correction, is_held_back: span != wanted })
+    is_held_back = span != wanted
+    stops_in_company = is_held_back and part.company is not none and not leeway.is_empty()
+    company_leeway: Leeway? = if stops_in_company { leeway } else { none }
+    placed.push(Placed { span, correction, is_held_back, company_leeway })
   }
 
   placed

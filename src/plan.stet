@@ -5,7 +5,7 @@ import ./faults
 import ./geometry { Axis, Rect, Span }
 import ./intent { Advice }
 import ./layout { Layout, screen_index }
-import ./placement { Correction, Part, Placed }
+import ./placement { Correction, Leeway, Part, Placed }
 import ./rules { Child, child_of }
 import ./scale
 
@@ -64,7 +64,9 @@ pub fn Plan.is_corrected(self, index: Size) -> Bool {
 }
 
 pub fn Plan.is_held_back(self, index: Size) -> Bool {
-  @x[index].is_held_back or @y[index].is_held_back
+  @x[index].is_held_back
+    or @y[index].is_held_back
+    or (@skipped.get(index) is some(skipped) and (skipped.x.is_held_back or skipped.y.is_held_back))
 }
 
 fn is_visible(wide: Layout, index: Size) -> Bool {
@@ -239,11 +241,12 @@ pub fn place_along(
   chosen: Chosen,
   better_anchors: [Advice?],
   is_carried: [Bool],
+  held_to: Map<Size, Leeway> = Map(),
 ) -> List<Placed> {
   claim rules.are_kept(comparison, axis, result)
   claim rules.are_as_chosen(comparison, axis, chosen, result)
 
-  placement.place(parts_along(comparison, axis, chosen, better_anchors, is_carried))
+  placement.place(parts_along(comparison, axis, chosen, better_anchors, is_carried), held_to)
 }
 
 fn none_carried(comparison: Comparison) -> List<Bool> {

@@ -1,7 +1,7 @@
 // Leaves the corrections that are too small to bother with out of a plan.
 import ./comparison { Comparison }
 import ./geometry { Axis }
-import ./placement { Placed }
+import ./placement { Leeway, Placed }
 import ./plan { Plan, Skipped, place_along }
 
 pub type Pixels = Int where 0 <= it <= 1000
@@ -49,9 +49,23 @@ fn is_just_carried(comparison: Comparison, plan: Plan, index: Size, axis: Axis) 
     and (plan.skipped.has(index) or not plan.in_full(index, axis).is_at_fault())
 }
 
+// Neighbors that stopped short with a skipped element still do, or they'd be torn away from it.
+fn held_companies(plan: Plan, axis: Axis) -> Map<Size, Leeway> {
+  var held = Map<Size, Leeway>()
+  for index, skipped in plan.skipped {
+    placed = if axis is :horizontal { skipped.x } else { skipped.y }
+    if placed.company_leeway is some(leeway) and plan.better_anchors(axis)[index] is some(advice) {
+      held[advice.company] = leeway
+    }
+  }
+
+  held
+}
+
 fn place_again(comparison: Comparison, plan: Plan, axis: Axis) -> List<Placed> {
   is_carried = List.filled_by(plan.x.size, index => is_just_carried(comparison, plan, index, axis))
-  place_along(comparison, axis, comparison.chosen, plan.better_anchors(axis), is_carried)
+  held_to = held_companies(plan, axis)
+  place_along(comparison, axis, comparison.chosen, plan.better_anchors(axis), is_carried, held_to)
 }
 
 // Skipping a correction can change those of what's in the element, so this works from the outside

@@ -125,3 +125,37 @@ test "a parent stops short rather than carry what's skipped off the screen" {
     held_back("map"),
   ]
 }
+
+// A map that stayed behind, with a tag that sticks out of it.
+fn map_with_tag(tag_left: Int) -> Entry {
+  frame("map", [1720, 0, 200, 60], [frame("tag", [tag_left, 100, 60, 60])])
+}
+
+test "what's held back to a few pixels is skipped, and its neighbor still stops short" {
+  ordinary = [frame("clock", [1640, 0, 60, 60]), map_with_tag(2495)]
+  expect outcome(ordinary, [frame("clock", [1600, 0, 60, 60]), map_with_tag(2495)]) == [
+    "Corrections",
+    "clock x +45 to 60x60 at 1645,0",
+    "Skipped",
+    "map x +5",
+    "Left after the corrections",
+    held_back("clock"),
+    held_back("map"),
+  ]
+}
+
+test "so is what a skipped child holds back that far" {
+  wide = [frame("map", [2350, 0, 200, 60], [frame("tag", [2496, 100, 60, 60])])]
+  expect outcome([map_with_tag(1860)], wide)
+    == ["Skipped", "map x +4", "map/tag x -6", "Left after the corrections", held_back("map")]
+}
+
+test "a small fault isn't skipped if the edge makes its correction large" {
+  expect outcome([map_with_tag(2490)], [map_with_tag(2496)]) == [
+    "Corrections",
+    "map x +640 to 200x60 at 2360,0",
+    "map/tag x -636 to 60x60 at 2500,100",
+    "Left after the corrections",
+    held_back("map/tag"),
+  ]
+}
