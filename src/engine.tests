@@ -8,6 +8,7 @@ import ./geometry { Axis, Rect }
 import ./layout { Element, Layout }
 import ./layout_file { Bounds, Entry, LayoutFile }
 import ./scale { Scale }
+import ./skipping { Pixels }
 
 // `zoom` is how much larger the game draws its interface on the second screen.
 pub table Monitors | ordinary: [Int; 2] | wide: [Int; 2] | zoom: F64 {
@@ -339,6 +340,9 @@ pub fn Played.compare_choosing(self, listed: [Choice], given: Scale? = none) -> 
   choices.apply(edit comparison, listed)
   comparison
 }
+
+// The engine's faults are of all sizes, so the limit for skipping is too.
+pub fn any_limit() -> Pixels { Sim.below(sim.one_of([20, 200, 1001])) }
 
 // Returns true if any two siblings in the ordinary capture are alike in this way.
 pub fn Played.has_siblings(self, are_alike: fn(Element, Element) -> Bool) -> Bool {

@@ -1,6 +1,8 @@
 // These tests read the saved text back, and do with it what README.md tells the player to.
 import ./engine { Game, Marking, Played }
 import ./geometry { Axis, Span }
+import ./report
+import ./skipping
 
 // A capture in whole pixels, before and after the corrections.
 data Replay { comparison: Comparison, changes: List<Change>, used: Int = 0, after: List<Rect> }
@@ -48,8 +50,8 @@ fn Replay.place_all(edit self, entries: [Entry], above: List<Int>) {
   }
 }
 
-fn saved_layout(played: Played, comparison: Comparison) -> Layout {
-  Layout(layout_file.parse(fixed_layout(played.wide, comparison, Plan(comparison))))
+fn saved_layout(played: Played, comparison: Comparison, plan: Plan) -> Layout {
+  Layout(layout_file.parse(fixed_layout(played.wide, comparison, plan)))
 }
 
 test "the saved corrections, applied to the capture, give the fixed layout" (
@@ -63,11 +65,34 @@ test "the saved corrections, applied to the capture, give the fixed layout" (
     played.compare()
   }
 
-  changes = json.decode<List<Change>>(corrections(comparison, Plan(comparison)))
+  var plan = Plan(comparison)
+  if each(false, true) { skipping.apply(edit plan, comparison, engine.any_limit()) }
+
+  changes = json.decode<List<Change>>(corrections(comparison, plan))
   var replay = Replay { comparison, changes, after: [comparison.wide.screen()] }
   replay.place_all(played.wide.elements, [])
   expect replay.used == changes.size
-  expect saved_layout(played, comparison).rects() == replay.after
+  expect saved_layout(played, comparison, plan).rects() == replay.after
+}
+
+// The row that the report should have for it, with single spaces.
+fn Change.row(self) -> Text {
+  label = if @target is :click { "{@element}/(click area)" } else { @element }
+  amounts = ["x +{@dx}", "y +{@dy}", "width +{@dwidth}", "height +{@dheight}"]
+    .filter(amount => not amount.ends_with("+0"))
+    .join(", ")
+  [left, top, width, height] = @result
+  "{label} {amounts.replace("+-", "-")} to {width}x{height} at {left},{top}"
+}
+
+test "the report has just the saved corrections, whatever is skipped" (sparse: Game) {
+  played = sparse.crowded().play()
+  comparison = played.compare_choosing(played.any_choices())
+  var plan = Plan(comparison)
+  skipping.apply(edit plan, comparison, engine.any_limit())
+  section = report.write(comparison, plan).cut_text("\nCorrections\n").1 else ""
+  expect section.cut_text("\n\n").0.lines().map(line => line.words().list().join(" "))
+    == json.decode<List<Change>>(corrections(comparison, plan)).map(change => change.row())
 }
 
 // How far a box hangs over each edge of the screen, which is negative if it's clear of it.
@@ -89,7 +114,7 @@ test "what could be seen still can in the fixed layout, and nothing else has cha
 ) {
   played = sparse.crowded().play(marking)
   comparison = played.compare()
-  saved = saved_layout(played, comparison)
+  saved = saved_layout(played, comparison, Plan(comparison))
   screen = played.pieces[0].now()
   expect saved.elements.size == played.pieces.size and saved.elements[0].bounds == screen
   for index, element in comparison.wide.elements {

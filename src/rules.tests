@@ -13,6 +13,7 @@ import ./plan { Plan }
 import ./report
 import ./samples { frame, hidden, picture, screen }
 import ./scale { Hundredths, Scale }
+import ./skipping
 
 // Generated numbers lean to the ends of their range, so this also draws everyday ones.
 fn given_scale(drawn: Hundredths) -> Scale {
@@ -60,7 +61,9 @@ test "the scale is found if heights are kept, and one is large enough to show it
 }
 
 fn expect_all_in_sight(comparison: Comparison, monitors: Monitors) {
-  plan = Plan(comparison)
+  var plan = Plan(comparison)
+  if each(false, true) { skipping.apply(edit plan, comparison, engine.any_limit()) }
+
   monitor = Rect(0, 0, monitors.wide[0], monitors.wide[1])
   for index, element in comparison.wide.elements {
     if element.is_shown and element.role != :click_area and share_a_pixel(element.rect, monitor) {

@@ -1,6 +1,7 @@
 // These tests skip corrections in small layouts, and read the report.
 import ./choices
 import ./choices_file { Choice }
+import ./engine { Game }
 import ./layout_file { Entry }
 import ./report
 import ./samples { button, compare, frame, picture }
@@ -158,4 +159,59 @@ test "a small fault isn't skipped if the edge makes its correction large" {
     "Left after the corrections",
     held_back("map/tag"),
   ]
+}
+
+// A generated interface, planned in full and then with a random limit.
+data Trial { comparison: Comparison, limit: Pixels, full: Plan, plan: Plan }
+
+fn Trial.new(sparse: Game) -> Trial {
+  played = sparse.crowded().play()
+  comparison = played.compare_choosing(if each(false, true) { played.any_choices() } else { [] })
+  (limit, full) = (engine.any_limit(), Plan(comparison))
+  var plan = full
+  apply(edit plan, comparison, limit)
+  Trial { comparison, limit, full, plan }
+}
+
+fn down_to_faults(written: Str) -> List<Text> {
+  sections = written.split_text("\n\n").map(section => copy section)
+  sections[..sections.size - 1].filter(
+    section => not ["Corrections", "Skipped", "Left after"].any(title => section.starts_with(title))
+  )
+}
+
+test "the report is unchanged down to the end of the faults" (sparse: Game) {
+  Trial { comparison, full, plan, .. } = Trial(sparse)
+  expect down_to_faults(report.write(comparison, plan))
+    == down_to_faults(report.write(comparison, full))
+}
+
+fn amounts(x: Placed, y: Placed) -> [Int; 4] {
+  [x.correction.shift, y.correction.shift, x.correction.growth, y.correction.growth]
+}
+
+test "a correction is made or skipped whole, unless an edge or its parent's size changes it" (
+  sparse: Game,
+) {
+  Trial { comparison, limit, full, plan } = Trial(sparse)
+  for index in comparison.paired() {
+    if comparison.wide.lineage(index).any(at => full.is_held_back(at) or plan.is_held_back(at)) {
+      continue
+    }
+
+    parent = comparison.wide.elements[index].parent
+    if plan.rect(parent).size_text() != full.rect(parent).size_text() { continue }
+
+    wanted = amounts(full.x[index], full.y[index])
+    made = amounts(plan.x[index], plan.y[index])
+    skipped = plan.skipped.get(index).map(found => amounts(found.x, found.y))
+    is_small = wanted != [0, 0, 0, 0] and wanted.all(amount => -limit <= amount <= limit)
+    if is_small
+        and not comparison.chosen.across.has(index)
+        and not comparison.chosen.down.has(index) {
+      expect skipped == wanted and made == [0, 0, 0, 0]
+    } else {
+      expect skipped == none and made == wanted
+    }
+  }
 }
