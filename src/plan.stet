@@ -29,7 +29,11 @@ pub spec fn Plan.keeps_the_rules(self, comparison: Comparison) -> Bool {
   rules.are_kept(comparison, :horizontal, @x) and rules.are_kept(comparison, :vertical, @y)
 }
 
-spec fn Plan.is_as_chosen(self, comparison: Comparison, chosen: Chosen) -> Bool {
+pub spec fn Plan.mends_all(self, comparison: Comparison) -> Bool {
+  rules.are_mended(comparison, :horizontal, @x) and rules.are_mended(comparison, :vertical, @y)
+}
+
+pub spec fn Plan.is_as_chosen(self, comparison: Comparison, chosen: Chosen) -> Bool {
   rules.are_as_chosen(comparison, :horizontal, chosen, @x)
     and rules.are_as_chosen(comparison, :vertical, chosen, @y)
 }
@@ -142,21 +146,22 @@ spec fn describes(
   part: Part,
   parent: Part,
   index: Size,
+  is_carried: Bool,
 ) -> Bool {
   element = comparison.wide.elements[index]
   part.parent == element.parent
     and part.span == element.rect.along(axis)
     and part.is_visible == rules.can_be_seen(comparison.wide, index)
     and placement.is_sized(part, parent)
-    and (part.goal is none or not comparison.ignored.has(index))
+    and (part.goal is none or not (comparison.ignored.has(index) or is_carried))
     and if rules.child_at(comparison, index, axis) is some(child) {
-      is_fair(child, part, parent.is_resized, rules.is_left_alone(comparison, index))
-        and if chosen.anchor(index, axis) is some(anchor)
-            and not rules.is_left_alone(comparison, index) {
-              obeys(child, part, parent.is_resized, anchor)
-            } else {
-              true
-            }
+      is_left_alone = is_carried or rules.is_left_alone(comparison, index)
+      is_fair(child, part, parent.is_resized, is_left_alone)
+        and if chosen.anchor(index, axis) is some(anchor) and not is_left_alone {
+          obeys(child, part, parent.is_resized, anchor)
+        } else {
+          true
+        }
     } else {
       true
     }
@@ -171,7 +176,7 @@ fn part_of(
   advice: Advice?,
   is_carried: Bool,
 ) -> Part {
-  claim describes(comparison, axis, chosen, result, parent, index)
+  claim describes(comparison, axis, chosen, result, parent, index, is_carried)
 
   // Nothing is planned to vanish, which would hold it and its parent back far from any edge.
   claim if result.span.size > 0 {
@@ -213,11 +218,20 @@ fn parts_along(
   better_anchors: [Advice?],
   is_carried: [Bool],
 ) -> List<Part> {
+  require is_carried.size == comparison.wide.elements.size
   claim result.size == comparison.wide.elements.size and result.size > 0
   claim result[0].span == comparison.wide.elements[0].rect.along(axis) and not result[0].is_resized
   claim every index in 1..result.size {
     result[index].parent < index
-      and describes(comparison, axis, chosen, result[index], result[result[index].parent], index)
+      and describes(
+        comparison,
+        axis,
+        chosen,
+        result[index],
+        result[result[index].parent],
+        index,
+        is_carried[index],
+      )
   }
 
   wide = comparison.wide
@@ -243,8 +257,20 @@ pub fn place_along(
   is_carried: [Bool],
   held_to: Map<Size, Leeway> = Map(),
 ) -> List<Placed> {
+  require is_carried.size == comparison.wide.elements.size
+  proved require every index in 1..is_carried.size {
+    not is_carried[index] or chosen.anchor(index, axis) is none
+  }
+
   claim rules.are_kept(comparison, axis, result)
   claim rules.are_as_chosen(comparison, axis, chosen, result)
+  claim every index in 1..result.size {
+    if is_carried[index] {
+      result[index].correction == Correction {}
+    } else {
+      rules.is_any_held_back(result) or rules.is_mended(comparison, axis, result, index)
+    }
+  }
 
   placement.place(parts_along(comparison, axis, chosen, better_anchors, is_carried), held_to)
 }
@@ -275,6 +301,7 @@ fn advise(
 
 fn plan_with(comparison: Comparison, chosen: Chosen, suspects: Set<Size>) -> Plan {
   claim result.keeps_the_rules(comparison)
+  claim result.mends_all(comparison)
   claim result.is_as_chosen(comparison, chosen)
 
   better_x_anchors = advise(comparison, :horizontal, chosen, suspects)
@@ -322,6 +349,8 @@ fn find_suspects(comparison: Comparison) -> Set<Size> {
 
 pub fn Plan.new(comparison: Comparison) -> Plan {
   claim result.keeps_the_rules(comparison)
+  claim result.mends_all(comparison)
+  claim result.skipped.is_empty() and result.full_x == result.x and result.full_y == result.y
   claim result.is_as_chosen(comparison, comparison.chosen)
 
   plan_with(comparison, comparison.chosen, find_suspects(comparison))

@@ -164,15 +164,35 @@ pub spec fn is_untouched(comparison: Comparison, placed: [Placed], index: Int) -
 }
 
 pub spec fn are_kept(comparison: Comparison, axis: Axis, placed: [Placed]) -> Bool {
-  is_any_held_back = any each in placed { each.is_held_back }
   placed.size == comparison.wide.elements.size and every index in 1..placed.size {
     comparison.wide.elements[index].parent < index
       and is_kept_in_sight(comparison.wide, axis, placed, index)
       and moves_with_parent(comparison.wide, axis, placed, index)
       and is_spared(comparison, axis, placed, index)
       and is_untouched(comparison, placed, index)
-      and (is_any_held_back or is_mended(comparison, axis, placed, index))
   }
+}
+
+pub spec fn is_any_held_back(placed: [Placed]) -> Bool {
+  any each in placed { each.is_held_back }
+}
+
+pub spec fn are_mended(comparison: Comparison, axis: Axis, placed: [Placed]) -> Bool {
+  placed.size == comparison.wide.elements.size and every index in 1..placed.size {
+    comparison.wide.elements[index].parent < index
+      and (is_any_held_back(placed) or is_mended(comparison, axis, placed, index))
+  }
+}
+
+// It's a correction with no amount beyond the limit, of an element with no chosen anchor.
+pub spec fn is_negligible(chosen: Chosen, index: Size, x: Placed, y: Placed, limit: Int) -> Bool {
+  (x.correction != Correction {} or y.correction != Correction {})
+    and -limit <= x.correction.shift <= limit
+    and -limit <= y.correction.shift <= limit
+    and -limit <= x.correction.growth <= limit
+    and -limit <= y.correction.growth <= limit
+    and not chosen.across.has(index)
+    and not chosen.down.has(index)
 }
 
 // This is its ordinary size, and the place that the anchor gives in its parent as that was

@@ -1,8 +1,9 @@
 // Leaves the corrections that are too small to bother with out of a plan.
-import ./comparison { Comparison }
+import ./comparison { Chosen, Comparison }
 import ./geometry { Axis }
-import ./placement { Leeway, Placed }
+import ./placement { Correction, Leeway, Placed }
 import ./plan { Plan, Skipped, place_along }
+import ./rules { is_negligible }
 
 pub type Pixels = Int where 0 <= it <= 1000
 
@@ -19,6 +20,60 @@ pub Limit is FromText {
   fn read(text: Str) -> Limit? { Limit { pixels: try Pixels.of(try text.parse_digits(10)) } }
 }
 
+spec fn has_nothing_negligible(comparison: Comparison, plan: Plan, limit: Int) -> Bool {
+  plan.x.size == plan.y.size and every index in 1..plan.x.size {
+    not is_negligible(comparison.chosen, index, plan.x[index], plan.y[index], limit)
+  }
+}
+
+spec fn skips_only_negligible(comparison: Comparison, plan: Plan, limit: Int) -> Bool {
+  every index, skipped in plan.skipped {
+    is_negligible(comparison.chosen, index, skipped.x, skipped.y, limit)
+  }
+}
+
+// What's skipped gets no correction. Any other loose child that had one is still taken home.
+spec fn mends_the_rest(
+  comparison: Comparison,
+  axis: Axis,
+  skipped: Map<Size, Skipped>,
+  full: [Placed],
+  placed: [Placed],
+) -> Bool {
+  full.size == placed.size == comparison.wide.elements.size and every index in 1..placed.size {
+    comparison.wide.elements[index].parent < index
+      and if skipped.has(index) {
+        placed[index].correction == Correction {}
+      } else {
+        full[index].correction == Correction {}
+          or rules.is_any_held_back(placed)
+          or rules.is_mended(comparison, axis, placed, index)
+      }
+  }
+}
+
+// What had no fault along this axis still gets no correction there, unless its anchor is chosen.
+spec fn adds_no_work(chosen: Chosen, axis: Axis, full: [Placed], placed: [Placed]) -> Bool {
+  full.size == placed.size and every index: Size {
+    if 0 < index < placed.size and placed[index].correction != Correction {} {
+      full[index].correction != Correction {}
+        or full[index].is_held_back
+        or chosen.anchor(index, axis) is not none
+    } else {
+      true
+    }
+  }
+}
+
+spec fn is_sound(comparison: Comparison, plan: Plan) -> Bool {
+  plan.keeps_the_rules(comparison)
+    and plan.is_as_chosen(comparison, comparison.chosen)
+    and mends_the_rest(comparison, :horizontal, plan.skipped, plan.full_x, plan.x)
+    and mends_the_rest(comparison, :vertical, plan.skipped, plan.full_y, plan.y)
+    and adds_no_work(comparison.chosen, :horizontal, plan.full_x, plan.x)
+    and adds_no_work(comparison.chosen, :vertical, plan.full_y, plan.y)
+}
+
 fn can_skip(comparison: Comparison, plan: Plan, index: Size, limit: Pixels) -> Bool {
   plan.is_corrected(index) and Axis.all.all(axis => {
     correction = plan.placed(index, axis).correction
@@ -29,8 +84,22 @@ fn can_skip(comparison: Comparison, plan: Plan, index: Size, limit: Pixels) -> B
 
 // The elements whose corrections can be skipped, apart from any that are in another of them.
 fn outermost_to_skip(comparison: Comparison, plan: Plan, limit: Pixels) -> List<Size> {
+  require plan.x.size == plan.y.size == comparison.wide.elements.size
+  claim every index in result {
+    index < plan.x.size
+      and is_negligible(comparison.chosen, index, plan.x[index], plan.y[index], limit)
+  }
+
+  claim if result.is_empty() { has_nothing_negligible(comparison, plan, limit) }
+
   var found = List<Size>(), is_covered = List.filled(comparison.wide.elements.size, false)
   for index in 1..is_covered.size {
+    invariant if found.is_empty() {
+      (every covered in is_covered { not covered }) and every done in 1..index {
+        not is_negligible(comparison.chosen, done, plan.x[done], plan.y[done], limit)
+      }
+    }
+
     if is_covered[comparison.wide.elements[index].parent] {
       is_covered[index] = true
     } else if can_skip(comparison, plan, index, limit) {
@@ -71,7 +140,17 @@ fn place_again(comparison: Comparison, plan: Plan, axis: Axis) -> List<Placed> {
 // Skipping a correction can change those of what's in the element, so this works from the outside
 // in, and places everything again each time.
 pub fn apply(edit plan: Plan, comparison: Comparison, limit: Pixels) {
+  proved require is_sound(comparison, plan), plan.skipped.is_empty()
+  claim is_sound(comparison, plan)
+  claim skips_only_negligible(comparison, plan, limit)
+  claim has_nothing_negligible(comparison, plan, limit)
+  claim plan.full_x == (old plan).full_x and plan.full_y == (old plan).full_y
+  claim if limit == 0 { identical(plan, old plan) }
+
   loop {
+    invariant is_sound(comparison, plan)
+    invariant skips_only_negligible(comparison, plan, limit)
+
     found = outermost_to_skip(comparison, plan, limit)
     if found.is_empty() { return }
 
