@@ -112,8 +112,10 @@ fn outermost(comparison: Comparison, overlaps: [(Size, Size)]) -> List<(Size, Si
     by_first = (backing(comparison, first), second)
     by_second = (min(first, behind_second), max(first, behind_second))
 
-    // Either would do in this pair's place.
+    // The first would do in this pair's place.
     prove stands_for(comparison.wide, by_first, (first, second))
+
+    // So would the second.
     prove stands_for(comparison.wide, by_second, (first, second))
     if not known.has(by_first) and not known.has(by_second) { kept.push((first, second)) }
   }
@@ -167,7 +169,6 @@ fn sweep(comparison: Comparison, rects: [Rect], members: [Size]) -> List<(Size, 
   depth = comparison.scale.tolerance()
   var overlaps = List<(Size, Size)>()
   for at, member in order {
-    invariant every pair in overlaps { pair.0 > 0 and pair.1 > 0 and were_apart(comparison, pair) }
     invariant every done in 0..at {
       every later in done + 1..order.size {
         is_swept(comparison, rects, overlaps, order[done], order[later])

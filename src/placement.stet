@@ -278,6 +278,8 @@ pub fn place(parts: [Part], held_to: Map<Size, Leeway> = Map()) -> List<Placed> 
   var placed: List<Placed> = [Placed { span: parts[screen_index].span }]
   for index in 1..parts.size {
     invariant placed.size == index
+
+    // Until something is held back, each part is in its ideal place.
     invariant if every each in placed { not each.is_held_back } {
       every done in 0..index { placed[done].span == ideals[done].span }
     }
