@@ -50,6 +50,11 @@ grid 4 > b
 "$PROGRAM" a b --out corrections --fixed fixed > out
 test "$(tail -n 1 out)" = '100,000 faults, 100,000 corrections, 0 left to fix by hand'
 
+# The 101 columns around the middle are within 1000 pixels of their places.
+timeout 60 "$PROGRAM" a b --skip 1000 --out corrections --fixed fixed > out
+test "$(tail -n 1 out)" = '100,000 faults, 74,750 corrections, 37,750 left to fix by hand'
+test "$(grep -c element corrections)" = 74750
+
 # With 100 choices. They ignore the 11,111 labels that start with #9, and give the rest an anchor.
 awk 'BEGIN {
   printf "[{\"element\": \"*\", \"across\": \"natural\", \"down\": \"natural\"}"
