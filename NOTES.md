@@ -88,7 +88,8 @@
 - A chosen anchor outranks every guess above. Other elements are judged by the anchors that were
   captured, so a neighbor doesn't follow a choice. A centered title takes its dialog along if I give it
   the center, and not if I give it an edge.
-- Neighbors that end up with the same anchor stop short together, whether it was chosen or guessed.
+- Neighbors that end up with the same anchor stop short together, whether it was chosen or guessed. In a
+  parent whose new size is skipped, that goes by their guessed anchors alone.
 - `natural` goes by the ordinary file's own numbers, and by all the neighbors, whatever is chosen for
   them. A panel that stretches is only a neighbor once it has a chosen anchor.
 - An overlap is caused by a choice if the two would be clear of each other with no anchors chosen.
@@ -102,7 +103,8 @@
 - The parent of an ignored element may stop short to keep it on the screen. What has no partner in it
   is still listed under "Not paired".
 - A choice that only matches what's passed over, or what's in an ignored element, has still matched.
-- In a choice, `null` is a wrong value. If `--choices` or `--skip` is given twice, only the last is read.
+- In a choice, `null` is a wrong value. If `--choices` or `--skip` is given twice, only the last is
+  read.
 - `--skip` goes by a correction's amounts after any stopping short, and takes parents before their
   children. One that's held back and skipped is still listed as held back, and its neighbors still stop
   short by as much.

@@ -75,6 +75,9 @@ its neighbors. It passes over what filled nine tenths of its parent along that a
 passes over a wrapper with no rectangle, and a zoomed backdrop. `*` only reaches the top level, so if
 the interface is in a wrapper or a frame that stretches across the screen, use `*/*` or `hud/*`.
 
+An ignored element still joins its neighbors into one, and counts toward their center, by its ordinary
+place alone. So you can ignore one slot of a row, and the rest are still judged as that row.
+
 An anchor changes nothing in a parent that has or is given its ordinary size. So if the game keeps a
 whole 16:9 frame in the middle, no choice takes what's in it to the screen's edges. Nothing is pushed
 off the screen for a choice, and an overlap that one causes is left for you to fix.
@@ -87,6 +90,33 @@ of its parent's size is in parentheses. What's passed over, or is in an ignored 
       chat                 across left, down bottom
       chat/send            across (left)
       boss                 matches no paired element
+
+## Skipping small corrections
+
+To leave out the corrections that you'd never notice, give a whole number of pixels from 0 to 1000:
+
+    tmp/main ordinary.json ultrawide.json --skip 6
+
+A correction is skipped if none of its four amounts is more than that, either way. A larger one keeps
+its small amounts too, and a click area's goes by itself. Nothing that has an anchor under "Your
+choices" is skipped. `--skip 0` is the same as no option.
+
+The report is unchanged down to the end of the faults. Skipped corrections get a section of their own,
+and are in neither saved file, nor in the last line's count.
+
+    Corrections
+      chat  x -7          to 450x240 at 30,800
+      ammo  x +640, y -5  to 150x60 at 2380,990
+
+    Skipped
+      health  x -6, y +6
+
+- What's skipped is just carried by its parent. If that would take it off the screen, the parent stops
+  short, and is listed as held back.
+- What's in it is placed by where it really ends up, and by the size that it keeps. So if its new size
+  is skipped, a child with an anchor of yours may need a correction that it otherwise wouldn't.
+- A distorted icon, new overlap or separated click area that remains is left to fix by hand. A skipped
+  stray or wrong size isn't, though one that was held back is still listed as that.
 
 ## A capture
 
@@ -151,8 +181,8 @@ a name of their own in both captures.
 
 ## What's proved, and what's tested
 
-These are proved for any pairing, scale and choices. The *allowance* for rounding is 2 pixels, 3 if
-the interface is scaled up, 4 beyond 200%, and so on.
+These are proved for any pairing, scale, choices and `--skip`. The *allowance* for rounding is
+2 pixels, 3 if the interface is scaled up, 4 beyond 200%, and so on.
 
 Of the corrections, along each axis:
 
@@ -169,11 +199,16 @@ Of the corrections, along each axis:
 - A child that has come loose in a parent of the ordinary size is put back, unless something is held
   back. Loose means that its size is off by more than the allowance, or its place by more than twice that.
   A backdrop that the game zooms to cover the screen is let off, and so is what you ignore.
+  With `--skip`, so are what's skipped and what would have been put back by its parent's correction.
 - What you ignore, and all that's in it, gets no correction and isn't held back.
 - What takes your anchor ends up with its ordinary size, where that anchor puts it, unless something
   is held back. If the corrections resize its parent, that's its ordinary place there. It's give or
   take the allowance, or twice that for its place in a parent that has the ordinary size.
 - In a parent that only moves, an element ends up just where that move and its own correction take it.
+- No correction that's left is small enough to skip, unless the element takes an anchor of yours. Each
+  one that's skipped was that small, and its element takes no such anchor and gets no correction.
+- Skipping gives no correction to what had none and wasn't held back, unless it takes your anchor.
+  `--skip 0` changes nothing.
 
 Of the faults, both before and after the corrections:
 
@@ -198,21 +233,24 @@ The rest is only tested:
   elements are hidden, icons or zoomed backdrops.
 - Pairing, and inferring anchors.
 - Reading the choices, which elements they match, which anchor each then takes, and what `natural`
-  comes to. So is what they do to other elements: that what's ignored is no reason to correct any,
-  that neighbors stop short together, and that an overlap from a choice is left.
+  comes to. So is what they do to other elements: that what's ignored counts by its ordinary place
+  alone, that neighbors stop short together, and that an overlap from a choice is left.
 - Which elements stray or stretch in a parent that has grown, and that they're then mended. That
   includes keeping a dialog whole.
 - That nothing is held back without cause, that a reported overlap or click area is really at fault,
   and that a healthy interface is left alone.
 - That a child which slides is spared too, and that a parent is only resized to its ordinary size.
 - The text of the report and of both files, and that the amounts in `--out` give the layout in `--fixed`.
+  So is that the report agrees with them, and is the same down to the faults whatever is skipped.
+- Reading `--skip`, and that it leaves the larger corrections as they were, unless an edge of the screen
+  or a parent's skipped size changes them.
 
 Besides examples, the tests use a toy engine, src/engine.tests, which knows what it did to each
 element. It draws on seven pairs of monitors, scaled by height, by width, by a given percent or not at
 all, with fractions, siblings in another order and elements in one capture only, including look-alikes
-in games that scale by width, and is given random choices. Look-alikes that nothing tells apart aren't
-expected to get their true partners. The rule about old overlaps goes by the partners that were found,
-so a wrong pairing can break it. No real game's captures have been tried.
+in games that scale by width, and is given random choices and amounts to skip. Look-alikes that nothing
+tells apart aren't expected to get their true partners. The rule about old overlaps goes by the partners
+that were found, so a wrong pairing can break it. No real game's captures have been tried.
 
 Overflow and indexes are checked at run time. 100,000 elements in a grid, a row or a list take a few
 seconds, and two to four times as long with 100 choices. Elements that lie on one another are compared
