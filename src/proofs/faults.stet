@@ -41,7 +41,6 @@ proof fn stands_for_twice(
   claim stands_for(wide, outer, inner)
 
   // Either of each pair may lie in either of the next.
-  // Either of each pair may lie in either of the next, which makes eight cases.
   layout.within_twice(wide, inner.0, middle.0, outer.0)
   layout.within_twice(wide, inner.0, middle.0, outer.1)
   layout.within_twice(wide, inner.0, middle.1, outer.0)
