@@ -108,8 +108,9 @@
 - `--skip` goes by a correction's amounts after any stopping short, and takes parents before their
   children. One that's held back and skipped is still listed as held back, and its neighbors still stop
   short by as much.
-- If a parent's new size is skipped, what merely followed it gets no correction, and isn't listed as
-  skipped. What has come loose in it is placed by its anchor in the size that the parent keeps.
+- If a parent's new size is skipped, what merely followed it gets no correction unless it has my
+  anchor, and isn't listed as skipped. What has come loose in it is placed by its anchor in the size
+  that the parent keeps.
 - An anchor of mine along either axis, even in parentheses, keeps the element's whole correction from
   being skipped, but not its click area's or its children's.
 - An overlap that skipping leaves or causes is no reason to move anything.

@@ -199,7 +199,7 @@ Of the corrections, along each axis:
 - A child that has come loose in a parent of the ordinary size is put back, unless something is held
   back. Loose means that its size is off by more than the allowance, or its place by more than twice that.
   A backdrop that the game zooms to cover the screen is let off, and so is what you ignore.
-  With `--skip`, so are what's skipped and what would have been put back by its parent's correction.
+  With `--skip`, so are what's skipped and what has no correction of its own without the option.
 - What you ignore, and all that's in it, gets no correction and isn't held back.
 - What takes your anchor ends up with its ordinary size, where that anchor puts it, unless something
   is held back. If the corrections resize its parent, that's its ordinary place there. It's give or
