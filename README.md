@@ -181,47 +181,59 @@ a name of their own in both captures.
 
 ## What's proved, and what's tested
 
-These are proved for any pairing, scale, choices and `--skip`. The *allowance* for rounding is
-2 pixels, 3 if the interface is scaled up, 4 beyond 200%, and so on.
+These are proved for any scale, choices and `--skip`. They go by the partners that were found, and
+pairing is only tested, so a wrong pair can still have an old overlap reported as new.
 
-Of the corrections, along each axis:
+Places and sizes are give or take an *allowance* for rounding. That's 2 pixels, 3 if the interface is
+scaled up, 4 beyond 200%, and so on. A child or a click area has *come loose* if its parent has its
+ordinary size, and yet its own size is off by more than the allowance, or its place by more than twice that.
+
+Of the corrections, taking across and down separately:
 
 - A visible element that had a pixel on the screen still has one, and hangs no further over any edge
-  than it did. That includes children that are only carried along. It's counted in whole pixels,
-  and rounding leaves a pixel on the screen for whatever the file has wholly on it, however thin.
+  than it did. That includes children that are only carried along, but not click areas. Whatever is
+  wholly on the screen counts as having a pixel there, however thin it is.
 - Each rectangle in the fixed layout reads back as the one that was worked out, so that layout keeps
   the screen rule too.
-- A child that merely follows its parent gets no correction, wherever the parent has gone. If the
-  parent has its ordinary size, that's a child with its ordinary place and size. If the corrections
-  resize the parent, it's one that kept to an edge or the center, kept both margins, or was scaled
-  with it, and it ends up in its ordinary place. All of that is give or take the allowance. Nothing
-  is claimed of a child whose parent goes on stretching, which is judged by itself.
-- A child that has come loose in a parent of the ordinary size is put back, unless something is held
-  back. Loose means that its size is off by more than the allowance, or its place by more than twice that.
-  A backdrop that the game zooms to cover the screen is let off, and so is what you ignore.
-  With `--skip`, so are what's skipped and what has no correction of its own without the option.
-- What you ignore, and all that's in it, gets no correction and isn't held back.
-- What takes your anchor ends up with its ordinary size, where that anchor puts it, unless something
-  is held back. If the corrections resize its parent, that's its ordinary place there. It's give or
-  take the allowance, or twice that for its place in a parent that has the ordinary size.
 - In a parent that only moves, an element ends up just where that move and its own correction take it.
-- No correction that's left is small enough to skip, unless the element takes an anchor of yours. Each
-  one that's skipped was that small, and its element takes no such anchor and gets no correction.
+- A child that merely follows its parent gets no correction. That's proved in two cases:
+  - The parent has its ordinary size, and the child has its ordinary place and size in it.
+  - The corrections resize the parent, and the child kept to an edge or the center, kept both margins,
+    or was scaled with it. It then ends up in its ordinary place.
+
+  In a parent that stays stretched, a follower may be corrected.
+- What you ignore, and all that's in it, gets no correction and isn't held back.
+
+The next two are only proved if nothing at all is held back, even elsewhere on the screen:
+
+- A child that has come loose is put back, unless it's ignored, skipped or a zoomed backdrop. With
+  `--skip`, that only covers a child that would have its own correction without the option.
+- What takes your anchor ends up with its ordinary size, where that anchor puts it. If the corrections
+  resize its parent, that's its ordinary place there. In a parent that already has its ordinary size,
+  the place may be off by twice the allowance.
+
+Of `--skip`:
+
+- Every correction that's left has an amount over your limit, unless the element takes your anchor.
+- What's skipped gets no correction and takes no anchor of yours, and the amounts listed for it are
+  within your limit. That those are the amounts that it needed is only tested.
 - Skipping gives no correction to what had none and wasn't held back, unless it takes your anchor.
-  `--skip 0` changes nothing.
+- `--skip 0` changes nothing.
 
 Of the faults, both before and after the corrections:
 
 - What you ignore is in no overlap, and isn't reported as an icon or a click area. The rules below
-  that say what's reported leave it out.
-- Two elements are never reported as overlapping if either has no partner, or if their partners
-  overlap by more than a billionth of a pixel, going by the ordinary file's own numbers.
+  leave it out, along with whatever has no partner.
+- Two elements that overlap in the ordinary file, by more than a billionth of a pixel, are never
+  reported as overlapping. Nor is an element with no partner, even if a correction puts another on it.
 - Any other two that overlap on the screen by more than the allowance are reported, or else a pair
   that they lie in is. That's for shown elements with artwork or no children, of which neither holds
   the other.
-- An icon is reported exactly when its size and its shape are both off by more than the allowance.
+- An icon is reported as distorted exactly when its size and its shape are both off by more than the
+  allowance.
 - A click area is reported if it has come loose. So is one that covered its button exactly, if the
-  button has grown away from it by more than twice the allowance.
+  button has grown away from it by more than twice the allowance. Any other click area on a button that
+  has changed size is only tested.
 
 Corrections are whole pixels by their type. Before anything is saved, its name is checked against both
 captures and any choices on every run, and it's proved that no save gets round that check.
@@ -249,8 +261,8 @@ Besides examples, the tests use a toy engine, src/engine.tests, which knows what
 element. It draws on seven pairs of monitors, scaled by height, by width, by a given percent or not at
 all, with fractions, siblings in another order and elements in one capture only, including look-alikes
 in games that scale by width, and is given random choices and amounts to skip. Look-alikes that nothing
-tells apart aren't expected to get their true partners. The rule about old overlaps goes by the partners
-that were found, so a wrong pairing can break it. No real game's captures have been tried.
+tells apart aren't expected to get their true partners. No real game's captures have been tried.
+[REVIEWS.md](REVIEWS.md) has the bugs that a review found in the parts that are only tested.
 
 Overflow and indexes are checked at run time. 100,000 elements in a grid, a row or a list take a few
 seconds, and two to four times as long with 100 choices. Elements that lie on one another are compared
