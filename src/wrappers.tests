@@ -1,0 +1,58 @@
+// These tests write a wrapper's rectangle as four zeros, which some engines do.
+import json
+import sim
+import ./comparison { Comparison }
+import ./engine { Game, Marking, Played, Widget }
+import ./layout { Layout }
+import ./layout_file { Entry, LayoutFile }
+import ./output
+import ./plan { Plan }
+import ./report
+
+// `next` is the index that the first entry has in its layout, and is moved past them all.
+fn write_zeros(edit entries: List<Entry>, edit next: Size, wrappers: [Size]) {
+  for edit entry in entries {
+    if wrappers.has(next) { entry.rect = [0.0, 0.0, 0.0, 0.0] }
+    next += if entry.click is none { 1 } else { 2 }
+    if edit entry.children is some(children) { write_zeros(edit children, edit next, wrappers) }
+  }
+}
+
+fn with_zeros(take file: LayoutFile, wrappers: [Size]) -> LayoutFile {
+  var first: Size = 1
+  write_zeros(edit file.elements, edit first, wrappers)
+  file
+}
+
+test "a wrapper gives the same with four zeros in both captures as with no rectangle" (
+  sparse: Game,
+  marking: Marking,
+) {
+  played = sparse.crowded()
+    .with_each(widget => if widget.oddity == 4 { Widget { ..widget, oddity: 5 } } else { widget })
+    .play(marking)
+  listed = if each(false, true) { played.any_choices() } else { [] }
+  plain = played.compare_choosing(listed)
+  wrappers = plain.paired().filter(index => {
+    plain.wide.elements[index].role is :group
+      and plain.ordinary.elements[plain.original(index).index].role is :group
+      and Sim.below(4) != 3
+  })
+
+  rewritten = Played {
+    ..played,
+    ordinary: with_zeros(played.ordinary, wrappers.map(index => plain.original(index).index)),
+    wide: with_zeros(played.wide, wrappers),
+  }
+
+  zeroed = rewritten.compare_choosing(listed)
+  (plain_plan, plan) = (Plan(plain), Plan(zeroed))
+  expect report.write(zeroed, plan) == report.write(plain, plain_plan)
+  expect output.corrections(zeroed, plan) == output.corrections(plain, plain_plan)
+
+  plain_fixed = layout_file.parse(output.fixed_layout(played.wide, plain, plain_plan))
+  expect json.equals(
+    output.fixed_layout(rewritten.wide, zeroed, plan),
+    json.encode_deep(with_zeros(plain_fixed, wrappers)),
+  )
+}
