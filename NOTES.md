@@ -23,6 +23,7 @@
    as held back.
 9. The report and both saved files agree on where everything ends up.
 10. `--skip 0` gives just what I get without the option.
+11. A wrapper gives the same report with four zeros in both captures as with no rectangle.
 
 ## Other rules
 
@@ -50,6 +51,8 @@
   neither judged nor corrected.
 - A wrapper with no rectangle in the ultrawide capture is taken to fill its parent in both. If only
   the ordinary capture leaves the rectangle out, it filled its parent there, and is judged as a frame.
+- Four zeros only make a wrapper of an element whose partner has them too. They're the file's own
+  numbers, before any rounding. Its `children` may be an empty list, as any wrapper's may.
 - An element's natural anchor is left, center or right, by the third of its parent that its center
   was in. The same goes for top, middle and bottom. Neighbors that each have theirs keep them, even if
   rounding takes a center into the next third.

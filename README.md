@@ -129,7 +129,7 @@ Capture the same moment of the game on both screens, since any other change look
 
 | Field | Meaning |
 |-|-|
-| `rect` | Left, top, width and height, from the top left of the **screen**. An element with `children` may leave it out, and then shares its parent's. |
+| `rect` | Left, top, width and height, from the top left of the **screen**. An element with `children` may leave it out, and is then a wrapper, which shares its parent's. Four zeros in both captures mean the same. |
 | `name`, `art` | Its name and its artwork, if it has them. |
 | `click` | Where it responds to the mouse, written like `rect`. |
 | `visible` | `false` hides it and all that's in it. |
@@ -152,9 +152,16 @@ takes those that are anchored in it, or scaled with it, back to their ordinary p
 amounts are added after that, to the rounded rectangle. `result` is where it ends up on the screen.
 
 `--fixed` saves the ultrawide file with all of that applied, including the children's new places.
-A rectangle that changes is saved in whole pixels, and the others keep their fractions.
+A rectangle that changes is saved in whole pixels, and the others keep their fractions. A wrapper
+keeps its four zeros.
 
 ## Where it has to guess
+
+**Whether a parent with no size is a wrapper.** One whose `rect` is four zeros in both captures is taken
+for a wrapper with no rectangle. Any other is a point that its children follow. So a wrapper that's
+written in another way, or has the zeros in just one capture, has its healthy children taken back to
+their ordinary places. And a real point that stays in the screen's top left corner is taken for a
+wrapper, so its children are judged by the parent that it's in.
 
 **What belongs to a dialog.** If something centered has stuck to an edge, it's centered again along
 with each sibling in the middle third that stuck to the same edge. Neighbors count as one, by the
@@ -194,7 +201,7 @@ Of the corrections, taking across and down separately:
   than it did. That includes children that are only carried along, but not click areas. Whatever is
   wholly on the screen counts as having a pixel there, however thin it is.
 - Each rectangle in the fixed layout reads back as the one that was worked out, so that layout keeps
-  the screen rule too.
+  the screen rule too. A wrapper's zeros are saved as they were.
 - In a parent that only moves, an element ends up just where that move and its own correction take it.
 - A child that merely follows its parent gets no correction. That's proved in two cases:
   - The parent has its ordinary size, and the child has its ordinary place and size in it.
@@ -242,7 +249,7 @@ The proofs stop at the lists of faults and corrections, and at the numbers in th
 The rest is only tested:
 
 - Reading the JSON and `--scale`, the rest of rounding, guessing and applying the scale, and which
-  elements are hidden, icons or zoomed backdrops.
+  elements are hidden, wrappers, icons or zoomed backdrops.
 - Pairing, and inferring anchors.
 - Reading the choices, which elements they match, which anchor each then takes, and what `natural`
   comes to. So is what they do to other elements: that what's ignored counts by its ordinary place

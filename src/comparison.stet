@@ -105,11 +105,7 @@ fn Comparison.count_anchored(self) -> Int {
 
 // Most games either scale their interface with the screen's height, or draw it at one size. Unless
 // the scale is given, this takes whichever explains more.
-pub fn Comparison.new(
-  take ordinary: Layout,
-  take wide: Layout,
-  given: Scale? = none,
-) -> Comparison {
+fn at_best_scale(take ordinary: Layout, take wide: Layout, given: Scale?) -> Comparison {
   claim identical(result.ordinary, old ordinary) and identical(result.wide, old wide)
   claim given is none or given == result.scale
 
@@ -139,6 +135,31 @@ pub fn Comparison.new(
   first = Comparison { ordinary, wide, scale: by_height, originals }
   second = Comparison { ordinary, wide, scale: scale.same_size, originals: unscaled }
   if second.count_anchored() > first.count_anchored() { second } else { first }
+}
+
+// Four zeros only make a wrapper if its partner has them too, and yet pairing has to know what's a
+// wrapper. So this takes them all for wrappers, and tries again without any that prove not to be.
+pub fn Comparison.new(
+  take ordinary: Layout,
+  take wide: Layout,
+  given: Scale? = none,
+) -> Comparison {
+  claim result.ordinary.is_written_like(old ordinary) and result.wide.is_written_like(old wide)
+  claim given is none or given == result.scale
+
+  var in_ordinary = ordinary.zeroed(), in_wide = wide.zeroed()
+  while not in_ordinary.is_empty() and not in_wide.is_empty() {
+    tried = at_best_scale(ordinary.with_wrappers(in_ordinary), wide.with_wrappers(in_wide), given)
+    in_both = in_wide.filter(
+      at => tried.originals[at] is some(original) and in_ordinary.has(original.index)
+    )
+    if in_both.size == in_ordinary.size == in_wide.size { return tried }
+
+    in_ordinary = Set.of(in_both.map(at => tried.original(at).index))
+    in_wide = in_both
+  }
+
+  at_best_scale(ordinary, wide, given)
 }
 
 // Requires that the element has a partner. Its ancestors then have partners too.

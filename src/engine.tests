@@ -212,6 +212,14 @@ fn Game.piece(self, widget: Widget, parent: Piece) -> Piece {
   }
 }
 
+// A box with four zeros in both captures is a wrapper, so the engine makes it one of its own.
+// wrappers.tests writes those as zeros.
+fn Game.as_captured(self, widget: Widget, parent: Piece) -> Widget {
+  piece = @piece(widget, parent)
+  has_zeros = [piece.was(), piece.now()].all(bounds => bounds == [0.0, 0.0, 0.0, 0.0])
+  if has_zeros and widget == widget.in_both() { Widget { ..widget, oddity: 5 } } else { widget }
+}
+
 // A click area fills its button on the first screen.
 fn Game.click_area(self, behavior: Behavior, button: Piece) -> Piece {
   Piece {
@@ -255,7 +263,7 @@ fn Recorder.capture(edit self, game: Game, parent_at: Int, parent: Piece) -> Lis
 
   var entries = List<Entry>()
   for at in present.sorted_by(each => if is_wide { Int(game.widgets[each].rank) } else { 0 }) {
-    widget = game.widgets[at]
+    widget = game.as_captured(game.widgets[at], parent)
     piece = game.piece(widget, parent)
     rect = @record(piece, 2 * at)
     var click: Bounds? = none

@@ -19,6 +19,7 @@ pub data Element {
   role: Role,
   bounds: Bounds,         // Its rectangle as the file gives it, with any fractions.
   rect: Rect,             // The same, in whole pixels.
+  zeros: Bounds? = none,  // The four zeros that the file gives, if they may stand for no rectangle.
   is_shown: Bool = true,  // Neither it nor an ancestor is hidden.
   name: Text = "",
   art: Text = "",
@@ -31,9 +32,12 @@ pub type Layout { pub readonly elements: List<Element> }
   claim @elements.size > 0 and @elements[screen_index].parent == screen_index
   claim every index in 1..@elements.size { @elements[index].parent < index }
   claim every element in @elements { element.rect == layout_file.rounded(element.bounds) }
+  claim every element in @elements {
+    element.zeros is none or identical(element.zeros, element.as_written())
+  }
 
 spec fn Element.as_written(self) -> Bounds? {
-  if @role is :group { none } else { @bounds }
+  if @role is :group { @zeros } else { @bounds }
 }
 
 // It has the file's screen, and then each of the file's rectangles, in order.
@@ -42,6 +46,15 @@ pub spec fn Layout.is_read_from(self, file: LayoutFile) -> Bool {
     and identical(
       @elements.map(element => element.as_written()),
       [none] + layout_file.all_bounds(file.elements),
+    )
+}
+
+// The two would be read from the same file.
+pub spec fn Layout.is_written_like(self, other: Layout) -> Bool {
+  @elements[0].rect == other.elements[0].rect
+    and identical(
+      @elements.map(element => element.as_written()),
+      other.elements.map(element => element.as_written()),
     )
 }
 
@@ -120,6 +133,7 @@ fn Layout.add(edit self, entry: Entry, parent: Size) {
     role: role_of(entry, rect, @screen()),
     bounds,
     rect,
+    zeros: if entry.may_be_wrapper() { entry.rect } else { none },
     is_shown,
     name: entry.name else "",
     art: entry.art else "",
@@ -140,6 +154,37 @@ fn Layout.add(edit self, entry: Entry, parent: Size) {
   }
 
   if entry.children is some(children) { @add_all(children, index) }
+}
+
+// The elements with four zeros, which may turn out to be wrappers.
+pub fn Layout.zeroed(self) -> Set<Size> {
+  var zeroed = Set<Size>()
+  for index, element in @elements {
+    if element.zeros is not none { zeroed.add(index) }
+  }
+
+  zeroed
+}
+
+// The layout as it would be if those of `wrappers` that have four zeros had no rectangle.
+pub fn Layout.with_wrappers(self, wrappers: Set<Size>) -> Layout {
+  claim result.is_written_like(self)
+
+  var elements = copy @elements
+  for index in 1..elements.size {
+    element = @elements[index]
+    if element.role is :group or (element.zeros is not none and wrappers.has(index)) {
+      bounds = elements[element.parent].bounds
+      elements[index] = Element {
+        ..element,
+        role: :group,
+        bounds,
+        rect: layout_file.rounded(bounds),
+      }
+    }
+  }
+
+  Layout { elements }
 }
 
 // The element's ancestors below the screen, outermost first, and then the element itself.

@@ -26,6 +26,11 @@ pub data Entry {
   children: List<Entry>? = none,
 } where rect is not none or children is not none, "needs a rect or children"
 
+// Some engines give four zeros for a wrapper, in place of leaving its rectangle out.
+pub fn Entry.may_be_wrapper(self) -> Bool {
+  @children is not none and @rect is some(bounds) and bounds.all(number => number == 0.0)
+}
+
 pub data LayoutFile {
   width: ScreenSide,
   height: ScreenSide,

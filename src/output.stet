@@ -51,22 +51,40 @@ pub fn corrections(comparison: Comparison, plan: Plan) -> Text {
 // A correction took something that's out of sight beyond the numbers that a layout may have.
 pub data OutOfRange { element: Text }
 
-// It's read back as the plan's rectangle.
-spec fn is_as_planned(before: Bounds?, after: Bounds?, plan: Plan, index: Int) -> Bool {
+// It's read back as the plan's rectangle, or else it's a wrapper's, which stays as it was written.
+spec fn is_as_planned(
+  before: Bounds?,
+  after: Bounds?,
+  wide: Layout,
+  plan: Plan,
+  index: Int,
+) -> Bool {
   if before is none { return after is none }
+  if wide.elements.get(index) is some(element) and element.role is :group {
+    return identical(after, before)
+  }
+
   after is some(bounds)
     and 0 <= index < min(plan.x.size, plan.y.size)
     and layout_file.rounded(bounds) == Rect { x: plan.x[index].span, y: plan.y[index].span }
 }
 
-spec fn are_as_planned(before: [Bounds?], after: [Bounds?], plan: Plan, first: Int) -> Bool {
+spec fn are_as_planned(
+  before: [Bounds?],
+  after: [Bounds?],
+  wide: Layout,
+  plan: Plan,
+  first: Int,
+) -> Bool {
   after.size == before.size
-    and every at in 0..before.size { is_as_planned(before[at], after[at], plan, first + at) }
+    and every at in 0..before.size { is_as_planned(before[at], after[at], wide, plan, first + at) }
 }
 
 // Bounds that haven't changed keep any fractions that they had.
 fn updated(bounds: Bounds?, wide: Layout, plan: Plan, index: Size) -> Bounds? {
-  claim if succeeds { is_as_planned(bounds, result, plan, index) }
+  claim if succeeds { is_as_planned(bounds, result, wide, plan, index) }
+
+  if wide.elements[index].role is :group { return bounds }
 
   rect = plan.rect(index)
   if layout_file.rounded(try bounds) == rect { return bounds }
@@ -79,7 +97,7 @@ fn updated(bounds: Bounds?, wide: Layout, plan: Plan, index: Size) -> Bounds? {
 fn update_entry(edit entry: Entry, edit next: Size, wide: Layout, plan: Plan) {
   claim if succeeds {
     next == old next + bounds_of(old entry).size
-      and are_as_planned(bounds_of(old entry), bounds_of(entry), plan, old next)
+      and are_as_planned(bounds_of(old entry), bounds_of(entry), wide, plan, old next)
   }
 
   if entry.rect is not none { entry.rect = updated(entry.rect, wide, plan, next) }
@@ -95,7 +113,7 @@ fn update_entry(edit entry: Entry, edit next: Size, wide: Layout, plan: Plan) {
 fn update_entries(edit entries: List<Entry>, edit next: Size, wide: Layout, plan: Plan) {
   claim if succeeds {
     next == old next + all_bounds(old entries).size
-      and are_as_planned(all_bounds(old entries), all_bounds(entries), plan, old next)
+      and are_as_planned(all_bounds(old entries), all_bounds(entries), wide, plan, old next)
   }
 
   for at in 0..entries.size {
@@ -104,6 +122,7 @@ fn update_entries(edit entries: List<Entry>, edit next: Size, wide: Layout, plan
     invariant are_as_planned(
       all_bounds((old entries)[..at]),
       all_bounds(entries[..at]),
+      wide,
       plan,
       old next,
     )
@@ -127,7 +146,13 @@ spec fn is_saved_in_sight(wide: Layout, fixed: LayoutFile, index: Int) -> Bool {
 fn fixed_file(take file: LayoutFile, comparison: Comparison, plan: Plan) -> LayoutFile {
   proved require comparison.wide.is_read_from(file), plan.keeps_the_rules(comparison)
   claim if succeeds {
-    are_as_planned(all_bounds((old file).elements), all_bounds(result.elements), plan, 1)
+    are_as_planned(
+      all_bounds((old file).elements),
+      all_bounds(result.elements),
+      comparison.wide,
+      plan,
+      1,
+    )
   }
 
   claim if succeeds {

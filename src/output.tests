@@ -50,8 +50,11 @@ fn Replay.place_all(edit self, entries: [Entry], above: List<Int>) {
   }
 }
 
+// One file can't show which of its zeros are a wrapper's.
 fn saved_layout(played: Played, comparison: Comparison, plan: Plan) -> Layout {
+  wrappers = comparison.paired().filter(index => comparison.original(index).role is :group)
   Layout(layout_file.parse(fixed_layout(played.wide, comparison, plan)))
+    .with_wrappers(Set.of(wrappers))
 }
 
 test "the saved corrections, applied to the capture, give the fixed layout" (

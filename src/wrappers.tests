@@ -3,11 +3,11 @@ import json
 import sim
 import ./comparison { Comparison }
 import ./engine { Game, Marking, Played, Widget }
-import ./layout { Layout }
 import ./layout_file { Entry, LayoutFile }
 import ./output
 import ./plan { Plan }
 import ./report
+import ./samples { compare, frame, picture }
 
 // `next` is the index that the first entry has in its layout, and is moved past them all.
 fn write_zeros(edit entries: List<Entry>, edit next: Size, wrappers: [Size]) {
@@ -55,4 +55,23 @@ test "a wrapper gives the same with four zeros in both captures as with no recta
     output.fixed_layout(rewritten.wide, zeroed, plan),
     json.encode_deep(with_zeros(plain_fixed, wrappers)),
   )
+}
+
+fn wrappers_in(comparison: Comparison) -> List<Text> {
+  comparison.paired()
+    .filter(index => comparison.original(index).role is :group)
+    .map(index => comparison.wide.label(index))
+}
+
+test "it takes four zeros in both captures, and a list of children, to make a wrapper" {
+  root = frame("root", [0, 0, 0, 0], [picture("map", [1650, 30, 240, 240])])
+  other = Entry { ..root, name: "other" }
+  point = Entry { ..other, rect: each([0.0, 5.0, 0.0, 0.0], [0.0, 0.0, 0.2, 0.0]) }
+  expect wrappers_in(compare([root, other], [point, root])) == ["root"]
+  expect wrappers_in(compare([point, root], [root, other])) == ["root"]
+  expect wrappers_in(compare([root], [other])) == []
+
+  (leaf, empty) = (Entry { ..root, children: none }, Entry { ..root, children: [] })
+  expect wrappers_in(compare([leaf], [leaf])) == []
+  expect wrappers_in(compare([empty], [Entry { ..root, rect: [-0.0, 0.0, 0.0, 0.0] }])) == ["root"]
 }
