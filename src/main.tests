@@ -1131,3 +1131,75 @@ test "any other parent with no size is a point that its children follow" with sc
     expect run_on(ordinary, wide) == CommandResult { stdout: expected }
   })
 }
+
+test "a stray that runs into the hotbar doesn't have it taken off center" with scenarios {
+  with_tool(() => {
+    ordinary = `
+      {"width": 1920, "height": 1080, "elements": [
+        {"name": "chat", "rect": [10, 960, 700, 110]},
+        {"name": "hotbar", "art": "h.png", "rect": [740, 990, 440, 80]},
+        {"name": "quest", "art": "q.png", "rect": [1230, 990, 60, 80]}]}
+      `
+    wide = `
+      {"width": 2560, "height": 1080, "elements": [
+        {"name": "chat", "rect": [10, 960, 700, 110]},
+        {"name": "hotbar", "art": "h.png", "rect": [1060, 990, 440, 80]},
+        {"name": "quest", "art": "q.png", "rect": [1230, 990, 60, 80]}]}
+      `
+    expected = """
+      1920x1080 -> 2560x1080, interface at 100%, 3 elements paired
+
+      Anchors
+        chat    left    (bottom)
+        hotbar  center  (bottom)
+        quest   left    (bottom)
+
+      Faults
+        new overlap  hotbar  overlaps quest
+        stray        quest   has the anchor left, should have center
+
+      Corrections
+        quest  x +320  to 60x80 at 1550,990
+
+      2 faults, 1 correction, 0 left to fix by hand
+
+      """
+    expect run_on(ordinary, wide) == CommandResult { stdout: expected }
+  })
+}
+
+test "nor does it have the chat box taken out of its corner" with scenarios {
+  with_tool(() => {
+    ordinary = `
+      {"width": 1920, "height": 1080, "elements": [
+        {"name": "chat", "rect": [10, 960, 700, 110]},
+        {"name": "hotbar", "art": "h.png", "rect": [740, 990, 440, 80]},
+        {"name": "quest", "art": "q.png", "rect": [1200, 990, 100, 80]}]}
+      `
+    wide = `
+      {"width": 2560, "height": 1080, "elements": [
+        {"name": "chat", "rect": [10, 960, 700, 110]},
+        {"name": "hotbar", "art": "h.png", "rect": [1060, 990, 440, 80]},
+        {"name": "quest", "art": "q.png", "rect": [1200, 990, 100, 80]}]}
+      `
+    expected = """
+      1920x1080 -> 2560x1080, interface at 100%, 3 elements paired
+
+      Anchors
+        chat    left    (bottom)
+        hotbar  center  (bottom)
+        quest   left    (bottom)
+
+      Faults
+        new overlap  hotbar  overlaps quest
+        stray        quest   has the anchor left, should have center
+
+      Corrections
+        quest  x +320  to 100x80 at 1520,990
+
+      2 faults, 1 correction, 0 left to fix by hand
+
+      """
+    expect run_on(ordinary, wide) == CommandResult { stdout: expected }
+  })
+}
