@@ -1,8 +1,9 @@
 // These tests scatter siblings over the screen, and check which of them are centered together.
+import sim
 import ./geometry { Rect }
 import ./layout_file { Entry }
 import ./plan { Plan }
-import ./samples { picture, screen }
+import ./samples { compare, picture, screen }
 
 type Side = near | middle | far
 type Percent = Int where 0 <= it <= 100
@@ -91,4 +92,46 @@ test "the middle third keeps its anchors while all that's centered stays so" (li
 
   expect corrected_travels(middling, axis)
     == middling.map(line => List.filled(line.length, travel(axis, line.side)))
+}
+
+type Slots = Int where 1 <= it <= 4
+type Gap = Int where 0 <= it <= 80
+
+// Some slots that meet, and all keep to one side.
+data Strip { start: Int, size: Int, slots: Slots, side: Side }
+
+// The slots along the bottom of a screen that has grown by this much, as seen in a mirror or not.
+fn slots_of(strips: [Strip], growth: Int, is_mirrored: Bool) -> List<Entry> {
+  var entries = List<Entry>()
+  for strip in strips {
+    for at in 0..strip.slots {
+      size = strip.size / strip.slots
+      start = strip.start + at * size + growth * Int(strip.side) / 2
+      left = if is_mirrored { 1920 + growth - start - size } else { start }
+      entries.push(picture("{entries.size}", [left, 990, size, 80]))
+    }
+  }
+
+  entries
+}
+
+test "a stray that runs into a healthy hotbar is all that's moved, whatever is beside them" (
+  slots: [Slots; 4],
+  gaps: [Gap; 3],
+  has_map: Bool,
+) {
+  (half, stray_size) = (168 + 12 * Sim.below(12), 24 + 12 * Sim.below(12))
+  stray = Strip { start: 960 + half + gaps[1], size: stray_size, slots: slots[2], side: :near }
+  healthy: List<Strip> = [
+    Strip { start: 360 - half - gaps[0], size: 600, slots: slots[0], side: :near },
+    Strip { start: 960 - half, size: 2 * half, slots: slots[1], side: :middle },
+    Strip { start: stray.start + stray_size + gaps[2], size: 360, slots: slots[3], side: :far },
+  ]
+
+  strips = [stray] + healthy.first_items(if has_map { 3 } else { 2 })
+  is_mirrored = each(false, true)
+  comparison = compare(slots_of(strips, 0, is_mirrored), slots_of(strips, 640, is_mirrored))
+  plan = Plan(comparison)
+  expect faults.new_overlaps(comparison, plan.rects()) == []
+  for index in comparison.paired() { expect plan.is_corrected(index) == (index <= stray.slots) }
 }
