@@ -75,6 +75,11 @@
   But a backdrop that's zoomed to go on covering the screen is left alone.
 - Siblings that are within a thirtieth of the screen's height of each other, and are of like height or
   lie one on the other, are judged and moved together.
+- When neighbors are in a new overlap, those that adjoin and share an anchor are one piece. A piece that
+  has the natural anchor for its own center, and is in no such overlap, stays. If the usual corrections
+  would leave an overlap, only that one counts, and the rest get the natural anchor for their center
+  without the piece. What it cuts off goes by its own center if it has a piece with its natural anchor.
+  Any other parts go by the center of them all, so that a row that slid stays whole.
 - Overlaps are between shown elements that have artwork or no children, on the screen, and not with
   an ancestor. If two such elements overlap, what's on them isn't listed too.
 - A click area that filled its button has to go on filling it. A smaller one has to be anchored in it.
@@ -102,7 +107,8 @@
 - An ignored element joins its neighbors into one and counts toward their center, for `natural` too.
   That goes by where it was in the ordinary capture, and whether it was shown there. Its own anchor
   counts for nothing. Where neighbors have different anchors, one that's ignored at an end of them all
-  also counts toward the center of those at that end.
+  also counts toward the center of those at that end. In an overlap, it's part of each piece that it
+  adjoins.
 - The parent of an ignored element may stop short to keep it on the screen. What has no partner in it
   is still listed under "Not paired".
 - A choice that only matches what's passed over, or what's in an ignored element, has still matched.

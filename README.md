@@ -169,6 +169,12 @@ center of them all. So a tip in the middle third that was meant to keep to that 
 dialog's button in an outer third, or under another parent, isn't taken along, and a dialog with
 nothing centered in it isn't noticed. The report doesn't warn of these.
 
+**Which neighbors are to blame for an overlap.** Those that adjoin and share an anchor are one piece. A
+piece that has the natural anchor for its own center, and is in no new overlap, stays. The rest are
+judged without it. So the end of a long row can be left behind if it has stuck to the nearest edge, as
+it then looks like a chat box. And a healthy piece can still be moved if something runs into it, or if
+a stray among its neighbors overlaps nothing.
+
 **Which look-alike is which.** Siblings with the same name and artwork, or none, are told apart by
 their heights, and then by their places. The game may have enlarged them with the screen's width, so
 they're compared at that scale if it explains more of their heights. If it explains as many, the whole
@@ -255,7 +261,7 @@ The rest is only tested:
   comes to. So is what they do to other elements: that what's ignored counts by its ordinary place
   alone, that neighbors stop short together, and that an overlap from a choice is left.
 - Which elements stray or stretch in a parent that has grown, and that they're then mended. That
-  includes keeping a dialog whole.
+  includes keeping a dialog whole, and which neighbors stay after an overlap.
 - That nothing is held back without cause, that a reported overlap or click area is really at fault,
   and that a healthy interface is left alone.
 - That a child which slides is spared too, and that a parent is only resized to its ordinary size.

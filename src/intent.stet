@@ -12,6 +12,12 @@ import ./layout_file { Bounds }
 // `company`, which is the index of one of them.
 pub data Advice { anchor: Anchor, company: Size }
 
+// The elements that are in a new overlap, or hold one that is.
+pub data Overlapping {
+  captured: Set<Size>,          // The overlap is in the ultrawide capture.
+  suspects: Set<Size> = Set(),  // It was left by a plan, so their anchors have proved to cause it.
+}
+
 // An element that's being judged, or an ignored sibling of one.
 data Member {
   index: Size,
@@ -28,7 +34,7 @@ data Member {
 // Neighbors that are judged as one. There's at least one member.
 data Cluster {
   members: List<Member>,
-  ignored: List<Size>,  // These only join the members, and count toward their center.
+  ignored: List<Member>,  // These only join the members, and count toward their center.
   home: Span,  // What they all covered in the ordinary layout, in a parent of the size `room`.
   room: Int,
 }
@@ -143,15 +149,9 @@ fn is_separate_thing(cluster: Cluster, anchor: Anchor) -> Bool {
 }
 
 // Returns the anchor that each member should have.
-fn judge_cluster(cluster: Cluster, suspects: Set<Size>) -> List<Anchor> {
+fn judge_cluster(cluster: Cluster) -> List<Anchor> {
   members = cluster.members
   if members is [member] and member.is_backdrop { return [judge_backdrop(member)] }
-
-  // Natural anchors keep things in their order from one edge to the other, so they don't collide.
-  if members.any(member => suspects.has(member.index) and not member.stands_apart) {
-    natural = natural_anchor(cluster.home, cluster.room)
-    return members.map(_ => natural)
-  }
 
   // A cluster that stretches harmlessly is meant to spread out, so its members needn't agree.
   is_elastic = members.any(member => member.anchor is :stretch)
@@ -182,19 +182,15 @@ fn has_left_the_middle(cluster: Cluster, edge: Anchor) -> Bool {
     and not is_separate_thing(cluster, edge)
 }
 
-// A chosen anchor outranks any verdict.
-fn overruled(cluster: Cluster, verdicts: [Anchor], chosen: fn(Size) -> Anchor?) -> List<Anchor> {
-  List.filled_by(verdicts.size, at => chosen(cluster.members[at].index) else verdicts[at])
+// An anchor that's settled, by a choice or an overlap, outranks any verdict.
+fn overruled(cluster: Cluster, verdicts: [Anchor], settled: fn(Size) -> Anchor?) -> List<Anchor> {
+  List.filled_by(verdicts.size, at => settled(cluster.members[at].index) else verdicts[at])
 }
 
 // Returns the anchors for each cluster in one parent. Something in the middle third may keep to an
 // edge. But if a centered sibling has wrongly done the same, they're taken for parts of one dialog.
-fn judge_family(
-  family: [Cluster],
-  chosen: fn(Size) -> Anchor?,
-  suspects: Set<Size>,
-) -> List<List<Anchor>> {
-  var verdicts = family.map(cluster => overruled(cluster, judge_cluster(cluster, suspects), chosen))
+fn judge_family(family: [Cluster], settled: fn(Size) -> Anchor?) -> List<List<Anchor>> {
+  var verdicts = family.map(cluster => overruled(cluster, judge_cluster(cluster), settled))
   wrong_edges = [Anchor.start, Anchor.end].filter(edge => any at in 0..family.size {
     is_recentered(family[at], verdicts[at], edge)
   })
@@ -203,7 +199,7 @@ fn judge_family(
     for at, cluster in family {
       if has_left_the_middle(cluster, edge) {
         centered = verdicts[at].map(anchor => if anchor == edge { Anchor.center } else { anchor })
-        verdicts[at] = overruled(cluster, centered, chosen)
+        verdicts[at] = overruled(cluster, centered, settled)
       }
     }
   }
@@ -238,28 +234,100 @@ fn counts_as_shown(comparison: Comparison, index: Size) -> Bool {
 fn cluster_from(comparison: Comparison, neighbors: [Member]) -> Cluster? {
   members = neighbors.filter(member => not comparison.ignored.has(member.index))
   room = (try members.first()).sighting.home_room
-  ignored = neighbors.map(member => member.index).filter(index => comparison.ignored.has(index))
+  ignored = neighbors.filter(member => comparison.ignored.has(member.index))
   Cluster { members, ignored, home: home_of(neighbors), room }
+}
+
+// The clusters that these would make if they had no other siblings.
+fn adjoining(comparison: Comparison, siblings: [Member]) -> List<Cluster> {
+  homes = siblings.map(member => comparison.original(member.index).home)
+  screen_height = comparison.original(screen_index).home.y.size
+  clusters.find(homes, List.filled_by(homes.size, at => at), screen_height)
+    .filter_map(positions => cluster_from(comparison, positions.map(at => siblings[at])))
 }
 
 // Only siblings that are shown together can be seen as one thing.
 fn clusters_of(comparison: Comparison, siblings: [Member]) -> List<Cluster> {
-  var apart = List<List<Size>>(), shown = List<Size>(), hidden = List<Size>()
-  for at, member in siblings {
+  var apart = List<Cluster>(), shown = List<Member>(), hidden = List<Member>()
+  for member in siblings {
     if member.stands_apart {
-      apart.push([at])
+      if cluster_from(comparison, [member]) is some(alone) { apart.push(alone) }
     } else if counts_as_shown(comparison, member.index) {
-      shown.push(at)
+      shown.push(member)
     } else {
-      hidden.push(at)
+      hidden.push(member)
     }
   }
 
-  homes = siblings.map(member => comparison.original(member.index).home)
-  screen_height = comparison.original(screen_index).home.y.size
-  found =
-    apart + clusters.find(homes, shown, screen_height) + clusters.find(homes, hidden, screen_height)
-  found.filter_map(positions => cluster_from(comparison, positions.map(at => siblings[at])))
+  apart + adjoining(comparison, shown) + adjoining(comparison, hidden)
+}
+
+fn Cluster.has_any(self, indexes: Set<Size>) -> Bool {
+  @members.any(member => indexes.has(member.index))
+}
+
+fn indexes_in(found: [Cluster]) -> Set<Size> {
+  Set.of(found.flat_map(cluster => cluster.members.map(member => member.index)))
+}
+
+// Members that adjoin and share an anchor are a piece. These are the pieces that have the natural
+// anchor for their own center.
+fn natural_pieces(comparison: Comparison, cluster: Cluster) -> List<Cluster> {
+  anchors.fixed_anchors.flat_map(anchor => {
+    var alike = cluster.members.filter(member => member.anchor == anchor)
+    alike.extend(cluster.ignored)
+    adjoining(comparison, alike).filter(piece => is_separate_thing(piece, anchor))
+  })
+}
+
+// What's left of a cluster without the pieces that stay. A part that's cut off by those is a
+// separate thing if it has a natural piece, and otherwise they're still taken for one row.
+fn rest_of(
+  comparison: Comparison,
+  cluster: Cluster,
+  staying: Set<Size>,
+  natural: Set<Size>,
+) -> List<Cluster> {
+  if staying.is_empty() { return [cluster] }
+
+  others = cluster.members.filter(member => not staying.has(member.index))
+  var rest = List<Cluster>(), row = List<Member>()
+  for part in adjoining(comparison, others + cluster.ignored) {
+    if part.has_any(natural) { rest.push(part) } else { row.extend(part.members + part.ignored) }
+  }
+
+  if cluster_from(comparison, row) is some(whole) { rest.push(whole) }
+  rest
+}
+
+// The anchors that overlaps settle. A natural piece that's clear of its neighbors' overlap stays.
+// If a plan has left that overlap, the rest get their natural anchors, since those keep things in
+// their order from one edge to the other.
+fn judge_overlaps(
+  comparison: Comparison,
+  family: [Cluster],
+  overlapping: Overlapping,
+) -> Map<Size, Anchor> {
+  var settled = Map<Size, Anchor>()
+  for cluster in family {
+    is_suspect = cluster.has_any(overlapping.suspects)
+    blamed = if is_suspect { overlapping.suspects } else { overlapping.captured }
+    if cluster.members[0].stands_apart or not cluster.has_any(blamed) { continue }
+
+    pieces = natural_pieces(comparison, cluster)
+    staying = indexes_in(pieces.filter(piece => not piece.has_any(blamed)))
+    for member in cluster.members {
+      if staying.has(member.index) { settled[member.index] = member.anchor }
+    }
+
+    if not is_suspect { continue }
+
+    for part in rest_of(comparison, cluster, staying, indexes_in(pieces)) {
+      for member in part.members { settled[member.index] = natural_anchor(part.home, part.room) }
+    }
+  }
+
+  settled
 }
 
 // A panel that takes a chosen anchor stops stretching, and so moves with its neighbors.
@@ -304,8 +372,8 @@ pub fn natural_anchors(
     ) {
       (first, room) = unrounded_home(comparison, cluster.members[0].index, axis)
       var home = first
-      for index in cluster.members.map(member => member.index) + cluster.ignored {
-        home = home.joined(unrounded_home(comparison, index, axis).0)
+      for member in cluster.members + cluster.ignored {
+        home = home.joined(unrounded_home(comparison, member.index, axis).0)
       }
 
       for member in cluster.members {
@@ -318,13 +386,12 @@ pub fn natural_anchors(
 }
 
 // Returns the anchor that each element should have, or none if it's right as it is. Only an element
-// with nothing in it is ever told to stretch, which placement.stet relies on. `suspects` are the
-// elements whose anchors have proved to cause an overlap.
+// with nothing in it is ever told to stretch, which placement.stet relies on.
 pub fn better_anchors(
   comparison: Comparison,
   axis: Axis,
   chosen: Chosen,
-  suspects: Set<Size>,
+  overlapping: Overlapping,
 ) -> List<Advice?> {
   has_stretched_icon = find_stretched_icons(comparison, axis)
   var better = List<Advice?>.filled(comparison.wide.elements.size, none)
@@ -347,7 +414,10 @@ pub fn better_anchors(
   var verdicts = List.filled(better.size, Anchor.adrift)
   for _, siblings in families {
     var family = clusters_of(comparison, siblings)
-    for cluster_at, judged in judge_family(family, index => chosen.anchor(index, axis), suspects) {
+    by_overlaps = judge_overlaps(comparison, family, overlapping)
+    judgments =
+      judge_family(family, index => chosen.anchor(index, axis) else by_overlaps.get(index))
+    for cluster_at, judged in judgments {
       for at, anchor in judged { verdicts[family[cluster_at].members[at].index] = anchor }
     }
 

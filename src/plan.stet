@@ -3,7 +3,7 @@ import ./anchors { Anchor, Sighting }
 import ./comparison { Chosen, Comparison }
 import ./faults
 import ./geometry { Axis, Rect, Span }
-import ./intent { Advice }
+import ./intent { Advice, Overlapping }
 import ./layout { Layout, screen_index }
 import ./placement { Correction, Leeway, Part, Placed }
 import ./rules { Child, child_of }
@@ -285,27 +285,27 @@ fn advise(
   comparison: Comparison,
   axis: Axis,
   chosen: Chosen,
-  suspects: Set<Size>,
+  overlapping: Overlapping,
 ) -> List<Advice?> {
-  advice = intent.better_anchors(comparison, axis, chosen, suspects)
+  advice = intent.better_anchors(comparison, axis, chosen, overlapping)
   if chosen.is_empty() { return advice }
 
   parts = parts_along(comparison, axis, chosen, advice, none_carried(comparison))
   if not parts.any(part => parts[part.parent].is_resized) { return advice }
 
-  guesses = intent.better_anchors(comparison, axis, Chosen {}, suspects)
+  guesses = intent.better_anchors(comparison, axis, Chosen {}, overlapping)
   List.filled_by(parts.size, index => {
     if parts[parts[index].parent].is_resized { guesses[index] } else { advice[index] }
   })
 }
 
-fn plan_with(comparison: Comparison, chosen: Chosen, suspects: Set<Size>) -> Plan {
+fn plan_with(comparison: Comparison, chosen: Chosen, overlapping: Overlapping) -> Plan {
   claim result.keeps_the_rules(comparison)
   claim result.mends_all(comparison)
   claim result.is_as_chosen(comparison, chosen)
 
-  better_x_anchors = advise(comparison, :horizontal, chosen, suspects)
-  better_y_anchors = advise(comparison, :vertical, chosen, suspects)
+  better_x_anchors = advise(comparison, :horizontal, chosen, overlapping)
+  better_y_anchors = advise(comparison, :vertical, chosen, overlapping)
   x = place_along(comparison, :horizontal, chosen, better_x_anchors, none_carried(comparison))
   y = place_along(comparison, :vertical, chosen, better_y_anchors, none_carried(comparison))
   Plan { x, y, better_x_anchors, better_y_anchors, full_x: x, full_y: y }
@@ -314,36 +314,45 @@ fn plan_with(comparison: Comparison, chosen: Chosen, suspects: Set<Size>) -> Pla
 // Leaves out the overlaps that only the chosen anchors cause, which are for the player to fix.
 fn not_from_choices(
   comparison: Comparison,
-  suspects: Set<Size>,
+  overlapping: Overlapping,
   take overlaps: List<(Size, Size)>,
 ) -> List<(Size, Size)> {
   if overlaps.is_empty() or comparison.chosen.is_empty() { return overlaps }
 
-  guessed = plan_with(comparison, Chosen {}, suspects)
+  guessed = plan_with(comparison, Chosen {}, overlapping)
   overlaps.filter(((first, second)) => {
     on_screen = guessed.rect(first).clipped(comparison.wide.screen())
     on_screen.overlaps(guessed.rect(second), comparison.scale.tolerance())
   })
 }
 
+// The elements in these overlaps, and their ancestors. Moving one that a pair shares would move
+// them both, so those are left out.
+fn involved_in(wide: Layout, overlaps: [(Size, Size)]) -> Set<Size> {
+  var involved = Set<Size>()
+  for (first, second) in overlaps {
+    shared = wide.common_ancestor(first, second)
+    involved.extend((wide.lineage(first) + wide.lineage(second)).filter(index => index > shared))
+  }
+
+  involved
+}
+
 // An anchor can look right and still run an element into another. So this tries a plan, suspects
 // whatever overlaps in it, and tries again. It returns the suspects that left the fewest overlaps.
-fn find_suspects(comparison: Comparison) -> Set<Size> {
-  var suspects = Set<Size>(), best = Set<Size>(), fewest = Int.max_value()
+fn find_overlapping(comparison: Comparison) -> Overlapping {
+  wide = comparison.wide
+  captured = involved_in(wide, faults.new_overlaps(comparison, wide.rects()))
+  var overlapping = Overlapping { captured }, best = Set<Size>(), fewest = Int.max_value()
   loop {
-    tried = plan_with(comparison, comparison.chosen, suspects)
+    tried = plan_with(comparison, comparison.chosen, overlapping)
     overlaps = faults.new_overlaps(comparison, tried.rects())
-    if overlaps.size < fewest { (best, fewest) = (suspects, overlaps.size) }
+    if overlaps.size < fewest { (best, fewest) = (overlapping.suspects, overlaps.size) }
 
-    known = suspects.size
-    for (first, second) in not_from_choices(comparison, suspects, overlaps) {
-      // Moving an ancestor that they share would move them both.
-      shared = comparison.wide.common_ancestor(first, second)
-      lineages = comparison.wide.lineage(first) + comparison.wide.lineage(second)
-      suspects.extend(lineages.filter(index => index > shared))
-    }
+    involved = involved_in(wide, not_from_choices(comparison, overlapping, overlaps))
+    if overlapping.suspects.has_all(involved) { return Overlapping { captured, suspects: best } }
 
-    if suspects.size == known { return best }
+    overlapping.suspects.add_all(involved)
   }
 }
 
@@ -353,5 +362,5 @@ pub fn Plan.new(comparison: Comparison) -> Plan {
   claim result.skipped.is_empty() and result.full_x == result.x and result.full_y == result.y
   claim result.is_as_chosen(comparison, comparison.chosen)
 
-  plan_with(comparison, comparison.chosen, find_suspects(comparison))
+  plan_with(comparison, comparison.chosen, find_overlapping(comparison))
 }

@@ -302,6 +302,31 @@ test "an anchor that looks right is changed if it causes an overlap" {
     == [("clock", [320, 0, 0, 0])]
 }
 
+test "a piece goes by the center of all its slots" {
+  chat = row([0, 300, 600], 280)
+  expect corrected_lefts(
+    chat + [icon("hotbar", 900, 300), icon("quest", 1220)],
+    chat + [icon("hotbar", 1220, 300), icon("quest", 1220)],
+  ) == [0, 300, 600, 1220, 1540]
+}
+
+test "healthy things on both sides of a piece that stays aren't taken for one" {
+  // The frames are too tall to be neighbors. They keep to the center, and run into the chat and
+  // map.
+  ordinary = [icon("chat", 100, 500), icon("hotbar", 620, 680), icon("map", 1320, 500)]
+  wide = [icon("chat", 100, 500), icon("hotbar", 940, 680), icon("map", 1960, 500)]
+  expect corrections(
+    ordinary + [frame("a", [0, 0, 60, 300]), frame("b", [1860, 0, 60, 300])],
+    wide + [frame("a", [320, 0, 60, 300]), frame("b", [2180, 0, 60, 300])],
+  ) == [("a", [-320, 0, 0, 0]), ("b", [320, 0, 0, 0])]
+}
+
+test "but a row that slid stays whole, though its middle slot happens to be in place" {
+  ordinary = row([315, 575, 835, 1095, 1355], 250) + [frame("chat", [0, 0, 300, 300])]
+  wide = row([462, 808, 1155, 1502, 1848], 250) + [frame("chat", [0, 0, 940, 300])]
+  expect corrected_lefts(ordinary, wide) == [635, 895, 1155, 1415, 1675, 0]
+}
+
 test "a correction doesn't run an element into one that stayed behind" {
   stale = [icon("compass", 930), frame("", [1220, 0, 80, 80], [icon("clock", 1230)])]
   expect corrected_lefts(stale, stale) == [1250, 1540, 1550]
