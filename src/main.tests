@@ -1203,3 +1203,76 @@ test "nor does it have the chat box taken out of its corner" with scenarios {
     expect run_on(ordinary, wide) == CommandResult { stdout: expected }
   })
 }
+
+test "hiding one slot of a healthy row doesn't tear the next one off" with scenarios {
+  with_tool(() => {
+    ordinary = `
+      {"width": 1920, "height": 1080, "elements": [
+        {"name": "s0", "art": "slot.png", "rect": [0, 1000, 260, 60]},
+        {"name": "s1", "art": "slot.png", "rect": [270, 1000, 260, 60]},
+        {"name": "s2", "art": "slot.png", "rect": [540, 1000, 260, 60]},
+        {"name": "s3", "art": "slot.png", "rect": [810, 1000, 260, 60]},
+        {"name": "s4", "art": "slot.png", "rect": [1080, 1000, 260, 60], "visible": false},
+        {"name": "s5", "art": "slot.png", "rect": [1350, 1000, 260, 60]}]}
+      `
+    wide = ordinary.replace("1920", "2560")
+    expected = """
+      1920x1080 -> 2560x1080, interface at 100%, 6 elements paired
+
+      Anchors
+        s0  left  (bottom)
+        s1  left  (bottom)
+        s2  left  (bottom)
+        s3  left  (bottom)
+        s4  left  (bottom)
+        s5  left  (bottom)
+
+      0 faults, 0 corrections, 0 left to fix by hand
+
+      """
+    expect run_on(ordinary, wide) == CommandResult { stdout: expected }
+  })
+}
+
+test "a centered row that stayed behind is centered whole, though its ends are hidden"
+    with scenarios {
+  with_tool(() => {
+    ordinary = `
+      {"width": 1920, "height": 1080, "elements": [
+        {"name": "s0", "art": "slot.png", "rect": [420, 1000, 200, 60], "visible": false},
+        {"name": "s1", "art": "slot.png", "rect": [640, 1000, 200, 60]},
+        {"name": "s2", "art": "slot.png", "rect": [860, 1000, 200, 60]},
+        {"name": "s3", "art": "slot.png", "rect": [1080, 1000, 200, 60]},
+        {"name": "s4", "art": "slot.png", "rect": [1300, 1000, 200, 60], "visible": false}]}
+      `
+    wide = ordinary.replace("1920", "2560")
+    expected = """
+      1920x1080 -> 2560x1080, interface at 100%, 5 elements paired
+
+      Anchors
+        s0  left  (bottom)
+        s1  left  (bottom)
+        s2  left  (bottom)
+        s3  left  (bottom)
+        s4  left  (bottom)
+
+      Faults
+        stray  s0  has the anchor left, should have center
+        stray  s1  has the anchor left, should have center
+        stray  s2  has the anchor left, should have center
+        stray  s3  has the anchor left, should have center
+        stray  s4  has the anchor left, should have center
+
+      Corrections
+        s0  x +320  to 200x60 at 740,1000
+        s1  x +320  to 200x60 at 960,1000
+        s2  x +320  to 200x60 at 1180,1000
+        s3  x +320  to 200x60 at 1400,1000
+        s4  x +320  to 200x60 at 1620,1000
+
+      5 faults, 5 corrections, 0 left to fix by hand
+
+      """
+    expect run_on(ordinary, wide) == CommandResult { stdout: expected }
+  })
+}
