@@ -1,5 +1,7 @@
 // These tests scatter siblings over the screen, and check which of them are centered together.
 import sim
+import ./choices
+import ./choices_file { Choice }
 import ./geometry { Rect }
 import ./layout_file { Entry }
 import ./plan { Plan }
@@ -134,4 +136,61 @@ test "a stray that runs into a healthy hotbar is all that's moved, whatever is b
   plan = Plan(comparison)
   expect faults.new_overlaps(comparison, plan.rects()) == []
   for index in comparison.paired() { expect plan.is_corrected(index) == (index <= stray.slots) }
+}
+
+// A slot is up to a pixel lower and taller than the others, and `gap` from the next.
+data Slot { width: Width, gap: Reach, is_lower: Bool, is_taller: Bool, is_hidden: Bool }
+
+type Width = Int where 200 <= it <= 220
+type Reach = Int where 0 <= it <= 36
+type Row = List<Slot> where 1 <= it.size <= 7
+
+// A row that's `along` of the way across the ordinary screen, and has traveled on the second. Over
+// it is a label that's a neighbor of its first slot.
+fn row_of(row: [Slot], along: Percent, travel: Int) -> List<Entry> {
+  var left = (1920 - row.sum(slot => slot.width + slot.gap)) * along / 100 + travel
+  var entries: List<Entry> = [picture("label", [left, 950, 20, 40])]
+  for at, slot in row {
+    (top, height) = (if slot.is_lower { 1001 } else { 1000 }, if slot.is_taller { 61 } else { 60 })
+    entries.push(Entry {
+      ..picture("{at}", [left, top, slot.width, height]),
+      visible: not slot.is_hidden,
+    })
+
+    left += slot.width + slot.gap
+  }
+
+  entries
+}
+
+fn corrected_row(row: Row, along: Percent, travel: Int, listed: [Choice]) -> List<Rect> {
+  var comparison = compare(row_of(row, along, 0), row_of(row, along, travel))
+  choices.apply(edit comparison, listed)
+  Plan(comparison).rects()
+}
+
+test "a row is corrected as if it were all shown, whichever of its slots are hidden" (
+  row: Row,
+  drawn: Percent,
+) {
+  if row.all(slot => slot.is_hidden) { return }
+
+  (along, travel) = (each(0, 50, Int(drawn)), each(0, 320, 640))
+  listed: List<Choice> = each(
+    List<Choice>(),
+    [Choice { element: "*", across: :natural }],
+    [Choice { element: "*({Sim.below(row.size)})", ignore: true }],
+  )
+
+  shown = row.map(slot => Slot { ..slot, is_hidden: false })
+  expect corrected_row(row, along, travel, listed) == corrected_row(shown, along, travel, listed)
+}
+
+test "so hiding some slots of a healthy row gets nothing corrected" (row: [Slot; 7]) {
+  // The row reaches into each third, and keeps to the edge that it starts from, or to the center.
+  (along, travel) = each((0, 0), (50, 320), (100, 640))
+  if row.all(slot => slot.is_hidden) { return }
+
+  comparison = compare(row_of(row, along, 0), row_of(row, along, travel))
+  expect Plan(comparison).rects() == comparison.wide.rects()
 }
