@@ -24,6 +24,7 @@
 9. The report and both saved files agree on where everything ends up.
 10. `--skip 0` gives just what I get without the option.
 11. A wrapper gives the same report with four zeros in both captures as with no rectangle.
+12. Hiding some slots of a healthy row gets nothing corrected.
 
 ## Other rules
 
@@ -75,6 +76,10 @@
   But a backdrop that's zoomed to go on covering the screen is left alone.
 - Siblings that are within a thirtieth of the screen's height of each other, and are of like height or
   lie one on the other, are judged and moved together.
+- Shown and hidden siblings aren't neighbors, but if any of a row is shown, all of it counts as shown
+  for that, and for `natural`. A row is paired siblings that had the same top and height in the ordinary
+  capture, give or take rounding, each close enough to the next to be its neighbor. It includes what's
+  ignored. Nothing hidden is in an overlap.
 - When neighbors are in a new overlap, those that adjoin and share an anchor are one piece. A piece that
   has the natural anchor for its own center, and is in no such overlap, stays. If the usual corrections
   would leave an overlap, only that one counts, and the rest get the natural anchor for their center
@@ -105,7 +110,7 @@
 - In a parent that has or is given its ordinary size, a chosen anchor changes neither the corrections
   nor the wording of a fault.
 - An ignored element joins its neighbors into one and counts toward their center, for `natural` too.
-  That goes by where it was in the ordinary capture, and whether it was shown there. Its own anchor
+  That goes by where it was in the ordinary capture, and whether it or its row was shown. Its own anchor
   counts for nothing. Where neighbors have different anchors, one that's ignored at an end of them all
   also counts toward the center of those at that end. In an overlap, it's part of each piece that it
   adjoins.

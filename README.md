@@ -175,6 +175,12 @@ judged without it. So the end of a long row can be left behind if it has stuck t
 it then looks like a chat box. And a healthy piece can still be moved if something runs into it, or if
 a stray among its neighbors overlaps nothing.
 
+**Which hidden elements belong to a row.** A row is siblings that had the same top and height in the
+ordinary capture, give or take rounding, each within a thirtieth of the screen's height of the next. If
+any of it is shown, all of it counts as shown in finding neighbors. Other hidden elements, like a closed
+window, don't join shown ones. So a hidden slot can still part a column, or a row whose slots differ in
+height. And a closed window that happens to line up with a shown neighbor is judged along with it.
+
 **Which look-alike is which.** Siblings with the same name and artwork, or none, are told apart by
 their heights, and then by their places. The game may have enlarged them with the screen's width, so
 they're compared at that scale if it explains more of their heights. If it explains as many, the whole
@@ -261,7 +267,7 @@ The rest is only tested:
   comes to. So is what they do to other elements: that what's ignored counts by its ordinary place
   alone, that neighbors stop short together, and that an overlap from a choice is left.
 - Which elements stray or stretch in a parent that has grown, and that they're then mended. That
-  includes keeping a dialog whole, and which neighbors stay after an overlap.
+  includes keeping a dialog or a partly hidden row whole, and which neighbors stay after an overlap.
 - That nothing is held back without cause, that a reported overlap or click area is really at fault,
   and that a healthy interface is left alone.
 - That a child which slides is spared too, and that a parent is only resized to its ordinary size.

@@ -89,7 +89,12 @@ test "an ignored neighbor counts toward the center, whatever has become of it" {
   now = each(bar, hidden(bar), icon("bar", 1600, 300), icon("bar", 1280, 940), icon("bar", 5, 9))
   expect rows("Corrections", outcome([tip, bar], [tip, now], [ignore("bar")]))
     == ["tip x +640 to 60x60 at 1840,0"]
-  expect is_clean(outcome([tip, hidden(bar)], [tip, now], [ignore("bar")]))
+
+  // If it was hidden, it only counts as a slot of the tip's row.
+  lower = Entry { ..icon("bar", 1280, 300, top: 10), kind: :panel }
+  expect is_clean(outcome([tip, hidden(lower)], [tip, now], [ignore("bar")]))
+  expect rows("Corrections", outcome([tip, hidden(bar)], [tip, now], [ignore("bar")]))
+    == ["tip x +640 to 60x60 at 1840,0"]
 }
 
 // A row of neighbors named s0, s1 and so on, one every 200 pixels.

@@ -4,7 +4,7 @@ import ./anchors { Anchor, Sighting, fills, natural_anchor }
 import ./clusters
 import ./comparison { Chosen, Comparison }
 import ./faults
-import ./geometry { Axis, Span }
+import ./geometry { Axis, Rect, Span }
 import ./layout { screen_index }
 import ./layout_file { Bounds }
 
@@ -230,6 +230,27 @@ fn counts_as_shown(comparison: Comparison, index: Size) -> Bool {
   }
 }
 
+fn homes_of(comparison: Comparison, siblings: [Member]) -> List<Rect> {
+  siblings.map(member => comparison.original(member.index).home)
+}
+
+fn screen_height(comparison: Comparison) -> Int { comparison.original(screen_index).home.y.size }
+
+// For each sibling, whether it or any of its row counts as shown.
+fn find_shown(comparison: Comparison, siblings: [Member]) -> List<Bool> {
+  var is_shown = siblings.map(member => counts_as_shown(comparison, member.index))
+  if not is_shown.has(true) or not is_shown.has(false) { return is_shown }
+
+  homes = homes_of(comparison, siblings)
+  for row in clusters.rows(homes, screen_height(comparison), comparison.scale.tolerance()) {
+    if row.any(at => is_shown[at]) {
+      for at in row { is_shown[at] = true }
+    }
+  }
+
+  is_shown
+}
+
 // Returns none if the neighbors are all ignored.
 fn cluster_from(comparison: Comparison, neighbors: [Member]) -> Cluster? {
   members = neighbors.filter(member => not comparison.ignored.has(member.index))
@@ -240,19 +261,18 @@ fn cluster_from(comparison: Comparison, neighbors: [Member]) -> Cluster? {
 
 // The clusters that these would make if they had no other siblings.
 fn adjoining(comparison: Comparison, siblings: [Member]) -> List<Cluster> {
-  homes = siblings.map(member => comparison.original(member.index).home)
-  screen_height = comparison.original(screen_index).home.y.size
-  clusters.find(homes, List.filled_by(homes.size, at => at), screen_height)
+  clusters.find(homes_of(comparison, siblings), screen_height(comparison))
     .filter_map(positions => cluster_from(comparison, positions.map(at => siblings[at])))
 }
 
 // Only siblings that are shown together can be seen as one thing.
 fn clusters_of(comparison: Comparison, siblings: [Member]) -> List<Cluster> {
+  is_shown = find_shown(comparison, siblings)
   var apart = List<Cluster>(), shown = List<Member>(), hidden = List<Member>()
-  for member in siblings {
+  for at, member in siblings {
     if member.stands_apart {
       if cluster_from(comparison, [member]) is some(alone) { apart.push(alone) }
-    } else if counts_as_shown(comparison, member.index) {
+    } else if is_shown[at] {
       shown.push(member)
     } else {
       hidden.push(member)

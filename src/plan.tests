@@ -265,6 +265,14 @@ test "a row that runs from the left edge past the middle is left alone" {
   expect corrections(tabs, tabs) == []
 }
 
+test "a closed window doesn't join what's shown, and a hidden slot is in no overlap" {
+  (tip, window) = (icon("tip", 1200), hidden(frame("window", [1280, 0, 300, 100])))
+  expect corrections([tip, window], [tip, window]) == [("window", [640, 0, 0, 0])]
+
+  slots: List<Entry> = [icon("a", 280), hidden(icon("b", 360))]
+  expect corrections(slots + [icon("c", 40)], slots + [icon("c", 360)]) == []
+}
+
 test "neighbors that each have their natural anchor are left alone" {
   expect corrections(
     [icon("chat", 0, 600), icon("hotbar", 620, 680)],
