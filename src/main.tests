@@ -1276,3 +1276,36 @@ test "a centered row that stayed behind is centered whole, though its ends are h
     expect run_on(ordinary, wide) == CommandResult { stdout: expected }
   })
 }
+
+test "a zoomed backdrop is left alone, in a parent that's zoomed with it or a centered frame"
+    with scenarios {
+  with_tool(() => {
+    ordinary = `
+      {"width": 1920, "height": 1080, "elements": [
+        {"name": "scene", "rect": [0, 0, 1920, 1080], "children": [
+          {"name": "sky", "art": "sky.png", "rect": [0, 0, 1920, 1080]}]},
+        {"name": "frame", "rect": [0, 0, 1920, 1080], "children": [
+          {"name": "hills", "art": "hills.png", "rect": [0, 0, 1920, 1080]}]}]}
+      `
+    wide = `
+      {"width": 2560, "height": 1080, "elements": [
+        {"name": "scene", "rect": [0, -180, 2560, 1440], "children": [
+          {"name": "sky", "art": "sky.png", "rect": [0, -180, 2560, 1440]}]},
+        {"name": "frame", "rect": [320, 0, 1920, 1080], "children": [
+          {"name": "hills", "art": "hills.png", "rect": [0, -180, 2560, 1440]}]}]}
+      `
+    expected = """
+      1920x1080 -> 2560x1080, interface at 100%, 4 elements paired
+
+      Anchors
+        scene        stretch  adrift
+        scene/sky    stretch  stretch
+        frame        center   (middle)
+        frame/hills  adrift   adrift
+
+      0 faults, 0 corrections, 0 left to fix by hand
+
+      """
+    expect run_on(ordinary, wide) == CommandResult { stdout: expected }
+  })
+}
