@@ -153,7 +153,7 @@ spec fn describes(
     and part.span == element.rect.along(axis)
     and part.is_visible == rules.can_be_seen(comparison.wide, index)
     and placement.is_sized(part, parent)
-    and (part.goal is none or not (comparison.ignored.has(index) or is_carried))
+    and (part.goal is none or not (rules.is_left_alone(comparison, index) or is_carried))
     and if rules.child_at(comparison, index, axis) is some(child) {
       is_left_alone = is_carried or rules.is_left_alone(comparison, index)
       is_fair(child, part, parent.is_resized, is_left_alone)

@@ -157,9 +157,9 @@ pub spec fn is_mended(comparison: Comparison, axis: Axis, placed: [Placed], inde
     or child.is_home(after.start - parent.start, after.size)
 }
 
-// If the player ignores it, it gets no correction, and isn't held back from one either.
+// If it's to be left alone, it gets no correction, and isn't held back from one either.
 pub spec fn is_untouched(comparison: Comparison, placed: [Placed], index: Int) -> Bool {
-  not comparison.ignored.has(index)
+  not is_left_alone(comparison, index)
     or (placed[index].correction == Correction {} and not placed[index].is_held_back)
 }
 
