@@ -2,12 +2,10 @@
 
 ## Open questions
 
-1. What if a parent would carry something off the screen because that child's correction is skipped?
-   It's still skipped, and the parent stops short and is listed as held back, by rule 4. The other
-   way would be to make the small correction after all.
-2. If a parent's new size is skipped, does an anchor that I chose in it still change nothing? By rule 8
-   it applies in the size that the parent keeps. That can take a correction which has no row under
-   Faults, and the anchor is still in parentheses, since that part of the report is unchanged.
+1. Should a parent be held back from its ordinary size, if that would shrink a zoomed backdrop in it?
+   It's "judged as now", so it's resized, and a backdrop that was scaled with it follows, by rule 1.
+   That can squash the backdrop or leave the sides bare, and the report doesn't say so. It takes a
+   parent that has another rectangle than the backdrop, and has the wrong size or my anchor.
 
 ## Rules that must always hold
 
@@ -73,7 +71,11 @@
 - Something that covered the ordinary screen and sits at one side of the ultrawide one is centered.
   If it's empty, and is a panel or has no artwork, it's widened instead.
 - Larger artwork that the game has zoomed in its own shape is treated as an icon, unless it's a panel.
-  But a backdrop that's zoomed to go on covering the screen is left alone.
+- A backdrop that's zoomed to go on covering the screen has no fault and gets no correction, whatever
+  it's in and whatever its `kind`. Nor does a parent that has its rectangle in both captures, give or
+  take rounding, or such a parent of that one. Any other parent is judged as usual, and is held back if
+  it would push the backdrop further off the screen. What comes into view over a backdrop is still
+  listed as overlapping it.
 - Siblings that are within a thirtieth of the screen's height of each other, and are of like height or
   lie one on the other, are judged and moved together.
 - Shown and hidden siblings aren't neighbors, but if any of a row is shown, all of it counts as shown
@@ -122,9 +124,11 @@
 - `--skip` goes by a correction's amounts after any stopping short, and takes parents before their
   children. One that's held back and skipped is still listed as held back, and its neighbors still stop
   short by as much.
-- If a parent's new size is skipped, what merely followed it gets no correction unless it has my
-  anchor, and isn't listed as skipped. What has come loose in it is placed by its anchor in the size
-  that the parent keeps.
+- A parent stops short, and is listed as held back, rather than carry a skipped child off the screen.
+- If a parent's new size is skipped, what merely followed it gets no correction, and isn't listed as
+  skipped. A child that I've anchored isn't merely following. It's placed by that anchor in the size that
+  the parent keeps, and so is what has come loose. That can take a correction with no row under Faults,
+  and my anchor is still in parentheses.
 - An anchor of mine along either axis, even in parentheses, keeps the element's whole correction from
   being skipped, but not its click area's or its children's.
 - An overlap that skipping leaves or causes is no reason to move anything.

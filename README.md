@@ -198,6 +198,12 @@ A wrong pair can send an element across the screen, and have an old overlap repo
 any large correction, and the list under "Not paired". It can't happen to siblings that each have
 a name of their own in both captures.
 
+**What's a zoomed backdrop.** Artwork that covers both screens, and has been enlarged in its own shape,
+gets no correction, whatever it's in. Nor does a parent that has its rectangle in both captures. Any
+other parent is judged as usual, and is held back if it would push the backdrop further off the screen.
+But if that parent is given its ordinary size, a backdrop that was scaled with it shrinks too, and the
+report doesn't warn of it. To prevent that, ignore the parent.
+
 ## What's proved, and what's tested
 
 These are proved for any scale, choices and `--skip`. They go by the partners that were found, and
@@ -221,7 +227,8 @@ Of the corrections, taking across and down separately:
     or was scaled with it. It then ends up in its ordinary place.
 
   In a parent that stays stretched, a follower may be corrected.
-- What you ignore, and all that's in it, gets no correction and isn't held back.
+- What you ignore, and all that's in it, gets no correction and isn't held back. The same goes for what's
+  taken for a wrapper or a zoomed backdrop, though a parent's correction still carries it.
 
 The next two are only proved if nothing at all is held back, even elsewhere on the screen:
 

@@ -44,11 +44,8 @@ fn is_zoomed(home: Rect, rect: Rect, tolerance: Int) -> Bool {
     and rect.skew(home) <= tolerance * longest_sides
 }
 
-// It covers the screen, and so does its parent, but exactly.
-fn is_cover(layout: Layout, index: Size) -> Bool {
-  element = layout.elements[index]
-  layout.screen().clipped(element.rect) == layout.screen()
-    and layout.elements[element.parent].rect == layout.screen()
+fn covers_screen(layout: Layout, index: Size) -> Bool {
+  layout.screen().clipped(layout.elements[index].rect) == layout.screen()
 }
 
 // A group is what has no rectangle to correct. Other roles come from the capture that isn't
@@ -56,17 +53,40 @@ fn is_cover(layout: Layout, index: Size) -> Bool {
 fn role_of(ordinary: Layout, index: Size, wide: Layout, at: Size, scale: Scale) -> Role {
   (was, now) = (ordinary.elements[index], wide.elements[at])
   if now.role is :group { return :group }
-  if was.role is not :plain | :group { return was.role }
-  if now.art.is_empty() or not is_zoomed(scale.rounded(was.bounds), now.rect, scale.tolerance()) {
-    return :plain
-  }
 
-  if is_cover(ordinary, index) and is_cover(wide, at) { :cover } else { :icon }
+  is_zoomed_art =
+    not now.art.is_empty() and is_zoomed(scale.rounded(was.bounds), now.rect, scale.tolerance())
+  if is_zoomed_art and covers_screen(ordinary, index) and covers_screen(wide, at) { return :cover }
+  if was.role is not :plain | :group { return was.role }
+  if is_zoomed_art { :icon } else { :plain }
+}
+
+fn is_same_place(a: Rect, b: Rect, tolerance: Int) -> Bool {
+  Axis.all.all(axis => {
+    (first, second) = (a.along(axis), b.along(axis))
+    is_near(first.start, second.start, tolerance) and is_near(first.size, second.size, tolerance)
+  })
+}
+
+// A parent that has a zoomed backdrop's rectangle in both captures is part of that backdrop, and so
+// may its own parent be.
+fn cover_parents(edit originals: List<Original?>, wide: Layout, backdrop: Size, tolerance: Int) {
+  home = originals[backdrop]?.home else panic("a backdrop has a partner")
+  var at = wide.elements[backdrop].parent
+  while at != screen_index {
+    edit parent = originals[at] else panic("an element is only paired if its parent is")
+    has_its_rect = is_same_place(parent.home, home, tolerance)
+      and is_same_place(wide.elements[at].rect, wide.elements[backdrop].rect, tolerance)
+    if not has_its_rect { return }
+
+    if parent.role is not :group { parent.role = :cover }
+    at = wide.elements[at].parent
+  }
 }
 
 fn find_originals(ordinary: Layout, wide: Layout, scale: Scale) -> List<Original?> {
   partners = pairing.pair(ordinary, wide, scale)
-  List.filled_by(partners.size, at => {
+  var originals = List.filled_by(partners.size, at => {
     index = try partners[at]
     role = role_of(ordinary, index, wide, at, scale)
 
@@ -79,6 +99,12 @@ fn find_originals(ordinary: Layout, wide: Layout, scale: Scale) -> List<Original
     source = partners[holder] else panic("an element is only paired if its parent is")
     some(Original { index, role, source, home: scale.rounded(ordinary.elements[source].bounds) })
   })
+
+  for at in 0..originals.size {
+    if originals[at]?.role == :cover { cover_parents(edit originals, wide, at, scale.tolerance()) }
+  }
+
+  originals
 }
 
 // Counts the elements that have the height which the scale predicts, apart from any that fill the

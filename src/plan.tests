@@ -131,6 +131,25 @@ test "a backdrop that was enlarged in its own shape to cover the screen is left 
     == []
 }
 
+test "so is a parent that has its rectangle, give or take rounding, but no other" {
+  (sky, zoomed) = (picture("sky", [0, 0, 1920, 1080]), picture("sky", [0, -180, 2560, 1440]))
+  wide = [frame("scene", [0, -181, 2560, 1442], [zoomed])]
+  expect corrections([frame("scene", [0, 0, 1920, 1080], [sky])], wide) == []
+  expect corrections([frame("scene", [0, 100, 1920, 880], [sky])], wide).map(each => copy each.0)
+    == ["scene"]
+}
+
+test "a frame that stayed behind is held back, if centering it would push its backdrop off" {
+  whole = [0, 0, 1920, 1080]
+  comparison = compare(
+    [frame("frame", whole, [picture("sky", whole)])],
+    [frame("frame", whole, [picture("sky", [0, -180, 2560, 1440])])],
+  )
+  plan = Plan(comparison)
+  expect plan.is_held_back(1) and not plan.is_held_back(2)
+  expect plan.rects() == comparison.wide.rects()
+}
+
 test "a group's children are anchored to the group's parent" {
   stale = [Entry { name: "layer", children: [icon("map", 1840)] }]
   expect corrections(stale, stale) == [("layer/map", [640, 0, 0, 0])]
