@@ -1309,3 +1309,46 @@ test "a zoomed backdrop is left alone, in a parent that's zoomed with it or a ce
     expect run_on(ordinary, wide) == CommandResult { stdout: expected }
   })
 }
+
+test "a star matches an unnamed element whose artwork is in a folder" with scenarios {
+  with_tool(() => {
+    ordinary = `
+      {"width": 1920, "height": 1080, "elements": [
+        {"name": "bar", "art": "bar.png", "rect": [30, 30, 300, 30]},
+        {"art": "ui/ring.png", "rect": [1650, 30, 240, 240], "children": [
+          {"art": "ui/arrow.png", "rect": [1758, 138, 24, 24]}]}]}
+      `
+    wide = `
+      {"width": 2560, "height": 1080, "elements": [
+        {"name": "bar", "art": "bar.png", "rect": [350, 30, 300, 30]},
+        {"art": "ui/ring.png", "rect": [1970, 30, 240, 240], "children": [
+          {"art": "ui/arrow.png", "rect": [2078, 138, 24, 24]}]}]}
+      `
+    chosen = `[{"element": "*", "across": "natural"}, {"element": "*/*", "ignore": true}]`
+    expected = """
+      1920x1080 -> 2560x1080, interface at 100%, 3 elements paired
+
+      Anchors
+        bar                               center    (top)
+        #1(ui/ring.png)                   center    (top)
+        #1(ui/ring.png)/#0(ui/arrow.png)  (center)  (middle)
+
+      Your choices
+        bar                               across left
+        #1(ui/ring.png)                   across right
+        #1(ui/ring.png)/#0(ui/arrow.png)  ignored
+
+      Faults
+        stray  bar              has the anchor center, should have left
+        stray  #1(ui/ring.png)  has the anchor center, should have right
+
+      Corrections
+        bar              x -320  to 300x30 at 30,30
+        #1(ui/ring.png)  x +320  to 240x240 at 2290,30
+
+      2 faults, 2 corrections, 0 left to fix by hand
+
+      """
+    expect run_choosing(ordinary, wide, chosen) == CommandResult { stdout: expected }
+  })
+}
