@@ -1,4 +1,5 @@
 // These tests give choices to small layouts, and read the report.
+import ./engine { Game }
 import ./layout_file { Entry }
 import ./plan { Plan }
 import ./report
@@ -275,4 +276,42 @@ test "natural isn't swayed by rounding at a third's boundary, at any scale" (
   expect comparison.chosen.anchor(2, :horizontal)
     == if offset > 0 { Anchor.end } else { Anchor.center }
   expect comparison.chosen.across.has(3) == (offset < 0)
+}
+
+// Which elements a choice matches.
+fn matched_by(element: Str, comparison: Comparison) -> List<Size> {
+  wishes = match_all(comparison, [ignore(element)]).0
+  comparison.paired().filter(index => wishes[index].is_ignored)
+}
+
+fn put_in_folder(edit entries: List<Entry>, folder: Str) {
+  for edit entry in entries {
+    if entry.art is some(art) and not art.is_empty() { entry.art = "{folder}/{art}" }
+    if edit entry.children is some(children) { put_in_folder(edit children, folder) }
+  }
+}
+
+const marks = ["ui", "/", "(", ")", "*", "?", "\\", " ", "\n"]
+
+type Mark = Int where 0 <= it <= 8
+type Folder = List<Mark> where it.size <= 5
+
+test "a folder changes nothing that stars match, and each label still matches its element" (
+  sparse: Game,
+  drawn: Folder,
+) {
+  var played = sparse.crowded().play(:nothing)
+  before = played.compare()
+  folder = drawn.map(at => marks[at]).join("")
+  put_in_folder(edit played.ordinary.elements, folder)
+  put_in_folder(edit played.wide.elements, folder)
+  after = played.compare()
+  for stars in ["*", "*/*", "*/*/*"] {
+    expect matched_by(stars, after) == matched_by(stars, before)
+  }
+
+  for index in after.paired() {
+    if after.wide.elements[index].role is :click_area { continue }
+    expect matched_by(after.wide.label(index), after).has(index)
+  }
 }
