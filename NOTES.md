@@ -23,6 +23,7 @@
 10. `--skip 0` gives just what I get without the option.
 11. A wrapper gives the same report with four zeros in both captures as with no rectangle.
 12. Hiding some slots of a healthy row gets nothing corrected.
+13. Putting all my artwork in a folder doesn't change what `*` or `*/*` matches.
 
 ## Other rules
 
@@ -119,6 +120,8 @@
 - The parent of an ignored element may stop short to keep it on the screen. What has no partner in it
   is still listed under "Not paired".
 - A choice that only matches what's passed over, or what's in an ignored element, has still matched.
+- A `/` in a name is like the one between a parent and its child. A `/` in a choice matches those
+  anywhere, and one in artwork too if it comes after a `(` that's still open.
 - In a choice, `null` is a wrong value. If `--choices` or `--skip` is given twice, only the last is
   read.
 - `--skip` goes by a correction's amounts after any stopping short, and takes parents before their

@@ -62,7 +62,7 @@ stretched, so the second choice leaves the sky out. The third ignores a health b
 
 | Field | Meaning |
 |-|-|
-| `element` | An element's whole label, as the report prints it. `*` stands for any run of characters without a `/`, even none. Click areas and elements with no partner are never matched. |
+| `element` | An element's whole label, as the report prints it. `*` stands for any run of characters, even none, and only covers a `/` that's in artwork. To match such a `/` with your own, put it inside parentheses, as in `*(ui/*)`. A label that's copied whole always matches. Click areas and elements with no partner are never matched. |
 | `across` | `left`, `center`, `right` or `natural`. The element gets its ordinary width, and the place that this anchor gives in its parent. |
 | `down` | `top`, `middle`, `bottom` or `natural`, in the same way. |
 | `ignore` | `true` leaves it and all that's in it out of the faults and the corrections, whatever else is chosen for them. Its parent still carries it. `false` undoes an earlier `true` for the same element. |

@@ -39,9 +39,9 @@ fn match_all(comparison: Comparison, choices: [Choice]) -> (List<Wish>, List<Tex
     if comparison.wide.elements[index].role is :click_area { continue }
 
     label = comparison.wide.label(index)
-    steps = label.split('/').list()
+    steps = comparison.wide.label_steps(index)
     for at, pattern in patterns {
-      if pattern.matches(steps) {
+      if pattern.matches(label, steps) {
         wishes[index].override(choices[at])
         is_used[at] = true
       }

@@ -1,4 +1,8 @@
-fn is_match(element: Str, label: Str) -> Bool { Pattern(element).matches(label.split('/').list()) }
+// In `label`, a bar stands for a slash that's in artwork.
+fn is_match(element: Str, label: Str) -> Bool {
+  steps = label.split('/').map(step => step.replace("|", "/"))
+  Pattern(element).matches(steps.join("/"), steps)
+}
 
 fn refusal(source: Str) -> Text {
   _ = parse(source) catch e { return "{e.path}: {e.reason}" }
@@ -43,30 +47,47 @@ test "a pattern is held against the whole label, and a star stops at a slash" {
   expect not is_match("health/*", each("health", "health/bar/fill"))
 }
 
+test "a star covers a slash in artwork, which a slash only matches from inside parentheses" {
+  expect is_match(each("*", "*(ui/*)", "*(*/ring.png)", "*ring*"), "#1(ui|ring.png)")
+  expect not is_match(each("*/*", "*ui/*", "*/ring.png)", "*(ui/*/*)"), "#1(ui|ring.png)")
+  expect is_match(each("*/*", "*(ui/*)/*", "*/*(ui/*)"), "#1(ui|ring.png)/#0(ui|arrow.png)")
+  expect not is_match(each("*", "*(ui/*)"), "#1(ui|ring.png)/#0(ui|arrow.png)")
+  expect is_match("*(ui (old)/*)", "#1(ui (old)|ring.png)")
+}
+
+test "a slash in parentheses still matches one in a name, and a whole label always matches" {
+  expect is_match("sound (on/*)/*(ui/*)", "sound (on/off)/#0(ui|tick.png)")
+  expect is_match("#0(a)/b.png)", "#0(a)|b.png)")
+}
+
 test "nothing but a star is special" {
   expect is_match(`a?[b]\`, `a?[b]\`) and is_match(`\*`, `\a`)
   expect not is_match("a?", "ab") and not is_match("[a]", "a") and not is_match(`\a`, "a")
 }
 
-// Tries every run that each star could stand for.
-fn matches_slowly(pattern: [u8], label: [u8]) -> Bool {
+// Tries every run that each star could stand for. `depth` is how many parentheses are open.
+fn matches_slowly(pattern: [u8], label: [u8], depth: Int = 0) -> Bool {
   first = pattern.first() else return label.is_empty()
   if first != '*' {
-    return label.first() == first and matches_slowly(pattern[1..], label[1..])
+    is_same = label.first() == first or (first == '/' and depth > 0 and label.first() == '|')
+    deeper = if first == '(' { depth + 1 } else if first == ')' { max(depth - 1, 0) } else { depth }
+    return is_same and matches_slowly(pattern[1..], label[1..], deeper)
   }
 
-  matches_slowly(pattern[1..], label)
-    or (label.first() is some(next) and next != '/' and matches_slowly(pattern, label[1..]))
+  matches_slowly(pattern[1..], label, depth)
+    or (label.first() is some(next) and next != '/' and matches_slowly(pattern, label[1..], depth))
 }
 
-const letters = ["*", "a", "/", "é", "?", "\\"]
+const letters = ["*", "a", "/", "(", "|", ")", "é", "?", "\\"]
 
-type Letter = Int where 0 <= it <= 5
+type Letter = Int where 0 <= it <= 8
 type Word = List<Letter> where it.size <= 7
 
 test "a pattern matches just what a slow search finds" (first: Word, second: Word) {
-  pattern = first.map(at => letters[at]).join("")
+  written = first.map(at => letters[at]).join("")
+  pattern = written.replace("|", "/")
   other = second.map(at => letters[at]).join("")
-  label = each(other, pattern.replace("*", other), pattern.replace("*", "a"))
-  expect is_match(pattern, label) == matches_slowly(pattern, label)
+  label = each(other, written.replace("*", other), written.replace("*", "a"))
+  is_whole = pattern == label.replace("|", "/")
+  expect is_match(pattern, label) == (is_whole or matches_slowly(pattern, label))
 }

@@ -225,3 +225,18 @@ fn Element.label(self) -> Text {
 pub fn Layout.label(self, index: Size) -> Text {
   printf.replace_control_chars(@lineage(index).map(at => @elements[at].label()).join("/"))
 }
+
+// The label, split at each slash that isn't in artwork.
+pub fn Layout.label_steps(self, index: Size) -> List<Text> {
+  var steps = List<Text>()
+  for at in @lineage(index) {
+    label = printf.replace_control_chars(@elements[at].label())
+    if @elements[at].name.is_empty() {
+      steps.push(label)
+    } else {
+      for step in label.split('/') { steps.push(step) }
+    }
+  }
+
+  steps
+}
