@@ -64,6 +64,20 @@ awk 'BEGIN {
 timeout 60 "$PROGRAM" a b --choices choices --out corrections --fixed fixed > out
 test "$(tail -n 1 out)" = '88,889 faults, 88,889 corrections, 0 left to fix by hand'
 
+# The grid in a root with four zeros, with every third slot hidden, and its artwork in a folder.
+disguise() {
+  sed -e 's/"elements": \[/&{"rect": [0, 0, 0, 0], "children": [/' -e 's/^]}$/]}]}/' \
+    -e 's|"slot"|"ui/slot"|' |
+    awk 'NR % 3 == 2 { sub(/"art"/, "\"visible\": false, &") } { print }'
+}
+
+disguise < a > c
+disguise < b > d
+echo '[{"element": "*/*(ui/*)", "across": "natural"}]' > choices
+timeout 60 "$PROGRAM" c d --choices choices --fixed fixed > out
+test "$(grep -c 'across center' out)" = 100000
+test "$(tail -n 1 out)" = '100,000 faults, 100,000 corrections, 0 left to fix by hand'
+
 # The same grid at 150%, in the corner of a screen that's twice as large.
 awk 'BEGIN {
   printf "{\"width\": 48000, \"height\": 27000, \"elements\": ["
