@@ -72,8 +72,9 @@ field. Any other field or value is refused, and so is an output that would overw
 
 `natural` goes by the third of its parent that the element's center was in, or the center of it and
 its neighbors. It passes over what filled nine tenths of its parent along that axis. Every anchor
-passes over a wrapper with no rectangle, and a zoomed backdrop. `*` only reaches the top level, so if
-the interface is in a wrapper or a frame that stretches across the screen, use `*/*` or `hud/*`.
+passes over a wrapper, a zoomed backdrop, and a parent that has that backdrop's rectangle. `*` only
+reaches the top level, so if the interface is in a wrapper or a frame that stretches across the screen,
+use `*/*` or `hud/*`.
 
 An ignored element still joins its neighbors into one, and counts toward their center, by its ordinary
 place alone. So you can ignore one slot of a row, and the rest are still judged as that row.
@@ -232,8 +233,9 @@ Of the corrections, taking across and down separately:
 
 The next two are only proved if nothing at all is held back, even elsewhere on the screen:
 
-- A child that has come loose is put back, unless it's ignored, skipped or a zoomed backdrop. With
-  `--skip`, that only covers a child that would have its own correction without the option.
+- A child that has come loose is put back, unless it's ignored, skipped, a zoomed backdrop or a parent
+  with that backdrop's rectangle. With `--skip`, that only covers a child that would have its own
+  correction without the option.
 - What takes your anchor ends up with its ordinary size, where that anchor puts it. If the corrections
   resize its parent, that's its ordinary place there. In a parent that already has its ordinary size,
   the place may be off by twice the allowance.
@@ -269,7 +271,7 @@ The rest is only tested:
 
 - Reading the JSON and `--scale`, the rest of rounding, guessing and applying the scale, and which
   elements are hidden, wrappers, icons or zoomed backdrops.
-- Pairing, and inferring anchors.
+- Pairing, and inferring anchors. So is that a wrapper gives the same report with zeros as without.
 - Reading the choices, which elements they match, which anchor each then takes, and what `natural`
   comes to. So is what they do to other elements: that what's ignored counts by its ordinary place
   alone, that neighbors stop short together, and that an overlap from a choice is left.

@@ -1,5 +1,8 @@
 # Reviews
 
+Since these were written, the first review's gap 1 and the second's bugs 1 to 3 have been mended. So has
+the root in the second's gap 1, but not the dimmer. The owner has kept the first's gaps 5 and 6 as built.
+
 ## 2027-01-07, at d61b4e3
 
 I ran 24,000 random nested layouts through the built program, with random choices, each without
