@@ -81,6 +81,11 @@ pub fn Sighting.is_proportional(self) -> Bool {
 // Returns true if the span takes up nine tenths of the room, or more.
 pub fn fills(span: Span, room: Int) -> Bool { 10 * span.size >= 9 * room }
 
+// The span is off center by no more than a hundredth of the room.
+pub fn is_centered(span: Span, room: Int) -> Bool {
+  50 * (span.start + span.end() - room).abs() <= room
+}
+
 // Each edge has moved by some share of the parent's growth, and the far edge by the larger share.
 fn Sighting.shares_growth(self) -> Bool {
   growth = @room - @home_room

@@ -1,8 +1,101 @@
 // Finds siblings that a player sees as one thing, such as a hotbar's slots or a window and the
 // buttons on it, even though no frame holds them together.
 import graph { UnionFind }
-import ./geometry { Rect }
+import ./anchors { Anchor, Sighting, fills, is_centered }
+import ./comparison { Comparison }
+import ./geometry { Axis, Rect, Span }
+import ./layout { screen_index }
 import ./scale { is_near }
+
+// Whether a sibling can be one thing with those that are close to it.
+type Standing =
+  | joins
+  | apart                   // It covered the screen or filled its parent.
+  | apart_while_stretching  // It's a panel that stretches, which a chosen anchor would stop.
+
+// One of some siblings, along one axis.
+pub data Member {
+  index: Size,
+  sighting: Sighting,
+  anchor: Anchor,
+  is_natural: Bool,   // That's its natural anchor, before any rounding.
+  is_backdrop: Bool,  // It covered the ordinary screen, evenly.
+  standing: Standing,
+}
+
+pub fn Member.new(comparison: Comparison, index: Size, axis: Axis) -> Member {
+  sighting = comparison.sighting(index, axis)
+  anchor = sighting.anchor()
+  bounds = comparison.ordinary_bounds(index)
+  parent_bounds = comparison.ordinary_bounds(comparison.wide.elements[index].parent)
+  is_natural = anchor == anchors.unrounded_natural_anchor(bounds, parent_bounds, axis)
+  is_backdrop =
+    comparison.filled_screen(index, axis) and is_centered(sighting.home, sighting.home_room)
+
+  // What's ignored counts by its ordinary place alone, whether or not it has stretched.
+  is_stretching = anchor is :stretch and not comparison.ignored.has(index)
+  standing: Standing = if is_backdrop or fills(sighting.home, sighting.home_room) {
+    :apart
+  } else if is_stretching and comparison.original(index).role is :panel {
+    :apart_while_stretching
+  } else {
+    :joins
+  }
+
+  Member { index, sighting, anchor, is_natural, is_backdrop, standing }
+}
+
+fn Member.stands_apart(self, is_anchored: fn(Size) -> Bool) -> Bool {
+  match @standing {
+    :joins => false
+    :apart => true
+    :apart_while_stretching => not is_anchored(@index)
+  }
+}
+
+// Neighbors that are judged as one. There's at least one member.
+pub data Cluster {
+  members: List<Member>,
+  ignored: List<Member>,  // These only join the members, and count toward their center.
+  home: Span,  // What they all covered in the ordinary layout, in a parent of the size `room`.
+  room: Int,
+  stands_apart: Bool = false,  // It's one member, which joins nothing however close.
+}
+
+// The span that the members covered in the ordinary layout. There's at least one of them.
+fn home_of(members: [Member]) -> Span {
+  var home = members[0].sighting.home
+  for member in members { home = home.joined(member.sighting.home) }
+  home
+}
+
+// Returns none if the neighbors are all ignored.
+pub fn Cluster.of(comparison: Comparison, neighbors: [Member]) -> Cluster? {
+  members = neighbors.filter(member => not comparison.ignored.has(member.index))
+  room = (try members.first()).sighting.home_room
+  ignored = neighbors.filter(member => comparison.ignored.has(member.index))
+  Cluster { members, ignored, home: home_of(neighbors), room }
+}
+
+pub fn Cluster.natural_anchor(self) -> Anchor { anchors.natural_anchor(@home, @room) }
+
+pub fn Cluster.has_any(self, indexes: Set<Size>) -> Bool {
+  @members.any(member => indexes.has(member.index))
+}
+
+// The members that have this anchor are where it's the natural one. So they may be a separate
+// thing that happens to be close, like a chat box beside a hotbar.
+pub fn Cluster.is_separate_thing(self, anchor: Anchor) -> Bool {
+  alike = @members.filter(member => member.anchor == anchor)
+  if alike.is_empty() { return false }
+  if alike.all(member => member.is_natural) { return true }
+
+  // What's ignored at an end of the cluster goes with the members at that end.
+  (own, whole) = (home_of(alike), home_of(@members))
+  start = if own.start == whole.start { @home.start } else { own.start }
+  end = if own.end() == whole.end() { @home.end() } else { own.end() }
+  anchors.natural_anchor(Span { start, size: end - start }, @room) == anchor
+}
 
 // Neighbors are at most this fraction of the screen's height apart, which is 36 pixels at 1080.
 const reach_divisor = 30
@@ -51,15 +144,96 @@ fn chains(
 }
 
 // Splits the indexes of `rects` into clusters.
-pub fn find(rects: [Rect], screen_height: Int) -> List<List<Size>> {
+fn find(rects: [Rect], screen_height: Int) -> List<List<Size>> {
   chains(rects, screen_height, belong_together)
 }
 
 // Splits them into rows, which are neighbors with the same top and height.
-pub fn rows(rects: [Rect], screen_height: Int, tolerance: Int) -> List<List<Size>> {
+fn rows(rects: [Rect], screen_height: Int, tolerance: Int) -> List<List<Size>> {
   chains(rects, screen_height, (a, b) => {
     is_near(a.y.start, b.y.start, tolerance) and is_near(a.y.size, b.y.size, tolerance)
   })
+}
+
+// What's ignored goes by the ordinary capture, unless its parent is hidden in either.
+fn counts_as_shown(comparison: Comparison, index: Size) -> Bool {
+  (ordinary, wide) = (comparison.ordinary.elements, comparison.wide.elements)
+  parent = wide[index].parent
+  goes_by_ordinary = comparison.ignored.has(index)
+    and wide[parent].is_shown
+    and ordinary[comparison.original(parent).index].is_shown
+  if goes_by_ordinary {
+    ordinary[comparison.original(index).index].is_shown
+  } else {
+    wide[index].is_shown
+  }
+}
+
+fn homes_of(comparison: Comparison, siblings: [Member]) -> List<Rect> {
+  siblings.map(member => comparison.original(member.index).home)
+}
+
+fn screen_height(comparison: Comparison) -> Int { comparison.original(screen_index).home.y.size }
+
+// For each sibling, whether it or any of its row counts as shown.
+fn find_shown(comparison: Comparison, siblings: [Member]) -> List<Bool> {
+  var is_shown = siblings.map(member => counts_as_shown(comparison, member.index))
+  if not is_shown.has(true) or not is_shown.has(false) { return is_shown }
+
+  homes = homes_of(comparison, siblings)
+  for row in rows(homes, screen_height(comparison), comparison.scale.tolerance()) {
+    if row.any(at => is_shown[at]) {
+      for at in row { is_shown[at] = true }
+    }
+  }
+
+  is_shown
+}
+
+// The clusters that these would make if they had no other siblings.
+pub fn adjoining(comparison: Comparison, siblings: [Member]) -> List<Cluster> {
+  find(homes_of(comparison, siblings), screen_height(comparison))
+    .filter_map(positions => Cluster.of(comparison, positions.map(at => siblings[at])))
+}
+
+// The clusters that the siblings make once some have chosen anchors. Only siblings that are shown
+// together can be seen as one thing.
+pub fn once_anchored(
+  comparison: Comparison,
+  siblings: [Member],
+  is_anchored: fn(Size) -> Bool,
+) -> List<Cluster> {
+  is_shown = find_shown(comparison, siblings)
+  var apart = List<Cluster>(), shown = List<Member>(), hidden = List<Member>()
+  for at, member in siblings {
+    if member.stands_apart(is_anchored) {
+      alone = Cluster.of(comparison, [member]) else continue
+      apart.push(Cluster { ..alone, stands_apart: true })
+    } else if is_shown[at] {
+      shown.push(member)
+    } else {
+      hidden.push(member)
+    }
+  }
+
+  apart + adjoining(comparison, shown) + adjoining(comparison, hidden)
+}
+
+pub fn as_captured(comparison: Comparison, siblings: [Member]) -> List<Cluster> {
+  once_anchored(comparison, siblings, _ => false)
+}
+
+// The same as `once_anchored`, but it saves the search if the `captured` clusters still stand.
+pub fn regrouped(
+  comparison: Comparison,
+  siblings: [Member],
+  take captured: List<Cluster>,
+  is_anchored: fn(Size) -> Bool,
+) -> List<Cluster> {
+  is_changed = captured.any(
+    cluster => cluster.stands_apart and not cluster.members[0].stands_apart(is_anchored)
+  )
+  if is_changed { once_anchored(comparison, siblings, is_anchored) } else { captured }
 }
 
 test "neighbors form a chain, which a wider gap breaks" {

@@ -2,6 +2,7 @@
 import ./anchors { Anchor, Sighting }
 import ./geometry { Axis, Rect }
 import ./layout { Layout, Role, screen_index }
+import ./layout_file { Bounds }
 import ./pairing
 import ./scale { Scale, is_near }
 
@@ -191,6 +192,15 @@ pub fn Comparison.new(
 // Requires that the element has a partner. Its ancestors then have partners too.
 pub fn Comparison.original(self, index: Size) -> Original {
   @originals[index] else panic("the element has a partner")
+}
+
+// Its rectangle in the ordinary file, before any scaling or rounding.
+pub fn Comparison.ordinary_bounds(self, index: Size) -> Bounds {
+  @ordinary.elements[@original(index).source].bounds
+}
+
+pub fn Comparison.filled_screen(self, index: Size, axis: Axis) -> Bool {
+  anchors.fills(@original(index).home.along(axis), @original(screen_index).home.along(axis).size)
 }
 
 // Compares the ordinary capture with the element at `rect`, in a parent at `parent_rect`.

@@ -1,12 +1,10 @@
 // Decides which elements are anchored the wrong way along an axis, and how they should be. This
 // only arises in a parent that has changed size, since every anchor gives the same place otherwise.
-import ./anchors { Anchor, Sighting, fills, natural_anchor }
-import ./clusters
+import ./anchors { Anchor, Sighting, fills, is_centered, natural_anchor }
+import ./clusters { Cluster, Member }
 import ./comparison { Chosen, Comparison }
 import ./faults
-import ./geometry { Axis, Rect, Span }
-import ./layout { screen_index }
-import ./layout_file { Bounds }
+import ./geometry { Axis, Span }
 
 // The anchor that an element should have. Neighbors that are to move as one have the same
 // `company`, which is the index of one of them.
@@ -18,83 +16,30 @@ pub data Overlapping {
   suspects: Set<Size> = Set(),  // It was left by a plan, so their anchors have proved to cause it.
 }
 
-// An element that's being judged, or an ignored sibling of one.
-data Member {
-  index: Size,
-  sighting: Sighting,
-  anchor: Anchor,
-  is_natural: Bool,  // That's its natural anchor, before any rounding.
-  distorts_icon: Bool,  // It stretches, and so does an icon that it is or holds.
-  is_backdrop: Bool,  // It covered the ordinary screen, evenly.
-  stands_apart: Bool,  // A backdrop, what fills its parent or a stretching panel joins no cluster.
-  is_stretching_panel: Bool,  // That's the only reason that it stands apart.
-  is_blank_sheet: Bool,  // There's nothing on it or in it that stretching could distort.
-}
-
-// Neighbors that are judged as one. There's at least one member.
-data Cluster {
-  members: List<Member>,
-  ignored: List<Member>,  // These only join the members, and count toward their center.
-  home: Span,  // What they all covered in the ordinary layout, in a parent of the size `room`.
-  room: Int,
-}
-
-fn fills_screen(comparison: Comparison, index: Size, axis: Axis) -> Bool {
-  screen = comparison.original(screen_index).home.along(axis)
-  fills(comparison.original(index).home.along(axis), screen.size)
-}
-
-// For each element, whether it stretches and takes an icon with it.
-fn find_stretched_icons(comparison: Comparison, axis: Axis) -> List<Bool> {
+// For each element, whether it's to blame for an icon that stretches, which it is or holds.
+fn find_distorting(comparison: Comparison, axis: Axis) -> List<Bool> {
   var has_stretched_icon = List.filled(comparison.wide.elements.size, false)
+  var distorts_icon = copy has_stretched_icon
   for index in comparison.judged().reversed() {
     role = comparison.original(index).role
     holds_one = comparison.wide.elements[index].children.any(child => has_stretched_icon[child])
     has_stretched_icon[index] = comparison.sighting(index, axis).anchor() is :stretch
       and (role is :icon or (holds_one and role is not :panel))
-  }
 
-  has_stretched_icon
-}
-
-fn ordinary_bounds(comparison: Comparison, index: Size) -> Bounds {
-  comparison.ordinary.elements[comparison.original(index).source].bounds
-}
-
-fn Member.new(comparison: Comparison, index: Size, axis: Axis, has_stretched_icon: Bool) -> Member {
-  element = comparison.wide.elements[index]
-  role = comparison.original(index).role
-  sighting = comparison.sighting(index, axis)
-  anchor = sighting.anchor()
-  bounds = ordinary_bounds(comparison, index)
-  parent_bounds = ordinary_bounds(comparison, element.parent)
-  is_full = fills_screen(comparison, index, axis)
-  is_backdrop = is_full and is_centered(sighting.home, sighting.home_room)
-  is_large = is_backdrop or fills(sighting.home, sighting.home_room)
-  is_stretching_panel =
-    role is :panel and anchor is :stretch and not is_large and not comparison.ignored.has(index)
-  is_empty = element.children.is_empty() and element.click_area is none
-  Member {
-    index,
-    sighting,
-    anchor,
-    is_natural: anchor == anchors.unrounded_natural_anchor(bounds, parent_bounds, axis),
     // A frame across the whole screen is right to stretch, so the blame passes to what's in it.
-    distorts_icon: has_stretched_icon and (role is :icon or not is_full),
-    is_backdrop,
-    stands_apart: is_large or is_stretching_panel,
-    is_stretching_panel,
-    is_blank_sheet: is_empty and (role is :panel or (role is :plain and element.art.is_empty())),
+    distorts_icon[index] =
+      has_stretched_icon[index] and (role is :icon or not comparison.filled_screen(index, axis))
   }
+
+  distorts_icon
 }
 
-fn Member.change_to(self, anchor: Anchor, company: Size) -> Advice? {
-  if anchor == @anchor { none } else { Advice { anchor, company } }
-}
-
-// The span is off center by no more than a hundredth of the room.
-fn is_centered(span: Span, room: Int) -> Bool {
-  50 * (span.start + span.end() - room).abs() <= room
+// There's nothing on it or in it that stretching could distort.
+fn is_blank_sheet(comparison: Comparison, index: Size) -> Bool {
+  (element, role) = (comparison.wide.elements[index], comparison.original(index).role)
+  element.children.is_empty()
+    and element.click_area is none
+    and (role is :panel or (role is :plain and element.art.is_empty()))
 }
 
 // Returns true if the ordinary layout shows that something can't be meant to have this anchor.
@@ -106,25 +51,18 @@ fn is_implausible(anchor: Anchor, home: Span, room: Int) -> Bool {
 }
 
 // Something that covered the ordinary screen shouldn't sit at one side of the ultrawide one.
-fn judge_backdrop(member: Member) -> Anchor {
+fn judge_backdrop(comparison: Comparison, member: Member, distorts_icon: Bool) -> Anchor {
   if member.anchor is :center { return :center }
   if member.anchor is :stretch {
-    return if member.distorts_icon { :center } else { :stretch }
+    return if distorts_icon { :center } else { :stretch }
   }
 
-  if member.is_blank_sheet { :stretch } else { :center }
-}
-
-// The span that the members covered in the ordinary layout. There's at least one of them.
-fn home_of(members: [Member]) -> Span {
-  var home = members[0].sighting.home
-  for member in members { home = home.joined(member.sighting.home) }
-  home
+  if is_blank_sheet(comparison, member.index) { :stretch } else { :center }
 }
 
 // The anchor for a cluster as a whole is the commonest one in it, if that's plausible.
 fn shared_anchor(cluster: Cluster) -> Anchor {
-  var best = natural_anchor(cluster.home, cluster.room)
+  var best = cluster.natural_anchor()
   for anchor in anchors.fixed_anchors {
     is_commoner = cluster.members.count(member => member.anchor == anchor)
       > cluster.members.count(member => member.anchor == best)
@@ -134,28 +72,16 @@ fn shared_anchor(cluster: Cluster) -> Anchor {
   best
 }
 
-// The members that have this anchor are where it's the natural one. So they may be a separate
-// thing that happens to be close, like a chat box beside a hotbar.
-fn is_separate_thing(cluster: Cluster, anchor: Anchor) -> Bool {
-  alike = cluster.members.filter(member => member.anchor == anchor)
-  if alike.is_empty() { return false }
-  if alike.all(member => member.is_natural) { return true }
-
-  // What's ignored at an end of the cluster goes with the members at that end.
-  (own, whole) = (home_of(alike), home_of(cluster.members))
-  start = if own.start == whole.start { cluster.home.start } else { own.start }
-  end = if own.end() == whole.end() { cluster.home.end() } else { own.end() }
-  natural_anchor(Span { start, size: end - start }, cluster.room) == anchor
-}
-
 // Returns the anchor that each member should have.
-fn judge_cluster(cluster: Cluster) -> List<Anchor> {
+fn judge_cluster(comparison: Comparison, cluster: Cluster, distorts_icon: [Bool]) -> List<Anchor> {
   members = cluster.members
-  if members is [member] and member.is_backdrop { return [judge_backdrop(member)] }
+  if members is [member] and member.is_backdrop {
+    return [judge_backdrop(comparison, member, distorts_icon[member.index])]
+  }
 
   // A cluster that stretches harmlessly is meant to spread out, so its members needn't agree.
   is_elastic = members.any(member => member.anchor is :stretch)
-    and not members.any(member => member.distorts_icon)
+    and not members.any(member => distorts_icon[member.index])
   if is_elastic {
     return members.map(member => match member.anchor {
       :start | :center | :end | :stretch => member.anchor
@@ -164,7 +90,7 @@ fn judge_cluster(cluster: Cluster) -> List<Anchor> {
   }
 
   shared = shared_anchor(cluster)
-  trusted = anchors.fixed_anchors.filter(anchor => is_separate_thing(cluster, anchor))
+  trusted = anchors.fixed_anchors.filter(anchor => cluster.is_separate_thing(anchor))
   members.map(member => if trusted.has(member.anchor) { member.anchor } else { shared })
 }
 
@@ -177,9 +103,9 @@ fn is_recentered(cluster: Cluster, verdicts: [Anchor], edge: Anchor) -> Bool {
 
 // The cluster was in the middle third, and it has stuck to this edge, at least in part.
 fn has_left_the_middle(cluster: Cluster, edge: Anchor) -> Bool {
-  natural_anchor(cluster.home, cluster.room) is :center
+  cluster.natural_anchor() is :center
     and cluster.members.any(member => member.anchor == edge)
-    and not is_separate_thing(cluster, edge)
+    and not cluster.is_separate_thing(edge)
 }
 
 // An anchor that's settled, by a choice or an overlap, outranks any verdict.
@@ -189,8 +115,15 @@ fn overruled(cluster: Cluster, verdicts: [Anchor], settled: fn(Size) -> Anchor?)
 
 // Returns the anchors for each cluster in one parent. Something in the middle third may keep to an
 // edge. But if a centered sibling has wrongly done the same, they're taken for parts of one dialog.
-fn judge_family(family: [Cluster], settled: fn(Size) -> Anchor?) -> List<List<Anchor>> {
-  var verdicts = family.map(cluster => overruled(cluster, judge_cluster(cluster), settled))
+fn judge_family(
+  comparison: Comparison,
+  family: [Cluster],
+  distorts_icon: [Bool],
+  settled: fn(Size) -> Anchor?,
+) -> List<List<Anchor>> {
+  var verdicts = family.map(
+    cluster => overruled(cluster, judge_cluster(comparison, cluster, distorts_icon), settled)
+  )
   wrong_edges = [Anchor.start, Anchor.end].filter(edge => any at in 0..family.size {
     is_recentered(family[at], verdicts[at], edge)
   })
@@ -216,76 +149,6 @@ fn judge_click_area(area: Sighting) -> Anchor? {
   }
 }
 
-// What's ignored goes by the ordinary capture, unless its parent is hidden in either.
-fn counts_as_shown(comparison: Comparison, index: Size) -> Bool {
-  (ordinary, wide) = (comparison.ordinary.elements, comparison.wide.elements)
-  parent = wide[index].parent
-  goes_by_ordinary = comparison.ignored.has(index)
-    and wide[parent].is_shown
-    and ordinary[comparison.original(parent).index].is_shown
-  if goes_by_ordinary {
-    ordinary[comparison.original(index).index].is_shown
-  } else {
-    wide[index].is_shown
-  }
-}
-
-fn homes_of(comparison: Comparison, siblings: [Member]) -> List<Rect> {
-  siblings.map(member => comparison.original(member.index).home)
-}
-
-fn screen_height(comparison: Comparison) -> Int { comparison.original(screen_index).home.y.size }
-
-// For each sibling, whether it or any of its row counts as shown.
-fn find_shown(comparison: Comparison, siblings: [Member]) -> List<Bool> {
-  var is_shown = siblings.map(member => counts_as_shown(comparison, member.index))
-  if not is_shown.has(true) or not is_shown.has(false) { return is_shown }
-
-  homes = homes_of(comparison, siblings)
-  for row in clusters.rows(homes, screen_height(comparison), comparison.scale.tolerance()) {
-    if row.any(at => is_shown[at]) {
-      for at in row { is_shown[at] = true }
-    }
-  }
-
-  is_shown
-}
-
-// Returns none if the neighbors are all ignored.
-fn cluster_from(comparison: Comparison, neighbors: [Member]) -> Cluster? {
-  members = neighbors.filter(member => not comparison.ignored.has(member.index))
-  room = (try members.first()).sighting.home_room
-  ignored = neighbors.filter(member => comparison.ignored.has(member.index))
-  Cluster { members, ignored, home: home_of(neighbors), room }
-}
-
-// The clusters that these would make if they had no other siblings.
-fn adjoining(comparison: Comparison, siblings: [Member]) -> List<Cluster> {
-  clusters.find(homes_of(comparison, siblings), screen_height(comparison))
-    .filter_map(positions => cluster_from(comparison, positions.map(at => siblings[at])))
-}
-
-// Only siblings that are shown together can be seen as one thing.
-fn clusters_of(comparison: Comparison, siblings: [Member]) -> List<Cluster> {
-  is_shown = find_shown(comparison, siblings)
-  var apart = List<Cluster>(), shown = List<Member>(), hidden = List<Member>()
-  for at, member in siblings {
-    if member.stands_apart {
-      if cluster_from(comparison, [member]) is some(alone) { apart.push(alone) }
-    } else if is_shown[at] {
-      shown.push(member)
-    } else {
-      hidden.push(member)
-    }
-  }
-
-  apart + adjoining(comparison, shown) + adjoining(comparison, hidden)
-}
-
-fn Cluster.has_any(self, indexes: Set<Size>) -> Bool {
-  @members.any(member => indexes.has(member.index))
-}
-
 fn indexes_in(found: [Cluster]) -> Set<Size> {
   Set.of(found.flat_map(cluster => cluster.members.map(member => member.index)))
 }
@@ -296,7 +159,7 @@ fn natural_pieces(comparison: Comparison, cluster: Cluster) -> List<Cluster> {
   anchors.fixed_anchors.flat_map(anchor => {
     var alike = cluster.members.filter(member => member.anchor == anchor)
     alike.extend(cluster.ignored)
-    adjoining(comparison, alike).filter(piece => is_separate_thing(piece, anchor))
+    clusters.adjoining(comparison, alike).filter(piece => piece.is_separate_thing(anchor))
   })
 }
 
@@ -312,11 +175,11 @@ fn rest_of(
 
   others = cluster.members.filter(member => not staying.has(member.index))
   var rest = List<Cluster>(), row = List<Member>()
-  for part in adjoining(comparison, others + cluster.ignored) {
+  for part in clusters.adjoining(comparison, others + cluster.ignored) {
     if part.has_any(natural) { rest.push(part) } else { row.extend(part.members + part.ignored) }
   }
 
-  if cluster_from(comparison, row) is some(whole) { rest.push(whole) }
+  if Cluster.of(comparison, row) is some(whole) { rest.push(whole) }
   rest
 }
 
@@ -332,7 +195,7 @@ fn judge_overlaps(
   for cluster in family {
     is_suspect = cluster.has_any(overlapping.suspects)
     blamed = if is_suspect { overlapping.suspects } else { overlapping.captured }
-    if cluster.members[0].stands_apart or not cluster.has_any(blamed) { continue }
+    if cluster.stands_apart or not cluster.has_any(blamed) { continue }
 
     pieces = natural_pieces(comparison, cluster)
     staying = indexes_in(pieces.filter(piece => not piece.has_any(blamed)))
@@ -343,28 +206,16 @@ fn judge_overlaps(
     if not is_suspect { continue }
 
     for part in rest_of(comparison, cluster, staying, indexes_in(pieces)) {
-      for member in part.members { settled[member.index] = natural_anchor(part.home, part.room) }
+      for member in part.members { settled[member.index] = part.natural_anchor() }
     }
   }
 
   settled
 }
 
-// A panel that takes a chosen anchor stops stretching, and so moves with its neighbors.
-fn clusters_once_chosen(
-  comparison: Comparison,
-  siblings: [Member],
-  is_chosen: fn(Size) -> Bool,
-) -> List<Cluster> {
-  clusters_of(comparison, siblings.map(member => {
-    joins = member.is_stretching_panel and is_chosen(member.index)
-    Member { ..member, stands_apart: member.stands_apart and not joins }
-  }))
-}
-
 fn unrounded_home(comparison: Comparison, index: Size, axis: Axis) -> (Span, Int) {
-  parent_bounds = ordinary_bounds(comparison, comparison.wide.elements[index].parent)
-  anchors.unrounded_place(ordinary_bounds(comparison, index), parent_bounds, axis)
+  parent_bounds = comparison.ordinary_bounds(comparison.wide.elements[index].parent)
+  anchors.unrounded_place(comparison.ordinary_bounds(index), parent_bounds, axis)
 }
 
 pub fn filled_parent(comparison: Comparison, index: Size, axis: Axis) -> Bool {
@@ -384,8 +235,8 @@ pub fn natural_anchors(
   for parent in Set.of(asked.map(index => comparison.wide.elements[index].parent)) {
     siblings = comparison.wide.elements[parent].children
       .filter(index => comparison.has_own_anchor(index))
-      .map(index => Member(comparison, index, axis, has_stretched_icon: false))
-    for cluster in clusters_once_chosen(
+      .map(index => Member(comparison, index, axis))
+    for cluster in clusters.once_anchored(
       comparison,
       siblings,
       index => asked.has(index) or fixed.has(index),
@@ -405,6 +256,33 @@ pub fn natural_anchors(
   naturals
 }
 
+// Returns the new anchor of each sibling that needs one.
+fn find_changes(family: [Cluster], verdicts: [List<Anchor>]) -> Map<Size, Anchor> {
+  var changes = Map<Size, Anchor>()
+  for cluster_at, cluster in family {
+    for at, member in cluster.members {
+      verdict = verdicts[cluster_at][at]
+      if verdict != member.anchor { changes[member.index] = verdict }
+    }
+  }
+
+  changes
+}
+
+// Neighbors that are given the same anchor are a company.
+fn add_advice(edit better: List<Advice?>, family: [Cluster], changes: Map<Size, Anchor>) {
+  for cluster in family {
+    var companies = Map<Anchor, Size>()
+    for member in cluster.members {
+      anchor = changes.get(member.index) else continue
+      better[member.index] = Advice {
+        anchor,
+        company: companies.get_or_insert(anchor, member.index),
+      }
+    }
+  }
+}
+
 // Returns the anchor that each element should have, or none if it's right as it is. Only an element
 // with nothing in it is ever told to stretch, which placement.stet relies on.
 pub fn better_anchors(
@@ -413,47 +291,40 @@ pub fn better_anchors(
   chosen: Chosen,
   overlapping: Overlapping,
 ) -> List<Advice?> {
-  has_stretched_icon = find_stretched_icons(comparison, axis)
   var better = List<Advice?>.filled(comparison.wide.elements.size, none)
   var families = Map<Size, List<Member>>()
   for index in comparison.paired() {
     parent = comparison.wide.elements[index].parent
-    if comparison.ignored.has(parent) { continue }
-
-    member = Member(comparison, index, axis, has_stretched_icon[index])
-    if not member.sighting.has_new_room() { continue }
+    sighting = comparison.sighting(index, axis)
+    if comparison.ignored.has(parent) or not sighting.has_new_room() { continue }
 
     match comparison.original(index).role {
       :group | :cover => {}
-      :click_area => better[index] =
-        judge_click_area(member.sighting).map(anchor => Advice { anchor, company: index })
-      :icon | :panel | :plain => families.get_or_insert(parent, []).push(member)
+      :click_area =>
+        better[index] = judge_click_area(sighting).map(anchor => Advice { anchor, company: index })
+      :icon | :panel | :plain =>
+        families.get_or_insert(parent, []).push(Member(comparison, index, axis))
     }
   }
 
-  var verdicts = List.filled(better.size, Anchor.adrift)
+  distorts_icon = find_distorting(comparison, axis)
   for _, siblings in families {
-    var family = clusters_of(comparison, siblings)
+    // Siblings are judged as they were captured, so that none follows another's choice.
+    family = clusters.as_captured(comparison, siblings)
     by_overlaps = judge_overlaps(comparison, family, overlapping)
-    judgments =
-      judge_family(family, index => chosen.anchor(index, axis) else by_overlaps.get(index))
-    for cluster_at, judged in judgments {
-      for at, anchor in judged { verdicts[family[cluster_at].members[at].index] = anchor }
-    }
+    verdicts = judge_family(comparison, family, distorts_icon, index => {
+      chosen.anchor(index, axis) else by_overlaps.get(index)
+    })
 
-    if not chosen.is_empty() and siblings.any(member => member.is_stretching_panel) {
-      family =
-        clusters_once_chosen(comparison, siblings, index => chosen.anchor(index, axis) is not none)
-    }
-
-    for cluster in family {
-      var companies = Map<Anchor, Size>()
-      for member in cluster.members {
-        anchor = verdicts[member.index]
-        better[member.index] =
-          member.change_to(anchor, companies.get_or_insert(anchor, member.index))
-      }
-    }
+    // They're moved with the neighbors that they have once the choices are made.
+    changes = find_changes(family, verdicts)
+    moving = clusters.regrouped(
+      comparison,
+      siblings,
+      family,
+      index => chosen.anchor(index, axis) is not none,
+    )
+    add_advice(edit better, moving, changes)
   }
 
   better
