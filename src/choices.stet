@@ -3,7 +3,7 @@ import ./anchors { Anchor }
 import ./choices_file { Across, Choice, Down, Pattern }
 import ./comparison { Chosen, Comparison }
 import ./geometry { Axis }
-import ./intent
+import ./natural
 
 type Pick = fixed(Anchor) | natural
 
@@ -89,12 +89,14 @@ fn find_anchors(comparison: Comparison, axis: Axis, picks: [Pick?]) -> Map<Size,
 
     match pick {
       some(:fixed(anchor)) => chosen[index] = anchor
-      some(:natural) => if not intent.filled_parent(comparison, index, axis) { naturals.add(index) }
+      some(:natural) => if not natural.filled_parent(comparison, index, axis) {
+        naturals.add(index)
+      }
       none => {}
     }
   }
 
-  found = intent.natural_anchors(comparison, axis, naturals, chosen)
+  found = natural.anchors_for(comparison, axis, naturals, chosen)
   for index, anchor in found { chosen[index] = anchor }
   chosen
 }

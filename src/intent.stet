@@ -1,6 +1,7 @@
 // Decides which elements are anchored the wrong way along an axis, and how they should be. This
 // only arises in a parent that has changed size, since every anchor gives the same place otherwise.
 import ./anchors { Anchor, Sighting, fills, is_centered, natural_anchor }
+import ./blame { Overlapping }
 import ./clusters { Cluster, Member }
 import ./comparison { Chosen, Comparison }
 import ./faults
@@ -9,12 +10,6 @@ import ./geometry { Axis, Span }
 // The anchor that an element should have. Neighbors that are to move as one have the same
 // `company`, which is the index of one of them.
 pub data Advice { anchor: Anchor, company: Size }
-
-// The elements that are in a new overlap, or hold one that is.
-pub data Overlapping {
-  captured: Set<Size>,          // The overlap is in the ultrawide capture.
-  suspects: Set<Size> = Set(),  // It was left by a plan, so their anchors have proved to cause it.
-}
 
 // For each element, whether it's to blame for an icon that stretches, which it is or holds.
 fn find_distorting(comparison: Comparison, axis: Axis) -> List<Bool> {
@@ -149,113 +144,6 @@ fn judge_click_area(area: Sighting) -> Anchor? {
   }
 }
 
-fn indexes_in(found: [Cluster]) -> Set<Size> {
-  Set.of(found.flat_map(cluster => cluster.members.map(member => member.index)))
-}
-
-// Members that adjoin and share an anchor are a piece. These are the pieces that have the natural
-// anchor for their own center.
-fn natural_pieces(comparison: Comparison, cluster: Cluster) -> List<Cluster> {
-  anchors.fixed_anchors.flat_map(anchor => {
-    var alike = cluster.members.filter(member => member.anchor == anchor)
-    alike.extend(cluster.ignored)
-    clusters.adjoining(comparison, alike).filter(piece => piece.is_separate_thing(anchor))
-  })
-}
-
-// What's left of a cluster without the pieces that stay. A part that's cut off by those is a
-// separate thing if it has a natural piece, and otherwise they're still taken for one row.
-fn rest_of(
-  comparison: Comparison,
-  cluster: Cluster,
-  staying: Set<Size>,
-  natural: Set<Size>,
-) -> List<Cluster> {
-  if staying.is_empty() { return [cluster] }
-
-  others = cluster.members.filter(member => not staying.has(member.index))
-  var rest = List<Cluster>(), row = List<Member>()
-  for part in clusters.adjoining(comparison, others + cluster.ignored) {
-    if part.has_any(natural) { rest.push(part) } else { row.extend(part.members + part.ignored) }
-  }
-
-  if Cluster.of(comparison, row) is some(whole) { rest.push(whole) }
-  rest
-}
-
-// The anchors that overlaps settle. A natural piece that's clear of its neighbors' overlap stays.
-// If a plan has left that overlap, the rest get their natural anchors, since those keep things in
-// their order from one edge to the other.
-fn judge_overlaps(
-  comparison: Comparison,
-  family: [Cluster],
-  overlapping: Overlapping,
-) -> Map<Size, Anchor> {
-  var settled = Map<Size, Anchor>()
-  for cluster in family {
-    is_suspect = cluster.has_any(overlapping.suspects)
-    blamed = if is_suspect { overlapping.suspects } else { overlapping.captured }
-    if cluster.stands_apart or not cluster.has_any(blamed) { continue }
-
-    pieces = natural_pieces(comparison, cluster)
-    staying = indexes_in(pieces.filter(piece => not piece.has_any(blamed)))
-    for member in cluster.members {
-      if staying.has(member.index) { settled[member.index] = member.anchor }
-    }
-
-    if not is_suspect { continue }
-
-    for part in rest_of(comparison, cluster, staying, indexes_in(pieces)) {
-      for member in part.members { settled[member.index] = part.natural_anchor() }
-    }
-  }
-
-  settled
-}
-
-fn unrounded_home(comparison: Comparison, index: Size, axis: Axis) -> (Span, Int) {
-  parent_bounds = comparison.ordinary_bounds(comparison.wide.elements[index].parent)
-  anchors.unrounded_place(comparison.ordinary_bounds(index), parent_bounds, axis)
-}
-
-pub fn filled_parent(comparison: Comparison, index: Size, axis: Axis) -> Bool {
-  (home, room) = unrounded_home(comparison, index, axis)
-  fills(home, room)
-}
-
-// The natural anchor of each element that's `asked` about. Neighbors go by the center of them all.
-// `fixed` has the other anchors that are chosen.
-pub fn natural_anchors(
-  comparison: Comparison,
-  axis: Axis,
-  asked: Set<Size>,
-  fixed: Map<Size, Anchor>,
-) -> Map<Size, Anchor> {
-  var naturals = Map<Size, Anchor>()
-  for parent in Set.of(asked.map(index => comparison.wide.elements[index].parent)) {
-    siblings = comparison.wide.elements[parent].children
-      .filter(index => comparison.has_own_anchor(index))
-      .map(index => Member(comparison, index, axis))
-    for cluster in clusters.once_anchored(
-      comparison,
-      siblings,
-      index => asked.has(index) or fixed.has(index),
-    ) {
-      (first, room) = unrounded_home(comparison, cluster.members[0].index, axis)
-      var home = first
-      for member in cluster.members + cluster.ignored {
-        home = home.joined(unrounded_home(comparison, member.index, axis).0)
-      }
-
-      for member in cluster.members {
-        if asked.has(member.index) { naturals[member.index] = natural_anchor(home, room) }
-      }
-    }
-  }
-
-  naturals
-}
-
 // Returns the new anchor of each sibling that needs one.
 fn find_changes(family: [Cluster], verdicts: [List<Anchor>]) -> Map<Size, Anchor> {
   var changes = Map<Size, Anchor>()
@@ -311,7 +199,7 @@ pub fn better_anchors(
   for _, siblings in families {
     // Siblings are judged as they were captured, so that none follows another's choice.
     family = clusters.as_captured(comparison, siblings)
-    by_overlaps = judge_overlaps(comparison, family, overlapping)
+    by_overlaps = blame.settled_anchors(comparison, family, overlapping)
     verdicts = judge_family(comparison, family, distorts_icon, index => {
       chosen.anchor(index, axis) else by_overlaps.get(index)
     })

@@ -1,9 +1,10 @@
 // Works out the corrections, and the layout that they give.
 import ./anchors { Anchor, Sighting }
+import ./blame { Overlapping }
 import ./comparison { Chosen, Comparison }
 import ./faults
 import ./geometry { Axis, Rect, Span }
-import ./intent { Advice, Overlapping }
+import ./intent { Advice }
 import ./layout { Layout, screen_index }
 import ./placement { Correction, Leeway, Part, Placed }
 import ./rules { Child, child_of }
@@ -326,30 +327,18 @@ fn not_from_choices(
   })
 }
 
-// The elements in these overlaps, and their ancestors. Moving one that a pair shares would move
-// them both, so those are left out.
-fn involved_in(wide: Layout, overlaps: [(Size, Size)]) -> Set<Size> {
-  var involved = Set<Size>()
-  for (first, second) in overlaps {
-    shared = wide.common_ancestor(first, second)
-    involved.extend((wide.lineage(first) + wide.lineage(second)).filter(index => index > shared))
-  }
-
-  involved
-}
-
 // An anchor can look right and still run an element into another. So this tries a plan, suspects
 // whatever overlaps in it, and tries again. It returns the suspects that left the fewest overlaps.
 fn find_overlapping(comparison: Comparison) -> Overlapping {
   wide = comparison.wide
-  captured = involved_in(wide, faults.new_overlaps(comparison, wide.rects()))
+  captured = blame.involved_in(wide, faults.new_overlaps(comparison, wide.rects()))
   var overlapping = Overlapping { captured }, best = Set<Size>(), fewest = Int.max_value()
   loop {
     tried = plan_with(comparison, comparison.chosen, overlapping)
     overlaps = faults.new_overlaps(comparison, tried.rects())
     if overlaps.size < fewest { (best, fewest) = (overlapping.suspects, overlaps.size) }
 
-    involved = involved_in(wide, not_from_choices(comparison, overlapping, overlaps))
+    involved = blame.involved_in(wide, not_from_choices(comparison, overlapping, overlaps))
     if overlapping.suspects.has_all(involved) { return Overlapping { captured, suspects: best } }
 
     overlapping.suspects.add_all(involved)
