@@ -27,8 +27,8 @@ fn centered_on(screen: [Int; 2], width: F64, height: F64) -> Bounds {
 
 fn Scene.capture(self, screen: [Int; 2], zoom: F64) -> Layout {
   (width, height) = (F64(@monitors.ordinary[0]), F64(@monitors.ordinary[1]))
-  cover = F64(screen[0]) / width * (1.0 + F64(@margin) / 100.0)
-  sky = centered_on(screen, cover * width, cover * height)
+  enlargement = F64(screen[0]) / width * (1.0 + F64(@margin) / 100.0)
+  sky = centered_on(screen, enlargement * width, enlargement * height)
   var entry = Entry { name: "sky", art: "sky.png", kind: @kind, rect: sky }
   for parent in @parents.reversed() {
     rect: Bounds? = match parent {

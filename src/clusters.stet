@@ -10,7 +10,7 @@ import ./scale { is_near }
 // Whether a sibling can be one thing with those that are close to it.
 type Standing =
   | joins
-  | apart                   // It covered the screen or filled its parent.
+  | apart                   // It filled its parent, or filled the screen evenly.
   | apart_while_stretching  // It's a panel that stretches, which a chosen anchor would stop.
 
 // One of some siblings, along one axis.
@@ -18,8 +18,8 @@ pub data Member {
   index: Size,
   sighting: Sighting,
   anchor: Anchor,
-  is_natural: Bool,   // That's its natural anchor, before any rounding.
-  is_backdrop: Bool,  // It covered the ordinary screen, evenly.
+  is_natural: Bool,            // That's its natural anchor, before any rounding.
+  filled_screen_evenly: Bool,  // It filled the ordinary screen, and was centered on it.
   standing: Standing,
 }
 
@@ -29,12 +29,12 @@ pub fn Member.new(comparison: Comparison, index: Size, axis: Axis) -> Member {
   bounds = comparison.ordinary_bounds(index)
   parent_bounds = comparison.ordinary_bounds(comparison.wide.elements[index].parent)
   is_natural = anchor == anchors.unrounded_natural_anchor(bounds, parent_bounds, axis)
-  is_backdrop =
+  filled_screen_evenly =
     comparison.filled_screen(index, axis) and is_centered(sighting.home, sighting.home_room)
 
   // What's ignored counts by its ordinary place alone, whether or not it has stretched.
   is_stretching = anchor is :stretch and not comparison.ignored.has(index)
-  standing: Standing = if is_backdrop or fills(sighting.home, sighting.home_room) {
+  standing: Standing = if filled_screen_evenly or fills(sighting.home, sighting.home_room) {
     :apart
   } else if is_stretching and comparison.original(index).role is :panel {
     :apart_while_stretching
@@ -42,7 +42,7 @@ pub fn Member.new(comparison: Comparison, index: Size, axis: Axis) -> Member {
     :joins
   }
 
-  Member { index, sighting, anchor, is_natural, is_backdrop, standing }
+  Member { index, sighting, anchor, is_natural, filled_screen_evenly, standing }
 }
 
 fn Member.stands_apart(self, is_anchored: fn(Size) -> Bool) -> Bool {

@@ -10,7 +10,7 @@ import ./scale { Scale, is_near }
 pub data Original {
   index: Size,  // Its index in the ordinary capture.
   role: Role,
-  source: Size,  // Whose rectangle it has there, which is its own unless it's a group.
+  source: Size,  // Whose rectangle it has there, which is its own unless it's a wrapper.
   home: Rect,    // Its ordinary rectangle, at the ultrawide capture's scale.
 }
 
@@ -49,16 +49,19 @@ fn covers_screen(layout: Layout, index: Size) -> Bool {
   layout.screen().clipped(layout.elements[index].rect) == layout.screen()
 }
 
-// A group is what has no rectangle to correct. Other roles come from the capture that isn't
+// A wrapper is what has no rectangle to correct. Other roles come from the capture that isn't
 // distorted, but if the game has kept the shape of large artwork, then so must the corrections.
 fn role_of(ordinary: Layout, index: Size, wide: Layout, at: Size, scale: Scale) -> Role {
   (was, now) = (ordinary.elements[index], wide.elements[at])
-  if now.role is :group { return :group }
+  if now.role is :wrapper { return :wrapper }
 
   is_zoomed_art =
     not now.art.is_empty() and is_zoomed(scale.rounded(was.bounds), now.rect, scale.tolerance())
-  if is_zoomed_art and covers_screen(ordinary, index) and covers_screen(wide, at) { return :cover }
-  if was.role is not :plain | :group { return was.role }
+  if is_zoomed_art and covers_screen(ordinary, index) and covers_screen(wide, at) {
+    return :zoomed_backdrop
+  }
+
+  if was.role is not :plain | :wrapper { return was.role }
   if is_zoomed_art { :icon } else { :plain }
 }
 
@@ -71,7 +74,7 @@ fn is_same_place(a: Rect, b: Rect, tolerance: Int) -> Bool {
 
 // A parent that has a zoomed backdrop's rectangle in both captures is part of that backdrop, and so
 // may its own parent be.
-fn cover_parents(edit originals: List<Original?>, wide: Layout, backdrop: Size, tolerance: Int) {
+fn include_parents(edit originals: List<Original?>, wide: Layout, backdrop: Size, tolerance: Int) {
   home = originals[backdrop]?.home else panic("a backdrop has a partner")
   var at = wide.elements[backdrop].parent
   while at != screen_index {
@@ -80,7 +83,7 @@ fn cover_parents(edit originals: List<Original?>, wide: Layout, backdrop: Size, 
       and is_same_place(wide.elements[at].rect, wide.elements[backdrop].rect, tolerance)
     if not has_its_rect { return }
 
-    if parent.role is not :group { parent.role = :cover }
+    if parent.role is not :wrapper { parent.role = :zoomed_backdrop }
     at = wide.elements[at].parent
   }
 }
@@ -91,9 +94,9 @@ fn find_originals(ordinary: Layout, wide: Layout, scale: Scale) -> List<Original
     index = try partners[at]
     role = role_of(ordinary, index, wide, at, scale)
 
-    // A group goes wherever its parent does, even if its partner has a rectangle of its own.
+    // A wrapper goes wherever its parent does, even if its partner has a rectangle of its own.
     var holder = at
-    while holder != screen_index and wide.elements[holder].role is :group {
+    while holder != screen_index and wide.elements[holder].role is :wrapper {
       holder = wide.elements[holder].parent
     }
 
@@ -102,7 +105,9 @@ fn find_originals(ordinary: Layout, wide: Layout, scale: Scale) -> List<Original
   })
 
   for at in 0..originals.size {
-    if originals[at]?.role == :cover { cover_parents(edit originals, wide, at, scale.tolerance()) }
+    if originals[at]?.role == :zoomed_backdrop {
+      include_parents(edit originals, wide, at, scale.tolerance())
+    }
   }
 
   originals
@@ -110,7 +115,7 @@ fn find_originals(ordinary: Layout, wide: Layout, scale: Scale) -> List<Original
 
 // Counts the elements that have the height which the scale predicts, apart from any that fill the
 // screen, as those do so at every scale.
-fn count_explained(originals: [Original?], wide: Layout, scale: Scale) -> Int {
+fn count_predicted_heights(originals: [Original?], wide: Layout, scale: Scale) -> Int {
   var count = 0
   for index, element in wide.elements {
     original = originals[index] else continue
@@ -148,8 +153,8 @@ fn at_best_scale(take ordinary: Layout, take wide: Layout, given: Scale?) -> Com
   }
 
   unscaled = find_originals(ordinary, wide, scale.same_size)
-  lead =
-    count_explained(originals, wide, by_height) - count_explained(unscaled, wide, scale.same_size)
+  lead = count_predicted_heights(originals, wide, by_height)
+    - count_predicted_heights(unscaled, wide, scale.same_size)
   if lead > 0 {
     return Comparison { ordinary, wide, scale: by_height, originals }
   }

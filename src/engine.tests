@@ -51,7 +51,7 @@ pub data Widget {
   oddity: Digit,  // Most digits mean none.
 }
 
-pub fn Widget.is_group(self) -> Bool { @oddity == 5 }
+pub fn Widget.is_wrapper(self) -> Bool { @oddity == 5 }
 
 pub fn Widget.is_in_ordinary(self) -> Bool { @oddity != 6 }
 
@@ -199,7 +199,7 @@ fn Game.screen(self, zoom: F64) -> Piece {
 }
 
 fn Game.piece(self, widget: Widget, parent: Piece) -> Piece {
-  if widget.is_group() {
+  if widget.is_wrapper() {
     return Piece {
       x: Track { ..parent.x, behavior: :scaled },
       y: Track { ..parent.y, behavior: :scaled },
@@ -275,7 +275,7 @@ fn Recorder.capture(edit self, game: Game, parent_at: Int, parent: Piece) -> Lis
       name: if @marking is :names { "w{at}" } else { "" },
       art: if @marking is :own_artwork { "art{at}" } else if widget.has_art { "art" } else { "" },
       visible: not widget.is_hidden,
-      rect: if widget.is_group() { none } else { rect },
+      rect: if widget.is_wrapper() { none } else { rect },
       click,
       children: @capture(game, at, piece),
     })

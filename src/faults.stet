@@ -69,7 +69,7 @@ fn separated_clicks(comparison: Comparison, rects: [Rect]) -> List<Size> {
 fn is_drawn(comparison: Comparison, index: Size) -> Bool {
   element = comparison.wide.elements[index]
   element.is_shown
-    and element.role is not :group | :click_area
+    and element.role is not :wrapper | :click_area
     and (element.children.is_empty() or not element.art.is_empty())
 }
 

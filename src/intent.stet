@@ -46,7 +46,7 @@ fn is_implausible(anchor: Anchor, home: Span, room: Int) -> Bool {
 }
 
 // Something that covered the ordinary screen shouldn't sit at one side of the ultrawide one.
-fn judge_backdrop(comparison: Comparison, member: Member, distorts_icon: Bool) -> Anchor {
+fn judge_screen_filler(comparison: Comparison, member: Member, distorts_icon: Bool) -> Anchor {
   if member.anchor is :center { return :center }
   if member.anchor is :stretch {
     return if distorts_icon { :center } else { :stretch }
@@ -70,8 +70,8 @@ fn shared_anchor(cluster: Cluster) -> Anchor {
 // Returns the anchor that each member should have.
 fn judge_cluster(comparison: Comparison, cluster: Cluster, distorts_icon: [Bool]) -> List<Anchor> {
   members = cluster.members
-  if members is [member] and member.is_backdrop {
-    return [judge_backdrop(comparison, member, distorts_icon[member.index])]
+  if members is [member] and member.filled_screen_evenly {
+    return [judge_screen_filler(comparison, member, distorts_icon[member.index])]
   }
 
   // A cluster that stretches harmlessly is meant to spread out, so its members needn't agree.
@@ -187,7 +187,7 @@ pub fn better_anchors(
     if comparison.ignored.has(parent) or not sighting.has_new_room() { continue }
 
     match comparison.original(index).role {
-      :group | :cover => {}
+      :wrapper | :zoomed_backdrop => {}
       :click_area =>
         better[index] = judge_click_area(sighting).map(anchor => Advice { anchor, company: index })
       :icon | :panel | :plain =>

@@ -7,11 +7,12 @@ import ./layout_file { Bounds, Entry, Kind, LayoutFile }
 pub const screen_index = 0
 
 pub type Role =
-  | group       // It has no rectangle of its own, and shares its parent's.
-  | icon        // It has to keep its shape.
-  | panel       // The file says that it may stretch.
-  | plain       // It may stretch if that does no harm.
-  | cover       // The game zooms it to cover the screen, which only a comparison can show.
+  | wrapper  // It has no rectangle of its own, and shares its parent's.
+  | icon     // It has to keep its shape.
+  | panel    // The file says that it may stretch.
+  | plain    // It may stretch if that does no harm.
+  // It's artwork that's zoomed to cover the screen, or a parent with its rectangle.
+  | zoomed_backdrop
   | click_area  // It's where its parent responds to the mouse.
 
 pub data Element {
@@ -37,7 +38,7 @@ pub type Layout { pub readonly elements: List<Element> }
   }
 
 spec fn Element.as_written(self) -> Bounds? {
-  if @role is :group { @zeros } else { @bounds }
+  if @role is :wrapper { @zeros } else { @bounds }
 }
 
 // It has the file's screen, and then each of the file's rectangles, in order.
@@ -81,7 +82,7 @@ pub fn Layout.new(file: LayoutFile) -> Layout {
 
   bounds: Bounds = [0.0, 0.0, F64(file.width), F64(file.height)]
   rect = layout_file.rounded(bounds)
-  var layout = Layout { elements: [Element { parent: screen_index, role: :group, bounds, rect }] }
+  var layout = Layout { elements: [Element { parent: screen_index, role: :wrapper, bounds, rect }] }
   layout.add_all(file.elements, screen_index)
   layout
 }
@@ -90,9 +91,9 @@ pub fn Layout.screen(self) -> Rect { @elements[screen_index].rect }
 
 pub fn Layout.rects(self) -> List<Rect> { @elements.map(element => element.rect) }
 
-// Artwork that's more than half as wide or as tall as the screen is taken for a backdrop.
+// Artwork that's more than half as wide or as tall as the screen isn't taken for an icon.
 fn role_of(entry: Entry, rect: Rect, screen: Rect) -> Role {
-  if entry.rect is none { return :group }
+  if entry.rect is none { return :wrapper }
 
   has_art = entry.art is some(art) and not art.is_empty()
   is_small = 2 * rect.x.size <= screen.x.size and 2 * rect.y.size <= screen.y.size
@@ -173,11 +174,11 @@ pub fn Layout.with_wrappers(self, wrappers: Set<Size>) -> Layout {
   var elements = copy @elements
   for index in 1..elements.size {
     element = @elements[index]
-    if element.role is :group or (element.zeros is not none and wrappers.has(index)) {
+    if element.role is :wrapper or (element.zeros is not none and wrappers.has(index)) {
       bounds = elements[element.parent].bounds
       elements[index] = Element {
         ..element,
-        role: :group,
+        role: :wrapper,
         bounds,
         rect: layout_file.rounded(bounds),
       }

@@ -34,5 +34,5 @@ test "small artwork is an icon, unless the file says otherwise" {
 
 test "an element with no rectangle shares its parent's" {
   layout = screen(160, 90, [Entry { children: [frame("map", [0, 0, 9, 9])] }])
-  expect layout.elements[1].role == :group and layout.elements[1].rect == layout.screen()
+  expect layout.elements[1].role == :wrapper and layout.elements[1].rect == layout.screen()
 }

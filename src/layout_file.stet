@@ -42,7 +42,7 @@ pub LayoutFile is Json
 
 pub fn parse(source: [u8]) -> LayoutFile { json.decode<LayoutFile>(source) }
 
-// An entry's rect, any click area, and then those of its children. A group's rect is none.
+// An entry's rect, any click area, and then those of its children. A wrapper's rect is none.
 pub spec fn bounds_of(entry: Entry) -> [Bounds?] {
   own = if entry.click is none { [entry.rect] } else { [entry.rect, entry.click] }
   if entry.children is some(children) {

@@ -52,7 +52,7 @@ pub fn corrections(comparison: Comparison, plan: Plan) -> Text {
 pub data OutOfRange { element: Text }
 
 // It's read back as the plan's rectangle, or else it's a wrapper's, which stays as it was written.
-spec fn is_as_planned(
+spec fn is_saved_as_planned(
   before: Bounds?,
   after: Bounds?,
   wide: Layout,
@@ -60,7 +60,7 @@ spec fn is_as_planned(
   index: Int,
 ) -> Bool {
   if before is none { return after is none }
-  if wide.elements.get(index) is some(element) and element.role is :group {
+  if wide.elements.get(index) is some(element) and element.role is :wrapper {
     return identical(after, before)
   }
 
@@ -69,22 +69,23 @@ spec fn is_as_planned(
     and layout_file.rounded(bounds) == Rect { x: plan.x[index].span, y: plan.y[index].span }
 }
 
-spec fn are_as_planned(
+spec fn are_saved_as_planned(
   before: [Bounds?],
   after: [Bounds?],
   wide: Layout,
   plan: Plan,
   first: Int,
 ) -> Bool {
-  after.size == before.size
-    and every at in 0..before.size { is_as_planned(before[at], after[at], wide, plan, first + at) }
+  after.size == before.size and every at in 0..before.size {
+    is_saved_as_planned(before[at], after[at], wide, plan, first + at)
+  }
 }
 
 // Bounds that haven't changed keep any fractions that they had.
 fn updated(bounds: Bounds?, wide: Layout, plan: Plan, index: Size) -> Bounds? {
-  claim if succeeds { is_as_planned(bounds, result, wide, plan, index) }
+  claim if succeeds { is_saved_as_planned(bounds, result, wide, plan, index) }
 
-  if wide.elements[index].role is :group { return bounds }
+  if wide.elements[index].role is :wrapper { return bounds }
 
   rect = plan.rect(index)
   if layout_file.rounded(try bounds) == rect { return bounds }
@@ -97,7 +98,7 @@ fn updated(bounds: Bounds?, wide: Layout, plan: Plan, index: Size) -> Bounds? {
 fn update_entry(edit entry: Entry, edit next: Size, wide: Layout, plan: Plan) {
   claim if succeeds {
     next == old next + bounds_of(old entry).size
-      and are_as_planned(bounds_of(old entry), bounds_of(entry), wide, plan, old next)
+      and are_saved_as_planned(bounds_of(old entry), bounds_of(entry), wide, plan, old next)
   }
 
   if entry.rect is not none { entry.rect = updated(entry.rect, wide, plan, next) }
@@ -113,13 +114,13 @@ fn update_entry(edit entry: Entry, edit next: Size, wide: Layout, plan: Plan) {
 fn update_entries(edit entries: List<Entry>, edit next: Size, wide: Layout, plan: Plan) {
   claim if succeeds {
     next == old next + all_bounds(old entries).size
-      and are_as_planned(all_bounds(old entries), all_bounds(entries), wide, plan, old next)
+      and are_saved_as_planned(all_bounds(old entries), all_bounds(entries), wide, plan, old next)
   }
 
   for at in 0..entries.size {
     invariant entries.size == (old entries).size and identical(entries[at..], (old entries)[at..])
     invariant next == old next + all_bounds((old entries)[..at]).size
-    invariant are_as_planned(
+    invariant are_saved_as_planned(
       all_bounds((old entries)[..at]),
       all_bounds(entries[..at]),
       wide,
@@ -134,7 +135,7 @@ fn update_entries(edit entries: List<Entry>, edit next: Size, wide: Layout, plan
 // If the element could be seen, what's saved for it stays on the screen that the file gives.
 spec fn is_saved_in_sight(wide: Layout, fixed: LayoutFile, index: Int) -> Bool {
   element = wide.elements[index]
-  if element.role is :group or not rules.can_be_seen(wide, index) { return true }
+  if element.role is :wrapper or not rules.can_be_seen(wide, index) { return true }
 
   some(some(bounds)) = all_bounds(fixed.elements).get(index - 1) else return false
   saved = layout_file.rounded(bounds)
@@ -146,7 +147,7 @@ spec fn is_saved_in_sight(wide: Layout, fixed: LayoutFile, index: Int) -> Bool {
 fn fixed_file(take file: LayoutFile, comparison: Comparison, plan: Plan) -> LayoutFile {
   proved require comparison.wide.is_read_from(file), plan.keeps_the_rules(comparison)
   claim if succeeds {
-    are_as_planned(
+    are_saved_as_planned(
       all_bounds((old file).elements),
       all_bounds(result.elements),
       comparison.wide,

@@ -12,7 +12,12 @@ import ./scale { Scale, is_near }
 type Round = everything | name_and_art | name | art
 
 // What an element is recognized by. Equal things have equal numbers, in both captures.
-data Look { name: Size? = none, art: Size? = none, contents: Size? = none, is_group: Bool = false }
+data Look {
+  name: Size? = none,
+  art: Size? = none,
+  contents: Size? = none,
+  is_wrapper: Bool = false,
+}
 
 // An element that's waiting for a partner. Its rectangles are at the ultrawide capture's scale.
 data Candidate {
@@ -39,7 +44,7 @@ fn number<K: Key + Copy + Owned>(edit numbers: Map<K, Size>, key: K) -> Size {
 fn Numbering.looks_of(edit self, layout: Layout) -> List<Look> {
   var looks = List.filled(layout.elements.size, Look {})
   for index, element in reverse layout.elements {
-    looks[index].is_group = element.role is :group
+    looks[index].is_wrapper = element.role is :wrapper
     if not element.name.is_empty() { looks[index].name = number(edit @texts, element.name) }
     if not element.art.is_empty() { looks[index].art = number(edit @texts, element.art) }
     if not element.children.is_empty() {
@@ -366,12 +371,12 @@ fn count_like_heights(bucket: [Candidate], tolerance: Int) -> Int {
 // An element's name and artwork by their numbers, or -1, and then its height.
 type Height = (Int, Int, Int)
 
-// Every height, in order. A group has none of its own, and what's as high as the screen is so at
+// Every height, in order. A wrapper has none of its own, and what's as high as the screen is so at
 // any scale.
 fn Capture.heights(self, scale: Scale) -> List<Height> {
   var heights = List<Height>()
   for index, element in @layout.elements {
-    if element.role is :group or element.rect.y.size == @layout.screen().y.size { continue }
+    if element.role is :wrapper or element.rect.y.size == @layout.screen().y.size { continue }
     look = @looks[index]
     heights.push((look.name else -1, look.art else -1, scale.rounded(element.bounds).y.size))
   }
@@ -381,7 +386,7 @@ fn Capture.heights(self, scale: Scale) -> List<Height> {
 
 // How many heights in the whole interface the scale explains, each by a look-alike of its own.
 // Counting by `classes` would let a run of close heights fit any scale.
-fn count_explained(ordinary: Capture, wide: [Height], scale: Scale) -> Int {
+fn count_shared_heights(ordinary: Capture, wide: [Height], scale: Scale) -> Int {
   var count = 0, next = 0
   for (name, art, height) in ordinary.heights(scale) {
     while next < wide.size and wide[next] < (name, art, height - scale.tolerance()) { next += 1 }
@@ -472,8 +477,8 @@ pub fn pair(ordinary: Layout, wide: Layout, ordinary_scale: Scale) -> List<Size?
     is_taken: List.filled(ordinary.elements.size, false),
     scale: ordinary_scale,
     by_width,
-    favors_width: count_explained(ordinary_capture, wide_heights, by_width)
-      > count_explained(ordinary_capture, wide_heights, ordinary_scale),
+    favors_width: count_shared_heights(ordinary_capture, wide_heights, by_width)
+      > count_shared_heights(ordinary_capture, wide_heights, ordinary_scale),
   }
 
   pairs.partners[screen_index] = screen_index

@@ -245,7 +245,7 @@ pub spec fn is_accounted_for(parts: [Part], placed: [Placed], index: Int) -> Boo
 }
 
 // It has the size that was planned for it, and has reached any goal.
-pub spec fn is_as_planned(parts: [Part], placed: [Placed], index: Int) -> Bool {
+pub spec fn has_arrived(parts: [Part], placed: [Placed], index: Int) -> Bool {
   (part, span) = (parts[index], placed[index].span)
   part.is_resized == (span.size != part.span.size)
     and if index > 0 and part.goal is some(goal) {
@@ -270,7 +270,7 @@ pub fn place(parts: [Part], held_to: Map<Size, Leeway> = Map()) -> List<Placed> 
   claim every index in 1..parts.size { is_accounted_for(parts, result, index) }
   claim every index, part in parts { part.is_resized or result[index].span.size == part.span.size }
   claim if every each in result { not each.is_held_back } {
-    every index in 0..parts.size { is_as_planned(parts, result, index) }
+    every index in 0..parts.size { has_arrived(parts, result, index) }
   }
 
   ideals = ideal_places(parts)

@@ -198,8 +198,8 @@ fn part_of(
     if parent.is_resized { size = home.size }
   }
 
-  if element.role is not :group
-      and original.role is not :cover
+  if element.role is not :wrapper
+      and original.role is not :zoomed_backdrop
       and not comparison.ignored.has(index)
       and not is_carried {
     anchor = chosen.anchor(index, axis) else advice?.anchor

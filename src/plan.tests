@@ -150,12 +150,12 @@ test "a frame that stayed behind is held back, if centering it would push its ba
   expect plan.rects() == comparison.wide.rects()
 }
 
-test "a group's children are anchored to the group's parent" {
+test "a wrapper's children are anchored to the wrapper's parent" {
   stale = [Entry { name: "layer", children: [icon("map", 1840)] }]
   expect corrections(stale, stale) == [("layer/map", [640, 0, 0, 0])]
 }
 
-test "a group goes with its parent, even if it has a rectangle in the ordinary capture" {
+test "a wrapper goes with its parent, even if it has a rectangle in the ordinary capture" {
   ordinary = [frame("bag", [0, 0, 300, 60], [frame("layer", [30, 0, 90, 60], [icon("a", 30)])])]
   wide = [frame("bag", [0, 0, 400, 60], [Entry { name: "layer", children: [icon("a", 40, 80)] }])]
   plan = Plan(compare(ordinary, wide))
@@ -373,7 +373,7 @@ test "an overlap that's in the ordinary layout too moves nothing" {
   ) == []
 }
 
-test "something wide that's off center isn't taken for a backdrop" {
+test "something wide that's off center isn't centered as if it had covered the screen" {
   expect corrections([frame("banner", [384, 0, 1824, 9])], [frame("banner", [1024, 0, 1824, 9])])
     == []
 }

@@ -143,8 +143,8 @@ pub spec fn is_spared(comparison: Comparison, axis: Axis, placed: [Placed], inde
 // The ultrawide file gives it no rectangle to correct, the game zooms it to cover the screen, or
 // the player ignores it.
 pub spec fn is_left_alone(comparison: Comparison, index: Int) -> Bool {
-  comparison.wide.elements[index].role is :group
-    or (comparison.originals[index] is some(original) and original.role is :cover)
+  comparison.wide.elements[index].role is :wrapper
+    or (comparison.originals[index] is some(original) and original.role is :zoomed_backdrop)
     or comparison.ignored.has(index)
 }
 
@@ -264,7 +264,7 @@ spec fn is_solid(comparison: Comparison, index: Int) -> Bool {
     and comparison.originals[index] is not none
     and not comparison.ignored.has(index)
     and element.is_shown
-    and element.role is not :group | :click_area
+    and element.role is not :wrapper | :click_area
     and (element.children.size == 0 or element.art.size > 0)
 }
 

@@ -385,7 +385,7 @@ test "what takes an anchor ends up where that puts it, unless something is held 
 
   (zoom, slack) = (game.monitors.zoom, F64(comparison.scale.tolerance()))
   for index in comparison.paired() {
-    if comparison.original(index).role is :group | :cover | :click_area { continue }
+    if comparison.original(index).role is :wrapper | :zoomed_backdrop | :click_area { continue }
     if is_ignored(comparison, listed, index) { continue }
 
     parent = comparison.wide.elements[index].parent

@@ -34,8 +34,8 @@ test "a wrapper gives the same with four zeros in both captures as with no recta
   listed = if each(false, true) { played.any_choices() } else { [] }
   plain = played.compare_choosing(listed)
   wrappers = plain.paired().filter(index => {
-    plain.wide.elements[index].role is :group
-      and plain.ordinary.elements[plain.original(index).index].role is :group
+    plain.wide.elements[index].role is :wrapper
+      and plain.ordinary.elements[plain.original(index).index].role is :wrapper
       and Sim.below(4) != 3
   })
 
@@ -59,7 +59,7 @@ test "a wrapper gives the same with four zeros in both captures as with no recta
 
 fn wrappers_in(comparison: Comparison) -> List<Text> {
   comparison.paired()
-    .filter(index => comparison.original(index).role is :group)
+    .filter(index => comparison.original(index).role is :wrapper)
     .map(index => comparison.wide.label(index))
 }
 
