@@ -36,7 +36,7 @@ fn match_all(comparison: Comparison, choices: [Choice]) -> (List<Wish>, List<Tex
   var wishes = List.filled(comparison.wide.elements.size, Wish {})
   var is_used = List.filled(choices.size, false)
   for index in comparison.paired() {
-    if comparison.wide.elements[index].role is :click_area { continue }
+    if comparison.wide.elements[index].form is :click_area { continue }
 
     label = comparison.wide.label(index)
     steps = comparison.wide.label_steps(index)

@@ -311,7 +311,7 @@ test "a folder changes nothing that stars match, and each label still matches it
   }
 
   for index in after.paired() {
-    if after.wide.elements[index].role is :click_area { continue }
+    if after.wide.elements[index].form is :click_area { continue }
     expect matched_by(after.wide.label(index), after).has(index)
   }
 }

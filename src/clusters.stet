@@ -36,7 +36,7 @@ pub fn Member.new(comparison: Comparison, index: Size, axis: Axis) -> Member {
   is_stretching = anchor is :stretch and not comparison.ignored.has(index)
   standing: Standing = if filled_screen_evenly or fills(sighting.home, sighting.home_room) {
     :apart
-  } else if is_stretching and comparison.original(index).role is :panel {
+  } else if is_stretching and comparison.original(index).role == :panel {
     :apart_while_stretching
   } else {
     :joins

@@ -1,15 +1,16 @@
 // The two captures side by side. Indexes here are those of the ultrawide capture.
 import ./anchors { Anchor, Sighting }
 import ./geometry { Axis, Rect }
-import ./layout { Layout, Role, screen_index }
+import ./layout { Layout, screen_index }
 import ./layout_file { Bounds }
 import ./pairing
+import ./roles { Role }
 import ./scale { Scale, is_near }
 
 // What the ordinary capture says about an element.
 pub data Original {
-  index: Size,  // Its index in the ordinary capture.
-  role: Role,
+  index: Size,   // Its index in the ordinary capture.
+  role: Role?,   // A wrapper or a click area has none.
   source: Size,  // Whose rectangle it has there, which is its own unless it's a wrapper.
   home: Rect,    // Its ordinary rectangle, at the ultrawide capture's scale.
 }
@@ -38,33 +39,6 @@ pub data Comparison {
   unmatched: List<Text> = [],  // The `element` of each choice that matches nothing.
 } where originals.size == wide.elements.size
 
-// Both its sides have changed, and by the same factor, give or take the rounding of all four.
-fn is_zoomed(home: Rect, rect: Rect, tolerance: Int) -> Bool {
-  longest_sides = max(home.x.size, home.y.size) + max(rect.x.size, rect.y.size)
-  Axis.all.all(axis => not is_near(rect.along(axis).size, home.along(axis).size, tolerance))
-    and rect.skew(home) <= tolerance * longest_sides
-}
-
-fn covers_screen(layout: Layout, index: Size) -> Bool {
-  layout.screen().clipped(layout.elements[index].rect) == layout.screen()
-}
-
-// A wrapper is what has no rectangle to correct. Other roles come from the capture that isn't
-// distorted, but if the game has kept the shape of large artwork, then so must the corrections.
-fn role_of(ordinary: Layout, index: Size, wide: Layout, at: Size, scale: Scale) -> Role {
-  (was, now) = (ordinary.elements[index], wide.elements[at])
-  if now.role is :wrapper { return :wrapper }
-
-  is_zoomed_art =
-    not now.art.is_empty() and is_zoomed(scale.rounded(was.bounds), now.rect, scale.tolerance())
-  if is_zoomed_art and covers_screen(ordinary, index) and covers_screen(wide, at) {
-    return :zoomed_backdrop
-  }
-
-  if was.role is not :plain | :wrapper { return was.role }
-  if is_zoomed_art { :icon } else { :plain }
-}
-
 fn is_same_place(a: Rect, b: Rect, tolerance: Int) -> Bool {
   Axis.all.all(axis => {
     (first, second) = (a.along(axis), b.along(axis))
@@ -83,7 +57,7 @@ fn include_parents(edit originals: List<Original?>, wide: Layout, backdrop: Size
       and is_same_place(wide.elements[at].rect, wide.elements[backdrop].rect, tolerance)
     if not has_its_rect { return }
 
-    if parent.role is not :wrapper { parent.role = :zoomed_backdrop }
+    if parent.role is not none { parent.role = :zoomed_backdrop }
     at = wide.elements[at].parent
   }
 }
@@ -92,11 +66,11 @@ fn find_originals(ordinary: Layout, wide: Layout, scale: Scale) -> List<Original
   partners = pairing.pair(ordinary, wide, scale)
   var originals = List.filled_by(partners.size, at => {
     index = try partners[at]
-    role = role_of(ordinary, index, wide, at, scale)
+    role = roles.role_of(ordinary, index, wide, at, scale)
 
     // A wrapper goes wherever its parent does, even if its partner has a rectangle of its own.
     var holder = at
-    while holder != screen_index and wide.elements[holder].role is :wrapper {
+    while holder != screen_index and wide.elements[holder].form is :wrapper {
       holder = wide.elements[holder].parent
     }
 
@@ -251,12 +225,20 @@ pub fn Comparison.paired(self) -> List<Size> {
 // The paired elements that the player doesn't ignore.
 pub fn Comparison.judged(self) -> List<Size> { @paired().filter(index => not @ignored.has(index)) }
 
-// It has a partner, and isn't a wrapper with no rectangle, a zoomed backdrop or a click area.
+// It has a partner, and isn't a wrapper, a zoomed backdrop or a click area.
 pub fn Comparison.has_own_anchor(self, index: Size) -> Bool {
-  @originals[index] is some(original) and original.role is :icon | :panel | :plain
+  @originals[index] is some(original) and original.role is some(:icon | :panel | :plain)
 }
 
 // A chosen anchor passes over any other element.
 pub fn Comparison.takes_anchors(self, index: Size) -> Bool {
   @has_own_anchor(index) and not @ignored.has(index)
+}
+
+// It has a partner, and isn't a wrapper, a zoomed backdrop or ignored.
+pub fn Comparison.may_be_corrected(self, index: Size) -> Bool {
+  @originals[index] is some(original)
+    and @wide.elements[index].form is not :wrapper
+    and original.role != :zoomed_backdrop
+    and not @ignored.has(index)
 }

@@ -31,7 +31,7 @@ fn distorted_icons(comparison: Comparison, rects: [Rect]) -> List<Size> {
 
   comparison.judged().filter(index => {
     original = comparison.original(index)
-    original.role is :icon
+    original.role == :icon
       and is_distorted(original.home, rects[index], comparison.scale.tolerance())
   })
 }
@@ -58,7 +58,7 @@ fn separated_clicks(comparison: Comparison, rects: [Rect]) -> List<Size> {
 
   comparison.judged().filter(index => {
     button = rects[comparison.wide.elements[index].parent]
-    comparison.original(index).role is :click_area
+    comparison.wide.elements[index].form is :click_area
       and Axis.all.any(
         axis => is_separated(comparison.sighting_at(index, axis, rects[index], button))
       )
@@ -69,7 +69,7 @@ fn separated_clicks(comparison: Comparison, rects: [Rect]) -> List<Size> {
 fn is_drawn(comparison: Comparison, index: Size) -> Bool {
   element = comparison.wide.elements[index]
   element.is_shown
-    and element.role is not :wrapper | :click_area
+    and element.form is not :wrapper | :click_area
     and (element.children.is_empty() or not element.art.is_empty())
 }
 

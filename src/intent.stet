@@ -19,11 +19,11 @@ fn find_distorting(comparison: Comparison, axis: Axis) -> List<Bool> {
     role = comparison.original(index).role
     holds_one = comparison.wide.elements[index].children.any(child => has_stretched_icon[child])
     has_stretched_icon[index] = comparison.sighting(index, axis).anchor() is :stretch
-      and (role is :icon or (holds_one and role is not :panel))
+      and (role == :icon or (holds_one and role != :panel))
 
     // A frame across the whole screen is right to stretch, so the blame passes to what's in it.
     distorts_icon[index] =
-      has_stretched_icon[index] and (role is :icon or not comparison.filled_screen(index, axis))
+      has_stretched_icon[index] and (role == :icon or not comparison.filled_screen(index, axis))
   }
 
   distorts_icon
@@ -34,7 +34,7 @@ fn is_blank_sheet(comparison: Comparison, index: Size) -> Bool {
   (element, role) = (comparison.wide.elements[index], comparison.original(index).role)
   element.children.is_empty()
     and element.click_area is none
-    and (role is :panel or (role is :plain and element.art.is_empty()))
+    and (role == :panel or (role == :plain and element.art.is_empty()))
 }
 
 // Returns true if the ordinary layout shows that something can't be meant to have this anchor.
@@ -186,12 +186,10 @@ pub fn better_anchors(
     sighting = comparison.sighting(index, axis)
     if comparison.ignored.has(parent) or not sighting.has_new_room() { continue }
 
-    match comparison.original(index).role {
-      :wrapper | :zoomed_backdrop => {}
-      :click_area =>
-        better[index] = judge_click_area(sighting).map(anchor => Advice { anchor, company: index })
-      :icon | :panel | :plain =>
-        families.get_or_insert(parent, []).push(Member(comparison, index, axis))
+    if comparison.has_own_anchor(index) {
+      families.get_or_insert(parent, []).push(Member(comparison, index, axis))
+    } else if comparison.wide.elements[index].form is :click_area {
+      better[index] = judge_click_area(sighting).map(anchor => Advice { anchor, company: index })
     }
   }
 

@@ -6,24 +6,22 @@ import ./layout_file { Bounds, Entry, Kind, LayoutFile }
 // The screen is the first element, and is its own parent.
 pub const screen_index = 0
 
-pub type Role =
-  | wrapper  // It has no rectangle of its own, and shares its parent's.
-  | icon     // It has to keep its shape.
-  | panel    // The file says that it may stretch.
-  | plain    // It may stretch if that does no harm.
-  // It's artwork that's zoomed to cover the screen, or a parent with its rectangle.
-  | zoomed_backdrop
+// What the file gives for an element. Its role takes both captures, and is in roles.stet.
+pub type Form =
+  | box         // It has a rectangle of its own.
+  | wrapper     // It has none, and shares its parent's.
   | click_area  // It's where its parent responds to the mouse.
 
 pub data Element {
   parent: Size,
-  role: Role,
+  form: Form,
   bounds: Bounds,         // Its rectangle as the file gives it, with any fractions.
   rect: Rect,             // The same, in whole pixels.
   zeros: Bounds? = none,  // The four zeros that the file gives, if they may stand for no rectangle.
   is_shown: Bool = true,  // Neither it nor an ancestor is hidden.
   name: Text = "",
   art: Text = "",
+  kind: Kind? = none,
   position: Size = 0,         // Its index in its parent's list in the file.
   children: List<Size> = [],  // These don't include the click area.
   click_area: Size? = none,
@@ -38,7 +36,7 @@ pub type Layout { pub readonly elements: List<Element> }
   }
 
 spec fn Element.as_written(self) -> Bounds? {
-  if @role is :wrapper { @zeros } else { @bounds }
+  if @form is :wrapper { @zeros } else { @bounds }
 }
 
 // It has the file's screen, and then each of the file's rectangles, in order.
@@ -82,7 +80,7 @@ pub fn Layout.new(file: LayoutFile) -> Layout {
 
   bounds: Bounds = [0.0, 0.0, F64(file.width), F64(file.height)]
   rect = layout_file.rounded(bounds)
-  var layout = Layout { elements: [Element { parent: screen_index, role: :wrapper, bounds, rect }] }
+  var layout = Layout { elements: [Element { parent: screen_index, form: :wrapper, bounds, rect }] }
   layout.add_all(file.elements, screen_index)
   layout
 }
@@ -90,19 +88,6 @@ pub fn Layout.new(file: LayoutFile) -> Layout {
 pub fn Layout.screen(self) -> Rect { @elements[screen_index].rect }
 
 pub fn Layout.rects(self) -> List<Rect> { @elements.map(element => element.rect) }
-
-// Artwork that's more than half as wide or as tall as the screen isn't taken for an icon.
-fn role_of(entry: Entry, rect: Rect, screen: Rect) -> Role {
-  if entry.rect is none { return :wrapper }
-
-  has_art = entry.art is some(art) and not art.is_empty()
-  is_small = 2 * rect.x.size <= screen.x.size and 2 * rect.y.size <= screen.y.size
-  match entry.kind {
-    some(:icon) => :icon
-    some(:panel) => :panel
-    none => if has_art and is_small { :icon } else { :plain }
-  }
-}
 
 spec fn Layout.has_grown(self, before: Layout, added: [Bounds?]) -> Bool {
   @elements[0].rect == before.elements[0].rect
@@ -131,13 +116,14 @@ fn Layout.add(edit self, entry: Entry, parent: Size) {
   is_shown = @elements[parent].is_shown and entry.visible != false
   @elements.push(Element {
     parent,
-    role: role_of(entry, rect, @screen()),
+    form: if entry.rect is none { :wrapper } else { :box },
     bounds,
     rect,
     zeros: if entry.may_be_wrapper() { entry.rect } else { none },
     is_shown,
     name: entry.name else "",
     art: entry.art else "",
+    kind: entry.kind,
     position: @elements[parent].children.size,
   })
 
@@ -147,7 +133,7 @@ fn Layout.add(edit self, entry: Entry, parent: Size) {
     @elements[index].click_area = @elements.size
     @elements.push(Element {
       parent: index,
-      role: :click_area,
+      form: :click_area,
       bounds: click,
       rect: layout_file.rounded(click),
       is_shown,
@@ -174,11 +160,11 @@ pub fn Layout.with_wrappers(self, wrappers: Set<Size>) -> Layout {
   var elements = copy @elements
   for index in 1..elements.size {
     element = @elements[index]
-    if element.role is :wrapper or (element.zeros is not none and wrappers.has(index)) {
+    if element.form is :wrapper or (element.zeros is not none and wrappers.has(index)) {
       bounds = elements[element.parent].bounds
       elements[index] = Element {
         ..element,
-        role: :wrapper,
+        form: :wrapper,
         bounds,
         rect: layout_file.rounded(bounds),
       }
@@ -217,7 +203,7 @@ pub fn Layout.common_ancestor(self, first: Size, second: Size) -> Size {
 }
 
 fn Element.label(self) -> Text {
-  if @role is :click_area { return "(click area)" }
+  if @form is :click_area { return "(click area)" }
   if not @name.is_empty() { return @name }
   if @art.is_empty() { "#{@position}" } else { "#{@position}({@art})" }
 }

@@ -21,18 +21,7 @@ test "hiding an element hides all that's in it" {
   expect layout.elements.map(element => element.is_shown) == [true, false, false, true]
 }
 
-test "small artwork is an icon, unless the file says otherwise" {
-  layout = screen(160, 90, [
-    picture("gem", [0, 0, 80, 45]),
-    picture("sky", [0, 0, 81, 9]),
-    frame("text", [0, 0, 9, 9]),
-    Entry { ..picture("paper", [0, 0, 9, 9]), kind: :panel },
-    Entry { ..picture("logo", [0, 0, 160, 90]), kind: :icon },
-  ])
-  expect layout.elements[1..].map(element => element.role) == [:icon, :plain, :plain, :panel, :icon]
-}
-
 test "an element with no rectangle shares its parent's" {
   layout = screen(160, 90, [Entry { children: [frame("map", [0, 0, 9, 9])] }])
-  expect layout.elements[1].role == :wrapper and layout.elements[1].rect == layout.screen()
+  expect layout.elements[1].form == :wrapper and layout.elements[1].rect == layout.screen()
 }

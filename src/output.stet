@@ -25,7 +25,7 @@ type Target = rect | click
 Change is Json
 
 fn Change.new(wide: Layout, plan: Plan, index: Size) -> Change {
-  is_click_area = wide.elements[index].role is :click_area
+  is_click_area = wide.elements[index].form is :click_area
   owner = if is_click_area { wide.elements[index].parent } else { index }
   (x, y) = (plan.x[index], plan.y[index])
   Change {
@@ -60,7 +60,7 @@ spec fn is_saved_as_planned(
   index: Int,
 ) -> Bool {
   if before is none { return after is none }
-  if wide.elements.get(index) is some(element) and element.role is :wrapper {
+  if wide.elements.get(index) is some(element) and element.form is :wrapper {
     return identical(after, before)
   }
 
@@ -85,7 +85,7 @@ spec fn are_saved_as_planned(
 fn updated(bounds: Bounds?, wide: Layout, plan: Plan, index: Size) -> Bounds? {
   claim if succeeds { is_saved_as_planned(bounds, result, wide, plan, index) }
 
-  if wide.elements[index].role is :wrapper { return bounds }
+  if wide.elements[index].form is :wrapper { return bounds }
 
   rect = plan.rect(index)
   if layout_file.rounded(try bounds) == rect { return bounds }
@@ -135,7 +135,7 @@ fn update_entries(edit entries: List<Entry>, edit next: Size, wide: Layout, plan
 // If the element could be seen, what's saved for it stays on the screen that the file gives.
 spec fn is_saved_in_sight(wide: Layout, fixed: LayoutFile, index: Int) -> Bool {
   element = wide.elements[index]
-  if element.role is :wrapper or not rules.can_be_seen(wide, index) { return true }
+  if element.form is :wrapper or not rules.can_be_seen(wide, index) { return true }
 
   some(some(bounds)) = all_bounds(fixed.elements).get(index - 1) else return false
   saved = layout_file.rounded(bounds)

@@ -13,7 +13,7 @@ fn Replay.carried(self, index: Size, axis: Axis) -> Span {
   span = element.rect.along(axis)
   before = @comparison.wide.elements[element.parent].rect.along(axis)
   after = @after[element.parent].along(axis)
-  if element.role is :wrapper { return after }
+  if element.form is :wrapper { return after }
 
   if after.size != before.size and @comparison.originals[index] is not none {
     seen = @comparison.sighting(index, axis)
@@ -52,7 +52,7 @@ fn Replay.place_all(edit self, entries: [Entry], above: List<Int>) {
 
 // One file can't show which of its zeros are a wrapper's.
 fn saved_layout(played: Played, comparison: Comparison, plan: Plan) -> Layout {
-  wrappers = comparison.paired().filter(index => comparison.original(index).role is :wrapper)
+  wrappers = comparison.paired().filter(index => comparison.wide.elements[index].form is :wrapper)
   Layout(layout_file.parse(fixed_layout(played.wide, comparison, plan)))
     .with_wrappers(Set.of(wrappers))
 }

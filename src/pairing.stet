@@ -44,7 +44,7 @@ fn number<K: Key + Copy + Owned>(edit numbers: Map<K, Size>, key: K) -> Size {
 fn Numbering.looks_of(edit self, layout: Layout) -> List<Look> {
   var looks = List.filled(layout.elements.size, Look {})
   for index, element in reverse layout.elements {
-    looks[index].is_wrapper = element.role is :wrapper
+    looks[index].is_wrapper = element.form is :wrapper
     if not element.name.is_empty() { looks[index].name = number(edit @texts, element.name) }
     if not element.art.is_empty() { looks[index].art = number(edit @texts, element.art) }
     if not element.children.is_empty() {
@@ -376,7 +376,7 @@ type Height = (Int, Int, Int)
 fn Capture.heights(self, scale: Scale) -> List<Height> {
   var heights = List<Height>()
   for index, element in @layout.elements {
-    if element.role is :wrapper or element.rect.y.size == @layout.screen().y.size { continue }
+    if element.form is :wrapper or element.rect.y.size == @layout.screen().y.size { continue }
     look = @looks[index]
     heights.push((look.name else -1, look.art else -1, scale.rounded(element.bounds).y.size))
   }

@@ -76,7 +76,7 @@ pub fn Plan.is_held_back(self, index: Size) -> Bool {
 
 fn is_visible(wide: Layout, index: Size) -> Bool {
   element = wide.elements[index]
-  element.is_shown and element.role is not :click_area and element.rect.overlaps(wide.screen())
+  element.is_shown and element.form is not :click_area and element.rect.overlaps(wide.screen())
 }
 
 // A parent that's only a few pixels wide can stretch by too little for its children to be seen as
@@ -189,7 +189,8 @@ fn part_of(
   element = comparison.wide.elements[index]
   span = element.rect.along(axis)
   var part = Part { parent: element.parent, span, is_visible: is_visible(comparison.wide, index) }
-  original = comparison.originals[index] else return part
+  if comparison.originals[index] is none { return part }
+
   sighting = comparison.sighting(index, axis)
   var size = span.size
   if goes_with_parent(sighting, parent.is_resized) {
@@ -198,10 +199,7 @@ fn part_of(
     if parent.is_resized { size = home.size }
   }
 
-  if element.role is not :wrapper
-      and original.role is not :zoomed_backdrop
-      and not comparison.ignored.has(index)
-      and not is_carried {
+  if comparison.may_be_corrected(index) and not is_carried {
     anchor = chosen.anchor(index, axis) else advice?.anchor
     part.goal = goal_of(sighting, anchor, parent.is_resized)
     part.company = advice?.company

@@ -20,7 +20,8 @@ fn section(title: Str, rows: [List<Text>]) -> Text {
 fn heading(comparison: Comparison) -> Text {
   screens = "{comparison.ordinary.screen().size_text()} -> {comparison.wide.screen().size_text()}"
   percent = (100.0 * F64(comparison.scale.to) / F64(comparison.scale.from)).to_fixed(0)
-  paired = comparison.paired().count(index => comparison.original(index).role is not :click_area)
+  paired =
+    comparison.paired().count(index => comparison.wide.elements[index].form is not :click_area)
   "{screens}, interface at {percent}%, {paired.with_noun("element", "elements")} paired\n"
 }
 
@@ -34,7 +35,7 @@ fn anchor_word(comparison: Comparison, index: Size, axis: Axis) -> Text {
 
 fn anchor_rows(comparison: Comparison) -> List<List<Text>> {
   comparison.paired()
-    .filter(index => comparison.original(index).role is not :click_area)
+    .filter(index => comparison.wide.elements[index].form is not :click_area)
     .map(
       index => [comparison.wide.label(index)]
         + Axis.all.map(axis => anchor_word(comparison, index, axis))

@@ -34,7 +34,7 @@ test "an icon is reported if it has plainly lost its shape, and not if it has it
     ([_, _, width, height], [_, _, new_width, new_height]) = (piece.was(), piece.now())
     is_icon = played.partners[index] is not none
       and not element.art.is_empty()
-      and element.role != :wrapper
+      and element.form != :wrapper
       and 2.0 * width + 2.0 <= F64(game.monitors.ordinary[0])
       and 2.0 * height + 2.0 <= F64(game.monitors.ordinary[1])
     skew = game.monitors.zoom * (new_width * height - new_height * width).abs()
@@ -87,7 +87,7 @@ test "a plain new overlap is reported, or else one of what the two lie on" (spar
     element = wide.elements[index]
     played.partners[index] is not none
       and element.is_shown
-      and element.role is not :wrapper | :click_area
+      and element.form is not :wrapper | :click_area
       and (element.children.is_empty() or not element.art.is_empty())
   })
 

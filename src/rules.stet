@@ -11,7 +11,7 @@ import ./placement { Correction, Placed }
 pub spec fn can_be_seen(wide: Layout, index: Int) -> Bool {
   (element, screen) = (wide.elements[index], wide.elements[0].rect)
   element.is_shown
-    and element.role is not :click_area
+    and element.form is not :click_area
     and max(element.rect.x.start, screen.x.start)
       < min(element.rect.x.start + element.rect.x.size, screen.x.start + screen.x.size)
     and max(element.rect.y.start, screen.y.start)
@@ -143,8 +143,8 @@ pub spec fn is_spared(comparison: Comparison, axis: Axis, placed: [Placed], inde
 // The ultrawide file gives it no rectangle to correct, the game zooms it to cover the screen, or
 // the player ignores it.
 pub spec fn is_left_alone(comparison: Comparison, index: Int) -> Bool {
-  comparison.wide.elements[index].role is :wrapper
-    or (comparison.originals[index] is some(original) and original.role is :zoomed_backdrop)
+  comparison.wide.elements[index].form is :wrapper
+    or (comparison.originals[index] is some(original) and original.role == :zoomed_backdrop)
     or comparison.ignored.has(index)
 }
 
@@ -264,7 +264,7 @@ spec fn is_solid(comparison: Comparison, index: Int) -> Bool {
     and comparison.originals[index] is not none
     and not comparison.ignored.has(index)
     and element.is_shown
-    and element.role is not :wrapper | :click_area
+    and element.form is not :wrapper | :click_area
     and (element.children.size == 0 or element.art.size > 0)
 }
 
@@ -302,7 +302,7 @@ pub spec fn is_distorted_icon(comparison: Comparison, rects: [Rect], index: Int)
   original = comparison.originals[index] else return false
   (width, height) = (original.home.x.size, original.home.y.size)
   (new_width, new_height) = (rects[index].x.size, rects[index].y.size)
-  original.role is :icon
+  original.role == :icon
     and not comparison.ignored.has(index)
     and max((new_width - width).abs(), (new_height - height).abs()) > slack(comparison)
     and (new_width * height - new_height * width).abs() > slack(comparison) * max(width, height)
@@ -325,8 +325,8 @@ spec fn has_left_along(comparison: Comparison, rects: [Rect], index: Int, axis: 
 }
 
 pub spec fn has_left_its_button(comparison: Comparison, rects: [Rect], index: Int) -> Bool {
-  comparison.originals[index] is some(original)
-    and original.role is :click_area
+  comparison.originals[index] is not none
+    and comparison.wide.elements[index].form is :click_area
     and not comparison.ignored.has(index)
     and (has_left_along(comparison, rects, index, :horizontal)
       or has_left_along(comparison, rects, index, :vertical))

@@ -66,7 +66,7 @@ fn expect_all_in_sight(comparison: Comparison, monitors: Monitors) {
 
   monitor = Rect(0, 0, monitors.wide[0], monitors.wide[1])
   for index, element in comparison.wide.elements {
-    if element.is_shown and element.role != :click_area and share_a_pixel(element.rect, monitor) {
+    if element.is_shown and element.form != :click_area and share_a_pixel(element.rect, monitor) {
       expect share_a_pixel(plan.rect(index), monitor)
       for side, overhang in overhangs(plan.rect(index), monitor) {
         expect overhang <= overhangs(element.rect, monitor)[side]
@@ -305,7 +305,7 @@ fn last_choice<T: Owned>(listed: [Choice], label: Str, field: fn(Choice) -> T?) 
 fn is_ignored(comparison: Comparison, listed: [Choice], index: Size) -> Bool {
   comparison.wide.lineage(index).any(at => {
     comparison.originals[at] is not none
-      and comparison.wide.elements[at].role != :click_area
+      and comparison.wide.elements[at].form != :click_area
       and last_choice(listed, comparison.wide.label(at), choice => choice.ignore) == true
   })
 }
@@ -385,7 +385,7 @@ test "what takes an anchor ends up where that puts it, unless something is held 
 
   (zoom, slack) = (game.monitors.zoom, F64(comparison.scale.tolerance()))
   for index in comparison.paired() {
-    if comparison.original(index).role is :wrapper | :zoomed_backdrop | :click_area { continue }
+    if comparison.original(index).role is none | some(:zoomed_backdrop) { continue }
     if is_ignored(comparison, listed, index) { continue }
 
     parent = comparison.wide.elements[index].parent

@@ -34,8 +34,8 @@ test "a wrapper gives the same with four zeros in both captures as with no recta
   listed = if each(false, true) { played.any_choices() } else { [] }
   plain = played.compare_choosing(listed)
   wrappers = plain.paired().filter(index => {
-    plain.wide.elements[index].role is :wrapper
-      and plain.ordinary.elements[plain.original(index).index].role is :wrapper
+    plain.wide.elements[index].form is :wrapper
+      and plain.ordinary.elements[plain.original(index).index].form is :wrapper
       and Sim.below(4) != 3
   })
 
@@ -59,7 +59,7 @@ test "a wrapper gives the same with four zeros in both captures as with no recta
 
 fn wrappers_in(comparison: Comparison) -> List<Text> {
   comparison.paired()
-    .filter(index => comparison.original(index).role is :wrapper)
+    .filter(index => comparison.wide.elements[index].form is :wrapper)
     .map(index => comparison.wide.label(index))
 }
 
