@@ -1,11 +1,8 @@
 // These tests put a backdrop that's zoomed to cover the screen in all sorts of parents.
 import ./comparison { Comparison }
 import ./engine { Monitors }
-import ./geometry { Axis }
-import ./layout { Layout }
 import ./layout_file { Bounds, Entry, Kind, LayoutFile }
 import ./plan { Plan }
-import ./scale
 
 type Parent =
   | wrapper
@@ -49,7 +46,7 @@ fn Scene.capture(self, screen: [Int; 2], zoom: F64) -> Layout {
 fn Scene.compare(self) -> Comparison {
   (ordinary, wide) = (@monitors.ordinary, @monitors.wide)
   zoom = F64(wide[1]) / F64(ordinary[1])
-  by_height = scale.Scale { from: ordinary[1], to: wide[1] }
+  by_height = Scale { from: ordinary[1], to: wide[1] }
   Comparison(@capture(ordinary, 1.0), @capture(wide, zoom), by_height)
 }
 

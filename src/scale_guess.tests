@@ -1,3 +1,5 @@
+import ./comparison { Comparison }
+import ./geometry { Rect }
 import ./samples { frame, picture, screen }
 
 test "an interface that grows with the screen's height is compared at that scale" {
