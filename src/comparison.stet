@@ -37,7 +37,8 @@ pub fn Comparison.new(
   take wide: Layout,
   given: Scale? = none,
 ) -> Comparison {
-  claim result.ordinary.is_written_like(old ordinary) and result.wide.is_written_like(old wide)
+  // Both layouts keep their parents, names, artwork, what's shown and their rectangles as written.
+  claim result.ordinary.is_kept_from(old ordinary) and result.wide.is_kept_from(old wide)
   claim given is none or given == result.scale
 
   Paired { scale, originals } = wrappers.settle(edit ordinary, edit wide, given)

@@ -49,12 +49,27 @@ pub spec fn Layout.is_read_from(self, file: LayoutFile) -> Bool {
 }
 
 // The two would be read from the same file.
-pub spec fn Layout.is_written_like(self, other: Layout) -> Bool {
+spec fn Layout.is_written_like(self, other: Layout) -> Bool {
   @elements[0].rect == other.elements[0].rect
     and identical(
       @elements.map(element => element.as_written()),
       other.elements.map(element => element.as_written()),
     )
+}
+
+// Its parent, name, artwork, whether it's shown and all the rest are as they were. Only a wrapper,
+// or what has four zeros, may have become a wrapper with another rectangle.
+spec fn Element.is_kept_from(self, before: Element) -> Bool {
+  identical(self, before)
+    or ((before.form is :wrapper or before.zeros is not none)
+      and identical(self, Element { ..before, form: :wrapper, bounds: @bounds, rect: @rect }))
+}
+
+// It's the same layout, except that four zeros may have been taken for a wrapper.
+pub spec fn Layout.is_kept_from(self, before: Layout) -> Bool {
+  @is_written_like(before)
+    and @elements.size == before.elements.size
+    and every index in 0..@elements.size { @elements[index].is_kept_from(before.elements[index]) }
 }
 
 // The element at `inner` is the one at `outer`, or is somewhere inside it.
@@ -155,7 +170,7 @@ pub fn Layout.zeroed(self) -> Set<Size> {
 
 // The layout as it would be if those of `wrappers` that have four zeros had no rectangle.
 pub fn Layout.with_wrappers(self, wrappers: Set<Size>) -> Layout {
-  claim result.is_written_like(self)
+  claim result.is_kept_from(self)
 
   var elements = copy @elements
   for index in 1..elements.size {

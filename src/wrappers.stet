@@ -8,7 +8,7 @@ import ./scale_guess
 // know what's a wrapper, so this takes all that have the zeros for wrappers, and tries again
 // without any that prove not to be.
 pub fn settle(edit ordinary: Layout, edit wide: Layout, given: Scale?) -> Paired {
-  claim ordinary.is_written_like(old ordinary) and wide.is_written_like(old wide)
+  claim ordinary.is_kept_from(old ordinary) and wide.is_kept_from(old wide)
   claim given is none or given == result.scale
 
   var in_ordinary = ordinary.zeroed(), in_wide = wide.zeroed()
