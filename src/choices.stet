@@ -1,9 +1,26 @@
 // Works out what the player's choices come to for each element.
 import ./anchors { Anchor }
 import ./choices_file { Across, Choice, Down, Pattern }
-import ./comparison { Chosen, Comparison }
+import ./comparison { Comparison }
 import ./geometry { Axis }
 import ./natural
+
+// The anchors that the player has chosen, for the elements that take them.
+pub data Chosen { across: Map<Size, Anchor> = Map(), down: Map<Size, Anchor> = Map() }
+
+pub fn Chosen.is_empty(self) -> Bool { @across.is_empty() and @down.is_empty() }
+
+pub fn Chosen.anchor(self, index: Size, axis: Axis) -> Anchor? {
+  match axis {
+    :horizontal => @across.get(index)
+    :vertical => @down.get(index)
+  }
+}
+
+pub data Applied {
+  chosen: Chosen = Chosen {},
+  unmatched: List<Text> = [],  // The `element` of each choice that matches nothing.
+}
 
 type Pick = fixed(Anchor) | natural
 
@@ -101,13 +118,16 @@ fn find_anchors(comparison: Comparison, axis: Axis, picks: [Pick?]) -> Map<Size,
   chosen
 }
 
-// The pairing and the scale stay as they are.
-pub fn apply(edit comparison: Comparison, choices: [Choice]) {
+// Leaves what's ignored out of the comparison. The pairing and the scale stay as they are.
+pub fn apply(edit comparison: Comparison, choices: [Choice]) -> Applied {
+  if choices.is_empty() { return Applied {} }
+
   (wishes, unmatched) = match_all(comparison, choices)
-  comparison.unmatched = unmatched
   comparison.ignored = find_ignored(comparison, wishes)
-  comparison.chosen = Chosen {
+  chosen = Chosen {
     across: find_anchors(comparison, :horizontal, wishes.map(wish => wish.across)),
     down: find_anchors(comparison, :vertical, wishes.map(wish => wish.down)),
   }
+
+  Applied { chosen, unmatched }
 }

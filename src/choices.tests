@@ -1,9 +1,7 @@
 // These tests give choices to small layouts, and read the report.
 import ./engine { Game }
 import ./layout_file { Entry }
-import ./plan { Plan }
-import ./report
-import ./samples { button, compare, frame, hidden, picture, screen }
+import ./samples { Run, button, compare, frame, hidden, picture, screen }
 import ./scale { Hundredths, Scale }
 
 fn icon(name: Str, left: Int, width: Int = 60, top: Int = 0) -> Entry {
@@ -14,9 +12,7 @@ fn ignore(element: Str) -> Choice { Choice { element, ignore: true } }
 
 // The report from 1920x1080 to 2560x1080.
 fn outcome(ordinary: List<Entry>, wide: List<Entry>, choices: [Choice]) -> Text {
-  var comparison = compare(ordinary, wide)
-  apply(edit comparison, choices)
-  report.write(comparison, Plan(comparison))
+  Run(compare(ordinary, wide), choices).report()
 }
 
 // The rows under this title, with one space between words.
@@ -196,9 +192,7 @@ test "children and a click area follow what takes an anchor" {
       children: [frame("tick", [340, 0, 60, 60])],
     },
   ]
-  var comparison = compare(ordinary, wide)
-  apply(edit comparison, [across("ok", :right)])
-  plan = Plan(comparison)
+  plan = Run(compare(ordinary, wide), [across("ok", :right)]).plan
   expect [1, 2, 3].map(
     index => (plan.x[index].span.start, plan.x[index].span.size, plan.is_corrected(index))
   ) == [(640, 300, true), (640, 300, false), (880, 60, false)]
@@ -270,12 +264,10 @@ test "natural isn't swayed by rounding at a third's boundary, at any scale" (
   ]
   var comparison =
     Comparison(screen(1920, 1080, stale), screen(30_000, 1080, stale), Scale { from: 10_000, to })
-  apply(edit comparison, [across("*", :natural)])
-  expect comparison.chosen.anchor(1, :horizontal)
-    == if offset < 0 { Anchor.start } else { Anchor.center }
-  expect comparison.chosen.anchor(2, :horizontal)
-    == if offset > 0 { Anchor.end } else { Anchor.center }
-  expect comparison.chosen.across.has(3) == (offset < 0)
+  chosen = apply(edit comparison, [across("*", :natural)]).chosen
+  expect chosen.anchor(1, :horizontal) == if offset < 0 { Anchor.start } else { Anchor.center }
+  expect chosen.anchor(2, :horizontal) == if offset > 0 { Anchor.end } else { Anchor.center }
+  expect chosen.across.has(3) == (offset < 0)
 }
 
 // Which elements a choice matches.

@@ -1,5 +1,5 @@
 // The two captures side by side. Indexes here are those of the ultrawide capture.
-import ./anchors { Anchor, Sighting }
+import ./anchors { Sighting }
 import ./geometry { Axis, Rect }
 import ./layout { Layout, screen_index }
 import ./layout_file { Bounds }
@@ -7,28 +7,12 @@ import ./originals { Original, Paired }
 import ./scale { Scale }
 import ./wrappers
 
-// The anchors that the player has chosen, for the elements that take them.
-pub data Chosen { across: Map<Size, Anchor> = Map(), down: Map<Size, Anchor> = Map() }
-
-pub fn Chosen.is_empty(self) -> Bool { @across.is_empty() and @down.is_empty() }
-
-pub fn Chosen.anchor(self, index: Size, axis: Axis) -> Anchor? {
-  match axis {
-    :horizontal => @across.get(index)
-    :vertical => @down.get(index)
-  }
-}
-
 pub data Comparison {
   ordinary: Layout,
   wide: Layout,
   scale: Scale,
   originals: List<Original?>,  // An element with no partner has none.
-
-  // What the player's choices come to, which choices.stet fills in.
-  ignored: Set<Size> = Set(),  // This includes all that's in an ignored element.
-  chosen: Chosen = Chosen {},
-  unmatched: List<Text> = [],  // The `element` of each choice that matches nothing.
+  ignored: Set<Size> = Set(),  // What the player leaves out of it, and all that's in that.
 } where originals.size == wide.elements.size
 
 // The scale is guessed unless it's `given`.

@@ -1,12 +1,12 @@
 // A toy engine for the generated tests. It lays an interface out on two screens, and remembers
 // which element is which and what was done to it. It uses none of the program's geometry.
 import sim
-import ./choices
 import ./choices_file { Across, Choice, Down }
 import ./comparison { Comparison }
 import ./geometry { Axis, Rect }
 import ./layout { Element, Layout }
 import ./layout_file { Bounds, Entry, LayoutFile }
+import ./samples { Run }
 import ./scale { Scale }
 import ./skipping { Pixels }
 
@@ -343,10 +343,8 @@ pub fn Played.any_choices(self) -> List<Choice> {
   List.filled_by(1 + Sim.below(6), _ => any_choice(labels))
 }
 
-pub fn Played.compare_choosing(self, listed: [Choice], given: Scale? = none) -> Comparison {
-  var comparison = @compare(given)
-  choices.apply(edit comparison, listed)
-  comparison
+pub fn Played.run(self, listed: [Choice] = [], given: Scale? = none) -> Run {
+  Run(@compare(given), listed)
 }
 
 // The engine's faults are of all sizes, so the limit for skipping is too.

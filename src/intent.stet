@@ -2,8 +2,9 @@
 // only arises in a parent that has changed size, since every anchor gives the same place otherwise.
 import ./anchors { Anchor, Sighting, fills, is_centered, natural_anchor }
 import ./blame { Overlapping }
+import ./choices { Chosen }
 import ./clusters { Cluster, Member }
-import ./comparison { Chosen, Comparison }
+import ./comparison { Comparison }
 import ./faults
 import ./geometry { Axis, Span }
 

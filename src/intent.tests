@@ -1,11 +1,10 @@
 // These tests scatter siblings over the screen, and check which of them are centered together.
 import sim
-import ./choices
 import ./choices_file { Choice }
 import ./geometry { Rect }
 import ./layout_file { Entry }
 import ./plan { Plan }
-import ./samples { compare, picture, screen }
+import ./samples { Run, compare, picture, screen }
 
 type Side = near | middle | far
 type Percent = Int where 0 <= it <= 100
@@ -164,9 +163,7 @@ fn row_of(row: [Slot], along: Percent, travel: Int) -> List<Entry> {
 }
 
 fn corrected_row(row: Row, along: Percent, travel: Int, listed: [Choice]) -> List<Rect> {
-  var comparison = compare(row_of(row, along, 0), row_of(row, along, travel))
-  choices.apply(edit comparison, listed)
-  Plan(comparison).rects()
+  Run(compare(row_of(row, along, 0), row_of(row, along, travel)), listed).plan.rects()
 }
 
 test "a row is corrected as if it were all shown, whichever of its slots are hidden" (

@@ -99,8 +99,8 @@ fn run(options: Options) {
 
   given_scale = options.scale.map(percent => percent.scale())
   var comparison = Comparison(Layout(ordinary_file), Layout(wide_file), given_scale)
-  if not listed.is_empty() { choices.apply(edit comparison, listed) }
-  var plan = Plan(comparison)
+  applied = choices.apply(edit comparison, listed)
+  var plan = Plan(comparison, applied.chosen)
   if options.skip is some(limit) { skipping.apply(edit plan, comparison, limit.pixels) }
 
   // The files come before the report, so that they're saved even if its reader stops early.
@@ -114,7 +114,7 @@ fn run(options: Options) {
     save(fixed.path(), layout)
   }
 
-  text = report.write(comparison, plan)
+  text = report.write(comparison, plan, applied.unmatched)
   io.with_stdout(add => add(text)) catch e {
     fail Failure.write_failed("the report is incomplete: {e.text()}")
   }

@@ -1,8 +1,7 @@
 // These tests read the saved text back, and do with it what README.md tells the player to.
 import ./engine { Game, Marking, Played }
 import ./geometry { Axis, Span }
-import ./report
-import ./skipping
+import ./samples { Run }
 
 // A capture in whole pixels, before and after the corrections.
 data Replay { comparison: Comparison, changes: List<Change>, used: Int = 0, after: List<Rect> }
@@ -62,15 +61,10 @@ test "the saved corrections, applied to the capture, give the fixed layout" (
   marking: Marking,
 ) {
   played = sparse.crowded().play(marking)
-  comparison = if each(false, true) {
-    played.compare_choosing(played.any_choices())
-  } else {
-    played.compare()
-  }
+  var run = played.run(if each(false, true) { played.any_choices() } else { [] })
+  if each(false, true) { run = run.skipping(engine.any_limit()) }
 
-  var plan = Plan(comparison)
-  if each(false, true) { skipping.apply(edit plan, comparison, engine.any_limit()) }
-
+  Run { comparison, plan, .. } = run
   changes = json.decode<List<Change>>(corrections(comparison, plan))
   var replay = Replay { comparison, changes, after: [comparison.wide.screen()] }
   replay.place_all(played.wide.elements, [])
@@ -90,12 +84,10 @@ fn Change.row(self) -> Text {
 
 test "the report has just the saved corrections, whatever is skipped" (sparse: Game) {
   played = sparse.crowded().play()
-  comparison = played.compare_choosing(played.any_choices())
-  var plan = Plan(comparison)
-  skipping.apply(edit plan, comparison, engine.any_limit())
-  section = report.write(comparison, plan).cut_text("\nCorrections\n").1 else ""
+  run = played.run(played.any_choices()).skipping(engine.any_limit())
+  section = run.report().cut_text("\nCorrections\n").1 else ""
   expect section.cut_text("\n\n").0.lines().map(line => line.words().list().join(" "))
-    == json.decode<List<Change>>(corrections(comparison, plan)).map(change => change.row())
+    == json.decode<List<Change>>(corrections(run.comparison, run.plan)).map(change => change.row())
 }
 
 // How far a box hangs over each edge of the screen, which is negative if it's clear of it.

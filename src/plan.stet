@@ -1,7 +1,8 @@
 // Works out the corrections, and the layout that they give.
 import ./anchors { Anchor, Sighting }
 import ./blame { Overlapping }
-import ./comparison { Chosen, Comparison }
+import ./choices { Chosen }
+import ./comparison { Comparison }
 import ./faults
 import ./geometry { Axis, Rect, Span }
 import ./intent { Advice }
@@ -15,6 +16,7 @@ pub data Skipped { x: Placed, y: Placed }
 
 // What becomes of each element of the ultrawide capture, along each axis.
 pub data Plan {
+  chosen: Chosen,  // The player's anchors, which it obeys.
   x: List<Placed>,
   y: List<Placed>,
   better_x_anchors: List<Advice?>,
@@ -34,9 +36,9 @@ pub spec fn Plan.mends_all(self, comparison: Comparison) -> Bool {
   rules.are_mended(comparison, :horizontal, @x) and rules.are_mended(comparison, :vertical, @y)
 }
 
-pub spec fn Plan.is_as_chosen(self, comparison: Comparison, chosen: Chosen) -> Bool {
-  rules.are_as_chosen(comparison, :horizontal, chosen, @x)
-    and rules.are_as_chosen(comparison, :vertical, chosen, @y)
+pub spec fn Plan.is_as_chosen(self, comparison: Comparison) -> Bool {
+  rules.are_as_chosen(comparison, :horizontal, @chosen, @x)
+    and rules.are_as_chosen(comparison, :vertical, @chosen, @y)
 }
 
 pub fn Plan.better_anchors(self, axis: Axis) -> [Advice?] {
@@ -301,22 +303,23 @@ fn advise(
 fn plan_with(comparison: Comparison, chosen: Chosen, overlapping: Overlapping) -> Plan {
   claim result.keeps_the_rules(comparison)
   claim result.mends_all(comparison)
-  claim result.is_as_chosen(comparison, chosen)
+  claim identical(result.chosen, chosen) and result.is_as_chosen(comparison)
 
   better_x_anchors = advise(comparison, :horizontal, chosen, overlapping)
   better_y_anchors = advise(comparison, :vertical, chosen, overlapping)
   x = place_along(comparison, :horizontal, chosen, better_x_anchors, none_carried(comparison))
   y = place_along(comparison, :vertical, chosen, better_y_anchors, none_carried(comparison))
-  Plan { x, y, better_x_anchors, better_y_anchors, full_x: x, full_y: y }
+  Plan { chosen, x, y, better_x_anchors, better_y_anchors, full_x: x, full_y: y }
 }
 
 // Leaves out the overlaps that only the chosen anchors cause, which are for the player to fix.
 fn not_from_choices(
   comparison: Comparison,
+  chosen: Chosen,
   overlapping: Overlapping,
   take overlaps: List<(Size, Size)>,
 ) -> List<(Size, Size)> {
-  if overlaps.is_empty() or comparison.chosen.is_empty() { return overlaps }
+  if overlaps.is_empty() or chosen.is_empty() { return overlaps }
 
   guessed = plan_with(comparison, Chosen {}, overlapping)
   overlaps.filter(((first, second)) => {
@@ -327,27 +330,27 @@ fn not_from_choices(
 
 // An anchor can look right and still run an element into another. So this tries a plan, suspects
 // whatever overlaps in it, and tries again. It returns the suspects that left the fewest overlaps.
-fn find_overlapping(comparison: Comparison) -> Overlapping {
+fn find_overlapping(comparison: Comparison, chosen: Chosen) -> Overlapping {
   wide = comparison.wide
   captured = blame.involved_in(wide, faults.new_overlaps(comparison, wide.rects()))
   var overlapping = Overlapping { captured }, best = Set<Size>(), fewest = Int.max_value()
   loop {
-    tried = plan_with(comparison, comparison.chosen, overlapping)
+    tried = plan_with(comparison, chosen, overlapping)
     overlaps = faults.new_overlaps(comparison, tried.rects())
     if overlaps.size < fewest { (best, fewest) = (overlapping.suspects, overlaps.size) }
 
-    involved = blame.involved_in(wide, not_from_choices(comparison, overlapping, overlaps))
+    involved = blame.involved_in(wide, not_from_choices(comparison, chosen, overlapping, overlaps))
     if overlapping.suspects.has_all(involved) { return Overlapping { captured, suspects: best } }
 
     overlapping.suspects.add_all(involved)
   }
 }
 
-pub fn Plan.new(comparison: Comparison) -> Plan {
+pub fn Plan.new(comparison: Comparison, chosen: Chosen = Chosen {}) -> Plan {
   claim result.keeps_the_rules(comparison)
   claim result.mends_all(comparison)
   claim result.skipped.is_empty() and result.full_x == result.x and result.full_y == result.y
-  claim result.is_as_chosen(comparison, comparison.chosen)
+  claim identical(result.chosen, chosen) and result.is_as_chosen(comparison)
 
-  plan_with(comparison, comparison.chosen, find_overlapping(comparison))
+  plan_with(comparison, chosen, find_overlapping(comparison, chosen))
 }

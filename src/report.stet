@@ -44,14 +44,14 @@ fn anchor_rows(comparison: Comparison) -> List<List<Text>> {
 
 // An anchor is in parentheses if the parent has or is given its ordinary size.
 fn chosen_text(comparison: Comparison, plan: Plan, index: Size, axis: Axis) -> Text? {
-  word = (try comparison.chosen.anchor(index, axis)).word(axis)
+  word = (try plan.chosen.anchor(index, axis)).word(axis)
   field = if axis is :horizontal { "across" } else { "down" }
   room = plan.in_full(comparison.wide.elements[index].parent, axis).span.size
   has_effect = Sighting { ..comparison.sighting(index, axis), room }.has_new_room()
   if has_effect { "{field} {word}" } else { "{field} ({word})" }
 }
 
-fn choice_rows(comparison: Comparison, plan: Plan) -> List<List<Text>> {
+fn choice_rows(comparison: Comparison, plan: Plan, unmatched: [Text]) -> List<List<Text>> {
   var rows = List<List<Text>>()
   for index in comparison.paired() {
     if comparison.ignored.has(comparison.wide.elements[index].parent) { continue }
@@ -61,7 +61,7 @@ fn choice_rows(comparison: Comparison, plan: Plan) -> List<List<Text>> {
     if not text.is_empty() { rows.push([comparison.wide.label(index), text]) }
   }
 
-  for element in comparison.unmatched { rows.push([element, "matches no paired element"]) }
+  for element in unmatched { rows.push([element, "matches no paired element"]) }
   rows
 }
 
@@ -185,7 +185,8 @@ fn summary(fault_count: Int, correction_count: Int, remaining_count: Int) -> Tex
   "\n{found}, {corrections}, {remaining_count.with_commas()} left to fix by hand\n"
 }
 
-pub fn write(comparison: Comparison, plan: Plan) -> Text {
+// `unmatched` has the `element` of each choice that matches nothing.
+pub fn write(comparison: Comparison, plan: Plan, unmatched: [Text] = []) -> Text {
   captured = comparison.wide.rects()
   captured_faults = faults.find(comparison, captured)
   found = fault_rows(comparison, captured_faults, captured)
@@ -194,7 +195,7 @@ pub fn write(comparison: Comparison, plan: Plan) -> Text {
   remaining = remaining_rows(comparison, plan)
   heading(comparison)
     + section("Anchors", anchor_rows(comparison))
-    + section("Your choices", choice_rows(comparison, plan))
+    + section("Your choices", choice_rows(comparison, plan, unmatched))
     + section("Not paired, and so not checked", unpaired_rows(comparison))
     + section("Faults", found)
     + section("Corrections", corrections)

@@ -1,7 +1,8 @@
 // What the corrections and the report promise, in the terms that the claims use. None of this is
 // ever run, and it calls nothing that decides on a correction or a fault.
 import ./anchors { Anchor, Sighting }
-import ./comparison { Chosen, Comparison }
+import ./choices { Chosen }
+import ./comparison { Comparison }
 import ./geometry { Axis, Rect, Span }
 import ./layout { Layout }
 import ./layout_file

@@ -10,10 +10,8 @@ import ./geometry { Axis, Rect }
 import ./layout_file { Entry }
 import ./placement
 import ./plan { Plan }
-import ./report
-import ./samples { frame, hidden, picture, screen }
+import ./samples { Run, frame, hidden, picture, screen }
 import ./scale { Hundredths, Scale }
-import ./skipping
 
 // Generated numbers lean to the ends of their range, so this also draws everyday ones.
 fn given_scale(drawn: Hundredths) -> Scale {
@@ -60,9 +58,12 @@ test "the scale is found if heights are kept, and one is large enough to show it
   }
 }
 
-fn expect_all_in_sight(comparison: Comparison, monitors: Monitors) {
-  var plan = Plan(comparison)
-  if each(false, true) { skipping.apply(edit plan, comparison, engine.any_limit()) }
+fn expect_all_in_sight(full: Run, monitors: Monitors) {
+  Run { comparison, plan, .. } = if each(false, true) {
+    full.skipping(engine.any_limit())
+  } else {
+    full
+  }
 
   monitor = Rect(0, 0, monitors.wide[0], monitors.wide[1])
   for index, element in comparison.wide.elements {
@@ -77,7 +78,7 @@ fn expect_all_in_sight(comparison: Comparison, monitors: Monitors) {
 
 test "nothing visible is pushed off the screen" (sparse: Game, marking: Marking) {
   game = sparse.crowded()
-  expect_all_in_sight(game.play(marking).compare(), game.monitors)
+  expect_all_in_sight(game.play(marking).run(), game.monitors)
 }
 
 test "nor is it at a scale that's given, however wrong" (
@@ -86,7 +87,7 @@ test "nor is it at a scale that's given, however wrong" (
   drawn: Hundredths,
 ) {
   game = sparse.crowded()
-  expect_all_in_sight(game.play(marking).compare(given_scale(drawn)), game.monitors)
+  expect_all_in_sight(game.play(marking).run(given: given_scale(drawn)), game.monitors)
 }
 
 test "a child that has its ordinary place in an ordinary-sized parent isn't corrected" (
@@ -139,8 +140,8 @@ fn expect_left_alone(played: engine.Played, given: Scale?) {
   // Children that stick out of their parents can collide even so, which is a real fault.
   if has_new_contact(played) { return }
 
-  comparison = played.compare(given)
-  expect report.write(comparison, Plan(comparison))
+  expect played.run(given: given)
+    .report()
     .ends_with("\n0 faults, 0 corrections, 0 left to fix by hand\n")
 }
 
@@ -277,8 +278,7 @@ test "the largest numbers at the largest scale don't overflow" {
   near = picture("far", [0, 0, 9, 1])
   ordinary = screen(1, 1, [frame("", [0, 0, 1_000_000, 1_000_000], [Entry { ..far, kind: :icon }])])
   wide = screen(100_000, 100_000, [frame("", [0, 0, 9, 9], [hidden(near)])])
-  comparison = Comparison(ordinary, wide)
-  expect report.write(comparison, Plan(comparison)).contains("2 elements paired")
+  expect Run(Comparison(ordinary, wide)).report().contains("2 elements paired")
 }
 
 test "whatever is chosen, nothing visible is pushed off the screen" (
@@ -287,7 +287,7 @@ test "whatever is chosen, nothing visible is pushed off the screen" (
 ) {
   game = sparse.crowded()
   played = game.play(marking)
-  expect_all_in_sight(played.compare_choosing(played.any_choices()), game.monitors)
+  expect_all_in_sight(played.run(played.any_choices()), game.monitors)
 }
 
 // The last value that any choice gives this label. The engine's choices have stars in all steps or
@@ -315,10 +315,12 @@ test "what's ignored is named nowhere from the faults on, and the anchors stay a
 ) {
   played = sparse.crowded().play()
   listed = played.any_choices()
-  (plain, comparison) = (played.compare(), played.compare_choosing(listed))
-  sections = report.write(comparison, Plan(comparison)).split_text("\n\n").map(part => copy part)
-  without = report.write(plain, Plan(plain)).split_text("\n\n").map(part => copy part)
-  expect sections[0] == without[0] and (plain.paired().is_empty() or sections[1] == without[1])
+  (plain, run) = (played.run(), played.run(listed))
+  comparison = run.comparison
+  sections = run.report().split_text("\n\n").map(part => copy part)
+  without = plain.report().split_text("\n\n").map(part => copy part)
+  expect sections[0] == without[0]
+    and (plain.comparison.paired().is_empty() or sections[1] == without[1])
 
   for section in sections {
     if not ["Faults", "Corrections", "Left after"].any(title => section.starts_with(title)) {
@@ -338,7 +340,7 @@ test "the rest is corrected the same, wherever what's ignored on the screen has 
 ) {
   var played = sparse.crowded().play()
   listed = played.any_choices()
-  comparison = played.compare_choosing(listed)
+  Run { comparison, plan, .. } = played.run(listed)
   for at, index in comparison.wide.elements[0].children {
     edit entry = played.wide.elements[at]
     if is_ignored(comparison, listed, index) and entry.rect is not none {
@@ -347,7 +349,7 @@ test "the rest is corrected the same, wherever what's ignored on the screen has 
     }
   }
 
-  (plan, other) = (Plan(comparison), Plan(played.compare_choosing(listed, comparison.scale)))
+  other = played.run(listed, comparison.scale).plan
   for index in comparison.judged() { expect plan.rect(index) == other.rect(index) }
 }
 
@@ -355,9 +357,8 @@ test "an interface with natural anchors is left alone, whatever is ignored" (spa
   played = healthy(sparse.crowded(), :names).play()
   if has_new_contact(played) { return }
 
-  comparison =
-    played.compare_choosing(played.any_choices().filter(choice => choice.ignore is not none))
-  expect Plan(comparison).rects() == comparison.wide.rects()
+  run = played.run(played.any_choices().filter(choice => choice.ignore is not none))
+  expect run.plan.rects() == run.comparison.wide.rects()
 }
 
 // How much of its parent's growth an element is to move by, unless that's left to its neighbors.
@@ -377,11 +378,9 @@ test "what takes an anchor ends up where that puts it, unless something is held 
   game = sparse.crowded()
   played = game.play()
   listed = played.any_choices()
-  comparison = played.compare_choosing(listed)
-  plan = Plan(comparison)
-  if not game.is_at_scale(comparison) or report.write(comparison, plan).contains("held back") {
-    return
-  }
+  run = played.run(listed)
+  Run { comparison, plan, .. } = run
+  if not game.is_at_scale(comparison) or run.report().contains("held back") { return }
 
   (zoom, slack) = (game.monitors.zoom, F64(comparison.scale.tolerance()))
   for index in comparison.paired() {
@@ -403,24 +402,22 @@ test "what takes an anchor ends up where that puts it, unless something is held 
 
 test "the anchors in parentheses change nothing" (sparse: Game) {
   played = sparse.crowded().play()
-  comparison = played.compare_choosing(played.any_choices())
-  plan = Plan(comparison)
+  run = played.run(played.any_choices())
+  Run { comparison, plan, .. } = run
   if comparison.paired().any(index => plan.is_held_back(index)) { return }
 
-  var fewer = copy comparison
-  rows = report.write(comparison, plan).lines().map(line => line.words().list().join(" "))
+  var fewer = copy plan.chosen
+  rows = run.report().lines().map(line => line.words().list().join(" "))
   for index in comparison.paired() {
     label = comparison.wide.label(index)
-    if rows.any(row => row.starts_with("{label} across (")) {
-      _ = fewer.chosen.across.swap_remove(index)
-    }
+    if rows.any(row => row.starts_with("{label} across (")) { _ = fewer.across.swap_remove(index) }
 
     if rows.any(row => row.starts_with("{label} ") and row.contains("down (")) {
-      _ = fewer.chosen.down.swap_remove(index)
+      _ = fewer.down.swap_remove(index)
     }
   }
 
-  expect Plan(fewer).rects() == plan.rects()
+  expect Plan(comparison, fewer).rects() == plan.rects()
 }
 
 test "an interface that suits the choices too is left alone, at any scale" (
@@ -441,7 +438,7 @@ test "an interface that suits the choices too is left alone, at any scale" (
   if has_new_contact(played) { return }
 
   listed = ["*", "*/*", "*/*/*", "*/*/*/*"].map(element => Choice { element, across, down })
-  comparison = played.compare_choosing(listed, given)
-  expect report.write(comparison, Plan(comparison))
+  expect played.run(listed, given)
+    .report()
     .ends_with("\n0 faults, 0 corrections, 0 left to fix by hand\n")
 }

@@ -1,7 +1,12 @@
 // Helpers that build layouts for the tests.
+import ./choices
+import ./choices_file { Choice }
 import ./comparison { Comparison }
 import ./layout { Layout }
 import ./layout_file { Entry, LayoutFile }
+import ./plan { Plan }
+import ./report
+import ./skipping { Pixels }
 
 pub fn bounds(left: Int, top: Int, width: Int, height: Int) -> layout_file.Bounds {
   [F64(left), F64(top), F64(width), F64(height)]
@@ -31,3 +36,19 @@ pub fn screen(width: Int, height: Int, take elements: List<Entry>) -> Layout {
 pub fn compare(take ordinary: List<Entry>, take wide: List<Entry>) -> Comparison {
   Comparison(screen(1920, 1080, ordinary), screen(2560, 1080, wide))
 }
+
+// What the command works out from a comparison and some choices.
+pub data Run { comparison: Comparison, plan: Plan, unmatched: List<Text> }
+
+pub fn Run.new(take comparison: Comparison, listed: [Choice] = []) -> Run {
+  applied = choices.apply(edit comparison, listed)
+  plan = Plan(comparison, applied.chosen)
+  Run { comparison, plan, unmatched: applied.unmatched }
+}
+
+pub fn Run.skipping(take self, limit: Pixels) -> Run {
+  skipping.apply(edit @plan, @comparison, limit)
+  self
+}
+
+pub fn Run.report(self) -> Text { report.write(@comparison, @plan, @unmatched) }

@@ -1,5 +1,6 @@
 // Leaves the corrections that are too small to bother with out of a plan.
-import ./comparison { Chosen, Comparison }
+import ./choices { Chosen }
+import ./comparison { Comparison }
 import ./geometry { Axis }
 import ./placement { Correction, Leeway, Placed }
 import ./plan { Plan, Skipped, place_along }
@@ -20,15 +21,15 @@ pub Limit is FromText {
   fn read(text: Str) -> Limit? { Limit { pixels: try Pixels.of(try text.parse_digits(10)) } }
 }
 
-spec fn has_nothing_negligible(comparison: Comparison, plan: Plan, limit: Int) -> Bool {
+spec fn has_nothing_negligible(plan: Plan, limit: Int) -> Bool {
   plan.x.size == plan.y.size and every index in 1..plan.x.size {
-    not is_negligible(comparison.chosen, index, plan.x[index], plan.y[index], limit)
+    not is_negligible(plan.chosen, index, plan.x[index], plan.y[index], limit)
   }
 }
 
-spec fn skips_only_negligible(comparison: Comparison, plan: Plan, limit: Int) -> Bool {
+spec fn skips_only_negligible(plan: Plan, limit: Int) -> Bool {
   every index, skipped in plan.skipped {
-    is_negligible(comparison.chosen, index, skipped.x, skipped.y, limit)
+    is_negligible(plan.chosen, index, skipped.x, skipped.y, limit)
   }
 }
 
@@ -67,18 +68,18 @@ spec fn adds_no_work(chosen: Chosen, axis: Axis, full: [Placed], placed: [Placed
 
 spec fn is_sound(comparison: Comparison, plan: Plan) -> Bool {
   plan.keeps_the_rules(comparison)
-    and plan.is_as_chosen(comparison, comparison.chosen)
+    and plan.is_as_chosen(comparison)
     and mends_the_rest(comparison, :horizontal, plan.skipped, plan.full_x, plan.x)
     and mends_the_rest(comparison, :vertical, plan.skipped, plan.full_y, plan.y)
-    and adds_no_work(comparison.chosen, :horizontal, plan.full_x, plan.x)
-    and adds_no_work(comparison.chosen, :vertical, plan.full_y, plan.y)
+    and adds_no_work(plan.chosen, :horizontal, plan.full_x, plan.x)
+    and adds_no_work(plan.chosen, :vertical, plan.full_y, plan.y)
 }
 
-fn can_skip(comparison: Comparison, plan: Plan, index: Size, limit: Pixels) -> Bool {
+fn can_skip(plan: Plan, index: Size, limit: Pixels) -> Bool {
   plan.is_corrected(index) and Axis.all.all(axis => {
     correction = plan.placed(index, axis).correction
     max(correction.shift.abs(), correction.growth.abs()) <= limit
-      and comparison.chosen.anchor(index, axis) is none
+      and plan.chosen.anchor(index, axis) is none
   })
 }
 
@@ -86,23 +87,22 @@ fn can_skip(comparison: Comparison, plan: Plan, index: Size, limit: Pixels) -> B
 fn outermost_to_skip(comparison: Comparison, plan: Plan, limit: Pixels) -> List<Size> {
   require plan.x.size == plan.y.size == comparison.wide.elements.size
   claim every index in result {
-    index < plan.x.size
-      and is_negligible(comparison.chosen, index, plan.x[index], plan.y[index], limit)
+    index < plan.x.size and is_negligible(plan.chosen, index, plan.x[index], plan.y[index], limit)
   }
 
-  claim if result.is_empty() { has_nothing_negligible(comparison, plan, limit) }
+  claim if result.is_empty() { has_nothing_negligible(plan, limit) }
 
   var found = List<Size>(), is_covered = List.filled(comparison.wide.elements.size, false)
   for index in 1..is_covered.size {
     invariant if found.is_empty() {
       (every covered in is_covered { not covered }) and every done in 1..index {
-        not is_negligible(comparison.chosen, done, plan.x[done], plan.y[done], limit)
+        not is_negligible(plan.chosen, done, plan.x[done], plan.y[done], limit)
       }
     }
 
     if is_covered[comparison.wide.elements[index].parent] {
       is_covered[index] = true
-    } else if can_skip(comparison, plan, index, limit) {
+    } else if can_skip(plan, index, limit) {
       is_covered[index] = true
       found.push(index)
     }
@@ -113,8 +113,8 @@ fn outermost_to_skip(comparison: Comparison, plan: Plan, limit: Pixels) -> List<
 
 // What only followed its parent goes on doing so, even if the parent's new size is skipped. But a
 // chosen anchor has to be reached in whatever size the parent is left with.
-fn is_just_carried(comparison: Comparison, plan: Plan, index: Size, axis: Axis) -> Bool {
-  comparison.chosen.anchor(index, axis) is none
+fn is_just_carried(plan: Plan, index: Size, axis: Axis) -> Bool {
+  plan.chosen.anchor(index, axis) is none
     and (plan.skipped.has(index) or not plan.in_full(index, axis).is_at_fault())
 }
 
@@ -132,9 +132,9 @@ fn held_companies(plan: Plan, axis: Axis) -> Map<Size, Leeway> {
 }
 
 fn place_again(comparison: Comparison, plan: Plan, axis: Axis) -> List<Placed> {
-  is_carried = List.filled_by(plan.x.size, index => is_just_carried(comparison, plan, index, axis))
+  is_carried = List.filled_by(plan.x.size, index => is_just_carried(plan, index, axis))
   held_to = held_companies(plan, axis)
-  place_along(comparison, axis, comparison.chosen, plan.better_anchors(axis), is_carried, held_to)
+  place_along(comparison, axis, plan.chosen, plan.better_anchors(axis), is_carried, held_to)
 }
 
 // Skipping a correction can change those of what's in the element, so this works from the outside
@@ -142,14 +142,15 @@ fn place_again(comparison: Comparison, plan: Plan, axis: Axis) -> List<Placed> {
 pub fn apply(edit plan: Plan, comparison: Comparison, limit: Pixels) {
   proved require is_sound(comparison, plan), plan.skipped.is_empty()
   claim is_sound(comparison, plan)
-  claim skips_only_negligible(comparison, plan, limit)
-  claim has_nothing_negligible(comparison, plan, limit)
+  claim skips_only_negligible(plan, limit)
+  claim has_nothing_negligible(plan, limit)
+  claim identical(plan.chosen, (old plan).chosen)
   claim plan.full_x == (old plan).full_x and plan.full_y == (old plan).full_y
   claim if limit == 0 { identical(plan, old plan) }
 
   loop {
     invariant is_sound(comparison, plan)
-    invariant skips_only_negligible(comparison, plan, limit)
+    invariant skips_only_negligible(plan, limit)
 
     found = outermost_to_skip(comparison, plan, limit)
     if found.is_empty() { return }

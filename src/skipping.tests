@@ -1,10 +1,8 @@
 // These tests skip corrections in small layouts, and read the report.
-import ./choices
 import ./choices_file { Choice }
 import ./engine { Game }
 import ./layout_file { Entry }
-import ./report
-import ./samples { button, compare, frame, picture }
+import ./samples { Run, button, compare, frame, picture }
 
 test "a limit is a whole number from 0 to 1000, in digits" {
   for number in 0..=1000 { expect Limit.read("{number}") == Limit { pixels: number } }
@@ -23,11 +21,7 @@ fn icon(name: Str, rect: [Int; 4], take children: List<Entry> = []) -> Entry {
 
 // The report's lines between the faults and the last line, with `--skip 8` and single spaces.
 fn outcome(ordinary: List<Entry>, wide: List<Entry>, listed: [Choice] = []) -> List<Text> {
-  var comparison = compare(ordinary, wide)
-  choices.apply(edit comparison, listed)
-  var plan = Plan(comparison)
-  apply(edit plan, comparison, 8)
-  written = report.write(comparison, plan)
+  written = Run(compare(ordinary, wide), listed).skipping(8).report()
   sections =
     (written.cut_text("\nFaults\n").1 else panic("there are faults")).split_text("\n\n").list()
   sections[1..sections.size - 1].join("\n").lines().map(line => line.words().list().join(" "))
@@ -162,15 +156,13 @@ test "a small fault isn't skipped if the edge makes its correction large" {
 }
 
 // A generated interface, planned in full and then with a random limit.
-data Trial { comparison: Comparison, limit: Pixels, full: Plan, plan: Plan }
+data Trial { limit: Pixels, full: Run, skipping: Run }
 
 fn Trial.new(sparse: Game) -> Trial {
   played = sparse.crowded().play()
-  comparison = played.compare_choosing(if each(false, true) { played.any_choices() } else { [] })
-  (limit, full) = (engine.any_limit(), Plan(comparison))
-  var plan = full
-  apply(edit plan, comparison, limit)
-  Trial { comparison, limit, full, plan }
+  full = played.run(if each(false, true) { played.any_choices() } else { [] })
+  limit = engine.any_limit()
+  Trial { limit, full, skipping: full.skipping(limit) }
 }
 
 fn down_to_faults(written: Str) -> List<Text> {
@@ -181,9 +173,8 @@ fn down_to_faults(written: Str) -> List<Text> {
 }
 
 test "the report is unchanged down to the end of the faults" (sparse: Game) {
-  Trial { comparison, full, plan, .. } = Trial(sparse)
-  expect down_to_faults(report.write(comparison, plan))
-    == down_to_faults(report.write(comparison, full))
+  trial = Trial(sparse)
+  expect down_to_faults(trial.skipping.report()) == down_to_faults(trial.full.report())
 }
 
 fn amounts(x: Placed, y: Placed) -> [Int; 4] {
@@ -193,7 +184,9 @@ fn amounts(x: Placed, y: Placed) -> [Int; 4] {
 test "a correction is made or skipped whole, unless an edge or its parent's size changes it" (
   sparse: Game,
 ) {
-  Trial { comparison, limit, full, plan } = Trial(sparse)
+  trial = Trial(sparse)
+  (comparison, limit) = (trial.full.comparison, trial.limit)
+  (full, plan) = (trial.full.plan, trial.skipping.plan)
   for index in comparison.paired() {
     if comparison.wide.lineage(index).any(at => full.is_held_back(at) or plan.is_held_back(at)) {
       continue
@@ -206,9 +199,7 @@ test "a correction is made or skipped whole, unless an edge or its parent's size
     made = amounts(plan.x[index], plan.y[index])
     skipped = plan.skipped.get(index).map(found => amounts(found.x, found.y))
     is_small = wanted != [0, 0, 0, 0] and wanted.all(amount => -limit <= amount <= limit)
-    if is_small
-        and not comparison.chosen.across.has(index)
-        and not comparison.chosen.down.has(index) {
+    if is_small and not full.chosen.across.has(index) and not full.chosen.down.has(index) {
       expect skipped == wanted and made == [0, 0, 0, 0]
     } else {
       expect skipped == none and made == wanted

@@ -5,8 +5,6 @@ import ./comparison { Comparison }
 import ./engine { Game, Marking, Played, Widget }
 import ./layout_file { Entry, LayoutFile }
 import ./output
-import ./plan { Plan }
-import ./report
 import ./samples { compare, frame, picture }
 
 // `next` is the index that the first entry has in its layout, and is moved past them all.
@@ -32,7 +30,8 @@ test "a wrapper gives the same with four zeros in both captures as with no recta
     .with_each(widget => if widget.oddity == 4 { Widget { ..widget, oddity: 5 } } else { widget })
     .play(marking)
   listed = if each(false, true) { played.any_choices() } else { [] }
-  plain = played.compare_choosing(listed)
+  plain_run = played.run(listed)
+  (plain, plain_plan) = (plain_run.comparison, plain_run.plan)
   wrappers = plain.paired().filter(index => {
     plain.wide.elements[index].form is :wrapper
       and plain.ordinary.elements[plain.original(index).index].form is :wrapper
@@ -45,9 +44,9 @@ test "a wrapper gives the same with four zeros in both captures as with no recta
     wide: with_zeros(played.wide, wrappers),
   }
 
-  zeroed = rewritten.compare_choosing(listed)
-  (plain_plan, plan) = (Plan(plain), Plan(zeroed))
-  expect report.write(zeroed, plan) == report.write(plain, plain_plan)
+  run = rewritten.run(listed)
+  (zeroed, plan) = (run.comparison, run.plan)
+  expect run.report() == plain_run.report()
   expect output.corrections(zeroed, plan) == output.corrections(plain, plain_plan)
 
   plain_fixed = layout_file.parse(output.fixed_layout(played.wide, plain, plain_plan))
