@@ -194,7 +194,11 @@ test "children and a click area follow what takes an anchor" {
   ]
   plan = Run(compare(ordinary, wide), [across("ok", :right)]).plan
   expect [1, 2, 3].map(
-    index => (plan.x[index].span.start, plan.x[index].span.size, plan.is_corrected(index))
+    index => (
+      plan.x.placed[index].span.start,
+      plan.x.placed[index].span.size,
+      plan.is_corrected(index),
+    )
   ) == [(640, 300, true), (640, 300, false), (880, 60, false)]
 }
 

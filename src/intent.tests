@@ -61,7 +61,7 @@ fn corrected_travels(lines: [Line], axis: Axis) -> List<List<Int>> {
   for index in comparison.paired() {
     home: Rect = comparison.original(index).home
     lane = home.along(other).start / 100
-    travels[lane].push(plan.placed(index, axis).span.start - home.along(axis).start)
+    travels[lane].push(plan.rect(index).along(axis).start - home.along(axis).start)
   }
 
   travels

@@ -5,7 +5,7 @@ import ./geometry { Rect }
 import ./layout { Layout, screen_index }
 import ./layout_file { Bounds, Entry, LayoutFile, all_bounds, bounds_of }
 import ./placement
-import ./plan { Plan }
+import ./plan { Outcome, Plan }
 import ./rules
 
 data Change {
@@ -27,7 +27,7 @@ Change is Json
 fn Change.new(wide: Layout, plan: Plan, index: Size) -> Change {
   is_click_area = wide.elements[index].form is :click_area
   owner = if is_click_area { wide.elements[index].parent } else { index }
-  (x, y) = (plan.x[index], plan.y[index])
+  Outcome { x, y } = plan.outcome(index)
   Change {
     element: wide.label(owner),
     path: wide.lineage(owner).map(at => Int(wide.elements[at].position)),
@@ -65,8 +65,9 @@ spec fn is_saved_as_planned(
   }
 
   after is some(bounds)
-    and 0 <= index < min(plan.x.size, plan.y.size)
-    and layout_file.rounded(bounds) == Rect { x: plan.x[index].span, y: plan.y[index].span }
+    and 0 <= index < min(plan.x.placed.size, plan.y.placed.size)
+    and layout_file.rounded(bounds)
+      == Rect { x: plan.x.placed[index].span, y: plan.y.placed[index].span }
 }
 
 spec fn are_saved_as_planned(

@@ -11,69 +11,72 @@ import ./placement { Correction, Leeway, Part, Placed }
 import ./rules { Child, child_of }
 import ./scale
 
-// What would have become of an element, if its correction weren't skipped.
-pub data Skipped { x: Placed, y: Placed }
+// What becomes of each element of the ultrawide capture, along one axis.
+pub data AxisPlan {
+  advice: List<Advice?>,
+  placed: List<Placed>,
+  in_full: List<Placed>,  // This is `placed` as it is with nothing skipped. The faults go by it.
+}
 
-// What becomes of each element of the ultrawide capture, along each axis.
+// What becomes of one element, along both axes.
+pub data Outcome { x: Placed, y: Placed }
+
+pub fn Outcome.along(self, axis: Axis) -> Placed {
+  match axis {
+    :horizontal => @x
+    :vertical => @y
+  }
+}
+
+fn Outcome.is_held_back(self) -> Bool { @x.is_held_back or @y.is_held_back }
+
 pub data Plan {
   chosen: Chosen,  // The player's anchors, which it obeys.
-  x: List<Placed>,
-  y: List<Placed>,
-  better_x_anchors: List<Advice?>,
-  better_y_anchors: List<Advice?>,
-
-  // These are `x` and `y` as they are with nothing skipped. The faults go by them.
-  full_x: List<Placed>,
-  full_y: List<Placed>,
-  skipped: Map<Size, Skipped> = Map(),  // skipping.stet fills this in.
+  x: AxisPlan,
+  y: AxisPlan,
+  // What each would have come to. skipping.stet fills this in.
+  skipped: Map<Size, Outcome> = Map(),
 }
 
 pub spec fn Plan.keeps_the_rules(self, comparison: Comparison) -> Bool {
-  rules.are_kept(comparison, :horizontal, @x) and rules.are_kept(comparison, :vertical, @y)
+  rules.are_kept(comparison, :horizontal, @x.placed)
+    and rules.are_kept(comparison, :vertical, @y.placed)
 }
 
 pub spec fn Plan.mends_all(self, comparison: Comparison) -> Bool {
-  rules.are_mended(comparison, :horizontal, @x) and rules.are_mended(comparison, :vertical, @y)
+  rules.are_mended(comparison, :horizontal, @x.placed)
+    and rules.are_mended(comparison, :vertical, @y.placed)
 }
 
 pub spec fn Plan.is_as_chosen(self, comparison: Comparison) -> Bool {
-  rules.are_as_chosen(comparison, :horizontal, @chosen, @x)
-    and rules.are_as_chosen(comparison, :vertical, @chosen, @y)
+  rules.are_as_chosen(comparison, :horizontal, @chosen, @x.placed)
+    and rules.are_as_chosen(comparison, :vertical, @chosen, @y.placed)
 }
 
-pub fn Plan.better_anchors(self, axis: Axis) -> [Advice?] {
+pub fn Plan.along(self, axis: Axis) -> read AxisPlan {
   match axis {
-    :horizontal => @better_x_anchors
-    :vertical => @better_y_anchors
+    :horizontal => @x
+    :vertical => @y
   }
 }
 
-pub fn Plan.in_full(self, index: Size, axis: Axis) -> Placed {
-  match axis {
-    :horizontal => @full_x[index]
-    :vertical => @full_y[index]
-  }
+pub fn Plan.outcome(self, index: Size) -> Outcome {
+  Outcome { x: @x.placed[index], y: @y.placed[index] }
 }
 
-pub fn Plan.placed(self, index: Size, axis: Axis) -> Placed {
-  match axis {
-    :horizontal => @x[index]
-    :vertical => @y[index]
-  }
+pub fn Plan.rect(self, index: Size) -> Rect {
+  Rect { x: @x.placed[index].span, y: @y.placed[index].span }
 }
 
-pub fn Plan.rect(self, index: Size) -> Rect { Rect { x: @x[index].span, y: @y[index].span } }
-
-pub fn Plan.rects(self) -> List<Rect> { List.filled_by(@x.size, index => @rect(index)) }
+pub fn Plan.rects(self) -> List<Rect> { List.filled_by(@x.placed.size, index => @rect(index)) }
 
 pub fn Plan.is_corrected(self, index: Size) -> Bool {
-  @x[index].correction != Correction {} or @y[index].correction != Correction {}
+  @x.placed[index].correction != Correction {} or @y.placed[index].correction != Correction {}
 }
 
 pub fn Plan.is_held_back(self, index: Size) -> Bool {
-  @x[index].is_held_back
-    or @y[index].is_held_back
-    or (@skipped.get(index) is some(skipped) and (skipped.x.is_held_back or skipped.y.is_held_back))
+  @outcome(index).is_held_back()
+    or (@skipped.get(index) is some(skipped) and skipped.is_held_back())
 }
 
 fn is_visible(wide: Layout, index: Size) -> Bool {
@@ -212,14 +215,23 @@ fn part_of(
   part
 }
 
+// What skipping.stet keeps a plan from doing along one axis. By default, that's nothing.
+pub data Restraints {
+  is_carried: List<Bool> = [],  // These just go with their parents, wherever they ought to be.
+  held_to: Map<Size, Leeway> = Map(),  // These companies go no further than that.
+}
+
+pub fn Restraints.carries(self, index: Size) -> Bool {
+  index < @is_carried.size and @is_carried[index]
+}
+
 fn parts_along(
   comparison: Comparison,
   axis: Axis,
   chosen: Chosen,
-  better_anchors: [Advice?],
-  is_carried: [Bool],
+  advice: [Advice?],
+  restraints: Restraints = Restraints {},
 ) -> List<Part> {
-  require is_carried.size == comparison.wide.elements.size
   claim result.size == comparison.wide.elements.size and result.size > 0
   claim result[0].span == comparison.wide.elements[0].rect.along(axis) and not result[0].is_resized
   claim every index in 1..result.size {
@@ -231,7 +243,7 @@ fn parts_along(
         result[index],
         result[result[index].parent],
         index,
-        is_carried[index],
+        restraints.carries(index),
       )
   }
 
@@ -241,43 +253,35 @@ fn parts_along(
   ]
   for index in 1..wide.elements.size {
     parent = parts[wide.elements[index].parent]
-    parts.push(
-      part_of(comparison, axis, chosen, index, parent, better_anchors[index], is_carried[index])
-    )
+    is_carried = restraints.carries(index)
+    parts.push(part_of(comparison, axis, chosen, index, parent, advice[index], is_carried))
   }
 
   parts
 }
 
-// An element that `is_carried` just goes with its parent, wherever it ought to be.
 pub fn place_along(
   comparison: Comparison,
   axis: Axis,
   chosen: Chosen,
-  better_anchors: [Advice?],
-  is_carried: [Bool],
-  held_to: Map<Size, Leeway> = Map(),
+  advice: [Advice?],
+  restraints: Restraints = Restraints {},
 ) -> List<Placed> {
-  require is_carried.size == comparison.wide.elements.size
-  proved require every index in 1..is_carried.size {
-    not is_carried[index] or chosen.anchor(index, axis) is none
+  proved require every index in 1..comparison.wide.elements.size {
+    not restraints.carries(index) or chosen.anchor(index, axis) is none
   }
 
   claim rules.are_kept(comparison, axis, result)
   claim rules.are_as_chosen(comparison, axis, chosen, result)
   claim every index in 1..result.size {
-    if is_carried[index] {
+    if restraints.carries(index) {
       result[index].correction == Correction {}
     } else {
       rules.is_any_held_back(result) or rules.is_mended(comparison, axis, result, index)
     }
   }
 
-  placement.place(parts_along(comparison, axis, chosen, better_anchors, is_carried), held_to)
-}
-
-fn none_carried(comparison: Comparison) -> List<Bool> {
-  List.filled(comparison.wide.elements.size, false)
+  placement.place(parts_along(comparison, axis, chosen, advice, restraints), restraints.held_to)
 }
 
 // A choice changes nothing in a parent that's given its ordinary size, not even who stops short
@@ -291,7 +295,7 @@ fn advise(
   advice = intent.better_anchors(comparison, axis, chosen, overlapping)
   if chosen.is_empty() { return advice }
 
-  parts = parts_along(comparison, axis, chosen, advice, none_carried(comparison))
+  parts = parts_along(comparison, axis, chosen, advice)
   if not parts.any(part => parts[part.parent].is_resized) { return advice }
 
   guesses = intent.better_anchors(comparison, axis, Chosen {}, overlapping)
@@ -300,16 +304,27 @@ fn advise(
   })
 }
 
+fn plan_along(
+  comparison: Comparison,
+  axis: Axis,
+  chosen: Chosen,
+  overlapping: Overlapping,
+) -> AxisPlan {
+  advice = advise(comparison, axis, chosen, overlapping)
+  placed = place_along(comparison, axis, chosen, advice)
+  AxisPlan { advice, placed, in_full: placed }
+}
+
 fn plan_with(comparison: Comparison, chosen: Chosen, overlapping: Overlapping) -> Plan {
   claim result.keeps_the_rules(comparison)
   claim result.mends_all(comparison)
   claim identical(result.chosen, chosen) and result.is_as_chosen(comparison)
 
-  better_x_anchors = advise(comparison, :horizontal, chosen, overlapping)
-  better_y_anchors = advise(comparison, :vertical, chosen, overlapping)
-  x = place_along(comparison, :horizontal, chosen, better_x_anchors, none_carried(comparison))
-  y = place_along(comparison, :vertical, chosen, better_y_anchors, none_carried(comparison))
-  Plan { chosen, x, y, better_x_anchors, better_y_anchors, full_x: x, full_y: y }
+  Plan {
+    chosen,
+    x: plan_along(comparison, :horizontal, chosen, overlapping),
+    y: plan_along(comparison, :vertical, chosen, overlapping),
+  }
 }
 
 // Leaves out the overlaps that only the chosen anchors cause, which are for the player to fix.
@@ -349,7 +364,9 @@ fn find_overlapping(comparison: Comparison, chosen: Chosen) -> Overlapping {
 pub fn Plan.new(comparison: Comparison, chosen: Chosen = Chosen {}) -> Plan {
   claim result.keeps_the_rules(comparison)
   claim result.mends_all(comparison)
-  claim result.skipped.is_empty() and result.full_x == result.x and result.full_y == result.y
+  claim result.skipped.is_empty()
+    and result.x.in_full == result.x.placed
+    and result.y.in_full == result.y.placed
   claim identical(result.chosen, chosen) and result.is_as_chosen(comparison)
 
   plan_with(comparison, chosen, find_overlapping(comparison, chosen))

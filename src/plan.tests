@@ -6,7 +6,7 @@ fn corrections(ordinary: List<Entry>, wide: List<Entry>) -> List<(Text, [Int; 4]
   comparison = compare(ordinary, wide)
   plan = Plan(comparison)
   comparison.paired().filter(index => plan.is_corrected(index)).map(index => {
-    (x, y) = (plan.x[index].correction, plan.y[index].correction)
+    (x, y) = (plan.x.placed[index].correction, plan.y.placed[index].correction)
     (comparison.wide.label(index), [x.shift, y.shift, x.growth, y.growth])
   })
 }
@@ -203,7 +203,7 @@ test "corrections are at the ultrawide screen's scale" {
 
 // Where each element starts after the corrections.
 fn corrected_lefts(ordinary: List<Entry>, wide: List<Entry>) -> List<Int> {
-  Plan(compare(ordinary, wide)).x[1..].map(placed => placed.span.start)
+  Plan(compare(ordinary, wide)).x.placed[1..].map(placed => placed.span.start)
 }
 
 fn row(lefts: [Int], width: Int) -> List<Entry> { lefts.map(left => icon("", left, width)) }
@@ -275,8 +275,8 @@ test "neighbors that strayed together keep their distances, wherever they stop" 
   }
 
   plan = Plan(compare(ordinary, wide))
-  expect plan.x[1..].all(placed => placed.correction == plan.x[1].correction)
-  expect plan.x[1..].all(placed => placed.is_held_back == plan.x[1].is_held_back)
+  expect plan.x.placed[1..].all(placed => placed.correction == plan.x.placed[1].correction)
+  expect plan.x.placed[1..].all(placed => placed.is_held_back == plan.x.placed[1].is_held_back)
 }
 
 test "a row that runs from the left edge past the middle is left alone" {

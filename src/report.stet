@@ -5,8 +5,7 @@ import ./comparison { Comparison }
 import ./faults { Faults }
 import ./geometry { Axis, Rect }
 import ./layout { Layout, screen_index }
-import ./placement { Correction }
-import ./plan { Plan }
+import ./plan { Outcome, Plan }
 
 // An empty section is left out.
 fn section(title: Str, rows: [List<Text>]) -> Text {
@@ -46,7 +45,7 @@ fn anchor_rows(comparison: Comparison) -> List<List<Text>> {
 fn chosen_text(comparison: Comparison, plan: Plan, index: Size, axis: Axis) -> Text? {
   word = (try plan.chosen.anchor(index, axis)).word(axis)
   field = if axis is :horizontal { "across" } else { "down" }
-  room = plan.in_full(comparison.wide.elements[index].parent, axis).span.size
+  room = plan.along(axis).in_full[comparison.wide.elements[index].parent].span.size
   has_effect = Sighting { ..comparison.sighting(index, axis), room }.has_new_room()
   if has_effect { "{field} {word}" } else { "{field} ({word})" }
 }
@@ -110,19 +109,19 @@ fn unpaired_rows(comparison: Comparison) -> List<List<Text>> {
 }
 
 fn faulty_axes(plan: Plan, index: Size) -> List<Axis> {
-  Axis.all.filter(axis => plan.in_full(index, axis).is_at_fault())
+  Axis.all.filter(axis => plan.along(axis).in_full[index].is_at_fault())
 }
 
 fn has_wrong_size(comparison: Comparison, plan: Plan, index: Size) -> Bool {
   faulty_axes(plan, index).any(axis => {
-    (placed, sighting) = (plan.in_full(index, axis), comparison.sighting(index, axis))
+    (placed, sighting) = (plan.along(axis).in_full[index], comparison.sighting(index, axis))
     placed.span.size != sighting.span.size or (placed.is_held_back and sighting.has_new_size())
   })
 }
 
 fn misplacement_text(comparison: Comparison, plan: Plan, index: Size) -> Text {
   for axis in faulty_axes(plan, index) {
-    better = plan.better_anchors(axis)[index]?.anchor else continue
+    better = plan.along(axis).advice[index]?.anchor else continue
     anchor = comparison.sighting(index, axis).anchor()
     return "has the anchor {anchor.word(axis)}, should have {better.word(axis)}"
   }
@@ -141,7 +140,8 @@ fn misplaced_rows(comparison: Comparison, plan: Plan, found: Faults) -> List<Lis
     })
 }
 
-fn correction_text(x: Correction, y: Correction) -> Text {
+fn correction_text(outcome: Outcome) -> Text {
+  (x, y) = (outcome.x.correction, outcome.y.correction)
   [("x", x.shift), ("y", y.shift), ("width", x.growth), ("height", y.growth)]
     .filter(((_, amount)) => amount != 0)
     .map(((what, amount)) => if amount > 0 { "{what} +{amount}" } else { "{what} {amount}" })
@@ -151,7 +151,7 @@ fn correction_text(x: Correction, y: Correction) -> Text {
 fn correction_rows(comparison: Comparison, plan: Plan) -> List<List<Text>> {
   comparison.paired().filter(index => plan.is_corrected(index)).map(index => [
     comparison.wide.label(index),
-    correction_text(plan.x[index].correction, plan.y[index].correction),
+    correction_text(plan.outcome(index)),
     "to {rect_text(plan.rect(index))}",
   ])
 }
@@ -160,8 +160,7 @@ fn skipped_rows(comparison: Comparison, plan: Plan) -> List<List<Text>> {
   var rows = List<List<Text>>()
   for index in comparison.paired() {
     skipped = plan.skipped.get(index) else continue
-    amounts = correction_text(skipped.x.correction, skipped.y.correction)
-    rows.push([comparison.wide.label(index), amounts])
+    rows.push([comparison.wide.label(index), correction_text(skipped)])
   }
 
   rows

@@ -136,7 +136,7 @@ test "a fault is called a wrong size if its correction resizes it, and otherwise
   for row in listed(if is_resized { "wrong size" } else { "stray" }, "Faults", comparison) {
     (before, after) = (comparison.wide.elements[row[0]].rect, plan.rect(row[0]))
     expect is_resized == Axis.all.any(axis => {
-      placed = if axis is :horizontal { plan.x[row[0]] } else { plan.y[row[0]] }
+      placed = plan.outcome(row[0]).along(axis)
       is_corrected = placed.correction.shift != 0 or placed.correction.growth != 0
       is_corrected and after.along(axis).size != before.along(axis).size
     })

@@ -246,7 +246,7 @@ test "a child that was stretched with its parent shrinks with it, uncorrected" (
   plan = Plan(comparison)
   for index, element in comparison.wide.elements {
     if plan.rect(element.parent).x.size != comparison.wide.elements[element.parent].rect.x.size {
-      expect plan.x[index].correction == placement.Correction {}
+      expect plan.x.placed[index].correction == placement.Correction {}
     }
   }
 }
@@ -263,7 +263,7 @@ test "a child that did any regular thing in a parent that's resized isn't correc
   for index, element in comparison.wide.elements {
     captured_parent = comparison.wide.elements[element.parent].rect
     for axis in Axis.all {
-      placed = if axis is :horizontal { plan.x[index] } else { plan.y[index] }
+      placed = plan.outcome(index).along(axis)
       is_regular = played.pieces[index].behavior(axis) is not :jumps(_) | :swells(_)
       if is_regular
           and plan.rect(element.parent).along(axis).size != captured_parent.along(axis).size {

@@ -3,7 +3,7 @@ import ./choices { Chosen }
 import ./comparison { Comparison }
 import ./geometry { Axis }
 import ./placement { Correction, Leeway, Placed }
-import ./plan { Plan, Skipped, place_along }
+import ./plan { AxisPlan, Outcome, Plan, Restraints, place_along }
 import ./rules { is_negligible }
 
 pub type Pixels = Int where 0 <= it <= 1000
@@ -22,8 +22,8 @@ pub Limit is FromText {
 }
 
 spec fn has_nothing_negligible(plan: Plan, limit: Int) -> Bool {
-  plan.x.size == plan.y.size and every index in 1..plan.x.size {
-    not is_negligible(plan.chosen, index, plan.x[index], plan.y[index], limit)
+  plan.x.placed.size == plan.y.placed.size and every index in 1..plan.x.placed.size {
+    not is_negligible(plan.chosen, index, plan.x.placed[index], plan.y.placed[index], limit)
   }
 }
 
@@ -37,10 +37,10 @@ spec fn skips_only_negligible(plan: Plan, limit: Int) -> Bool {
 spec fn mends_the_rest(
   comparison: Comparison,
   axis: Axis,
-  skipped: Map<Size, Skipped>,
-  full: [Placed],
-  placed: [Placed],
+  skipped: Map<Size, Outcome>,
+  along: AxisPlan,
 ) -> Bool {
+  (full, placed) = (along.in_full, along.placed)
   full.size == placed.size == comparison.wide.elements.size and every index in 1..placed.size {
     comparison.wide.elements[index].parent < index
       and if skipped.has(index) {
@@ -54,7 +54,8 @@ spec fn mends_the_rest(
 }
 
 // What had no fault along this axis still gets no correction there, unless its anchor is chosen.
-spec fn adds_no_work(chosen: Chosen, axis: Axis, full: [Placed], placed: [Placed]) -> Bool {
+spec fn adds_no_work(chosen: Chosen, axis: Axis, along: AxisPlan) -> Bool {
+  (full, placed) = (along.in_full, along.placed)
   full.size == placed.size and every index: Size {
     if 0 < index < placed.size and placed[index].correction != Correction {} {
       full[index].correction != Correction {}
@@ -69,15 +70,15 @@ spec fn adds_no_work(chosen: Chosen, axis: Axis, full: [Placed], placed: [Placed
 spec fn is_sound(comparison: Comparison, plan: Plan) -> Bool {
   plan.keeps_the_rules(comparison)
     and plan.is_as_chosen(comparison)
-    and mends_the_rest(comparison, :horizontal, plan.skipped, plan.full_x, plan.x)
-    and mends_the_rest(comparison, :vertical, plan.skipped, plan.full_y, plan.y)
-    and adds_no_work(plan.chosen, :horizontal, plan.full_x, plan.x)
-    and adds_no_work(plan.chosen, :vertical, plan.full_y, plan.y)
+    and mends_the_rest(comparison, :horizontal, plan.skipped, plan.x)
+    and mends_the_rest(comparison, :vertical, plan.skipped, plan.y)
+    and adds_no_work(plan.chosen, :horizontal, plan.x)
+    and adds_no_work(plan.chosen, :vertical, plan.y)
 }
 
 fn can_skip(plan: Plan, index: Size, limit: Pixels) -> Bool {
   plan.is_corrected(index) and Axis.all.all(axis => {
-    correction = plan.placed(index, axis).correction
+    correction = plan.along(axis).placed[index].correction
     max(correction.shift.abs(), correction.growth.abs()) <= limit
       and plan.chosen.anchor(index, axis) is none
   })
@@ -85,9 +86,10 @@ fn can_skip(plan: Plan, index: Size, limit: Pixels) -> Bool {
 
 // The elements whose corrections can be skipped, apart from any that are in another of them.
 fn outermost_to_skip(comparison: Comparison, plan: Plan, limit: Pixels) -> List<Size> {
-  require plan.x.size == plan.y.size == comparison.wide.elements.size
+  require plan.x.placed.size == plan.y.placed.size == comparison.wide.elements.size
   claim every index in result {
-    index < plan.x.size and is_negligible(plan.chosen, index, plan.x[index], plan.y[index], limit)
+    index < plan.x.placed.size
+      and is_negligible(plan.chosen, index, plan.x.placed[index], plan.y.placed[index], limit)
   }
 
   claim if result.is_empty() { has_nothing_negligible(plan, limit) }
@@ -96,7 +98,7 @@ fn outermost_to_skip(comparison: Comparison, plan: Plan, limit: Pixels) -> List<
   for index in 1..is_covered.size {
     invariant if found.is_empty() {
       (every covered in is_covered { not covered }) and every done in 1..index {
-        not is_negligible(plan.chosen, done, plan.x[done], plan.y[done], limit)
+        not is_negligible(plan.chosen, done, plan.x.placed[done], plan.y.placed[done], limit)
       }
     }
 
@@ -115,15 +117,15 @@ fn outermost_to_skip(comparison: Comparison, plan: Plan, limit: Pixels) -> List<
 // chosen anchor has to be reached in whatever size the parent is left with.
 fn is_just_carried(plan: Plan, index: Size, axis: Axis) -> Bool {
   plan.chosen.anchor(index, axis) is none
-    and (plan.skipped.has(index) or not plan.in_full(index, axis).is_at_fault())
+    and (plan.skipped.has(index) or not plan.along(axis).in_full[index].is_at_fault())
 }
 
 // Neighbors that stopped short with a skipped element still do, or they'd be torn away from it.
 fn held_companies(plan: Plan, axis: Axis) -> Map<Size, Leeway> {
   var held = Map<Size, Leeway>()
   for index, skipped in plan.skipped {
-    placed = if axis is :horizontal { skipped.x } else { skipped.y }
-    if placed.company_leeway is some(leeway) and plan.better_anchors(axis)[index] is some(advice) {
+    placed = skipped.along(axis)
+    if placed.company_leeway is some(leeway) and plan.along(axis).advice[index] is some(advice) {
       held[advice.company] = leeway
     }
   }
@@ -132,9 +134,15 @@ fn held_companies(plan: Plan, axis: Axis) -> Map<Size, Leeway> {
 }
 
 fn place_again(comparison: Comparison, plan: Plan, axis: Axis) -> List<Placed> {
-  is_carried = List.filled_by(plan.x.size, index => is_just_carried(plan, index, axis))
-  held_to = held_companies(plan, axis)
-  place_along(comparison, axis, plan.chosen, plan.better_anchors(axis), is_carried, held_to)
+  restraints = Restraints {
+    is_carried: List.filled_by(
+      comparison.wide.elements.size,
+      index => is_just_carried(plan, index, axis),
+    ),
+    held_to: held_companies(plan, axis),
+  }
+
+  place_along(comparison, axis, plan.chosen, plan.along(axis).advice, restraints)
 }
 
 // Skipping a correction can change those of what's in the element, so this works from the outside
@@ -145,7 +153,7 @@ pub fn apply(edit plan: Plan, comparison: Comparison, limit: Pixels) {
   claim skips_only_negligible(plan, limit)
   claim has_nothing_negligible(plan, limit)
   claim identical(plan.chosen, (old plan).chosen)
-  claim plan.full_x == (old plan).full_x and plan.full_y == (old plan).full_y
+  claim plan.x.in_full == (old plan).x.in_full and plan.y.in_full == (old plan).y.in_full
   claim if limit == 0 { identical(plan, old plan) }
 
   loop {
@@ -155,11 +163,9 @@ pub fn apply(edit plan: Plan, comparison: Comparison, limit: Pixels) {
     found = outermost_to_skip(comparison, plan, limit)
     if found.is_empty() { return }
 
-    for index in found {
-      plan.skipped[index] = Skipped { x: plan.x[index], y: plan.y[index] }
-    }
+    for index in found { plan.skipped[index] = plan.outcome(index) }
 
-    plan.x = place_again(comparison, plan, :horizontal)
-    plan.y = place_again(comparison, plan, :vertical)
+    plan.x.placed = place_again(comparison, plan, :horizontal)
+    plan.y.placed = place_again(comparison, plan, :vertical)
   }
 }

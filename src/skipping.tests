@@ -177,7 +177,8 @@ test "the report is unchanged down to the end of the faults" (sparse: Game) {
   expect down_to_faults(trial.skipping.report()) == down_to_faults(trial.full.report())
 }
 
-fn amounts(x: Placed, y: Placed) -> [Int; 4] {
+fn amounts(outcome: Outcome) -> [Int; 4] {
+  Outcome { x, y } = outcome
   [x.correction.shift, y.correction.shift, x.correction.growth, y.correction.growth]
 }
 
@@ -195,9 +196,9 @@ test "a correction is made or skipped whole, unless an edge or its parent's size
     parent = comparison.wide.elements[index].parent
     if plan.rect(parent).size_text() != full.rect(parent).size_text() { continue }
 
-    wanted = amounts(full.x[index], full.y[index])
-    made = amounts(plan.x[index], plan.y[index])
-    skipped = plan.skipped.get(index).map(found => amounts(found.x, found.y))
+    wanted = amounts(full.outcome(index))
+    made = amounts(plan.outcome(index))
+    skipped = plan.skipped.get(index).map(found => amounts(found))
     is_small = wanted != [0, 0, 0, 0] and wanted.all(amount => -limit <= amount <= limit)
     if is_small and not full.chosen.across.has(index) and not full.chosen.down.has(index) {
       expect skipped == wanted and made == [0, 0, 0, 0]
