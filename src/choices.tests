@@ -1,28 +1,15 @@
 // These tests give choices to small layouts, and read the report.
 import ./engine { Game }
 import ./layout_file { Entry }
-import ./samples { Run, button, compare, frame, hidden, picture, screen }
+import ./samples { Run, button, compare, frame, hidden, icon, picture, screen }
 import ./scale { Hundredths, Scale }
-
-fn icon(name: Str, left: Int, width: Int = 60, top: Int = 0) -> Entry {
-  Entry { ..picture("icon", [left, top, width, 60]), name }
-}
+import ./sections { is_clean, rows_under, sections_of }
 
 fn ignore(element: Str) -> Choice { Choice { element, ignore: true } }
 
 // The report from 1920x1080 to 2560x1080.
-fn outcome(ordinary: List<Entry>, wide: List<Entry>, choices: [Choice]) -> Text {
+fn report_on(ordinary: List<Entry>, wide: List<Entry>, choices: [Choice]) -> Text {
   Run(compare(ordinary, wide), choices).report()
-}
-
-// The rows under this title, with one space between words.
-fn rows(title: Str, written: Str) -> List<Text> {
-  rest = written.cut_text("\n{title}\n").1 else return []
-  rest.cut_text("\n\n").0.lines().map(line => line.words().list().join(" "))
-}
-
-fn is_clean(written: Str) -> Bool {
-  written.ends_with("\n0 faults, 0 corrections, 0 left to fix by hand\n")
 }
 
 test "ignoring covers the contents and the click area, whatever is said of them" {
@@ -31,66 +18,69 @@ test "ignoring covers the contents and the click area, whatever is said of them"
     Entry { ..button("ok", [99, 0, 90, 60], [0, 0, 90, 60]), children: [icon("tick", 0, 80)] },
   ]
   written =
-    outcome(ordinary, wide, [ignore("ok"), Choice { element: "ok/*", ignore: each(true, false) }])
-  expect is_clean(written) and rows("Your choices", written) == ["ok ignored"]
+    report_on(ordinary, wide, [ignore("ok"), Choice { element: "ok/*", ignore: each(true, false) }])
+  expect is_clean(written) and rows_under("Your choices", written) == ["ok ignored"]
 }
 
 test "false undoes an earlier true, and not a later one" {
   stale = [icon("map", 1840), icon("menu", 1840, top: 900)]
   heed = Choice { element: "map", ignore: false }
-  written = outcome(stale, stale, [ignore("*"), heed])
-  expect rows("Your choices", written) == ["menu ignored"]
-  expect rows("Corrections", written) == ["map x +640 to 60x60 at 2480,0"]
-  expect is_clean(outcome(stale, stale, [heed, ignore("*")]))
+  written = report_on(stale, stale, [ignore("*"), heed])
+  expect rows_under("Your choices", written) == ["menu ignored"]
+  expect rows_under("Corrections", written) == ["map x +640 to 60x60 at 2480,0"]
+  expect is_clean(report_on(stale, stale, [heed, ignore("*")]))
 }
 
 test "neither a click area nor an element with no partner is matched" {
   ok = button("ok", [0, 0, 90, 60], [0, 0, 90, 60])
-  written = outcome(
+  written = report_on(
     [ok],
     [ok, icon("new", 500)],
     [ignore("ok/*"), ignore("new"), ignore("ok/(click area)")],
   )
-  expect rows("Your choices", written) == [
+  expect rows_under("Your choices", written) == [
     "ok/* matches no paired element",
     "new matches no paired element",
     "ok/(click area) matches no paired element",
   ]
-  expect rows("Not paired, and so not checked", written.cut_text("Your choices").1 else "")
-    == ["new only in the ultrawide capture"]
+
+  // The element is still listed as not paired, just after the choices.
+  [.., choices, unpaired, _] = sections_of(written) else panic("there are three sections")
+  expect choices.title == "Your choices" and unpaired.title == "Not paired, and so not checked"
+  expect unpaired.rows() == ["new only in the ultrawide capture"]
 }
 
 test "an ignored icon is no reason to correct the frame that stretched it" {
   ordinary = [frame("bag", [0, 0, 300, 60], [icon("gem", 0)])]
   wide = [frame("bag", [0, 0, 400, 60], [icon("gem", 0, 80)])]
-  expect not is_clean(outcome(ordinary, wide, []))
-  expect is_clean(outcome(ordinary, wide, [ignore("bag/gem")]))
+  expect not is_clean(report_on(ordinary, wide, []))
+  expect is_clean(report_on(ordinary, wide, [ignore("bag/gem")]))
 }
 
 test "nor is an ignored title a reason to center its dialog" {
   stale = [icon("title", 930), icon("ok", 700, top: 500)]
-  expect rows("Corrections", outcome(stale, stale, [])).size == 2
-  expect is_clean(outcome(stale, stale, [ignore("title")]))
+  expect rows_under("Corrections", report_on(stale, stale, [])).size == 2
+  expect is_clean(report_on(stale, stale, [ignore("title")]))
 }
 
 test "nor is an overlap with what's ignored" {
   (ordinary, wide) = ([icon("a", 20), icon("b", 340)], [icon("a", 340), icon("b", 340)])
-  expect rows("Corrections", outcome(ordinary, wide, [])) == ["a x -320 to 60x60 at 20,0"]
-  expect is_clean(outcome(ordinary, wide, [ignore("b")]))
+  expect rows_under("Corrections", report_on(ordinary, wide, [])) == ["a x -320 to 60x60 at 20,0"]
+  expect is_clean(report_on(ordinary, wide, [ignore("b")]))
 }
 
 test "an ignored neighbor counts toward the center, whatever has become of it" {
   (tip, bar) = (icon("tip", 1200), Entry { ..icon("bar", 1280, 300), kind: :panel })
-  expect rows("Corrections", outcome([tip, bar], [tip, bar], [])).size == 2
+  expect rows_under("Corrections", report_on([tip, bar], [tip, bar], [])).size == 2
 
   now = each(bar, hidden(bar), icon("bar", 1600, 300), icon("bar", 1280, 940), icon("bar", 5, 9))
-  expect rows("Corrections", outcome([tip, bar], [tip, now], [ignore("bar")]))
+  expect rows_under("Corrections", report_on([tip, bar], [tip, now], [ignore("bar")]))
     == ["tip x +640 to 60x60 at 1840,0"]
 
   // If it was hidden, it only counts as a slot of the tip's row.
   lower = Entry { ..icon("bar", 1280, 300, top: 10), kind: :panel }
-  expect is_clean(outcome([tip, hidden(lower)], [tip, now], [ignore("bar")]))
-  expect rows("Corrections", outcome([tip, hidden(bar)], [tip, now], [ignore("bar")]))
+  expect is_clean(report_on([tip, hidden(lower)], [tip, now], [ignore("bar")]))
+  expect rows_under("Corrections", report_on([tip, hidden(bar)], [tip, now], [ignore("bar")]))
     == ["tip x +640 to 60x60 at 1840,0"]
 }
 
@@ -105,12 +95,12 @@ test "a healthy row is left alone, whichever of its slots are ignored, shown or 
   (was_shown, is_shown) = each((true, true), (true, false), (false, true))
   prefixed = choices.map(choice => Choice { ..choice, element: "hud/{choice.element}" })
   hud = Entry { name: "hud", visible: was_shown, children: slots(65, 5) }
-  expect is_clean(outcome([hud], [Entry { ..hud, visible: is_shown }], prefixed))
+  expect is_clean(report_on([hud], [Entry { ..hud, visible: is_shown }], prefixed))
 }
 
 test "so is one beside a chat box, when its far end is ignored" {
   chat: List<Entry> = [icon("chat", 20, 870)]
-  expect is_clean(outcome(chat + slots(910, 5), chat + slots(1550, 5), [
+  expect is_clean(report_on(chat + slots(910, 5), chat + slots(1550, 5), [
     ignore("s3"),
     ignore("s4"),
   ]))
@@ -118,19 +108,22 @@ test "so is one beside a chat box, when its far end is ignored" {
 
 test "a centered row that stuck to an edge is centered, though one end is ignored" {
   stale = slots(165, 8)
-  expect rows("Corrections", outcome(stale, stale, [])).size == 8
+  expect rows_under("Corrections", report_on(stale, stale, [])).size == 8
 
-  written = outcome(stale, stale, ["s4", "s5", "s6", "s7"].map(element => ignore(element)))
-  expect rows("Corrections", written)
+  written = report_on(stale, stale, ["s4", "s5", "s6", "s7"].map(element => ignore(element)))
+  expect rows_under("Corrections", written)
     == List.filled_by(4, at => "s{at} x +320 to 190x60 at {485 + 200 * at},0")
 }
 
 test "a parent carries what's ignored, but not off the screen" {
   ordinary = [frame("map", [1700, 0, 200, 200], [icon("tag", 1710)])]
-  written =
-    outcome(ordinary, [frame("map", [1700, 0, 200, 200], [icon("tag", 2000)])], [ignore("map/tag")])
-  expect rows("Corrections", written) == ["map x +500 to 200x200 at 2200,0"]
-  expect rows("Left after the corrections", written)
+  written = report_on(
+    ordinary,
+    [frame("map", [1700, 0, 200, 200], [icon("tag", 2000)])],
+    [ignore("map/tag")],
+  )
+  expect rows_under("Corrections", written) == ["map x +500 to 200x200 at 2200,0"]
+  expect rows_under("Left after the corrections", written)
     == ["held back map a full correction would push something off the screen"]
 }
 
@@ -141,29 +134,33 @@ test "every anchor passes over a wrapper and a zoomed backdrop, and natural over
   bar = frame("bar", [96, 900, 1728, 60])
   ordinary = [Entry { ..picture("sky", [0, 0, 1920, 1080]), name: "sky" }, wrapper, bar]
   wide = [Entry { ..picture("sky", [0, -180, 2560, 1440]), name: "sky" }, wrapper, bar]
-  expect outcome(ordinary, wide, [across("*", :left), across("*", :natural)])
-    == outcome(ordinary, wide, [])
-  expect rows("Your choices", outcome(ordinary, wide, [across("*", :right), across("*/*", :right)]))
-    == ["wrapper/a across right", "bar across right"]
+  expect report_on(ordinary, wide, [across("*", :left), across("*", :natural)])
+    == report_on(ordinary, wide, [])
+  expect rows_under("Your choices", report_on(ordinary, wide, [
+    across("*", :right),
+    across("*/*", :right),
+  ])) == ["wrapper/a across right", "bar across right"]
 }
 
 test "natural goes by all the neighbors, whatever is chosen for them, even if they're ignored" {
   stale = [icon("a", 1180), icon("b", 1260)]
-  expect rows("Your choices", outcome(stale, stale, [across("a", :left), across("b", :natural)]))
-    == ["a across left", "b across center"]
-  expect rows("Your choices", outcome(stale, stale, [ignore("a"), across("b", :natural)]))
+  expect rows_under("Your choices", report_on(stale, stale, [
+    across("a", :left),
+    across("b", :natural),
+  ])) == ["a across left", "b across center"]
+  expect rows_under("Your choices", report_on(stale, stale, [ignore("a"), across("b", :natural)]))
     == ["a ignored", "b across center"]
 }
 
 test "natural is worked out in a parent of the ordinary size too" {
   stale = [frame("bag", [0, 0, 300, 60], [icon("a", 20), icon("b", 100), icon("c", 230)])]
-  expect rows("Your choices", outcome(stale, stale, [across("bag/*", :natural)]))
+  expect rows_under("Your choices", report_on(stale, stale, [across("bag/*", :natural)]))
     == ["bag/a across (left)", "bag/b across (left)", "bag/c across (right)"]
 }
 
 test "a neighbor doesn't follow a choice, nor does it hold the chosen one back" {
   (ordinary, wide) = ([icon("a", 20), icon("b", 100)], [icon("a", 340), icon("b", 420)])
-  expect rows("Corrections", outcome(ordinary, wide, [across("a", :left)]))
+  expect rows_under("Corrections", report_on(ordinary, wide, [across("a", :left)]))
     == ["a x -320 to 60x60 at 20,0"]
 }
 
@@ -172,8 +169,8 @@ test "a title that's given the center takes its dialog along, but for what's cho
   dialog: List<Entry> = [icon("title", 930), icon("ok", 700, top: 500), icon("no", 1100, top: 500)]
   ordinary = dialog + [frame("glow", [900, 0, 120, 60])]
   wide = dialog + [frame("glow", [900, 0, 760, 60])]
-  expect is_clean(outcome(ordinary, wide, []))
-  expect rows("Corrections", outcome(ordinary, wide, [
+  expect is_clean(report_on(ordinary, wide, []))
+  expect rows_under("Corrections", report_on(ordinary, wide, [
     across("title", :center),
     across("no", :left),
   ])) == ["title x +320 to 60x60 at 1250,0", "ok x +320 to 60x60 at 1020,500"]
@@ -204,33 +201,34 @@ test "children and a click area follow what takes an anchor" {
 
 test "neighbors with the same anchor stop short together" {
   ordinary = [icon("a", -30), icon("b", 50)]
-  written = outcome(ordinary, [icon("a", 290), icon("b", 370)], [across("*", :left)])
-  expect rows("Corrections", written) == ["a x -290 to 60x60 at 0,0", "b x -290 to 60x60 at 80,0"]
+  written = report_on(ordinary, [icon("a", 290), icon("b", 370)], [across("*", :left)])
+  expect rows_under("Corrections", written)
+    == ["a x -290 to 60x60 at 0,0", "b x -290 to 60x60 at 80,0"]
 }
 
 test "an overlap that a choice causes is left to fix, though the other element could give way" {
   ordinary = [icon("quest", 1100), icon("map", 1420)]
-  written = outcome(ordinary, [icon("quest", 1420), icon("map", 1740)], [across("quest", :right)])
-  expect rows("Corrections", written) == ["quest x +320 to 60x60 at 1740,0"]
-  expect rows("Left after the corrections", written) == ["new overlap quest overlaps map"]
+  written = report_on(ordinary, [icon("quest", 1420), icon("map", 1740)], [across("quest", :right)])
+  expect rows_under("Corrections", written) == ["quest x +320 to 60x60 at 1740,0"]
+  expect rows_under("Left after the corrections", written) == ["new overlap quest overlaps map"]
 }
 
 test "an overlap that the game caused is still mended, but only by what has no chosen anchor" {
   (ordinary, wide) = ([icon("a", 20), icon("b", 340)], [icon("a", 340), icon("b", 340)])
-  expect rows("Corrections", outcome(ordinary, wide, [across("b", :left)]))
+  expect rows_under("Corrections", report_on(ordinary, wide, [across("b", :left)]))
     == ["a x -320 to 60x60 at 20,0"]
 
-  written = outcome(ordinary, wide, [across("a", :center)])
-  expect rows("Corrections", written) == []
-  expect rows("Left after the corrections", written) == ["new overlap a overlaps b"]
+  written = report_on(ordinary, wide, [across("a", :center)])
+  expect rows_under("Corrections", written) == []
+  expect rows_under("Left after the corrections", written) == ["new overlap a overlaps b"]
 }
 
 test "in a parent that's given its ordinary size, a choice doesn't even reword a fault" {
   ordinary = [frame("bag", [0, 0, 300, 60], [icon("gem", 20)])]
   wide = [frame("bag", [0, 0, 400, 60], [icon("gem", 200)])]
-  written = outcome(ordinary, wide, [across("bag", :left), across("bag/gem", :right)])
-  expect rows("Your choices", written) == ["bag across left", "bag/gem across (right)"]
-  expect rows("Faults", written) == [
+  written = report_on(ordinary, wide, [across("bag", :left), across("bag/gem", :right)])
+  expect rows_under("Your choices", written) == ["bag across left", "bag/gem across (right)"]
+  expect rows_under("Faults", written) == [
     "wrong size bag has the anchor stretch, should have left",
     "stray bag/gem has the anchor adrift, should have left",
   ]
@@ -243,15 +241,15 @@ fn panel(left: Int, width: Int) -> Entry {
 test "a stretched panel that takes an anchor is a neighbor of what's on it" {
   (ordinary, wide) =
     ([panel(560, 800), icon("close", 1290)], [panel(560, 1440), icon("close", 1930)])
-  expect rows("Your choices", outcome(ordinary, wide, [across("*", :natural)]))
+  expect rows_under("Your choices", report_on(ordinary, wide, [across("*", :natural)]))
     == ["panel across center", "close across center"]
-  expect rows("Your choices", outcome(ordinary, wide, [across("close", :natural)]))
+  expect rows_under("Your choices", report_on(ordinary, wide, [across("close", :natural)]))
     == ["close across right"]
 }
 
 test "and it stops short with them" {
   (ordinary, wide) = ([panel(-30, 600), icon("close", 500)], [panel(0, 1200), icon("close", 1140)])
-  expect rows("Corrections", outcome(ordinary, wide, [across("*", :left)]))
+  expect rows_under("Corrections", report_on(ordinary, wide, [across("*", :left)]))
     == ["panel width -600 to 600x300 at 0,0", "close x -610 to 60x60 at 530,0"]
 }
 

@@ -2,6 +2,7 @@
 import ./engine { Game, Marking, Played }
 import ./geometry { Axis, Span }
 import ./samples { Run }
+import ./sections { rows_under }
 
 // A capture in whole pixels, before and after the corrections.
 data Replay { comparison: Comparison, changes: List<Change>, used: Int = 0, after: List<Rect> }
@@ -85,8 +86,7 @@ fn Change.row(self) -> Text {
 test "the report has just the saved corrections, whatever is skipped" (sparse: Game) {
   played = sparse.crowded().play()
   run = played.run(played.any_choices()).skipping(engine.any_limit())
-  section = run.report().cut_text("\nCorrections\n").1 else ""
-  expect section.cut_text("\n\n").0.lines().map(line => line.words().list().join(" "))
+  expect rows_under("Corrections", run.report())
     == json.decode<List<Change>>(corrections(run.comparison, run.plan)).map(change => change.row())
 }
 

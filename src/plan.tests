@@ -1,5 +1,5 @@
 import ./layout_file { Entry }
-import ./samples { button, compare, frame, hidden, picture, screen }
+import ./samples { button, compare, frame, hidden, icon, picture, screen }
 
 // Each correction from 1920x1080 to 2560x1080, as the element and what's added to its rectangle.
 fn corrections(ordinary: List<Entry>, wide: List<Entry>) -> List<(Text, [Int; 4])> {
@@ -9,10 +9,6 @@ fn corrections(ordinary: List<Entry>, wide: List<Entry>) -> List<(Text, [Int; 4]
     (x, y) = (plan.x.placed[index].correction, plan.y.placed[index].correction)
     (comparison.wide.label(index), [x.shift, y.shift, x.growth, y.growth])
   })
-}
-
-fn icon(name: Str, left: Int, width: Int = 60, top: Int = 0) -> Entry {
-  Entry { ..picture("icon", [left, top, width, 60]), name }
 }
 
 test "what was at the right edge or in the center, and stayed behind, is put back" {

@@ -2,19 +2,14 @@
 import ./engine { Game, Piece, Played, depth_of_overlap }
 import ./layout_file { Bounds }
 import ./samples { compare, frame }
-
-// The words of each row under this title.
-fn rows_under(title: Str, report: Str) -> List<List<Text>> {
-  rest = report.cut_text("\n{title}\n").1 else return []
-  rest.cut_text("\n\n").0.lines().map(line => line.words().map(word => copy word))
-}
+import ./sections { rows_under }
 
 // The elements in each row that begins with the words of `fault`.
 fn listed(fault: Str, title: Str, comparison: Comparison) -> List<List<Size>> {
   labels = List.filled_by(comparison.wide.elements.size, index => comparison.wide.label(index))
   rows_under(title, write(comparison, Plan(comparison)))
-    .filter(words => words.join(" ").starts_with(fault))
-    .map(words => words.filter_map(word => labels.find(word)))
+    .filter(row => row.starts_with(fault))
+    .map(row => row.words().filter_map(word => labels.find(word)))
 }
 
 // No rounding makes a length wrong by this much.
@@ -121,7 +116,7 @@ test "the report names no overlap that was there already" (sparse: Game) {
 
 test "a frame that may stretch, and has only strayed downward, isn't said to have the wrong size" {
   comparison = compare([frame("chat", [0, 0, 600, 200])], [frame("chat", [0, 50, 800, 200])])
-  expect rows_under("Faults", write(comparison, Plan(comparison))).map(words => words.join(" "))
+  expect rows_under("Faults", write(comparison, Plan(comparison)))
     == ["stray chat isn't where it was in its parent"]
 }
 

@@ -12,6 +12,7 @@ import ./placement
 import ./plan { Plan }
 import ./samples { Run, frame, hidden, picture, screen }
 import ./scale { Hundredths, Scale }
+import ./sections { is_clean, rows_under, sections_of }
 
 // Generated numbers lean to the ends of their range, so this also draws everyday ones.
 fn given_scale(drawn: Hundredths) -> Scale {
@@ -140,9 +141,7 @@ fn expect_left_alone(played: engine.Played, given: Scale?) {
   // Children that stick out of their parents can collide even so, which is a real fault.
   if has_new_contact(played) { return }
 
-  expect played.run(given: given)
-    .report()
-    .ends_with("\n0 faults, 0 corrections, 0 left to fix by hand\n")
+  expect is_clean(played.run(given: given).report())
 }
 
 test "an interface with natural anchors is left alone" (sparse: Game, marking: Marking) {
@@ -317,19 +316,16 @@ test "what's ignored is named nowhere from the faults on, and the anchors stay a
   listed = played.any_choices()
   (plain, run) = (played.run(), played.run(listed))
   comparison = run.comparison
-  sections = run.report().split_text("\n\n").map(part => copy part)
-  without = plain.report().split_text("\n\n").map(part => copy part)
-  expect sections[0] == without[0]
-    and (plain.comparison.paired().is_empty() or sections[1] == without[1])
+  (found, without) = (sections_of(run.report()), sections_of(plain.report()))
+  expect found[0] == without[0] and (plain.comparison.paired().is_empty() or found[1] == without[1])
 
-  for section in sections {
-    if not ["Faults", "Corrections", "Left after"].any(title => section.starts_with(title)) {
-      continue
-    }
+  for section in found {
+    if section.title != "Faults" and not section.is_after_faults() { continue }
 
+    text = section.lines.join(" ")
     for index in comparison.paired() {
       if is_ignored(comparison, listed, index) {
-        expect not section.words().has(comparison.wide.label(index).cut(' ').0)
+        expect not text.words().has(comparison.wide.label(index).cut(' ').0)
       }
     }
   }
@@ -407,7 +403,7 @@ test "the anchors in parentheses change nothing" (sparse: Game) {
   if comparison.paired().any(index => plan.is_held_back(index)) { return }
 
   var fewer = copy plan.chosen
-  rows = run.report().lines().map(line => line.words().list().join(" "))
+  rows = rows_under("Your choices", run.report())
   for index in comparison.paired() {
     label = comparison.wide.label(index)
     if rows.any(row => row.starts_with("{label} across (")) { _ = fewer.across.swap_remove(index) }
@@ -438,7 +434,5 @@ test "an interface that suits the choices too is left alone, at any scale" (
   if has_new_contact(played) { return }
 
   listed = ["*", "*/*", "*/*/*", "*/*/*/*"].map(element => Choice { element, across, down })
-  expect played.run(listed, given)
-    .report()
-    .ends_with("\n0 faults, 0 corrections, 0 left to fix by hand\n")
+  expect is_clean(played.run(listed, given).report())
 }

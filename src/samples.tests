@@ -1,4 +1,4 @@
-// Helpers that build layouts for the tests.
+// Helpers that build layouts for the tests, and run the program's steps on them.
 import ./choices
 import ./choices_file { Choice }
 import ./comparison { Comparison }
@@ -20,6 +20,16 @@ pub fn frame(name: Str, rect: [Int; 4], take children: List<Entry> = []) -> Entr
 // An unnamed element with artwork.
 pub fn picture(art: Str, rect: [Int; 4], take children: List<Entry> = []) -> Entry {
   Entry { ..frame("", rect, children), art }
+}
+
+// A named element with artwork.
+pub fn artwork(name: Str, rect: [Int; 4], take children: List<Entry> = []) -> Entry {
+  Entry { ..picture("icon", rect, children), name }
+}
+
+// The same, 60 pixels high, for tests in which only the places across matter.
+pub fn icon(name: Str, left: Int, width: Int = 60, top: Int = 0) -> Entry {
+  artwork(name, [left, top, width, 60])
 }
 
 pub fn button(name: Str, rect: [Int; 4], click: [Int; 4]) -> Entry {

@@ -2,7 +2,8 @@
 import ./choices_file { Choice }
 import ./engine { Game }
 import ./layout_file { Entry }
-import ./samples { Run, button, compare, frame, picture }
+import ./samples { Run, artwork, button, compare, frame }
+import ./sections { Section, sections_of }
 
 test "a limit is a whole number from 0 to 1000, in digits" {
   for number in 0..=1000 { expect Limit.read("{number}") == Limit { pixels: number } }
@@ -15,16 +16,13 @@ test "a limit is a whole number from 0 to 1000, in digits" {
   }
 }
 
-fn icon(name: Str, rect: [Int; 4], take children: List<Entry> = []) -> Entry {
-  Entry { ..picture("icon", rect, children), name }
-}
-
-// The report's lines between the faults and the last line, with `--skip 8` and single spaces.
-fn outcome(ordinary: List<Entry>, wide: List<Entry>, listed: [Choice] = []) -> List<Text> {
-  written = Run(compare(ordinary, wide), listed).skipping(8).report()
-  sections =
-    (written.cut_text("\nFaults\n").1 else panic("there are faults")).split_text("\n\n").list()
-  sections[1..sections.size - 1].join("\n").lines().map(line => line.words().list().join(" "))
+// The titles and rows between the report's faults and its last line, with `--skip 8`.
+fn after_faults(ordinary: List<Entry>, wide: List<Entry>, listed: [Choice] = []) -> List<Text> {
+  found = sections_of(Run(compare(ordinary, wide), listed).skipping(8).report())
+  expect found.any(section => section.title == "Faults")
+  found
+    .filter(section => section.is_after_faults())
+    .flat_map(section => [copy section.title] + section.rows())
 }
 
 test "each of the four amounts counts, either way" {
@@ -32,41 +30,41 @@ test "each of the four amounts counts, either way" {
   var rect = [100, 100, 50, 50]
   ordinary = [frame("bag", [0, 0, 300, 300], [frame("gem", rect)])]
   rect[at] += amount
-  lines = outcome(ordinary, [frame("bag", [0, 0, 300, 300], [frame("gem", rect)])])
+  lines = after_faults(ordinary, [frame("bag", [0, 0, 300, 300], [frame("gem", rect)])])
   expect lines.size == 2 and lines[0] == if amount.abs() == 8 { "Skipped" } else { "Corrections" }
 }
 
 test "small corrections don't add up, from a parent to its child" {
   ordinary = [frame("bag", [30, 0, 300, 60], [frame("gem", [40, 0, 60, 60])])]
   wide = [frame("bag", [36, 0, 300, 60], [frame("gem", [52, 0, 60, 60])])]
-  expect outcome(ordinary, wide) == ["Skipped", "bag x -6", "bag/gem x -6"]
+  expect after_faults(ordinary, wide) == ["Skipped", "bag x -6", "bag/gem x -6"]
 }
 
 // A bag that should be 300 wide, with a gem that should be at 240.
 fn bag(width: Int, gem_left: Int) -> List<Entry> {
-  [icon("bag", [0, 0, width, 20], [frame("gem", [gem_left, 0, 60, 20])])]
+  [artwork("bag", [0, 0, width, 20], [frame("gem", [gem_left, 0, 60, 20])])]
 }
 
 test "what follows a parent whose new size is skipped gets no correction" {
-  expect outcome(bag(300, 240), bag(308, each(240, 244, 248))) == ["Skipped", "bag width -8"]
+  expect after_faults(bag(300, 240), bag(308, each(240, 244, 248))) == ["Skipped", "bag width -8"]
 }
 
 test "not even if it was scaled with that parent, and by far more" {
-  ordinary = [icon("pin", [0, 0, 24, 2], [icon("flag", [0, 0, 300, 2])])]
-  wide = [icon("pin", [0, 0, 32, 2], [icon("flag", [0, 0, 400, 2])])]
-  expect outcome(ordinary, wide) == ["Skipped", "pin width -8"]
+  ordinary = [artwork("pin", [0, 0, 24, 2], [artwork("flag", [0, 0, 300, 2])])]
+  wide = [artwork("pin", [0, 0, 32, 2], [artwork("flag", [0, 0, 400, 2])])]
+  expect after_faults(ordinary, wide) == ["Skipped", "pin width -8"]
 }
 
 test "what has come loose in it is placed in the size that it keeps, and skipped by that" {
-  expect outcome(bag(300, 240), bag(308, 100))
+  expect after_faults(bag(300, 240), bag(308, 100))
     == ["Corrections", "bag/gem x +148 to 60x20 at 248,0", "Skipped", "bag width -8"]
-  expect outcome(bag(300, 240), bag(308, 255)) == ["Skipped", "bag width -8", "bag/gem x -7"]
+  expect after_faults(bag(300, 240), bag(308, 255)) == ["Skipped", "bag width -8", "bag/gem x -7"]
 }
 
 test "a click area is made to fill its button as that really is" {
   ordinary = [Entry { ..button("ok", [0, 0, 300, 20], [0, 0, 300, 20]), art: "ok" }]
   wide = [Entry { ..button("ok", [0, 0, 308, 20], [500, 0, 300, 20]), art: "ok" }]
-  expect outcome(ordinary, wide) == [
+  expect after_faults(ordinary, wide) == [
     "Corrections",
     "ok/(click area) x -500, width +8 to 308x20 at 0,0",
     "Skipped",
@@ -75,14 +73,14 @@ test "a click area is made to fill its button as that really is" {
 }
 
 test "a chosen anchor is reached in a parent whose new size is skipped" {
-  expect outcome(bag(300, 240), bag(308, 240), [Choice { element: "bag/gem", across: :right }])
+  expect after_faults(bag(300, 240), bag(308, 240), [Choice { element: "bag/gem", across: :right }])
     == ["Corrections", "bag/gem x +8 to 60x20 at 248,0", "Skipped", "bag width -8"]
 }
 
 test "even an anchor in parentheses keeps a correction, but not the click area's" {
   ordinary = [button("ok", [30, 0, 90, 60], [30, 0, 90, 60])]
   wide = [button("ok", [36, 0, 90, 60], [43, 0, 90, 60])]
-  expect outcome(ordinary, wide, [Choice { element: "ok", down: :top }]) == [
+  expect after_faults(ordinary, wide, [Choice { element: "ok", down: :top }]) == [
     "Corrections",
     "ok x -6 to 90x60 at 30,0",
     "Skipped",
@@ -94,7 +92,7 @@ test "even an anchor in parentheses keeps a correction, but not the click area's
 
 test "an overlap that skipping causes is left to fix" {
   ordinary = [frame("a", [30, 0, 60, 60]), frame("b", [90, 0, 60, 60])]
-  expect outcome(ordinary, [frame("a", [37, 0, 60, 60]), frame("b", [300, 0, 60, 60])]) == [
+  expect after_faults(ordinary, [frame("a", [37, 0, 60, 60]), frame("b", [300, 0, 60, 60])]) == [
     "Corrections",
     "b x -210 to 60x60 at 90,0",
     "Skipped",
@@ -111,7 +109,7 @@ fn held_back(label: Str) -> Text {
 test "a parent stops short rather than carry what's skipped off the screen" {
   ordinary = [frame("map", [1720, 0, 200, 200], [frame("tag", [1860, 0, 60, 60])])]
   wide = [frame("map", [1720, 0, 200, 200], [frame("tag", [1866, 0, 60, 60])])]
-  expect outcome(ordinary, wide) == [
+  expect after_faults(ordinary, wide) == [
     "Corrections",
     "map x +634 to 200x200 at 2354,0",
     "Skipped",
@@ -128,7 +126,7 @@ fn map_with_tag(tag_left: Int) -> Entry {
 
 test "what's held back to a few pixels is skipped, and its neighbor still stops short" {
   ordinary = [frame("clock", [1640, 0, 60, 60]), map_with_tag(2495)]
-  expect outcome(ordinary, [frame("clock", [1600, 0, 60, 60]), map_with_tag(2495)]) == [
+  expect after_faults(ordinary, [frame("clock", [1600, 0, 60, 60]), map_with_tag(2495)]) == [
     "Corrections",
     "clock x +45 to 60x60 at 1645,0",
     "Skipped",
@@ -141,12 +139,12 @@ test "what's held back to a few pixels is skipped, and its neighbor still stops 
 
 test "so is what a skipped child holds back that far" {
   wide = [frame("map", [2350, 0, 200, 60], [frame("tag", [2496, 100, 60, 60])])]
-  expect outcome([map_with_tag(1860)], wide)
+  expect after_faults([map_with_tag(1860)], wide)
     == ["Skipped", "map x +4", "map/tag x -6", "Left after the corrections", held_back("map")]
 }
 
 test "a small fault isn't skipped if the edge makes its correction large" {
-  expect outcome([map_with_tag(2490)], [map_with_tag(2496)]) == [
+  expect after_faults([map_with_tag(2490)], [map_with_tag(2496)]) == [
     "Corrections",
     "map x +640 to 200x60 at 2360,0",
     "map/tag x -636 to 60x60 at 2500,100",
@@ -165,11 +163,9 @@ fn Trial.new(sparse: Game) -> Trial {
   Trial { limit, full, skipping: full.skipping(limit) }
 }
 
-fn down_to_faults(written: Str) -> List<Text> {
-  sections = written.split_text("\n\n").map(section => copy section)
-  sections[..sections.size - 1].filter(
-    section => not ["Corrections", "Skipped", "Left after"].any(title => section.starts_with(title))
-  )
+fn down_to_faults(report: Str) -> List<Section> {
+  found = sections_of(report)
+  found[..found.size - 1].filter(section => not section.is_after_faults())
 }
 
 test "the report is unchanged down to the end of the faults" (sparse: Game) {
