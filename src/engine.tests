@@ -40,6 +40,8 @@ pub type Behavior =
 // A box along one axis. `nudge` and `extra` are tenths of a pixel, added to its start and its size.
 pub data Design { start: Cell, size: Cell, nudge: Digit, extra: Digit, behavior: Behavior }
 
+pub type Oddity = usual | wrapper | only_in_ordinary | only_in_wide
+
 pub data Widget {
   depth: Depth,  // It goes in the latest widget that's less deep.
   across: Design,
@@ -47,18 +49,18 @@ pub data Widget {
   has_art: Bool,
   is_hidden: Bool,
   click: Behavior?,
-  rank: Digit,    // The ultrawide capture lists siblings by this.
-  oddity: Digit,  // Most digits mean none.
+  rank: Digit,  // The ultrawide capture lists siblings by this.
+  oddity: Oddity = :usual,
 }
 
-pub fn Widget.is_wrapper(self) -> Bool { @oddity == 5 }
+pub fn Widget.is_wrapper(self) -> Bool { @oddity is :wrapper }
 
-pub fn Widget.is_in_ordinary(self) -> Bool { @oddity != 6 }
+pub fn Widget.is_in_ordinary(self) -> Bool { @oddity is not :only_in_wide }
 
-pub fn Widget.is_in_wide(self) -> Bool { @oddity != 7 }
+pub fn Widget.is_in_wide(self) -> Bool { @oddity is not :only_in_ordinary }
 
 pub fn Widget.in_both(self) -> Widget {
-  if @is_in_ordinary() and @is_in_wide() { self } else { Widget { ..self, oddity: 0 } }
+  if @is_in_ordinary() and @is_in_wide() { self } else { Widget { ..self, oddity: :usual } }
 }
 
 pub fn Widget.in_order(self) -> Widget { Widget { ..self, rank: 0 } }
@@ -115,15 +117,22 @@ fn any_widget() -> Widget {
     is_hidden: Sim.below(8) == 7,
     click: if Sim.below(3) == 2 { any_behavior() } else { none },
     rank: Sim.below(10),
-    oddity: Sim.below(10),
+    oddity: sim.one_of(Oddity.all),
   }
+}
+
+// The four cases are drawn equally often. This leaves each odd one on a widget in ten.
+fn Widget.seldom_odd(self) -> Widget {
+  if Sim.below(5) < 3 { Widget { ..self, oddity: :usual } } else { self }
 }
 
 // Generated values lean to small numbers, which make specks that seldom meet. So this adds some
 // widgets of everyday sizes, all over the screen.
 pub fn Game.crowded(self) -> Game {
   count = min(Sim.below(16), 24 - @widgets.size)
-  Game { ..self, widgets: List.filled_by(count, _ => any_widget()) + @widgets }
+  Game { ..self, widgets: List.filled_by(count, _ => any_widget()) + @widgets }.with_each(
+    widget => widget.seldom_odd()
+  )
 }
 
 // A stretch of one axis of a screen.
@@ -217,7 +226,11 @@ fn Game.piece(self, widget: Widget, parent: Piece) -> Piece {
 fn Game.as_captured(self, widget: Widget, parent: Piece) -> Widget {
   piece = @piece(widget, parent)
   has_zeros = [piece.was(), piece.now()].all(bounds => bounds == [0.0, 0.0, 0.0, 0.0])
-  if has_zeros and widget == widget.in_both() { Widget { ..widget, oddity: 5 } } else { widget }
+  if has_zeros and widget == widget.in_both() {
+    Widget { ..widget, oddity: :wrapper }
+  } else {
+    widget
+  }
 }
 
 // A click area fills its button on the first screen.

@@ -1,5 +1,5 @@
 import ./engine {
-  Behavior, Design, Digit, Game, Marking, Monitors, Played, Widget, depth_of_overlap,
+  Behavior, Design, Digit, Game, Marking, Monitors, Oddity, Played, Widget, depth_of_overlap,
 }
 import ./faults
 import ./layout_file { Entry }
@@ -250,6 +250,10 @@ test "well-anchored look-alikes are told apart by their places, in any order" (s
   if not played.has_twins() { expect played.found() == played.partners }
 }
 
+fn oddity_for(is_missing: Bool, lacks_in_wide: Bool) -> Oddity {
+  if not is_missing { :usual } else if lacks_in_wide { :only_in_ordinary } else { :only_in_wide }
+}
+
 // A place in a row of look-alikes.
 data Slot { rank: Digit, is_missing: Bool }
 
@@ -264,7 +268,7 @@ fn row_game(row: Row, monitors: Monitors, behavior: Behavior, lacks_in_wide: Boo
     is_hidden: false,
     click: none,
     rank: row[at].rank,
-    oddity: if not row[at].is_missing { 0 } else if lacks_in_wide { 7 } else { 6 },
+    oddity: oddity_for(row[at].is_missing, lacks_in_wide),
   })
 
   Game { monitors, has_fractions: false, widgets }
@@ -303,7 +307,7 @@ test "wrappers with no rectangle are told apart by where their contents are" (
   game = row_game(row, monitors, each(Behavior.natural, :left, :center, :right, :scaled), true)
   widgets = game.widgets.first_items(12).flat_map(slot => {
     wrapped: List<Widget> = [
-      Widget { ..slot, has_art: false, oddity: 5 },
+      Widget { ..slot, has_art: false, oddity: :wrapper },
       Widget { ..slot.in_both(), depth: 1 },
     ]
     wrapped
@@ -330,7 +334,6 @@ fn square(depth: Int, column: Int, row: Int, size: Int) -> Widget {
     is_hidden: false,
     click: none,
     rank: 0,
-    oddity: 0,
   }
 }
 
@@ -343,7 +346,7 @@ test "look-alikes keep their partners when some are missing, whether or not it s
   (fits_width, lacks_in_wide) = (each(true, false), each(true, false))
   var widgets = List<Widget>()
   if is_wrapped {
-    widgets.push(Widget { ..square(0, 0, 0, 20), has_art: false, oddity: 5 })
+    widgets.push(Widget { ..square(0, 0, 0, 20), has_art: false, oddity: :wrapper })
   }
 
   for at, drawn in rings {
@@ -351,7 +354,7 @@ test "look-alikes keep their partners when some are missing, whether or not it s
     widgets.push(Widget {
       ..square(1, ring.column, ring.row, ring_sizes[at]),
       rank: ring.rank,
-      oddity: if not ring.is_missing { 0 } else if lacks_in_wide { 7 } else { 6 },
+      oddity: oddity_for(ring.is_missing, lacks_in_wide),
     })
   }
 

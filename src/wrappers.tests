@@ -22,13 +22,17 @@ fn with_zeros(take file: LayoutFile, wrappers: [Size]) -> LayoutFile {
   file
 }
 
+// This doubles the share of wrappers in a crowded game.
+fn maybe_wrapper(widget: Widget) -> Widget {
+  is_picked = widget.oddity is :usual and Sim.below(7) == 6
+  if is_picked { Widget { ..widget, oddity: :wrapper } } else { widget }
+}
+
 test "a wrapper gives the same with four zeros in both captures as with no rectangle" (
   sparse: Game,
   marking: Marking,
 ) {
-  played = sparse.crowded()
-    .with_each(widget => if widget.oddity == 4 { Widget { ..widget, oddity: 5 } } else { widget })
-    .play(marking)
+  played = sparse.crowded().with_each(widget => maybe_wrapper(widget)).play(marking)
   listed = if each(false, true) { played.any_choices() } else { [] }
   plain_run = played.run(listed)
   (plain, plain_plan) = (plain_run.comparison, plain_run.plan)
