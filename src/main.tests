@@ -1,25 +1,62 @@
-// These tests run the real main on a simulated machine.
+// The real main on a simulated machine. The tests in command/ use these helpers too, and have a
+// file for each subject.
 import json
-import server/scenarios {
-  CommandResult, check_all_or_nothing, read_file, run_command, start_command, write_file,
-}
+import server/scenarios { CommandResult, read_file, run_command, start_command, write_file }
 
-const ordinary_capture = `
+pub const ordinary_capture = `
   {"width": 1920, "height": 1080, "elements": [
     {"name": "map", "rect": [1700, 20, 200, 200], "children": [
       {"art": "arrow.png", "rect": [1790, 110, 20, 20]}]}]}
   `
 
 // The map hasn't moved, so it's no longer at the right edge.
-const wide_capture = ordinary_capture.replace("1920", "2560")
+pub const wide_capture = ordinary_capture.replace("1920", "2560")
 
-fn with_tool(scene: fn()) {
+// A dialog with no frame, on a 1920x1080 screen.
+pub const dialog_capture = `
+  {"width": 1920, "height": 1080, "elements": [
+    {"name": "title", "art": "t.png", "rect": [760, 300, 400, 60]},
+    {"name": "yes", "art": "b.png", "rect": [700, 600, 160, 60]},
+    {"name": "no", "art": "b.png", "rect": [1060, 600, 160, 60]}]}
+  `
+
+const corners_capture = `
+  {"width": 1920, "height": 1080, "elements": [
+    {"name": "health", "art": "hp.png", "rect": [30, 30, 360, 36]},
+    {"name": "map", "art": "ring.png", "rect": [1650, 30, 240, 240]},
+    {"name": "chat", "art": "chat.png", "rect": [30, 800, 450, 240]},
+    {"name": "ammo", "art": "ammo.png", "rect": [1740, 990, 150, 60]}]}
+  `
+
+// Two have stayed behind, and three are off by a few pixels.
+const corners_astray = `
+  {"width": 2560, "height": 1080, "elements": [
+    {"name": "health", "art": "hp.png", "rect": [36, 24, 360, 36]},
+    {"name": "map", "art": "ring.png", "rect": [1650, 30, 240, 240]},
+    {"name": "chat", "art": "chat.png", "rect": [37, 800, 450, 240]},
+    {"name": "ammo", "art": "ammo.png", "rect": [1740, 995, 150, 60]}]}
+  `
+
+pub fn with_tool(scene: fn()) {
   files = [("a.json", ordinary_capture), ("b.json", wide_capture[..])]
   scenarios.run(main, autostart: false, files: files.map(x => (x.0, x.1.bytes)), scene)
 }
 
-fn refusal(message: Str) -> CommandResult {
+pub fn refusal(message: Str) -> CommandResult {
   CommandResult { exit_code: 2, stderr: "ultrawide: {message}\n" }
+}
+
+// Runs the command on these two captures.
+pub fn run_on(ordinary: Str, wide: Str, options: Str = "") -> CommandResult {
+  write_file("c.json", ordinary)
+  write_file("d.json", wide)
+  run_command("c.json d.json {options}")
+}
+
+// Runs the command on these two captures, with these choices.
+pub fn run_choosing(ordinary: Str, wide: Str, chosen: Str, options: Str = "") -> CommandResult {
+  write_file("choices.json", chosen)
+  run_on(ordinary, wide, "--choices choices.json {options}")
 }
 
 test "two captures give a report" with scenarios {
@@ -59,21 +96,6 @@ test "elements with no partner are listed" with scenarios {
       """
     expect run_command("a.json c.json") == CommandResult { stdout: expected }
   })
-}
-
-// A dialog with no frame, on a 1920x1080 screen.
-const dialog_capture = `
-  {"width": 1920, "height": 1080, "elements": [
-    {"name": "title", "art": "t.png", "rect": [760, 300, 400, 60]},
-    {"name": "yes", "art": "b.png", "rect": [700, 600, 160, 60]},
-    {"name": "no", "art": "b.png", "rect": [1060, 600, 160, 60]}]}
-  `
-
-// Runs the command on these two captures.
-fn run_on(ordinary: Str, wide: Str, options: Str = "") -> CommandResult {
-  write_file("c.json", ordinary)
-  write_file("d.json", wide)
-  run_command("c.json d.json {options}")
 }
 
 test "a dialog with no frame that stayed behind is centered whole" with scenarios {
@@ -209,105 +231,6 @@ test "an enlarged ring isn't taken for a missing one that had its new size" with
   })
 }
 
-const hud_capture = `
-  {"width": 1920, "height": 1080, "elements": [
-    {"name": "health", "art": "hp.png", "rect": [24, 24, 360, 36]},
-    {"name": "map", "art": "ring.png", "rect": [1656, 24, 240, 240]},
-    {"name": "cross", "art": "cross.png", "rect": [936, 516, 48, 48]},
-    {"name": "ammo", "art": "ammo.png", "rect": [1752, 996, 144, 60]}]}
-  `
-
-// Everything is in its place, at a scale that wouldn't be guessed.
-const hud_at_125 = `
-  {"width": 3440, "height": 1440, "elements": [
-    {"name": "health", "art": "hp.png", "rect": [30, 30, 450, 45]},
-    {"name": "map", "art": "ring.png", "rect": [3110, 30, 300, 300]},
-    {"name": "cross", "art": "cross.png", "rect": [1690, 690, 60, 60]},
-    {"name": "ammo", "art": "ammo.png", "rect": [3230, 1335, 180, 75]}]}
-  `
-
-test "a healthy interface is left alone at the scale that's given" with scenarios {
-  with_tool(() => {
-    expected = """
-      1920x1080 -> 3440x1440, interface at 125%, 4 elements paired
-
-      Anchors
-        health  left    top
-        map     right   top
-        cross   center  middle
-        ammo    right   bottom
-
-      0 faults, 0 corrections, 0 left to fix by hand
-
-      """
-    expect run_on(hud_capture, hud_at_125, "--scale 125") == CommandResult { stdout: expected }
-
-    guessed = run_on(hud_capture, hud_at_125).stdout
-    expect guessed.contains("interface at 133%") and guessed.contains("4 corrections")
-  })
-}
-
-test "a stray is corrected at the scale that's given" with scenarios {
-  with_tool(() => {
-    expected = """
-      1920x1080 -> 3440x1440, interface at 125%, 4 elements paired
-
-      Anchors
-        health  left    top
-        map     left    top
-        cross   center  middle
-        ammo    right   bottom
-
-      Faults
-        stray  map  has the anchor left, should have right
-
-      Corrections
-        map  x +1040  to 300x300 at 3110,30
-
-      1 fault, 1 correction, 0 left to fix by hand
-
-      """
-    expect run_on(hud_capture, hud_at_125.replace("3110", "2070"), "--scale 125 --fixed e.json")
-      == CommandResult { stdout: expected }
-    expect json.equals(read_file("e.json") else "", hud_at_125)
-  })
-}
-
-test "a scale may have a fraction, which the heading rounds" with scenarios {
-  with_tool(() => {
-    wide = `
-      {"width": 2560, "height": 1080, "elements": [
-        {"name": "health", "art": "hp.png", "rect": [32, 32, 480, 48]},
-        {"name": "map", "art": "ring.png", "rect": [2208, 32, 320, 320]},
-        {"name": "cross", "art": "cross.png", "rect": [1248, 508, 64, 64]},
-        {"name": "ammo", "art": "ammo.png", "rect": [2336, 968, 192, 80]}]}
-      `
-    expected = """
-      1920x1080 -> 2560x1080, interface at 133%, 4 elements paired
-
-      Anchors
-        health  (left)    top
-        map     (right)   top
-        cross   (center)  middle
-        ammo    (right)   bottom
-
-      0 faults, 0 corrections, 0 left to fix by hand
-
-      """
-    expect run_on(hud_capture, wide, "--scale 133.33") == CommandResult { stdout: expected }
-    expect run_on(hud_capture, wide, "--scale 112.5").stdout.contains("interface at 113%")
-  })
-}
-
-test "any other scale is refused, and nothing is printed or saved" with scenarios {
-  with_tool(() => {
-    value = each("1.25", "9.99", "1000.01", "133.333", "125%", "-125", "-x", "")
-    expect run_on(hud_capture, hud_at_125, "--out e --fixed f --scale {value}")
-      == refusal("--scale must be a percent from 10 to 1000, with at most two digits after a point")
-    expect read_file("e") == none and read_file("f") == none
-  })
-}
-
 test "input that can't be used is refused, with the reason" with scenarios {
   with_tool(() => {
     expect run_command("a.json x") == refusal(`"x": no such file or folder`)
@@ -320,106 +243,12 @@ test "input that can't be used is refused, with the reason" with scenarios {
   })
 }
 
-test "the corrections are saved, for rectangles and for click areas" with scenarios {
-  with_tool(() => {
-    ok = `{"width": 1920, "height": 1080, "elements": [{"children": [{"name": "ok", "rect": [0, 0, 9, 9], "click": [0, 0, 9, 9]}]}]}`
-    write_file("c.json", ok)
-    write_file("d.json", ok.replace(`"click": [0, 0, 9, 9]`, `"click": [1, 7, 20, 30]`))
-    expect run_command("a.json b.json -o map").exit_code == 0
-    expect run_command("c.json d.json -o ok").exit_code == 0
-    expect run_command("a.json a.json -o none").exit_code == 0
-    expect read_file("map") == `
-      [
-        {"element":"map","path":[0],"target":"rect","dx":640,"dy":0,"dwidth":0,"dheight":0,"result":[2340,20,200,200]}
-      ]
-
-      `
-    expect read_file("ok") == `
-      [
-        {"element":"#0/ok","path":[0,0],"target":"click","dx":-1,"dy":-7,"dwidth":-11,"dheight":-21,"result":[0,0,9,9]}
-      ]
-
-      `
-    expect read_file("none") == "[\n]\n"
-  })
-}
-
-test "the fixed layout keeps the game's own fields, and needs no more corrections" with scenarios {
-  with_tool(() => {
-    marked = wide_capture.replace(`"name"`, `"layer": [3], "name"`)
-    write_file("c.json", marked)
-    expect run_command("a.json c.json --fixed d.json").exit_code == 0
-    expected = marked.replace("1700", "2340").replace("1790", "2430")
-    expect json.equals(read_file("d.json") else "", expected)
-    expect run_command("a.json d.json").stdout
-      .ends_with("0 faults, 0 corrections, 0 left to fix by hand\n")
-  })
-}
-
-test "an output never replaces a capture, or the other output" with scenarios {
-  with_tool(() => {
-    (option, name) = (each("--out", "--fixed"), each("a.json", "./b.json"))
-    expect run_command("a.json b.json {option} {name}")
-      == refusal("{name} would overwrite a capture")
-    expect read_file("a.json") == ordinary_capture and read_file("b.json") == wide_capture
-    expect run_command("a.json b.json --out c --fixed c")
-      == refusal("c would overwrite the corrections")
-  })
-}
-
-test "a refusal to save both outputs under one name leaves that file as it was" with scenarios {
-  with_tool(() => {
-    write_file("c", "last week's corrections")
-    expect run_command("a.json b.json --out c --fixed ./c")
-      == refusal("./c would overwrite the corrections")
-    expect read_file("c") == "last week's corrections"
-  })
-}
-
-test "whatever is refused, no file that was there is changed" with scenarios {
-  with_tool(() => {
-    write_file("c", "earlier corrections")
-    write_file("d", "an earlier layout")
-    existing = ["a.json", "b.json", "c", "d"]
-    before = existing.map(name => read_file(name))
-    captures = each("a.json b.json", "b.json a.json", "a.json c", "a.json missing")
-    (out, fixed) = (each("a.json", "c", "new"), each("b.json", "./c", "d", "new"))
-    is_usable = captures == "a.json b.json"
-      and ((out == "c" and fixed is "d" | "new") or (out == "new" and fixed is "./c" | "d"))
-    exit_code = run_command("{captures} --out {out} --fixed {fixed}").exit_code
-    expect exit_code == if is_usable { 0 } else { 2 }
-    if not is_usable { expect existing.map(name => read_file(name)) == before }
-  })
-}
-
-test "an output that can't be saved ends the tool with 3" with scenarios {
-  with_tool(() => {
-    expect run_command("a.json b.json --out nowhere/c").exit_code == 3
-    write_file("c.json", ordinary_capture.replace("1790", "999999"))
-    write_file("d.json", wide_capture.replace("1790", "999999"))
-    expect run_command("c.json d.json --fixed e") == CommandResult {
-      exit_code: 3,
-      stderr: "ultrawide: map/#0(arrow.png) would be beyond 1,000,000 pixels in the fixed layout\n",
-    }
-  })
-}
-
-test "whatever fails, the corrections are saved whole or not at all" with scenarios {
-  with_tool(() => check_all_or_nothing("a.json b.json --out c"))
-}
-
 test "a reader that goes away ends the tool with 141" with scenarios {
   with_tool(() => {
     process = start_command("a.json b.json")
     process.close_output()
     expect process.wait_for_exit(1m) == 141
   })
-}
-
-// Runs the command on these two captures, with these choices.
-fn run_choosing(ordinary: Str, wide: Str, chosen: Str, options: Str = "") -> CommandResult {
-  write_file("choices.json", chosen)
-  run_on(ordinary, wide, "--choices choices.json {options}")
 }
 
 test "what's ignored is in no fault, and a choice that matches nothing is listed" with scenarios {
@@ -810,23 +639,6 @@ test "ignoring one slot of a healthy row doesn't tear the next one off" with sce
       == CommandResult { stdout: expected }
   })
 }
-
-const corners_capture = `
-  {"width": 1920, "height": 1080, "elements": [
-    {"name": "health", "art": "hp.png", "rect": [30, 30, 360, 36]},
-    {"name": "map", "art": "ring.png", "rect": [1650, 30, 240, 240]},
-    {"name": "chat", "art": "chat.png", "rect": [30, 800, 450, 240]},
-    {"name": "ammo", "art": "ammo.png", "rect": [1740, 990, 150, 60]}]}
-  `
-
-// Two have stayed behind, and three are off by a few pixels.
-const corners_astray = `
-  {"width": 2560, "height": 1080, "elements": [
-    {"name": "health", "art": "hp.png", "rect": [36, 24, 360, 36]},
-    {"name": "map", "art": "ring.png", "rect": [1650, 30, 240, 240]},
-    {"name": "chat", "art": "chat.png", "rect": [37, 800, 450, 240]},
-    {"name": "ammo", "art": "ammo.png", "rect": [1740, 995, 150, 60]}]}
-  `
 
 test "a small correction is skipped, and a larger one keeps its small amounts" with scenarios {
   with_tool(() => {
@@ -1581,17 +1393,5 @@ test "captures that are given in the wrong order are refused" with scenarios {
     wide = ordinary.replace("1920", "2560")
     expect run_on(wide, ordinary)
       == refusal("the second screen is the narrower one; give the ordinary capture first")
-  })
-}
-
-test "the fixed layout is refused if it would replace the ultrawide capture" with scenarios {
-  with_tool(() => {
-    ordinary = `
-      {"width": 1920, "height": 1080, "elements": [
-        {"name": "map", "art": "ring.png", "rect": [1650, 30, 240, 240]}]}
-      `
-    wide = ordinary.replace("1920", "2560")
-    expect run_on(ordinary, wide, "--fixed d.json") == refusal("d.json would overwrite a capture")
-    expect read_file("d.json") == wide
   })
 }
