@@ -31,7 +31,7 @@ test "in a parent that has grown from a hairline, any stretch may be in proporti
   expect Sighting { home, home_room: 1, span, room: 360, tolerance: 2 }.anchor() == :stretch
 }
 
-test "anything else is adrift" {
+test "an element that fits no anchor, and neither slides nor stretches, is adrift" {
   expect anchor_at(each(303, 415, 465, 900), 100) == :adrift
   expect anchor_at(300, each(50, 503)) == :adrift
 }

@@ -22,7 +22,7 @@ test "ignoring covers the contents and the click area, whatever is said of them"
   expect is_clean(written) and rows_under("Your choices", written) == ["ok ignored"]
 }
 
-test "false undoes an earlier true, and not a later one" {
+test "a choice not to ignore undoes an earlier choice to ignore, and not a later one" {
   stale = [icon("map", 1840), icon("menu", 1840, top: 900)]
   heed = Choice { element: "map", ignore: false }
   written = report_on(stale, stale, [ignore("*"), heed])
@@ -57,13 +57,13 @@ test "an ignored icon is no reason to correct the frame that stretched it" {
   expect is_clean(report_on(ordinary, wide, [ignore("bag/gem")]))
 }
 
-test "nor is an ignored title a reason to center its dialog" {
+test "an ignored title is no reason to center its dialog" {
   stale = [icon("title", 930), icon("ok", 700, top: 500)]
   expect rows_under("Corrections", report_on(stale, stale, [])).size == 2
   expect is_clean(report_on(stale, stale, [ignore("title")]))
 }
 
-test "nor is an overlap with what's ignored" {
+test "an overlap with what's ignored is no reason to move anything" {
   (ordinary, wide) = ([icon("a", 20), icon("b", 340)], [icon("a", 340), icon("b", 340)])
   expect rows_under("Corrections", report_on(ordinary, wide, [])) == ["a x -320 to 60x60 at 20,0"]
   expect is_clean(report_on(ordinary, wide, [ignore("b")]))
@@ -98,7 +98,7 @@ test "a healthy row is left alone, whichever of its slots are ignored, shown or 
   expect is_clean(report_on([hud], [Entry { ..hud, visible: is_shown }], prefixed))
 }
 
-test "so is one beside a chat box, when its far end is ignored" {
+test "a healthy row beside a chat box is left alone when its far end is ignored" {
   chat: List<Entry> = [icon("chat", 20, 870)]
   expect is_clean(report_on(chat + slots(910, 5), chat + slots(1550, 5), [
     ignore("s3"),
@@ -247,7 +247,7 @@ test "a stretched panel that takes an anchor is a neighbor of what's on it" {
     == ["close across right"]
 }
 
-test "and it stops short with them" {
+test "a stretched panel that takes an anchor stops short with what's on it" {
   (ordinary, wide) = ([panel(-30, 600), icon("close", 500)], [panel(0, 1200), icon("close", 1140)])
   expect rows_under("Corrections", report_on(ordinary, wide, [across("*", :left)]))
     == ["panel width -600 to 600x300 at 0,0", "close x -610 to 60x60 at 530,0"]

@@ -20,7 +20,7 @@ test "a choice has an element, and any of the other fields" {
     ]
 }
 
-test "anything else is refused, with the field that's at fault" {
+test "a choice with a wrong, missing or unknown field is refused, and the field is named" {
   (fields, message) = each(
     (`"element": "a", "across": "top"`, "[0].across: must be left, center, right or natural"),
     (`"element": "a", "down": "left"`, "[0].down: must be top, middle, bottom or natural"),
@@ -36,7 +36,7 @@ test "anything else is refused, with the field that's at fault" {
   expect refusal("[\{{fields}}]").starts_with(message)
 }
 
-test "so is a file that isn't a list of objects" {
+test "a file of choices that isn't a list of objects is refused" {
   expect parse(each("", "[", "null", `{}`, "[null]", `[["a", "left"]]`)) fails json.Error { .. }
 }
 
@@ -60,7 +60,7 @@ test "a slash in parentheses still matches one in a name, and a whole label alwa
   expect is_match("#0(a)/b.png)", "#0(a)|b.png)")
 }
 
-test "nothing but a star is special" {
+test "nothing but a star is special in a pattern" {
   expect is_match(`a?[b]\`, `a?[b]\`) and is_match(`\*`, `\a`)
   expect not is_match("a?", "ab") and not is_match("[a]", "a") and not is_match(`\a`, "a")
 }

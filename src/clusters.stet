@@ -241,7 +241,7 @@ test "neighbors form a chain, which a wider gap breaks" {
   expect find(rects, 1080) == [[0, 1, 3], [2]]
 }
 
-test "so they do down a column, and with twins" {
+test "neighbors form a chain down a column, and twins are in the same one" {
   rects = [0, 96, 289, 192, 289].map(top => Rect(0, top, 60, 60))
   expect find(rects, 1080) == [[0, 1, 3], [2, 4]]
 }

@@ -47,7 +47,7 @@ fn strip(name: Str, left: F64, width: F64) -> Entry {
   Entry { name, rect: [left, 30.0, width, 90.0] }
 }
 
-test "nor is an overlap of a fraction of a pixel, which rounding would hide" {
+test "an old overlap of a fraction of a pixel isn't reported, though rounding would hide it" {
   left = each(1300.1, 1300.399_999)
   found = faults_of(
     [strip("a", 1200.0, 100.4), strip("b", left, 90.0)],
@@ -134,7 +134,7 @@ test "a click area has to move and grow with its button" {
   expect not is_reported_separated(padded, [900, 0, 160, 40], [895, -5, 170, 50])
 }
 
-test "one that covered its button exactly has to go on doing so, however much the button grows" {
+test "a click area that covered its button exactly has to go on doing so, however much that grows" {
   exact = [900, 0, 120, 40]
   expect is_reported_separated(exact, [900, 0, 760, 40], [912, 0, 736, 40])
   expect not is_reported_separated(exact, [900, 0, 760, 40], [901, 0, 758, 40])

@@ -183,7 +183,7 @@ test "a row is corrected as if it were all shown, whichever of its slots are hid
   expect corrected_row(row, along, travel, listed) == corrected_row(shown, along, travel, listed)
 }
 
-test "so hiding some slots of a healthy row gets nothing corrected" (row: [Slot; 7]) {
+test "hiding some slots of a healthy row gets nothing corrected" (row: [Slot; 7]) {
   // The row reaches into each third, and keeps to the edge that it starts from, or to the center.
   (along, travel) = each((0, 0), (50, 320), (100, 640))
   if row.all(slot => slot.is_hidden) { return }

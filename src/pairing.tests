@@ -88,14 +88,14 @@ test "look-alikes that are in one row in just one capture keep their places" {
   ) == [2, 1]
 }
 
-test "so do those that are in one row and in one column in just one capture" {
+test "look-alikes that are in one row and in one column in just one capture keep their places" {
   expect partners(
     [picture("dot", [0, 2, 9, 9]), picture("dot", [2, 0, 9, 9])],
     [picture("dot", [3, 0, 9, 9]), picture("dot", [0, 3, 9, 9])],
   ) == [2, 1]
 }
 
-test "so do specks that a small scale makes hairlines of" {
+test "specks that a small scale makes hairlines of keep their partners" {
   ordinary = [frame("", [1548, 67, 0, 3]), frame("", [1543, 82, 0, 0])]
   wide = [frame("", [5083, 6, 0, 0]), frame("", [5083, 8, 0, 0])]
   expect pair(
@@ -105,14 +105,14 @@ test "so do specks that a small scale makes hairlines of" {
   ) == [0, 1, 2, 3]
 }
 
-test "so do those whose centers would fit either way, though their edges wouldn't" {
+test "look-alikes whose centers would fit either way are paired by their edges" {
   expect partners(
     [picture("dot", [1, 0, 8, 4]), picture("dot", [0, 2, 10, 2])],
     [picture("dot", [0, 1, 10, 4]), picture("dot", [0, 3, 10, 2])],
   ) == [1, 2]
 }
 
-test "a stray's edges don't count against it a second time" {
+test "in pairing, a stray's edges don't count against it as well as its center" {
   expect partners(
     [
       picture("a", [630, 995, 60, 60]),
@@ -148,7 +148,7 @@ test "look-alikes keep their partners if a large scale has taken them past each 
   expect pair(ordinary, wide, Scale { from: 1, to: 2 }) == [0, 2, 1]
 }
 
-test "so they do if that scale rounds one's center into the next third" {
+test "look-alikes keep their partners if a large scale rounds one's center into the next third" {
   // The first one's center is at 359.9 of 1080, which becomes 720 of 2160.
   ordinary = [
     Entry { art: "dot", rect: [0.0, 349.9, 20.0, 20.0] },
@@ -169,7 +169,7 @@ test "a missing or an extra look-alike doesn't displace the others" {
   expect partners(slots([800, 870]), slots([1050, 1120, 1190])) == [none, 1, 2]
 }
 
-test "nor does one that lands just where another would have, under another anchor" {
+test "a missing look-alike doesn't displace the others, though another anchor would fit one" {
   // The row is centered, which takes the one that's missing to where the last one was.
   expect partners(slots([600, 1020]), slots([920, 1020, 1340])) == [1, none, 2]
 }
@@ -188,11 +188,11 @@ test "look-alikes that fit both scales go by the rest of the interface, however 
   expect partners(two_rings() + [bag], one_ring() + [bag])[0] == 2
 }
 
-test "if the whole interface fits both scales too, the width's isn't used" {
+test "look-alikes aren't compared at the width's scale if the whole interface fits both" {
   expect partners(two_rings(), one_ring()) == [2]
 }
 
-test "look-alikes whose own heights show the scale aren't outvoted" {
+test "look-alikes whose own heights show the scale aren't outvoted by the rest" {
   gems = [picture("gem", [0, 0, 120, 120]), picture("gem", [0, 500, 300, 300])]
   enlarged = [picture("gem", [0, 0, 160, 160]), picture("gem", [0, 500, 400, 400])]
   expect partners(two_rings() + gems, two_rings().reversed() + enlarged) == [2, 1, 3, 4]
@@ -232,7 +232,9 @@ test "unmarked siblings are told apart by their heights, wherever they've gone" 
   expect played.found() == played.partners
 }
 
-test "and so they are if the game has enlarged them all to fit the screen's width" (sparse: Game) {
+test "unmarked siblings are told apart by their heights if the game scales by the screen's width" (
+  sparse: Game,
+) {
   played = sparse.crowded()
     .with_each(widget => widget.in_both().behaving(:natural, click: :margins))
     .play(:nothing, fits_width: true)

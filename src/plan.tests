@@ -87,7 +87,7 @@ test "a hairline that rounds to nothing in the ordinary capture doesn't hold its
   expect Plan(compare(ordinary, wide)).rect(3) == Rect(150, 0, 1, 60)
 }
 
-test "nor does a spacer that had no width until its frame stretched" {
+test "a spacer that had no width until its frame stretched doesn't hold the frame back" {
   ordinary = [frame("bag", [0, 0, 300, 60], [icon("a", 0), frame("gap", [150, 0, 0, 60])])]
   wide = [frame("bag", [0, 0, 400, 60], [icon("a", 0, 80), frame("gap", [150, 0, 100, 60])])]
   expect corrections(ordinary, wide) == [("bag", [0, 0, -100, 0])]
@@ -127,7 +127,7 @@ test "a backdrop that was enlarged in its own shape to cover the screen is left 
     == []
 }
 
-test "so is a parent that has its rectangle, give or take rounding, but no other" {
+test "a zoomed backdrop's parent is only left alone if it has its rectangle, give or take rounding" {
   (sky, zoomed) = (picture("sky", [0, 0, 1920, 1080]), picture("sky", [0, -180, 2560, 1440]))
   wide = [frame("scene", [0, -181, 2560, 1442], [zoomed])]
   expect corrections([frame("scene", [0, 0, 1920, 1080], [sky])], wide) == []
@@ -222,12 +222,12 @@ test "a backdrop that's centered again takes the middle third with it, but a bla
   expect corrected_lefts([frame("dim", whole), yes], [frame("dim", whole), yes]) == [0, 700]
 }
 
-test "a title only takes its own siblings with it" {
+test "a title that's centered again only takes its own siblings with it" {
   stale = [icon("title", 930), Entry { name: "layer", children: [icon("tip", 700, top: 900)] }]
   expect corrections(stale, stale) == [("title", [320, 0, 0, 0])]
 }
 
-test "nor does something take them that's only centered to clear an overlap" {
+test "what's only centered to clear an overlap doesn't take the middle third with it" {
   expect corrections(
     [icon("compass", 930), icon("clock", 1230), icon("tip", 700, top: 900)],
     [icon("compass", 1250), icon("clock", 1230), icon("tip", 700, top: 900)],
@@ -295,7 +295,7 @@ test "neighbors that each have their natural anchor are left alone" {
   ) == []
 }
 
-test "so they are if scaling rounds one's center into the next third" {
+test "neighbors with natural anchors are left alone if scaling rounds a center into the next third" {
   // The chat's center is at 639.5 of 1920, which becomes 320 of 960.
   comparison = Comparison(
     screen(1920, 1080, [frame("chat", [579, 0, 121, 60]), frame("hotbar", [720, 0, 480, 60])]),
@@ -325,7 +325,7 @@ test "an anchor that looks right is changed if it causes an overlap" {
     == [("clock", [320, 0, 0, 0])]
 }
 
-test "a piece goes by the center of all its slots" {
+test "in an overlap, a piece stays by the center of all its slots" {
   chat = row([0, 300, 600], 280)
   expect corrected_lefts(
     chat + [icon("hotbar", 900, 300), icon("quest", 1220)],
@@ -344,7 +344,7 @@ test "healthy things on both sides of a piece that stays aren't taken for one" {
   ) == [("a", [-320, 0, 0, 0]), ("b", [320, 0, 0, 0])]
 }
 
-test "but a row that slid stays whole, though its middle slot happens to be in place" {
+test "a row that slid stays whole, though its middle slot happens to be in place" {
   ordinary = row([315, 575, 835, 1095, 1355], 250) + [frame("chat", [0, 0, 300, 300])]
   wide = row([462, 808, 1155, 1502, 1848], 250) + [frame("chat", [0, 0, 940, 300])]
   expect corrected_lefts(ordinary, wide) == [635, 895, 1155, 1415, 1675, 0]

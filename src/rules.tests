@@ -82,7 +82,7 @@ test "nothing visible is pushed off the screen" (sparse: Game, marking: Marking)
   expect_all_in_sight(game.play(marking).run(), game.monitors)
 }
 
-test "nor is it at a scale that's given, however wrong" (
+test "nothing visible is pushed off the screen at a scale that's given, however wrong" (
   sparse: Game,
   marking: Marking,
   drawn: Hundredths,
@@ -148,7 +148,11 @@ test "an interface with natural anchors is left alone" (sparse: Game, marking: M
   expect_left_alone(healthy(sparse.crowded(), marking).play(marking), none)
 }
 
-test "and so it is at any scale that's given" (sparse: Game, marking: Marking, drawn: Hundredths) {
+test "an interface with natural anchors is left alone at any scale that's given" (
+  sparse: Game,
+  marking: Marking,
+  drawn: Hundredths,
+) {
   given = given_scale(drawn)
   zoom = F64(given.to) / F64(given.from)
   expect_left_alone(healthy(sparse.crowded(), marking, zoom).play_at(zoom, marking), given)
@@ -331,7 +335,7 @@ test "what's ignored is named nowhere from the faults on, and the anchors stay a
   }
 }
 
-test "the rest is corrected the same, wherever what's ignored on the screen has gone" (
+test "what isn't ignored is corrected the same, wherever what's ignored on the screen has gone" (
   sparse: Game,
 ) {
   var played = sparse.crowded().play()
@@ -416,7 +420,7 @@ test "the anchors in parentheses change nothing" (sparse: Game) {
   expect Plan(comparison, fewer).rects() == plan.rects()
 }
 
-test "an interface that suits the choices too is left alone, at any scale" (
+test "an interface that already suits the choices is left alone, at any scale" (
   sparse: Game,
   drawn: Hundredths,
 ) {

@@ -5,7 +5,7 @@ import ./layout_file { Entry }
 import ./samples { Run, artwork, button, compare, frame }
 import ./sections { Section, sections_of }
 
-test "a limit is a whole number from 0 to 1000, in digits" {
+test "a limit for skipping is a whole number from 0 to 1000, in digits" {
   for number in 0..=1000 { expect Limit.read("{number}") == Limit { pixels: number } }
   expect Limit.read("008") == Limit { pixels: 8 }
   for text in [
@@ -25,7 +25,7 @@ fn after_faults(ordinary: List<Entry>, wide: List<Entry>, listed: [Choice] = [])
     .flat_map(section => [copy section.title] + section.rows())
 }
 
-test "each of the four amounts counts, either way" {
+test "each of a correction's four amounts counts toward the limit for skipping, either way" {
   (at, amount) = (each(0..4), each(-9, -8, 8, 9))
   var rect = [100, 100, 50, 50]
   ordinary = [frame("bag", [0, 0, 300, 300], [frame("gem", rect)])]
@@ -49,19 +49,19 @@ test "what follows a parent whose new size is skipped gets no correction" {
   expect after_faults(bag(300, 240), bag(308, each(240, 244, 248))) == ["Skipped", "bag width -8"]
 }
 
-test "not even if it was scaled with that parent, and by far more" {
+test "what was scaled with a parent whose new size is skipped gets no correction, however large" {
   ordinary = [artwork("pin", [0, 0, 24, 2], [artwork("flag", [0, 0, 300, 2])])]
   wide = [artwork("pin", [0, 0, 32, 2], [artwork("flag", [0, 0, 400, 2])])]
   expect after_faults(ordinary, wide) == ["Skipped", "pin width -8"]
 }
 
-test "what has come loose in it is placed in the size that it keeps, and skipped by that" {
+test "a loose child is placed, and skipped, by the size that its skipped parent keeps" {
   expect after_faults(bag(300, 240), bag(308, 100))
     == ["Corrections", "bag/gem x +148 to 60x20 at 248,0", "Skipped", "bag width -8"]
   expect after_faults(bag(300, 240), bag(308, 255)) == ["Skipped", "bag width -8", "bag/gem x -7"]
 }
 
-test "a click area is made to fill its button as that really is" {
+test "a click area is made to fill the size that its skipped button keeps" {
   ordinary = [Entry { ..button("ok", [0, 0, 300, 20], [0, 0, 300, 20]), art: "ok" }]
   wide = [Entry { ..button("ok", [0, 0, 308, 20], [500, 0, 300, 20]), art: "ok" }]
   expect after_faults(ordinary, wide) == [
@@ -77,7 +77,7 @@ test "a chosen anchor is reached in a parent whose new size is skipped" {
     == ["Corrections", "bag/gem x +8 to 60x20 at 248,0", "Skipped", "bag width -8"]
 }
 
-test "even an anchor in parentheses keeps a correction, but not the click area's" {
+test "an anchor in parentheses keeps a correction from being skipped, but not the click area's" {
   ordinary = [button("ok", [30, 0, 90, 60], [30, 0, 90, 60])]
   wide = [button("ok", [36, 0, 90, 60], [43, 0, 90, 60])]
   expect after_faults(ordinary, wide, [Choice { element: "ok", down: :top }]) == [
@@ -137,7 +137,7 @@ test "what's held back to a few pixels is skipped, and its neighbor still stops 
   ]
 }
 
-test "so is what a skipped child holds back that far" {
+test "a parent is skipped if a skipped child holds it back to a few pixels" {
   wide = [frame("map", [2350, 0, 200, 60], [frame("tag", [2496, 100, 60, 60])])]
   expect after_faults([map_with_tag(1860)], wide)
     == ["Skipped", "map x +4", "map/tag x -6", "Left after the corrections", held_back("map")]
@@ -168,7 +168,7 @@ fn down_to_faults(report: Str) -> List<Section> {
   found[..found.size - 1].filter(section => not section.is_after_faults())
 }
 
-test "the report is unchanged down to the end of the faults" (sparse: Game) {
+test "skipping leaves the report unchanged down to the end of the faults" (sparse: Game) {
   trial = Trial(sparse)
   expect down_to_faults(trial.skipping.report()) == down_to_faults(trial.full.report())
 }

@@ -251,7 +251,7 @@ test "natural anchors take an interface from the middle to the edges" with scena
   })
 }
 
-test "the center takes it to the middle, and a later choice overrides an earlier one"
+test "the center takes an interface to the middle, and a later choice overrides an earlier one"
     with scenarios {
   with_tool(() => {
     ordinary = `

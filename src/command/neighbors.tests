@@ -171,7 +171,7 @@ test "a centered row that stayed behind is centered whole, though its ends are h
   })
 }
 
-test "a stray that runs into the hotbar doesn't have it taken off center" with scenarios {
+test "a stray that runs into the hotbar doesn't have the hotbar taken off center" with scenarios {
   with_tool(() => {
     ordinary = `
       {"width": 1920, "height": 1080, "elements": [
@@ -207,7 +207,8 @@ test "a stray that runs into the hotbar doesn't have it taken off center" with s
   })
 }
 
-test "nor does it have the chat box taken out of its corner" with scenarios {
+test "a stray that runs into the hotbar doesn't have the chat box taken out of its corner"
+    with scenarios {
   with_tool(() => {
     ordinary = `
       {"width": 1920, "height": 1080, "elements": [

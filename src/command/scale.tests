@@ -93,7 +93,8 @@ test "a scale may have a fraction, which the heading rounds" with scenarios {
   })
 }
 
-test "any other scale is refused, and nothing is printed or saved" with scenarios {
+test "a scale that isn't a percent from 10 to 1000 is refused, and nothing is printed or saved"
+    with scenarios {
   with_tool(() => {
     value = each("1.25", "9.99", "1000.01", "133.333", "125%", "-125", "-x", "")
     expect run_on(hud_capture, hud_at_125, "--out e --fixed f --scale {value}")

@@ -235,7 +235,8 @@ test "--skip 0 skips nothing" with scenarios {
   })
 }
 
-test "any other amount to skip is refused, and nothing is printed or saved" with scenarios {
+test "a --skip that isn't a whole number from 0 to 1000 is refused, with nothing printed or saved"
+    with scenarios {
   with_tool(() => {
     value = each("2.5", "1001", "-1", "+8", "8px", "-x", "")
     expect run_on(corners_capture, corners_astray, "--out e --fixed f --skip {value}")

@@ -40,7 +40,7 @@ test "a root with four zeros in both captures is a wrapper" with scenarios {
   })
 }
 
-test "any other parent with no size is a point that its children follow" with scenarios {
+test "a parent with a place and no size is a point that its children follow" with scenarios {
   with_tool(() => {
     ordinary = `
       {"width": 1920, "height": 1080, "elements": [
