@@ -20,7 +20,7 @@
 
 ## Other rules
 
-These add to SPEC.md and README.md, and use README.md's words.
+These add to SPEC.md and README.md, and use README.md's words. Its known limits are the exceptions.
 
 ### Input, scale and rounding
 
@@ -107,7 +107,7 @@ These add to SPEC.md and README.md, and use README.md's words.
 - An anchor in parentheses doesn't change the wording of a fault either.
 - A choice that only matches what's passed over, or what's in an ignored element, has still matched.
 - A `/` in a name is like the one between a parent and its child. A `/` in a choice matches those
-  anywhere, even inside parentheses.
+  anywhere, and one in artwork too if it comes after a `(` that's still open.
 - In a choice, `null` is a wrong value.
 
 ### Skipping

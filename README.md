@@ -1,13 +1,40 @@
 # What Ultrawide Broke
 
-Give it a game's interface captured on an ordinary screen and on an ultrawide one. It pairs the
-elements, infers how each is anchored, reports distorted icons, new overlaps, separated click areas
-and strays, and works out corrections in whole pixels.
+This command is for a player who wants to fix a game's interface for an ultrawide monitor, using the
+game's layout files. You give it two *captures*, which list the interface's rectangles on an ordinary
+screen and on the ultrawide one. It pairs their elements, infers how each is anchored, reports what the
+wider screen broke, and works out corrections in whole pixels.
+
+## Running it
+
+From this folder, build the program and run it on the demo's two captures, with the ordinary one first:
 
     stet build
     tmp/main demo/ordinary.json demo/ultrawide.json --out tmp/corrections.json --fixed tmp/fixed.json
 
-The report goes to standard output. [demo/report.txt](demo/report.txt) is the demo's, which ends:
+That saves the corrections and the fixed layout, and prints this report:
+
+    1920x1080 -> 3440x1440, interface at 133%, 9 elements paired
+
+    Anchors
+      health                 left     (top)
+      minimap                stretch  (top)
+      minimap/#0(arrow.png)  stretch  (middle)
+      #2(crosshair.png)      left     (middle)
+      hotbar                 center   (bottom)
+      hotbar/#0(slot.png)    (left)   (middle)
+      hotbar/#1(slot.png)    (right)  (middle)
+      quest                  left     (bottom)
+      menu                   right    (bottom)
+
+    Faults
+      distorted icon        minimap                is 430x320, should be 320x320
+      distorted icon        minimap/#0(arrow.png)  is 43x32, should be 32x32
+      new overlap           hotbar/#0(slot.png)    overlaps quest
+      new overlap           hotbar/#1(slot.png)    overlaps quest
+      separated click area  menu                   is 80x80 at 3320,1320, but takes clicks in 96x96 at 2432,1312
+      stray                 #2(crosshair.png)      has the anchor left, should have center
+      stray                 quest                  has the anchor left, should have right
 
     Corrections
       minimap            x +124, width -110  to 320x320 at 3080,40
@@ -17,14 +44,75 @@ The report goes to standard output. [demo/report.txt](demo/report.txt) is the de
 
     7 faults, 4 corrections, 0 left to fix by hand
 
-An unnamed element is called by its position in its list, from 0, and its artwork. An anchor in
-parentheses is a guess, since the parent has the same size in both captures. Besides the edges, the
-center and `stretch`, an element may `slide` in proportion to its parent, or be `adrift`.
-
 The exit code is 0 whether or not there are faults, 2 if the input or the command line can't be
 used, and 3 if an output couldn't be written.
 
-## The scale
+## A capture
+
+A capture is a JSON file with the screen's size and a nested list of its elements. Capture the same
+moment of the game on both screens, since any other change looks like a fault.
+
+    {"width": 1920, "height": 1080, "elements": [
+      {"name": "minimap", "art": "ring.png", "rect": [1650, 30, 240, 240], "children": [
+        {"art": "arrow.png", "rect": [1758, 138, 24, 24]}]},
+      {"rect": [1830, 990, 60, 60], "click": [1824, 984, 72, 72]}]}
+
+| Field | Meaning |
+|-|-|
+| `rect` | Left, top, width and height, from the top left of the **screen**. An element with `children` may leave it out, and is then a *wrapper*, which shares its parent's. Four zeros in both captures mean the same. |
+| `name`, `art` | Its name and its artwork, if it has them. |
+| `click` | Where it responds to the mouse, written like `rect`. |
+| `visible` | `false` hides it and all that's in it. |
+| `kind` | `"icon"` must keep its shape, and `"panel"` may stretch. By default, artwork up to half the screen's width and height is an icon. This is read from the ordinary capture. |
+| `children` | The elements in it. |
+
+Other fields are allowed. Edges are rounded to the nearest pixel as they're read, though a hairline
+keeps the pixel that holds most of it. A screen's side may be up to 100,000 pixels, other numbers up
+to 1,000,000 either way, and nesting 256 deep.
+
+## Reading the report
+
+Each element has a label, which is its name after those of its parents. An unnamed element is called by
+its position in its list, from 0, and its artwork.
+
+**Anchors** says how each element behaves in its parent, first across and then down. It may keep to an
+edge or to the center, or `stretch`. It may also `slide` in proportion to its parent, or be `adrift` if
+nothing explains where it is. An anchor in parentheses is a guess, since the parent has the same size in
+both captures. An element's *natural* anchor is the one for the third of its parent that its center was
+in.
+
+**Faults** lists icons that have lost their shape, overlaps that the ordinary capture doesn't have, and
+click areas that have left their buttons. Anything else that needs a correction is a `stray`, or has the
+`wrong size`.
+
+**Corrections** gives what to add to each rectangle, in the ultrawide capture's pixels, and where it ends
+up. A child that merely follows its parent needs none. A correction stops short rather than push
+something off the screen, and is then *held back*. That's listed under **Left after the corrections**,
+along with any fault that you still have to fix by hand.
+
+Lengths count as equal within an *allowance* for rounding, and an overlap has to be deeper than that to
+be reported. The allowance is 2 pixels, 3 if the interface is scaled up, 4 beyond 200%, and so on.
+
+## The saved files
+
+`--out` saves a list of corrections, with parents before their children. Each one looks like this:
+
+    {"element":"menu","path":[5],"target":"click","dx":880,"dy":0,"dwidth":0,"dheight":0,"result":[3312,1312,96,96]}
+
+`path` is the element's position in each list of the ultrawide file, and `target` is the field to
+change. Moving a parent moves its children and its click area, and giving it back its ordinary size
+takes those that are anchored in it, or scaled with it, back to their ordinary places in it. The four
+amounts are added after that, to the rounded rectangle. `result` is where it ends up on the screen.
+
+`--fixed` saves the ultrawide file with all of that applied, including the children's new places.
+A rectangle that changes is saved in whole pixels, and the others keep their fractions. A wrapper
+keeps its four zeros.
+
+## Options
+
+The commands in this section use your own files, in place of the demo's.
+
+### The scale
 
 The report's heading says how large the interface should be in the ultrawide capture, compared with
 the ordinary one. That's guessed, as either 100% or the ratio of the screens' heights. If your game
@@ -43,7 +131,7 @@ with the screen. Divide its height in the ultrawide capture by its height in the
 multiply by 100. A map that's 240 pixels high and then 300 gives 125. Keep two decimals, and check it
 against a second element. If only the largest ones are then the `wrong size`, it's still a little off.
 
-## Your choices
+### Your choices
 
 To overrule the guesses, give a JSON list of choices. One file can serve all of a game's scenes.
 
@@ -70,8 +158,8 @@ stretched, so the second choice leaves the sky out. The third ignores a health b
 A choice needs `element` and at least one other field. A later one overrides an earlier one, field by
 field. Any other field or value is refused, and so is an output that would overwrite the file.
 
-`natural` goes by the third of its parent that the element's center was in, or the center of it and
-its neighbors. It passes over what filled nine tenths of its parent along that axis. Every anchor
+`natural` gives the element its natural anchor, or if it has neighbors, the one for the center of them
+all. It passes over what filled nine tenths of its parent along that axis. Every anchor
 passes over a wrapper, a zoomed backdrop, and a parent that has that backdrop's rectangle. `*` only
 reaches the top level, so if the interface is in a wrapper or a frame that stretches across the screen,
 use `*/*` or `hud/*`.
@@ -92,7 +180,7 @@ of its parent's size is in parentheses. What's passed over, or is in an ignored 
       chat/send            across (left)
       boss                 matches no paired element
 
-## Skipping small corrections
+### Skipping small corrections
 
 To leave out the corrections that you'd never notice, give a whole number of pixels from 0 to 1000:
 
@@ -119,73 +207,39 @@ and are in neither saved file, nor in the last line's count.
 - A distorted icon, new overlap or separated click area that remains is left to fix by hand. A skipped
   stray or wrong size isn't, though one that was held back is still listed as that.
 
-## A capture
-
-Capture the same moment of the game on both screens, since any other change looks like a fault.
-
-    {"width": 1920, "height": 1080, "elements": [
-      {"name": "minimap", "art": "ring.png", "rect": [1650, 30, 240, 240], "children": [
-        {"art": "arrow.png", "rect": [1758, 138, 24, 24]}]},
-      {"rect": [1830, 990, 60, 60], "click": [1824, 984, 72, 72]}]}
-
-| Field | Meaning |
-|-|-|
-| `rect` | Left, top, width and height, from the top left of the **screen**. An element with `children` may leave it out, and is then a wrapper, which shares its parent's. Four zeros in both captures mean the same. |
-| `name`, `art` | Its name and its artwork, if it has them. |
-| `click` | Where it responds to the mouse, written like `rect`. |
-| `visible` | `false` hides it and all that's in it. |
-| `kind` | `"icon"` must keep its shape, and `"panel"` may stretch. By default, artwork up to half the screen's width and height is an icon. This is read from the ordinary capture. |
-| `children` | The elements in it. |
-
-Other fields are allowed. Edges are rounded to the nearest pixel as they're read, though a hairline
-keeps the pixel that holds most of it. A screen's side may be up to 100,000 pixels, other numbers up
-to 1,000,000 either way, and nesting 256 deep.
-
-## The outputs
-
-`--out` saves a list of corrections, with parents before their children:
-
-    {"element":"menu","path":[5],"target":"click","dx":880,"dy":0,"dwidth":0,"dheight":0,"result":[3312,1312,96,96]}
-
-`path` is the element's position in each list of the ultrawide file, and `target` is the field to
-change. Moving a parent moves its children and its click area, and giving it back its ordinary size
-takes those that are anchored in it, or scaled with it, back to their ordinary places in it. The four
-amounts are added after that, to the rounded rectangle. `result` is where it ends up on the screen.
-
-`--fixed` saves the ultrawide file with all of that applied, including the children's new places.
-A rectangle that changes is saved in whole pixels, and the others keep their fractions. A wrapper
-keeps its four zeros.
-
 ## Where it has to guess
 
-**Whether a parent with no size is a wrapper.** One whose `rect` is four zeros in both captures is taken
-for a wrapper with no rectangle. Any other is a point that its children follow. So a wrapper that's
-written in another way, or has the zeros in just one capture, has its healthy children taken back to
-their ordinary places. And a real point that stays in the screen's top left corner is taken for a
-wrapper, so its children are judged by the parent that it's in.
+Two captures don't show everything that a game's designer meant, so each of these is a guess.
 
-**What belongs to a dialog.** If something centered has stuck to an edge, it's centered again along
-with each sibling in the middle third that stuck to the same edge. Neighbors count as one, by the
+**It guesses whether a parent with no size is a wrapper.** One whose `rect` is four zeros in both
+captures is taken for a wrapper with no rectangle. Any other is a point that its children follow. So a
+wrapper that's written in another way, or has the zeros in just one capture, has its healthy children
+taken back to their ordinary places. And a real point that stays in the screen's top left corner is
+taken for a wrapper, so its children are judged by the parent that it's in.
+
+**It guesses what belongs to a dialog.** If something centered has stuck to an edge, it's centered again
+along with each sibling in the middle third that stuck to the same edge. Neighbors count as one, by the
 center of them all. So a tip in the middle third that was meant to keep to that edge is moved too. A
-dialog's button in an outer third, or under another parent, isn't taken along, and a dialog with
-nothing centered in it isn't noticed. The report doesn't warn of these.
+dialog's button in an outer third, or under another parent, isn't taken along, and a dialog with nothing
+centered in it isn't noticed. The report doesn't warn of these.
 
-**Which neighbors are to blame for an overlap.** Those that adjoin and share an anchor are one piece. A
-piece that has the natural anchor for its own center, and is in no new overlap, stays. The rest are
-judged without it. So the end of a long row can be left behind if it has stuck to the nearest edge, as
-it then looks like a chat box. And a healthy piece can still be moved if something runs into it, or if
-a stray among its neighbors overlaps nothing.
+**It guesses which neighbors are to blame for an overlap.** Those that adjoin and share an anchor are
+one piece. A piece that has the natural anchor for its own center, and is in no new overlap, stays. The
+rest are judged without it. So the end of a long row can be left behind if it has stuck to the nearest
+edge, as it then looks like a chat box. And a healthy piece can still be moved if something runs into
+it, or if a stray among its neighbors overlaps nothing.
 
-**Which hidden elements belong to a row.** A row is siblings that had the same top and height in the
-ordinary capture, give or take rounding, each within a thirtieth of the screen's height of the next. If
-any of it is shown, all of it counts as shown in finding neighbors. Other hidden elements, like a closed
-window, don't join shown ones. So a hidden slot can still part a column, or a row whose slots differ in
-height. And a closed window that happens to line up with a shown neighbor is judged along with it.
+**It guesses which hidden elements belong to a row.** A row is siblings that had the same top and height
+in the ordinary capture, give or take rounding, each within a thirtieth of the screen's height of the
+next. If any of it is shown, all of it counts as shown in finding neighbors. Other hidden elements, like
+a closed window, don't join shown ones. So a hidden slot can still part a column, or a row whose slots
+differ in height. And a closed window that happens to line up with a shown neighbor is judged along with
+it.
 
-**Which look-alike is which.** Siblings with the same name and artwork, or none, are told apart by
-their heights, and then by their places. The game may have enlarged them with the screen's width, so
-they're compared at that scale if it explains more of their heights. If it explains as many, the whole
-interface decides. Pairing can still go wrong:
+**It guesses which look-alike is which.** Siblings with the same name and artwork, or none, are told
+apart by their heights, and then by their places. The game may have enlarged them with the screen's
+width, so they're compared at that scale if it explains more of their heights, even if you give
+`--scale`. If it explains as many, the whole interface decides. Pairing can still go wrong:
 
 - if some are missing, and the whole interface fits both scales equally well, or these look-alikes
   were scaled differently from the rest
@@ -199,22 +253,49 @@ A wrong pair can send an element across the screen, and have an old overlap repo
 any large correction, and the list under "Not paired". It can't happen to siblings that each have
 a name of their own in both captures.
 
-**What's a zoomed backdrop.** Artwork that covers both screens, and has been enlarged in its own shape,
-gets no correction, whatever it's in. Nor does a parent that has its rectangle in both captures. Any
-other parent is judged as usual, and is held back if it would push the backdrop further off the screen.
-But if that parent is given its ordinary size, a backdrop that was scaled with it shrinks too, and the
-report doesn't warn of it. To prevent that, ignore the parent.
+**It guesses what's a zoomed backdrop.** Artwork that covers both screens, and has been enlarged in its
+own shape, gets no correction, whatever it's in. Nor does a parent that has its rectangle in both
+captures. Any other parent is judged as usual, and is held back if it would push the backdrop further
+off the screen.
+
+## Known limits
+
+- Click areas that stayed behind can make the scale read 100%, so that healthy buttons are shrunk. Check
+  the report's heading, and give `--scale` if it's wrong.
+- Ignoring a stretching bar can tear off its neighbor. Choose the anchor that the neighbor already has.
+- A wrapper with no partner can hold its parent back. Give it a rectangle around its children, or move
+  them out of it.
+- Neighbors in different wrappers are judged separately, which can part them. Choose one anchor for them
+  all.
+- A wrapper's click area is judged against the wrapper's parent, and not against what's in it. Give the
+  wrapper its button's rectangle in both captures.
+- Skipping a parent's size can squash an icon in it. Use a smaller `--skip`, or choose an anchor for the
+  parent.
+- A full-width bar in pieces that stayed at one side may not be noticed. Choose `center` for the pieces.
+- A parked drawer that keeps to the center, and so comes into view, may not be noticed. Choosing its edge
+  takes it that far, and you have to move it off the screen by hand.
+- A `panel` that stretches over a neighbor is left to fix. Choose an anchor for it, or leave out its
+  `kind`.
+- A full-screen dimmer with a click area is centered, and not widened. Leave its `click` out of the
+  captures, and widen that by hand.
+- A dimmer that reaches out of its frame to cover the screen is narrowed. Ignore it.
+- A zoomed backdrop that was scaled with its parent shrinks if that parent is given its ordinary size, and
+  the report doesn't warn of it. Ignore the parent.
+- A long list that has scrolled and lacks some rows is slow, and 100,000 rows take minutes. Capture it at
+  the same place on both screens, or give each row a name.
+- If `--out` and `--fixed` name the same new file, that's refused only after the corrections are saved in
+  it. Give them different names.
 
 ## What's proved, and what's tested
 
-These are proved for any scale, choices and `--skip`. They go by the partners that were found, and
-pairing is only tested, so a wrong pair can still have an old overlap reported as new.
+The compiler proves the rules below for any scale, choices and `--skip`. They go by the partners that
+were found, and pairing is only tested, so a wrong pair can still have an old overlap reported as new.
 
-Places and sizes are give or take an *allowance* for rounding. That's 2 pixels, 3 if the interface is
-scaled up, 4 beyond 200%, and so on. A child or a click area has *come loose* if its parent has its
-ordinary size, and yet its own size is off by more than the allowance, or its place by more than twice that.
+Places and sizes are give or take the allowance for rounding. A child or a click area has *come loose*
+if its parent has its ordinary size, and yet its own size is off by more than the allowance, or its
+place by more than twice that.
 
-Of the corrections, taking across and down separately:
+These rules are proved of the corrections, taking across and down separately:
 
 - A visible element that had a pixel on the screen still has one, and hangs no further over any edge
   than it did. That includes children that are only carried along, but not click areas. Whatever is
@@ -240,7 +321,7 @@ The next two are only proved if nothing at all is held back, even elsewhere on t
   resize its parent, that's its ordinary place there. In a parent that already has its ordinary size,
   the place may be off by twice the allowance.
 
-Of `--skip`:
+These are proved of `--skip`:
 
 - Every correction that's left has an amount over your limit, unless the element takes your anchor.
 - What's skipped gets no correction and takes no anchor of yours, and the amounts listed for it are
@@ -248,7 +329,7 @@ Of `--skip`:
 - Skipping gives no correction to what had none and wasn't held back, unless it takes your anchor.
 - `--skip 0` changes nothing.
 
-Of the faults, both before and after the corrections:
+These are proved of the faults, both before and after the corrections:
 
 - What you ignore is in no overlap, and isn't reported as an icon or a click area. The rules below
   leave it out, along with whatever has no partner.
@@ -263,8 +344,9 @@ Of the faults, both before and after the corrections:
   button has grown away from it by more than twice the allowance. Any other click area on a button that
   has changed size is only tested.
 
-Corrections are whole pixels by their type. Before anything is saved, its name is checked against both
-captures and any choices on every run, and it's proved that no save gets round that check.
+It's also proved that comparing the captures changes no element's parent, name or artwork, or whether
+it's shown. Corrections are whole pixels by their type. Before anything is saved, its name is checked
+against both captures and any choices on every run, and it's proved that no save gets round that check.
 
 The proofs stop at the lists of faults and corrections, and at the numbers in the fixed layout.
 The rest is only tested:
@@ -290,10 +372,26 @@ element. It draws on seven pairs of monitors, scaled by height, by width, by a g
 all, with fractions, siblings in another order and elements in one capture only, including look-alikes
 in games that scale by width, and is given random choices and amounts to skip. Look-alikes that nothing
 tells apart aren't expected to get their true partners. No real game's captures have been tried.
-[REVIEWS.md](REVIEWS.md) has the bugs that a review found in the parts that are only tested.
 
 Overflow and indexes are checked at run time. 100,000 elements in a grid, a row or a list take a few
 seconds, and two to four times as long with 100 choices. Elements that lie on one another are compared
 in pairs, so a pile of 10,000 takes as long. A `--scale` that's far too large makes such piles, and
 each overlap in them is listed. At 1000%, a grid of 16,000 gave over a million, and one of 100,000
 never gave a report.
+
+## Finding your way in the code
+
+src/main.stet runs these steps in order. It's the only module that reads or writes files.
+
+| Step | Modules in src/ |
+|-|-|
+| Read the files | `layout_file`, `layout`, `choices_file` |
+| Compare the captures | `comparison` holds the result. `wrappers` and `scale_guess` try `originals`, which uses `pairing`, `roles` and `backdrops`. |
+| Apply the choices | `choices`, `natural` |
+| Find the faults and the right anchors | `faults`, `anchors`, `clusters` for neighbors, `intent` for judging anchors, and `blame` for overlaps |
+| Work out the corrections | `plan`, `placement`, `skipping` |
+| Write the answers | `report`, `output` |
+
+src/rules.stet has the terms that the claims use, and NOTES.md has the rules that this page leaves out.
+Tests are in the .tests files, and those in src/command/ run the whole command. To check a change, run
+`stet prove --thorough` and then `stet test --thorough --scripts`.
