@@ -130,9 +130,8 @@ fn Widget.seldom_odd(self) -> Widget {
 // widgets of everyday sizes, all over the screen.
 pub fn Game.crowded(self) -> Game {
   count = min(Sim.below(16), 24 - @widgets.size)
-  Game { ..self, widgets: List.filled_by(count, _ => any_widget()) + @widgets }.with_each(
-    widget => widget.seldom_odd()
-  )
+  widgets = List.filled_by(count, _ => any_widget()) + @widgets
+  Game { ..self, widgets: widgets.map(widget => widget.seldom_odd()) }
 }
 
 // A stretch of one axis of a screen.

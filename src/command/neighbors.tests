@@ -1,5 +1,4 @@
-// These tests run the command, and are about dialogs, rows and other neighbors that no frame holds
-// together.
+// These tests run the command, and are about dialogs, rows and other neighbors with no frame.
 import server/scenarios { CommandResult }
 import ../main { dialog_capture, run_on, with_tool }
 
